@@ -1,0 +1,12 @@
+// The flat form in which pieces are kept until they're rendered. Since it isn't a tree, nothing
+// recurses, and nesting needs no limit.
+
+pub type Enclosure = quote | aside
+
+pub type WordKind = ordinary | verbatim
+
+// A run of the caller's text, which may have spaces in it.
+pub data Words { text: Text, kind: WordKind }
+
+// A `close` ends the innermost enclosure that's open.
+pub type Token = words(Words) | open(Enclosure) | close

@@ -1,0 +1,72 @@
+// Turns tokens into spans, by choosing each enclosure's marks and putting in the spaces.
+
+import ./conventions { Conventions, Pair }
+import ./prose { Role, Span }
+import ./tokens { Enclosure, Token, Words }
+
+// An enclosure that's open, with the marks that were chosen for it.
+type Frame { enclosure: Enclosure, pair: Pair }
+
+type Typesetter {
+  spans: List<Span> = [],
+  frames: List<Frame> = [],
+  quote_depth: Size = 0,
+  aside_depth: Size = 0,
+  // What to write before the next words or opening mark.
+  next_space: Char? = none,
+}
+
+pub fn typeset(tokens: [Token], conventions: Conventions) -> List<Span> {
+  var setter = Typesetter {}
+  for token in tokens {
+    match token {
+      :words(words) => setter.write_words(words)
+      :open(enclosure) => setter.open(enclosure, conventions)
+      :close => setter.close()
+    }
+  }
+
+  setter.spans
+}
+
+fn Typesetter.write_words(edit self, words: Words) {
+  @start_word()
+  match words.kind {
+    :verbatim => @write(words.text, :verbatim)
+    :ordinary => @write(words.text, :words)
+  }
+
+  @next_space = ' '
+}
+
+fn Typesetter.open(edit self, enclosure: Enclosure, conventions: Conventions) {
+  @start_word()
+  pair = match enclosure {
+    :quote => conventions.quotes[@quote_depth % conventions.quotes.size]
+    :aside => conventions.brackets[@aside_depth % conventions.brackets.size]
+  }
+
+  match enclosure {
+    :quote => @quote_depth += 1
+    :aside => @aside_depth += 1
+  }
+
+  @frames.push(Frame { enclosure, pair })
+  @write("{pair.open}", :opening(pair))
+}
+
+fn Typesetter.close(edit self) {
+  frame = @frames.pop() else panic("a piece closes only what it opened")
+  match frame.enclosure {
+    :quote => @quote_depth -= 1
+    :aside => @aside_depth -= 1
+  }
+
+  @write("{frame.pair.close}", :closing(frame.pair))
+}
+
+fn Typesetter.start_word(edit self) {
+  if @next_space.take() is some(space) { @write("{space}", :space) }
+}
+
+fn Typesetter.write(edit self, take text: Text, role: Role) { @spans.push(Span { text, role }) }
