@@ -1,16 +1,30 @@
 // Finished text, and the forms in which a caller can take it.
 
+import markup
 import ./conventions { Pair }
 
 pub type Role = words | verbatim | space | opening(Pair) | closing(Pair)
 
-pub data Span { text: Text, role: Role }
+pub data Span { text: Text, role: Role, is_italic: Bool }
 
 pub data Prose { spans: List<Span> }
 
-// Returns the prose as plain text.
-pub fn Prose.text(self) -> Text {
+// Returns the prose as plain text, in which italics don't show.
+pub fn Prose.text(self) -> Text { spelled_out(@spans) }
+
+// Returns the prose as HTML, escaped, with each italic stretch in an `i` element.
+pub fn Prose.html(self) -> Html {
+  var stretches = List<Html>()
+  for spans in @spans.chunks_by(span => span.is_italic) {
+    words = spelled_out(spans)
+    stretches.push(if spans[0].is_italic { "<i>{words}</i>" } else { "{words}" })
+  }
+
+  "{stretches}"
+}
+
+fn spelled_out(spans: [Span]) -> Text {
   var out = ""
-  for span in @spans { out.add(span.text) }
+  for span in spans { out.add(span.text) }
   out
 }

@@ -54,6 +54,15 @@ pub fn quote(take pieces: List<Piece>) -> Piece { enclose(:quote, group(pieces))
 // A remark in parentheses, or in square brackets if it's inside another.
 pub fn aside(take pieces: List<Piece>) -> Piece { enclose(:aside, group(pieces)) }
 
+// Italics, or upright type if it's inside italics.
+pub fn italic(take pieces: List<Piece>) -> Piece { enclose(:italic, group(pieces)) }
+
+// The title of a whole work, such as a book or a film, which is set in italics.
+pub fn title(name: Str) -> Piece { italic([text(name)]) }
+
+// The title of a short work, such as an article or a song, which is set in quote marks.
+pub fn quoted_title(name: Str) -> Piece { quote([text(name)]) }
+
 pub fn Piece.render(self, conventions: Conventions) -> Prose {
   Prose { spans: typeset(@body, conventions) }
 }

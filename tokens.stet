@@ -1,7 +1,7 @@
 // The flat form in which pieces are kept until they're rendered. Since it isn't a tree, nothing
 // recurses, and nesting needs no limit.
 
-pub type Enclosure = quote | aside
+pub type Enclosure = quote | aside | italic
 
 pub type WordKind = ordinary | verbatim
 

@@ -4,14 +4,15 @@ import ./conventions { Conventions, Pair }
 import ./prose { Role, Span }
 import ./tokens { Enclosure, Token, Words }
 
-// An enclosure that's open, with the marks that were chosen for it.
-type Frame { enclosure: Enclosure, pair: Pair }
+// An enclosure that's open, with the marks that were chosen for it, if it has any.
+type Frame { enclosure: Enclosure, pair: Pair? }
 
 type Typesetter {
   spans: List<Span> = [],
   frames: List<Frame> = [],
   quote_depth: Size = 0,
   aside_depth: Size = 0,
+  is_italic: Bool = false,
   // What to write before the next words or opening mark.
   next_space: Char? = none,
 }
@@ -41,18 +42,20 @@ fn Typesetter.write_words(edit self, words: Words) {
 
 fn Typesetter.open(edit self, enclosure: Enclosure, conventions: Conventions) {
   @start_word()
-  pair = match enclosure {
+  pair: Pair? = match enclosure {
     :quote => conventions.quotes[@quote_depth % conventions.quotes.size]
     :aside => conventions.brackets[@aside_depth % conventions.brackets.size]
+    :italic => none
   }
 
   match enclosure {
     :quote => @quote_depth += 1
     :aside => @aside_depth += 1
+    :italic => @is_italic = not @is_italic
   }
 
   @frames.push(Frame { enclosure, pair })
-  @write("{pair.open}", :opening(pair))
+  if pair is some(marks) { @write("{marks.open}", :opening(marks)) }
 }
 
 fn Typesetter.close(edit self) {
@@ -60,13 +63,16 @@ fn Typesetter.close(edit self) {
   match frame.enclosure {
     :quote => @quote_depth -= 1
     :aside => @aside_depth -= 1
+    :italic => @is_italic = not @is_italic
   }
 
-  @write("{frame.pair.close}", :closing(frame.pair))
+  if frame.pair is some(marks) { @write("{marks.close}", :closing(marks)) }
 }
 
 fn Typesetter.start_word(edit self) {
   if @next_space.take() is some(space) { @write("{space}", :space) }
 }
 
-fn Typesetter.write(edit self, take text: Text, role: Role) { @spans.push(Span { text, role }) }
+fn Typesetter.write(edit self, take text: Text, role: Role) {
+  @spans.push(Span { text, role, is_italic: @is_italic })
+}
