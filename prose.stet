@@ -3,7 +3,7 @@
 import markup
 import ./conventions { Pair }
 
-pub type Role = words | verbatim | space | opening(Pair) | closing(Pair)
+pub type Role = words | verbatim | punctuation | space | opening(Pair) | closing(Pair)
 
 pub data Span { text: Text, role: Role, is_italic: Bool }
 

@@ -5,14 +5,15 @@ pub module
 
 import unicode
 import ./conventions as locale
+import ./pieces { enclose, join, of_mark, of_words }
 import ./prose
-import ./tokens { Enclosure, Token, Words }
+import ./tokens { Words }
 import ./typeset { typeset }
 
-pub type Pairs = locale.Pairs
-
+pub type Piece = pieces.Piece
 pub type Conventions = locale.Conventions
 pub type Pair = locale.Pair
+pub type Pairs = locale.Pairs
 pub type Prose = prose.Prose
 pub type Span = prose.Span
 pub type Role = prose.Role
@@ -21,41 +22,41 @@ pub const american: Conventions = locale.american
 pub const british: Conventions = locale.british
 pub const german: Conventions = locale.german
 
-// Part of a text. It belongs to no locale, so one piece can be rendered in several.
-pub type Piece { body: List<Token> = [] }
+pub const empty: Piece = pieces.nothing()
 
-pub const empty: Piece = Piece {}
-
-// Returns true if the piece has no words. Such a piece renders as nothing.
-pub fn Piece.is_empty(self) -> Bool { @body.is_empty() }
+pub const comma: Piece = of_mark(:comma)
+pub const semicolon: Piece = of_mark(:semicolon)
+pub const colon: Piece = of_mark(:colon)
+pub const period: Piece = of_mark(:period)
+pub const question_mark: Piece = of_mark(:question)
+pub const exclamation_mark: Piece = of_mark(:exclamation)
 
 // Ordinary words, without the whitespace around them.
 pub fn text(words: Str) -> Piece {
   if words.chars.all(c => c.is_space() or unicode.is_default_ignorable(c)) { return empty }
-  Piece { body: [:words(Words { text: unicode.trim(words), kind: :ordinary })] }
+  of_words(Words { text: unicode.trim(words), kind: :ordinary })
 }
 
 // Text that comes out exactly as it's given, such as a name, an address or a command.
 pub fn verbatim(exact: Str) -> Piece {
   if exact.is_empty() { return empty }
-  Piece { body: [:words(Words { text: exact, kind: :verbatim })] }
+  of_words(Words { text: exact, kind: :verbatim })
 }
 
 // Pieces one after another, with a space between their words.
-pub fn group(take pieces: List<Piece>) -> Piece {
-  var whole = Piece {}
-  for piece in take pieces { whole.body.append(take piece.body) }
-  whole
-}
+pub fn group(take row: List<Piece>) -> Piece { join(empty, row) }
+
+// The pieces that aren't empty, with `separator` between them. It can be a mark, or words.
+pub fn joined(separator: Piece, take row: List<Piece>) -> Piece { join(separator, row) }
 
 // A quotation, whose marks depend on how many others it's inside.
-pub fn quote(take pieces: List<Piece>) -> Piece { enclose(:quote, group(pieces)) }
+pub fn quote(take row: List<Piece>) -> Piece { enclose(:quote, group(row)) }
 
 // A remark in parentheses, or in square brackets if it's inside another.
-pub fn aside(take pieces: List<Piece>) -> Piece { enclose(:aside, group(pieces)) }
+pub fn aside(take row: List<Piece>) -> Piece { enclose(:aside, group(row)) }
 
 // Italics, or upright type if it's inside italics.
-pub fn italic(take pieces: List<Piece>) -> Piece { enclose(:italic, group(pieces)) }
+pub fn italic(take row: List<Piece>) -> Piece { enclose(:italic, group(row)) }
 
 // The title of a whole work, such as a book or a film, which is set in italics.
 pub fn title(name: Str) -> Piece { italic([text(name)]) }
@@ -63,15 +64,6 @@ pub fn title(name: Str) -> Piece { italic([text(name)]) }
 // The title of a short work, such as an article or a song, which is set in quote marks.
 pub fn quoted_title(name: Str) -> Piece { quote([text(name)]) }
 
-pub fn Piece.render(self, conventions: Conventions) -> Prose {
-  Prose { spans: typeset(@body, conventions) }
-}
-
-fn enclose(enclosure: Enclosure, take inner: Piece) -> Piece {
-  if inner.is_empty() { return empty }
-
-  var body = take inner.body
-  body.insert(0, :open(enclosure))
-  body.push(:close)
-  Piece { body }
+pub fn render(piece: Piece, conventions: Conventions) -> Prose {
+  Prose { spans: typeset(piece.tokens(), conventions) }
 }

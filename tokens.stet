@@ -1,6 +1,8 @@
 // The flat form in which pieces are kept until they're rendered. Since it isn't a tree, nothing
 // recurses, and nesting needs no limit.
 
+import ./marks { Mark }
+
 pub type Enclosure = quote | aside | italic
 
 pub type WordKind = ordinary | verbatim
@@ -9,4 +11,4 @@ pub type WordKind = ordinary | verbatim
 pub data Words { text: Text, kind: WordKind }
 
 // A `close` ends the innermost enclosure that's open.
-pub type Token = words(Words) | open(Enclosure) | close
+pub type Token = words(Words) | mark(Mark) | open(Enclosure) | close

@@ -22,6 +22,7 @@ pub fn typeset(tokens: [Token], conventions: Conventions) -> List<Span> {
   for token in tokens {
     match token {
       :words(words) => setter.write_words(words)
+      :mark(mark) => setter.write("{mark.glyph}", :punctuation)
       :open(enclosure) => setter.open(enclosure, conventions)
       :close => setter.close()
     }

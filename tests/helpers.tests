@@ -1,6 +1,6 @@
-import punctuate { Piece, american, british, german }
+import punctuate { Piece, american, british, german, render }
 
-pub fn us(piece: Piece) -> Text { piece.render(american).text() }
-pub fn uk(piece: Piece) -> Text { piece.render(british).text() }
-pub fn de(piece: Piece) -> Text { piece.render(german).text() }
-pub fn html(piece: Piece) -> Text { piece.render(american).html().into_text() }
+pub fn us(piece: Piece) -> Text { render(piece, american).text() }
+pub fn uk(piece: Piece) -> Text { render(piece, british).text() }
+pub fn de(piece: Piece) -> Text { render(piece, german).text() }
+pub fn html(piece: Piece) -> Text { render(piece, american).html().into_text() }

@@ -1,4 +1,4 @@
-import punctuate { Conventions, Pair, aside, empty, group, quote, text, verbatim }
+import punctuate { Conventions, Pair, aside, empty, group, quote, render, text, verbatim }
 import ./helpers { de, uk, us }
 
 test "quote marks alternate with depth" {
@@ -22,7 +22,7 @@ test "a caller's own list of quote marks is used in turn" {
     ],
   }
 
-  expect quote([quote([quote([quote([text("a")])])])]).render(polish).text() == "„«‘„a”’»”"
+  expect render(quote([quote([quote([quote([text("a")])])])]), polish).text() == "„«‘„a”’»”"
 }
 
 test "an enclosure with nothing in it leaves no marks and no space" {

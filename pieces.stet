@@ -1,0 +1,85 @@
+// Pieces, and the two ways to make a larger one: in a row, and one inside another.
+
+import ./marks { Mark }
+import ./tokens { Enclosure, Token, Words }
+
+// Part of a text. It belongs to no locale, so one piece can be rendered in several.
+pub type Piece {
+  // Marks that come ahead of the first words. They're dropped unless they get words to follow.
+  before: List<Mark> = [],
+  body: List<Token> = [],
+}
+
+// Returns true if the piece has no words. By itself, such a piece renders as nothing.
+pub fn Piece.is_empty(self) -> Bool { @body.is_empty() }
+
+internal fn Piece.tokens(self) -> [Token] { @body }
+
+pub fn nothing() -> Piece { Piece {} }
+
+pub fn of_mark(mark: Mark) -> Piece { Piece { before: [mark] } }
+
+pub fn of_words(take words: Words) -> Piece { Piece { body: [:words(words)] } }
+
+// Puts pieces in a row, with `separator` between those that have words.
+pub fn join(separator: Piece, take row: List<Piece>) -> Piece {
+  var whole = Piece {}
+
+  // The size of the body at the last empty piece, if no words have come since.
+  var hole: Size? = none
+  for piece in take row {
+    if piece.is_empty() and piece.before.is_empty() {
+      hole = whole.body.size
+      continue
+    }
+
+    // A mark after an empty piece, with no words before that, has nothing to punctuate.
+    is_adrift = whole.is_empty() and hole is not none
+    if not piece.is_empty() {
+      if not whole.is_empty() { whole.append(separator) }
+      hole = none
+    }
+
+    whole.append(if is_adrift { Piece { ..piece, before: [] } } else { piece })
+  }
+
+  if hole is some(end) { whole.drop_separators_up_to(end) }
+  whole
+}
+
+pub fn enclose(enclosure: Enclosure, take inner: Piece) -> Piece {
+  if inner.is_empty() { return Piece {} }
+
+  var body = take inner.body
+  body.insert(0, :open(enclosure))
+  body.push(:close)
+
+  // Italics are only a change of type, so a mark at their start still follows the words outside.
+  Piece { before: if enclosure is :italic { inner.before } else { [] }, body }
+}
+
+fn Piece.append(edit self, take next: Piece) {
+  if @is_empty() {
+    @before.extend(next.before)
+    @body = take next.body
+    return
+  }
+
+  for mark in next.before { @body.push(:mark(mark)) }
+  @body.append(take next.body)
+}
+
+// Drops the separators that come after the last words and before the position `end`.
+fn Piece.drop_separators_up_to(edit self, end: Size) {
+  if @is_empty() {
+    @before.retain(mark => not mark.is_separator)
+    return
+  }
+
+  rest = @body.split_off(end)
+  last_words = @body.find_last_where(token => token is :words(_)) else panic("a body has words")
+  var tail = @body.split_off(last_words)
+  tail.retain(token => not (token is :mark(mark) and mark.is_separator))
+  @body.append(tail)
+  @body.append(rest)
+}
