@@ -1,11 +1,34 @@
-// The punctuation marks that can pile up where pieces meet.
+// The punctuation marks that can pile up where pieces meet, and which of two survives.
 
 // A separator stands between words, and so has no place at the end of a sentence.
-pub table Mark | glyph: Char | is_separator: Bool {
-  comma        | ','         | true
-  semicolon    | ';'         | true
-  colon        | ':'         | true
-  period       | '.'         | false
-  question     | '?'         | false
-  exclamation  | '!'         | false
+pub table Mark | glyph: Char | strength: Int | is_separator: Bool {
+  comma        | ','         | 1             | true
+  semicolon    | ';'         | 2             | true
+  colon        | ':'         | 2             | true
+  period       | '.'         | 3             | false
+  question     | '?'         | 4             | false
+  exclamation  | '!'         | 4             | false
+}
+
+// What stands between two marks. An `end` is that of a quotation, italics or a sentence.
+pub type Between = nothing | end | bracket
+
+pub type Survivor = earlier | later | both
+
+pub fn survivor(earlier: Mark, between: Between, later: Mark) -> Survivor {
+  if between is not :bracket and earlier == later { return :earlier }
+  if earlier is :question | :exclamation { return survivor_after_tone(between, later) }
+
+  // The last mark of an inner piece gives way to what the text around it needs: “I am here,” she
+  // said.
+  if between is not :nothing { return :later }
+  if later.strength > earlier.strength { :later } else { :earlier }
+}
+
+// Question and exclamation marks say how the words are meant, so nothing removes them.
+table survivor_after_tone(between: Between, later: Mark) -> Survivor {
+  :bracket | _                         => :both
+  _        | :question or :exclamation => :both
+  :end     | :semicolon or :colon      => :both
+  _        | _                         => :earlier
 }

@@ -6,6 +6,7 @@ pub module
 import unicode
 import ./conventions as locale
 import ./pieces { enclose, join, of_mark, of_words }
+import ./piles { settle }
 import ./prose
 import ./tokens { Words }
 import ./typeset { typeset }
@@ -49,6 +50,9 @@ pub fn group(take row: List<Piece>) -> Piece { join(empty, row) }
 // The pieces that aren't empty, with `separator` between them. It can be a mark, or words.
 pub fn joined(separator: Piece, take row: List<Piece>) -> Piece { join(separator, row) }
 
+// A sentence, which ends with a period unless a stronger mark is there.
+pub fn sentence(take row: List<Piece>) -> Piece { enclose(:sentence, group([group(row), period])) }
+
 // A quotation, whose marks depend on how many others it's inside.
 pub fn quote(take row: List<Piece>) -> Piece { enclose(:quote, group(row)) }
 
@@ -65,5 +69,5 @@ pub fn title(name: Str) -> Piece { italic([text(name)]) }
 pub fn quoted_title(name: Str) -> Piece { quote([text(name)]) }
 
 pub fn render(piece: Piece, conventions: Conventions) -> Prose {
-  Prose { spans: typeset(piece.tokens(), conventions) }
+  Prose { spans: typeset(settle(piece.tokens()), conventions) }
 }

@@ -3,7 +3,7 @@
 
 import ./marks { Mark }
 
-pub type Enclosure = quote | aside | italic
+pub type Enclosure = quote | aside | italic | sentence
 
 pub type WordKind = ordinary | verbatim
 

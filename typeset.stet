@@ -46,13 +46,14 @@ fn Typesetter.open(edit self, enclosure: Enclosure, conventions: Conventions) {
   pair: Pair? = match enclosure {
     :quote => conventions.quotes[@quote_depth % conventions.quotes.size]
     :aside => conventions.brackets[@aside_depth % conventions.brackets.size]
-    :italic => none
+    :italic | :sentence => none
   }
 
   match enclosure {
     :quote => @quote_depth += 1
     :aside => @aside_depth += 1
     :italic => @is_italic = not @is_italic
+    :sentence => {}
   }
 
   @frames.push(Frame { enclosure, pair })
@@ -65,6 +66,7 @@ fn Typesetter.close(edit self) {
     :quote => @quote_depth -= 1
     :aside => @aside_depth -= 1
     :italic => @is_italic = not @is_italic
+    :sentence => {}
   }
 
   if frame.pair is some(marks) { @write("{marks.close}", :closing(marks)) }
