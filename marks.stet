@@ -1,5 +1,7 @@
 // The punctuation marks that can pile up where pieces meet, and which of two survives.
 
+import ./conventions { Conventions }
+
 // A separator stands between words, and so has no place at the end of a sentence.
 pub table Mark | glyph: Char | strength: Int | is_separator: Bool {
   comma        | ','         | 1             | true
@@ -15,9 +17,16 @@ pub type Between = nothing | end | bracket
 
 pub type Survivor = earlier | later | both
 
-pub fn survivor(earlier: Mark, between: Between, later: Mark) -> Survivor {
+pub fn survivor(
+  earlier: Mark,
+  between: Between,
+  later: Mark,
+  conventions: Conventions,
+) -> Survivor {
   if between is not :bracket and earlier == later { return :earlier }
-  if earlier is :question | :exclamation { return survivor_after_tone(between, later) }
+  if earlier is :question | :exclamation {
+    return survivor_after_tone(between, later, conventions.keeps_comma_after_question)
+  }
 
   // The last mark of an inner piece gives way to what the text around it needs: “I am here,” she
   // said.
@@ -26,9 +35,10 @@ pub fn survivor(earlier: Mark, between: Between, later: Mark) -> Survivor {
 }
 
 // Question and exclamation marks say how the words are meant, so nothing removes them.
-table survivor_after_tone(between: Between, later: Mark) -> Survivor {
-  :bracket | _                         => :both
-  _        | :question or :exclamation => :both
-  :end     | :semicolon or :colon      => :both
-  _        | _                         => :earlier
+table survivor_after_tone(between: Between, later: Mark, keeps_comma: Bool) -> Survivor {
+  :bracket | _                         | _    => :both
+  _        | :question or :exclamation | _    => :both
+  :end     | :semicolon or :colon      | _    => :both
+  :end     | :comma                    | true => :both
+  _        | _                         | _    => :earlier
 }

@@ -13,6 +13,10 @@ pub type Piece {
 // Returns true if the piece has no words. By itself, such a piece renders as nothing.
 pub fn Piece.is_empty(self) -> Bool { @body.is_empty() }
 
+internal fn Piece.is_all_verbatim(self) -> Bool {
+  not @body.any(token => token is :words(words) and words.kind is not :verbatim)
+}
+
 internal fn Piece.tokens(self) -> [Token] { @body }
 
 pub fn nothing() -> Piece { Piece {} }

@@ -1,6 +1,7 @@
 // Resolves the marks that pile up between one run of words and the next.
 
-import ./marks { Between, Mark, survivor }
+import ./conventions { Conventions }
+import ./marks { Between, Mark, Survivor, survivor }
 import ./tokens { Enclosure, Token }
 
 // `level` is how many of the pile's enclosures close before the mark.
@@ -15,23 +16,23 @@ type Pile {
   bracket_level: Size = 0,
 }
 
-// Returns the same tokens, with only the marks that survive.
-pub fn settle(tokens: [Token]) -> List<Token> {
+// Returns the same tokens, with only the marks that survive, each where the conventions put it.
+pub fn settle(tokens: [Token], conventions: Conventions) -> List<Token> {
   var out = List<Token>(), open = List<Enclosure>(), pile = Pile {}
   for at, token in tokens {
     match token {
-      :mark(mark) => pile.add(mark)
+      :mark(mark) => pile.add(mark, conventions)
       :close => pile.close(open.pop() else panic("a piece closes only what it opened"))
       :words(_) | :open(_) => {
         if pile.has_inner_period() and sentence_goes_on(open, tokens[at..]) { _ = pile.marks.pop() }
-        pile.flush(edit out)
+        pile.flush(edit out, conventions)
         out.push(token)
         if token is :open(enclosure) { open.push(enclosure) }
       }
     }
   }
 
-  pile.flush(edit out)
+  pile.flush(edit out, conventions)
   out
 }
 
@@ -46,12 +47,16 @@ fn Pile.has_inner_period(self) -> Bool {
   @marks.last() is some(last) and last.mark is :period and last.level < @closed.size
 }
 
-fn Pile.add(edit self, mark: Mark) {
+fn Pile.add(edit self, mark: Mark, conventions: Conventions) {
   // What the new mark absorbs goes even if it's absorbed in turn, as in “Who?”; and then a period.
-  @marks = @marks.filter(earlier => survivor(earlier.mark, @since(earlier), mark) is not :later)
-  if @marks.all(earlier => survivor(earlier.mark, @since(earlier), mark) is :both) {
+  @marks = @marks.filter(earlier => @meet(earlier, mark, conventions) is not :later)
+  if @marks.all(earlier => @meet(earlier, mark, conventions) is :both) {
     @marks.push(Placed { mark, level: @closed.size })
   }
+}
+
+fn Pile.meet(self, earlier: Placed, later: Mark, conventions: Conventions) -> Survivor {
+  survivor(earlier.mark, @since(earlier), later, conventions)
 }
 
 fn Pile.since(self, earlier: Placed) -> Between {
@@ -65,10 +70,11 @@ fn Pile.close(edit self, enclosure: Enclosure) {
 }
 
 // Writes the pile out, and empties it.
-fn Pile.flush(edit self, edit out: List<Token>) {
+fn Pile.flush(edit self, edit out: List<Token>, conventions: Conventions) {
   var level = 0
   for placed in @marks {
-    while level < placed.level {
+    target = @final_level(placed, level, conventions)
+    while level < target {
       out.push(:close)
       level += 1
     }
@@ -78,4 +84,39 @@ fn Pile.flush(edit self, edit out: List<Token>) {
 
   for _ in level..@closed.size { out.push(:close) }
   self = Pile {}
+}
+
+// Returns where a mark belongs. It can't go below `lowest`, where the mark before it is.
+fn Pile.final_level(self, placed: Placed, lowest: Int, conventions: Conventions) -> Int {
+  match placed.mark {
+    :comma => match conventions.comma_placement {
+      :inside => @inside_quotes(placed.level, lowest)
+      :outside => @outside_quotes(placed.level)
+      :as_written => placed.level
+    }
+    :period if conventions.moves_period_inside => @inside_quotes(placed.level, lowest)
+    else => placed.level
+  }
+}
+
+// Returns the level inside the innermost quote that a mark at `start` can reach.
+fn Pile.inside_quotes(self, start: Int, lowest: Int) -> Int {
+  var target = start
+  for level in reverse lowest..start {
+    if @closed[level] is :aside | :exact_quote { break }
+    if @closed[level] is :quote { target = level }
+  }
+
+  target
+}
+
+// Returns the level outside the outermost quote that a mark at `start` can reach.
+fn Pile.outside_quotes(self, start: Int) -> Int {
+  var target = start
+  for level in start..@closed.size {
+    if @closed[level] is :aside { break }
+    if @closed[level] is :quote | :exact_quote { target = level + 1 }
+  }
+
+  target
 }

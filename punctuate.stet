@@ -13,6 +13,7 @@ import ./typeset { typeset }
 
 pub type Piece = pieces.Piece
 pub type Conventions = locale.Conventions
+pub type CommaPlacement = locale.CommaPlacement
 pub type Pair = locale.Pair
 pub type Pairs = locale.Pairs
 pub type Prose = prose.Prose
@@ -53,8 +54,12 @@ pub fn joined(separator: Piece, take row: List<Piece>) -> Piece { join(separator
 // A sentence, which ends with a period unless a stronger mark is there.
 pub fn sentence(take row: List<Piece>) -> Piece { enclose(:sentence, group([group(row), period])) }
 
-// A quotation, whose marks depend on how many others it's inside.
-pub fn quote(take row: List<Piece>) -> Piece { enclose(:quote, group(row)) }
+// A quotation, whose marks depend on how many others it's inside. If it's all verbatim, no comma or
+// period moves into it, since a reader would take that for part of the text.
+pub fn quote(take row: List<Piece>) -> Piece {
+  inner = group(row)
+  enclose(if inner.is_all_verbatim() { :exact_quote } else { :quote }, inner)
+}
 
 // A remark in parentheses, or in square brackets if it's inside another.
 pub fn aside(take row: List<Piece>) -> Piece { enclose(:aside, group(row)) }
@@ -69,5 +74,5 @@ pub fn title(name: Str) -> Piece { italic([text(name)]) }
 pub fn quoted_title(name: Str) -> Piece { quote([text(name)]) }
 
 pub fn render(piece: Piece, conventions: Conventions) -> Prose {
-  Prose { spans: typeset(settle(piece.tokens()), conventions) }
+  Prose { spans: typeset(settle(piece.tokens(), conventions), conventions) }
 }

@@ -3,7 +3,8 @@
 
 import ./marks { Mark }
 
-pub type Enclosure = quote | aside | italic | sentence
+// An `exact_quote` holds only verbatim text.
+pub type Enclosure = quote | exact_quote | aside | italic | sentence
 
 pub type WordKind = ordinary | verbatim
 

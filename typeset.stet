@@ -44,13 +44,13 @@ fn Typesetter.write_words(edit self, words: Words) {
 fn Typesetter.open(edit self, enclosure: Enclosure, conventions: Conventions) {
   @start_word()
   pair: Pair? = match enclosure {
-    :quote => conventions.quotes[@quote_depth % conventions.quotes.size]
+    :quote | :exact_quote => conventions.quotes[@quote_depth % conventions.quotes.size]
     :aside => conventions.brackets[@aside_depth % conventions.brackets.size]
     :italic | :sentence => none
   }
 
   match enclosure {
-    :quote => @quote_depth += 1
+    :quote | :exact_quote => @quote_depth += 1
     :aside => @aside_depth += 1
     :italic => @is_italic = not @is_italic
     :sentence => {}
@@ -63,7 +63,7 @@ fn Typesetter.open(edit self, enclosure: Enclosure, conventions: Conventions) {
 fn Typesetter.close(edit self) {
   frame = @frames.pop() else panic("a piece closes only what it opened")
   match frame.enclosure {
-    :quote => @quote_depth -= 1
+    :quote | :exact_quote => @quote_depth -= 1
     :aside => @aside_depth -= 1
     :italic => @is_italic = not @is_italic
     :sentence => {}
