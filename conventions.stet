@@ -17,20 +17,39 @@ pub data Conventions {
   // Whether a comma stays after a quotation or a title that ends in ? or !, as in „Wer?“, fragte
   // er.
   keeps_comma_after_question: Bool = false,
+  // Words whose period isn't a full stop when it ends a text or a title. One in lower case also
+  // matches with capitals. Initials and forms such as "U.S." needn't be listed.
+  abbreviations: List<Text> = [],
 }
+
+// These lists leave out abbreviations that are also words, such as "No.".
+const english_abbreviations = """
+  al. approx. Assn. Ave. Blvd. Bros. cf. Co. Corp. Dept. Dr. ed. eds. Esq. etc. ibid. Inc. Jr. Ltd.
+  Mr. Mrs. Ms. Mt. p. pp. Prof. Rd. Sr. St. trans. viz. vol. vols. vs.
+  """
+
+const german_abbreviations = """
+  Abb. al. Aufl. Bd. bzw. ca. Co. Dr. ebd. etc. evtl. f. ff. ggf. Hg. Hrsg. inkl. Jh. Nr. Prof. S.
+  St. Str. usw. vgl.
+  """
+
+fn word_list(words: Str) -> List<Text> { words.words().map(word => Text(word)) }
 
 pub const american = Conventions {
   quotes: [Pair { open: '“', close: '”' }, Pair { open: '‘', close: '’' }],
   comma_placement: :inside,
   moves_period_inside: true,
+  abbreviations: word_list(english_abbreviations),
 }
 
 pub const british = Conventions {
   quotes: [Pair { open: '‘', close: '’' }, Pair { open: '“', close: '”' }],
+  abbreviations: word_list(english_abbreviations),
 }
 
 pub const german = Conventions {
   quotes: [Pair { open: '„', close: '“' }, Pair { open: '‚', close: '‘' }],
   comma_placement: :outside,
   keeps_comma_after_question: true,
+  abbreviations: word_list(german_abbreviations),
 }

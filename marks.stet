@@ -12,6 +12,11 @@ pub table Mark | glyph: Char | strength: Int | is_separator: Bool {
   exclamation  | '!'         | 4             | false
 }
 
+pub fn Mark.of_glyph(c: Char) -> Mark? { Mark.all.first_where(mark => mark.glyph == c) }
+
+// Question and exclamation marks say how the words are meant, so nothing removes them.
+pub fn Mark.is_tone(self) -> Bool { self is :question | :exclamation }
+
 // What stands between two marks. An `end` is that of a quotation, italics or a sentence.
 pub type Between = nothing | end | bracket
 
@@ -24,7 +29,7 @@ pub fn survivor(
   conventions: Conventions,
 ) -> Survivor {
   if between is not :bracket and earlier == later { return :earlier }
-  if earlier is :question | :exclamation {
+  if earlier.is_tone() {
     return survivor_after_tone(between, later, conventions.keeps_comma_after_question)
   }
 
@@ -34,11 +39,16 @@ pub fn survivor(
   if later.strength > earlier.strength { :later } else { :earlier }
 }
 
-// Question and exclamation marks say how the words are meant, so nothing removes them.
 table survivor_after_tone(between: Between, later: Mark, keeps_comma: Bool) -> Survivor {
   :bracket | _                         | _    => :both
   _        | :question or :exclamation | _    => :both
   :end     | :semicolon or :colon      | _    => :both
   :end     | :comma                    | true => :both
   _        | _                         | _    => :earlier
+}
+
+// Returns true if a mark that's part of a word, such as an abbreviation's period or the end of
+// verbatim text, also does the job of `later`. If it doesn't, both are needed, as in "etc.,".
+pub fn stands_in_for(fixed: Mark, between: Between, later: Mark) -> Bool {
+  between is not :bracket and (fixed == later or (later is :period and fixed.is_tone()))
 }

@@ -1,14 +1,17 @@
 // Resolves the marks that pile up between one run of words and the next.
 
 import ./conventions { Conventions }
-import ./marks { Between, Mark, Survivor, survivor }
-import ./tokens { Enclosure, Token }
+import ./marks { Between, Mark, Survivor, stands_in_for, survivor }
+import ./tokens { Enclosure, Token, Words }
+import ./typed { Ending }
 
 // `level` is how many of the pile's enclosures close before the mark.
 type Placed { mark: Mark, level: Size }
 
 // All that has come since the last words.
 type Pile {
+  ending: Ending = Ending {},
+  follows_verbatim: Bool = false,
   marks: List<Placed> = [],
   // The enclosures that have closed, innermost first.
   closed: List<Enclosure> = [],
@@ -26,14 +29,32 @@ pub fn settle(tokens: [Token], conventions: Conventions) -> List<Token> {
       :words(_) | :open(_) => {
         if pile.has_inner_period() and sentence_goes_on(open, tokens[at..]) { _ = pile.marks.pop() }
         pile.flush(edit out, conventions)
-        out.push(token)
         if token is :open(enclosure) { open.push(enclosure) }
+        if token is :words(words) {
+          pile = pile_after(words, edit out, conventions)
+        } else {
+          out.push(token)
+        }
       }
     }
   }
 
   pile.flush(edit out, conventions)
   out
+}
+
+// Writes the words out and starts the next pile, which takes over a full stop that's typed in them.
+fn pile_after(words: Words, edit out: List<Token>, conventions: Conventions) -> Pile {
+  if words.kind is :ordinary
+      and typed.without_full_stop(words.text, conventions.abbreviations) is some(rest) {
+    out.push(:words(Words { text: rest, kind: :ordinary }))
+    var pile = Pile { ending: typed.ending_of(rest) }
+    pile.add(:period, conventions)
+    return pile
+  }
+
+  out.push(:words(words))
+  Pile { ending: typed.ending_of(words.text), follows_verbatim: words.kind is :verbatim }
 }
 
 // Returns true if the next words continue a sentence that's already open.
@@ -50,18 +71,29 @@ fn Pile.has_inner_period(self) -> Bool {
 fn Pile.add(edit self, mark: Mark, conventions: Conventions) {
   // What the new mark absorbs goes even if it's absorbed in turn, as in “Who?”; and then a period.
   @marks = @marks.filter(earlier => @meet(earlier, mark, conventions) is not :later)
+  if @ending_absorbs(mark, conventions) { return }
   if @marks.all(earlier => @meet(earlier, mark, conventions) is :both) {
     @marks.push(Placed { mark, level: @closed.size })
   }
 }
 
 fn Pile.meet(self, earlier: Placed, later: Mark, conventions: Conventions) -> Survivor {
-  survivor(earlier.mark, @since(earlier), later, conventions)
+  survivor(earlier.mark, @since(earlier.level), later, conventions)
 }
 
-fn Pile.since(self, earlier: Placed) -> Between {
-  if earlier.level < @bracket_level { return :bracket }
-  if earlier.level < @closed.size { :end } else { :nothing }
+fn Pile.ending_absorbs(self, later: Mark, conventions: Conventions) -> Bool {
+  between: Between = if @ending.is_quoted and @since(0) is :nothing { :end } else { @since(0) }
+  @ending.marks.any(mark => if mark.is_tone() and not @follows_verbatim {
+    survivor(mark, between, later, conventions) is :earlier
+  } else {
+    stands_in_for(mark, between, later)
+  })
+}
+
+// Returns what stands between `level` and the end of the pile.
+fn Pile.since(self, level: Size) -> Between {
+  if level < @bracket_level { return :bracket }
+  if level < @closed.size { :end } else { :nothing }
 }
 
 fn Pile.close(edit self, enclosure: Enclosure) {

@@ -8,7 +8,8 @@ import ./conventions as locale
 import ./pieces { enclose, join, of_mark, of_words }
 import ./piles { settle }
 import ./prose
-import ./tokens { Words }
+import ./tokens { WordKind, Words }
+import ./typed
 import ./typeset { typeset }
 
 pub type Piece = pieces.Piece
@@ -33,11 +34,20 @@ pub const period: Piece = of_mark(:period)
 pub const question_mark: Piece = of_mark(:question)
 pub const exclamation_mark: Piece = of_mark(:exclamation)
 
-// Ordinary words, without the whitespace around them.
+// Ordinary words, without the whitespace around them. A mark that's typed at either end follows the
+// same rules as one that's a piece of its own.
 pub fn text(words: Str) -> Piece {
-  if words.chars.all(c => c.is_space() or unicode.is_default_ignorable(c)) { return empty }
-  of_words(Words { text: unicode.trim(words), kind: :ordinary })
+  (mark, rest) = typed.split_leading_mark(unicode.trim(words))
+  if mark is some(first) {
+    if rest.is_empty() { return of_mark(first) }
+    return group([of_mark(first), read_words(rest, :ordinary)])
+  }
+
+  read_words(rest, :ordinary)
 }
+
+// Words whose last period is never removed, and also serves to end a sentence.
+pub fn abbreviation(words: Str) -> Piece { read_words(words, :abbreviation) }
 
 // Text that comes out exactly as it's given, such as a name, an address or a command.
 pub fn verbatim(exact: Str) -> Piece {
@@ -68,11 +78,19 @@ pub fn aside(take row: List<Piece>) -> Piece { enclose(:aside, group(row)) }
 pub fn italic(take row: List<Piece>) -> Piece { enclose(:italic, group(row)) }
 
 // The title of a whole work, such as a book or a film, which is set in italics.
-pub fn title(name: Str) -> Piece { italic([text(name)]) }
+pub fn title(name: Str) -> Piece { italic([read_words(name, :ordinary)]) }
 
 // The title of a short work, such as an article or a song, which is set in quote marks.
-pub fn quoted_title(name: Str) -> Piece { quote([text(name)]) }
+pub fn quoted_title(name: Str) -> Piece { quote([read_words(name, :ordinary)]) }
 
 pub fn render(piece: Piece, conventions: Conventions) -> Prose {
   Prose { spans: typeset(settle(piece.tokens(), conventions), conventions) }
+}
+
+fn read_words(source: Str, kind: WordKind) -> Piece {
+  if source.chars.all(c => c.is_space() or unicode.is_default_ignorable(c)) { return empty }
+
+  (words, separator) = typed.split_trailing_separator(unicode.trim(source))
+  piece = of_words(Words { text: words, kind })
+  if separator is some(mark) { group([piece, of_mark(mark)]) } else { piece }
 }

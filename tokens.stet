@@ -6,7 +6,7 @@ import ./marks { Mark }
 // An `exact_quote` holds only verbatim text.
 pub type Enclosure = quote | exact_quote | aside | italic | sentence
 
-pub type WordKind = ordinary | verbatim
+pub type WordKind = ordinary | abbreviation | verbatim
 
 // A run of the caller's text, which may have spaces in it.
 pub data Words { text: Text, kind: WordKind }

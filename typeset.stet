@@ -35,7 +35,7 @@ fn Typesetter.write_words(edit self, words: Words) {
   @start_word()
   match words.kind {
     :verbatim => @write(words.text, :verbatim)
-    :ordinary => @write(words.text, :words)
+    :ordinary | :abbreviation => @write(words.text, :words)
   }
 
   @next_space = ' '

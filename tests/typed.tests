@@ -1,0 +1,69 @@
+import punctuate { abbreviation, aside, colon, comma, empty, group, joined, period, question_mark }
+import punctuate { quote, quoted_title, semicolon, sentence, text, title, verbatim }
+import ./helpers { de, html, uk, us }
+
+test "a title's question mark ends a quoted sentence, and the sentence around that" {
+  read = sentence([text("I read"), quoted_title("Who Goes There?"), each(empty, question_mark)])
+  expect us(sentence([text("She said,"), quote([read])])) == "She said, “I read ‘Who Goes There?’”"
+  expect html(sentence([text("We saw"), title("Oklahoma!")])) == "We saw <i>Oklahoma!</i>"
+}
+
+test "an abbreviation's period also ends the sentence" {
+  acme = each(abbreviation("Acme Inc."), text("Acme Inc."), verbatim("Acme Inc."))
+  expect us(sentence([acme])) == "Acme Inc."
+  expect us(sentence([acme, each(period, comma, text("."))])) == "Acme Inc."
+  expect uk(sentence([quote([acme])])) == "‘Acme Inc.’"
+  expect uk(sentence([quote([sentence([acme])]), text("is it")])) == "‘Acme Inc.’ is it."
+  expect us(sentence([aside([acme])])) == "(Acme Inc.)."
+}
+
+test "an abbreviation's period absorbs no other mark" {
+  expect us(group([abbreviation("Wm."), comma, abbreviation("Wm."), question_mark])) == "Wm., Wm.?"
+  expect us(group([quoted_title("Monsters, Inc."), comma, text("a film")]))
+    == "“Monsters, Inc.,” a film"
+  expect us(sentence([abbreviation("Mr")])) == "Mr."
+  expect us(sentence([text("Figs etc.,")])) == "Figs etc."
+}
+
+test "abbreviations in ordinary text are known by the locale's list, or by their shape" {
+  name = each("and so on, Etc.", "the U.S.", "a Ph.D.", "Smith, J.", "J. R.", "Sartre, J.-P.", "É.")
+  expect us(joined(comma, [text(name), text("x")])) == "{name}, x"
+  expect de(joined(comma, [text("a usw."), text("z. B."), text("x")])) == "a usw., z. B., x"
+}
+
+test "any other typed period is a full stop" {
+  words = each("I said no", "Use plan B", "See example.com", "It is 3.5", "I can’t")
+  expect us(group([quote([text("{words}.")]), comma, text("he said")])) == "“{words},” he said"
+  expect us(group([text("{words}."), comma, text("X")])) == "{words}. X"
+  expect us(group([text("{words}."), question_mark])) == "{words}?"
+}
+
+test "an ellipsis is kept whole, and ends a sentence" {
+  dots = each("Wait...", "Wait…", "Wait . . .", ". . . Wait . . .")
+  expect us(sentence([text(dots)])) == dots
+  expect us(group([quote([text(dots)]), comma, text("he said")])) == "“{dots},” he said"
+}
+
+test "a typed run of marks is kept whole" {
+  expect us(sentence([text("What?!"), question_mark])) == "What?!"
+  expect us(sentence([quoted_title("!!!")])) == "“!!!”"
+  expect us(sentence([quoted_title("?")])) == "“?”"
+}
+
+test "marks inside typed quotes aren't doubled" {
+  expect us(sentence([text("He wrote \"etc.\"")])) == "He wrote \"etc.\""
+  expect us(sentence([text("He asked “why?”")])) == "He asked “why?”"
+  expect us(group([text("“Why?”"), semicolon, text("the dogs’"), period])) == "“Why?”; the dogs’."
+}
+
+test "a typed separator is treated as a piece of its own" {
+  expect us(joined(text(", "), [text("a,"), empty, text("b;"), text("c")])) == "a, b; c"
+  expect us(group([quoted_title("A"), text(", and"), text(".NET")])) == "“A,” and .NET"
+  expect us(group([empty, text(": a"), text("by,"), text("")])) == "a by"
+}
+
+test "the marks that end verbatim text are never absorbed, and swallow no separator" {
+  expect us(sentence([verbatim("x = 1;")])) == "x = 1;."
+  expect us(sentence([verbatim("Yahoo!"), comma, verbatim("Yahoo!")])) == "Yahoo!, Yahoo!"
+  expect us(group([verbatim("C:"), colon, verbatim("ls ."), comma, verbatim(",")])) == "C: ls ., ,"
+}
