@@ -1,5 +1,8 @@
 // What differs from one locale or house style to the next.
 
+pub const no_break_space: Char = '\u{a0}'
+pub const narrow_no_break_space: Char = '\u{202f}'
+
 pub data Pair { open: Char, close: Char }
 
 // The marks for each depth, outermost first. Deeper levels start over from the first.
@@ -20,6 +23,12 @@ pub data Conventions {
   // Words whose period isn't a full stop when it ends a text or a title. One in lower case also
   // matches with capitals. Initials and forms such as "U.S." needn't be listed.
   abbreviations: List<Text> = [],
+  // The space that a mark needs before or after it, by the mark's character.
+  space_before: Map<Char, Char> = Map(),
+  space_after: Map<Char, Char> = Map(),
+  // Beginnings of words whose capitals aren't Unicode's usual ones, such as ("ij", "IJ") in Dutch
+  // and ("i", "İ") in Turkish. The first that matches is used.
+  special_capitals: List<(Text, Text)> = [],
 }
 
 // These lists leave out abbreviations that are also words, such as "No.".
@@ -31,6 +40,10 @@ const english_abbreviations = """
 const german_abbreviations = """
   Abb. al. Aufl. Bd. bzw. ca. Co. Dr. ebd. etc. evtl. f. ff. ggf. Hg. Hrsg. inkl. Jh. Nr. Prof. S.
   St. Str. usw. vgl.
+  """
+
+const french_abbreviations = """
+  al. apr. av. cf. chap. coll. dir. éd. env. etc. ibid. Inc. M. MM. p. pp. trad.
   """
 
 fn word_list(words: Str) -> List<Text> { words.words().map(word => Text(word)) }
@@ -52,4 +65,18 @@ pub const german = Conventions {
   comma_placement: :outside,
   keeps_comma_after_question: true,
   abbreviations: word_list(german_abbreviations),
+}
+
+pub const french = Conventions {
+  quotes: [Pair { open: '«', close: '»' }, Pair { open: '“', close: '”' }],
+  comma_placement: :outside,
+  abbreviations: word_list(french_abbreviations),
+  space_before: Map.of_pairs([
+    (';', narrow_no_break_space),
+    ('?', narrow_no_break_space),
+    ('!', narrow_no_break_space),
+    (':', no_break_space),
+    ('»', no_break_space),
+  ]),
+  space_after: Map.of_pairs([('«', no_break_space)]),
 }

@@ -23,6 +23,7 @@ pub type Role = prose.Role
 
 pub const american: Conventions = locale.american
 pub const british: Conventions = locale.british
+pub const french: Conventions = locale.french
 pub const german: Conventions = locale.german
 
 pub const empty: Piece = pieces.nothing()
@@ -61,7 +62,7 @@ pub fn group(take row: List<Piece>) -> Piece { join(empty, row) }
 // The pieces that aren't empty, with `separator` between them. It can be a mark, or words.
 pub fn joined(separator: Piece, take row: List<Piece>) -> Piece { join(separator, row) }
 
-// A sentence, which ends with a period unless a stronger mark is there.
+// A sentence, which begins with a capital, and ends with a period unless a stronger mark is there.
 pub fn sentence(take row: List<Piece>) -> Piece { enclose(:sentence, group([group(row), period])) }
 
 // A quotation, whose marks depend on how many others it's inside. If it's all verbatim, no comma or

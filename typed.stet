@@ -75,6 +75,6 @@ fn counts_as(c: Char) -> Mark? {
 }
 
 // Any of these may close a quotation, since German closes with what English opens with.
-fn is_quote_mark(c: Char) -> Bool {
+pub fn is_quote_mark(c: Char) -> Bool {
   c is '"' | '\'' or unicode.category(c) is :initial_punctuation | :final_punctuation
 }

@@ -1,7 +1,10 @@
 // Turns tokens into spans, by choosing each enclosure's marks and putting in the spaces.
 
+import ./capitals { capitalized }
 import ./conventions { Conventions, Pair }
+import ./marks { Mark }
 import ./prose { Role, Span }
+import ./spacing { space_between, with_required_spaces }
 import ./tokens { Enclosure, Token, Words }
 
 // An enclosure that's open, with the marks that were chosen for it, if it has any.
@@ -13,6 +16,7 @@ type Typesetter {
   quote_depth: Size = 0,
   aside_depth: Size = 0,
   is_italic: Bool = false,
+  needs_capital: Bool = false,
   // What to write before the next words or opening mark.
   next_space: Char? = none,
 }
@@ -21,24 +25,33 @@ pub fn typeset(tokens: [Token], conventions: Conventions) -> List<Span> {
   var setter = Typesetter {}
   for token in tokens {
     match token {
-      :words(words) => setter.write_words(words)
-      :mark(mark) => setter.write("{mark.glyph}", :punctuation)
+      :words(words) => setter.write_words(words, conventions)
+      :mark(mark) => setter.write_mark(mark, conventions)
       :open(enclosure) => setter.open(enclosure, conventions)
-      :close => setter.close()
+      :close => setter.close(conventions)
     }
   }
 
   setter.spans
 }
 
-fn Typesetter.write_words(edit self, words: Words) {
+fn Typesetter.write_words(edit self, words: Words, conventions: Conventions) {
   @start_word()
   match words.kind {
     :verbatim => @write(words.text, :verbatim)
-    :ordinary | :abbreviation => @write(words.text, :words)
+    :ordinary | :abbreviation => {
+      cased = if @needs_capital { capitalized(words.text, conventions) } else { words.text }
+      @write(with_required_spaces(cased, conventions), :words)
+    }
   }
 
+  @needs_capital = false
   @next_space = ' '
+}
+
+fn Typesetter.write_mark(edit self, mark: Mark, conventions: Conventions) {
+  @write_space(space_between(@last_char(), mark.glyph, conventions))
+  @write("{mark.glyph}", :punctuation)
 }
 
 fn Typesetter.open(edit self, enclosure: Enclosure, conventions: Conventions) {
@@ -53,14 +66,17 @@ fn Typesetter.open(edit self, enclosure: Enclosure, conventions: Conventions) {
     :quote | :exact_quote => @quote_depth += 1
     :aside => @aside_depth += 1
     :italic => @is_italic = not @is_italic
-    :sentence => {}
+    :sentence => @needs_capital = true
   }
 
   @frames.push(Frame { enclosure, pair })
-  if pair is some(marks) { @write("{marks.open}", :opening(marks)) }
+  if pair is some(marks) {
+    @write("{marks.open}", :opening(marks))
+    @write_space(conventions.space_after.get(marks.open))
+  }
 }
 
-fn Typesetter.close(edit self) {
+fn Typesetter.close(edit self, conventions: Conventions) {
   frame = @frames.pop() else panic("a piece closes only what it opened")
   match frame.enclosure {
     :quote | :exact_quote => @quote_depth -= 1
@@ -69,11 +85,21 @@ fn Typesetter.close(edit self) {
     :sentence => {}
   }
 
-  if frame.pair is some(marks) { @write("{marks.close}", :closing(marks)) }
+  if frame.pair is some(marks) {
+    @write_space(conventions.space_before.get(marks.close))
+    @write("{marks.close}", :closing(marks))
+  }
 }
 
-fn Typesetter.start_word(edit self) {
-  if @next_space.take() is some(space) { @write("{space}", :space) }
+fn Typesetter.last_char(self) -> Char {
+  var last: Str = (@spans.last() else panic("no piece begins with a mark")).text
+  last.next_back() else panic("no span is empty")
+}
+
+fn Typesetter.start_word(edit self) { @write_space(@next_space.take()) }
+
+fn Typesetter.write_space(edit self, space: Char?) {
+  if space is some(c) { @write("{c}", :space) }
 }
 
 fn Typesetter.write(edit self, take text: Text, role: Role) {

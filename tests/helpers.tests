@@ -1,6 +1,11 @@
-import punctuate { Piece, american, british, german, render }
+import punctuate { Piece, american, british, french, german, render }
 
 pub fn us(piece: Piece) -> Text { render(piece, american).text() }
 pub fn uk(piece: Piece) -> Text { render(piece, british).text() }
 pub fn de(piece: Piece) -> Text { render(piece, german).text() }
 pub fn html(piece: Piece) -> Text { render(piece, american).html().into_text() }
+
+// Shows a no-break space as ~, and a narrow one as ^.
+pub fn visible(output: Str) -> Text { output.replace("\u{a0}", "~").replace("\u{202f}", "^") }
+
+pub fn fr(piece: Piece) -> Text { visible(render(piece, french).text()) }

@@ -1,0 +1,30 @@
+// The capital that begins a sentence.
+
+import unicode
+import ./conventions { Conventions }
+import ./typed { is_quote_mark }
+
+// Returns the text with a capital on its first word, looking past any marks that can open a
+// sentence. A word that doesn't begin with a letter ("3rd", "@ann") is left alone, and so is one
+// that has its own capitals ("iPhone").
+pub fn capitalized(text: Str, conventions: Conventions) -> Text {
+  (opening, words) = unicode.split_prefix_where(text, can_open_sentence)
+  letters = unicode.split_prefix_where(words, unicode.is_letter).0
+  if letters.chars.any(unicode.is_upper) { return text }
+
+  for (small, capital) in conventions.special_capitals {
+    if words.strip_prefix(small) is some(rest) { return "{opening}{capital}{rest}" }
+  }
+
+  var rest = words
+  first = rest.next_char() else return text
+  "{opening}{unicode.title_char(first)}{rest}"
+}
+
+fn can_open_sentence(c: Char) -> Bool {
+  c.is_space()
+    or is_quote_mark(c)
+    or c is '¿' | '¡' | '—' | '…'
+    or unicode.category(c) is :open_punctuation
+    or unicode.is_default_ignorable(c)
+}

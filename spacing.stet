@@ -1,0 +1,58 @@
+// The nonbreaking spaces that some locales put beside marks.
+
+import unicode
+import ./conventions { Conventions }
+import ./marks { Mark }
+import ./typed { is_quote_mark }
+
+// Returns the space that goes between `previous` and the mark `c`, if there is one.
+pub fn space_between(previous: Char, c: Char, conventions: Conventions) -> Char? {
+  space = try conventions.space_before.get(c)
+  is_after_opening = unicode.category(previous) is :open_punctuation
+  if is_after_opening or are_one_run(previous, c) { none } else { space }
+}
+
+// Returns the text with the locale's spaces beside the marks that are typed in it. They take the
+// place of any that were typed there.
+pub fn with_required_spaces(text: Str, conventions: Conventions) -> Text {
+  if conventions.space_before.is_empty() and conventions.space_after.is_empty() { return text }
+
+  var out = "", rest = text, previous: Char? = none
+  loop {
+    (typed_space, after_space) = unicode.split_prefix_where(rest, c => c.is_space())
+    rest = after_space
+    c = rest.next_char() else return out + typed_space
+
+    required = if previous is some(before) {
+      required_space(before, c, rest, conventions)
+    } else {
+      none
+    }
+
+    if required is some(space) { out.push_char(space) } else { out.add(typed_space) }
+    out.push_char(c)
+    previous = c
+  }
+}
+
+fn required_space(previous: Char, c: Char, rest: Str, conventions: Conventions) -> Char? {
+  if conventions.space_after.get(previous) is some(space) { return space }
+
+  space = try space_between(previous, c, conventions)
+  if Mark.of_glyph(c) is not none and is_inside_word(c, rest) { none } else { space }
+}
+
+// Returns true if a mark with `rest` after it isn't punctuation, as in "10:30" or "https://".
+fn is_inside_word(mark: Char, rest: Str) -> Bool {
+  var after = unicode.split_prefix_where(rest, c => are_one_run(mark, c)).1
+  next = after.next_char() else return false
+  is_closing = is_quote_mark(next) or unicode.category(next) is :close_punctuation
+  not (next.is_space() or is_closing or next is '…' | '—' or Mark.of_glyph(next) is not none)
+}
+
+// Returns true for marks that share one space, as in "?!" and "::".
+fn are_one_run(first: Char, second: Char) -> Bool {
+  a = Mark.of_glyph(first) else return false
+  b = Mark.of_glyph(second) else return false
+  a == b or (a.is_tone() and b.is_tone())
+}

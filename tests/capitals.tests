@@ -1,0 +1,35 @@
+import punctuate { Conventions, abbreviation, american, aside, comma, empty, group, quote, render }
+import punctuate { sentence, text, title, verbatim }
+import ./helpers { us }
+
+test "a sentence's first word gets a capital, however deep it is" {
+  expect us(sentence([empty, comma, quote([aside([title("émile")])]), text("won")]))
+    == "“(Émile)” won."
+  expect us(sentence([abbreviation("e.g."), text("this")])) == "E.g. this."
+}
+
+test "a quotation gets a capital only if it's a sentence" {
+  expect us(sentence([text("he said"), quote([text("no")])])) == "He said “no.”"
+  expect us(sentence([text("he said,"), quote([sentence([text("no")])])])) == "He said, “No.”"
+  expect us(group([text("no")])) == "no"
+}
+
+test "the capital looks past typed opening marks" {
+  expect us(sentence([text("’tis so")])) == "’Tis so."
+  expect us(sentence([text("¿qué?")])) == "¿Qué?"
+  expect us(sentence([text("… (and) so")])) == "… (And) so."
+  expect us(sentence([text("l’Europe")])) == "L’Europe."
+  expect us(sentence([text("ǆep")])) == "ǅep."
+}
+
+test "a word that has its own form keeps it, and the next word doesn't take the capital" {
+  word = each("3rd", "@ann", ".net", "iPhone", "東京")
+  expect us(sentence([text(word), text("won")])) == "{word} won."
+  expect us(sentence([verbatim("bell hooks"), text("won")])) == "bell hooks won."
+}
+
+test "a locale can have capitals of its own" {
+  dutch = Conventions { ..american, special_capitals: [("ij", "IJ")] }
+  expect render(sentence([text("ijs")]), dutch).text() == "IJs."
+  expect render(sentence([text("ik")]), dutch).text() == "Ik."
+}

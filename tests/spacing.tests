@@ -1,0 +1,36 @@
+import punctuate { colon, comma, exclamation_mark, group, question_mark, quote, quoted_title }
+import punctuate { semicolon, sentence, text, verbatim }
+import ./helpers { fr, us }
+
+test "French puts nonbreaking spaces inside guillemets and before tall marks" {
+  asked = quote([sentence([text("As-tu lu"), quoted_title("Qui va là ?")])])
+  expect fr(sentence([text("Elle dit"), colon, asked])) == "Elle dit~: «~As-tu lu “Qui va là^?”~»"
+  expect fr(group([quoted_title("A"), semicolon, quoted_title("B"), comma, text("c")]))
+    == "«~A~»^; «~B~», c"
+}
+
+test "a run of marks gets one space" {
+  expect fr(group([text("Quoi"), question_mark, exclamation_mark])) == "Quoi^?!"
+  expect fr(group([text("Quoi?"), exclamation_mark])) == "Quoi^?!"
+  expect fr(text("Quoi ?! Rien")) == "Quoi^?! Rien"
+}
+
+test "a typed mark gets the right space, whichever was typed" {
+  gap = each("", " ", "  ", "\u{a0}", "\u{202f}")
+  expect fr(text("Titre{gap}: «{gap}quoi{gap}?{gap}», etc.{gap}; non{gap}!"))
+    == "Titre~: «~quoi^?~», etc.^; non^!"
+  expect fr(group([text("Titre{gap}:"), text("suite")])) == "Titre~: suite"
+}
+
+test "a mark inside a word gets no space" {
+  words = each("à 10:30", "https://example.org/?q=1", "std::vector", "en 1502 (?)")
+  expect fr(text(words)) == words
+}
+
+test "verbatim text gets no spaces" {
+  expect fr(group([verbatim("a: «b» ?"), semicolon, verbatim("c!")])) == "a: «b» ?^; c!"
+}
+
+test "a locale without such spaces leaves typed ones alone" {
+  expect us(text("Quoi ? «a»")) == "Quoi ? «a»"
+}
