@@ -14,11 +14,14 @@ pub type CommaPlacement = inside | outside | as_written
 pub data Conventions {
   quotes: Pairs,
   brackets: Pairs = [Pair { open: '(', close: ')' }, Pair { open: '[', close: ']' }],
+  dash: Char = '—',
+  // Whether a dash has a nonbreaking space before it, and an ordinary one after.
+  is_dash_spaced: Bool = false,
   comma_placement: CommaPlacement = :as_written,
   // Whether a period that follows a closing quote mark moves inside it.
   moves_period_inside: Bool = false,
-  // Whether a comma stays after a quotation or a title that ends in ? or !, as in „Wer?“, fragte
-  // er.
+  // Whether a comma stays after a quotation or a title that ends in ? or !, as in German:
+  // „Wer?“, fragte er.
   keeps_comma_after_question: Bool = false,
   // Words whose period isn't a full stop when it ends a text or a title. One in lower case also
   // matches with capitals. Initials and forms such as "U.S." needn't be listed.
@@ -57,11 +60,15 @@ pub const american = Conventions {
 
 pub const british = Conventions {
   quotes: [Pair { open: '‘', close: '’' }, Pair { open: '“', close: '”' }],
+  dash: '–',
+  is_dash_spaced: true,
   abbreviations: word_list(english_abbreviations),
 }
 
 pub const german = Conventions {
   quotes: [Pair { open: '„', close: '“' }, Pair { open: '‚', close: '‘' }],
+  dash: '–',
+  is_dash_spaced: true,
   comma_placement: :outside,
   keeps_comma_after_question: true,
   abbreviations: word_list(german_abbreviations),
@@ -69,6 +76,7 @@ pub const german = Conventions {
 
 pub const french = Conventions {
   quotes: [Pair { open: '«', close: '»' }, Pair { open: '“', close: '”' }],
+  is_dash_spaced: true,
   comma_placement: :outside,
   abbreviations: word_list(french_abbreviations),
   space_before: Map.of_pairs([

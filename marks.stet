@@ -3,16 +3,40 @@
 import ./conventions { Conventions }
 
 // A separator stands between words, and so has no place at the end of a sentence.
-pub table Mark | glyph: Char | strength: Int | is_separator: Bool {
-  comma        | ','         | 1             | true
-  semicolon    | ';'         | 2             | true
-  colon        | ':'         | 2             | true
-  period       | '.'         | 3             | false
-  question     | '?'         | 4             | false
-  exclamation  | '!'         | 4             | false
+pub table Mark | strength: Int | is_separator: Bool {
+  comma        | 1             | true
+  dash         | 2             | true
+  semicolon    | 3             | true
+  colon        | 3             | true
+  period       | 4             | false
+  question     | 5             | false
+  exclamation  | 5             | false
 }
 
-pub fn Mark.of_glyph(c: Char) -> Mark? { Mark.all.first_where(mark => mark.glyph == c) }
+pub fn Mark.glyph(self, conventions: Conventions) -> Char {
+  match self {
+    :comma => ','
+    :dash => conventions.dash
+    :semicolon => ';'
+    :colon => ':'
+    :period => '.'
+    :question => '?'
+    :exclamation => '!'
+  }
+}
+
+// A typed dash isn't among these, since it's often part of the words, as in “I was—”.
+pub fn Mark.of_glyph(c: Char) -> Mark? {
+  match c {
+    ',' => :comma
+    ';' => :semicolon
+    ':' => :colon
+    '.' => :period
+    '?' => :question
+    '!' => :exclamation
+    else => none
+  }
+}
 
 // Question and exclamation marks say how the words are meant, so nothing removes them.
 pub fn Mark.is_tone(self) -> Bool { self is :question | :exclamation }
@@ -36,12 +60,14 @@ pub fn survivor(
   // The last mark of an inner piece gives way to what the text around it needs: “I am here,” she
   // said.
   if between is not :nothing { return :later }
+  if earlier is :period and later is :dash { return :both }
   if later.strength > earlier.strength { :later } else { :earlier }
 }
 
 table survivor_after_tone(between: Between, later: Mark, keeps_comma: Bool) -> Survivor {
   :bracket | _                         | _    => :both
   _        | :question or :exclamation | _    => :both
+  _        | :dash                     | _    => :both
   :end     | :semicolon or :colon      | _    => :both
   :end     | :comma                    | true => :both
   _        | _                         | _    => :earlier
@@ -50,5 +76,6 @@ table survivor_after_tone(between: Between, later: Mark, keeps_comma: Bool) -> S
 // Returns true if a mark that's part of a word, such as an abbreviation's period or the end of
 // verbatim text, also does the job of `later`. If it doesn't, both are needed, as in "etc.,".
 pub fn stands_in_for(fixed: Mark, between: Between, later: Mark) -> Bool {
-  between is not :bracket and (fixed == later or (later is :period and fixed.is_tone()))
+  ends_sentence = fixed.is_tone() or fixed is :dash
+  between is not :bracket and (fixed == later or (later is :period and ends_sentence))
 }

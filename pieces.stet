@@ -8,10 +8,16 @@ pub type Piece {
   // Marks that come ahead of the first words. They're dropped unless they get words to follow.
   before: List<Mark> = [],
   body: List<Token> = [],
+  // The marks that set off a remark at either end of the body. Each is written only if the piece
+  // gets a neighbor on that side.
+  opening: Mark? = none,
+  closing: Mark? = none,
 }
 
 // Returns true if the piece has no words. By itself, such a piece renders as nothing.
 pub fn Piece.is_empty(self) -> Bool { @body.is_empty() }
+
+fn Piece.is_nothing(self) -> Bool { @body.is_empty() and @before.is_empty() }
 
 internal fn Piece.is_all_verbatim(self) -> Bool {
   not @body.any(token => token is :words(words) and words.kind is not :verbatim)
@@ -32,7 +38,7 @@ pub fn join(separator: Piece, take row: List<Piece>) -> Piece {
   // The size of the body at the last empty piece, if no words have come since.
   var hole: Size? = none
   for piece in take row {
-    if piece.is_empty() and piece.before.is_empty() {
+    if piece.is_nothing() {
       hole = whole.body.size
       continue
     }
@@ -58,19 +64,31 @@ pub fn enclose(enclosure: Enclosure, take inner: Piece) -> Piece {
   body.insert(0, :open(enclosure))
   body.push(:close)
 
-  // Italics are only a change of type, so a mark at their start still follows the words outside.
-  Piece { before: if enclosure is :italic { inner.before } else { [] }, body }
+  // Italics are only a change of type, so the marks at their edges still meet the words outside.
+  if enclosure is not :italic { return Piece { body } }
+  Piece { before: inner.before, body, opening: inner.opening, closing: inner.closing }
+}
+
+pub fn set_off(mark: Mark, take inner: Piece) -> Piece {
+  if inner.is_empty() { return Piece {} }
+  Piece { ..enclose(:remark, inner), opening: mark, closing: mark }
 }
 
 fn Piece.append(edit self, take next: Piece) {
   if @is_empty() {
     @before.extend(next.before)
+    @opening = next.opening
     @body = take next.body
-    return
+  } else {
+    if next.is_nothing() { return }
+
+    if @closing is some(mark) { @body.push(:mark(mark)) }
+    for mark in next.before { @body.push(:mark(mark)) }
+    if next.opening is some(mark) { @body.push(:mark(mark)) }
+    @body.append(take next.body)
   }
 
-  for mark in next.before { @body.push(:mark(mark)) }
-  @body.append(take next.body)
+  @closing = next.closing
 }
 
 // Drops the separators that come after the last words and before the position `end`.

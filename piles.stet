@@ -59,7 +59,7 @@ fn pile_after(words: Words, edit out: List<Token>, conventions: Conventions) -> 
 
 // Returns true if the next words continue a sentence that's already open.
 fn sentence_goes_on(open: [Enclosure], rest: [Token]) -> Bool {
-  open.last_where(enclosure => enclosure is not :italic) is some(:sentence)
+  open.last_where(enclosure => enclosure is not :italic | :remark) is some(:sentence)
     and rest.first_where(token => token is :words(_) | :open(:sentence)) is some(:words(_))
 }
 

@@ -5,7 +5,7 @@ pub module
 
 import unicode
 import ./conventions as locale
-import ./pieces { enclose, join, of_mark, of_words }
+import ./pieces { enclose, join, of_mark, of_words, set_off }
 import ./piles { settle }
 import ./prose
 import ./tokens { WordKind, Words }
@@ -29,6 +29,7 @@ pub const german: Conventions = locale.german
 pub const empty: Piece = pieces.nothing()
 
 pub const comma: Piece = of_mark(:comma)
+pub const dash: Piece = of_mark(:dash)
 pub const semicolon: Piece = of_mark(:semicolon)
 pub const colon: Piece = of_mark(:colon)
 pub const period: Piece = of_mark(:period)
@@ -74,6 +75,12 @@ pub fn quote(take row: List<Piece>) -> Piece {
 
 // A remark in parentheses, or in square brackets if it's inside another.
 pub fn aside(take row: List<Piece>) -> Piece { enclose(:aside, group(row)) }
+
+// A remark with a comma on each side that has more words.
+pub fn between_commas(take row: List<Piece>) -> Piece { set_off(:comma, group(row)) }
+
+// A remark with a dash on each side that has more words.
+pub fn between_dashes(take row: List<Piece>) -> Piece { set_off(:dash, group(row)) }
 
 // Italics, or upright type if it's inside italics.
 pub fn italic(take row: List<Piece>) -> Piece { enclose(:italic, group(row)) }

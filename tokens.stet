@@ -3,8 +3,8 @@
 
 import ./marks { Mark }
 
-// An `exact_quote` holds only verbatim text.
-pub type Enclosure = quote | exact_quote | aside | italic | sentence
+// An `exact_quote` holds only verbatim text, and a `remark` is set off by commas or dashes.
+pub type Enclosure = quote | exact_quote | aside | italic | sentence | remark
 
 pub type WordKind = ordinary | abbreviation | verbatim
 

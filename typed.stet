@@ -71,7 +71,11 @@ pub fn ending_of(text: Str) -> Ending {
 
 // An ellipsis can end a sentence, as a period does.
 fn counts_as(c: Char) -> Mark? {
-  if c is '…' { :period } else { Mark.of_glyph(c) }
+  match c {
+    '…' => :period
+    '—' | '–' => :dash
+    else => Mark.of_glyph(c)
+  }
 }
 
 // Any of these may close a quotation, since German closes with what English opens with.

@@ -1,7 +1,7 @@
 // Turns tokens into spans, by choosing each enclosure's marks and putting in the spaces.
 
 import ./capitals { capitalized }
-import ./conventions { Conventions, Pair }
+import ./conventions { Conventions, Pair, no_break_space }
 import ./marks { Mark }
 import ./prose { Role, Span }
 import ./spacing { space_between, with_required_spaces }
@@ -50,8 +50,15 @@ fn Typesetter.write_words(edit self, words: Words, conventions: Conventions) {
 }
 
 fn Typesetter.write_mark(edit self, mark: Mark, conventions: Conventions) {
-  @write_space(space_between(@last_char(), mark.glyph, conventions))
-  @write("{mark.glyph}", :punctuation)
+  glyph = mark.glyph(conventions)
+  if mark is :dash {
+    if conventions.is_dash_spaced { @write_space(no_break_space) }
+  } else {
+    @write_space(space_between(@last_char(), glyph, conventions))
+  }
+
+  @write("{glyph}", :punctuation)
+  @next_space = if mark is :dash and not conventions.is_dash_spaced { none } else { ' ' }
 }
 
 fn Typesetter.open(edit self, enclosure: Enclosure, conventions: Conventions) {
@@ -59,7 +66,7 @@ fn Typesetter.open(edit self, enclosure: Enclosure, conventions: Conventions) {
   pair: Pair? = match enclosure {
     :quote | :exact_quote => conventions.quotes[@quote_depth % conventions.quotes.size]
     :aside => conventions.brackets[@aside_depth % conventions.brackets.size]
-    :italic | :sentence => none
+    :italic | :sentence | :remark => none
   }
 
   match enclosure {
@@ -67,6 +74,7 @@ fn Typesetter.open(edit self, enclosure: Enclosure, conventions: Conventions) {
     :aside => @aside_depth += 1
     :italic => @is_italic = not @is_italic
     :sentence => @needs_capital = true
+    :remark => {}
   }
 
   @frames.push(Frame { enclosure, pair })
@@ -82,12 +90,13 @@ fn Typesetter.close(edit self, conventions: Conventions) {
     :quote | :exact_quote => @quote_depth -= 1
     :aside => @aside_depth -= 1
     :italic => @is_italic = not @is_italic
-    :sentence => {}
+    :sentence | :remark => {}
   }
 
   if frame.pair is some(marks) {
     @write_space(conventions.space_before.get(marks.close))
     @write("{marks.close}", :closing(marks))
+    @next_space = ' '
   }
 }
 

@@ -1,0 +1,49 @@
+import punctuate { aside, between_commas, between_dashes, comma, dash, empty, group, italic, quote }
+import punctuate { quoted_title, semicolon, sentence, text, title }
+import ./helpers { fr, html, uk, us, visible }
+
+test "a remark has a mark on each side that has more words" {
+  remark = between_commas([text("of course")])
+  expect us(sentence([text("he"), remark, text("left")])) == "He, of course, left."
+  expect us(sentence([remark, text("he left")])) == "Of course, he left."
+  expect us(sentence([text("he left"), remark])) == "He left, of course."
+  expect us(aside([text("he left"), remark, empty])) == "(he left, of course)"
+  expect us(group([text("he"), remark, remark])) == "he, of course, of course"
+}
+
+test "a remark keeps both marks inside a group or italics" {
+  remark = between_dashes([text("b")])
+  expect us(group([text("a"), group([empty, remark, empty]), text("c")])) == "a—b—c"
+  expect html(group([text("a"), italic([remark]), text("c")])) == "a—<i>b</i>—c"
+}
+
+test "an empty remark leaves no marks" {
+  remark = each(between_commas([title("")]), between_dashes([comma]))
+  expect us(sentence([text("he"), remark, text("left")])) == "He left."
+}
+
+test "a dash is spaced as the locale asks, and never begins a line" {
+  piece = group([text("a"), between_dashes([quoted_title("b")]), text("c")])
+  expect us(piece) == "a—“b”—c"
+  expect visible(uk(piece)) == "a~– ‘b’~– c"
+  expect fr(piece) == "a~— «~b~»~— c"
+}
+
+test "a dash absorbs a comma, and gives way to a semicolon" {
+  remark = between_dashes([text("b")])
+  expect us(group([text("a,"), remark, comma, text("c")])) == "a—b—c"
+  expect us(group([text("a"), remark, semicolon, text("c")])) == "a—b; c"
+}
+
+test "a remark loses its full stop, but not its question mark or an abbreviation's period" {
+  expect us(sentence([text("he"), between_commas([text("I knew.")]), text("left")]))
+    == "He, I knew, left."
+  expect us(sentence([text("he"), between_dashes([text("why?")]), text("left")])) == "He—why?—left."
+  expect us(sentence([text("Al"), between_commas([text("Jr.")]), text("left")])) == "Al, Jr., left."
+  expect us(group([text("Know thyself."), dash, text("Thales")])) == "Know thyself.—Thales"
+}
+
+test "speech that's broken off keeps its dash" {
+  expect us(sentence([quote([sentence([text("I was—")])])])) == "“I was—”"
+  expect us(group([quote([text("I was"), dash]), text("he began")])) == "“I was—” he began"
+}
