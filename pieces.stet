@@ -1,7 +1,7 @@
 // Pieces, and the two ways to make a larger one: in a row, and one inside another.
 
 import ./marks { Mark }
-import ./tokens { Enclosure, Token, Words }
+import ./tokens { Enclosure, Joint, Token, Words }
 
 // Part of a text. It belongs to no locale, so one piece can be rendered in several.
 pub type Piece {
@@ -30,6 +30,11 @@ pub fn nothing() -> Piece { Piece {} }
 pub fn of_mark(mark: Mark) -> Piece { Piece { before: [mark] } }
 
 pub fn of_words(take words: Words) -> Piece { Piece { body: [:words(words)] } }
+
+// Like `join`, but changes the spaces between the pieces.
+pub fn join_by(joint: Joint, take row: List<Piece>) -> Piece {
+  join(Piece { body: [:joint(joint)] }, row)
+}
 
 // Puts pieces in a row, with `separator` between those that have words.
 pub fn join(separator: Piece, take row: List<Piece>) -> Piece {

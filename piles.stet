@@ -25,6 +25,7 @@ pub fn settle(tokens: [Token], conventions: Conventions) -> List<Token> {
   for at, token in tokens {
     match token {
       :mark(mark) => pile.add(mark, conventions)
+      :joint(_) => out.push(token)
       :close => pile.close(open.pop() else panic("a piece closes only what it opened"))
       :words(_) | :open(_) => {
         if pile.has_inner_period() and sentence_goes_on(open, tokens[at..]) { _ = pile.marks.pop() }

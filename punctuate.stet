@@ -5,7 +5,7 @@ pub module
 
 import unicode
 import ./conventions as locale
-import ./pieces { enclose, join, of_mark, of_words, set_off }
+import ./pieces { enclose, join, join_by, of_mark, of_words, set_off }
 import ./piles { settle }
 import ./prose
 import ./tokens { WordKind, Words }
@@ -62,6 +62,12 @@ pub fn group(take row: List<Piece>) -> Piece { join(empty, row) }
 
 // The pieces that aren't empty, with `separator` between them. It can be a mark, or words.
 pub fn joined(separator: Piece, take row: List<Piece>) -> Piece { join(separator, row) }
+
+// Pieces that stay on one line, with a nonbreaking space between them, as in "p. 12".
+pub fn tied(take row: List<Piece>) -> Piece { join_by(:no_break, row) }
+
+// Pieces with no space between them, such as a title and a possessive ending.
+pub fn glued(take row: List<Piece>) -> Piece { join_by(:no_space, row) }
 
 // A sentence, which begins with a capital, and ends with a period unless a stronger mark is there.
 pub fn sentence(take row: List<Piece>) -> Piece { enclose(:sentence, group([group(row), period])) }

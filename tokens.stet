@@ -11,5 +11,8 @@ pub type WordKind = ordinary | abbreviation | verbatim
 // A run of the caller's text, which may have spaces in it.
 pub data Words { text: Text, kind: WordKind }
 
+// What takes the place of the space before the next words.
+pub type Joint = no_break | no_space
+
 // A `close` ends the innermost enclosure that's open.
-pub type Token = words(Words) | mark(Mark) | open(Enclosure) | close
+pub type Token = words(Words) | mark(Mark) | joint(Joint) | open(Enclosure) | close

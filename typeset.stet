@@ -5,7 +5,7 @@ import ./conventions { Conventions, Pair, no_break_space }
 import ./marks { Mark }
 import ./prose { Role, Span }
 import ./spacing { space_between, with_required_spaces }
-import ./tokens { Enclosure, Token, Words }
+import ./tokens { Enclosure, Joint, Token, Words }
 
 // An enclosure that's open, with the marks that were chosen for it, if it has any.
 type Frame { enclosure: Enclosure, pair: Pair? }
@@ -19,6 +19,7 @@ type Typesetter {
   needs_capital: Bool = false,
   // What to write before the next words or opening mark.
   next_space: Char? = none,
+  joint: Joint? = none,
 }
 
 pub fn typeset(tokens: [Token], conventions: Conventions) -> List<Span> {
@@ -27,6 +28,7 @@ pub fn typeset(tokens: [Token], conventions: Conventions) -> List<Span> {
     match token {
       :words(words) => setter.write_words(words, conventions)
       :mark(mark) => setter.write_mark(mark, conventions)
+      :joint(joint) => setter.joint = joint
       :open(enclosure) => setter.open(enclosure, conventions)
       :close => setter.close(conventions)
     }
@@ -105,7 +107,14 @@ fn Typesetter.last_char(self) -> Char {
   last.next_back() else panic("no span is empty")
 }
 
-fn Typesetter.start_word(edit self) { @write_space(@next_space.take()) }
+fn Typesetter.start_word(edit self) {
+  usual = @next_space.take()
+  match @joint.take() {
+    none => @write_space(usual)
+    some(:no_break) => if usual is not none { @write_space(no_break_space) }
+    some(:no_space) => {}
+  }
+}
 
 fn Typesetter.write_space(edit self, space: Char?) {
   if space is some(c) { @write("{c}", :space) }

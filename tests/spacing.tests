@@ -1,6 +1,6 @@
 import punctuate { colon, comma, exclamation_mark, group, question_mark, quote, quoted_title }
-import punctuate { semicolon, sentence, text, verbatim }
-import ./helpers { fr, us }
+import punctuate { abbreviation, empty, glued, semicolon, sentence, text, tied, title, verbatim }
+import ./helpers { fr, html, us, visible }
 
 test "French puts nonbreaking spaces inside guillemets and before tall marks" {
   asked = quote([sentence([text("As-tu lu"), quoted_title("Qui va là ?")])])
@@ -33,4 +33,16 @@ test "verbatim text gets no spaces" {
 
 test "a locale without such spaces leaves typed ones alone" {
   expect us(text("Quoi ? «a»")) == "Quoi ? «a»"
+}
+
+test "tied pieces have a nonbreaking space between them, and nowhere else" {
+  page = tied([empty, abbreviation("p."), empty, text("12"), empty])
+  expect visible(us(group([text("see"), page, text("now")]))) == "see p.~12 now"
+  expect visible(us(tied([quoted_title("A"), comma, quoted_title("B C")]))) == "“A,”~“B C”"
+}
+
+test "glued pieces have no space between them" {
+  expect html(sentence([glued([title("Dune"), text("’s")]), text("end")])) == "<i>Dune</i>’s end."
+  expect fr(sentence([glued([text("l’"), quoted_title("Ode")])])) == "L’«~Ode~»."
+  expect us(group([text("a"), glued([empty, text("b")])])) == "a b"
 }
