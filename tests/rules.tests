@@ -1,0 +1,247 @@
+// Checks the rules in NOTES.md on generated pieces. The expected values come from the outline of
+// each piece, and use nothing of the package's.
+
+import punctuate { Conventions, Piece, Span, american, british, french, german, render }
+
+table Sample  | typed: Str   | letters: Str {
+  plain       | "one"        | "one"
+  spaced      | " two  too " | "twotoo"
+  asking      | "why?"       | "why"
+  shouting    | "ho!"        | "ho"
+  stopped     | "done."      | "done"
+  shortened   | "etc."       | "etc"
+  trailing    | "so,"        | "so"
+  leading     | "; and"      | "and"
+  short_comma | "etc.,"      | "etc"
+}
+
+type Exact = code | stop | asks | padded
+type Sign = comma | dash | semicolon | colon | period | question | exclamation
+type Wrapper = group | tied | listed | sentence | quote | aside | italic | commas | dashes
+type Outline = words(Sample) | exact(Exact) | sign(Sign) | nothing | wrap(Wrapper, List<Outline>)
+type Locale = us | uk | de | fr
+
+table conventions_of(locale: Locale) -> Conventions {
+  :us => american
+  :uk => british
+  :de => german
+  :fr => french
+}
+
+table exact_text(exact: Exact) -> Str {
+  :code   => "x:=«y»;"
+  :stop   => "v1."
+  :asks   => "q ?"
+  :padded => " z "
+}
+
+table sign_piece(sign: Sign) -> Piece {
+  :comma       => punctuate.comma
+  :dash        => punctuate.dash
+  :semicolon   => punctuate.semicolon
+  :colon       => punctuate.colon
+  :period      => punctuate.period
+  :question    => punctuate.question_mark
+  :exclamation => punctuate.exclamation_mark
+}
+
+fn build(outline: Outline) -> Piece {
+  match outline {
+    :words(sample) => punctuate.text(sample.typed)
+    :exact(exact) => punctuate.verbatim(exact_text(exact))
+    :sign(sign) => sign_piece(sign)
+    :nothing => punctuate.text("")
+    :wrap(wrapper, children) => wrap(wrapper, children.map(build))
+  }
+}
+
+fn wrap(wrapper: Wrapper, row: List<Piece>) -> Piece {
+  match wrapper {
+    :group => punctuate.group(row)
+    :tied => punctuate.tied(row)
+    :listed => punctuate.joined(punctuate.comma, row)
+    :sentence => punctuate.sentence(row)
+    :quote => punctuate.quote(row)
+    :aside => punctuate.aside(row)
+    :italic => punctuate.italic(row)
+    :commas => punctuate.between_commas(row)
+    :dashes => punctuate.between_dashes(row)
+  }
+}
+
+// Generated trees tend to be shallow, so they're built from steps, which nest and pile up more.
+type Step = words(Sample) | exact(Exact) | sign(Sign) | nothing | wrap_last(Wrapper, Count)
+type Count = Int where 1 <= it <= 4
+
+fn outline_of(steps: [Step]) -> Outline {
+  var row = List<Outline>()
+  for step in steps {
+    match step {
+      :words(sample) => row.push(:words(sample))
+      :exact(exact) => row.push(:exact(exact))
+      :sign(sign) => row.push(:sign(sign))
+      :nothing => row.push(:nothing)
+      :wrap_last(wrapper, count) => {
+        children = row.split_off(max(row.size - count, 0))
+        row.push(:wrap(wrapper, children))
+      }
+    }
+  }
+
+  :wrap(:group, row)
+}
+
+fn spans_of(outline: Outline, locale: Locale) -> List<Span> {
+  render(build(outline), conventions_of(locale)).spans
+}
+
+fn text_of(outline: Outline, locale: Locale) -> Text {
+  render(build(outline), conventions_of(locale)).text()
+}
+
+data Depths { quotes: Int = 0, asides: Int = 0, italics: Int = 0 }
+
+// The words and the paired marks that an outline should have, each with whether it's in italics.
+fn model(outline: Outline, depths: Depths, conventions: Conventions) -> List<(Text, Bool)> {
+  is_italic = depths.italics % 2 == 1
+  match outline {
+    :words(sample) => [(sample.letters, is_italic)]
+    :exact(exact) => [(exact_text(exact), is_italic)]
+    :sign(_) | :nothing => []
+    :wrap(wrapper, children) => {
+      deeper = match wrapper {
+        :quote => Depths { ..depths, quotes: depths.quotes + 1 }
+        :aside => Depths { ..depths, asides: depths.asides + 1 }
+        :italic => Depths { ..depths, italics: depths.italics + 1 }
+        else => depths
+      }
+
+      inside = children.flat_map(child => model(child, deeper, conventions))
+      if inside.is_empty() or wrapper is not :quote | :aside { return inside }
+
+      pair = if wrapper is :quote {
+        conventions.quotes[depths.quotes % 2]
+      } else {
+        conventions.brackets[depths.asides % 2]
+      }
+
+      var marked: List<(Text, Bool)> = [("{pair.open}", is_italic)]
+      marked.extend(inside)
+      marked.push(("{pair.close}", is_italic))
+      marked
+    }
+  }
+}
+
+fn letters_in(words: Str) -> Text {
+  var letters = ""
+  for c in words.lower_ascii().chars {
+    if c is 'a'..='z' { letters.push_char(c) }
+  }
+
+  letters
+}
+
+test "words, verbatim text, paired marks and italics match a model" (
+  steps: List<Step>,
+  locale: Locale,
+) {
+  outline = outline_of(steps)
+  var found = List<(Text, Bool)>()
+  for span in spans_of(outline, locale) {
+    match span.role {
+      :words => found.push((letters_in(span.text), span.is_italic))
+      :verbatim | :opening(_) | :closing(_) => found.push((span.text, span.is_italic))
+      :punctuation | :space => {}
+    }
+  }
+
+  expect found == model(outline, Depths {}, conventions_of(locale))
+}
+
+fn count_samples(outline: Outline, wanted: [Sample]) -> Int {
+  match outline {
+    :words(sample) => if wanted.has(sample) { 1 } else { 0 }
+    :wrap(_, children) => children.sum(child => count_samples(child, wanted))
+    else => 0
+  }
+}
+
+fn without(output: Str, unwanted: Str) -> Text {
+  var kept = ""
+  for c in output.chars {
+    if not unwanted.contains("{c}") { kept.push_char(c) }
+  }
+
+  kept
+}
+
+const quotes_and_spaces = "“”‘’„‚«» \u{a0}\u{202f}"
+
+test "an abbreviation keeps one period, and a question keeps its mark" (
+  steps: List<Step>,
+  locale: Locale,
+) {
+  outline = outline_of(steps)
+  bare = without(text_of(outline, locale), quotes_and_spaces).lower_ascii()
+  expect bare.count("etc.") == count_samples(outline, [:shortened, :short_comma])
+  expect bare.count("why?") == count_samples(outline, [:asking])
+  for doubled in ["..", "?.", "!.", "??", "!!", ",,", ",.", ",;", ",?", ":.", "—,", "——"] {
+    expect not bare.contains(doubled)
+  }
+}
+
+test "no mark or space is out of place" (steps: List<Step>, locale: Locale) {
+  spans = spans_of(outline_of(steps), locale)
+  var has_words = false
+  for at, span in spans {
+    expect not span.text.is_empty()
+    if span.role is :words | :verbatim { has_words = true }
+    if span.role is :opening(_) { has_words = false }
+    if span.role is :punctuation { expect has_words }
+    if span.role is :space {
+      expect 0 < at < spans.size - 1 and spans[at + 1].role is not :space
+      if span.text == " " {
+        expect spans[at - 1].role is not :opening(_)
+        expect spans[at + 1].role is not :punctuation | :closing(_)
+      }
+    }
+  }
+}
+
+test "a sentence always has an end" (steps: List<Step>, locale: Locale) {
+  bare = without(text_of(:wrap(:sentence, [outline_of(steps)]), locale), quotes_and_spaces)
+  expect bare.is_empty() or bare.ends_with(".") or bare.ends_with("?") or bare.ends_with("!")
+}
+
+test "a row that ends with an empty piece doesn't end with a separator" (
+  steps: List<Step>,
+  locale: Locale,
+) {
+  spans = spans_of(:wrap(:group, [outline_of(steps), :nothing]), locale)
+  last = spans.last_where(span => span.role is :words | :verbatim | :punctuation) else return
+  if last.role is :punctuation { expect ".?!".contains(last.text) }
+}
+
+test "empty pieces in a list leave no trace" (items: List<(Bool, Wrapper)>, locale: Locale) {
+  var with_empties = List<Outline>(), with_none = List<Outline>()
+  for (is_empty, wrapper) in items {
+    inside: Outline = if is_empty { :nothing } else { :words(:plain) }
+    with_empties.push(:wrap(wrapper, [inside]))
+    if not is_empty { with_none.push(:wrap(wrapper, [inside])) }
+  }
+
+  expect text_of(:wrap(:listed, with_empties), locale) == text_of(:wrap(:listed, with_none), locale)
+}
+
+test "any text at all keeps its letters, and any verbatim text is unchanged" (
+  words: Text,
+  exact: Text,
+  wrapper: Wrapper,
+  locale: Locale,
+) {
+  row: List<Piece> = [punctuate.verbatim(exact), punctuate.text(words), punctuate.title(words)]
+  output = render(wrap(wrapper, row), conventions_of(locale)).text()
+  expect output.contains(exact)
+  expect letters_in(output) == letters_in(exact + words + words)
+}
