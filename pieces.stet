@@ -1,7 +1,7 @@
 // Pieces, and the two ways to make a larger one: in a row, and one inside another.
 
 import ./marks { Mark }
-import ./tokens { Enclosure, Joint, Token, Words }
+import ./tokens { Enclosure, Joint, Token, Words, left_open }
 
 // Part of a text. It belongs to no locale, so one piece can be rendered in several.
 pub type Piece {
@@ -13,6 +13,7 @@ pub type Piece {
   opening: Mark? = none,
   closing: Mark? = none,
 }
+  claim left_open(@body) == 0
 
 // Returns true if the piece has no words. By itself, such a piece renders as nothing.
 pub fn Piece.is_empty(self) -> Bool { @body.is_empty() }

@@ -2,7 +2,7 @@
 
 import ./conventions { Conventions }
 import ./marks { Between, Mark, Survivor, stands_in_for, survivor }
-import ./tokens { Enclosure, Token, Words }
+import ./tokens { Enclosure, Token, Words, left_open }
 import ./typed { Ending }
 
 // `level` is how many of the pile's enclosures close before the mark.
@@ -18,11 +18,16 @@ type Pile {
   // The level just outside the last closing bracket.
   bracket_level: Size = 0,
 }
+  claim every placed in @marks { placed.level <= @closed.size }
 
 // Returns the same tokens, with only the marks that survive, each where the conventions put it.
 pub fn settle(tokens: [Token], conventions: Conventions) -> List<Token> {
+  claim left_open(result) == left_open(tokens)
+
   var out = List<Token>(), open = List<Enclosure>(), pile = Pile {}
   for at, token in tokens {
+    invariant left_open(out) - pile.closed.size == left_open(tokens[..at])
+
     match token {
       :mark(mark) => pile.add(mark, conventions)
       :joint(_) => out.push(token)
@@ -46,6 +51,8 @@ pub fn settle(tokens: [Token], conventions: Conventions) -> List<Token> {
 
 // Writes the words out and starts the next pile, which takes over a full stop that's typed in them.
 fn pile_after(words: Words, edit out: List<Token>, conventions: Conventions) -> Pile {
+  claim left_open(out) == left_open(old out) and result.closed.is_empty()
+
   if words.kind is :ordinary
       and typed.without_full_stop(words.text, conventions.abbreviations) is some(rest) {
     out.push(:words(Words { text: rest, kind: :ordinary }))
@@ -104,8 +111,12 @@ fn Pile.close(edit self, enclosure: Enclosure) {
 
 // Writes the pile out, and empties it.
 fn Pile.flush(edit self, edit out: List<Token>, conventions: Conventions) {
+  claim left_open(out) == left_open(old out) - old @closed.size and @closed.is_empty()
+
   var level = 0
   for placed in @marks {
+    invariant left_open(out) == left_open(old out) - level and 0 <= level <= @closed.size
+
     target = @final_level(placed, level, conventions)
     while level < target {
       out.push(:close)

@@ -28,3 +28,19 @@ fn spelled_out(spans: [Span]) -> Text {
   for span in spans { out.add(span.text) }
   out
 }
+
+// The pairs that are still open after these spans, outermost first. It's none if a closing mark
+// isn't the partner of the innermost open one, or if a span doesn't show the mark that it stands
+// for.
+pub spec fn open_pairs(spans: [Span]) -> [Pair]? {
+  last = spans.last() else return some([])
+  before = try open_pairs(spans[..spans.size - 1])
+  match last.role {
+    :opening(pair) => if last.text == "{pair.open}" { before + [pair] } else { none }
+    :closing(pair) => {
+      is_partner = before.last() == pair and last.text == "{pair.close}"
+      if is_partner { before[..before.size - 1] } else { none }
+    }
+    else => before
+  }
+}

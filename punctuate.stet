@@ -98,6 +98,9 @@ pub fn title(name: Str) -> Piece { italic([read_words(name, :ordinary)]) }
 pub fn quoted_title(name: Str) -> Piece { quote([read_words(name, :ordinary)]) }
 
 pub fn render(piece: Piece, conventions: Conventions) -> Prose {
+  // Every opening mark is closed by its own partner, innermost first.
+  claim prose.open_pairs(result.spans) == some([])
+
   Prose { spans: typeset(settle(piece.tokens(), conventions), conventions) }
 }
 

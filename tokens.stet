@@ -16,3 +16,8 @@ pub type Joint = no_break | no_space
 
 // A `close` ends the innermost enclosure that's open.
 pub type Token = words(Words) | mark(Mark) | joint(Joint) | open(Enclosure) | close
+
+// How many more enclosures the tokens open than they close.
+pub spec fn left_open(tokens: [Token]) -> Int {
+  tokens.sum(token => if token is :open(_) { 1 } else if token is :close { -1 } else { 0 })
+}

@@ -3,9 +3,9 @@
 import ./capitals { capitalized }
 import ./conventions { Conventions, Pair, no_break_space }
 import ./marks { Mark }
-import ./prose { Role, Span }
+import ./prose { Role, Span, open_pairs }
 import ./spacing { space_between, with_required_spaces }
-import ./tokens { Enclosure, Joint, Token, Words }
+import ./tokens { Enclosure, Joint, Token, Words, left_open }
 
 // An enclosure that's open, with the marks that were chosen for it, if it has any.
 type Frame { enclosure: Enclosure, pair: Pair? }
@@ -23,8 +23,12 @@ type Typesetter {
 }
 
 pub fn typeset(tokens: [Token], conventions: Conventions) -> List<Span> {
+  claim if left_open(tokens) == 0 { open_pairs(result) == some([]) }
+
   var setter = Typesetter {}
-  for token in tokens {
+  for at, token in tokens {
+    invariant setter.frames.size == left_open(tokens[..at]) and setter.is_paired()
+
     match token {
       :words(words) => setter.write_words(words, conventions)
       :mark(mark) => setter.write_mark(mark, conventions)
@@ -122,4 +126,8 @@ fn Typesetter.write_space(edit self, space: Char?) {
 
 fn Typesetter.write(edit self, take text: Text, role: Role) {
   @spans.push(Span { text, role, is_italic: @is_italic })
+}
+
+spec fn Typesetter.is_paired(self) -> Bool {
+  open_pairs(@spans) == some(@frames.filter_map(frame => frame.pair))
 }
