@@ -52,6 +52,15 @@ pub fn survivor(
   later: Mark,
   conventions: Conventions,
 ) -> Survivor {
+  // A question or an exclamation never loses its mark, except to another of the same.
+  claim if earlier is :question | :exclamation { result is not :later }
+  claim if later is :question | :exclamation and result is :earlier { earlier == later }
+
+  // Two marks both stay only if the first is one of those or the second is a dash, and the same
+  // mark is repeated only outside a bracket.
+  claim if result is :both { earlier is :question | :exclamation or later is :dash }
+  claim if result is :both and earlier == later { between is :bracket }
+
   if between is not :bracket and earlier == later { return :earlier }
   if earlier.is_tone() {
     return survivor_after_tone(between, later, conventions.keeps_comma_after_question)

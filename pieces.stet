@@ -1,7 +1,7 @@
 // Pieces, and the two ways to make a larger one: in a row, and one inside another.
 
 import ./marks { Mark }
-import ./tokens { Enclosure, Joint, Token, Words, left_open }
+import ./tokens { Enclosure, Joint, Token, Words, left_open, verbatim_in }
 
 // Part of a text. It belongs to no locale, so one piece can be rendered in several.
 pub type Piece {
@@ -14,9 +14,19 @@ pub type Piece {
   closing: Mark? = none,
 }
   claim left_open(@body) == 0
+  claim @body.is_empty() or @body.any(token => token is not :mark(_))
 
 // Returns true if the piece has no words. By itself, such a piece renders as nothing.
 pub fn Piece.is_empty(self) -> Bool { @body.is_empty() }
+
+// The verbatim texts that went into the piece, in order.
+pub spec fn Piece.verbatim_texts(self) -> [Text] { verbatim_in(@body) }
+
+// A piece that's made of others is empty just if they all are, and has the same verbatim texts.
+pub spec fn Piece.is_made_of(self, row: [Piece]) -> Bool {
+  @is_empty() == row.all(piece => piece.is_empty())
+    and @verbatim_texts() == row.flat_map(piece => piece.verbatim_texts())
+}
 
 fn Piece.is_nothing(self) -> Bool { @body.is_empty() and @before.is_empty() }
 
@@ -39,11 +49,19 @@ pub fn join_by(joint: Joint, take row: List<Piece>) -> Piece {
 
 // Puts pieces in a row, with `separator` between those that have words.
 pub fn join(separator: Piece, take row: List<Piece>) -> Piece {
+  claim result.is_empty() == row.all(piece => piece.is_empty())
+  claim if separator.verbatim_texts() == [] { result.is_made_of(row) }
+
   var whole = Piece {}
 
   // The size of the body at the last empty piece, if no words have come since.
   var hole: Size? = none
-  for piece in take row {
+  for at, piece in take row {
+    invariant whole.is_empty() == (old row)[..at].all(each => each.is_empty())
+    invariant if separator.verbatim_texts() == [] {
+      whole.verbatim_texts() == (old row)[..at].flat_map(each => each.verbatim_texts())
+    }
+
     if piece.is_nothing() {
       hole = whole.body.size
       continue
@@ -81,6 +99,9 @@ pub fn set_off(mark: Mark, take inner: Piece) -> Piece {
 }
 
 fn Piece.append(edit self, take next: Piece) {
+  claim @is_empty() == ((old self).is_empty() and next.is_empty())
+  claim @verbatim_texts() == (old self).verbatim_texts() + next.verbatim_texts()
+
   if @is_empty() {
     @before.extend(next.before)
     @opening = next.opening
@@ -89,8 +110,14 @@ fn Piece.append(edit self, take next: Piece) {
     if next.is_nothing() { return }
 
     if @closing is some(mark) { @body.push(:mark(mark)) }
-    for mark in next.before { @body.push(:mark(mark)) }
+    for mark in next.before {
+      invariant verbatim_in(@body) == verbatim_in(old @body)
+
+      @body.push(:mark(mark))
+    }
+
     if next.opening is some(mark) { @body.push(:mark(mark)) }
+    prove verbatim_in(@body) == verbatim_in(old @body)
     @body.append(take next.body)
   }
 
@@ -99,15 +126,16 @@ fn Piece.append(edit self, take next: Piece) {
 
 // Drops the separators that come after the last words and before the position `end`.
 fn Piece.drop_separators_up_to(edit self, end: Size) {
+  claim @is_empty() == (old self).is_empty() and @verbatim_texts() == (old self).verbatim_texts()
+
   if @is_empty() {
     @before.retain(mark => not mark.is_separator)
     return
   }
 
-  rest = @body.split_off(end)
-  last_words = @body.find_last_where(token => token is :words(_)) else panic("a body has words")
-  var tail = @body.split_off(last_words)
-  tail.retain(token => not (token is :mark(mark) and mark.is_separator))
-  @body.append(tail)
-  @body.append(rest)
+  var at = end
+  while at > 0 and @body[at - 1] is not :words(_) {
+    at -= 1
+    if @body[at] is :mark(mark) and mark.is_separator { _ = @body.remove(at) }
+  }
 }

@@ -2,7 +2,7 @@
 
 import ./conventions { Conventions }
 import ./marks { Between, Mark, Survivor, stands_in_for, survivor }
-import ./tokens { Enclosure, Token, Words, left_open }
+import ./tokens { Enclosure, Token, Words, left_open, verbatim_in }
 import ./typed { Ending }
 
 // `level` is how many of the pile's enclosures close before the mark.
@@ -23,10 +23,13 @@ type Pile {
 // Returns the same tokens, with only the marks that survive, each where the conventions put it.
 pub fn settle(tokens: [Token], conventions: Conventions) -> List<Token> {
   claim left_open(result) == left_open(tokens)
+  claim verbatim_in(result) == verbatim_in(tokens)
+  claim if tokens.is_empty() { result.is_empty() }
 
   var out = List<Token>(), open = List<Enclosure>(), pile = Pile {}
   for at, token in tokens {
     invariant left_open(out) - pile.closed.size == left_open(tokens[..at])
+    invariant verbatim_in(out) == verbatim_in(tokens[..at])
 
     match token {
       :mark(mark) => pile.add(mark, conventions)
@@ -112,6 +115,7 @@ fn Pile.close(edit self, enclosure: Enclosure) {
 // Writes the pile out, and empties it.
 fn Pile.flush(edit self, edit out: List<Token>, conventions: Conventions) {
   claim left_open(out) == left_open(old out) - old @closed.size and @closed.is_empty()
+  claim verbatim_in(out) == verbatim_in(old out)
 
   var level = 0
   for placed in @marks {

@@ -10,7 +10,11 @@ pub data Span { text: Text, role: Role, is_italic: Bool }
 pub data Prose { spans: List<Span> }
 
 // Returns the prose as plain text, in which italics don't show.
-pub fn Prose.text(self) -> Text { spelled_out(@spans) }
+pub fn Prose.text(self) -> Text {
+  claim result.bytes == @spans.flat_map(span => span.text.bytes)
+
+  spelled_out(@spans)
+}
 
 // Returns the prose as HTML, escaped, with each italic stretch in an `i` element.
 pub fn Prose.html(self) -> Html {
@@ -43,4 +47,9 @@ pub spec fn open_pairs(spans: [Span]) -> [Pair]? {
     }
     else => before
   }
+}
+
+// The texts of the verbatim spans, in order.
+pub spec fn verbatim_shown(spans: [Span]) -> [Text] {
+  spans.filter_map(span => if span.role is :verbatim { some(span.text) } else { none })
 }

@@ -53,43 +53,85 @@ pub fn abbreviation(words: Str) -> Piece { read_words(words, :abbreviation) }
 
 // Text that comes out exactly as it's given, such as a name, an address or a command.
 pub fn verbatim(exact: Str) -> Piece {
+  claim exact.is_empty()
+    or (result.verbatim_texts().size == 1 and result.verbatim_texts()[0] == exact)
+  claim result.is_empty() == exact.is_empty()
+
   if exact.is_empty() { return empty }
   of_words(Words { text: exact, kind: :verbatim })
 }
 
 // Pieces one after another, with a space between their words.
-pub fn group(take row: List<Piece>) -> Piece { join(empty, row) }
+pub fn group(take row: List<Piece>) -> Piece {
+  claim result.is_made_of(row)
+
+  join(empty, row)
+}
 
 // The pieces that aren't empty, with `separator` between them. It can be a mark, or words.
-pub fn joined(separator: Piece, take row: List<Piece>) -> Piece { join(separator, row) }
+pub fn joined(separator: Piece, take row: List<Piece>) -> Piece {
+  claim if separator.verbatim_texts() == [] { result.is_made_of(row) }
+
+  join(separator, row)
+}
 
 // Pieces that stay on one line, with a nonbreaking space between them, as in "p. 12".
-pub fn tied(take row: List<Piece>) -> Piece { join_by(:no_break, row) }
+pub fn tied(take row: List<Piece>) -> Piece {
+  claim result.is_made_of(row)
+
+  join_by(:no_break, row)
+}
 
 // Pieces with no space between them, such as a title and a possessive ending.
-pub fn glued(take row: List<Piece>) -> Piece { join_by(:no_space, row) }
+pub fn glued(take row: List<Piece>) -> Piece {
+  claim result.is_made_of(row)
+
+  join_by(:no_space, row)
+}
 
 // A sentence, which begins with a capital, and ends with a period unless a stronger mark is there.
-pub fn sentence(take row: List<Piece>) -> Piece { enclose(:sentence, group([group(row), period])) }
+pub fn sentence(take row: List<Piece>) -> Piece {
+  claim result.is_made_of(row)
+
+  enclose(:sentence, group([group(row), period]))
+}
 
 // A quotation, whose marks depend on how many others it's inside. If it's all verbatim, no comma or
 // period moves into it, since a reader would take that for part of the text.
 pub fn quote(take row: List<Piece>) -> Piece {
+  claim result.is_made_of(row)
+
   inner = group(row)
   enclose(if inner.is_all_verbatim() { :exact_quote } else { :quote }, inner)
 }
 
 // A remark in parentheses, or in square brackets if it's inside another.
-pub fn aside(take row: List<Piece>) -> Piece { enclose(:aside, group(row)) }
+pub fn aside(take row: List<Piece>) -> Piece {
+  claim result.is_made_of(row)
+
+  enclose(:aside, group(row))
+}
 
 // A remark with a comma on each side that has more words.
-pub fn between_commas(take row: List<Piece>) -> Piece { set_off(:comma, group(row)) }
+pub fn between_commas(take row: List<Piece>) -> Piece {
+  claim result.is_made_of(row)
+
+  set_off(:comma, group(row))
+}
 
 // A remark with a dash on each side that has more words.
-pub fn between_dashes(take row: List<Piece>) -> Piece { set_off(:dash, group(row)) }
+pub fn between_dashes(take row: List<Piece>) -> Piece {
+  claim result.is_made_of(row)
+
+  set_off(:dash, group(row))
+}
 
 // Italics, or upright type if it's inside italics.
-pub fn italic(take row: List<Piece>) -> Piece { enclose(:italic, group(row)) }
+pub fn italic(take row: List<Piece>) -> Piece {
+  claim result.is_made_of(row)
+
+  enclose(:italic, group(row))
+}
 
 // The title of a whole work, such as a book or a film, which is set in italics.
 pub fn title(name: Str) -> Piece { italic([read_words(name, :ordinary)]) }
@@ -100,6 +142,8 @@ pub fn quoted_title(name: Str) -> Piece { quote([read_words(name, :ordinary)]) }
 pub fn render(piece: Piece, conventions: Conventions) -> Prose {
   // Every opening mark is closed by its own partner, innermost first.
   claim prose.open_pairs(result.spans) == some([])
+  claim prose.verbatim_shown(result.spans) == piece.verbatim_texts()
+  claim if piece.is_empty() { result.spans.is_empty() }
 
   Prose { spans: typeset(settle(piece.tokens(), conventions), conventions) }
 }

@@ -21,3 +21,12 @@ pub type Token = words(Words) | mark(Mark) | joint(Joint) | open(Enclosure) | cl
 pub spec fn left_open(tokens: [Token]) -> Int {
   tokens.sum(token => if token is :open(_) { 1 } else if token is :close { -1 } else { 0 })
 }
+
+// The verbatim texts among the tokens, in order.
+pub spec fn verbatim_in(tokens: [Token]) -> [Text] {
+  tokens.filter_map(token => if token is :words(words) and words.kind is :verbatim {
+    some(words.text)
+  } else {
+    none
+  })
+}

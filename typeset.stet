@@ -3,9 +3,9 @@
 import ./capitals { capitalized }
 import ./conventions { Conventions, Pair, no_break_space }
 import ./marks { Mark }
-import ./prose { Role, Span, open_pairs }
+import ./prose { Role, Span, open_pairs, verbatim_shown }
 import ./spacing { space_between, with_required_spaces }
-import ./tokens { Enclosure, Joint, Token, Words, left_open }
+import ./tokens { Enclosure, Joint, Token, Words, left_open, verbatim_in }
 
 // An enclosure that's open, with the marks that were chosen for it, if it has any.
 type Frame { enclosure: Enclosure, pair: Pair? }
@@ -24,10 +24,13 @@ type Typesetter {
 
 pub fn typeset(tokens: [Token], conventions: Conventions) -> List<Span> {
   claim if left_open(tokens) == 0 { open_pairs(result) == some([]) }
+  claim verbatim_shown(result) == verbatim_in(tokens)
+  claim if tokens.is_empty() { result.is_empty() }
 
   var setter = Typesetter {}
   for at, token in tokens {
     invariant setter.frames.size == left_open(tokens[..at]) and setter.is_paired()
+    invariant verbatim_shown(setter.spans) == verbatim_in(tokens[..at])
 
     match token {
       :words(words) => setter.write_words(words, conventions)
