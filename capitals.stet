@@ -2,7 +2,7 @@
 
 import unicode
 import ./conventions { Conventions }
-import ./typed { is_quote_mark }
+import ./typed { is_invisible, is_quote_mark }
 
 // Returns the text with a capital on its first word, looking past any marks that can open a
 // sentence. A word that doesn't begin with a letter ("3rd", "@ann") is left alone, and so is one
@@ -22,9 +22,6 @@ pub fn capitalized(text: Str, conventions: Conventions) -> Text {
 }
 
 fn can_open_sentence(c: Char) -> Bool {
-  c.is_space()
-    or is_quote_mark(c)
-    or c is '¿' | '¡' | '—' | '…'
-    or unicode.category(c) is :open_punctuation
-    or unicode.is_default_ignorable(c)
+  is_opening = is_quote_mark(c) or unicode.category(c) is :open_punctuation
+  is_opening or is_invisible(c) or c is '¿' | '¡' | '—' | '…'
 }

@@ -23,8 +23,8 @@ pub data Conventions {
   // Whether a comma stays after a quotation or a title that ends in ? or !, as in German:
   // „Wer?“, fragte er.
   keeps_comma_after_question: Bool = false,
-  // Words whose period isn't a full stop when it ends a text or a title. One in lower case also
-  // matches with capitals. Initials and forms such as "U.S." needn't be listed.
+  // Words whose period isn't a full stop when it ends a text or a title. Case matters, so that
+  // "ed." isn't "Ed.". Initials and forms such as "U.S." needn't be listed.
   abbreviations: List<Text> = [],
   // The space that a mark needs before or after it, by the mark's character.
   space_before: Map<Char, Char> = Map(),
@@ -36,17 +36,17 @@ pub data Conventions {
 
 // These lists leave out abbreviations that are also words, such as "No.".
 const english_abbreviations = """
-  al. approx. Assn. Ave. Blvd. Bros. cf. Co. Corp. Dept. Dr. ed. eds. Esq. etc. ibid. Inc. Jr. Ltd.
-  Mr. Mrs. Ms. Mt. p. pp. Prof. Rd. Sr. St. trans. viz. vol. vols. vs.
+  al. approx. Assn. Ave. Blvd. Bros. cf. Co. Corp. Dept. Dr. ed. eds. Esq. etc. Etc. ibid. Ibid.
+  Inc. Jr. Ltd. Mr. Mrs. Ms. Mt. p. pp. Prof. Rd. Sr. St. trans. viz. vol. Vol. vols. vs.
   """
 
 const german_abbreviations = """
-  Abb. al. Aufl. Bd. bzw. ca. Co. Dr. ebd. etc. evtl. f. ff. ggf. Hg. Hrsg. inkl. Jh. Nr. Prof. S.
-  St. Str. usw. vgl.
+  Abb. al. Aufl. Bd. bzw. ca. Co. Dr. ebd. Ebd. etc. evtl. f. ff. ggf. Hg. Hrsg. inkl. Jh. Nr. Prof.
+  S. St. Str. usw. vgl.
   """
 
 const french_abbreviations = """
-  al. apr. av. cf. chap. coll. dir. éd. env. etc. ibid. Inc. M. MM. p. pp. trad.
+  al. apr. av. cf. chap. coll. dir. éd. env. etc. ibid. Ibid. Inc. M. MM. p. pp. trad.
   """
 
 fn word_list(words: Str) -> List<Text> { words.words().map(word => Text(word)) }

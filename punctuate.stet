@@ -149,7 +149,7 @@ pub fn render(piece: Piece, conventions: Conventions) -> Prose {
 }
 
 fn read_words(source: Str, kind: WordKind) -> Piece {
-  if source.chars.all(c => c.is_space() or unicode.is_default_ignorable(c)) { return empty }
+  if source.chars.all(typed.is_invisible) { return empty }
 
   (words, separator) = typed.split_trailing_separator(unicode.trim(source))
   piece = of_words(Words { text: words, kind })

@@ -41,7 +41,7 @@ pub fn without_full_stop(text: Str, abbreviations: [Text]) -> Str? {
   if words.is_empty() or words.ends_with(".") or words.ends_with("…") { return none }
 
   (before, last_word) = unicode.split_suffix_where(text, c => unicode.is_letter(c) or c is '.')
-  is_listed = abbreviations.has(last_word) or abbreviations.has(unicode.lower(last_word))
+  is_listed = abbreviations.has(last_word)
   if is_listed or is_dotted(last_word) or is_initial(before, last_word) { none } else { words }
 }
 
@@ -58,7 +58,7 @@ fn is_initial(before: Str, word: Str) -> Bool {
 }
 
 pub fn ending_of(text: Str) -> Ending {
-  (inside, after) = unicode.split_suffix_where(text, c => is_quote_mark(c) or c.is_space())
+  (inside, after) = unicode.split_suffix_where(text, c => is_quote_mark(c) or is_invisible(c))
   (_, run) = unicode.split_suffix_where(inside, c => counts_as(c) is not none)
 
   var ending = Ending { is_quoted: after.chars.any(is_quote_mark) }
@@ -82,3 +82,5 @@ fn counts_as(c: Char) -> Mark? {
 pub fn is_quote_mark(c: Char) -> Bool {
   c is '"' | '\'' or unicode.category(c) is :initial_punctuation | :final_punctuation
 }
+
+pub fn is_invisible(c: Char) -> Bool { c.is_space() or unicode.is_default_ignorable(c) }

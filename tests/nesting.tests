@@ -35,3 +35,10 @@ test "text is trimmed, and verbatim text isn't" {
   expect us(quote([text(" a  b\n")])) == "“a  b”"
   expect us(quote([verbatim(" a  b\n")])) == "“ a  b\n”"
 }
+
+test "marks still pair three thousand levels down" {
+  var piece = text("a")
+  for _ in 0..1000 { piece = quote([aside([quote([piece])])]) }
+
+  expect us(piece) == "“(‘“[‘".repeat(500) + "a" + "’]”’)”".repeat(500)
+}

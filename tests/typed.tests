@@ -17,6 +17,11 @@ test "an abbreviation's period also ends the sentence" {
   expect us(sentence([aside([acme])])) == "(Acme Inc.)."
 }
 
+test "an invisible character after a mark doesn't hide it" {
+  expect us(sentence([abbreviation("Inc.\u{200e}")])) == "Inc.\u{200e}"
+  expect us(sentence([title("Who?\u{200b}")])) == "Who?\u{200b}"
+}
+
 test "an abbreviation's period absorbs no other mark" {
   expect us(group([abbreviation("Wm."), comma, abbreviation("Wm."), question_mark])) == "Wm., Wm.?"
   expect us(group([quoted_title("Monsters, Inc."), comma, text("a film")]))
@@ -32,7 +37,7 @@ test "abbreviations in ordinary text are known by the locale's list, or by their
 }
 
 test "any other typed period is a full stop" {
-  words = each("I said no", "Use plan B", "See example.com", "It is 3.5", "I can’t")
+  words = each("I said no", "Use plan B", "See example.com", "It is 3.5", "I can’t", "I met Ed")
   expect us(group([quote([text("{words}.")]), comma, text("he said")])) == "“{words},” he said"
   expect us(group([text("{words}."), comma, text("X")])) == "{words}. X"
   expect us(group([text("{words}."), question_mark])) == "{words}?"
