@@ -12,8 +12,8 @@ pub fn capitalized(text: Str, conventions: Conventions) -> Text {
   letters = unicode.split_prefix_where(words, unicode.is_letter).0
   if letters.chars.any(unicode.is_upper) { return text }
 
-  for (small, capital) in conventions.special_capitals {
-    if words.strip_prefix(small) is some(rest) { return "{opening}{capital}{rest}" }
+  for special in conventions.special_capitals {
+    if words.strip_prefix(special.small) is some(rest) { return "{opening}{special.capital}{rest}" }
   }
 
   var rest = words

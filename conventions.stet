@@ -8,6 +8,10 @@ pub data Pair { open: Char, close: Char }
 // The marks for each depth, outermost first. Deeper levels start over from the first.
 pub type Pairs = List<Pair> where it.size > 0
 
+// A beginning of a word whose capital isn't Unicode's usual one, such as "ij" and "IJ" in Dutch, or
+// "i" and "İ" in Turkish.
+pub data SpecialCapital { small: Text, capital: Text } where small.size > 0 and capital.size > 0
+
 // Where a comma goes when it meets a closing quote mark.
 pub type CommaPlacement = inside | outside | as_written
 
@@ -29,9 +33,8 @@ pub data Conventions {
   // The space that a mark needs before or after it, by the mark's character.
   space_before: Map<Char, Char> = Map(),
   space_after: Map<Char, Char> = Map(),
-  // Beginnings of words whose capitals aren't Unicode's usual ones, such as ("ij", "IJ") in Dutch
-  // and ("i", "İ") in Turkish. The first that matches is used.
-  special_capitals: List<(Text, Text)> = [],
+  // The first of these that a sentence begins with is used.
+  special_capitals: List<SpecialCapital> = [],
 }
 
 // These lists leave out abbreviations that are also words, such as "No.".

@@ -17,6 +17,7 @@ pub type Conventions = locale.Conventions
 pub type CommaPlacement = locale.CommaPlacement
 pub type Pair = locale.Pair
 pub type Pairs = locale.Pairs
+pub type SpecialCapital = locale.SpecialCapital
 pub type Prose = prose.Prose
 pub type Span = prose.Span
 pub type Role = prose.Role

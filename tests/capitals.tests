@@ -1,5 +1,5 @@
 import punctuate { Conventions, abbreviation, american, aside, comma, empty, group, quote, render }
-import punctuate { sentence, text, title, verbatim }
+import punctuate { SpecialCapital, sentence, text, title, verbatim }
 import ./helpers { us }
 
 test "a sentence's first word gets a capital, however deep it is" {
@@ -29,7 +29,11 @@ test "a word that has its own form keeps it, and the next word doesn't take the 
 }
 
 test "a locale can have capitals of its own" {
-  dutch = Conventions { ..american, special_capitals: [("ij", "IJ")] }
+  dutch = Conventions {
+    ..american,
+    special_capitals: [SpecialCapital { small: "ij", capital: "IJ" }],
+  }
+
   expect render(sentence([text("ijs")]), dutch).text() == "IJs."
   expect render(sentence([text("ik")]), dutch).text() == "Ik."
 }
