@@ -1,6 +1,5 @@
-// Finished text, and the forms in which a caller can take it.
+// Finished text, as spans that say what each part is.
 
-import markup
 import ./conventions { Pair }
 
 pub type Role = words | verbatim | punctuation | space | opening(Pair) | closing(Pair)
@@ -16,18 +15,7 @@ pub fn Prose.text(self) -> Text {
   spelled_out(@spans)
 }
 
-// Returns the prose as HTML, escaped, with each italic stretch in an `i` element.
-pub fn Prose.html(self) -> Html {
-  var stretches = List<Html>()
-  for spans in @spans.chunks_by(span => span.is_italic) {
-    words = spelled_out(spans)
-    stretches.push(if spans[0].is_italic { "<i>{words}</i>" } else { "{words}" })
-  }
-
-  "{stretches}"
-}
-
-fn spelled_out(spans: [Span]) -> Text {
+pub fn spelled_out(spans: [Span]) -> Text {
   var out = ""
   for span in spans { out.add(span.text) }
   out

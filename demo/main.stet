@@ -3,6 +3,7 @@
 import punctuate { Piece, abbreviation, american, aside, between_dashes, british, colon, comma }
 import punctuate { french, german, joined, question_mark, quote, quoted_title, render, sentence }
 import punctuate { empty, group, text, tied, title }
+import punctuate/html { to_html }
 
 // Any field but the title may be blank.
 data Book { author: Str = "", title: Str, city: Str = "", publisher: Str = "", page: Str = "" }
@@ -39,5 +40,5 @@ fn main() {
     Book { title: "Beowulf", publisher: "Faber" },
   ]
 
-  for book in books { Console.print(render(entry(book), american).html().text()) }
+  for book in books { Console.print(to_html(render(entry(book), american)).text()) }
 }

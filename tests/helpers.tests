@@ -1,9 +1,10 @@
 import punctuate { Piece, american, british, french, german, render }
+import punctuate/html as pages { to_html }
 
 pub fn us(piece: Piece) -> Text { render(piece, american).text() }
 pub fn uk(piece: Piece) -> Text { render(piece, british).text() }
 pub fn de(piece: Piece) -> Text { render(piece, german).text() }
-pub fn html(piece: Piece) -> Text { render(piece, american).html().into_text() }
+pub fn html(piece: Piece) -> Text { to_html(render(piece, american)).into_text() }
 
 // Shows a no-break space as ~, and a narrow one as ^.
 pub fn visible(output: Str) -> Text { output.replace("\u{a0}", "~").replace("\u{202f}", "^") }
