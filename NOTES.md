@@ -11,3 +11,15 @@
 4. An empty piece leaves nothing behind: no separator, no pair of quotes, no space.
 5. None of my words is lost or moved, and a question never loses its question mark.
 6. A line never breaks before a mark, or inside quote marks, where my locale puts a space.
+
+## Other rules
+- A mark is dropped if there are no words before it in its quotation, aside or sentence, or in the whole text. It's also dropped if only empty pieces come before it in its row.
+- A separator at the end of a row is dropped if an empty piece follows it, and otherwise kept, as in `Dear Ann,`. Between two sets of words it stays, even beside an empty piece.
+- Of a semicolon and a colon, the first stays. `?` and `!` both stay. A dash stays after `?`, `!` or a period that it touches, and so does a semicolon or a colon after `“Who?”`.
+- A quoted or bracketed sentence loses its period if the sentence around it goes on: `“I am here” (Smith 1999).`
+- Only `sentence` adds a capital. A first word that begins with a digit or a symbol, or has capitals of its own (`iPhone`), is left alone.
+- No comma or period moves across a bracket, or into a quotation that's all verbatim: `Type “rm x”.`
+- A mark that ends verbatim text stands in for the same mark after it, and its `?` or `!` for a period. Any other mark is added: `Yahoo!, the firm`.
+- A typed ellipsis or dash at the end of a text stays, and can end a sentence. A typed run such as `?!` stays whole.
+- Text that's only whitespace or invisible characters is empty. Verbatim text is empty only if it has no bytes.
+- A locale's nonbreaking spaces also go beside marks inside ordinary text, in place of any typed space, but not inside a word such as `10:30`.

@@ -1,5 +1,5 @@
 import punctuate { Piece, american, british, french, german, render }
-import punctuate/html as pages { to_html }
+import punctuate/html { to_html }
 
 pub fn us(piece: Piece) -> Text { render(piece, american).text() }
 pub fn uk(piece: Piece) -> Text { render(piece, british).text() }
