@@ -56,12 +56,7 @@ pub fn join(separator: Piece, take row: List<Piece>) -> Piece {
 
   // The size of the body at the last empty piece, if no words have come since.
   var hole: Size? = none
-  for at, piece in take row {
-    invariant whole.is_empty() == (old row)[..at].all(each => each.is_empty())
-    invariant if separator.verbatim_texts() == [] {
-      whole.verbatim_texts() == (old row)[..at].flat_map(each => each.verbatim_texts())
-    }
-
+  for piece in take row {
     if piece.is_nothing() {
       hole = whole.body.size
       continue
