@@ -1,0 +1,28 @@
+// Entries made from catalogue fields, any of which may end in a period.
+
+import punctuate { aside, between_commas, colon, comma, joined, sentence, text, title }
+import ./helpers { de, html }
+
+test "a field's period doesn't swallow the separator after it" {
+  fields = [text("Kennedy, John F."), title("Profiles in Courage"), text("1956")]
+  expect html(sentence([joined(comma, fields)]))
+    == "Kennedy, John F., <i>Profiles in Courage</i>, 1956."
+
+  imprint = aside([joined(colon, [text("Cambridge, Mass."), text("Harvard Univ. Pr.")])])
+  expect html(sentence([title("Works"), imprint]))
+    == "<i>Works</i> (Cambridge, Mass.: Harvard Univ. Pr.)."
+}
+
+test "a title keeps its period before more words" {
+  expect html(sentence([title("J. Am. Chem. Soc."), text("12"), aside([text("1999")])]))
+    == "<i>J. Am. Chem. Soc.</i> 12 (1999)."
+  expect html(sentence([joined(comma, [title("Phys. Rev. Lett."), title("Ann. Math.")])]))
+    == "<i>Phys. Rev. Lett.</i>, <i>Ann. Math.</i>"
+  expect html(sentence([title("Profiles."), comma, text("1956")])) == "<i>Profiles.</i>, 1956."
+}
+
+test "an ordinal keeps its period before a remark, and at the end of one" {
+  born = between_commas([text("geboren am 5.")])
+  expect de(sentence([text("Ludwig XIV."), born, text("regierte lange")]))
+    == "Ludwig XIV., geboren am 5., regierte lange."
+}
