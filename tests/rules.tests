@@ -191,6 +191,36 @@ test "an abbreviation keeps one period, and a question keeps its mark" (
   }
 }
 
+// Builds an outline with each "done." spelled out as what its position makes it: words and a
+// `period` if they're the last of a quotation, a sentence or the text, or else an abbreviation.
+fn build_spelled_out(outline: Outline, is_last: Bool) -> Piece {
+  match outline {
+    :words(:stopped) if is_last => punctuate.group([punctuate.text("done"), punctuate.period])
+    :words(:stopped) => punctuate.abbreviation("done.")
+    :wrap(wrapper, children) => {
+      ends_here = wrapper is :quote | :sentence or (is_last and wrapper is not :aside)
+      var row = List<Piece>()
+      for at, child in children {
+        words_follow = children[at + 1..].any(later => not build(later).is_empty())
+        row.push(build_spelled_out(child, ends_here and not words_follow))
+      }
+
+      wrap(wrapper, row)
+    }
+    else => build(outline)
+  }
+}
+
+test "a typed period is an abbreviation's, except in the last words" (
+  before: List<Step>,
+  after: List<Step>,
+  locale: Locale,
+) {
+  outline = outline_of(before + [Step.words(:stopped)] + after)
+  spelled_out = build_spelled_out(outline, true)
+  expect text_of(outline, locale) == render(spelled_out, conventions_of(locale)).text()
+}
+
 test "no mark or space is out of place" (steps: List<Step>, locale: Locale) {
   spans = spans_of(outline_of(steps), locale)
   var has_words = false
