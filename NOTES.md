@@ -7,10 +7,11 @@
 ## Rules that must always hold
 1. Every quote mark or bracket that the package opens is closed by its own partner, innermost first, at every depth.
 2. Text that I mark verbatim comes out exactly as I gave it.
-3. An abbreviation keeps its period, and at the end of a sentence it doesn't get a second one.
+3. An abbreviation at the end of a sentence has one period. One that I mark, or that's known by the locale's list or its shape, keeps its period everywhere.
 4. An empty piece leaves nothing behind: no separator, no pair of quotes, no space.
 5. None of my words is lost or moved, and a question never loses its question mark.
 6. A line never breaks before a mark, or inside quote marks, where my locale puts a space.
+7. A period that I typed is never lost, unless its words are the last of a quotation, a sentence or the whole text.
 
 ## Other rules
 - A mark is dropped if there are no words before it in its quotation, aside or sentence, or in the whole text. It's also dropped if only empty pieces come before it in its row.

@@ -43,7 +43,16 @@ For a field that may be blank, use `joined`, or put it in a group with its separ
 | An abbreviation's period also ends a sentence, and absorbs nothing else | `Figs, etc., or nuts, etc.` |
 | A mark in brackets doesn't end the sentence around them | `He left (why?).` |
 
-A period that's typed at the end of a `text` or a title counts as an abbreviation's if the word is in the locale's list, or looks like `U.S.` or `Smith, J.`. Any other is a full stop, which these rules may remove, so use `abbreviation` where you know better. NOTES.md has the finer rules.
+NOTES.md has the finer rules.
+
+## A period that you type
+A period at the end of a `text` or a title stays, whatever word it follows, and acts as an abbreviation's does. It stands in for a period after it, and absorbs nothing else: `Kennedy, John F., Profiles in Courage`.
+
+The exception is the last words of a quotation (a quoted title is one), of a sentence or of the whole text. There the period is an abbreviation's only if the word is in the locale's list, or looks like `U.S.` or `Smith, J.`. Any other is a full stop, which the rules above may remove: `“I met Ed,” she said.` Words are still last if only marks, empty pieces, or the end of italics or of a remark follow them, but not if a closing bracket does. So an aside keeps its last period, as in `(Harvard Univ. Pr.).`, unless a sentence or a quotation inside it ends there.
+
+This has two limits:
+- A full stop that isn't in the last words stays too, so the title `Profiles.` before a comma gives `Profiles.,`.
+- An unlisted abbreviation that is the last words can still lose its period, as in `Is it in Cambridge, Mass?`, unless you mark it with `abbreviation`.
 
 ## Locales
 `american`, `british`, `german` and `french` are values of `Conventions` (conventions.stet). Change one, as in `Conventions { ..american, keeps_comma_after_question: true }` for Chicago's `“Who?,” the story`, or write your own, which needs only `quotes`. They cover languages that put spaces between words and use these marks. The package doesn't add Spanish `¿` and `¡`, and doesn't turn quote marks that are typed inside a text into the locale's.
@@ -56,6 +65,6 @@ These hold for any piece and any conventions, whenever the call returns.
 - In the rule for two marks that meet, a `?` or `!` is absorbed only by another of the same, and a mark is repeated only outside a bracket. Applying that rule to a whole pile, and to typed marks, is only tested.
 
 ## What's only tested
-Examples and generated pieces check the rest: which marks each depth gets, italics, that no words are lost, that an abbreviation has one period, that an empty piece leaves no separator, where commas move, capitals, spaces and HTML. That `render` never panics is also only tested.
+Examples and generated pieces check the rest: which marks each depth gets, italics, that no words are lost, that an abbreviation has one period, which typed periods stay, that an empty piece leaves no separator, where commas move, capitals, spaces and HTML. That `render` never panics is also only tested.
 
 Time grows with the size of the text times its depth, and neither has a limit. Half a million sentences take about three seconds, and 20,000 levels of quoted sentences about ten.

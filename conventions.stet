@@ -27,8 +27,8 @@ pub data Conventions {
   // Whether a comma stays after a quotation or a title that ends in ? or !, as in German:
   // „Wer?“, fragte er.
   keeps_comma_after_question: Bool = false,
-  // Words whose period isn't a full stop when it ends a text or a title. Case matters, so that
-  // "ed." isn't "Ed.". Initials and forms such as "U.S." needn't be listed.
+  // Words whose period stays even at the end of a quotation, a sentence or the whole text. Case
+  // matters, so that "ed." isn't "Ed.". Initials and forms such as "U.S." needn't be listed.
   abbreviations: List<Text> = [],
   // The space that a mark needs before or after it, by the mark's character.
   space_before: Map<Char, Char> = Map(),

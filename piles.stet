@@ -40,7 +40,7 @@ pub fn settle(tokens: [Token], conventions: Conventions) -> List<Token> {
         pile.flush(edit out, conventions)
         if token is :open(enclosure) { open.push(enclosure) }
         if token is :words(words) {
-          pile = pile_after(words, edit out, conventions)
+          pile = pile_after(words, open, tokens[at + 1..], edit out, conventions)
         } else {
           out.push(token)
         }
@@ -53,11 +53,19 @@ pub fn settle(tokens: [Token], conventions: Conventions) -> List<Token> {
 }
 
 // Writes the words out and starts the next pile, which takes over a full stop that's typed in them.
-fn pile_after(words: Words, edit out: List<Token>, conventions: Conventions) -> Pile {
+// Only last words can end in a full stop. Any other typed period stays, as an abbreviation's does.
+fn pile_after(
+  words: Words,
+  open: [Enclosure],
+  after: [Token],
+  edit out: List<Token>,
+  conventions: Conventions,
+) -> Pile {
   claim left_open(out) == left_open(old out) and result.closed.is_empty()
 
   if words.kind is :ordinary
-      and typed.without_full_stop(words.text, conventions.abbreviations) is some(rest) {
+      and typed.without_full_stop(words.text, conventions.abbreviations) is some(rest)
+      and are_last_words(open, after) {
     out.push(:words(Words { text: rest, kind: :ordinary }))
     var pile = Pile { ending: typed.ending_of(rest) }
     pile.add(:period, conventions)
@@ -66,6 +74,28 @@ fn pile_after(words: Words, edit out: List<Token>, conventions: Conventions) -> 
 
   out.push(:words(words))
   Pile { ending: typed.ending_of(words.text), follows_verbatim: words.kind is :verbatim }
+}
+
+// Returns true if the words before `after` are the last of a quotation, a sentence or the whole
+// text.
+fn are_last_words(open: [Enclosure], after: [Token]) -> Bool {
+  var depth = open.size
+  for token in after {
+    match token {
+      :words(_) | :open(_) => return false
+      :mark(_) | :joint(_) => {}
+      :close => {
+        depth -= 1
+        match open[depth] {
+          :quote | :exact_quote | :sentence => return true
+          :aside => return false
+          :italic | :remark => {}
+        }
+      }
+    }
+  }
+
+  true
 }
 
 // Returns true if the next words continue a sentence that's already open.

@@ -38,7 +38,8 @@ pub const question_mark: Piece = of_mark(:question)
 pub const exclamation_mark: Piece = of_mark(:exclamation)
 
 // Ordinary words, without the whitespace around them. A mark that's typed at either end follows the
-// same rules as one that's a piece of its own.
+// same rules as one that's a piece of its own. But a period at the end acts as an abbreviation's,
+// unless these are the last words of a quotation, a sentence or the whole text.
 pub fn text(words: Str) -> Piece {
   (mark, rest) = typed.split_leading_mark(unicode.trim(words))
   if mark is some(first) {

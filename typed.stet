@@ -32,8 +32,8 @@ pub fn split_trailing_separator(text: Str) -> (Str, Mark?) {
   if mark.is_separator and not words.is_empty() { (words, mark) } else { (text, none) }
 }
 
-// Returns the text without its last period, if that's a full stop, and none if it belongs to an
-// abbreviation or an ellipsis.
+// Returns the text without its last period, if that looks like a full stop, and none if it belongs
+// to a known abbreviation or an ellipsis.
 pub fn without_full_stop(text: Str, abbreviations: [Text]) -> Str? {
   from text
 

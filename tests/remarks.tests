@@ -35,9 +35,9 @@ test "a dash absorbs a comma, and gives way to a semicolon" {
   expect us(group([text("a"), remark, semicolon, text("c")])) == "a—b; c"
 }
 
-test "a remark loses its full stop, but not its question mark or an abbreviation's period" {
+test "a remark in the middle of a sentence keeps its typed period or question mark" {
   expect us(sentence([text("he"), between_commas([text("I knew.")]), text("left")]))
-    == "He, I knew, left."
+    == "He, I knew., left."
   expect us(sentence([text("he"), between_dashes([text("why?")]), text("left")])) == "He—why?—left."
   expect us(sentence([text("Al"), between_commas([text("Jr.")]), text("left")])) == "Al, Jr., left."
   expect us(group([text("Know thyself."), dash, text("Thales")])) == "Know thyself.—Thales"

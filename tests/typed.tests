@@ -1,5 +1,5 @@
 import punctuate { abbreviation, aside, colon, comma, empty, group, joined, period, question_mark }
-import punctuate { quote, quoted_title, semicolon, sentence, text, title, verbatim }
+import punctuate { between_commas, quote, quoted_title, semicolon, sentence, text, title, verbatim }
 import ./helpers { de, html, uk, us }
 
 test "a title's question mark ends a quoted sentence, and the sentence around that" {
@@ -33,14 +33,31 @@ test "an abbreviation's period absorbs no other mark" {
 test "abbreviations in ordinary text are known by the locale's list, or by their shape" {
   name = each("and so on, Etc.", "the U.S.", "a Ph.D.", "Smith, J.", "J. R.", "Sartre, J.-P.", "É.")
   expect us(joined(comma, [text(name), text("x")])) == "{name}, x"
+  expect us(group([quote([text(name)]), comma, text("x")])) == "“{name},” x"
+  expect de(group([quote([text("a usw.")]), comma, text("x")])) == "„a usw.“, x"
   expect de(joined(comma, [text("a usw."), text("z. B."), text("x")])) == "a usw., z. B., x"
 }
 
-test "any other typed period is a full stop" {
+test "any other typed period is a full stop only in the last words" {
   words = each("I said no", "Use plan B", "See example.com", "It is 3.5", "I can’t", "I met Ed")
   expect us(group([quote([text("{words}.")]), comma, text("he said")])) == "“{words},” he said"
-  expect us(group([text("{words}."), comma, text("X")])) == "{words}. X"
+  expect us(group([text("{words}."), comma, text("X")])) == "{words}., X"
   expect us(group([text("{words}."), question_mark])) == "{words}?"
+}
+
+test "words are last through marks, empty pieces, italics and remarks" {
+  ed = each(title("Ed."), between_commas([text("Ed.")]), group([text("Ed."), comma, empty]))
+  expect us(group([quote([ed]), comma, text("she said")])) == "“Ed,” she said"
+  expect us(group([sentence([ed, question_mark]), text("Yes")])) == "Ed? Yes"
+  expect us(group([ed, empty, question_mark])) == "Ed?"
+}
+
+test "an aside keeps its last typed period, unless a sentence or a quotation ends there" {
+  press = text("Univ. Pr.")
+  expect us(sentence([aside([press]), text("has it")])) == "(Univ. Pr.) has it."
+  expect us(sentence([quote([aside([press])]), question_mark])) == "“(Univ. Pr.)”?"
+  expect us(sentence([aside([sentence([press])]), text("has it")])) == "(Univ. Pr) has it."
+  expect us(sentence([aside([quote([press])]), text("has it")])) == "(“Univ. Pr”) has it."
 }
 
 test "an ellipsis is kept whole, and ends a sentence" {
