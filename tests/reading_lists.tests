@@ -1,7 +1,8 @@
 // Entries made from catalogue fields, any of which may end in a period.
 
-import punctuate { aside, between_commas, colon, comma, joined, sentence, text, title }
-import ./helpers { de, html }
+import punctuate { aside, between_commas, colon, comma, joined, period, quoted_title, sentence }
+import punctuate { text, title }
+import ./helpers { de, html, uk }
 
 test "a field's period doesn't swallow the separator after it" {
   fields = [text("Kennedy, John F."), title("Profiles in Courage"), text("1956")]
@@ -25,4 +26,11 @@ test "an ordinal keeps its period before a remark, and at the end of one" {
   born = between_commas([text("geboren am 5.")])
   expect de(sentence([text("Ludwig XIV."), born, text("regierte lange")]))
     == "Ludwig XIV., geboren am 5., regierte lange."
+}
+
+test "fields that are joined by periods get one each" {
+  fields = [text("Lee, Ann B."), quoted_title("On courage."), title("Profiles."), text("1956")]
+  entry = sentence([joined(period, fields)])
+  expect html(entry) == "Lee, Ann B. “On courage.” <i>Profiles.</i> 1956."
+  expect uk(entry) == "Lee, Ann B. ‘On courage.’ Profiles. 1956."
 }

@@ -1,0 +1,41 @@
+// The period that ends a quotation or another inner piece, when the sentence around it goes on.
+
+import punctuate { aside, colon, comma, dash, group, period, question_mark, quote, semicolon }
+import punctuate { sentence, text }
+import ./helpers { de, uk, us }
+
+test "a period after a quoted sentence is written once" {
+  piece = sentence([quote([sentence([text("go")])]), period, text("Then he left")])
+  expect us(piece) == "“Go.” Then he left."
+  expect uk(piece) == "‘Go.’ Then he left."
+}
+
+test "a separator after a dropped period is written, and placed as usual" {
+  piece = sentence([quote([text("I am here."), comma]), text("she said")])
+  expect us(piece) == "“I am here,” she said."
+  expect de(piece) == "„I am here“, she said."
+
+  go = sentence([text("go")])
+  expect us(sentence([quote([text("go."), semicolon]), text("x")])) == "“Go;” x."
+  expect us(sentence([quote([go, period, colon]), text("x")])) == "“Go:” x."
+}
+
+test "a separator before a dropped period is written too" {
+  expect us(sentence([quote([sentence([text("go,")])]), text("x")])) == "“Go,” x."
+  expect us(sentence([quote([sentence([text("figs etc.,")])]), text("x")])) == "“Figs etc.,” x."
+  expect us(sentence([quote([sentence([text("I was"), dash])]), text("x")])) == "“I was—” x."
+}
+
+test "a full stop gives way to a later mark, and goes if there's none" {
+  ed = text("I met Ed.")
+  expect us(sentence([quote([ed]), comma, text("she said")])) == "“I met Ed,” she said."
+  expect us(sentence([quote([sentence([ed])]), aside([text("Smith 1999")])]))
+    == "“I met Ed” (Smith 1999)."
+  expect us(sentence([text("he came."), question_mark])) == "He came?"
+}
+
+test "a period that a question mark absorbs takes no separator with it" {
+  who = quote([text("Who?")])
+  expect us(group([who, semicolon, period, text("x")])) == "“Who?”; x"
+  expect us(group([sentence([who, semicolon]), sentence([text("x")])])) == "“Who?” X."
+}
