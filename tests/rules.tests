@@ -221,6 +221,76 @@ test "a typed period is an abbreviation's, except in the last words" (
   expect text_of(outline, locale) == render(spelled_out, conventions_of(locale)).text()
 }
 
+// The end of an inner piece, and the marks that come just before it.
+type Layer { signs: Signs, inner: Inner }
+type Signs = List<Sign> where it.size <= 3
+type Layers = List<Layer> where it.size <= 3
+type Inner = quote | sentence | aside | italic | commas
+
+// Nests the words in the layers, innermost first.
+fn layered(first: Sample, layers: [Layer]) -> Outline {
+  var outline = Outline.words(first)
+  for layer in layers {
+    wrapper = Wrapper.from_name(layer.inner.name) else panic("every Inner is a Wrapper")
+    outline = :wrap(wrapper, followed_by(outline, layer.signs))
+  }
+
+  outline
+}
+
+fn followed_by(outline: Outline, signs: [Sign]) -> List<Outline> {
+  [outline] + signs.map(sign => Outline.sign(sign))
+}
+
+// A sentence always has a period, so it becomes a quotation, whose marks meet by the same rules.
+fn without_full_stops(outline: Outline) -> Outline {
+  match outline {
+    :words(:stopped) => :words(:plain)
+    :wrap(wrapper, children) => {
+      kept = children.filter(child => child is not :sign(:period))
+      :wrap(if wrapper is :sentence { :quote } else { wrapper }, kept.map(without_full_stops))
+    }
+    else => outline
+  }
+}
+
+// Returns the marks that are written when a sentence begins with the outline, and goes on.
+fn marks_before_more_words(outline: Outline, locale: Locale) -> List<Text> {
+  spans = spans_of(:wrap(:sentence, [outline, :words(:asking)]), locale)
+  spans.filter(span => span.role is :punctuation).map(span => span.text)
+}
+
+test "where no period is written, the marks are those that there would be without any" (
+  layers: Layers,
+  last_signs: Signs,
+  locale: Locale,
+) {
+  first = each(Sample.plain, :asking, :trailing, :stopped)
+  quoted = layered(first, [Layer { signs: [], inner: :quote }] + layers)
+  inner = if first is :stopped { quoted } else { layered(first, layers) }
+
+  outline = Outline.wrap(:group, followed_by(inner, last_signs))
+  marks = marks_before_more_words(outline, locale)
+  if not marks.has(".") {
+    expect marks == marks_before_more_words(without_full_stops(outline), locale)
+  }
+}
+
+test "a period after a quotation is written as if the sentence ended there" (
+  layers: Layers,
+  last_signs: Signs,
+  locale: Locale,
+) {
+  inner = layered(each(Sample.plain, :stopped, :shortened), layers)
+  quotation = Outline.wrap(:quote, followed_by(inner, last_signs))
+  ended = text_of(:wrap(:sentence, [quotation]), locale)
+
+  // These absorb the period, which the test above covers.
+  if ended.contains("?") or ended.contains("!") { return }
+  expect text_of(:wrap(:sentence, [quotation, :sign(:period), :words(:plain)]), locale)
+    == "{ended} one."
+}
+
 test "no mark or space is out of place" (steps: List<Step>, locale: Locale) {
   spans = spans_of(outline_of(steps), locale)
   var has_words = false
