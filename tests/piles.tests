@@ -16,6 +16,11 @@ test "of a semicolon and a colon, the first stays" {
   expect uk(group([text("A"), semicolon, empty, colon, text("b")])) == "A; b"
 }
 
+test "a mark that's both inside and after an inner piece still absorbs a weaker one" {
+  inner = italic([text("A"), each(empty, period), semicolon])
+  expect uk(group([inner, semicolon, comma, text("b")])) == "A; b"
+}
+
 test "a question mark and an exclamation mark both stay, once each" {
   expect uk(group([text("A"), question_mark, exclamation_mark, question_mark])) == "A?!"
   expect uk(sentence([quote([text("Fire"), exclamation_mark]), question_mark])) == "‘Fire!’?"
