@@ -1,8 +1,7 @@
 # Notes
 
 ## Open questions
-- **Is `(apples, etc.).` "two periods"?** We say no, as the style guides do. The sentence ends with the bracket and not with the abbreviation, so it keeps its own period. Across a closing quote or the end of italics there is only ever one.
-- **Does a comma count as weaker than the period of a quoted sentence?** We say no, since that would give `“I am here.” she said`. The last period inside a quotation gives way to the mark that follows the quotation.
+- **Is a separator at the very end of a sentence "between two sets of words"** if another sentence follows? We say no, so rule 8 doesn't cover it. It goes even where a `?` ends the sentence in place of a period: a sentence of `“Who?”` and a semicolon gives `“Who?” Nobody knew.`
 
 ## Rules that must always hold
 1. Every quote mark or bracket that the package opens is closed by its own partner, innermost first, at every depth.
@@ -12,12 +11,14 @@
 5. None of my words is lost or moved, and a question never loses its question mark.
 6. A line never breaks before a mark, or inside quote marks, where my locale puts a space.
 7. A period that I typed is never lost, unless its words are the last of a quotation, a sentence or the whole text.
+8. A mark that I put between two sets of words is never lost to a period that isn't itself written.
 
 ## Other rules
 - A mark is dropped if there are no words before it in its quotation, aside or sentence, or in the whole text. It's also dropped if only empty pieces come before it in its row.
 - A separator at the end of a row is dropped if an empty piece follows it, and otherwise kept, as in `Dear Ann,`. Between two sets of words it stays, even beside an empty piece.
 - Of a semicolon and a colon, the first stays. `?` and `!` both stay. A dash stays after `?`, `!` or a period that it touches, and so does a semicolon or a colon after `“Who?”`.
-- A quoted or bracketed sentence loses its period if the sentence around it goes on: `“I am here” (Smith 1999).`
+- A quoted or bracketed sentence loses its period if the sentence around it goes on: `“I am here” (Smith 1999).` So does a `period` piece at the end of italics, unless it follows a quotation.
+- The mark that ends a remark doesn't come back when a quoted or bracketed sentence loses its period: `“He left, of course” (Smith 1999).`
 - Only `sentence` adds a capital. A first word that begins with a digit or a symbol, or has capitals of its own (`iPhone`), is left alone.
 - No comma or period moves across a bracket, or into a quotation that's all verbatim: `Type “rm x”.`
 - A mark that ends verbatim text stands in for the same mark after it, and its `?` or `!` for a period. Any other mark is added: `Yahoo!, the firm`.

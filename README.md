@@ -40,8 +40,10 @@ For a field that may be blank, use `joined`, or put it in a group with its separ
 | The stronger mark absorbs the weaker. From the weakest, they're `,` `—` `;:` `.` `?!` | `A,` and `.` make `A.` |
 | A quotation's `?` or `!` absorbs a period, a comma or the same mark after it | `“Who?” she asked.` |
 | A quotation's other last marks give way to the sentence around it | `“I am here,” he said.` |
+| So a comma after a quoted sentence replaces its period, and a period there leaves just one | `“On courage.” 1956.` |
+| A period that's dropped because the sentence goes on takes no other mark with it | A quotation of `Go.` and `,` makes `“Go,” he said.` |
 | An abbreviation's period also ends a sentence, and absorbs nothing else | `Figs, etc., or nuts, etc.` |
-| A mark in brackets doesn't end the sentence around them | `He left (why?).` |
+| A mark in brackets doesn't end the sentence around them | `He left (why?).` and `(apples, etc.).` |
 
 NOTES.md has the finer rules.
 
@@ -65,6 +67,6 @@ These hold for any piece and any conventions, whenever the call returns.
 - In the rule for two marks that meet, a `?` or `!` is absorbed only by another of the same, and a mark is repeated only outside a bracket. Applying that rule to a whole pile, and to typed marks, is only tested.
 
 ## What's only tested
-Examples and generated pieces check the rest: which marks each depth gets, italics, that no words are lost, that an abbreviation has one period, which typed periods stay, that an empty piece leaves no separator, where commas move, capitals, spaces and HTML. That `render` never panics is also only tested.
+Examples and generated pieces check the rest: which marks each depth gets, italics, that no words are lost, that an abbreviation has one period, which typed periods stay, that a dropped period takes no other mark with it, that an empty piece leaves no separator, where commas move, capitals, spaces and HTML. That `render` never panics is also only tested.
 
 Time grows with the size of the text times its depth, and neither has a limit. Half a million sentences take about three seconds, and 20,000 levels of quoted sentences about ten.

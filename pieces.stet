@@ -14,7 +14,7 @@ pub type Piece {
   closing: Mark? = none,
 }
   claim left_open(@body) == 0
-  claim @body.is_empty() or @body.any(token => token is not :mark(_))
+  claim @body.is_empty() or @body.any(token => token is not :mark(_) | :remark_end(_))
 
 // Returns true if the piece has no words. By itself, such a piece renders as nothing.
 pub fn Piece.is_empty(self) -> Bool { @body.is_empty() }
@@ -104,7 +104,7 @@ fn Piece.append(edit self, take next: Piece) {
   } else {
     if next.is_nothing() { return }
 
-    if @closing is some(mark) { @body.push(:mark(mark)) }
+    if @closing is some(mark) { @body.push(:remark_end(mark)) }
     for mark in next.before {
       invariant verbatim_in(@body) == verbatim_in(old @body)
 
@@ -131,6 +131,6 @@ fn Piece.drop_separators_up_to(edit self, end: Size) {
   var at = end
   while at > 0 and @body[at - 1] is not :words(_) {
     at -= 1
-    if @body[at] is :mark(mark) and mark.is_separator { _ = @body.remove(at) }
+    if @body[at] is :mark(mark) | :remark_end(mark) and mark.is_separator { _ = @body.remove(at) }
   }
 }

@@ -5,8 +5,9 @@ import ./marks { Between, Mark, Survivor, stands_in_for, survivor }
 import ./tokens { Enclosure, Token, Words, left_open, verbatim_in }
 import ./typed { Ending }
 
-// `level` is how many of the pile's enclosures close before the mark.
-type Placed { mark: Mark, level: Size }
+// `level` is how many of the pile's enclosures close before the mark. If it has absorbed the same
+// mark further out, `reach` is that one's level, and it meets later marks as if it stood there.
+type Placed { mark: Mark, level: Size, reach: Size }
 
 // All that has come since the last words.
 type Pile {
@@ -17,6 +18,8 @@ type Pile {
   closed: List<Enclosure> = [],
   // The level just outside the last closing bracket.
   bracket_level: Size = 0,
+  // The level of the last period, even an absorbed one, unless a mark has come further out.
+  period_level: Size? = none,
 }
   claim every placed in @marks { placed.level <= @closed.size }
 
@@ -32,11 +35,14 @@ pub fn settle(tokens: [Token], conventions: Conventions) -> List<Token> {
     invariant verbatim_in(out) == verbatim_in(tokens[..at])
 
     match token {
-      :mark(mark) => pile.add(mark, conventions)
+      :mark(mark) | :remark_end(mark) => pile.add(mark, conventions)
       :joint(_) => out.push(token)
       :close => pile.close(open.pop() else panic("a piece closes only what it opened"))
       :words(_) | :open(_) => {
-        if pile.has_inner_period() and sentence_goes_on(open, tokens[at..]) { _ = pile.marks.pop() }
+        if pile.leaves_period_out(open, tokens[at..]) {
+          pile.forget_periods(tokens[..at], conventions)
+        }
+
         pile.flush(edit out, conventions)
         if token is :open(enclosure) { open.push(enclosure) }
         if token is :words(words) {
@@ -83,7 +89,7 @@ fn are_last_words(open: [Enclosure], after: [Token]) -> Bool {
   for token in after {
     match token {
       :words(_) | :open(_) => return false
-      :mark(_) | :joint(_) => {}
+      :mark(_) | :remark_end(_) | :joint(_) => {}
       :close => {
         depth -= 1
         match open[depth] {
@@ -104,22 +110,69 @@ fn sentence_goes_on(open: [Enclosure], rest: [Token]) -> Bool {
     and rest.first_where(token => token is :words(_) | :open(:sentence)) is some(:words(_))
 }
 
-// Returns true if the last mark is a period that ends an inner piece, such as a quoted sentence.
-fn Pile.has_inner_period(self) -> Bool {
-  @marks.last() is some(last) and last.mark is :period and last.level < @closed.size
+// Returns true if the pile had a period, but none is to be written before the words in `rest`.
+fn Pile.leaves_period_out(self, open: [Enclosure], rest: [Token]) -> Bool {
+  level = @period_level else return false
+  period_at = @marks.find_where(placed => placed.mark is :period)
+
+  // An inner period is dropped, unless a dash has stayed after it.
+  if @ends_inner_piece(level) and sentence_goes_on(open, rest) {
+    return period_at is none or period_at == @marks.size - 1
+  }
+
+  // Any other is left out only if it was absorbed. Even then, a sentence still has to end.
+  period_at is none and not @ending.marks.has(:period) and not @closed[level..].has(:sentence)
+}
+
+// Returns true if a period at `level` ends an inner piece, such as a quoted sentence. One that
+// follows a quotation doesn't, if only italics end after it.
+fn Pile.ends_inner_piece(self, level: Size) -> Bool {
+  follows_quote = @closed[..level].any(enclosure => enclosure is :quote | :exact_quote)
+  @closed[level..].any(enclosure => enclosure is not :italic or not follows_quote)
+}
+
+// Resolves the pile again without its periods, which brings back the marks that they absorbed. Its
+// tokens are those at the end of `seen`.
+fn Pile.forget_periods(edit self, seen: [Token], conventions: Conventions) {
+  words_at =
+    seen.find_last_where(token => token is :words(_)) else panic("no piece begins with a mark")
+
+  var again = Pile { ending: copy @ending, follows_verbatim: @follows_verbatim }
+  for token in seen[words_at..] {
+    still_open = @closed[again.closed.size..]
+    match token {
+      :close => again.close(still_open[0])
+      :mark(mark) if mark is not :period => again.add(mark, conventions)
+      // A remark has no mark before a period, unless all that the period ended was italics.
+      :remark_end(mark) => if not still_open.is_empty() and still_open.all(end => end is :italic) {
+        again.add(mark, conventions)
+      }
+      else => {}
+    }
+  }
+
+  @marks = again.marks
 }
 
 fn Pile.add(edit self, mark: Mark, conventions: Conventions) {
   // What the new mark absorbs goes even if it's absorbed in turn, as in “Who?”; and then a period.
   @marks = @marks.filter(earlier => @meet(earlier, mark, conventions) is not :later)
-  if @ending_absorbs(mark, conventions) { return }
-  if @marks.all(earlier => @meet(earlier, mark, conventions) is :both) {
-    @marks.push(Placed { mark, level: @closed.size })
+  if not @ending_absorbs(mark, conventions)
+      and @marks.all(earlier => @meet(earlier, mark, conventions) is :both) {
+    @marks.push(Placed { mark, level: @closed.size, reach: @closed.size })
   }
+
+  // A ? or ! never gives way, so it can't take an absorbed mark with it.
+  for edit placed in @marks {
+    if placed.mark == mark and not mark.is_tone() { placed.reach = @closed.size }
+  }
+
+  if @period_level is some(level) and level < @closed.size { @period_level = none }
+  if mark is :period { @period_level = @closed.size }
 }
 
 fn Pile.meet(self, earlier: Placed, later: Mark, conventions: Conventions) -> Survivor {
-  survivor(earlier.mark, @since(earlier.level), later, conventions)
+  survivor(earlier.mark, @since(earlier.reach), later, conventions)
 }
 
 fn Pile.ending_absorbs(self, later: Mark, conventions: Conventions) -> Bool {

@@ -14,8 +14,15 @@ pub data Words { text: Text, kind: WordKind }
 // What takes the place of the space before the next words.
 pub type Joint = no_break | no_space
 
-// A `close` ends the innermost enclosure that's open.
-pub type Token = words(Words) | mark(Mark) | joint(Joint) | open(Enclosure) | close
+// A `close` ends the innermost enclosure that's open. A `remark_end` is the mark that the package
+// puts after a remark, which the caller didn't ask for as such.
+pub type Token =
+  | words(Words)
+  | mark(Mark)
+  | remark_end(Mark)
+  | joint(Joint)
+  | open(Enclosure)
+  | close
 
 // How many more enclosures the tokens open than they close.
 pub spec fn left_open(tokens: [Token]) -> Int {

@@ -34,7 +34,7 @@ pub fn typeset(tokens: [Token], conventions: Conventions) -> List<Span> {
 
     match token {
       :words(words) => setter.write_words(words, conventions)
-      :mark(mark) => setter.write_mark(mark, conventions)
+      :mark(mark) | :remark_end(mark) => setter.write_mark(mark, conventions)
       :joint(joint) => setter.joint = joint
       :open(enclosure) => setter.open(enclosure, conventions)
       :close => setter.close(conventions)

@@ -1,13 +1,21 @@
 // The period that ends a quotation or another inner piece, when the sentence around it goes on.
 
 import punctuate { aside, colon, comma, dash, group, period, question_mark, quote, semicolon }
-import punctuate { sentence, text }
+import punctuate { between_commas, between_dashes, italic, quoted_title, sentence, text }
 import ./helpers { de, uk, us }
 
 test "a period after a quoted sentence is written once" {
   piece = sentence([quote([sentence([text("go")])]), period, text("Then he left")])
   expect us(piece) == "“Go.” Then he left."
   expect uk(piece) == "‘Go.’ Then he left."
+}
+
+test "a period after a quotation acts the same whether or not one was typed inside" {
+  work = quoted_title(each("On courage.", "On courage"))
+  expect us(sentence([work, period, comma, text("1956")])) == "“On courage.” 1956."
+  expect us(sentence([work, period, dash, text("1956")])) == "“On courage.”—1956."
+  expect us(sentence([italic([work, period]), text("1956")])) == "“On courage.” 1956."
+  expect us(sentence([quote([sentence([work])]), text("x")])) == "“‘On courage’” x."
 }
 
 test "a separator after a dropped period is written, and placed as usual" {
@@ -24,6 +32,16 @@ test "a separator before a dropped period is written too" {
   expect us(sentence([quote([sentence([text("go,")])]), text("x")])) == "“Go,” x."
   expect us(sentence([quote([sentence([text("figs etc.,")])]), text("x")])) == "“Figs etc.,” x."
   expect us(sentence([quote([sentence([text("I was"), dash])]), text("x")])) == "“I was—” x."
+}
+
+test "a dropped period uncovers a remark's last mark only if that has words to set off" {
+  commas = between_commas([text("b")])
+  dashes = between_dashes([text("b")])
+  expect us(sentence([quote([sentence([text("a"), commas])]), text("c")])) == "“A, b” c."
+  expect us(sentence([aside([text("a"), dashes, period]), text("c")])) == "(A—b) c."
+  expect us(sentence([quote([text("a"), dashes, period, comma]), text("c")])) == "“A—b,” c."
+  expect us(sentence([text("a"), italic([commas, period]), text("c")])) == "A, b, c."
+  expect us(sentence([text("a"), between_dashes([text("why?")]), period, text("C")])) == "A—why? C."
 }
 
 test "a full stop gives way to a later mark, and goes if there's none" {

@@ -269,11 +269,15 @@ test "where no period is written, the marks are those that there would be withou
   quoted = layered(first, [Layer { signs: [], inner: :quote }] + layers)
   inner = if first is :stopped { quoted } else { layered(first, layers) }
 
-  outline = Outline.wrap(:group, followed_by(inner, last_signs))
-  marks = marks_before_more_words(outline, locale)
-  if not marks.has(".") {
-    expect marks == marks_before_more_words(without_full_stops(outline), locale)
-  }
+  marks = marks_before_more_words(:wrap(:group, followed_by(inner, last_signs)), locale)
+  if marks.has(".") { return }
+
+  // A period after a remark leaves it with no last comma, as the end of a quotation does.
+  outermost = layers.last_where(layer => layer.inner is not :italic or not layer.signs.is_empty())
+  ends_remark = last_signs.has(:period) and outermost is some(layer) and layer.inner is :commas
+  expected: Outline = if ends_remark { :wrap(:quote, [inner]) } else { inner }
+  unstopped = without_full_stops(:wrap(:group, followed_by(expected, last_signs)))
+  expect marks == marks_before_more_words(unstopped, locale)
 }
 
 test "a period after a quotation is written as if the sentence ended there" (
