@@ -1,7 +1,7 @@
 // The period that ends a quotation or another inner piece, when the sentence around it goes on.
 
 import punctuate { aside, colon, comma, dash, group, period, question_mark, quote, semicolon }
-import punctuate { between_commas, between_dashes, italic, quoted_title, sentence, text }
+import punctuate { between_commas, between_dashes, italic, quoted_title, sentence, text, verbatim }
 import ./helpers { de, uk, us }
 
 test "a period after a quoted sentence is written once" {
@@ -18,6 +18,11 @@ test "a period after a quotation acts the same whether or not one was typed insi
   expect us(sentence([quote([sentence([work])]), text("x")])) == "“‘On courage’” x."
 }
 
+test "a period after a verbatim quotation is written, even at the end of italics" {
+  expect us(sentence([italic([quote([verbatim("rm x")]), period]), text("Then go")]))
+    == "“rm x”. Then go."
+}
+
 test "a separator after a dropped period is written, and placed as usual" {
   piece = sentence([quote([text("I am here."), comma]), text("she said")])
   expect us(piece) == "“I am here,” she said."
@@ -32,6 +37,11 @@ test "a separator before a dropped period is written too" {
   expect us(sentence([quote([sentence([text("go,")])]), text("x")])) == "“Go,” x."
   expect us(sentence([quote([sentence([text("figs etc.,")])]), text("x")])) == "“Figs etc.,” x."
   expect us(sentence([quote([sentence([text("I was"), dash])]), text("x")])) == "“I was—” x."
+}
+
+test "verbatim text swallows no separator when a period is dropped" {
+  said = quote([sentence([text("we use"), verbatim("Yahoo!"), comma])])
+  expect us(sentence([said, text("she said")])) == "“We use Yahoo!,” she said."
 }
 
 test "a dropped period uncovers a remark's last mark only if that has words to set off" {

@@ -24,6 +24,8 @@ test "no mark moves across a bracket" {
   expect us(sentence([quote([text("A"), aside([quoted_title("B")])])])) == "“A (‘B’).”"
   expect us(sentence([aside([quoted_title("B")])])) == "(“B”)."
   expect de(aside([quote([text("a"), comma])])) == "(„a“,)"
+  expect de(sentence([quote([text("er kam"), aside([text("spät,")])]), text("x")]))
+    == "„Er kam (spät,)“ x."
 }
 
 test "a mark enters italics only on its way into a quotation" {
@@ -36,6 +38,10 @@ test "no mark moves into a quotation that's all verbatim" {
   expect us(sentence([text("Type"), quote([verbatim("rm x")])])) == "Type “rm x”."
   expect us(sentence([quote([text("Type"), quote([verbatim("rm x")])])])) == "“Type ‘rm x’.”"
   expect us(sentence([quote([text("My"), verbatim("iPod")])])) == "“My iPod.”"
+}
+
+test "a comma moves out of a quotation that's all verbatim" {
+  expect de(sentence([quote([verbatim("rm x"), comma]), text("dann")])) == "„rm x“, dann."
 }
 
 test "a style can keep the comma after a quoted question" {
