@@ -1,103 +1,9 @@
 // Checks the rules in NOTES.md on generated pieces. The expected values come from the outline of
 // each piece, and use nothing of the package's.
 
-import punctuate { Conventions, Piece, Span, american, british, french, german, render }
-
-table Sample  | typed: Str   | letters: Str {
-  plain       | "one"        | "one"
-  spaced      | " two  too " | "twotoo"
-  asking      | "why?"       | "why"
-  shouting    | "ho!"        | "ho"
-  stopped     | "done."      | "done"
-  shortened   | "etc."       | "etc"
-  trailing    | "so,"        | "so"
-  leading     | "; and"      | "and"
-  short_comma | "etc.,"      | "etc"
-}
-
-type Exact = code | stop | asks | padded
-type Sign = comma | dash | semicolon | colon | period | question | exclamation
-type Wrapper = group | tied | listed | sentence | quote | aside | italic | commas | dashes
-type Outline = words(Sample) | exact(Exact) | sign(Sign) | nothing | wrap(Wrapper, List<Outline>)
-type Locale = us | uk | de | fr
-
-table conventions_of(locale: Locale) -> Conventions {
-  :us => american
-  :uk => british
-  :de => german
-  :fr => french
-}
-
-table exact_text(exact: Exact) -> Str {
-  :code   => "x:=«y»;"
-  :stop   => "v1."
-  :asks   => "q ?"
-  :padded => " z "
-}
-
-table sign_piece(sign: Sign) -> Piece {
-  :comma       => punctuate.comma
-  :dash        => punctuate.dash
-  :semicolon   => punctuate.semicolon
-  :colon       => punctuate.colon
-  :period      => punctuate.period
-  :question    => punctuate.question_mark
-  :exclamation => punctuate.exclamation_mark
-}
-
-fn build(outline: Outline) -> Piece {
-  match outline {
-    :words(sample) => punctuate.text(sample.typed)
-    :exact(exact) => punctuate.verbatim(exact_text(exact))
-    :sign(sign) => sign_piece(sign)
-    :nothing => punctuate.text("")
-    :wrap(wrapper, children) => wrap(wrapper, children.map(build))
-  }
-}
-
-fn wrap(wrapper: Wrapper, row: List<Piece>) -> Piece {
-  match wrapper {
-    :group => punctuate.group(row)
-    :tied => punctuate.tied(row)
-    :listed => punctuate.joined(punctuate.comma, row)
-    :sentence => punctuate.sentence(row)
-    :quote => punctuate.quote(row)
-    :aside => punctuate.aside(row)
-    :italic => punctuate.italic(row)
-    :commas => punctuate.between_commas(row)
-    :dashes => punctuate.between_dashes(row)
-  }
-}
-
-// Generated trees tend to be shallow, so they're built from steps, which nest and pile up more.
-type Step = words(Sample) | exact(Exact) | sign(Sign) | nothing | wrap_last(Wrapper, Count)
-type Count = Int where 1 <= it <= 4
-
-fn outline_of(steps: [Step]) -> Outline {
-  var row = List<Outline>()
-  for step in steps {
-    match step {
-      :words(sample) => row.push(:words(sample))
-      :exact(exact) => row.push(:exact(exact))
-      :sign(sign) => row.push(:sign(sign))
-      :nothing => row.push(:nothing)
-      :wrap_last(wrapper, count) => {
-        children = row.split_off(max(row.size - count, 0))
-        row.push(:wrap(wrapper, children))
-      }
-    }
-  }
-
-  :wrap(:group, row)
-}
-
-fn spans_of(outline: Outline, locale: Locale) -> List<Span> {
-  render(build(outline), conventions_of(locale)).spans
-}
-
-fn text_of(outline: Outline, locale: Locale) -> Text {
-  render(build(outline), conventions_of(locale)).text()
-}
+import punctuate { Conventions, Piece, render }
+import ./outlines { Locale, Outline, Sample, Sign, Step, Wrapper, build, conventions_of }
+import ./outlines { exact_text, has_words, outline_of, separated, spans_of, text_of, wrap }
 
 data Depths { quotes: Int = 0, asides: Int = 0, italics: Int = 0 }
 
@@ -108,6 +14,7 @@ fn model(outline: Outline, depths: Depths, conventions: Conventions) -> List<(Te
     :words(sample) => [(sample.letters, is_italic)]
     :exact(exact) => [(exact_text(exact), is_italic)]
     :sign(_) | :nothing => []
+    :join(separator, row) => model(:wrap(:group, separated(separator, row)), depths, conventions)
     :wrap(wrapper, children) => {
       deeper = match wrapper {
         :quote => Depths { ..depths, quotes: depths.quotes + 1 }
@@ -163,6 +70,7 @@ fn count_samples(outline: Outline, wanted: [Sample]) -> Int {
   match outline {
     :words(sample) => if wanted.has(sample) { 1 } else { 0 }
     :wrap(_, children) => children.sum(child => count_samples(child, wanted))
+    :join(separator, row) => count_samples(:wrap(:group, separated(separator, row)), wanted)
     else => 0
   }
 }
@@ -184,7 +92,8 @@ test "an abbreviation keeps one period, and a question keeps its mark" (
 ) {
   outline = outline_of(steps)
   bare = without(text_of(outline, locale), quotes_and_spaces).lower_ascii()
-  expect bare.count("etc.") == count_samples(outline, [:shortened, :short_comma])
+  expect bare.count("etc.") == count_samples(outline, [:shortened, :short_comma, :short_asks])
+  expect bare.count("wm.") == count_samples(outline, [:marked, :marked_more])
   expect bare.count("why?") == count_samples(outline, [:asking])
   for doubled in ["..", "?.", "!.", "??", "!!", ",,", ",.", ",;", ",?", ":.", "—,", "——"] {
     expect not bare.contains(doubled)
@@ -197,11 +106,12 @@ fn build_spelled_out(outline: Outline, is_last: Bool) -> Piece {
   match outline {
     :words(:stopped) if is_last => punctuate.group([punctuate.text("done"), punctuate.period])
     :words(:stopped) => punctuate.abbreviation("done.")
+    :join(separator, row) => build_spelled_out(:wrap(:group, separated(separator, row)), is_last)
     :wrap(wrapper, children) => {
       ends_here = wrapper is :quote | :sentence or (is_last and wrapper is not :aside)
       var row = List<Piece>()
       for at, child in children {
-        words_follow = children[at + 1..].any(later => not build(later).is_empty())
+        words_follow = children[at + 1..].any(has_words)
         row.push(build_spelled_out(child, ends_here and not words_follow))
       }
 
@@ -297,12 +207,12 @@ test "a period after a quotation is written as if the sentence ended there" (
 
 test "no mark or space is out of place" (steps: List<Step>, locale: Locale) {
   spans = spans_of(outline_of(steps), locale)
-  var has_words = false
+  var follows_words = false
   for at, span in spans {
     expect not span.text.is_empty()
-    if span.role is :words | :verbatim { has_words = true }
-    if span.role is :opening(_) { has_words = false }
-    if span.role is :punctuation { expect has_words }
+    if span.role is :words | :verbatim { follows_words = true }
+    if span.role is :opening(_) { follows_words = false }
+    if span.role is :punctuation { expect follows_words }
     if span.role is :space {
       expect 0 < at < spans.size - 1 and spans[at + 1].role is not :space
       if span.text == " " {
@@ -315,7 +225,7 @@ test "no mark or space is out of place" (steps: List<Step>, locale: Locale) {
 
 test "a sentence always has an end" (steps: List<Step>, locale: Locale) {
   bare = without(text_of(:wrap(:sentence, [outline_of(steps)]), locale), quotes_and_spaces)
-  expect bare.is_empty() or bare.ends_with(".") or bare.ends_with("?") or bare.ends_with("!")
+  expect bare.is_empty() or [".", "?", "!", "ait…", "as–"].any(end => bare.ends_with(end))
 }
 
 test "a row that ends with an empty piece doesn't end with a separator" (
