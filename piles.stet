@@ -121,7 +121,12 @@ fn Pile.leaves_period_out(self, open: [Enclosure], rest: [Token]) -> Bool {
   }
 
   // Any other is left out only if it was absorbed. Even then, a sentence still has to end.
-  period_at is none and not @ending.marks.has(:period) and not @closed[level..].has(:sentence)
+  period_at is none and not @ends_in_own_period() and not @closed[level..].has(:sentence)
+}
+
+// Returns true if the words end in a period that no ? or ! follows. It counts as the written one.
+fn Pile.ends_in_own_period(self) -> Bool {
+  @ending.marks.last() is some(:period) and not @marks.any(placed => placed.mark.is_tone())
 }
 
 // Returns true if a period at `level` ends an inner piece, such as a quoted sentence. One that

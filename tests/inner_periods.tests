@@ -67,3 +67,10 @@ test "a period that a question mark absorbs takes no separator with it" {
   expect us(group([who, semicolon, period, text("x")])) == "“Who?”; x"
   expect us(group([sentence([who, semicolon]), sentence([text("x")])])) == "“Who?” X."
 }
+
+test "an abbreviation before the question mark doesn't make that period count as written" {
+  rest = group([semicolon, period, text("x")])
+  expect us(group([quoted_title("Figs, etc.?"), rest])) == "“Figs, etc.?”; x"
+  expect us(group([quote([aside([text("etc.")]), question_mark]), rest])) == "“(etc.)?”; x"
+  expect us(group([quoted_title("Figs, etc."), rest])) == "“Figs, etc.” x"
+}
