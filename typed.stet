@@ -40,10 +40,19 @@ pub fn without_full_stop(text: Str, abbreviations: [Text]) -> Str? {
   words = unicode.trim(try text.strip_suffix("."))
   if words.is_empty() or words.ends_with(".") or words.ends_with("…") { return none }
 
-  (before, last_word) = unicode.split_suffix_where(text, c => unicode.is_letter(c) or c is '.')
-  is_listed = abbreviations.has(last_word)
-  if is_listed or is_dotted(last_word) or is_initial(before, last_word) { none } else { words }
+  if abbreviations.any(listed => ends_with_whole(text, listed)) { return none }
+
+  (before, last_word) = unicode.split_suffix_where(text, is_in_word)
+  if is_dotted(last_word) or is_initial(before, last_word) { none } else { words }
 }
+
+// Returns true if the text ends with `end`, and that doesn't begin in the middle of a word.
+fn ends_with_whole(text: Str, end: Str) -> Bool {
+  var before = text.strip_suffix(end) else return false
+  not (before.next_back() is some(c) and is_in_word(c))
+}
+
+fn is_in_word(c: Char) -> Bool { unicode.is_letter(c) or c is '.' }
 
 // Matches "U.S.", "e.g." and "Ph.D.", but not "example.com.".
 fn is_dotted(word: Str) -> Bool {

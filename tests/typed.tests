@@ -1,5 +1,6 @@
 import punctuate { abbreviation, aside, colon, comma, empty, group, joined, period, question_mark }
 import punctuate { between_commas, quote, quoted_title, semicolon, sentence, text, title, verbatim }
+import punctuate { Conventions, american, render }
 import ./helpers { de, html, uk, us }
 
 test "a title's question mark ends a quoted sentence, and the sentence around that" {
@@ -36,6 +37,13 @@ test "abbreviations in ordinary text are known by the locale's list, or by their
   expect us(group([quote([text(name)]), comma, text("x")])) == "“{name},” x"
   expect de(group([quote([text("a usw.")]), comma, text("x")])) == "„a usw.“, x"
   expect de(joined(comma, [text("a usw."), text("z. B."), text("x")])) == "a usw., z. B., x"
+}
+
+test "a listed abbreviation can have spaces, hyphens or digits in it" {
+  listed = Conventions { ..american, abbreviations: ["op. cit.", "c.-à-d.", "4to."] }
+  name = each("op. cit.", "see op. cit.", "c.-à-d.", "in 4to.")
+  expect render(group([quote([text(name)]), comma, text("x")]), listed).text() == "“{name},” x"
+  expect render(group([text("shop. cit."), question_mark]), listed).text() == "shop. cit?"
 }
 
 test "any other typed period is a full stop only in the last words" {
