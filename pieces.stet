@@ -81,7 +81,7 @@ pub fn enclose(enclosure: Enclosure, take inner: Piece) -> Piece {
 
   var body = take inner.body
   body.insert(0, :open(enclosure))
-  body.push(:close)
+  body.push(:close(enclosure))
 
   // Italics are only a change of type, so the marks at their edges still meet the words outside.
   if enclosure is not :italic { return Piece { body } }

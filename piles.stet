@@ -37,7 +37,10 @@ pub fn settle(tokens: [Token], conventions: Conventions) -> List<Token> {
     match token {
       :mark(mark) | :remark_end(mark) => pile.add(mark, conventions)
       :joint(_) => out.push(token)
-      :close => pile.close(open.pop() else panic("a piece closes only what it opened"))
+      :close(enclosure) => {
+        _ = open.pop() else panic("a piece closes only what it opened")
+        pile.close(enclosure)
+      }
       :words(_) | :open(_) => {
         if pile.leaves_period_out(open, tokens[at..]) {
           pile.forget_periods(tokens[..at], conventions)
@@ -46,7 +49,7 @@ pub fn settle(tokens: [Token], conventions: Conventions) -> List<Token> {
         pile.flush(edit out, conventions)
         if token is :open(enclosure) { open.push(enclosure) }
         if token is :words(words) {
-          pile = pile_after(words, open, tokens[at + 1..], edit out, conventions)
+          pile = pile_after(words, tokens[at + 1..], edit out, conventions)
         } else {
           out.push(token)
         }
@@ -62,7 +65,6 @@ pub fn settle(tokens: [Token], conventions: Conventions) -> List<Token> {
 // Only last words can end in a full stop. Any other typed period stays, as an abbreviation's does.
 fn pile_after(
   words: Words,
-  open: [Enclosure],
   after: [Token],
   edit out: List<Token>,
   conventions: Conventions,
@@ -71,7 +73,7 @@ fn pile_after(
 
   if words.kind is :ordinary
       and typed.without_full_stop(words.text, conventions.abbreviations) is some(rest)
-      and are_last_words(open, after) {
+      and are_last_words(after) {
     out.push(:words(Words { text: rest, kind: :ordinary }))
     var pile = Pile { ending: typed.ending_of(rest) }
     pile.add(:period, conventions)
@@ -84,20 +86,12 @@ fn pile_after(
 
 // Returns true if the words before `after` are the last of a quotation, a sentence or the whole
 // text.
-fn are_last_words(open: [Enclosure], after: [Token]) -> Bool {
-  var depth = open.size
+fn are_last_words(after: [Token]) -> Bool {
   for token in after {
     match token {
-      :words(_) | :open(_) => return false
-      :mark(_) | :remark_end(_) | :joint(_) => {}
-      :close => {
-        depth -= 1
-        match open[depth] {
-          :quote | :exact_quote | :sentence => return true
-          :aside => return false
-          :italic | :remark => {}
-        }
-      }
+      :words(_) | :open(_) | :close(:aside) => return false
+      :close(:quote | :exact_quote | :sentence) => return true
+      :mark(_) | :remark_end(_) | :joint(_) | :close(:italic | :remark) => {}
     }
   }
 
@@ -146,7 +140,7 @@ fn Pile.forget_periods(edit self, seen: [Token], conventions: Conventions) {
   for token in seen[words_at..] {
     still_open = @closed[again.closed.size..]
     match token {
-      :close => again.close(still_open[0])
+      :close(enclosure) => again.close(enclosure)
       :mark(mark) if mark is not :period => again.add(mark, conventions)
       // A remark has no mark before a period, unless all that the period ended was italics.
       :remark_end(mark) => if not still_open.is_empty() and still_open.all(end => end is :italic) {
@@ -211,14 +205,14 @@ fn Pile.flush(edit self, edit out: List<Token>, conventions: Conventions) {
 
     target = @final_level(placed, level, conventions)
     while level < target {
-      out.push(:close)
+      out.push(:close(@closed[level]))
       level += 1
     }
 
     out.push(:mark(placed.mark))
   }
 
-  for _ in level..@closed.size { out.push(:close) }
+  for enclosure in @closed[level..] { out.push(:close(enclosure)) }
   self = Pile {}
 }
 

@@ -22,11 +22,11 @@ pub type Token =
   | remark_end(Mark)
   | joint(Joint)
   | open(Enclosure)
-  | close
+  | close(Enclosure)
 
 // How many more enclosures the tokens open than they close.
 pub spec fn left_open(tokens: [Token]) -> Int {
-  tokens.sum(token => if token is :open(_) { 1 } else if token is :close { -1 } else { 0 })
+  tokens.sum(token => if token is :open(_) { 1 } else if token is :close(_) { -1 } else { 0 })
 }
 
 // The verbatim texts among the tokens, in order.

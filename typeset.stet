@@ -37,7 +37,7 @@ pub fn typeset(tokens: [Token], conventions: Conventions) -> List<Span> {
       :mark(mark) | :remark_end(mark) => setter.write_mark(mark, conventions)
       :joint(joint) => setter.joint = joint
       :open(enclosure) => setter.open(enclosure, conventions)
-      :close => setter.close(conventions)
+      :close(_) => setter.close(conventions)
     }
   }
 
