@@ -131,6 +131,15 @@ fn Piece.drop_separators_up_to(edit self, end: Size) {
   var at = end
   while at > 0 and @body[at - 1] is not :words(_) {
     at -= 1
-    if @body[at] is :mark(mark) | :remark_end(mark) and mark.is_separator { _ = @body.remove(at) }
+    match @body[at] {
+      :mark(mark) => if mark.is_separator { _ = @body.remove(at) }
+      :remark_end(mark) => {
+        _ = @body.remove(at)
+
+        // If the remark ends the piece again, its mark goes back to waiting for a neighbor.
+        if @body[at..].all(token => token is :close(:italic)) { @closing = mark }
+      }
+      else => {}
+    }
   }
 }

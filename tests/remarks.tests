@@ -1,5 +1,5 @@
 import punctuate { aside, between_commas, between_dashes, comma, dash, empty, group, italic, quote }
-import punctuate { quoted_title, semicolon, sentence, text, title }
+import punctuate { colon, quoted_title, semicolon, sentence, text, title }
 import ./helpers { fr, html, uk, us, visible }
 
 test "a remark has a mark on each side that has more words" {
@@ -15,6 +15,14 @@ test "a remark keeps both marks inside a group or italics" {
   remark = between_dashes([text("b")])
   expect us(group([text("a"), group([empty, remark, empty]), text("c")])) == "a—b—c"
   expect html(group([text("a"), italic([remark]), text("c")])) == "a—<i>b</i>—c"
+}
+
+test "a remark keeps its last mark when a separator after it is dropped" {
+  editor = between_commas([text("my editor")])
+  labeled = each(group([editor, colon, text("")]), group([italic([editor, colon]), text("")]))
+  expect us(sentence([text("Ann"), labeled, text("left")])) == "Ann, my editor, left."
+  expect us(group([text("Ann"), labeled])) == "Ann, my editor"
+  expect us(group([group([aside([editor, colon]), empty]), text("left")])) == "(my editor) left"
 }
 
 test "an empty remark leaves no marks" {
