@@ -12,6 +12,20 @@ pub fn space_between(previous: Char, c: Char, conventions: Conventions) -> Char?
   if is_after_opening or are_one_run(previous, c) { none } else { space }
 }
 
+// Returns the space that's needed before the text, if a mark is typed at its start.
+pub fn space_before_text(text: Str, conventions: Conventions) -> Char? {
+  var rest = text
+  c = try rest.next_char()
+  space = try conventions.space_before.get(c)
+  if is_inside_word(c, rest) { none } else { space }
+}
+
+// Returns the space that's needed after the text, if a mark is typed at its end.
+pub fn space_after_text(text: Str, conventions: Conventions) -> Char? {
+  var rest = text
+  conventions.space_after.get(try rest.next_back())
+}
+
 // Returns the text with the locale's spaces beside the marks that are typed in it. They take the
 // place of any that were typed there.
 pub fn with_required_spaces(text: Str, conventions: Conventions) -> Text {
@@ -39,11 +53,13 @@ fn required_space(previous: Char, c: Char, rest: Str, conventions: Conventions) 
   if conventions.space_after.get(previous) is some(space) { return space }
 
   space = try space_between(previous, c, conventions)
-  if Mark.of_glyph(c) is not none and is_inside_word(c, rest) { none } else { space }
+  if is_inside_word(c, rest) { none } else { space }
 }
 
 // Returns true if a mark with `rest` after it isn't punctuation, as in "10:30" or "https://".
 fn is_inside_word(mark: Char, rest: Str) -> Bool {
+  if Mark.of_glyph(mark) is none { return false }
+
   var after = unicode.split_prefix_where(rest, c => are_one_run(mark, c)).1
   next = after.next_char() else return false
   is_closing = is_quote_mark(next) or unicode.category(next) is :close_punctuation

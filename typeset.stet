@@ -4,7 +4,7 @@ import ./capitals { capitalized }
 import ./conventions { Conventions, Pair, no_break_space }
 import ./marks { Mark }
 import ./prose { Role, Span, open_pairs, verbatim_shown }
-import ./spacing { space_between, with_required_spaces }
+import ./spacing { space_after_text, space_before_text, space_between, with_required_spaces }
 import ./tokens { Enclosure, Joint, Token, Words, left_open, verbatim_in }
 
 // An enclosure that's open, with the marks that were chosen for it, if it has any.
@@ -32,6 +32,7 @@ pub fn typeset(tokens: [Token], conventions: Conventions) -> List<Span> {
     invariant setter.frames.size == left_open(tokens[..at]) and setter.is_paired()
     invariant verbatim_shown(setter.spans) == verbatim_in(tokens[..at])
 
+    if token is :words(_) | :open(_) { setter.start_word(tokens[at..], conventions) }
     match token {
       :words(words) => setter.write_words(words, conventions)
       :mark(mark) | :remark_end(mark) => setter.write_mark(mark, conventions)
@@ -45,17 +46,19 @@ pub fn typeset(tokens: [Token], conventions: Conventions) -> List<Span> {
 }
 
 fn Typesetter.write_words(edit self, words: Words, conventions: Conventions) {
-  @start_word()
   match words.kind {
-    :verbatim => @write(words.text, :verbatim)
+    :verbatim => {
+      @write(words.text, :verbatim)
+      @next_space = ' '
+    }
     :ordinary | :abbreviation => {
       cased = if @needs_capital { capitalized(words.text, conventions) } else { words.text }
       @write(with_required_spaces(cased, conventions), :words)
+      @next_space = space_after_text(words.text, conventions) else ' '
     }
   }
 
   @needs_capital = false
-  @next_space = ' '
 }
 
 fn Typesetter.write_mark(edit self, mark: Mark, conventions: Conventions) {
@@ -71,7 +74,6 @@ fn Typesetter.write_mark(edit self, mark: Mark, conventions: Conventions) {
 }
 
 fn Typesetter.open(edit self, enclosure: Enclosure, conventions: Conventions) {
-  @start_word()
   pair: Pair? = match enclosure {
     :quote | :exact_quote => conventions.quotes[@quote_depth % conventions.quotes.size]
     :aside => conventions.brackets[@aside_depth % conventions.brackets.size]
@@ -114,13 +116,23 @@ fn Typesetter.last_char(self) -> Char {
   last.next_back() else panic("no span is empty")
 }
 
-fn Typesetter.start_word(edit self) {
+// Writes the space that comes before the words or the opening mark that `rest` begins with.
+fn Typesetter.start_word(edit self, rest: [Token], conventions: Conventions) {
   usual = @next_space.take()
   match @joint.take() {
-    none => @write_space(usual)
+    none => if usual is some(space) {
+      @write_space(space_for_typed_mark(rest, conventions) else space)
+    }
     some(:no_break) => if usual is not none { @write_space(no_break_space) }
     some(:no_space) => {}
   }
+}
+
+// Returns the space that the locale needs, if the first thing to show in `rest` is a typed mark.
+fn space_for_typed_mark(rest: [Token], conventions: Conventions) -> Char? {
+  first = try rest.first_where(token => token is not :open(:italic | :sentence | :remark))
+  :words(words) = first else return none
+  if words.kind is :verbatim { none } else { space_before_text(words.text, conventions) }
 }
 
 fn Typesetter.write_space(edit self, space: Char?) {

@@ -22,6 +22,14 @@ test "a typed mark gets the right space, whichever was typed" {
   expect fr(group([text("Titre{gap}:"), text("suite")])) == "Titre~: suite"
 }
 
+test "a typed mark gets its space even if the words beside it are another piece" {
+  expect fr(group([text("«"), title("Dune"), text("» dit-il")])) == "«~Dune~» dit-il"
+  expect fr(group([text("Quoi"), each(text("?! Rien"), title("?! Rien"))])) == "Quoi^?! Rien"
+  expect fr(group([text("Lire"), quoted_title("?! Rien")])) == "Lire «~?! Rien~»"
+  expect fr(group([text("voir"), text(":memory"), verbatim("? «"), text("a")]))
+    == "voir :memory ? « a"
+}
+
 test "a mark inside a word gets no space" {
   words = each("à 10:30", "https://example.org/?q=1", "std::vector", "en 1502 (?)")
   expect fr(text(words)) == words
