@@ -52,27 +52,23 @@ pub fn join(separator: Piece, take row: List<Piece>) -> Piece {
   claim result.is_empty() == row.all(piece => piece.is_empty())
   claim if separator.verbatim_texts() == [] { result.is_made_of(row) }
 
-  var whole = Piece {}
+  // Only marks come after this piece.
+  last = row.find_last_where(piece => piece.is_nothing() or not piece.is_empty())
 
-  // The size of the body at the last empty piece, if no words have come since.
-  var hole: Size? = none
-  for piece in take row {
+  var whole = Piece {}, has_hole = false
+  for at, piece in take row {
     if piece.is_nothing() {
-      hole = whole.body.size
+      has_hole = true
+      if at == last { whole.drop_last_separators() }
       continue
     }
 
     // A mark after an empty piece, with no words before that, has nothing to punctuate.
-    is_adrift = whole.is_empty() and hole is not none
-    if not piece.is_empty() {
-      if not whole.is_empty() { whole.append(separator) }
-      hole = none
-    }
-
+    is_adrift = whole.is_empty() and has_hole
+    if not piece.is_empty() and not whole.is_empty() { whole.append(separator) }
     whole.append(if is_adrift { Piece { ..piece, before: [] } } else { piece })
   }
 
-  if hole is some(end) { whole.drop_separators_up_to(end) }
   whole
 }
 
@@ -119,8 +115,8 @@ fn Piece.append(edit self, take next: Piece) {
   @closing = next.closing
 }
 
-// Drops the separators that come after the last words and before the position `end`.
-fn Piece.drop_separators_up_to(edit self, end: Size) {
+// Drops the separators that come after the last words.
+fn Piece.drop_last_separators(edit self) {
   claim @is_empty() == (old self).is_empty() and @verbatim_texts() == (old self).verbatim_texts()
 
   if @is_empty() {
@@ -128,7 +124,7 @@ fn Piece.drop_separators_up_to(edit self, end: Size) {
     return
   }
 
-  var at = end
+  var at = @body.size
   while at > 0 and @body[at - 1] is not :words(_) {
     at -= 1
     match @body[at] {

@@ -23,6 +23,12 @@ test "a remark keeps its last mark when a separator after it is dropped" {
   expect us(sentence([text("Ann"), labeled, text("left")])) == "Ann, my editor, left."
   expect us(group([text("Ann"), labeled])) == "Ann, my editor"
   expect us(group([group([aside([editor, colon]), empty]), text("left")])) == "(my editor) left"
+  expect us(group([text("a"), between_dashes([text("b")]), colon, empty, comma, empty, text("c")]))
+    == "a—b: c"
+  expect us(group([
+    group([text("a"), between_dashes([text("b")]), colon, empty, comma]),
+    text("c"),
+  ])) == "a—b—c"
 }
 
 test "an empty remark leaves no marks" {
