@@ -1,0 +1,274 @@
+// The second half of the model: which marks are written, and where. The tests here compare the
+// whole model with `render`.
+
+import punctuate { Conventions, american, render }
+import random
+import ./flat_model { Item, Kind, Word, flat }
+import ./outlines { Exact, Locale, Outline, Sample, Sign, Step, Wrapper, build, conventions_of }
+import ./outlines { outline_of }
+
+// A mark, and how many closes come before it.
+data Asked { sign: Sign, level: Size, ends_remark: Bool = false }
+
+// What follows a word. If a mark has absorbed the same one, `level` is the later one's.
+data Pile { word: Word, asked: List<Asked> = [], closes: List<Kind> = [] }
+data Kept { sign: Sign, level: Size, written_at: Size }
+
+table rank(sign: Sign) -> Int {
+  :comma                    => 1
+  :dash                     => 2
+  :semicolon or :colon      => 3
+  :period                   => 4
+  :question or :exclamation => 5
+}
+
+fn is_tone(sign: Sign) -> Bool { rank(sign) == 5 }
+
+// Whether a ? or ! absorbs a different mark after it.
+table tone_absorbs(sign: Sign, is_quoted: Bool, keeps_comma: Bool) -> Bool {
+  :period              | _     | _    => true
+  :comma               | true  | true => false
+  :comma               | _     | _    => true
+  :semicolon or :colon | false | _    => true
+  _                    | _     | _    => false
+}
+
+// Whether a mark that's typed in the word makes the new one needless.
+fn is_absorbed_by_word(pile: Pile, new: Asked, conventions: Conventions) -> Bool {
+  if pile.closes[..new.level].has(:aside) { return false }
+
+  word = pile.word
+  is_quoted = word.is_quoted or new.level > 0
+  word.ending.any(
+    typed => typed == new.sign
+      or (new.sign is :period and (is_tone(typed) or typed is :dash))
+      or (is_tone(typed)
+        and not word.is_verbatim
+        and tone_absorbs(new.sign, is_quoted, conventions.keeps_comma_after_question))
+  )
+}
+
+fn survivors(pile: Pile, asked: [Asked], conventions: Conventions) -> List<Kept> {
+  var kept = List<Kept>()
+  for new in asked {
+    var next = List<Kept>(), is_absorbed = is_absorbed_by_word(pile, new, conventions)
+    for earlier in kept {
+      is_bracketed = pile.closes[earlier.level..new.level].has(:aside)
+      is_inner = earlier.level < new.level
+      is_same = earlier.sign == new.sign and not is_bracketed
+      if is_tone(earlier.sign) {
+        absorbs = tone_absorbs(new.sign, is_inner, conventions.keeps_comma_after_question)
+        if is_same or (absorbs and not is_bracketed) { is_absorbed = true }
+        next.push(earlier)
+      } else if is_same or (not is_inner and rank(earlier.sign) >= rank(new.sign)) {
+        if not (earlier.sign is :period and new.sign is :dash) { is_absorbed = true }
+        next.push(Kept { ..earlier, level: new.level })
+      }
+    }
+
+    if not is_absorbed {
+      next.push(Kept { sign: new.sign, level: new.level, written_at: new.level })
+    }
+
+    kept = next
+  }
+
+  kept
+}
+
+// Returns the marks to write. `goes_on` says that the next words are in the sentence around these.
+fn resolve(pile: Pile, has_next: Bool, goes_on: Bool, conventions: Conventions) -> List<Kept> {
+  kept = survivors(pile, pile.asked, conventions)
+  period = pile.asked.last_where(asked => asked.sign is :period) else return kept
+  if not has_next or pile.asked.any(asked => asked.level > period.level) { return kept }
+
+  inside = pile.closes[..period.level]
+  outside = pile.closes[period.level..]
+  follows_quote = inside.has(:quote) or inside.has(:verbatim_quote)
+  is_inner = if follows_quote { not is_only_italics(outside) } else { not outside.is_empty() }
+
+  signs = kept.map(mark => mark.sign)
+  word_has_it = pile.word.ending.last() == :period and not signs.any(is_tone)
+  is_written = if is_inner and goes_on {
+    signs.has(:period) and signs.has(:dash)
+  } else {
+    signs.has(:period) or word_has_it or outside.has(:sentence)
+  }
+
+  if is_written { return kept }
+
+  // A remark's last mark comes back only if it's at the end of italics.
+  others = pile.asked.filter(asked => if asked.ends_remark {
+    asked.level < pile.closes.size and is_only_italics(pile.closes[asked.level..])
+  } else {
+    asked.sign is not :period
+  })
+
+  survivors(pile, others, conventions)
+}
+
+fn is_only_italics(kinds: [Kind]) -> Bool { kinds.all(kind => kind is :italic) }
+
+// Returns the pile's closes, with each mark where the conventions put it.
+fn placed(closes: [Kind], marks: [Kept], conventions: Conventions) -> List<Item> {
+  var items = closes.map(kind => Item.close(kind))
+  for count, mark in marks {
+    var at = mark.written_at + count
+    goes_in = (mark.sign is :comma and conventions.comma_placement is :inside)
+      or (mark.sign is :period and conventions.moves_period_inside)
+    if goes_in {
+      wall =
+        items[..at].find_last_where(item => item is :sign(_) | :close(:aside | :verbatim_quote))
+      start = if wall is some(found) { found + 1 } else { 0 }
+      if items[start..at].find(:close(:quote)) is some(found) { at = start + found }
+    }
+
+    if mark.sign is :comma and conventions.comma_placement is :outside {
+      end = items[at..].find(:close(:aside)) else (items.size - at)
+      quote = items[at..at + end].find_last_where(item => item is :close(:quote | :verbatim_quote))
+      if quote is some(found) { at += found + 1 }
+    }
+
+    items.insert(at, :sign(mark.sign))
+  }
+
+  items
+}
+
+// Returns the items with only the marks that are written, each in its place.
+fn settled(items: [Item], conventions: Conventions) -> List<Item> {
+  var out = List<Item>(), open = List<Kind>()
+  for at, item in items {
+    if item is :open(kind) {
+      open.push(kind)
+      out.push(item)
+    }
+
+    :word(word) = item else continue
+    rest = items[at + 1..]
+    size = rest.find_where(next => next is :word(_) | :open(_)) else rest.size
+    has_next = size < rest.size
+    pile = pile_of(word, rest[..size], has_next)
+    open.truncate(open.size - pile.closes.size)
+
+    goes_on = open.last_where(kind => kind is not :italic | :remark) == :sentence
+      and rest.first_where(next => next is :word(_) | :open(:sentence)) is some(:word(_))
+    out.push(:word(pile.word))
+    out.extend(placed(pile.closes, resolve(pile, has_next, goes_on, conventions), conventions))
+    out.extend(rest[..size].filter(next => next is :tie | :glue))
+  }
+
+  out
+}
+
+fn pile_of(word: Word, after: [Item], has_next: Bool) -> Pile {
+  var pile = Pile { word }
+  for item in after {
+    level = pile.closes.size
+    match item {
+      :sign(sign) | :remark_start(sign) => pile.asked.push(Asked { sign, level })
+      :remark_end(sign) => pile.asked.push(Asked { sign, level, ends_remark: true })
+      :close(kind) => pile.closes.push(kind)
+      else => {}
+    }
+  }
+
+  end = pile.closes.first_where(kind => kind is not :italic | :remark)
+  is_last = if end is some(kind) { kind is not :aside } else { not has_next }
+  if is_last and word.text == "done." {
+    pile.word = Word { text: "done" }
+    pile.asked.insert(0, Asked { sign: :period, level: 0 })
+  }
+
+  pile
+}
+
+fn glyph(sign: Sign, dash: Char) -> Char {
+  match sign {
+    :comma => ','
+    :dash => dash
+    :semicolon => ';'
+    :colon => ':'
+    :period => '.'
+    :question => '?'
+    :exclamation => '!'
+  }
+}
+
+// Returns the spans but the spaces, in lower case. A star stands before each one in italics.
+fn expected(outline: Outline, conventions: Conventions) -> List<Text> {
+  var spans = List<Text>(), open = List<Kind>()
+  for item in settled(flat(outline), conventions) {
+    if item is :close(_) { _ = open.pop() }
+    star = if open.count(kind => kind is :italic) % 2 == 1 { "*" } else { "" }
+    quotes = conventions.quotes[open.count(kind => kind is :quote | :verbatim_quote) % 2]
+    brackets = conventions.brackets[open.count(kind => kind is :aside) % 2]
+    match item {
+      :word(word) => spans.push("{star}{word.text}")
+      :sign(sign) => spans.push("{star}{glyph(sign, conventions.dash)}")
+      :open(:quote | :verbatim_quote) => spans.push("{star}{quotes.open}")
+      :close(:quote | :verbatim_quote) => spans.push("{star}{quotes.close}")
+      :open(:aside) => spans.push("{star}{brackets.open}")
+      :close(:aside) => spans.push("{star}{brackets.close}")
+      else => {}
+    }
+
+    if item is :open(kind) { open.push(kind) }
+  }
+
+  spans
+}
+
+fn found(outline: Outline, conventions: Conventions) -> List<Text> {
+  spans = render(build(outline), conventions).spans.filter(span => span.role is not :space)
+  spans.map(span => {
+    star = if span.is_italic { "*" } else { "" }
+    star + span.text.lower_ascii().replace("\u{202f}", "")
+  })
+}
+
+const bibliography = Conventions { ..american, keeps_comma_after_question: true }
+
+fn styles() -> List<Conventions> { Locale.all.map(conventions_of) + [bibliography] }
+
+test "any piece is rendered as the model says" (steps: List<Step>) {
+  outline = outline_of(steps)
+  for conventions in styles() {
+    expect found(outline, conventions) == expected(outline, conventions)
+  }
+}
+
+// A word with marks and closes heaped up after it, and then one of the ways that a text goes on.
+fn heap(edit rng: random.Rng) -> Outline {
+  words =
+    Sample.all.map(sample => Outline.words(sample)) + Exact.all.map(exact => Outline.exact(exact))
+  var row: List<Outline> = [pick(edit rng, words)]
+  for _ in 0..rng.below(8) {
+    match rng.below(12) {
+      0..=3 => row.push(:sign(pick(edit rng, Sign.all)))
+      4..=5 => row.push(:sign(:period))
+      6 => row.push(:nothing)
+      else => {
+        wrappers: [Wrapper] = [:quote, :quote, :sentence, :aside, :italic, :commas, :dashes, :group]
+        row = [:wrap(pick(edit rng, wrappers), row)]
+      }
+    }
+  }
+
+  plain = Outline.words(:plain)
+  next: [Outline] = [plain, plain, :wrap(:sentence, [plain]), :wrap(:aside, [plain]), :nothing]
+  row.push(pick(edit rng, next))
+  :wrap(pick(edit rng, [Wrapper.sentence, :sentence, :group]), row)
+}
+
+fn pick<T: Copy>(edit rng: random.Rng, choices: [T]) -> T { choices[rng.below(choices.size)] }
+
+// Generated steps seldom put several marks and closes after one word, so each run draws many.
+test "any pile of marks is resolved as the model says" (seed: u64) {
+  var rng = random.new(seed)
+  for _ in 0..100 {
+    outline = heap(edit rng)
+    conventions = pick(edit rng, styles())
+    expect (outline, found(outline, conventions)) == (outline, expected(outline, conventions))
+  }
+}
