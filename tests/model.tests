@@ -1,11 +1,29 @@
-// The second half of the model: which marks are written, and where. The tests here compare the
-// whole model with `render`.
+// The second half of the model: which marks are written and where, and then the capitals and
+// spaces. The tests here compare the whole model with `render`.
 
-import punctuate { Conventions, american, render }
+import punctuate { Conventions, Pair, american, british, french, german, render }
 import random
 import ./flat_model { Item, Kind, Word, flat }
-import ./outlines { Exact, Locale, Outline, Sample, Sign, Step, Wrapper, build, conventions_of }
-import ./outlines { outline_of }
+import ./helpers { visible }
+import ./outlines { Exact, Outline, Sample, Sign, Step, Wrapper, build, outline_of }
+
+table Style    | dash: Char | spaces_dash: Bool {
+  us           | '—'        | false
+  uk           | '–'        | true
+  de           | '–'        | true
+  fr           | '—'        | true
+  bibliography | '—'        | false
+}
+
+fn Style.conventions(self) -> Conventions {
+  match self {
+    :us => american
+    :uk => british
+    :de => german
+    :fr => french
+    :bibliography => Conventions { ..american, keeps_comma_after_question: true }
+  }
+}
 
 // A mark, and how many closes come before it.
 data Asked { sign: Sign, level: Size, ends_remark: Bool = false }
@@ -195,47 +213,107 @@ fn glyph(sign: Sign, dash: Char) -> Char {
   }
 }
 
-// Returns the spans but the spaces, in lower case. A star stands before each one in italics.
-fn expected(outline: Outline, conventions: Conventions) -> List<Text> {
-  var spans = List<Text>(), open = List<Kind>()
-  for item in settled(flat(outline), conventions) {
-    if item is :close(_) { _ = open.pop() }
-    star = if open.count(kind => kind is :italic) % 2 == 1 { "*" } else { "" }
-    quotes = conventions.quotes[open.count(kind => kind is :quote | :verbatim_quote) % 2]
-    brackets = conventions.brackets[open.count(kind => kind is :aside) % 2]
-    match item {
-      :word(word) => spans.push("{star}{word.text}")
-      :sign(sign) => spans.push("{star}{glyph(sign, conventions.dash)}")
-      :open(:quote | :verbatim_quote) => spans.push("{star}{quotes.open}")
-      :close(:quote | :verbatim_quote) => spans.push("{star}{quotes.close}")
-      :open(:aside) => spans.push("{star}{brackets.open}")
-      :close(:aside) => spans.push("{star}{brackets.close}")
-      else => {}
-    }
+// The spans so far. A star stands before each one in italics.
+type Page { spans: List<Text> = [], open: List<Kind> = [] }
 
-    if item is :open(kind) { open.push(kind) }
-  }
-
-  spans
+fn Page.write(edit self, text: Str) {
+  @spans.push(if @depth([:italic]) % 2 == 1 { "*{text}" } else { "{text}" })
 }
 
-fn found(outline: Outline, conventions: Conventions) -> List<Text> {
-  spans = render(build(outline), conventions).spans.filter(span => span.role is not :space)
-  spans.map(span => {
+fn Page.depth(self, kinds: [Kind]) -> Size { @open.count(kind => kinds.has(kind)) }
+
+fn Page.pair(self, kind: Kind, conventions: Conventions) -> Pair? {
+  match kind {
+    :quote | :verbatim_quote => conventions.quotes[@depth([:quote, :verbatim_quote]) % 2]
+    :aside => conventions.brackets[@depth([:aside]) % 2]
+    :italic | :sentence | :remark => none
+  }
+}
+
+// Returns the spans, with a no-break space as ~ and a narrow one as ^.
+fn expected(outline: Outline, style: Style) -> List<Text> {
+  conventions = style.conventions()
+  items = settled(flat(outline), conventions)
+  var page = Page {}
+  for at, item in items {
+    if item is :word(_) | :open(_) and gap_after(items[..at], style) is some(gap) {
+      page.write(gap)
+    }
+
+    match item {
+      :word(word) => page.write(spelled(word, items[..at], style))
+      :sign(sign) => {
+        if gap_before(sign, page.spans, style) is some(gap) { page.write(gap) }
+        page.write("{glyph(sign, style.dash)}")
+      }
+      :open(kind) => {
+        if page.pair(kind, conventions) is some(pair) {
+          page.write("{pair.open}")
+          if pair.open is '«' { page.write("~") }
+        }
+
+        page.open.push(kind)
+      }
+      :close(kind) => {
+        _ = page.open.pop()
+        if page.pair(kind, conventions) is some(pair) {
+          if pair.close is '»' { page.write("~") }
+          page.write("{pair.close}")
+        }
+      }
+      else => {}
+    }
+  }
+
+  page.spans
+}
+
+// Returns the space between these items and the words or the enclosure that come next.
+fn gap_after(items: [Item], style: Style) -> Text? {
+  if try items.last() is :open(_) | :glue { return none }
+
+  shown = items.last_where(
+    item => item is :word(_) | :sign(_) | :close(:quote | :verbatim_quote | :aside)
+  )
+  if shown == :sign(:dash) and not style.spaces_dash { return none }
+  if items.last() == :tie { "~" } else { " " }
+}
+
+fn gap_before(sign: Sign, spans: [Text], style: Style) -> Text? {
+  if sign is :dash and style.spaces_dash { return "~" }
+  if style is not :fr { return none }
+
+  follows_tone = spans.last() is some(last) and (last.ends_with("?") or last.ends_with("!"))
+  match sign {
+    :colon => "~"
+    :semicolon => "^"
+    :question | :exclamation => if follows_tone { none } else { "^" }
+    :comma | :dash | :period => none
+  }
+}
+
+fn spelled(word: Word, before: [Item], style: Style) -> Text {
+  if word.is_verbatim { return word.text }
+
+  var text = word.text
+  if before.last_where(item => item is :word(_) | :open(:sentence)) == :open(:sentence) {
+    first = text.bytes.find_where(byte => byte.is_letter()) else panic("every sample has letters")
+    text = text[..first] + text[first..first + 1].upper_ascii() + text[first + 1..]
+  }
+
+  if style is :fr { text.replace("?", "^?").replace("!", "^!") } else { text }
+}
+
+fn found(outline: Outline, style: Style) -> List<Text> {
+  render(build(outline), style.conventions()).spans.map(span => {
     star = if span.is_italic { "*" } else { "" }
-    star + span.text.lower_ascii().replace("\u{202f}", "")
+    star + visible(span.text)
   })
 }
 
-const bibliography = Conventions { ..american, keeps_comma_after_question: true }
-
-fn styles() -> List<Conventions> { Locale.all.map(conventions_of) + [bibliography] }
-
 test "any piece is rendered as the model says" (steps: List<Step>) {
   outline = outline_of(steps)
-  for conventions in styles() {
-    expect found(outline, conventions) == expected(outline, conventions)
-  }
+  for style in Style.all { expect found(outline, style) == expected(outline, style) }
 }
 
 // A word with marks and closes heaped up after it, and then one of the ways that a text goes on.
@@ -268,7 +346,7 @@ test "any pile of marks is resolved as the model says" (seed: u64) {
   var rng = random.new(seed)
   for _ in 0..100 {
     outline = heap(edit rng)
-    conventions = pick(edit rng, styles())
-    expect (outline, found(outline, conventions)) == (outline, expected(outline, conventions))
+    style = pick(edit rng, Style.all)
+    expect (outline, found(outline, style)) == (outline, expected(outline, style))
   }
 }
