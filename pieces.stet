@@ -1,7 +1,7 @@
 // Pieces, and the two ways to make a larger one: in a row, and one inside another.
 
 import ./marks { Mark }
-import ./tokens { Enclosure, Joint, Token, Words, left_open, verbatim_in }
+import ./tokens { Enclosure, Joint, Token, Words, left_open, verbatim_in, words_in }
 
 // Part of a text. It belongs to no locale, so one piece can be rendered in several.
 pub type Piece {
@@ -22,10 +22,22 @@ pub fn Piece.is_empty(self) -> Bool { @body.is_empty() }
 // The verbatim texts that went into the piece, in order.
 pub spec fn Piece.verbatim_texts(self) -> [Text] { verbatim_in(@body) }
 
-// A piece that's made of others is empty just if they all are, and has the same verbatim texts.
+// The runs of words that went into the piece, in order.
+pub spec fn Piece.words(self) -> [Words] { words_in(@body) }
+
+// The row, with the separator before each piece that has words but the first.
+pub spec fn separated(separator: Piece, row: [Piece]) -> [Piece] {
+  last = row.last() else return []
+  earlier = row[..row.size - 1]
+  is_between = not last.is_empty() and not earlier.all(piece => piece.is_empty())
+  separated(separator, earlier) + if is_between { [separator, last] } else { [last] }
+}
+
+// A piece that's made of others is empty just if they all are, and has the same words, each of
+// the same kind. So it has the same verbatim texts.
 pub spec fn Piece.is_made_of(self, row: [Piece]) -> Bool {
   @is_empty() == row.all(piece => piece.is_empty())
-    and @verbatim_texts() == row.flat_map(piece => piece.verbatim_texts())
+    and @words() == row.flat_map(piece => piece.words())
 }
 
 fn Piece.is_nothing(self) -> Bool { @body.is_empty() and @before.is_empty() }
@@ -50,13 +62,18 @@ pub fn join_by(joint: Joint, take row: List<Piece>) -> Piece {
 // Puts pieces in a row, with `separator` between those that have words.
 pub fn join(separator: Piece, take row: List<Piece>) -> Piece {
   claim result.is_empty() == row.all(piece => piece.is_empty())
-  claim if separator.verbatim_texts() == [] { result.is_made_of(row) }
+  claim result.is_made_of(separated(separator, row))
+  claim if separator.words() == [] { result.is_made_of(row) }
 
   // Only marks come after this piece.
   last = row.find_last_where(piece => piece.is_nothing() or not piece.is_empty())
 
   var whole = Piece {}, has_hole = false
   for at, piece in take row {
+    invariant whole.is_empty() == (old row)[..at].all(each => each.is_empty())
+    invariant whole.is_made_of(separated(separator, (old row)[..at]))
+    invariant if separator.words() == [] { whole.is_made_of((old row)[..at]) }
+
     if piece.is_nothing() {
       has_hole = true
       if at == last { whole.drop_last_separators() }
@@ -91,7 +108,7 @@ pub fn set_off(mark: Mark, take inner: Piece) -> Piece {
 
 fn Piece.append(edit self, take next: Piece) {
   claim @is_empty() == ((old self).is_empty() and next.is_empty())
-  claim @verbatim_texts() == (old self).verbatim_texts() + next.verbatim_texts()
+  claim @words() == (old self).words() + next.words()
 
   if @is_empty() {
     @before.extend(next.before)
@@ -102,13 +119,13 @@ fn Piece.append(edit self, take next: Piece) {
 
     if @closing is some(mark) { @body.push(:remark_end(mark)) }
     for mark in next.before {
-      invariant verbatim_in(@body) == verbatim_in(old @body)
+      invariant words_in(@body) == words_in(old @body)
 
       @body.push(:mark(mark))
     }
 
     if next.opening is some(mark) { @body.push(:mark(mark)) }
-    prove verbatim_in(@body) == verbatim_in(old @body)
+    prove words_in(@body) == words_in(old @body)
     @body.append(take next.body)
   }
 
@@ -117,7 +134,7 @@ fn Piece.append(edit self, take next: Piece) {
 
 // Drops the separators that come after the last words.
 fn Piece.drop_last_separators(edit self) {
-  claim @is_empty() == (old self).is_empty() and @verbatim_texts() == (old self).verbatim_texts()
+  claim @is_empty() == (old self).is_empty() and @words() == (old self).words()
 
   if @is_empty() {
     @before.retain(mark => not mark.is_separator)

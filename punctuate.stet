@@ -8,9 +8,13 @@ import ./conventions as locale
 import ./pieces { enclose, join, join_by, of_mark, of_words, set_off }
 import ./piles { settle }
 import ./prose
-import ./tokens { WordKind, Words }
+import ./tokens
 import ./typed
 import ./typeset { typeset }
+
+pub type WordKind = tokens.WordKind
+
+pub type Words = tokens.Words
 
 pub type Piece = pieces.Piece
 pub type Conventions = locale.Conventions
@@ -72,7 +76,7 @@ pub fn group(take row: List<Piece>) -> Piece {
 
 // The pieces that aren't empty, with `separator` between them. It can be a mark, or words.
 pub fn joined(separator: Piece, take row: List<Piece>) -> Piece {
-  claim if separator.verbatim_texts() == [] { result.is_made_of(row) }
+  claim result.is_made_of(pieces.separated(separator, row))
 
   join(separator, row)
 }

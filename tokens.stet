@@ -29,11 +29,13 @@ pub spec fn left_open(tokens: [Token]) -> Int {
   tokens.sum(token => if token is :open(_) { 1 } else if token is :close(_) { -1 } else { 0 })
 }
 
+// The runs of words among the tokens, in order.
+pub spec fn words_in(tokens: [Token]) -> [Words] {
+  tokens.filter_map(token => if token is :words(words) { some(words) } else { none })
+}
+
 // The verbatim texts among the tokens, in order.
 pub spec fn verbatim_in(tokens: [Token]) -> [Text] {
-  tokens.filter_map(token => if token is :words(words) and words.kind is :verbatim {
-    some(words.text)
-  } else {
-    none
-  })
+  words_in(tokens)
+    .filter_map(words => if words.kind is :verbatim { some(words.text) } else { none })
 }
