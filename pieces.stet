@@ -1,7 +1,7 @@
 // Pieces, and the two ways to make a larger one: in a row, and one inside another.
 
 import ./marks { Mark }
-import ./tokens { Enclosure, Joint, Token, Words, left_open, verbatim_in, words_in }
+import ./tokens { Enclosure, Joint, Token, Words, is_anchored, left_open, verbatim_in, words_in }
 
 // Part of a text. It belongs to no locale, so one piece can be rendered in several.
 pub type Piece {
@@ -14,7 +14,9 @@ pub type Piece {
   closing: Mark? = none,
 }
   claim left_open(@body) == 0
-  claim @body.is_empty() or @body.any(token => token is not :mark(_) | :remark_end(_))
+  claim is_anchored(@body) and @body.last() is not some(:open(_))
+  claim @body.is_empty() == (words_in(@body) == [])
+  claim if @body.is_empty() { @opening is none and @closing is none }
 
 // Returns true if the piece has no words. By itself, such a piece renders as nothing.
 pub fn Piece.is_empty(self) -> Bool { @body.is_empty() }
@@ -54,13 +56,9 @@ pub fn of_mark(mark: Mark) -> Piece { Piece { before: [mark] } }
 
 pub fn of_words(take words: Words) -> Piece { Piece { body: [:words(words)] } }
 
-// Like `join`, but changes the spaces between the pieces.
-pub fn join_by(joint: Joint, take row: List<Piece>) -> Piece {
-  join(Piece { body: [:joint(joint)] }, row)
-}
-
-// Puts pieces in a row, with `separator` between those that have words.
-pub fn join(separator: Piece, take row: List<Piece>) -> Piece {
+// Puts pieces in a row, with `separator` between those that have words. A joint changes the spaces
+// between them.
+pub fn join(separator: Piece, take row: List<Piece>, joint: Joint? = none) -> Piece {
   claim result.is_empty() == row.all(piece => piece.is_empty())
   claim result.is_made_of(separated(separator, row))
   claim if separator.words() == [] { result.is_made_of(row) }
@@ -82,7 +80,11 @@ pub fn join(separator: Piece, take row: List<Piece>) -> Piece {
 
     // A mark after an empty piece, with no words before that, has nothing to punctuate.
     is_adrift = whole.is_empty() and has_hole
-    if not piece.is_empty() and not whole.is_empty() { whole.append(separator) }
+    if not piece.is_empty() and not whole.is_empty() {
+      whole.append(separator)
+      if joint is some(kind) { whole.body.push(:joint(kind)) }
+    }
+
     whole.append(if is_adrift { Piece { ..piece, before: [] } } else { piece })
   }
 
@@ -120,6 +122,7 @@ fn Piece.append(edit self, take next: Piece) {
     if @closing is some(mark) { @body.push(:remark_end(mark)) }
     for mark in next.before {
       invariant words_in(@body) == words_in(old @body)
+      invariant is_anchored(@body) and @body.size > 0 and @body.last() is not some(:open(_))
 
       @body.push(:mark(mark))
     }
@@ -143,6 +146,9 @@ fn Piece.drop_last_separators(edit self) {
 
   var at = @body.size
   while at > 0 and @body[at - 1] is not :words(_) {
+    invariant at <= @body.size and words_in(@body) == words_in(old @body)
+    invariant is_anchored(@body) and @body.size > 0 and @body.last() is not some(:open(_))
+
     at -= 1
     match @body[at] {
       :mark(mark) => if mark.is_separator { _ = @body.remove(at) }

@@ -2,7 +2,7 @@
 
 import ./conventions { Conventions }
 import ./marks { Between, Mark, Survivor, stands_in_for, survivor }
-import ./tokens { Enclosure, Token, Words, left_open, verbatim_in }
+import ./tokens { Enclosure, Token, Words, is_anchored, left_open, verbatim_in }
 import ./typed { Ending }
 
 // `level` is how many of the pile's enclosures close before the mark. If it has absorbed the same
@@ -25,6 +25,9 @@ type Pile {
 
 // Returns the same tokens, with only the marks that survive, each where the conventions put it.
 pub fn settle(tokens: [Token], conventions: Conventions) -> List<Token> {
+  proved require is_anchored(tokens)
+
+  claim is_anchored(result)
   claim left_open(result) == left_open(tokens)
   claim verbatim_in(result) == verbatim_in(tokens)
   claim if tokens.is_empty() { result.is_empty() }
@@ -33,6 +36,10 @@ pub fn settle(tokens: [Token], conventions: Conventions) -> List<Token> {
   for at, token in tokens {
     invariant left_open(out) - pile.closed.size == left_open(tokens[..at])
     invariant verbatim_in(out) == verbatim_in(tokens[..at])
+    invariant is_anchored(out)
+    invariant if out.last() is none | some(:open(_)) {
+      (at == 0 or tokens[at - 1] is :open(_)) and pile.is_empty()
+    }
 
     match token {
       :mark(mark) | :remark_end(mark) => pile.add(mark, conventions)
@@ -189,6 +196,10 @@ fn Pile.since(self, level: Size) -> Between {
   if level < @closed.size { :end } else { :nothing }
 }
 
+spec fn Pile.is_empty(self) -> Bool {
+  @marks.is_empty() and @closed.is_empty() and @period_level is none
+}
+
 fn Pile.close(edit self, enclosure: Enclosure) {
   @closed.push(enclosure)
   if enclosure is :aside { @bracket_level = @closed.size }
@@ -198,6 +209,11 @@ fn Pile.close(edit self, enclosure: Enclosure) {
 fn Pile.flush(edit self, edit out: List<Token>, conventions: Conventions) {
   claim left_open(out) == left_open(old out) - old @closed.size and @closed.is_empty()
   claim verbatim_in(out) == verbatim_in(old out)
+  claim @is_empty()
+  claim if (old self).is_empty() { out == old out }
+  claim if is_anchored(old out) and (old out).last() is some(last) and last is not :open(_) {
+    is_anchored(out)
+  }
 
   var level = 0
   for placed in @marks {

@@ -41,3 +41,20 @@ pub spec fn open_pairs(spans: [Span]) -> [Pair]? {
 pub spec fn verbatim_shown(spans: [Span]) -> [Text] {
   spans.filter_map(span => if span.role is :verbatim { some(span.text) } else { none })
 }
+
+// True if no words have come since the start, or since the last opening mark.
+pub spec fn awaits_words(spans: [Span]) -> Bool {
+  last = spans.last() else return true
+  match last.role {
+    :words | :verbatim => false
+    :opening(_) => true
+    else => awaits_words(spans[..spans.size - 1])
+  }
+}
+
+// True if a mark begins the text, a quotation or an aside, or if a pair has nothing in it.
+pub spec fn has_stray_mark(spans: [Span]) -> Bool {
+  last = spans.last() else return false
+  before = spans[..spans.size - 1]
+  has_stray_mark(before) or (last.role is :punctuation | :closing(_) and awaits_words(before))
+}

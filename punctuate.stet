@@ -5,7 +5,7 @@ pub module
 
 import unicode
 import ./conventions as locale
-import ./pieces { enclose, join, join_by, of_mark, of_words, set_off }
+import ./pieces { enclose, join, of_mark, of_words, set_off }
 import ./piles { settle }
 import ./prose
 import ./tokens
@@ -85,14 +85,14 @@ pub fn joined(separator: Piece, take row: List<Piece>) -> Piece {
 pub fn tied(take row: List<Piece>) -> Piece {
   claim result.is_made_of(row)
 
-  join_by(:no_break, row)
+  join(empty, row, joint: :no_break)
 }
 
 // Pieces with no space between them, such as a title and a possessive ending.
 pub fn glued(take row: List<Piece>) -> Piece {
   claim result.is_made_of(row)
 
-  join_by(:no_space, row)
+  join(empty, row, joint: :no_space)
 }
 
 // A sentence, which begins with a capital, and ends with a period unless a stronger mark is there.
@@ -150,6 +150,7 @@ pub fn render(piece: Piece, conventions: Conventions) -> Prose {
   claim prose.open_pairs(result.spans) == some([])
   claim prose.verbatim_shown(result.spans) == piece.verbatim_texts()
   claim if piece.is_empty() { result.spans.is_empty() }
+  claim not prose.has_stray_mark(result.spans)
 
   Prose { spans: typeset(settle(piece.tokens(), conventions), conventions) }
 }

@@ -39,3 +39,11 @@ pub spec fn verbatim_in(tokens: [Token]) -> [Text] {
   words_in(tokens)
     .filter_map(words => if words.kind is :verbatim { some(words.text) } else { none })
 }
+
+// True if every mark, joint and close has words before it, with no enclosure opened in between. So
+// no enclosure is empty or begins with a mark, and nor does the whole.
+pub spec fn is_anchored(tokens: [Token]) -> Bool {
+  every at in 0..tokens.size {
+    tokens[at] is :words(_) | :open(_) or (at > 0 and tokens[at - 1] is not :open(_))
+  }
+}

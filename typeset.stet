@@ -3,9 +3,9 @@
 import ./capitals { capitalized }
 import ./conventions { Conventions, Pair, no_break_space }
 import ./marks { Mark }
-import ./prose { Role, Span, open_pairs, verbatim_shown }
+import ./prose { Role, Span, awaits_words, has_stray_mark, open_pairs, verbatim_shown }
 import ./spacing { space_after_text, space_before_text, space_between, with_required_spaces }
-import ./tokens { Enclosure, Joint, Token, Words, left_open, verbatim_in }
+import ./tokens { Enclosure, Joint, Token, Words, is_anchored, left_open, verbatim_in }
 
 // An enclosure that's open, with the marks that were chosen for it, if it has any.
 type Frame { enclosure: Enclosure, pair: Pair? }
@@ -26,11 +26,16 @@ pub fn typeset(tokens: [Token], conventions: Conventions) -> List<Span> {
   claim if left_open(tokens) == 0 { open_pairs(result) == some([]) }
   claim verbatim_shown(result) == verbatim_in(tokens)
   claim if tokens.is_empty() { result.is_empty() }
+  claim if is_anchored(tokens) { not has_stray_mark(result) }
 
   var setter = Typesetter {}
   for at, token in tokens {
     invariant setter.frames.size == left_open(tokens[..at]) and setter.is_paired()
     invariant verbatim_shown(setter.spans) == verbatim_in(tokens[..at])
+    invariant if is_anchored(tokens) { not has_stray_mark(setter.spans) }
+    invariant if is_anchored(tokens) and awaits_words(setter.spans) {
+      at == 0 or tokens[at - 1] is :open(_)
+    }
 
     if token is :words(_) | :open(_) { setter.start_word(tokens[at..], conventions) }
     match token {
