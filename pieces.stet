@@ -1,7 +1,10 @@
 // Pieces, and the two ways to make a larger one: in a row, and one inside another.
 
+part proofs/pieces
+
 import ./marks { Mark }
 import ./tokens { Enclosure, Joint, Token, Words, is_anchored, left_open, verbatim_in, words_in }
+import ./tokens { is_separator, ends_in_separator, without_last_separators }
 
 // Part of a text. It belongs to no locale, so one piece can be rendered in several.
 pub type Piece {
@@ -63,6 +66,21 @@ pub fn join(separator: Piece, take row: List<Piece>, joint: Joint? = none) -> Pi
   claim result.is_made_of(separated(separator, row))
   claim if separator.words() == [] { result.is_made_of(row) }
 
+  // A row that ends with an empty piece doesn't end with a separator.
+  claim if row.last() is some(end) and end.is_nothing() { not ends_in_separator(result.at_end()) }
+
+  // Apart from that, no mark is added or lost, and a separator stands only between words.
+  claim if joint is none and not has_mark_adrift(row) and not has_last_hole(row) {
+    result.in_middle() == laid_out(separator, row)
+  }
+
+  claim if joint is none
+      and not has_mark_adrift(row)
+      and row.last() is some(end)
+      and end.is_nothing() {
+    result.at_end() == without_last_separators(laid_out(separator, row))
+  }
+
   // Only marks come after this piece.
   last = row.find_last_where(piece => piece.is_nothing() or not piece.is_empty())
 
@@ -71,6 +89,18 @@ pub fn join(separator: Piece, take row: List<Piece>, joint: Joint? = none) -> Pi
     invariant whole.is_empty() == (old row)[..at].all(each => each.is_empty())
     invariant whole.is_made_of(separated(separator, (old row)[..at]))
     invariant if separator.words() == [] { whole.is_made_of((old row)[..at]) }
+    invariant has_hole == (old row)[..at].any(each => each.is_nothing())
+
+    spec has_dropped = last is some(end) and end < at and (old row)[end].is_nothing()
+
+    invariant if joint is none and not has_mark_adrift(old row) and not has_dropped {
+      whole.in_middle() == laid_out(separator, (old row)[..at])
+    }
+
+    invariant if has_dropped and last == at - 1 { not ends_in_separator(whole.at_end()) }
+    invariant if has_dropped and last == at - 1 and joint is none and not has_mark_adrift(old row) {
+      whole.at_end() == without_last_separators(laid_out(separator, (old row)[..at]))
+    }
 
     if piece.is_nothing() {
       has_hole = true
@@ -111,6 +141,7 @@ pub fn set_off(mark: Mark, take inner: Piece) -> Piece {
 fn Piece.append(edit self, take next: Piece) {
   claim @is_empty() == ((old self).is_empty() and next.is_empty())
   claim @words() == (old self).words() + next.words()
+  claim @in_middle() == (old self).in_middle() + next.in_middle()
 
   if @is_empty() {
     @before.extend(next.before)
@@ -120,7 +151,9 @@ fn Piece.append(edit self, take next: Piece) {
     if next.is_nothing() { return }
 
     if @closing is some(mark) { @body.push(:remark_end(mark)) }
-    for mark in next.before {
+    spec start = @body
+    for at, mark in next.before {
+      invariant @body == start + next.before[..at].map(each => Token.mark(each))
       invariant words_in(@body) == words_in(old @body)
       invariant is_anchored(@body) and @body.size > 0 and @body.last() is not some(:open(_))
 
@@ -138,14 +171,24 @@ fn Piece.append(edit self, take next: Piece) {
 // Drops the separators that come after the last words.
 fn Piece.drop_last_separators(edit self) {
   claim @is_empty() == (old self).is_empty() and @words() == (old self).words()
+  claim @at_end() == without_last_separators((old self).in_middle())
 
   if @is_empty() {
+    proof separators_of_marks(@before)
     @before.retain(mark => not mark.is_separator)
     return
   }
 
+  spec front = @at_end()[..@at_end().size - @body.size]
+  prove @at_end() == front + @body
+  proof separators_after_words(front, @body)
+  prove without_last_separators(@in_middle()) == front + without_last_separators(@body)
+
   var at = @body.size
   while at > 0 and @body[at - 1] is not :words(_) {
+    invariant at <= (old @body).size and @body[..at] == (old @body)[..at]
+    invariant without_last_separators(old @body)
+      == without_last_separators((old @body)[..at]) + @body[at..]
     invariant at <= @body.size and words_in(@body) == words_in(old @body)
     invariant is_anchored(@body) and @body.size > 0 and @body.last() is not some(:open(_))
 
@@ -161,4 +204,36 @@ fn Piece.drop_last_separators(edit self) {
       else => {}
     }
   }
+}
+
+// The piece as it would be at the end of a row, with the marks that come ahead of its words.
+pub spec fn Piece.at_end(self) -> [Token] {
+  opening: [Token] = if @opening is some(mark) { [:mark(mark)] } else { [] }
+  @before.map(mark => Token.mark(mark)) + opening + @body
+}
+
+// The piece as it would be between two others. That's no tokens at all if it's nothing.
+pub spec fn Piece.in_middle(self) -> [Token] {
+  if @closing is some(mark) { @at_end() + [Token.remark_end(mark)] } else { @at_end() }
+}
+
+// True if a mark follows a piece that's nothing, before any words have come.
+pub spec fn has_mark_adrift(row: [Piece]) -> Bool {
+  any at in 0..row.size {
+    row[at].before.size > 0
+      and row[..at].all(piece => piece.is_empty())
+      and row[..at].any(piece => piece.is_nothing())
+  }
+}
+
+// True if a piece that's nothing comes after the last words.
+pub spec fn has_last_hole(row: [Piece]) -> Bool {
+  any at in 0..row.size {
+    row[at].is_nothing() and row[at..].all(piece => piece.is_empty())
+  }
+}
+
+// The tokens of the row and its separators, end to end.
+pub spec fn laid_out(separator: Piece, row: [Piece]) -> [Token] {
+  separated(separator, row).flat_map(piece => piece.in_middle())
 }

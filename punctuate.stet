@@ -11,6 +11,15 @@ import ./prose
 import ./tokens
 import ./typed
 import ./typeset { typeset }
+import ./marks
+
+pub type Enclosure = tokens.Enclosure
+
+pub type Joint = tokens.Joint
+
+pub type Mark = marks.Mark
+
+pub type Token = tokens.Token
 
 pub type WordKind = tokens.WordKind
 

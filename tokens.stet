@@ -47,3 +47,24 @@ pub spec fn is_anchored(tokens: [Token]) -> Bool {
     tokens[at] is :words(_) | :open(_) or (at > 0 and tokens[at - 1] is not :open(_))
   }
 }
+
+// True if a separator comes after the last words.
+pub spec fn ends_in_separator(tokens: [Token]) -> Bool {
+  last = tokens.last() else return false
+  last is not :words(_) and (is_separator(last) or ends_in_separator(tokens[..tokens.size - 1]))
+}
+
+// The tokens, less the separators that come after the last words.
+pub spec fn without_last_separators(tokens: [Token]) -> [Token] {
+  claim not ends_in_separator(result)
+
+  last = tokens.last() else return []
+  if last is :words(_) { return tokens }
+
+  before = without_last_separators(tokens[..tokens.size - 1])
+  if is_separator(last) { before } else { before + [last] }
+}
+
+pub spec fn is_separator(token: Token) -> Bool {
+  token is :remark_end(_) or (token is :mark(mark) and mark.is_separator)
+}
