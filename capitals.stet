@@ -8,6 +8,8 @@ import ./typed { is_invisible, is_quote_mark }
 // sentence. A word that doesn't begin with a letter ("3rd", "@ann") is left alone, and so is one
 // that has its own capitals ("iPhone").
 pub fn capitalized(text: Str, conventions: Conventions) -> Text {
+  claim if text.ends_with(".") and conventions.are_usual() { result.ends_with(".") }
+
   (opening, words) = unicode.split_prefix_where(text, can_open_sentence)
   letters = unicode.split_prefix_where(words, unicode.is_letter).0
   if letters.chars.any(unicode.is_upper) { return text }

@@ -37,6 +37,15 @@ pub data Conventions {
   special_capitals: List<SpecialCapital> = [],
 }
 
+// True unless the dash looks like another mark, or a special capital replaces a last period. The
+// claims about what a reader sees can't hold for those.
+pub spec fn Conventions.are_usual(self) -> Bool {
+  @dash is not ',' | ';' | ':' | '.' | '?' | '!'
+    and @special_capitals.all(special => not special.small.ends_with("."))
+}
+
+claim american.are_usual() and british.are_usual() and german.are_usual() and french.are_usual()
+
 // These lists leave out abbreviations that are also words, such as "No.".
 const english_abbreviations = """
   al. approx. Assn. Ave. Blvd. Bros. cf. Co. Corp. Dept. Dr. ed. eds. Esq. etc. Etc. ibid. Ibid.

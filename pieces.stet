@@ -3,8 +3,8 @@
 part proofs/pieces
 
 import ./marks { Mark }
-import ./tokens { Enclosure, Joint, Token, Words, is_anchored, left_open, verbatim_in, words_in }
-import ./tokens { is_separator, ends_in_separator, without_last_separators }
+import ./tokens { Enclosure, Joint, Token, WordKind, Words, ends_in_separator, is_anchored }
+import ./tokens { left_open, verbatim_in, words_in, without_last_separators }
 
 // Part of a text. It belongs to no locale, so one piece can be rendered in several.
 pub type Piece {
@@ -29,6 +29,10 @@ pub spec fn Piece.verbatim_texts(self) -> [Text] { verbatim_in(@body) }
 
 // The runs of words that went into the piece, in order.
 pub spec fn Piece.words(self) -> [Words] { words_in(@body) }
+
+pub spec fn Piece.is_just(self, text: Str, kind: WordKind) -> Bool {
+  @words().size == 1 and @words()[0].text == text and @words()[0].kind == kind
+}
 
 // The row, with the separator before each piece that has words but the first.
 pub spec fn separated(separator: Piece, row: [Piece]) -> [Piece] {

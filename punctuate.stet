@@ -64,10 +64,17 @@ pub fn text(words: Str) -> Piece {
 }
 
 // Words whose last period is never removed, and also serves to end a sentence.
-pub fn abbreviation(words: Str) -> Piece { read_words(words, :abbreviation) }
+pub fn abbreviation(words: Str) -> Piece {
+  claim if not result.is_empty() and unicode.trim(words).ends_with(".") {
+    result.is_just(unicode.trim(words), :abbreviation)
+  }
+
+  read_words(words, :abbreviation)
+}
 
 // Text that comes out exactly as it's given, such as a name, an address or a command.
 pub fn verbatim(exact: Str) -> Piece {
+  claim exact.is_empty() or result.is_just(exact, :verbatim)
   claim exact.is_empty()
     or (result.verbatim_texts().size == 1 and result.verbatim_texts()[0] == exact)
   claim result.is_empty() == exact.is_empty()
@@ -165,6 +172,10 @@ pub fn render(piece: Piece, conventions: Conventions) -> Prose {
 }
 
 fn read_words(source: Str, kind: WordKind) -> Piece {
+  claim if not result.is_empty() and unicode.trim(source).ends_with(".") {
+    result.is_just(unicode.trim(source), kind)
+  }
+
   if source.chars.all(typed.is_invisible) { return empty }
 
   (words, separator) = typed.split_trailing_separator(unicode.trim(source))

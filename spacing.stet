@@ -29,10 +29,16 @@ pub fn space_after_text(text: Str, conventions: Conventions) -> Char? {
 // Returns the text with the locale's spaces beside the marks that are typed in it. They take the
 // place of any that were typed there.
 pub fn with_required_spaces(text: Str, conventions: Conventions) -> Text {
+  claim if text.ends_with(".") { result.ends_with(".") }
+
   if conventions.space_before.is_empty() and conventions.space_after.is_empty() { return text }
 
   var out = "", rest = text, previous: Char? = none
   loop {
+    invariant if text.ends_with(".") {
+      if rest.is_empty() { out.ends_with(".") } else { rest.ends_with(".") }
+    }
+
     (typed_space, after_space) = unicode.split_prefix_where(rest, c => c.is_space())
     rest = after_space
     c = rest.next_char() else return out + typed_space

@@ -24,6 +24,8 @@ pub fn split_leading_mark(text: Str) -> (Mark?, Str) {
 
 // Splits off a separator that ends the text and has words before it.
 pub fn split_trailing_separator(text: Str) -> (Str, Mark?) {
+  claim if text.ends_with(".") { result.0 == text and result.1 is none }
+
   var rest = text
   last = rest.next_back() else return (text, none)
   mark = Mark.of_glyph(last) else return (text, none)
@@ -36,6 +38,10 @@ pub fn split_trailing_separator(text: Str) -> (Str, Mark?) {
 // to a known abbreviation or an ellipsis.
 pub fn without_full_stop(text: Str, abbreviations: [Text]) -> Str? {
   from text
+  claim if result is some(words) { text.ends_with(".") and not words.ends_with(".") }
+  claim every listed in abbreviations {
+    if text == listed or text.ends_with(" " + listed) { result is none }
+  }
 
   words = unicode.trim(try text.strip_suffix("."))
   if words.is_empty() or words.ends_with(".") or words.ends_with("…") { return none }
@@ -48,6 +54,8 @@ pub fn without_full_stop(text: Str, abbreviations: [Text]) -> Str? {
 
 // Returns true if the text ends with `end`, and that doesn't begin in the middle of a word.
 fn ends_with_whole(text: Str, end: Str) -> Bool {
+  claim if text == end or text.ends_with(" " + end) { result }
+
   var before = text.strip_suffix(end) else return false
   not (before.next_back() is some(c) and is_in_word(c))
 }
@@ -67,11 +75,17 @@ fn is_initial(before: Str, word: Str) -> Bool {
 }
 
 pub fn ending_of(text: Str) -> Ending {
+  claim if text.ends_with(".") { result.marks.has(:period) }
+
   (inside, after) = unicode.split_suffix_where(text, c => is_quote_mark(c) or is_invisible(c))
   (_, run) = unicode.split_suffix_where(inside, c => counts_as(c) is not none)
 
+  prove if text.ends_with(".") { inside.ends_with(".") }
+  prove if text.ends_with(".") { run.ends_with(".") }
   var ending = Ending { is_quoted: after.chars.any(is_quote_mark) }
   for c in run.chars {
+    invariant if text.ends_with(".") { ending.marks.has(:period) or _rest.ends_with(".") }
+
     if counts_as(c) is some(mark) { ending.marks.push_unique(mark) }
   }
 
