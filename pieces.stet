@@ -3,6 +3,7 @@
 part proofs/pieces
 
 import ./marks { Mark }
+import ./stretches { Given, given_in }
 import ./tokens { Enclosure, Joint, Token, WordKind, Words, ends_in_separator, is_anchored }
 import ./tokens { left_open, verbatim_in, words_in, without_last_separators }
 
@@ -29,6 +30,9 @@ pub spec fn Piece.verbatim_texts(self) -> [Text] { verbatim_in(@body) }
 
 // The runs of words that went into the piece, in order.
 pub spec fn Piece.words(self) -> [Words] { words_in(@body) }
+
+// Each run of words, with the marks and closes that come after it.
+pub spec fn Piece.stretches(self) -> [Given] { given_in(@body) }
 
 pub spec fn Piece.is_just(self, text: Str, kind: WordKind) -> Bool {
   @words().size == 1 and @words()[0].text == text and @words()[0].kind == kind

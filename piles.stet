@@ -2,6 +2,7 @@
 
 import ./conventions { Conventions }
 import ./marks { Between, Mark, Survivor, stands_in_for, survivor }
+import ./stretches { Given, Written, given_in, with_marks, written_in }
 import ./tokens { Enclosure, Token, Words, is_anchored, left_open, verbatim_in }
 import ./typed { Ending }
 
@@ -31,6 +32,10 @@ pub fn settle(tokens: [Token], conventions: Conventions) -> List<Token> {
   claim left_open(result) == left_open(tokens)
   claim verbatim_in(result) == verbatim_in(tokens)
   claim if tokens.is_empty() { result.is_empty() }
+  claim written_in(result).size == given_in(tokens).size
+  claim every at, given in given_in(tokens) {
+    written_in(result)[at].text == given.kept_text(conventions)
+  }
 
   var out = List<Token>(), open = List<Enclosure>(), pile = Pile {}
   for at, token in tokens {
@@ -39,6 +44,23 @@ pub fn settle(tokens: [Token], conventions: Conventions) -> List<Token> {
     invariant is_anchored(out)
     invariant if out.last() is none | some(:open(_)) {
       (at == 0 or tokens[at - 1] is :open(_)) and pile.is_empty()
+    }
+
+    spec given = given_in(tokens[..at])
+    spec written = written_in(out)
+
+    invariant written.size == given.size
+    invariant every i in 0..given.size {
+      if given[i].has_more { written[i].text == given[i].kept_text(conventions) }
+    }
+
+    invariant if given.last() is some(last) and not last.has_more {
+      written[given.size - 1].text
+        == Given { ..last, has_more: not ends_here(tokens[at..]) }.kept_text(conventions)
+    }
+
+    invariant if given.last() is some(last) and last.has_more {
+      at > 0 and tokens[at - 1] is :open(_)
     }
 
     match token {
@@ -77,6 +99,15 @@ fn pile_after(
   conventions: Conventions,
 ) -> Pile {
   claim left_open(out) == left_open(old out) and result.closed.is_empty()
+  claim written_in(out)
+    == written_in(old out) + [
+      Written {
+        text: Given { words, asked: [], closed: [], has_more: not ends_here(after) }.kept_text(
+          conventions
+        ),
+        marks: [],
+      },
+    ]
 
   if words.kind is :ordinary
       and typed.without_full_stop(words.text, conventions.abbreviations) is some(rest)
@@ -94,7 +125,11 @@ fn pile_after(
 // Returns true if the words before `after` are the last of a quotation, a sentence or the whole
 // text.
 fn are_last_words(after: [Token]) -> Bool {
-  for token in after {
+  claim result == ends_here(after)
+
+  for at, token in after {
+    invariant ends_here(after) == ends_here(after[at..])
+
     match token {
       :words(_) | :open(_) | :close(:aside) => return false
       :close(:quote | :exact_quote | :sentence) => return true
@@ -210,13 +245,16 @@ fn Pile.flush(edit self, edit out: List<Token>, conventions: Conventions) {
   claim left_open(out) == left_open(old out) - old @closed.size and @closed.is_empty()
   claim verbatim_in(out) == verbatim_in(old out)
   claim @is_empty()
+  claim written_in(out) == with_marks(written_in(old out), (old @marks).map(placed => placed.mark))
   claim if (old self).is_empty() { out == old out }
   claim if is_anchored(old out) and (old out).last() is some(last) and last is not :open(_) {
     is_anchored(out)
   }
 
   var level = 0
-  for placed in @marks {
+  for at, placed in @marks {
+    invariant written_in(out)
+      == with_marks(written_in(old out), @marks[..at].map(each => each.mark))
     invariant left_open(out) == left_open(old out) - level and 0 <= level <= @closed.size
 
     target = @final_level(placed, level, conventions)
@@ -265,4 +303,14 @@ fn Pile.outside_quotes(self, start: Int) -> Int {
   }
 
   target
+}
+
+// True if the words before `after` are last, as `are_last_words` has to find.
+spec fn ends_here(after: [Token]) -> Bool {
+  first = after.first() else return true
+  match first {
+    :words(_) | :open(_) | :close(:aside) => false
+    :close(:quote | :exact_quote | :sentence) => true
+    else => ends_here(after[1..])
+  }
 }

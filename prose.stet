@@ -1,6 +1,8 @@
 // Finished text, as spans that say what each part is.
 
 import ./conventions { Pair }
+import ./marks { Mark }
+import ./stretches { Written, with_marks }
 
 pub type Role = words | verbatim | punctuation | space | opening(Pair) | closing(Pair)
 
@@ -57,4 +59,27 @@ pub spec fn has_stray_mark(spans: [Span]) -> Bool {
   last = spans.last() else return false
   before = spans[..spans.size - 1]
   has_stray_mark(before) or (last.role is :punctuation | :closing(_) and awaits_words(before))
+}
+
+// Each span of words, with the marks that a reader sees between it and the next.
+pub spec fn stretches_shown(spans: [Span]) -> [Written] {
+  last = spans.last() else return []
+  before = stretches_shown(spans[..spans.size - 1])
+  match last.role {
+    :words | :verbatim => before + [Written { text: last.text, marks: [] }]
+    :punctuation => with_marks(before, [mark_shown(last.text)])
+    else => before
+  }
+}
+
+pub spec fn mark_shown(text: Str) -> Mark {
+  match text {
+    "," => :comma
+    ";" => :semicolon
+    ":" => :colon
+    "." => :period
+    "?" => :question
+    "!" => :exclamation
+    else => :dash
+  }
 }

@@ -12,6 +12,13 @@ import ./tokens
 import ./typed
 import ./typeset { typeset }
 import ./marks
+import ./stretches
+
+pub type Written = stretches.Written
+
+pub type Asked = stretches.Asked
+
+pub type Given = stretches.Given
 
 pub type Enclosure = tokens.Enclosure
 
@@ -167,6 +174,12 @@ pub fn render(piece: Piece, conventions: Conventions) -> Prose {
   claim prose.verbatim_shown(result.spans) == piece.verbatim_texts()
   claim if piece.is_empty() { result.spans.is_empty() }
   claim not prose.has_stray_mark(result.spans)
+
+  spec shown = prose.stretches_shown(result.spans)
+  claim if conventions.are_usual() { shown.size == piece.stretches().size }
+  claim if conventions.are_usual() {
+    every at, given in piece.stretches() { given.keeps_typed_period(shown[at], conventions) }
+  }
 
   Prose { spans: typeset(settle(piece.tokens(), conventions), conventions) }
 }

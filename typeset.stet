@@ -4,7 +4,9 @@ import ./capitals { capitalized }
 import ./conventions { Conventions, Pair, no_break_space }
 import ./marks { Mark }
 import ./prose { Role, Span, awaits_words, has_stray_mark, open_pairs, verbatim_shown }
+import ./prose { mark_shown, stretches_shown }
 import ./spacing { space_after_text, space_before_text, space_between, with_required_spaces }
+import ./stretches { Written, with_marks, written_in }
 import ./tokens { Enclosure, Joint, Token, Words, is_anchored, left_open, verbatim_in }
 
 // An enclosure that's open, with the marks that were chosen for it, if it has any.
@@ -27,11 +29,16 @@ pub fn typeset(tokens: [Token], conventions: Conventions) -> List<Span> {
   claim verbatim_shown(result) == verbatim_in(tokens)
   claim if tokens.is_empty() { result.is_empty() }
   claim if is_anchored(tokens) { not has_stray_mark(result) }
+  claim if conventions.are_usual() { shows(stretches_shown(result), written_in(tokens)) }
 
   var setter = Typesetter {}
   for at, token in tokens {
     invariant setter.frames.size == left_open(tokens[..at]) and setter.is_paired()
     invariant verbatim_shown(setter.spans) == verbatim_in(tokens[..at])
+    invariant if conventions.are_usual() {
+      shows(stretches_shown(setter.spans), written_in(tokens[..at]))
+    }
+
     invariant if is_anchored(tokens) { not has_stray_mark(setter.spans) }
     invariant if is_anchored(tokens) and awaits_words(setter.spans) {
       at == 0 or tokens[at - 1] is :open(_)
@@ -150,4 +157,12 @@ fn Typesetter.write(edit self, take text: Text, role: Role) {
 
 spec fn Typesetter.is_paired(self) -> Bool {
   open_pairs(@spans) == some(@frames.filter_map(frame => frame.pair))
+}
+
+// True if each stretch is shown with the same marks, and with any period that ends its words.
+pub spec fn shows(shown: [Written], written: [Written]) -> Bool {
+  shown.size == written.size and every at in 0..shown.size {
+    shown[at].marks == written[at].marks
+      and if written[at].text.ends_with(".") { shown[at].text.ends_with(".") }
+  }
 }

@@ -1,0 +1,80 @@
+// The terms in which `render` states its rules about marks. A stretch is one run of words, and all
+// that comes before the next.
+
+import ./conventions { Conventions }
+import ./marks { Mark }
+import ./tokens { Enclosure, Token, Words }
+import ./typed { without_full_stop }
+
+// A mark in a piece. `level` is how many enclosures close between the words and the mark.
+pub spec data Asked { mark: Mark, level: Int, ends_remark: Bool }
+
+// A stretch as the caller gave it. `has_more` says whether more words follow.
+pub spec data Given { words: Words, asked: List<Asked>, closed: List<Enclosure>, has_more: Bool }
+
+// A stretch as it comes out.
+pub spec data Written { text: Text, marks: List<Mark> }
+
+pub spec fn given_in(tokens: [Token]) -> [Given] {
+  claim every at in 0..result.size - 1 { result[at].has_more }
+
+  token = tokens.last() else return []
+  before = given_in(tokens[..tokens.size - 1])
+  earlier: [Given] = if before.last() is some(last) {
+    before[..before.size - 1] + [last.then(token)]
+  } else {
+    []
+  }
+
+  :words(words) = token else return earlier
+  earlier + [Given { words, asked: [], closed: [], has_more: false }]
+}
+
+pub spec fn Given.then(self, token: Token) -> Given {
+  match token {
+    :mark(mark) | :remark_end(mark) => {
+      new = Asked { mark, level: @closed.size, ends_remark: token is :remark_end(_) }
+      Given { ..self, asked: @asked + [new] }
+    }
+    :close(enclosure) => Given { ..self, closed: @closed + [enclosure] }
+    :words(_) | :open(_) => Given { ..self, has_more: true }
+    :joint(_) => self
+  }
+}
+
+pub spec fn written_in(tokens: [Token]) -> [Written] {
+  token = tokens.last() else return []
+  before = written_in(tokens[..tokens.size - 1])
+  match token {
+    :words(words) => before + [Written { text: words.text, marks: [] }]
+    :mark(mark) | :remark_end(mark) => with_marks(before, [mark])
+    else => before
+  }
+}
+
+// The stretches, with more marks at the end of the last.
+pub spec fn with_marks(stretches: [Written], marks: [Mark]) -> [Written] {
+  last = stretches.last() else return []
+  stretches[..stretches.size - 1] + [Written { ..last, marks: last.marks + marks }]
+}
+
+// True if these are the last words of a quotation, a sentence or the whole text.
+pub spec fn Given.is_last(self) -> Bool {
+  end = @closed.first_where(enclosure => enclosure is not :italic | :remark)
+  if end is some(enclosure) { enclosure is not :aside } else { not @has_more }
+}
+
+// The words, less a full stop. Only ordinary words have one, and only if they're last.
+pub spec fn Given.kept_text(self, conventions: Conventions) -> Text {
+  if @words.kind is not :ordinary or not @is_last() { return @words.text }
+  without_full_stop(@words.text, conventions.abbreviations) else @words.text
+}
+
+// Rules 3 and 7: a period that ends the words stays there, unless it's a full stop.
+pub spec fn Given.keeps_typed_period(self, written: Written, conventions: Conventions) -> Bool {
+  is_listed = conventions.abbreviations.any(
+    listed => @words.text == listed or @words.text.ends_with(" " + listed)
+  )
+  may_go = @words.kind is :ordinary and @is_last() and not is_listed
+  if @words.text.ends_with(".") and not may_go { written.text.ends_with(".") }
+}
