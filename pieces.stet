@@ -29,12 +29,12 @@ pub fn Piece.is_empty(self) -> Bool { @body.is_empty() }
 pub spec fn Piece.verbatim_texts(self) -> [Text] { verbatim_in(@body) }
 
 // The runs of words that went into the piece, in order.
-pub spec fn Piece.words(self) -> [Words] { words_in(@body) }
+internal spec fn Piece.words(self) -> [Words] { words_in(@body) }
 
 // Each run of words, with the marks and closes that come after it.
-pub spec fn Piece.stretches(self) -> [Given] { given_in(@body) }
+internal spec fn Piece.stretches(self) -> [Given] { given_in(@body) }
 
-pub spec fn Piece.is_just(self, text: Str, kind: WordKind) -> Bool {
+internal spec fn Piece.is_just(self, text: Str, kind: WordKind) -> Bool {
   @words().size == 1 and @words()[0].text == text and @words()[0].kind == kind
 }
 
@@ -215,13 +215,13 @@ fn Piece.drop_last_separators(edit self) {
 }
 
 // The piece as it would be at the end of a row, with the marks that come ahead of its words.
-pub spec fn Piece.at_end(self) -> [Token] {
+internal spec fn Piece.at_end(self) -> [Token] {
   opening: [Token] = if @opening is some(mark) { [:mark(mark)] } else { [] }
   @before.map(mark => Token.mark(mark)) + opening + @body
 }
 
 // The piece as it would be between two others. That's no tokens at all if it's nothing.
-pub spec fn Piece.in_middle(self) -> [Token] {
+internal spec fn Piece.in_middle(self) -> [Token] {
   if @closing is some(mark) { @at_end() + [Token.remark_end(mark)] } else { @at_end() }
 }
 

@@ -8,29 +8,9 @@ import ./conventions as locale
 import ./pieces { enclose, join, of_mark, of_words, set_off }
 import ./piles { settle }
 import ./prose
-import ./tokens
+import ./tokens { WordKind, Words }
 import ./typed
 import ./typeset { typeset }
-import ./marks
-import ./stretches
-
-pub type Written = stretches.Written
-
-pub type Asked = stretches.Asked
-
-pub type Given = stretches.Given
-
-pub type Enclosure = tokens.Enclosure
-
-pub type Joint = tokens.Joint
-
-pub type Mark = marks.Mark
-
-pub type Token = tokens.Token
-
-pub type WordKind = tokens.WordKind
-
-pub type Words = tokens.Words
 
 pub type Piece = pieces.Piece
 pub type Conventions = locale.Conventions
