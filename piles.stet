@@ -1,8 +1,10 @@
 // Resolves the marks that pile up between one run of words and the next.
 
+part proofs/piles
+
 import ./conventions { Conventions }
 import ./marks { Between, Mark, Survivor, stands_in_for, survivor }
-import ./stretches { Given, Written, given_in, with_marks, written_in }
+import ./stretches { Asked, Given, Written, given_in, with_marks, written_in }
 import ./tokens { Enclosure, Token, Words, is_anchored, left_open, verbatim_in }
 import ./typed { Ending }
 
@@ -34,7 +36,7 @@ pub fn settle(tokens: [Token], conventions: Conventions) -> List<Token> {
   claim if tokens.is_empty() { result.is_empty() }
   claim written_in(result).size == given_in(tokens).size
   claim every at, given in given_in(tokens) {
-    written_in(result)[at].text == given.kept_text(conventions)
+    given.comes_out_as(written_in(result)[at], conventions)
   }
 
   var out = List<Token>(), open = List<Enclosure>(), pile = Pile {}
@@ -51,16 +53,18 @@ pub fn settle(tokens: [Token], conventions: Conventions) -> List<Token> {
 
     invariant written.size == given.size
     invariant every i in 0..given.size {
-      if given[i].has_more { written[i].text == given[i].kept_text(conventions) }
+      if given[i].has_more { given[i].comes_out_as(written[i], conventions) }
     }
 
     invariant if given.last() is some(last) and not last.has_more {
-      written[given.size - 1].text
-        == Given { ..last, has_more: not ends_here(tokens[at..]) }.kept_text(conventions)
+      text = text_so_far(last, tokens[at..], conventions)
+      written.last() == Written { text, marks: [] }
+        and pile.follows(last.words, text)
+        and pile.stands_for(last)
     }
 
-    invariant if given.last() is some(last) and last.has_more {
-      at > 0 and tokens[at - 1] is :open(_)
+    invariant if given.size == 0 or given[given.size - 1].has_more {
+      (at == 0 or tokens[at - 1] is :open(_)) and pile.is_empty()
     }
 
     match token {
@@ -75,6 +79,7 @@ pub fn settle(tokens: [Token], conventions: Conventions) -> List<Token> {
           pile.forget_periods(tokens[..at], conventions)
         }
 
+        proof is_allowed(pile, given_in(tokens[..at]).last(), true)
         pile.flush(edit out, conventions)
         if token is :open(enclosure) { open.push(enclosure) }
         if token is :words(words) {
@@ -86,6 +91,7 @@ pub fn settle(tokens: [Token], conventions: Conventions) -> List<Token> {
     }
   }
 
+  proof is_allowed(pile, given_in(tokens).last(), false)
   pile.flush(edit out, conventions)
   out
 }
@@ -99,15 +105,11 @@ fn pile_after(
   conventions: Conventions,
 ) -> Pile {
   claim left_open(out) == left_open(old out) and result.closed.is_empty()
-  claim written_in(out)
-    == written_in(old out) + [
-      Written {
-        text: Given { words, asked: [], closed: [], has_more: not ends_here(after) }.kept_text(
-          conventions
-        ),
-        marks: [],
-      },
-    ]
+
+  spec given = Given { words, asked: [], closed: [], has_more: false }
+  spec text = text_so_far(given, after, conventions)
+  claim written_in(out) == written_in(old out) + [Written { text, marks: [] }]
+  claim result.follows(words, text) and result.stands_for(given)
 
   if words.kind is :ordinary
       and typed.without_full_stop(words.text, conventions.abbreviations) is some(rest)
@@ -175,15 +177,24 @@ fn Pile.ends_inner_piece(self, level: Size) -> Bool {
 // Resolves the pile again without its periods, which brings back the marks that they absorbed. Its
 // tokens are those at the end of `seen`.
 fn Pile.forget_periods(edit self, seen: [Token], conventions: Conventions) {
+  claim @ending == old @ending and @follows_verbatim == old @follows_verbatim
+  claim if given_in(seen).last() is some(given) { @stands_for(given) }
+  claim not @written().has(:period)
+
   words_at =
     seen.find_last_where(token => token is :words(_)) else panic("no piece begins with a mark")
 
   var again = Pile { ending: copy @ending, follows_verbatim: @follows_verbatim }
-  for token in seen[words_at..] {
+  for at, token in seen[words_at + 1..] {
+    invariant given_in(seen[..words_at + 1 + at]).last() is some(given) and again.stands_for(given)
+    invariant again.ending == @ending and again.follows_verbatim == @follows_verbatim
+    invariant again.marks.all(placed => placed.mark is not :period) and again.period_level is none
+
     still_open = @closed[again.closed.size..]
     match token {
       :close(enclosure) => again.close(enclosure)
-      :mark(mark) if mark is not :period => again.add(mark, conventions)
+      :mark(:period) | :remark_end(:period) => {}
+      :mark(mark) => again.add(mark, conventions)
       // A remark has no mark before a period, unless all that the period ended was italics.
       :remark_end(mark) => if not still_open.is_empty() and still_open.all(end => end is :italic) {
         again.add(mark, conventions)
@@ -192,10 +203,16 @@ fn Pile.forget_periods(edit self, seen: [Token], conventions: Conventions) {
     }
   }
 
-  @marks = again.marks
+  self = again
 }
 
 fn Pile.add(edit self, mark: Mark, conventions: Conventions) {
+  claim every given: Given {
+    if (old self).stands_for(given) {
+      @stands_for(given.then(:mark(mark))) and @stands_for(given.then(:remark_end(mark)))
+    }
+  }
+
   // What the new mark absorbs goes even if it's absorbed in turn, as in “Who?”; and then a period.
   @marks = @marks.filter(earlier => @meet(earlier, mark, conventions) is not :later)
   if not @ending_absorbs(mark, conventions)
@@ -231,10 +248,6 @@ fn Pile.since(self, level: Size) -> Between {
   if level < @closed.size { :end } else { :nothing }
 }
 
-spec fn Pile.is_empty(self) -> Bool {
-  @marks.is_empty() and @closed.is_empty() and @period_level is none
-}
-
 fn Pile.close(edit self, enclosure: Enclosure) {
   @closed.push(enclosure)
   if enclosure is :aside { @bracket_level = @closed.size }
@@ -245,7 +258,7 @@ fn Pile.flush(edit self, edit out: List<Token>, conventions: Conventions) {
   claim left_open(out) == left_open(old out) - old @closed.size and @closed.is_empty()
   claim verbatim_in(out) == verbatim_in(old out)
   claim @is_empty()
-  claim written_in(out) == with_marks(written_in(old out), (old @marks).map(placed => placed.mark))
+  claim written_in(out) == with_marks(written_in(old out), (old self).written())
   claim if (old self).is_empty() { out == old out }
   claim if is_anchored(old out) and (old out).last() is some(last) and last is not :open(_) {
     is_anchored(out)
@@ -303,14 +316,4 @@ fn Pile.outside_quotes(self, start: Int) -> Int {
   }
 
   target
-}
-
-// True if the words before `after` are last, as `are_last_words` has to find.
-spec fn ends_here(after: [Token]) -> Bool {
-  first = after.first() else return true
-  match first {
-    :words(_) | :open(_) | :close(:aside) => false
-    :close(:quote | :exact_quote | :sentence) => true
-    else => ends_here(after[1..])
-  }
 }

@@ -158,7 +158,10 @@ pub fn render(piece: Piece, conventions: Conventions) -> Prose {
   spec shown = prose.stretches_shown(result.spans)
   claim if conventions.are_usual() { shown.size == piece.stretches().size }
   claim if conventions.are_usual() {
-    every at, given in piece.stretches() { given.keeps_typed_period(shown[at], conventions) }
+    every at, given in piece.stretches() {
+      given.keeps_typed_period(shown[at], conventions)
+        and given.allows(shown[at].marks, given.ending(conventions))
+    }
   }
 
   Prose { spans: typeset(settle(piece.tokens(), conventions), conventions) }

@@ -4,7 +4,7 @@
 import ./conventions { Conventions }
 import ./marks { Mark }
 import ./tokens { Enclosure, Token, Words }
-import ./typed { without_full_stop }
+import ./typed { Ending, ending_of, without_full_stop }
 
 // A mark in a piece. `level` is how many enclosures close between the words and the mark.
 pub spec data Asked { mark: Mark, level: Int, ends_remark: Bool }
@@ -77,4 +77,34 @@ pub spec fn Given.keeps_typed_period(self, written: Written, conventions: Conven
   )
   may_go = @words.kind is :ordinary and @is_last() and not is_listed
   if @words.text.ends_with(".") and not may_go { written.text.ends_with(".") }
+}
+
+// The marks that are typed at the end of the words, and stay there.
+pub spec fn Given.ending(self, conventions: Conventions) -> Ending {
+  ending_of(@kept_text(conventions))
+}
+
+// Rule 5: each ? and ! is written, unless the words end in one already.
+pub spec fn Given.keeps_tones(self, marks: [Mark], ending: Ending) -> Bool {
+  every asked in @asked {
+    if asked.mark is :question | :exclamation and not asked.ends_remark {
+      marks.has(asked.mark) or ending.marks.has(asked.mark)
+    }
+  }
+}
+
+// Rule 4: no mark but a period comes from nowhere, or from another stretch.
+pub spec fn Given.accounts_for(self, marks: [Mark]) -> Bool {
+  every mark in marks { mark is :period or @asked.any(asked => asked.mark == mark) }
+}
+
+// All the rules above about the marks after the words.
+pub spec fn Given.allows(self, marks: [Mark], ending: Ending) -> Bool {
+  opaque
+
+  @keeps_tones(marks, ending) and @accounts_for(marks)
+}
+
+pub spec fn Given.comes_out_as(self, written: Written, conventions: Conventions) -> Bool {
+  written.text == @kept_text(conventions) and @allows(written.marks, @ending(conventions))
 }
