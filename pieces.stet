@@ -38,6 +38,10 @@ internal spec fn Piece.is_just(self, text: Str, kind: WordKind) -> Bool {
   @words().size == 1 and @words()[0].text == text and @words()[0].kind == kind
 }
 
+internal spec fn Piece.ends_in_separator(self) -> Bool {
+  if @is_empty() { @before.any(mark => mark.is_separator) } else { ends_in_separator(@body) }
+}
+
 // The row, with the separator before each piece that has words but the first.
 pub spec fn separated(separator: Piece, row: [Piece]) -> [Piece] {
   last = row.last() else return []
@@ -75,7 +79,7 @@ pub fn join(separator: Piece, take row: List<Piece>, joint: Joint? = none) -> Pi
   claim if separator.words() == [] { result.is_made_of(row) }
 
   // A row that ends with an empty piece doesn't end with a separator.
-  claim if row.last() is some(end) and end.is_nothing() { not ends_in_separator(result.at_end()) }
+  claim if row.last() is some(end) and end.is_nothing() { not result.ends_in_separator() }
 
   // Apart from that, no mark is added or lost, and a separator stands only between words.
   claim if joint is none and not has_mark_adrift(row) and not has_last_hole(row) {
@@ -105,7 +109,7 @@ pub fn join(separator: Piece, take row: List<Piece>, joint: Joint? = none) -> Pi
       whole.in_middle() == laid_out(separator, (old row)[..at])
     }
 
-    invariant if has_dropped and last == at - 1 { not ends_in_separator(whole.at_end()) }
+    invariant if has_dropped and last == at - 1 { not whole.ends_in_separator() }
     invariant if has_dropped and last == at - 1 and joint is none and not has_mark_adrift(old row) {
       whole.at_end() == without_last_separators(laid_out(separator, (old row)[..at]))
     }
@@ -179,6 +183,7 @@ fn Piece.append(edit self, take next: Piece) {
 // Drops the separators that come after the last words.
 fn Piece.drop_last_separators(edit self) {
   claim @is_empty() == (old self).is_empty() and @words() == (old self).words()
+  claim not @ends_in_separator()
   claim @at_end() == without_last_separators((old self).in_middle())
 
   if @is_empty() {

@@ -25,6 +25,7 @@ type Pile {
   period_level: Size? = none,
 }
   claim every placed in @marks { placed.level <= @closed.size }
+  claim @marks.count(placed => placed.mark.is_separator) <= 1
 
 // Returns the same tokens, with only the marks that survive, each where the conventions put it.
 pub fn settle(tokens: [Token], conventions: Conventions) -> List<Token> {

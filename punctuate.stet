@@ -8,6 +8,7 @@ import ./conventions as locale
 import ./pieces { enclose, join, of_mark, of_words, set_off }
 import ./piles { settle }
 import ./prose
+import ./stretches
 import ./tokens { WordKind, Words }
 import ./typed
 import ./typeset { typeset }
@@ -164,6 +165,14 @@ pub fn render(piece: Piece, conventions: Conventions) -> Prose {
     }
   }
 
+  // A text ends with a separator only if its piece does.
+  claim if conventions.are_usual()
+      and not piece.ends_in_separator()
+      and shown.last() is some(last) {
+    last.marks.all(mark => not mark.is_separator)
+  }
+
+  proof stretches.last_stretch_has_no_separator(piece.tokens())
   Prose { spans: typeset(settle(piece.tokens(), conventions), conventions) }
 }
 

@@ -3,7 +3,7 @@
 
 import ./conventions { Conventions }
 import ./marks { Mark }
-import ./tokens { Enclosure, Token, Words }
+import ./tokens { Enclosure, Token, Words, ends_in_separator }
 import ./typed { Ending, ending_of, without_full_stop }
 
 // A mark in a piece. `level` is how many enclosures close between the words and the mark.
@@ -98,13 +98,26 @@ pub spec fn Given.accounts_for(self, marks: [Mark]) -> Bool {
   every mark in marks { mark is :period or @asked.any(asked => asked.mark == mark) }
 }
 
+// Rule 4: however many empty pieces were between them, separators never stand side by side.
+pub spec fn has_one_separator_at_most(marks: [Mark]) -> Bool {
+  marks.count(mark => mark.is_separator) <= 1
+}
+
 // All the rules above about the marks after the words.
 pub spec fn Given.allows(self, marks: [Mark], ending: Ending) -> Bool {
   opaque
 
-  @keeps_tones(marks, ending) and @accounts_for(marks)
+  @keeps_tones(marks, ending) and @accounts_for(marks) and has_one_separator_at_most(marks)
 }
 
 pub spec fn Given.comes_out_as(self, written: Written, conventions: Conventions) -> Bool {
   written.text == @kept_text(conventions) and @allows(written.marks, @ending(conventions))
+}
+
+pub proof fn last_stretch_has_no_separator(tokens: [Token]) {
+  claim if not ends_in_separator(tokens) and given_in(tokens).last() is some(last) {
+    last.asked.all(asked => not asked.mark.is_separator)
+  }
+
+  if tokens.size > 0 { last_stretch_has_no_separator(tokens[..tokens.size - 1]) }
 }
