@@ -26,6 +26,13 @@ type Pile {
 }
   claim every placed in @marks { placed.level <= @closed.size }
   claim @marks.count(placed => placed.mark.is_separator) <= 1
+  claim @marks.count(placed => placed.mark is :period) <= 1
+  claim @bracket_level == 0
+    or (@bracket_level <= @closed.size and @closed[@bracket_level - 1] is :aside)
+  // A second period comes only after a bracket.
+  claim every placed in @marks {
+    if placed.mark is :period and @ending.marks.has(:period) { @closed[..placed.level].has(:aside) }
+  }
 
 // Returns the same tokens, with only the marks that survive, each where the conventions put it.
 pub fn settle(tokens: [Token], conventions: Conventions) -> List<Token> {
@@ -286,6 +293,14 @@ fn Pile.flush(edit self, edit out: List<Token>, conventions: Conventions) {
 
 // Returns where a mark belongs. It can't go below `lowest`, where the mark before it is.
 fn Pile.final_level(self, placed: Placed, lowest: Int, conventions: Conventions) -> Int {
+  // Only a comma or a period moves, and never across a bracket or into an exact quotation.
+  claim result == placed.level or placed.mark is :comma | :period
+  claim every level in result..placed.level {
+    @closed.get(level) is not some(:aside | :exact_quote)
+  }
+
+  claim every level in placed.level..result { @closed.get(level) is not some(:aside) }
+
   match placed.mark {
     :comma => match conventions.comma_placement {
       :inside => @inside_quotes(placed.level, lowest)

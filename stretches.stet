@@ -70,13 +70,19 @@ pub spec fn Given.kept_text(self, conventions: Conventions) -> Text {
   without_full_stop(@words.text, conventions.abbreviations) else @words.text
 }
 
-// Rules 3 and 7: a period that ends the words stays there, unless it's a full stop.
+// True if the words end in a period that can't be a full stop.
+pub spec fn Given.has_fixed_period(self, conventions: Conventions) -> Bool {
+  text = @words.text
+  is_listed =
+    conventions.abbreviations.any(listed => text == listed or text.ends_with(" " + listed))
+  text.ends_with(".") and (@words.kind is not :ordinary or not @is_last() or is_listed)
+}
+
+// Rules 3 and 7: such a period stays, and no second one follows unless a bracket closes there.
 pub spec fn Given.keeps_typed_period(self, written: Written, conventions: Conventions) -> Bool {
-  is_listed = conventions.abbreviations.any(
-    listed => @words.text == listed or @words.text.ends_with(" " + listed)
-  )
-  may_go = @words.kind is :ordinary and @is_last() and not is_listed
-  if @words.text.ends_with(".") and not may_go { written.text.ends_with(".") }
+  if @has_fixed_period(conventions) {
+    written.text.ends_with(".") and (not written.marks.has(:period) or @closed.has(:aside))
+  }
 }
 
 // The marks that are typed at the end of the words, and stay there.
@@ -103,11 +109,20 @@ pub spec fn has_one_separator_at_most(marks: [Mark]) -> Bool {
   marks.count(mark => mark.is_separator) <= 1
 }
 
+// Rule 3: a stretch has one period at most, but for one inside a bracket and one after it.
+pub spec fn Given.has_one_period_at_most(self, marks: [Mark], ending: Ending) -> Bool {
+  most = if ending.marks.has(:period) and not @closed.has(:aside) { 0 } else { 1 }
+  marks.count(mark => mark is :period) <= most
+}
+
 // All the rules above about the marks after the words.
 pub spec fn Given.allows(self, marks: [Mark], ending: Ending) -> Bool {
   opaque
 
-  @keeps_tones(marks, ending) and @accounts_for(marks) and has_one_separator_at_most(marks)
+  @keeps_tones(marks, ending)
+    and @accounts_for(marks)
+    and has_one_separator_at_most(marks)
+    and @has_one_period_at_most(marks, ending)
 }
 
 pub spec fn Given.comes_out_as(self, written: Written, conventions: Conventions) -> Bool {
