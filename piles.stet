@@ -24,7 +24,7 @@ type Pile {
   // The level of the last period, even an absorbed one, unless a mark has come further out.
   period_level: Size? = none,
 }
-  claim every placed in @marks { placed.level <= @closed.size }
+  claim every placed in @marks { placed.level <= placed.reach <= @closed.size }
   claim @marks.count(placed => placed.mark.is_separator) <= 1
   claim @marks.count(placed => placed.mark is :period) <= 1
   claim @bracket_level == 0
@@ -67,7 +67,7 @@ pub fn settle(tokens: [Token], conventions: Conventions) -> List<Token> {
     invariant if given.last() is some(last) and not last.has_more {
       text = text_so_far(last, tokens[at..], conventions)
       written.last() == Written { text, marks: [] }
-        and pile.follows(last.words, text)
+        and pile.ending == typed.ending_of(text)
         and pile.stands_for(last)
     }
 
@@ -75,6 +75,7 @@ pub fn settle(tokens: [Token], conventions: Conventions) -> List<Token> {
       (at == 0 or tokens[at - 1] is :open(_)) and pile.is_empty()
     }
 
+    prove verbatim_in(tokens[..at + 1]) == verbatim_in(tokens[..at]) + verbatim_in([token])
     match token {
       :mark(mark) | :remark_end(mark) => pile.add(mark, conventions)
       :joint(_) => out.push(token)
@@ -113,11 +114,12 @@ fn pile_after(
   conventions: Conventions,
 ) -> Pile {
   claim left_open(out) == left_open(old out) and result.closed.is_empty()
+  claim verbatim_in(out) == verbatim_in(old out) + verbatim_in([:words(words)])
 
   spec given = Given { words, asked: [], closed: [], has_more: false }
   spec text = text_so_far(given, after, conventions)
   claim written_in(out) == written_in(old out) + [Written { text, marks: [] }]
-  claim result.follows(words, text) and result.stands_for(given)
+  claim result.ending == typed.ending_of(text) and result.stands_for(given)
 
   if words.kind is :ordinary
       and typed.without_full_stop(words.text, conventions.abbreviations) is some(rest)
@@ -158,6 +160,8 @@ fn sentence_goes_on(open: [Enclosure], rest: [Token]) -> Bool {
 
 // Returns true if the pile had a period, but none is to be written before the words in `rest`.
 fn Pile.leaves_period_out(self, open: [Enclosure], rest: [Token]) -> Bool {
+  claim result or @is_final()
+
   level = @period_level else return false
   period_at = @marks.find_where(placed => placed.mark is :period)
 
@@ -186,15 +190,19 @@ fn Pile.ends_inner_piece(self, level: Size) -> Bool {
 // tokens are those at the end of `seen`.
 fn Pile.forget_periods(edit self, seen: [Token], conventions: Conventions) {
   claim @ending == old @ending and @follows_verbatim == old @follows_verbatim
-  claim if given_in(seen).last() is some(given) { @stands_for(given) }
-  claim not @written().has(:period)
+  claim if given_in(seen).last() is some(given) and (old self).stands_for(given) {
+    @stands_for(given)
+  }
+
+  claim not @written().has(:period) and @period_level is none
 
   words_at =
     seen.find_last_where(token => token is :words(_)) else panic("no piece begins with a mark")
 
   var again = Pile { ending: copy @ending, follows_verbatim: @follows_verbatim }
   for at, token in seen[words_at + 1..] {
-    invariant given_in(seen[..words_at + 1 + at]).last() is some(given) and again.stands_for(given)
+    invariant given_in(seen[..words_at + 1 + at]).last() is some(given)
+      and if @follows_verbatim == (given.words.kind is :verbatim) { again.stands_for(given) }
     invariant again.ending == @ending and again.follows_verbatim == @follows_verbatim
     invariant again.marks.all(placed => placed.mark is not :period) and again.period_level is none
 
@@ -215,6 +223,7 @@ fn Pile.forget_periods(edit self, seen: [Token], conventions: Conventions) {
 }
 
 fn Pile.add(edit self, mark: Mark, conventions: Conventions) {
+  claim (old self).grows_to(self, mark, conventions)
   claim every given: Given {
     if (old self).stands_for(given) {
       @stands_for(given.then(:mark(mark))) and @stands_for(given.then(:remark_end(mark)))
@@ -235,6 +244,16 @@ fn Pile.add(edit self, mark: Mark, conventions: Conventions) {
 
   if @period_level is some(level) and level < @closed.size { @period_level = none }
   if mark is :period { @period_level = @closed.size }
+
+  prove (old self).grows_to(self, mark, conventions)
+  prove every given: Given {
+    if (old self).stands_for(given) {
+      @stands_for(given.then(:mark(mark))) and @stands_for(given.then(:remark_end(mark)))
+    }
+  } by {
+    still_stands(old self, self, mark, given, :mark(mark), conventions)
+    still_stands(old self, self, mark, given, :remark_end(mark), conventions)
+  }
 }
 
 fn Pile.meet(self, earlier: Placed, later: Mark, conventions: Conventions) -> Survivor {

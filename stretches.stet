@@ -115,6 +115,47 @@ pub spec fn Given.has_one_period_at_most(self, marks: [Mark], ending: Ending) ->
   marks.count(mark => mark is :period) <= most
 }
 
+// Rule 8: a separator that only a period could absorb is written, or else a period is. The period
+// may be the words' own. The exception is a sentence that ends after it with another mark.
+pub spec fn Given.keeps_separators(self, marks: [Mark], ending: Ending) -> Bool {
+  has_tone = marks.any(mark => mark is :question | :exclamation)
+  has_period = marks.has(:period) or (ending.marks.last() is some(:period) and not has_tone)
+  every mine in @asked {
+    if @has_more and @is_unrivaled(mine, ending) {
+      ends_sentence = (has_tone or ending.marks.size > 0)
+        and any level in mine.level..@closed.size { @closed.get(level) is some(:sentence) }
+      marks.has(mine.mark) or has_period or ends_sentence
+    }
+  }
+}
+
+// True for a separator of the caller's that no mark but a period has the right to absorb.
+pub spec fn Given.is_unrivaled(self, mine: Asked, ending: Ending) -> Bool {
+  mine.mark.is_separator
+    and not mine.ends_remark
+    and not @asked.any(other => other.is_rival_of(mine))
+    and not @is_typed_rival(ending, mine)
+}
+
+// A mark gives way to one further out, or to one as strong beside it, and a comma to any ? or !.
+pub spec fn Asked.is_rival_of(self, mine: Asked) -> Bool {
+  is_stronger = @level == mine.level and @mark != mine.mark and @mark.strength >= mine.mark.strength
+  @mark is not :period
+    and (@level > mine.level
+      or is_stronger
+      or (@mark is :question | :exclamation and mine.mark is :comma))
+}
+
+// The end of the words stands in for the same mark. A ? or ! there that isn't verbatim also absorbs
+// a comma, or a semicolon or a colon that touches it.
+pub spec fn Given.is_typed_rival(self, ending: Ending, mine: Asked) -> Bool {
+  has_tone =
+    @words.kind is not :verbatim and (ending.marks.has(:question) or ending.marks.has(:exclamation))
+  touches = mine.level == 0 and not ending.is_quoted
+  ending.marks.has(mine.mark)
+    or (has_tone and (mine.mark is :comma or (touches and mine.mark is not :dash)))
+}
+
 // All the rules above about the marks after the words.
 pub spec fn Given.allows(self, marks: [Mark], ending: Ending) -> Bool {
   opaque
@@ -123,6 +164,7 @@ pub spec fn Given.allows(self, marks: [Mark], ending: Ending) -> Bool {
     and @accounts_for(marks)
     and has_one_separator_at_most(marks)
     and @has_one_period_at_most(marks, ending)
+    and @keeps_separators(marks, ending)
 }
 
 pub spec fn Given.comes_out_as(self, written: Written, conventions: Conventions) -> Bool {
