@@ -17,6 +17,7 @@ test "a quotation gets a capital only if it's a sentence" {
 test "the capital looks past typed opening marks" {
   expect us(sentence([text("’tis so")])) == "’Tis so."
   expect us(sentence([text("¿qué?")])) == "¿Qué?"
+  expect us(sentence([text("—¡ay!")])) == "—¡Ay!"
   expect us(sentence([text("… (and) so")])) == "… (And) so."
   expect us(sentence([text("l’Europe")])) == "L’Europe."
   expect us(sentence([text("ǆep")])) == "ǅep."

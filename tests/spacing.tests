@@ -1,5 +1,6 @@
 import punctuate { colon, comma, exclamation_mark, group, question_mark, quote, quoted_title }
 import punctuate { abbreviation, empty, glued, semicolon, sentence, text, tied, title, verbatim }
+import punctuate { Conventions, between_commas, french, render }
 import ./helpers { fr, html, us, visible }
 
 test "French puts nonbreaking spaces inside guillemets and before tall marks" {
@@ -25,9 +26,23 @@ test "a typed mark gets the right space, whichever was typed" {
 test "a typed mark gets its space even if the words beside it are another piece" {
   expect fr(group([text("«"), title("Dune"), text("» dit-il")])) == "«~Dune~» dit-il"
   expect fr(group([text("Quoi"), each(text("?! Rien"), title("?! Rien"))])) == "Quoi^?! Rien"
+  expect fr(group([text("Quoi"), sentence([text("?! Rien")])])) == "Quoi^?! Rien."
+  expect fr(group([text("Quoi"), between_commas([text("?! Rien")])])) == "Quoi,^?! Rien"
   expect fr(group([text("Lire"), quoted_title("?! Rien")])) == "Lire «~?! Rien~»"
   expect fr(group([text("voir"), text(":memory"), verbatim("? «"), text("a")]))
     == "voir :memory ? « a"
+}
+
+test "a typed mark gets its space before another mark, and a guillemet before anything" {
+  after = each("…", "—non", ", non")
+  expect fr(text("quoi?{after}")) == "quoi^?{after}"
+  expect fr(text("«oui»s")) == "«~oui~»s"
+}
+
+test "a locale can have spaces on just one side of its marks" {
+  words = text("«quoi?»")
+  expect visible(render(words, Conventions { ..french, space_after: Map() }).text()) == "«quoi^?~»"
+  expect visible(render(words, Conventions { ..french, space_before: Map() }).text()) == "«~quoi?»"
 }
 
 test "a mark inside a word gets no space" {

@@ -47,7 +47,15 @@ test "a listed abbreviation can have spaces, hyphens or digits in it" {
 }
 
 test "any other typed period is a full stop only in the last words" {
-  words = each("I said no", "Use plan B", "See example.com", "It is 3.5", "I can’t", "I met Ed")
+  words = each(
+    "I said no",
+    "Use plan B",
+    "See example.com",
+    "See example.co",
+    "It is 3.5",
+    "I can’t",
+    "I met Ed",
+  )
   expect us(group([quote([text("{words}.")]), comma, text("he said")])) == "“{words},” he said"
   expect us(group([text("{words}."), comma, text("X")])) == "{words}., X"
   expect us(group([text("{words}."), question_mark])) == "{words}?"
@@ -78,6 +86,7 @@ test "a typed run of marks is kept whole" {
   expect us(sentence([text("What?!"), question_mark])) == "What?!"
   expect us(sentence([quoted_title("!!!")])) == "“!!!”"
   expect us(sentence([quoted_title("?")])) == "“?”"
+  expect us(sentence([quoted_title("Who?."), comma, text("he said")])) == "“Who?” he said."
 }
 
 test "marks inside typed quotes aren't doubled" {
@@ -88,6 +97,7 @@ test "marks inside typed quotes aren't doubled" {
 
 test "a typed separator is treated as a piece of its own" {
   expect us(joined(text(", "), [text("a,"), empty, text("b;"), text("c")])) == "a, b; c"
+  expect us(joined(text(", "), [text("a"), text("b")])) == "a, b"
   expect us(group([quoted_title("A"), text(", and"), text(".NET")])) == "“A,” and .NET"
   expect us(group([empty, text(": a"), text("by,"), text("")])) == "a by"
 }
