@@ -44,7 +44,7 @@ pub fn with_required_spaces(text: Str, conventions: Conventions) -> Text {
     c = rest.next_char() else return out + typed_space
 
     required = if previous is some(before) {
-      required_space(before, c, rest, conventions)
+      required_space(before, typed_space, c, rest, conventions)
     } else {
       none
     }
@@ -55,10 +55,22 @@ pub fn with_required_spaces(text: Str, conventions: Conventions) -> Text {
   }
 }
 
-fn required_space(previous: Char, c: Char, rest: Str, conventions: Conventions) -> Char? {
+fn required_space(
+  previous: Char,
+  typed_space: Str,
+  c: Char,
+  rest: Str,
+  conventions: Conventions,
+) -> Char? {
   if conventions.space_after.get(previous) is some(space) { return space }
 
-  space = try space_between(previous, c, conventions)
+  // Marks share a space only if they touch.
+  space = try if typed_space.is_empty() {
+    space_between(previous, c, conventions)
+  } else {
+    conventions.space_before.get(c)
+  }
+
   if is_inside_word(c, rest) { none } else { space }
 }
 

@@ -14,6 +14,7 @@ test "a run of marks gets one space" {
   expect fr(group([text("Quoi"), question_mark, exclamation_mark])) == "Quoi^?!"
   expect fr(group([text("Quoi?"), exclamation_mark])) == "Quoi^?!"
   expect fr(text("Quoi ?! Rien")) == "Quoi^?! Rien"
+  expect fr(text("Quoi ? ! Rien ( ? )")) == "Quoi^?^! Rien (^? )"
 }
 
 test "a typed mark gets the right space, whichever was typed" {
@@ -68,4 +69,27 @@ test "glued pieces have no space between them" {
   expect html(sentence([glued([title("Dune"), text("’s")]), text("end")])) == "<i>Dune</i>’s end."
   expect fr(sentence([glued([text("l’"), quoted_title("Ode")])])) == "L’«~Ode~»."
   expect us(group([text("a"), glued([empty, text("b")])])) == "a b"
+}
+
+table Fragment | typed: Str {
+  word         | "mot "
+  gap          | " "
+  opening      | "«"
+  closing      | "»"
+  asks         | "? "
+  shouts       | "! "
+  colon        | ": "
+  semicolon    | "; "
+}
+
+test "French text never has a breaking space before a tall mark, or inside guillemets" (
+  texts: List<(List<Fragment>, Bool)>,
+) {
+  row = texts.map(((fragments, is_title)) => {
+    typed = fragments.map(fragment => fragment.typed).join("")
+    if is_title { title(typed) } else { text(typed) }
+  })
+
+  output = fr(group(row))
+  for breakable in ["« ", " »", " ?", " !", " :", " ;"] { expect not output.contains(breakable) }
 }
