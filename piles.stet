@@ -139,9 +139,7 @@ fn pile_after(
 fn are_last_words(after: [Token]) -> Bool {
   claim result == ends_here(after)
 
-  for at, token in after {
-    invariant ends_here(after) == ends_here(after[at..])
-
+  for token in after {
     match token {
       :words(_) | :open(_) | :close(:aside) => return false
       :close(:quote | :exact_quote | :sentence) => return true

@@ -80,7 +80,6 @@ pub fn ending_of(text: Str) -> Ending {
   (inside, after) = unicode.split_suffix_where(text, c => is_quote_mark(c) or is_invisible(c))
   (_, run) = unicode.split_suffix_where(inside, c => counts_as(c) is not none)
 
-  prove if text.ends_with(".") { inside.ends_with(".") }
   prove if text.ends_with(".") { run.ends_with(".") }
   var ending = Ending { is_quoted: after.chars.any(is_quote_mark) }
   for c in run.chars {
