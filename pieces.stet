@@ -28,28 +28,6 @@ pub fn Piece.is_empty(self) -> Bool { @body.is_empty() }
 // The verbatim texts that went into the piece, in order.
 pub spec fn Piece.verbatim_texts(self) -> [Text] { verbatim_in(@body) }
 
-// The runs of words that went into the piece, in order.
-internal spec fn Piece.words(self) -> [Words] { words_in(@body) }
-
-// Each run of words, with the marks and closes that come after it.
-internal spec fn Piece.stretches(self) -> [Given] { given_in(@body) }
-
-internal spec fn Piece.is_just(self, text: Str, kind: WordKind) -> Bool {
-  @words().size == 1 and @words()[0].text == text and @words()[0].kind == kind
-}
-
-internal spec fn Piece.ends_in_separator(self) -> Bool {
-  if @is_empty() { @before.any(mark => mark.is_separator) } else { ends_in_separator(@body) }
-}
-
-// The row, with the separator before each piece that has words but the first.
-pub spec fn separated(separator: Piece, row: [Piece]) -> [Piece] {
-  last = row.last() else return []
-  earlier = row[..row.size - 1]
-  is_between = not last.is_empty() and not earlier.all(piece => piece.is_empty())
-  separated(separator, earlier) + if is_between { [separator, last] } else { [last] }
-}
-
 // A piece that's made of others is empty just if they all are, and has the same words, each of
 // the same kind. So it has the same verbatim texts.
 pub spec fn Piece.is_made_of(self, row: [Piece]) -> Bool {
@@ -82,16 +60,7 @@ pub fn join(separator: Piece, take row: List<Piece>, joint: Joint? = none) -> Pi
   claim if row.last() is some(end) and end.is_nothing() { not result.ends_in_separator() }
 
   // Apart from that, no mark is added or lost, and a separator stands only between words.
-  claim if joint is none and not has_mark_adrift(row) and not has_last_hole(row) {
-    result.in_middle() == laid_out(separator, row)
-  }
-
-  claim if joint is none
-      and not has_mark_adrift(row)
-      and row.last() is some(end)
-      and end.is_nothing() {
-    result.at_end() == without_last_separators(laid_out(separator, row))
-  }
+  claim if joint is none { result.has_marks_of(separator, row) }
 
   // Only marks come after this piece.
   last = row.find_last_where(piece => piece.is_nothing() or not piece.is_empty())
@@ -219,19 +188,55 @@ fn Piece.drop_last_separators(edit self) {
   }
 }
 
+// The runs of words that went into the piece, in order.
+internal spec fn Piece.words(self) -> [Words] { words_in(@body) }
+
+// Each run of words, with the marks and closes that come after it.
+internal spec fn Piece.stretches(self) -> [Given] { given_in(@body) }
+
+internal spec fn Piece.is_just(self, text: Str, kind: WordKind) -> Bool {
+  @words().size == 1 and @words()[0].text == text and @words()[0].kind == kind
+}
+
+internal spec fn Piece.ends_in_separator(self) -> Bool {
+  if @is_empty() { @before.any(mark => mark.is_separator) } else { ends_in_separator(@body) }
+}
+
+// The row, with the separator before each piece that has words but the first.
+pub spec fn separated(separator: Piece, row: [Piece]) -> [Piece] {
+  last = row.last() else return []
+  earlier = row[..row.size - 1]
+  is_between = not last.is_empty() and not earlier.all(piece => piece.is_empty())
+  separated(separator, earlier) + if is_between { [separator, last] } else { [last] }
+}
+
+// True if the piece has just the marks of the row and its separators, less any separators before a
+// last piece that's nothing. It says nothing of a row with a mark adrift, or with only marks after
+// its last hole.
+internal spec fn Piece.has_marks_of(self, separator: Piece, row: [Piece]) -> Bool {
+  opaque
+
+  if has_mark_adrift(row) { return true }
+  if row.last() is some(end) and end.is_nothing() {
+    @at_end() == without_last_separators(laid_out(separator, row))
+  } else {
+    has_last_hole(row) or @in_middle() == laid_out(separator, row)
+  }
+}
+
 // The piece as it would be at the end of a row, with the marks that come ahead of its words.
-internal spec fn Piece.at_end(self) -> [Token] {
+spec fn Piece.at_end(self) -> [Token] {
   opening: [Token] = if @opening is some(mark) { [:mark(mark)] } else { [] }
   @before.map(mark => Token.mark(mark)) + opening + @body
 }
 
 // The piece as it would be between two others. That's no tokens at all if it's nothing.
-internal spec fn Piece.in_middle(self) -> [Token] {
+spec fn Piece.in_middle(self) -> [Token] {
   if @closing is some(mark) { @at_end() + [Token.remark_end(mark)] } else { @at_end() }
 }
 
 // True if a mark follows a piece that's nothing, before any words have come.
-pub spec fn has_mark_adrift(row: [Piece]) -> Bool {
+spec fn has_mark_adrift(row: [Piece]) -> Bool {
   any at in 0..row.size {
     row[at].before.size > 0
       and row[..at].all(piece => piece.is_empty())
@@ -240,13 +245,13 @@ pub spec fn has_mark_adrift(row: [Piece]) -> Bool {
 }
 
 // True if a piece that's nothing comes after the last words.
-pub spec fn has_last_hole(row: [Piece]) -> Bool {
+spec fn has_last_hole(row: [Piece]) -> Bool {
   any at in 0..row.size {
     row[at].is_nothing() and row[at..].all(piece => piece.is_empty())
   }
 }
 
 // The tokens of the row and its separators, end to end.
-pub spec fn laid_out(separator: Piece, row: [Piece]) -> [Token] {
+spec fn laid_out(separator: Piece, row: [Piece]) -> [Token] {
   separated(separator, row).flat_map(piece => piece.in_middle())
 }

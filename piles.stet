@@ -27,6 +27,7 @@ type Pile {
   claim every placed in @marks { placed.level <= placed.reach <= @closed.size }
   claim @marks.count(placed => placed.mark.is_separator) <= 1
   claim @marks.count(placed => placed.mark is :period) <= 1
+  claim if @period_level is some(level) { level <= @closed.size }
   claim @bracket_level == 0
     or (@bracket_level <= @closed.size and @closed[@bracket_level - 1] is :aside)
   // A second period comes only after a bracket.
@@ -187,6 +188,7 @@ fn Pile.ends_inner_piece(self, level: Size) -> Bool {
 // Resolves the pile again without its periods, which brings back the marks that they absorbed. Its
 // tokens are those at the end of `seen`.
 fn Pile.forget_periods(edit self, seen: [Token], conventions: Conventions) {
+  // What's left keeps every rule for the stretch, and no period can have taken a mark from it.
   claim @ending == old @ending and @follows_verbatim == old @follows_verbatim
   claim if given_in(seen).last() is some(given) and (old self).stands_for(given) {
     @stands_for(given)
@@ -226,6 +228,9 @@ fn Pile.add(edit self, mark: Mark, conventions: Conventions) {
     if (old self).stands_for(given) {
       @stands_for(given.then(:mark(mark))) and @stands_for(given.then(:remark_end(mark)))
     }
+  } by {
+    still_stands(old self, self, mark, given, :mark(mark), conventions)
+    still_stands(old self, self, mark, given, :remark_end(mark), conventions)
   }
 
   // What the new mark absorbs goes even if it's absorbed in turn, as in “Who?”; and then a period.
@@ -242,16 +247,6 @@ fn Pile.add(edit self, mark: Mark, conventions: Conventions) {
 
   if @period_level is some(level) and level < @closed.size { @period_level = none }
   if mark is :period { @period_level = @closed.size }
-
-  prove (old self).grows_to(self, mark, conventions)
-  prove every given: Given {
-    if (old self).stands_for(given) {
-      @stands_for(given.then(:mark(mark))) and @stands_for(given.then(:remark_end(mark)))
-    }
-  } by {
-    still_stands(old self, self, mark, given, :mark(mark), conventions)
-    still_stands(old self, self, mark, given, :remark_end(mark), conventions)
-  }
 }
 
 fn Pile.meet(self, earlier: Placed, later: Mark, conventions: Conventions) -> Survivor {

@@ -73,14 +73,14 @@ pub fn verbatim(exact: Str) -> Piece {
 
 // Pieces one after another, with a space between their words.
 pub fn group(take row: List<Piece>) -> Piece {
-  claim result.is_made_of(row)
+  claim result.is_made_of(row) and result.has_marks_of(empty, row)
 
   join(empty, row)
 }
 
 // The pieces that aren't empty, with `separator` between them. It can be a mark, or words.
 pub fn joined(separator: Piece, take row: List<Piece>) -> Piece {
-  claim result.is_made_of(pieces.separated(separator, row))
+  claim result.is_made_of(pieces.separated(separator, row)) and result.has_marks_of(separator, row)
 
   join(separator, row)
 }
@@ -156,6 +156,7 @@ pub fn render(piece: Piece, conventions: Conventions) -> Prose {
   claim if piece.is_empty() { result.spans.is_empty() }
   claim not prose.has_stray_mark(result.spans)
 
+  // Each run of words is shown, and the marks after it keep the rules in stretches.stet.
   spec shown = prose.stretches_shown(result.spans)
   claim if conventions.are_usual() { shown.size == piece.stretches().size }
   claim if conventions.are_usual() {

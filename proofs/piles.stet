@@ -65,10 +65,9 @@ spec fn Pile.has_separators(self, given: Given) -> Bool {
 
 spec fn Pile.knows_its_period(self) -> Bool {
   @marks.all(placed => placed.mark is not :period or @period_level == placed.reach)
-    and if @period_level is some(level) {
-      level <= @closed.size
-        and (@ending.marks.size > 0 or @marks.any(placed => not placed.mark.is_separator))
-    }
+    and (@period_level is none
+      or @ending.marks.size > 0
+      or @marks.any(placed => not placed.mark.is_separator))
 }
 
 // True if the pile has no period to forget, as far as rule 8 goes.
@@ -86,18 +85,12 @@ spec fn Pile.grows_to(self, after: Pile, mark: Mark, conventions: Conventions) -
     after.marks.any(placed => placed.mark == mark and (mark.is_tone() or placed.reach == level))
   is_absorbed = @ending_absorbs(mark, conventions)
     or @marks.any(earlier => earlier.mark != mark and @meet(earlier, mark, conventions) is :earlier)
-  period_level: Size? = if mark is :period {
-    level
-  } else if @period_level == level {
-    level
-  } else {
-    none
-  }
+  has_period = mark is :period or @period_level == level
 
   after.closed == @closed
     and after.ending == @ending
     and after.follows_verbatim == @follows_verbatim
-    and (after.period_level == period_level or (@period_level is some(was) and was > level))
+    and (if has_period { after.period_level == level } else { after.period_level is none })
     and (is_there or is_absorbed)
     and @marks.all(
       earlier => @meet(earlier, mark, conventions) is :later
