@@ -2,6 +2,8 @@
 
 ## Open questions
 - **Is a separator at the very end of a sentence "between two sets of words"** if another sentence follows? We say no, so rule 8 doesn't cover it. It goes even where a `?` ends the sentence in place of a period: a sentence of `“Who?”` and a semicolon gives `“Who?” Nobody knew.`
+- **Should a remark's last mark absorb a weaker one that no words follow?** It does today, by the usual rule: `a`, a remark of `b` between dashes and a comma give `a—b—`, and not `a—b,`.
+- **Is a typed separator still at the end of its text if an invisible character follows it?** We say no, since moving the mark past a direction mark could change how it's shown. So `a,` and U+200E keep their comma, even before an empty piece or a period.
 
 ## Rules that must always hold
 1. Every quote mark or bracket that the package opens is closed by its own partner, innermost first, at every depth.
@@ -15,13 +17,14 @@
 
 ## Other rules
 - A mark is dropped if there are no words before it in its quotation, aside or sentence, or in the whole text. It's also dropped if only empty pieces come before it in its row.
-- A separator at the end of a row is dropped if an empty piece follows it, and otherwise kept, as in `Dear Ann,`. Between two sets of words it stays, even beside an empty piece.
+- A separator at the end of a row is dropped if an empty piece follows it, and otherwise kept, as in `Dear Ann,`. Between two sets of words it stays, even beside an empty piece. A remark before a dropped separator keeps its own mark.
 - Of a semicolon and a colon, the first stays. `?` and `!` both stay. A dash stays after `?`, `!` or a period that it touches, and so does a semicolon or a colon after `“Who?”`.
 - A quoted or bracketed sentence loses its period if the sentence around it goes on: `“I am here” (Smith 1999).` So does a `period` piece at the end of italics, unless it follows a quotation.
 - The mark that ends a remark doesn't come back when a quoted or bracketed sentence loses its period: `“He left, of course” (Smith 1999).`
 - Only `sentence` adds a capital. A first word that begins with a digit or a symbol, or has capitals of its own (`iPhone`), is left alone.
 - No comma or period moves across a bracket, or into a quotation that's all verbatim: `Type “rm x”.`
-- A mark that ends verbatim text stands in for the same mark after it, and its `?` or `!` for a period. Any other mark is added: `Yahoo!, the firm`.
+- A mark that ends verbatim text stands in for the same mark after it, and its `?` or `!` for a period. Any other mark is added: `Yahoo!, the firm`. If it ends in a run of marks, such as `?;`, each of them counts.
 - A typed ellipsis or dash at the end of a text stays, and can end a sentence. A typed run such as `?!` stays whole.
+- An abbreviation in a locale's list can have any characters in it, as `op. cit.` does. It doesn't match in the middle of a word.
 - Text that's only whitespace or invisible characters is empty. Verbatim text is empty only if it has no bytes.
-- A locale's nonbreaking spaces also go beside marks inside ordinary text, in place of any typed space, but not inside a word such as `10:30`.
+- A locale's nonbreaking spaces also go beside marks inside ordinary text or at its edges, in place of any typed space or the one between two pieces, but not inside a word such as `10:30`.

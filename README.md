@@ -62,11 +62,28 @@ This has two limits:
 ## What's proved
 These hold for any piece and any conventions, whenever the call returns.
 - Every quote mark or bracket that the package opens is closed by its own partner, innermost first.
-- Each verbatim text comes out as a span with exactly its bytes, once and in order, and `text()` is the spans put end to end. This leaves out a `joined` whose separator is itself verbatim.
-- A piece that's built from a row is empty just if all of its parts are, and an empty piece renders as nothing.
-- In the rule for two marks that meet, a `?` or `!` is absorbed only by another of the same, and a mark is repeated only outside a bracket. Applying that rule to a whole pile, and to typed marks, is only tested.
+- Each verbatim text comes out as a span with exactly its bytes, in order, and `text()` is the spans put end to end. It comes out once, or as a separator, once in each gap between pieces with words.
+- A piece that's built from a row has its parts' words, in order, and is empty just if they all are. An empty piece renders as nothing.
+- No text, quotation or aside begins with a mark that the package writes, and none of its pairs of marks is empty.
+- `group` and `joined` put a separator only between pieces with words, and keep the row's own marks. If the last piece is blank (it has no words and no marks), they drop just the separators after the last words. This leaves out a row in which a blank piece comes before a mark, and either no words come before the mark or none come after the blank piece.
+- In the rule for where a mark goes, only a comma or a period moves, never across a bracket, and never into a quotation that's all verbatim.
+
+The next ones are about the marks that `render` writes after each run of words. They hold for the four locales, and for any other unless its dash is one of `,;:.?!` or one of its special capitals replaces a period.
+- A period that ends a run of words stays if they're marked by `abbreviation`, are verbatim, end in an abbreviation from the locale's list (alone or after a space), or aren't the last of a quotation, a sentence or the whole text.
+- No second period is written after such a period, unless an aside closes before the next words. At most one is ever added there.
+- Every `?` and `!` is written, though maybe just once, unless the words end in the same mark.
+- At most one separator is added between two runs of words. No mark but a period is written unless the piece has it in that gap. So a `group` or `joined` whose last piece is blank ends with no added separator.
+- A separator between two runs of words is written, or else a period stands there, unless another mark may absorb it. Those are a mark further out, a different one as strong beside it, any `?` or `!` if it's a comma, and some marks that are typed at the end of the words. This leaves out a separator at the end of a sentence that has a `?`, a `!` or a typed mark there.
+
+These start from the marks and words that a piece holds. How `text` and the titles read their edges, and which marks count as typed at the end of some words, is only tested, except that a last period is proved to count. So is which marks get through the other builders, such as `sentence`, `quote` and `tied`.
 
 ## What's only tested
-Examples and generated pieces check the rest: which marks each depth gets, italics, that no words are lost, that an abbreviation has one period, which typed periods stay, that a dropped period takes no other mark with it, that an empty piece leaves no separator, where commas move, capitals, spaces and HTML. That `render` never panics is also only tested.
+A slow model of the rules (tests/flat_model.tests and tests/model.tests) is compared with every span of generated pieces, in five styles. It uses a fixed set of words, and examples cover other text. Between them, they check what the proofs leave out:
+- Which marks each depth gets, and italics.
+- Exactly which marks survive a pile, in what order, and on which side of a closing mark. That includes that a sentence gets its period, that an inner one loses it, and that the period in `(etc.).` is outside the bracket.
+- Abbreviations that are known by their shape, and that a full stop is recognized.
+- That capitals and spacing keep a text's letters and its typed `?` and `!`.
+- Capitals, spaces, where a line can't break, and HTML.
+- That `render` never panics.
 
 Time grows with the size of the text times its depth, and neither has a limit. Half a million sentences take about three seconds, and 20,000 levels of quoted sentences about ten.
