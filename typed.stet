@@ -56,6 +56,11 @@ pub fn without_full_stop(text: Str, abbreviations: [Text]) -> Str? {
 fn ends_with_whole(text: Str, end: Str) -> Bool {
   claim if text == end or text.ends_with(" " + end) { result }
 
+  // This runs for a whole list, and the first byte rules out nearly all of it.
+  if end.size > text.size or (end.size > 0 and text[text.size - end.size] != end[0]) {
+    return false
+  }
+
   var before = text.strip_suffix(end) else return false
   not (before.next_back() is some(c) and is_in_word(c))
 }
