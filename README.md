@@ -64,7 +64,7 @@ These hold for any piece and any conventions, whenever the call returns.
 - Every quote mark or bracket that the package opens is closed by its own partner, innermost first.
 - Each verbatim text comes out as a span with exactly its bytes, in order, and `text()` is the spans put end to end. It comes out once, or as a separator, once in each gap between pieces with words.
 - A piece that's built from a row has its parts' words, in order, and is empty just if they all are. An empty piece renders as nothing.
-- No text, quotation or aside begins with a mark that the package writes, and none of its pairs of marks is empty.
+- No text, quotation or aside begins with a comma, a period or other such mark that the package writes, and no pair of its quote marks or brackets is empty.
 - `group` and `joined` put a separator only between pieces with words, and keep the row's own marks. If the last piece is blank (it has no words and no marks), they drop just the separators after the last words. This leaves out a row in which a blank piece comes before a mark, and either no words come before the mark or none come after the blank piece.
 - In the rule for where a mark goes, only a comma or a period moves, never across a bracket, and never into a quotation that's all verbatim.
 

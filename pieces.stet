@@ -35,7 +35,7 @@ pub spec fn Piece.is_made_of(self, row: [Piece]) -> Bool {
     and @words() == row.flat_map(piece => piece.words())
 }
 
-fn Piece.is_nothing(self) -> Bool { @body.is_empty() and @before.is_empty() }
+internal fn Piece.is_nothing(self) -> Bool { @body.is_empty() and @before.is_empty() }
 
 internal fn Piece.is_all_verbatim(self) -> Bool {
   not @body.any(token => token is :words(words) and words.kind is not :verbatim)

@@ -74,6 +74,7 @@ pub fn verbatim(exact: Str) -> Piece {
 // Pieces one after another, with a space between their words.
 pub fn group(take row: List<Piece>) -> Piece {
   claim result.is_made_of(row) and result.has_marks_of(empty, row)
+  claim if row.last() is some(end) and end.is_nothing() { not result.ends_in_separator() }
 
   join(empty, row)
 }
@@ -81,6 +82,7 @@ pub fn group(take row: List<Piece>) -> Piece {
 // The pieces that aren't empty, with `separator` between them. It can be a mark, or words.
 pub fn joined(separator: Piece, take row: List<Piece>) -> Piece {
   claim result.is_made_of(pieces.separated(separator, row)) and result.has_marks_of(separator, row)
+  claim if row.last() is some(end) and end.is_nothing() { not result.ends_in_separator() }
 
   join(separator, row)
 }
