@@ -47,6 +47,8 @@ pub fn nothing() -> Piece { Piece {} }
 
 pub fn of_mark(mark: Mark) -> Piece { Piece { before: [mark] } }
 
+pub fn of_marks(take marks: List<Mark>) -> Piece { Piece { before: marks } }
+
 pub fn of_words(take words: Words) -> Piece { Piece { body: [:words(words)] } }
 
 // Puts pieces in a row, with `separator` between those that have words. A joint changes the spaces

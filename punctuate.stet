@@ -5,7 +5,7 @@ pub module
 
 import unicode
 import ./conventions as locale
-import ./pieces { enclose, join, of_mark, of_words, set_off }
+import ./pieces { enclose, join, of_mark, of_marks, of_words, set_off }
 import ./piles { settle }
 import ./prose
 import ./stretches
@@ -42,13 +42,10 @@ pub const exclamation_mark: Piece = of_mark(:exclamation)
 // same rules as one that's a piece of its own. But a period at the end acts as an abbreviation's,
 // unless these are the last words of a quotation, a sentence or the whole text.
 pub fn text(words: Str) -> Piece {
-  (mark, rest) = typed.split_leading_mark(unicode.trim(words))
-  if mark is some(first) {
-    if rest.is_empty() { return of_mark(first) }
-    return group([of_mark(first), read_words(rest, :ordinary)])
-  }
-
-  read_words(rest, :ordinary)
+  (marks, rest) = typed.split_leading_marks(unicode.trim(words))
+  piece = read_words(rest, :ordinary)
+  if marks.is_empty() { return piece }
+  if piece.is_nothing() { of_marks(marks) } else { group([of_marks(marks), piece]) }
 }
 
 // Words whose last period is never removed, and also serves to end a sentence.
@@ -184,9 +181,9 @@ fn read_words(source: Str, kind: WordKind) -> Piece {
     result.is_just(unicode.trim(source), kind)
   }
 
-  if source.chars.all(typed.is_invisible) { return empty }
+  (words, separators) = typed.split_trailing_separators(unicode.trim(source))
+  if words.chars.all(typed.is_invisible) { return of_marks(separators) }
 
-  (words, separator) = typed.split_trailing_separator(unicode.trim(source))
   piece = of_words(Words { text: words, kind })
-  if separator is some(mark) { group([piece, of_mark(mark)]) } else { piece }
+  if separators.is_empty() { piece } else { group([piece, of_marks(separators)]) }
 }

@@ -11,28 +11,43 @@ pub data Ending {
   is_quoted: Bool = false,
 }
 
-// Splits off a mark that stands alone at the start, as in ", and" but not ".NET" or ". . . and".
-pub fn split_leading_mark(text: Str) -> (Mark?, Str) {
-  var rest = text
-  first = rest.next_char() else return (none, text)
-  mark = Mark.of_glyph(first) else return (none, text)
+// Splits off the marks that stand alone at the start, as in ", and" but not ".NET" or ". . . and".
+pub fn split_leading_marks(text: Str) -> (List<Mark>, Str) {
+  var marks = List<Mark>(), rest = text
+  loop {
+    (run, after) = unicode.split_prefix_where(rest, c => Mark.of_glyph(c) is not none)
+    (gap, words) = unicode.split_prefix_where(after, c => c.is_space())
+    touches_words = gap.is_empty() and not words.is_empty()
+    if run.is_empty() or touches_words or stays_whole(run, words) { return (marks, rest) }
 
-  (gap, words) = unicode.split_prefix_where(rest, c => c.is_space())
-  stands_alone = words.is_empty() or (not gap.is_empty() and not words.starts_with("."))
-  if stands_alone { (mark, words) } else { (none, text) }
+    marks.append(run.chars.filter_map(Mark.of_glyph))
+    rest = words
+  }
 }
 
-// Splits off a separator that ends the text and has words before it.
-pub fn split_trailing_separator(text: Str) -> (Str, Mark?) {
-  claim if text.ends_with(".") { result.0 == text and result.1 is none }
+// Returns true for a run such as "?!" or "::", and for a period that begins a spaced ellipsis.
+fn stays_whole(run: Str, after_space: Str) -> Bool {
+  if run.size > 1 { return run.contains("::") or not run.chars.all(is_separator) }
+  if run != "." { return false }
 
-  var rest = text
-  last = rest.next_back() else return (text, none)
-  mark = Mark.of_glyph(last) else return (text, none)
-
-  words = unicode.trim(rest)
-  if mark.is_separator and not words.is_empty() { (words, mark) } else { (text, none) }
+  var after_dot = after_space.strip_prefix(".") else return false
+  not (after_dot.next_char() is some(c) and is_letter_or_digit(c))
 }
+
+// Splits off the separators that end the text, unless they're all of it. A "::" stays in the words.
+pub fn split_trailing_separators(text: Str) -> (Str, List<Mark>) {
+  claim if text.ends_with(".") { result.0 == text and result.1.is_empty() }
+
+  var end = unicode.split_suffix_where(text, c => is_separator(c) or c.is_space()).1
+  while end.cut_text("::").1 is some(after) {
+    end = unicode.split_prefix_where(after, c => c is ':').1
+  }
+
+  if end.is_empty() or end.size == text.size { return (text, []) }
+  (text.trim_suffix(end), end.chars.filter_map(Mark.of_glyph))
+}
+
+fn is_separator(c: Char) -> Bool { Mark.of_glyph(c) is some(mark) and mark.is_separator }
 
 // Returns the text without its last period, if that looks like a full stop, and none if it belongs
 // to a known abbreviation or an ellipsis.
@@ -109,5 +124,7 @@ fn counts_as(c: Char) -> Mark? {
 pub fn is_quote_mark(c: Char) -> Bool {
   c is '"' | '\'' or unicode.category(c) is :initial_punctuation | :final_punctuation
 }
+
+fn is_letter_or_digit(c: Char) -> Bool { unicode.is_letter(c) or unicode.is_digit(c) }
 
 pub fn is_invisible(c: Char) -> Bool { c.is_space() or unicode.is_default_ignorable(c) }
