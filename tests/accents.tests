@@ -1,6 +1,7 @@
 // Words that look the same, but have combining accents or soft hyphens in them.
 
-import punctuate { Piece, comma, quote, sentence, text }
+import punctuate { Conventions, Piece, comma, french, quote, render, sentence, text }
+import unicode
 import ./helpers { fr, us }
 
 fn said(words: Str) -> Piece { sentence([quote([text(words)]), comma, text("x")]) }
@@ -18,4 +19,31 @@ test "an abbreviation with a combining accent keeps its period" {
 test "such a word keeps its own capitals" {
   word = each("e\u{301}Bay", "i\u{ad}Phone")
   expect us(sentence([text(word)])) == "{word}."
+}
+
+table Fragment | typed: Str {
+  accented     | "é"
+  capital      | "É"
+  letter       | "d"
+  listed       | "al"
+  stop         | "."
+  gap          | " "
+  comma        | ", "
+}
+
+type Fragments = List<Fragment> where it.size <= 6
+
+fn spelled(words: Str, is_composed: Bool) -> Text {
+  if is_composed { unicode.nfc(words) } else { unicode.nfd(words) }
+}
+
+test "how accents are encoded, in a text or a locale's list, changes nothing else" (
+  fragments: Fragments,
+) {
+  words = fragments.map(fragment => fragment.typed).join("") + each(".", " éd.")
+  is_composed = each(true, false)
+  is_list_composed = each(true, false)
+  abbreviations = french.abbreviations.map(listed => spelled(listed, is_list_composed))
+  found = render(said(spelled(words, is_composed)), Conventions { ..french, abbreviations })
+  expect found.text() == spelled(render(said(words), french).text(), is_composed)
 }
