@@ -2,7 +2,7 @@
 
 import unicode
 import ./conventions { Conventions }
-import ./typed { is_invisible, is_quote_mark }
+import ./typed { is_in_word, is_invisible, is_quote_mark }
 
 // Returns the text with a capital on its first word, looking past any marks that can open a
 // sentence. A word that doesn't begin with a letter ("3rd", "@ann") is left alone, and so is one
@@ -11,7 +11,7 @@ pub fn capitalized(text: Str, conventions: Conventions) -> Text {
   claim if text.ends_with(".") and conventions.are_usual() { result.ends_with(".") }
 
   (opening, words) = unicode.split_prefix_where(text, can_open_sentence)
-  letters = unicode.split_prefix_where(words, unicode.is_letter).0
+  letters = unicode.split_prefix_where(words, is_in_word).0
   if letters.chars.any(unicode.is_upper) { return text }
 
   for special in conventions.special_capitals {

@@ -62,9 +62,21 @@ pub fn without_full_stop(text: Str, abbreviations: [Text]) -> Str? {
   if words.is_empty() or words.ends_with(".") or words.ends_with("…") { return none }
 
   if abbreviations.any(listed => ends_with_whole(text, listed)) { return none }
+  if ends_with_respelled(text, abbreviations) { return none }
 
-  (before, last_word) = unicode.split_suffix_where(text, is_in_word)
-  if is_dotted(last_word) or is_initial(before, last_word) { none } else { words }
+  (before, last_word) = unicode.split_suffix_where(text, is_in_abbreviation)
+  composed = unicode.nfc(last_word)
+  if is_dotted(composed) or is_initial(before, composed) { none } else { words }
+}
+
+// Returns true if the text ends with an accented abbreviation, however each encodes its accents.
+fn ends_with_respelled(text: Str, abbreviations: [Text]) -> Bool {
+  if text.is_ascii() { return false }
+
+  composed = unicode.nfc(text)
+  abbreviations.any(
+    listed => not listed.is_ascii() and ends_with_whole(composed, unicode.nfc(listed))
+  )
 }
 
 // Returns true if the text ends with `end`, and that doesn't begin in the middle of a word.
@@ -77,10 +89,15 @@ fn ends_with_whole(text: Str, end: Str) -> Bool {
   }
 
   var before = text.strip_suffix(end) else return false
-  not (before.next_back() is some(c) and is_in_word(c))
+  not (before.next_back() is some(c) and is_in_abbreviation(c))
 }
 
-fn is_in_word(c: Char) -> Bool { unicode.is_letter(c) or c is '.' }
+fn is_in_abbreviation(c: Char) -> Bool { c is '.' or is_in_word(c) }
+
+// A combining accent or a soft hyphen doesn't end a word.
+pub fn is_in_word(c: Char) -> Bool {
+  unicode.is_letter(c) or c is '\u{ad}' or unicode.category(c) is :nonspacing_mark | :spacing_mark
+}
 
 // Matches "U.S.", "e.g." and "Ph.D.", but not "example.com.".
 fn is_dotted(word: Str) -> Bool {
