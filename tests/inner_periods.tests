@@ -74,3 +74,17 @@ test "an abbreviation before the question mark doesn't make that period count as
   expect us(group([quote([aside([text("etc.")]), question_mark]), rest])) == "“(etc.)?”; x"
   expect us(group([quoted_title("Figs, etc."), rest])) == "“Figs, etc.” x"
 }
+
+test "a sentence goes on even if an aside, or a quotation after one, begins with a sentence" {
+  here = quote([sentence([text("I am here")])])
+  original = aside([quote([sentence([text("je suis là")])])])
+  expect us(sentence([here, original, text("was all")])) == "“I am here” (“Je suis là”) was all."
+  expect us(sentence([text("he said"), aside([sentence([text("I heard him")])]), here]))
+    == "He said (I heard him) “I am here.”"
+}
+
+test "a sentence goes on inside its own asides and quotations" {
+  sign = group([text("the sign"), quote([sentence([text("go")])]), text("fell")])
+  expect us(sentence([text("he left"), aside([sign])])) == "He left (the sign “Go” fell)."
+  expect us(sentence([text("he said"), quote([sign])])) == "He said “the sign ‘Go’ fell.”"
+}
