@@ -259,3 +259,36 @@ test "any text at all keeps its letters, and any verbatim text is unchanged" (
   expect output.contains(exact)
   expect letters_in(output) == letters_in(exact + words + words)
 }
+
+type Inners = List<Inner> where it.size <= 3
+
+fn inside(inners: [Inner], take core: Outline) -> Outline {
+  var outline = core
+  for inner in inners {
+    outline = :wrap(Wrapper.from_name(inner.name) else panic("every Inner is a Wrapper"), [outline])
+  }
+
+  outline
+}
+
+test "a quoted or bracketed sentence has no period before words or an aside, at any depth" (
+  around: Inners,
+  within: Inners,
+  within_next: Inners,
+  locale: Locale,
+) {
+  plain = Outline.words(:plain)
+  inner = inside([Inner.sentence] + within, plain)
+  next = inside(within_next, plain)
+  pair: (Outline, Outline) = each(
+    (:wrap(:quote, [inner]), plain),
+    (:wrap(:aside, [inner]), plain),
+    (:wrap(:quote, [inner]), :wrap(:aside, [next])),
+    (:wrap(:aside, [inner]), :wrap(:aside, [next])),
+    (:wrap(:aside, [inner]), :wrap(:quote, [next])),
+  )
+
+  middle = inside(around, :wrap(:group, [pair.0, pair.1, plain]))
+  output = text_of(:wrap(:sentence, [middle]), locale)
+  expect (output, output.count(".")) == (output, 1)
+}
