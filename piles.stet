@@ -152,10 +152,22 @@ fn are_last_words(after: [Token]) -> Bool {
   true
 }
 
-// Returns true if the next words continue a sentence that's already open.
-fn sentence_goes_on(open: [Enclosure], rest: [Token]) -> Bool {
-  open.last_where(enclosure => enclosure is not :italic | :remark) is some(:sentence)
-    and rest.first_where(token => token is :words(_) | :open(:sentence)) is some(:words(_))
+// Returns true if the next words continue a sentence that's already open. `ended` has the
+// enclosures that have closed since the period.
+fn sentence_goes_on(ended: [Enclosure], open: [Enclosure], rest: [Token]) -> Bool {
+  is_enclosed = ended.any(enclosure => enclosure is :quote | :exact_quote | :aside)
+  is_directly_inside =
+    open.last_where(enclosure => enclosure is not :italic | :remark) is some(:sentence)
+
+  words_at = rest.find_where(token => token is :words(_)) else panic("no enclosure is empty")
+  sentence_at = rest[..words_at].find(:open(:sentence))
+    else return is_directly_inside or (is_enclosed and open.has(:sentence))
+
+  // Between two inner sentences it goes on only if one is bracketed, and neither is bare.
+  begun = rest[..sentence_at]
+  is_quoted = begun.any(token => token is :open(:quote | :exact_quote))
+  is_directly_inside
+    and ((is_enclosed and begun.has(:open(:aside))) or (ended.has(:aside) and is_quoted))
 }
 
 // Returns true if the pile had a period, but none is to be written before the words in `rest`.
@@ -166,7 +178,7 @@ fn Pile.leaves_period_out(self, open: [Enclosure], rest: [Token]) -> Bool {
   period_at = @marks.find_where(placed => placed.mark is :period)
 
   // An inner period is dropped, unless a dash has stayed after it.
-  if @ends_inner_piece(level) and sentence_goes_on(open, rest) {
+  if @ends_inner_piece(level) and sentence_goes_on(@closed[level..], open, rest) {
     return period_at is none or period_at == @marks.size - 1
   }
 

@@ -88,3 +88,10 @@ test "a sentence goes on inside its own asides and quotations" {
   expect us(sentence([text("he left"), aside([sign])])) == "He left (the sign “Go” fell)."
   expect us(sentence([text("he said"), quote([sign])])) == "He said “the sign ‘Go’ fell.”"
 }
+
+test "a quoted passage keeps the periods between its own sentences" {
+  noises = group([aside([sentence([text("laughter")])]), aside([sentence([text("applause")])])])
+  passage = quote([sentence([text("yes")]), noises, sentence([text("thanks")])])
+  expect us(sentence([text("it read"), passage]))
+    == "It read “Yes. (Laughter.) (Applause.) Thanks.”"
+}

@@ -169,14 +169,48 @@ fn settled(items: [Item], conventions: Conventions) -> List<Item> {
     pile = pile_of(word, rest[..size], has_next)
     open.truncate(open.size - pile.closes.size)
 
-    goes_on = open.last_where(kind => kind is not :italic | :remark) == :sentence
-      and rest.first_where(next => next is :word(_) | :open(:sentence)) is some(:word(_))
+    goes_on = is_mid_sentence(pile, open, rest[size..])
     out.push(:word(pile.word))
     out.extend(placed(pile.closes, resolve(pile, has_next, goes_on, conventions), conventions))
     out.extend(rest[..size].filter(next => next is :tie | :glue))
   }
 
   out
+}
+
+// Whether the pile's last period, if it has one, is in the middle of a sentence.
+fn is_mid_sentence(pile: Pile, open: [Kind], after: [Item]) -> Bool {
+  period = pile.asked.last_where(asked => asked.sign is :period) else return false
+  ended = shell_of(pile.closes[period.level..])
+  outer = open.find_last_where(kind => kind is :sentence) else return false
+  is_in_passage = shell_of(open[outer..]) is not :bare
+  if ended is :bare and is_in_passage { return false }
+
+  var begun = List<Kind>()
+  for item in after {
+    :open(kind) = item else return true
+    if kind is :sentence {
+      return not is_in_passage and are_in_one_sentence(ended, shell_of(begun))
+    }
+
+    begun.push(kind)
+  }
+
+  false
+}
+
+// What a reader sees around an inner sentence.
+type Shell = bare | quoted | bracketed
+
+fn shell_of(kinds: [Kind]) -> Shell {
+  if kinds.has(:aside) { return :bracketed }
+  if kinds.has(:quote) or kinds.has(:verbatim_quote) { :quoted } else { :bare }
+}
+
+table are_in_one_sentence(first: Shell, second: Shell) -> Bool {
+  :quoted    | :bracketed            => true
+  :bracketed | :quoted or :bracketed => true
+  _          | _                     => false
 }
 
 fn pile_of(word: Word, after: [Item], has_next: Bool) -> Pile {

@@ -290,5 +290,9 @@ test "a quoted or bracketed sentence has no period before words or an aside, at 
 
   middle = inside(around, :wrap(:group, [pair.0, pair.1, plain]))
   output = text_of(:wrap(:sentence, [middle]), locale)
-  expect (output, output.count(".")) == (output, 1)
+
+  // The exception is a quoted or bracketed passage, between two of its own sentences.
+  nearest = around.first_where(outer => outer is :quote | :aside | :sentence)
+  is_passage = nearest is some(:quote | :aside) and pair.1 != plain and within_next.has(:sentence)
+  expect (output, output.count(".")) == (output, if is_passage { 2 } else { 1 })
 }
