@@ -61,3 +61,10 @@ test "speech that's broken off keeps its dash" {
   expect us(sentence([quote([sentence([text("I was—")])])])) == "“I was—”"
   expect us(group([quote([text("I was"), dash]), text("he began")])) == "“I was—” he began"
 }
+
+test "a remark has no last mark if only a separator follows it" {
+  a_b = group([text("a"), between_dashes([text("b")])])
+  expect us(group([a_b, comma])) == "a—b,"
+  expect us(sentence([quote([a_b, comma]), text("he said")])) == "“A—b,” he said."
+  expect us(sentence([italic([a_b, comma]), text("c")])) == "A—b—c."
+}
