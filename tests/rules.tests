@@ -296,3 +296,21 @@ test "a quoted or bracketed sentence has no period before words or an aside, at 
   is_passage = nearest is some(:quote | :aside) and pair.1 != plain and within_next.has(:sentence)
   expect (output, output.count(".")) == (output, if is_passage { 2 } else { 1 })
 }
+
+test "a remark that no words follow in its enclosure adds no mark after itself" (
+  within: Inners,
+  around: Inners,
+  locale: Locale,
+) {
+  // With no words before it either, it's written as italics are, which add no marks.
+  first = Outline.words(each(Sample.plain, :asking))
+  remark = Outline.wrap(each(Wrapper.commas, :dashes), [first])
+  sign = each(Sign.all)
+  has_more = around.any(inner => inner is not :italic)
+  outputs = [remark, :wrap(:italic, [first])].map(core => {
+    marked = inside(around, :wrap(:group, [inside(within, core), :sign(sign)]))
+    text_of(if has_more { :wrap(:sentence, [marked, :words(:plain)]) } else { marked }, locale)
+  })
+
+  expect outputs[0] == outputs[1]
+}
