@@ -2,7 +2,6 @@
 
 ## Open questions
 - **Is a separator at the very end of a sentence "between two sets of words"** if another sentence follows? We say no, so rule 8 doesn't cover it. It goes even where a `?` ends the sentence in place of a period: a sentence of `“Who?”` and a semicolon gives `“Who?” Nobody knew.`
-- **Should a remark's last mark absorb a weaker one that no words follow?** It does today, by the usual rule: `a`, a remark of `b` between dashes and a comma give `a—b—`, and not `a—b,`.
 - **Is a typed separator still at the end of its text if an invisible character follows it?** We say no, since moving the mark past a direction mark could change how it's shown. So `a,` and U+200E keep their comma, even before an empty piece or a period.
 
 ## Rules that must always hold

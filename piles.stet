@@ -78,7 +78,8 @@ pub fn settle(tokens: [Token], conventions: Conventions) -> List<Token> {
 
     prove verbatim_in(tokens[..at + 1]) == verbatim_in(tokens[..at]) + verbatim_in([token])
     match token {
-      :mark(mark) | :remark_end(mark) => pile.add(mark, conventions)
+      :mark(mark) => pile.add(mark, conventions)
+      :remark_end(mark) => if words_follow(tokens[at + 1..]) { pile.add(mark, conventions) }
       :joint(_) => out.push(token)
       :close(enclosure) => {
         _ = open.pop() else panic("a piece closes only what it opened")
@@ -150,6 +151,13 @@ fn are_last_words(after: [Token]) -> Bool {
   }
 
   true
+}
+
+// Returns true if more words come before anything but italics closes.
+fn words_follow(rest: [Token]) -> Bool {
+  next =
+    rest.first_where(token => token is not :mark(_) | :remark_end(_) | :joint(_) | :close(:italic))
+  next is some(:words(_) | :open(_))
 }
 
 // Returns true if the next words continue a sentence that's already open. `ended` has the

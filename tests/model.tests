@@ -225,6 +225,11 @@ fn pile_of(word: Word, after: [Item], has_next: Bool) -> Pile {
     }
   }
 
+  // A remark has a last mark only if it has words to be set off from.
+  pile.asked = pile.asked.filter(
+    asked => not asked.ends_remark or (has_next and is_only_italics(pile.closes[asked.level..]))
+  )
+
   end = pile.closes.first_where(kind => kind is not :italic | :remark)
   is_last = if end is some(kind) { kind is not :aside } else { not has_next }
   if is_last and word.text == "done." {
