@@ -1,5 +1,5 @@
 import punctuate { Conventions, abbreviation, american, aside, comma, empty, group, quote, render }
-import punctuate { SpecialCapital, sentence, text, title, verbatim }
+import punctuate { SpecialCapital, glued, question_mark, sentence, text, title, verbatim }
 import ./helpers { us }
 
 test "a sentence's first word gets a capital, however deep it is" {
@@ -37,4 +37,10 @@ test "a locale can have capitals of its own" {
 
   expect render(sentence([text("ijs")]), dutch).text() == "IJs."
   expect render(sentence([text("ik")]), dutch).text() == "Ik."
+}
+
+test "the capital looks past an opening mark that's a text of its own, and past either dash" {
+  expect us(sentence([glued([text("¿"), text("qué")]), question_mark])) == "¿Qué?"
+  expect us(sentence([text("…"), title("and so")])) == "… And so."
+  expect us(sentence([text("– und so")])) == "– Und so."
 }
