@@ -44,3 +44,27 @@ test "the capital looks past an opening mark that's a text of its own, and past 
   expect us(sentence([text("…"), title("and so")])) == "… And so."
   expect us(sentence([text("– und so")])) == "– Und so."
 }
+
+table Opener | typed: Str {
+  asks       | "¿"
+  shouts     | "¡"
+  quotes     | "«"
+  brackets   | "["
+  fades      | "…"
+  long_dash  | "—"
+  short_dash | "–"
+}
+
+test "the first word gets the capital, however the marks before it are cut into texts" (
+  texts: List<List<Opener>>,
+) {
+  typed = texts.map(openers => openers.map(opener => opener.typed).join(""))
+  opening = glued(typed.map(marks => text(marks)))
+  word = each(text("so"), title("so"))
+  expect us(sentence([glued([opening, word]), word])) == "{typed.join("")}So so."
+
+  // Marks that are set apart stand for a word, as the dashes for a repeated author do.
+  if opening.is_empty() { return }
+  apart = each(group([opening, comma]), quote([opening]), sentence([opening]))
+  expect us(sentence([apart, word])).ends_with(" so.")
+}
