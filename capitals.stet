@@ -23,7 +23,7 @@ pub fn capitalized(text: Str, conventions: Conventions) -> Text {
   "{opening}{unicode.title_char(first)}{rest}"
 }
 
-fn can_open_sentence(c: Char) -> Bool {
+pub fn can_open_sentence(c: Char) -> Bool {
   is_opening = is_quote_mark(c) or unicode.category(c) is :open_punctuation
-  is_opening or is_invisible(c) or c is '¿' | '¡' | '—' | '…'
+  is_opening or is_invisible(c) or c is '¿' | '¡' | '—' | '–' | '…'
 }

@@ -1,6 +1,6 @@
 // Turns tokens into spans, by choosing each enclosure's marks and putting in the spaces.
 
-import ./capitals { capitalized }
+import ./capitals { can_open_sentence, capitalized }
 import ./conventions { Conventions, Pair, no_break_space }
 import ./marks { Mark }
 import ./prose { Role, Span, awaits_words, has_stray_mark, open_pairs, verbatim_shown }
@@ -70,7 +70,10 @@ fn Typesetter.write_words(edit self, words: Words, conventions: Conventions) {
     }
   }
 
-  @needs_capital = false
+  // After a text of only opening marks, the capital waits for words that come straight after it.
+  if words.kind is :verbatim or not words.text.chars.all(can_open_sentence) {
+    @needs_capital = false
+  }
 }
 
 fn Typesetter.write_mark(edit self, mark: Mark, conventions: Conventions) {
@@ -82,6 +85,7 @@ fn Typesetter.write_mark(edit self, mark: Mark, conventions: Conventions) {
   }
 
   @write("{glyph}", :punctuation)
+  @needs_capital = false
   @next_space = if mark is :dash and not conventions.is_dash_spaced { none } else { ' ' }
 }
 
@@ -116,6 +120,7 @@ fn Typesetter.close(edit self, conventions: Conventions) {
     :sentence | :remark => {}
   }
 
+  @needs_capital = false
   if frame.pair is some(marks) {
     @write_space(conventions.space_before.get(marks.close))
     @write("{marks.close}", :closing(marks))
