@@ -93,3 +93,8 @@ test "French text never has a breaking space before a tall mark, or inside guill
   output = fr(group(row))
   for breakable in ["« ", " »", " ?", " !", " :", " ;"] { expect not output.contains(breakable) }
 }
+
+test "a typed mark gets its space before a note's sign, an en dash or an invisible character" {
+  after = each("¹", "*", "– non", "\u{200e}")
+  expect fr(text("quoi ?{after}")) == "quoi^?{after}"
+}
