@@ -1,6 +1,7 @@
 import punctuate { colon, comma, exclamation_mark, group, question_mark, quote, quoted_title }
 import punctuate { abbreviation, empty, glued, semicolon, sentence, text, tied, title, verbatim }
 import punctuate { Conventions, between_commas, french, render }
+import unicode
 import ./helpers { fr, html, us, visible }
 
 test "French puts nonbreaking spaces inside guillemets and before tall marks" {
@@ -97,4 +98,13 @@ test "French text never has a breaking space before a tall mark, or inside guill
 test "a typed mark gets its space before a note's sign, an en dash or an invisible character" {
   after = each("¹", "*", "– non", "\u{200e}")
   expect fr(text("quoi ?{after}")) == "quoi^?{after}"
+}
+
+test "the space before a tall mark is nonbreaking, unless the mark begins a word" (next: Char) {
+  if unicode.is_letter(next) or unicode.is_digit(next) { return }
+
+  mark = each("?", "!", "?!", ":", ";")
+  rest = "{mark}{next} mot"
+  output = fr(each(text("mot {rest}"), group([text("mot"), title(rest)])))
+  expect output.starts_with(if mark == ":" { "mot~:" } else { "mot^{mark}" })
 }
