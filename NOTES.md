@@ -27,4 +27,4 @@
 - A typed ellipsis or dash at the end of a text stays, and can end a sentence. A typed run such as `?!` or `::` stays whole, but other separators at an edge are read one by one, as in `Smith, ,`.
 - An abbreviation in a locale's list can have any characters in it, as `op. cit.` does. It doesn't match in the middle of a word, and a combining accent or a soft hyphen doesn't end one. An accent matches whether it's composed or combining.
 - Text that's only whitespace or invisible characters is empty. Verbatim text is empty only if it has no bytes.
-- A locale's nonbreaking spaces also go beside marks inside ordinary text or at its edges, in place of any typed space or the one between two pieces, but not inside a word such as `10:30`.
+- A locale's nonbreaking spaces also go beside marks inside ordinary text or at its edges, in place of any typed space or the one between two pieces, but not inside a word such as `10:30`, or before one such as `:memory`.

@@ -3,7 +3,7 @@
 import unicode
 import ./conventions { Conventions }
 import ./marks { Mark }
-import ./typed { is_quote_mark }
+import ./typed { is_letter_or_digit, is_quote_mark }
 
 // Returns the space that goes between `previous` and the mark `c`, if there is one.
 pub fn space_between(previous: Char, c: Char, conventions: Conventions) -> Char? {
@@ -16,8 +16,7 @@ pub fn space_between(previous: Char, c: Char, conventions: Conventions) -> Char?
 pub fn space_before_text(text: Str, conventions: Conventions) -> Char? {
   var rest = text
   c = try rest.next_char()
-  space = try conventions.space_before.get(c)
-  if is_inside_word(c, rest) { none } else { space }
+  space_across_gap(c, rest, conventions)
 }
 
 // Returns the space that's needed after the text, if a mark is typed at its end.
@@ -65,23 +64,35 @@ fn required_space(
   if conventions.space_after.get(previous) is some(space) { return space }
 
   // Marks share a space only if they touch.
-  space = try if typed_space.is_empty() {
-    space_between(previous, c, conventions)
+  if typed_space.is_empty() {
+    space = try space_between(previous, c, conventions)
+    if is_inside_word(c, rest) { none } else { space }
   } else {
-    conventions.space_before.get(c)
+    space_across_gap(c, rest, conventions)
   }
+}
 
-  if is_inside_word(c, rest) { none } else { space }
+// Returns the space that takes the place of an ordinary one before `c`.
+fn space_across_gap(c: Char, rest: Str, conventions: Conventions) -> Char? {
+  space = try conventions.space_before.get(c)
+  begins_word = char_after_run(c, rest) is some(next) and is_letter_or_digit(next)
+  if begins_word { none } else { space }
 }
 
 // Returns true if a mark with `rest` after it isn't punctuation, as in "10:30" or "https://".
 fn is_inside_word(mark: Char, rest: Str) -> Bool {
-  if Mark.of_glyph(mark) is none { return false }
+  next = char_after_run(mark, rest) else return false
+  is_closing = is_quote_mark(next) or unicode.category(next) is :close_punctuation
+  not (next.is_space() or is_closing or next is '…' | '—' | '–' or Mark.of_glyph(next) is not none)
+}
+
+// Returns what follows a mark and those that share its space. It's none for a quote mark, which is
+// never part of a word.
+fn char_after_run(mark: Char, rest: Str) -> Char? {
+  if Mark.of_glyph(mark) is none { return none }
 
   var after = unicode.split_prefix_where(rest, c => are_one_run(mark, c)).1
-  next = after.next_char() else return false
-  is_closing = is_quote_mark(next) or unicode.category(next) is :close_punctuation
-  not (next.is_space() or is_closing or next is '…' | '—' or Mark.of_glyph(next) is not none)
+  after.next_char()
 }
 
 // Returns true for marks that share one space, as in "?!" and "::".

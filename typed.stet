@@ -142,6 +142,6 @@ pub fn is_quote_mark(c: Char) -> Bool {
   c is '"' | '\'' or unicode.category(c) is :initial_punctuation | :final_punctuation
 }
 
-fn is_letter_or_digit(c: Char) -> Bool { unicode.is_letter(c) or unicode.is_digit(c) }
+pub fn is_letter_or_digit(c: Char) -> Bool { unicode.is_letter(c) or unicode.is_digit(c) }
 
 pub fn is_invisible(c: Char) -> Bool { c.is_space() or unicode.is_default_ignorable(c) }
