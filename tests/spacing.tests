@@ -1,6 +1,6 @@
 import punctuate { colon, comma, exclamation_mark, group, question_mark, quote, quoted_title }
 import punctuate { abbreviation, empty, glued, semicolon, sentence, text, tied, title, verbatim }
-import punctuate { Conventions, between_commas, french, render }
+import punctuate { Conventions, american, between_commas, dash, french, render }
 import unicode
 import ./helpers { fr, html, us, visible }
 
@@ -107,4 +107,14 @@ test "the space before a tall mark is nonbreaking, unless the mark begins a word
   rest = "{mark}{next} mot"
   output = fr(each(text("mot {rest}"), group([text("mot"), title(rest)])))
   expect output.starts_with(if mark == ":" { "mot~:" } else { "mot^{mark}" })
+}
+
+test "a house style's spaces go beside a dash, and after any mark, but not inside a word" {
+  around_dash = Map.of_pairs([('—', '\u{202f}')])
+  airy = Conventions { ..american, space_before: around_dash, space_after: around_dash }
+  expect visible(render(group([text("a"), dash, text("b—c")]), airy).text()) == "a^—^b^—^c"
+
+  labels = Conventions { ..american, space_after: Map.of_pairs([(':', '\u{a0}')]) }
+  expect visible(render(group([text("Note:"), text("at: 10:30")]), labels).text())
+    == "Note:~at:~10:30"
 }
