@@ -5,7 +5,7 @@ import punctuate { Conventions, Pair, american, british, french, german, render 
 import random
 import ./flat_model { Item, Kind, Word, flat }
 import ./helpers { visible }
-import ./outlines { Exact, Outline, Sample, Sign, Step, Wrapper, build, outline_of }
+import ./outlines { Exact, Outline, Sample, Sign, Step, Wrapper, build, glyph, outline_of }
 
 table Style    | dash: Char | spaces_dash: Bool {
   us           | '—'        | false
@@ -238,18 +238,6 @@ fn pile_of(word: Word, after: [Item], has_next: Bool) -> Pile {
   }
 
   pile
-}
-
-fn glyph(sign: Sign, dash: Char) -> Char {
-  match sign {
-    :comma => ','
-    :dash => dash
-    :semicolon => ';'
-    :colon => ':'
-    :period => '.'
-    :question => '?'
-    :exclamation => '!'
-  }
 }
 
 // The spans so far. A star stands before each one in italics.

@@ -70,6 +70,18 @@ table sign_piece(sign: Sign) -> Piece {
   :exclamation => punctuate.exclamation_mark
 }
 
+pub fn glyph(sign: Sign, dash: Char) -> Char {
+  match sign {
+    :comma => ','
+    :dash => dash
+    :semicolon => ';'
+    :colon => ':'
+    :period => '.'
+    :question => '?'
+    :exclamation => '!'
+  }
+}
+
 pub fn build(outline: Outline) -> Piece {
   match outline {
     :words(sample) if sample is :marked | :marked_more => punctuate.abbreviation(sample.typed)

@@ -3,6 +3,7 @@ import punctuate { abbreviation, empty, glued, semicolon, sentence, text, tied, 
 import punctuate { Conventions, american, between_commas, dash, french, render }
 import unicode
 import ./helpers { fr, html, us, visible }
+import ./outlines { Sign, build, glyph }
 
 test "French puts nonbreaking spaces inside guillemets and before tall marks" {
   asked = quote([sentence([text("As-tu lu"), quoted_title("Qui va là ?")])])
@@ -117,4 +118,31 @@ test "a house style's spaces go beside a dash, and after any mark, but not insid
   labels = Conventions { ..american, space_after: Map.of_pairs([(':', '\u{a0}')]) }
   expect visible(render(group([text("Note:"), text("at: 10:30")]), labels).text())
     == "Note:~at:~10:30"
+}
+
+test "any mark gets a style's spaces, whether it's a piece or is typed anywhere in a text" (
+  before: List<Sign>,
+  after: List<Sign>,
+  is_dash_spaced: Bool,
+) {
+  style = Conventions {
+    ..american,
+    is_dash_spaced,
+    space_before: Map.of(before, sign => (glyph(sign, '—'), '\u{202f}')),
+    space_after: Map.of(after, sign => (glyph(sign, '—'), '\u{a0}')),
+  }
+
+  sign = each(Sign.all)
+  mark = glyph(sign, '—')
+  piece = each(
+    group([text("a"), build(:sign(sign)), text("b")]),
+    group([text("a{mark}"), text("b")]),
+    group([text("a"), text("{mark} b")]),
+    text("a{mark} b"),
+  )
+
+  output = visible(render(piece, style).text())
+  expect output.starts_with("a^{mark}") == before.has(sign)
+  expect output.ends_with("{mark}~b") == after.has(sign)
+  if sign is not :dash { expect render(text("1{mark}2"), style).text() == "1{mark}2" }
 }
