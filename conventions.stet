@@ -30,7 +30,8 @@ pub data Conventions {
   // Words whose period stays even at the end of a quotation, a sentence or the whole text. Case
   // matters, so that "ed." isn't "Ed.". Initials and forms such as "U.S." needn't be listed.
   abbreviations: List<Text> = [],
-  // The space that a mark needs before or after it, by the mark's character.
+  // The space that a mark needs before or after it, by the mark's character. A quote mark or a
+  // bracket that the package writes gets only the one on its inner side.
   space_before: Map<Char, Char> = Map(),
   space_after: Map<Char, Char> = Map(),
   // The first of these that a sentence begins with is used.

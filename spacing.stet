@@ -61,7 +61,11 @@ fn required_space(
   rest: Str,
   conventions: Conventions,
 ) -> Char? {
-  if conventions.space_after.get(previous) is some(space) { return space }
+  // A mark that touches what follows is inside a word or a run. A quote mark never is.
+  if conventions.space_after.get(previous) is some(space)
+      and (not typed_space.is_empty() or Mark.of_glyph(previous) is none) {
+    return space
+  }
 
   // Marks share a space only if they touch.
   if typed_space.is_empty() {

@@ -78,7 +78,7 @@ fn Typesetter.write_words(edit self, words: Words, conventions: Conventions) {
 
 fn Typesetter.write_mark(edit self, mark: Mark, conventions: Conventions) {
   glyph = mark.glyph(conventions)
-  if mark is :dash {
+  if mark is :dash and not conventions.space_before.has(glyph) {
     if conventions.is_dash_spaced { @write_space(no_break_space) }
   } else {
     @write_space(space_between(@last_char(), glyph, conventions))
@@ -86,7 +86,8 @@ fn Typesetter.write_mark(edit self, mark: Mark, conventions: Conventions) {
 
   @write("{glyph}", :punctuation)
   @needs_capital = false
-  @next_space = if mark is :dash and not conventions.is_dash_spaced { none } else { ' ' }
+  usual: Char? = if mark is :dash and not conventions.is_dash_spaced { none } else { ' ' }
+  @next_space = conventions.space_after.get(glyph) else usual
 }
 
 fn Typesetter.open(edit self, enclosure: Enclosure, conventions: Conventions) {
