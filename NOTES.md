@@ -2,7 +2,15 @@
 
 ## Open questions
 - **Is a separator at the very end of a sentence "between two sets of words"** if another sentence follows? We say no, so rule 8 doesn't cover it. It goes even where a `?` ends the sentence in place of a period: a sentence of `“Who?”` and a semicolon gives `“Who?” Nobody knew.`
-- **Is a typed separator still at the end of its text if an invisible character follows it?** We say no, since moving the mark past a direction mark could change how it's shown. So `a,` and U+200E keep their comma, even before an empty piece or a period.
+- **Is a typed mark still at the edge of its text if an invisible character is outside it?** We say no, since moving the mark past a direction mark could change how it's shown. So `a,` and U+200E keep their comma, even before an empty piece or a period, which bends rule 4. A full stop or a space there stays too: `“Done.,” he said.` The alternative is to trim such characters.
+- **Should a separator that's typed just before a typed last period go?** A template with a blank field makes these. Today a sentence of `Smith, .` gives `Smith,.`, one of `Acme Inc., .` gives `Acme Inc.,` with no end, and `Inc..` keeps both periods. Dropping the separator would bend rule 8, and reading the period as a piece would bend rule 7.
+- **Is a text that begins with `?!` marks or words?** We say words, as in `by ???`. So `What` and `text("?!")` give `What ?!`.
+- **Is a typed dash a mark?** We say it's part of the words, since it may open a line of dialogue. So `is_dash_spaced` doesn't stop a line from breaking before the dash in `a – b`, and `a—` and `b` give `a— b`. Yet it stands in for a period, even in `Smith, 1950– Works.`
+- **Should a weaker mark replace the last one of italics or a remark,** as it does a quotation's? It does: `Note:` in italics before a remark gives `Note, however,`, and upright it gives `Note: however,`.
+- **How much should a blank field drop?** It drops a separator even inside the quotation before it, so `“I was—”` becomes `“I was”`. It drops the `?` of `group([empty, question_mark])`, which bends rule 5. But it leaves the period of `group([period, empty])`.
+- **Should a mark in a verbatim quotation stand in for one outside?** It does: a list of `“,”` and `x` has no comma between them, and `Type “cd ..”` gets no period.
+- **Can an abbreviation begin after a digit, a hyphen or an apostrophe?** We say yes, for `12ff.` and `Karl-Marx-Str.`, so `50p.` and `co-ed.` keep their full stops too. So does `No, I.`, which looks like an initial.
+- **Should an address that begins a sentence get a capital?** It does unless it's verbatim: `Https://`. A ligature such as `ﬁ` gets none.
 
 ## Rules that must always hold
 1. Every quote mark or bracket that the package opens is closed by its own partner, innermost first, at every depth.
@@ -23,8 +31,8 @@
 - The mark that ends a remark doesn't come back when a quoted or bracketed sentence loses its period: `“He left, of course” (Smith 1999).`
 - Only `sentence` adds a capital. It looks past opening quotes and brackets, `¿`, `¡`, `…` and dashes, even in a text of their own. A first word that begins with a digit or a symbol, or has capitals of its own (`iPhone`), is left alone.
 - No comma or period moves across a bracket, or into a quotation that's all verbatim: `Type “rm x”.`
-- A mark that ends verbatim text stands in for the same mark after it, and its `?` or `!` for a period. Any other mark is added: `Yahoo!, the firm`. If it ends in a run of marks, such as `?;`, each of them counts.
+- A mark that ends verbatim text stands in for the same mark after it, and its `?`, `!`, ellipsis or dash for a period. Any other mark is added: `Yahoo!, the firm`. If it ends in a run of marks, such as `?;`, each of them counts.
 - A typed ellipsis or dash at the end of a text stays, and can end a sentence. A typed run such as `?!` or `::` stays whole, but other separators at an edge are read one by one, as in `Smith, ,`.
 - An abbreviation in a locale's list can have any characters in it, as `op. cit.` does. It doesn't match in the middle of a word, and a combining accent or a soft hyphen doesn't end one. An accent matches whether it's composed or combining.
 - Text that's only whitespace or invisible characters is empty. Verbatim text is empty only if it has no bytes.
-- A locale's nonbreaking spaces also go beside marks inside ordinary text or at its edges, in place of any typed space or the one between two pieces, but not inside a word such as `10:30`, or before one such as `:memory`.
+- A locale's nonbreaking spaces also go beside marks inside ordinary text or at its edges, in place of any typed space or the one between two pieces, but not inside a word such as `10:30`, or before one such as `:memory`. `glued` texts have no space between them to replace.
