@@ -66,7 +66,7 @@ These hold for any piece and any conventions, whenever the call returns.
 - A piece that's built from a row has its parts' words, in order, and is empty just if they all are. An empty piece renders as nothing.
 - No text, quotation or aside begins with a comma, a period or other such mark that the package writes, and no pair of its quote marks or brackets is empty.
 - `group` and `joined` put a separator only between pieces with words, and keep the row's own marks. If the last piece is blank (it has no words and no marks), they drop just the separators after the last words. This leaves out a row in which a blank piece comes before a mark, and either no words come before the mark or none come after the blank piece.
-- In the rule for where a mark goes, only a comma or a period moves, never across a bracket, and never into a quotation that's all verbatim.
+- In the rule for where a mark goes, only a comma or a period moves, never across a bracket, and never into a quotation that's all verbatim. Telling which quotations those are, and writing the mark where the rule says, are only tested.
 
 The next ones are about the marks that `render` writes after each run of words. They hold for the four locales, and for any other unless its dash is one of `,;:.?!` or one of its special capitals replaces a period.
 - A period that ends a run of words stays if they're marked by `abbreviation`, are verbatim, end in an abbreviation from the locale's list (alone or after a space), or aren't the last of a quotation, a sentence or the whole text.
@@ -75,10 +75,13 @@ The next ones are about the marks that `render` writes after each run of words. 
 - At most one separator is added between two runs of words. No mark but a period is written unless the piece has it in that gap. So a `group` or `joined` whose last piece is blank ends with no added separator.
 - A separator between two runs of words is written, or else a period stands there, unless another mark may absorb it. Those are a mark further out, a different one as strong beside it, any `?` or `!` if it's a comma, and some marks that are typed at the end of the words. This leaves out a separator at the end of a sentence that has a `?`, a `!` or a typed mark there.
 
-These start from the marks and words that a piece holds. How `text` and the titles read their edges, and which marks count as typed at the end of some words, is only tested, except that a last period is proved to count. So is which marks get through the other builders, such as `sentence`, `quote` and `tied`.
+These start from the marks and words that a piece holds, and count only the marks that the package writes. A typed mark that stays in the words can still be stray or doubled, as NOTES.md shows. These steps before them are only tested:
+- That `text`, `abbreviation` and the titles keep their words, and how they read their edges.
+- Which marks count as typed at the end of some words, except that a last period is proved to count.
+- Which marks get through the other builders, such as `sentence`, `quote` and `tied`.
 
 ## What's only tested
-A slow model of the rules (tests/flat_model.tests and tests/model.tests) is compared with every span of generated pieces, in five styles. It uses a fixed set of words, and examples cover other text. Between them, they check what the proofs leave out:
+A slow model of the rules (tests/flat_model.tests and tests/model.tests) is compared with every span of generated pieces, in five styles. It uses a fixed set of words. Examples and smaller generated tests cover other text, and a caller's own spaces. Between them, they check what the proofs leave out:
 - Which marks each depth gets, and italics.
 - Exactly which marks survive a pile, in what order, and on which side of a closing mark. That includes that a sentence gets its period, that an inner one loses it, and that the period in `(etc.).` is outside the bracket.
 - Abbreviations that are known by their shape, and that a full stop is recognized.
