@@ -5,7 +5,7 @@ part proofs/pieces
 import ./marks { Mark }
 import ./stretches { Given, given_in }
 import ./tokens { Enclosure, Joint, Token, WordKind, Words, ends_in_separator, is_anchored }
-import ./tokens { left_open, verbatim_in, words_in, without_last_separators }
+import ./tokens { left_open, tones_in, verbatim_in, words_in, without_last_separators }
 
 // Part of a text. It belongs to no locale, so one piece can be rendered in several.
 pub type Piece {
@@ -63,6 +63,11 @@ pub fn join(separator: Piece, take row: List<Piece>, joint: Joint? = none) -> Pi
 
   // Apart from that, no mark is added or lost, and a separator stands only between words.
   claim if joint is none { result.has_marks_of(separator, row) }
+
+  // An empty piece costs the row no ? or !, but with no words they're all that's left.
+  claim result.has_tones_of(separated(separator, row))
+  claim if separator.is_nothing() { result.has_tones_of(row) }
+  claim result.leaves_no_mark_for_blank(row)
 
   // Only marks come after this piece.
   last = row.find_last_where(piece => piece.is_nothing() or not piece.is_empty())
@@ -223,6 +228,20 @@ internal spec fn Piece.has_marks_of(self, separator: Piece, row: [Piece]) -> Boo
     @at_end() == without_last_separators(laid_out(separator, row))
   } else {
     has_last_hole(row) or @in_middle() == laid_out(separator, row)
+  }
+}
+
+// True if the piece has every ? and ! of the row, in order, and no others.
+internal spec fn Piece.has_tones_of(self, row: [Piece]) -> Bool {
+  @tones() == row.flat_map(piece => piece.tones())
+}
+
+spec fn Piece.tones(self) -> [Mark] { tones_in(@in_middle()) }
+
+// True unless the row has a piece that's nothing and no words, and a mark but ? or ! is left.
+internal spec fn Piece.leaves_no_mark_for_blank(self, row: [Piece]) -> Bool {
+  if @is_empty() and row.any(piece => piece.is_nothing()) {
+    @before.all(mark => mark is :question | :exclamation)
   }
 }
 

@@ -71,6 +71,7 @@ pub fn verbatim(exact: Str) -> Piece {
 // Pieces one after another, with a space between their words.
 pub fn group(take row: List<Piece>) -> Piece {
   claim result.is_made_of(row) and result.has_marks_of(empty, row)
+  claim result.has_tones_of(row) and result.leaves_no_mark_for_blank(row)
   claim if row.last() is some(end) and end.is_nothing() { not result.ends_in_separator() }
 
   join(empty, row)
@@ -79,6 +80,8 @@ pub fn group(take row: List<Piece>) -> Piece {
 // The pieces that aren't empty, with `separator` between them. It can be a mark, or words.
 pub fn joined(separator: Piece, take row: List<Piece>) -> Piece {
   claim result.is_made_of(pieces.separated(separator, row)) and result.has_marks_of(separator, row)
+  claim result.has_tones_of(pieces.separated(separator, row))
+  claim result.leaves_no_mark_for_blank(row)
   claim if row.last() is some(end) and end.is_nothing() { not result.ends_in_separator() }
 
   join(separator, row)
@@ -87,6 +90,7 @@ pub fn joined(separator: Piece, take row: List<Piece>) -> Piece {
 // Pieces that stay on one line, with a nonbreaking space between them, as in "p. 12".
 pub fn tied(take row: List<Piece>) -> Piece {
   claim result.is_made_of(row)
+  claim result.has_tones_of(row) and result.leaves_no_mark_for_blank(row)
 
   join(empty, row, joint: :no_break)
 }
@@ -94,6 +98,7 @@ pub fn tied(take row: List<Piece>) -> Piece {
 // Pieces with no space between them, such as a title and a possessive ending.
 pub fn glued(take row: List<Piece>) -> Piece {
   claim result.is_made_of(row)
+  claim result.has_tones_of(row) and result.leaves_no_mark_for_blank(row)
 
   join(empty, row, joint: :no_space)
 }

@@ -40,6 +40,13 @@ pub spec fn verbatim_in(tokens: [Token]) -> [Text] {
     .filter_map(words => if words.kind is :verbatim { some(words.text) } else { none })
 }
 
+// The caller's question and exclamation marks among the tokens, in order.
+pub spec fn tones_in(tokens: [Token]) -> [Mark] {
+  tokens.filter_map(
+    token => if token is :mark(mark) and mark is :question | :exclamation { some(mark) } else { none }
+  )
+}
+
 // True if every mark, joint and close has words before it, with no enclosure opened in between. So
 // no enclosure is empty or begins with a mark, and nor does the whole.
 pub spec fn is_anchored(tokens: [Token]) -> Bool {

@@ -2,6 +2,7 @@
 
 import punctuate { aside, comma, group, period, question_mark, sentence, text, title }
 import ./helpers { html, us }
+import ./outlines { Locale, Outline, Sign, Step, Wrapper, outline_of, text_of }
 
 fn asked(name: Str) -> Text {
   us(sentence([text("are you there"), group([comma, text(name), question_mark])]))
@@ -15,4 +16,35 @@ test "a question stays one if the name in it is blank" {
 test "a blank field takes its period with it" {
   expect html(sentence([title("Works"), group([period, text("")]), aside([text("1999")])]))
     == "<i>Works</i> (1999)."
+}
+
+test "no blank field takes a ? or ! from the words before it, however rows are nested" (
+  steps: List<Step>,
+  locale: Locale,
+) {
+  in_rows = steps.filter(
+    step => step is :words(:plain | :leading | :trailing) | :sign(_) | :nothing
+      or step is :wrap_last(:group | :tied | :glued | :listed, _)
+  )
+
+  output = text_of(:wrap(:sentence, [:words(:plain), outline_of(in_rows)]), locale)
+  expect output.contains("?") == in_rows.has(:sign(:question))
+  expect output.contains("!") == in_rows.has(:sign(:exclamation))
+}
+
+fn as_row(signs: [Sign]) -> List<Outline> { signs.map(sign => Outline.sign(sign)) }
+
+fn between_words(middle: Outline) -> Text {
+  text_of(:wrap(:group, [:words(:plain), middle, :words(:plain)]), :us)
+}
+
+test "a row with a blank field and no words leaves just its ? and !, unless it's enclosed" (
+  before: List<Sign>,
+  after: List<Sign>,
+) {
+  wrapper = each(Wrapper.all)
+  is_enclosed = wrapper is not :group | :tied | :glued | :listed
+  left = (before + after).filter(sign => sign is :question | :exclamation and not is_enclosed)
+  expect between_words(:wrap(wrapper, as_row(before) + [Outline.nothing] + as_row(after)))
+    == between_words(:wrap(:group, as_row(left)))
 }
