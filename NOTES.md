@@ -7,7 +7,7 @@
 - **Is a text that begins with `?!` marks or words?** We say words, as in `by ???`. So `What` and `text("?!")` give `What ?!`.
 - **Is a typed dash a mark?** We say it's part of the words, since it may open a line of dialogue. So `is_dash_spaced` doesn't stop a line from breaking before the dash in `a – b`, and `a—` and `b` give `a— b`. Yet it stands in for a period, even in `Smith, 1950– Works.`
 - **Should a weaker mark replace the last one of italics or a remark,** as it does a quotation's? It does: `Note:` in italics before a remark gives `Note, however,`, and upright it gives `Note: however,`.
-- **How much should a blank field drop?** It drops a separator even inside the quotation before it, so `“I was—”` becomes `“I was”`. It drops the `?` of `group([empty, question_mark])`, which bends rule 5. But it leaves the period of `group([period, empty])`.
+- **How much should a blank field drop?** It drops a separator even inside the quotation before it, so `“I was—”` becomes `“I was”`.
 - **Should a mark in a verbatim quotation stand in for one outside?** It does: a list of `“,”` and `x` has no comma between them, and `Type “cd ..”` gets no period.
 - **Can an abbreviation begin after a digit, a hyphen or an apostrophe?** We say yes, for `12ff.` and `Karl-Marx-Str.`, so `50p.` and `co-ed.` keep their full stops too. So does `No, I.`, which looks like an initial.
 - **Should an address that begins a sentence get a capital?** It does unless it's verbatim: `Https://`. A ligature such as `ﬁ` gets none.
@@ -21,9 +21,11 @@
 6. A line never breaks before a mark, or inside quote marks, where my locale puts a space.
 7. A period that I typed is never lost, unless its words are the last of a quotation, a sentence or the whole text.
 8. A mark that I put between two sets of words is never lost to a period that isn't itself written.
+9. A blank field never takes the `?` or `!` from words that I wrote.
 
 ## Other rules
-- A mark is dropped if there are no words before it in its quotation, aside or sentence, or in the whole text. It's also dropped if only empty pieces come before it in its row.
+- A mark is dropped if there are no words before it in its quotation, aside or sentence, or in the whole text. Any mark but `?` and `!` is also dropped if only empty pieces come before it in its row.
+- The separator of `joined` isn't one of the row's marks, so it goes only between words even if it's a `?` or `!`.
 - A separator at the end of a row is dropped if an empty piece follows it, and otherwise kept, as in `Dear Ann,`. Between two sets of words it stays, even beside an empty piece. A remark before a dropped separator keeps its own mark.
 - Of a semicolon and a colon, the first stays. `?` and `!` both stay. A dash stays after `?`, `!` or a period that it touches, and so does a semicolon or a colon after `“Who?”`.
 - A quoted or bracketed sentence loses its period if the sentence around it goes on: `“I am here” (Smith 1999).` So does a `period` piece at the end of italics, unless it follows a quotation.

@@ -34,6 +34,8 @@ A *row* is a list of pieces. A piece with no words is empty, and so is any enclo
 
 For a field that may be blank, use `joined`, or put it in a group with its separator, as in `group([colon, text(subtitle)])`.
 
+A blank piece, which has no words and no marks, never costs its row a `?` or `!`. A row with a blank piece and no words leaves no other mark. So `are you there` and `group([comma, text(name), question_mark])` make `Are you there?` if the name is blank. The limit is that a quotation, aside, sentence, remark or italics with no words vanishes whole, with any `?` or `!` in it. Put the mark outside if it should stay.
+
 ## Where marks meet
 | Rule | Example |
 |-|-|
@@ -65,7 +67,8 @@ These hold for any piece and any conventions, whenever the call returns.
 - Each verbatim text comes out as a span with exactly its bytes, in order, and `text()` is the spans put end to end. It comes out once, or as a separator, once in each gap between pieces with words.
 - A piece that's built from a row has its parts' words, in order, and is empty just if they all are. An empty piece renders as nothing.
 - No text, quotation or aside begins with a comma, a period or other such mark that the package writes, and no pair of its quote marks or brackets is empty.
-- `group` and `joined` put a separator only between pieces with words, and keep the row's own marks. If the last piece is blank (it has no words and no marks), they drop just the separators after the last words. This leaves out a row in which a blank piece comes before a mark, and either no words come before the mark or none come after the blank piece.
+- `group` and `joined` put a separator only between pieces with words, and keep the row's own marks. If the last piece is blank (it has no words and no marks), they drop just the separators after the last words. This leaves out a row with a blank piece and no words, and one in which a blank piece comes before a mark, and either no words come before the mark or none come after the blank piece.
+- `group`, `joined`, `tied` and `glued` keep every `?` and `!` piece of any row, in order. If the row has a blank piece and no words, they keep no other mark.
 - In the rule for where a mark goes, only a comma or a period moves, never across a bracket, and never into a quotation that's all verbatim. Telling which quotations those are, and writing the mark where the rule says, are only tested.
 
 The next ones are about the marks that `render` writes after each run of words. They hold for the four locales, and for any other unless its dash is one of `,;:.?!` or one of its special capitals replaces a period.
@@ -78,7 +81,7 @@ The next ones are about the marks that `render` writes after each run of words. 
 These start from the marks and words that a piece holds, and count only the marks that the package writes. A typed mark that stays in the words can still be stray or doubled, as NOTES.md shows. These steps before them are only tested:
 - That `text`, `abbreviation` and the titles keep their words, and how they read their edges.
 - Which marks count as typed at the end of some words, except that a last period is proved to count.
-- Which marks get through the other builders, such as `sentence`, `quote` and `tied`.
+- Which marks get through the other builders, such as `sentence` and `quote`, and which but `?` and `!` get through `tied` and `glued`.
 
 ## What's only tested
 A slow model of the rules (tests/flat_model.tests and tests/model.tests) is compared with every span of generated pieces, in five styles. It uses a fixed set of words. Examples and smaller generated tests cover other text, and a caller's own spaces. Between them, they check what the proofs leave out:

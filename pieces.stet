@@ -66,7 +66,10 @@ pub fn join(separator: Piece, take row: List<Piece>, joint: Joint? = none) -> Pi
 
   // An empty piece costs the row no ? or !, but with no words they're all that's left.
   claim result.has_tones_of(separated(separator, row))
-  claim if separator.is_nothing() { result.has_tones_of(row) }
+  claim if separator.is_nothing() { result.has_tones_of(row) } by {
+    nothing_adds_no_tones(separator, row)
+  }
+
   claim result.leaves_no_mark_for_blank(row)
 
   // Only marks come after this piece.
@@ -77,6 +80,7 @@ pub fn join(separator: Piece, take row: List<Piece>, joint: Joint? = none) -> Pi
     invariant whole.is_empty() == (old row)[..at].all(each => each.is_empty())
     invariant whole.is_made_of(separated(separator, (old row)[..at]))
     invariant if separator.words() == [] { whole.is_made_of((old row)[..at]) }
+    invariant whole.has_tones_of(separated(separator, (old row)[..at]))
     invariant has_hole == (old row)[..at].any(each => each.is_nothing())
 
     spec has_dropped = last is some(end) and end < at and (old row)[end].is_nothing()
@@ -96,17 +100,18 @@ pub fn join(separator: Piece, take row: List<Piece>, joint: Joint? = none) -> Pi
       continue
     }
 
-    // A mark after an empty piece, with no words before that, has nothing to punctuate.
+    // A mark after an empty piece, with no words before that, has nothing to punctuate. But a ? or
+    // ! belongs to the words before the row.
     is_adrift = whole.is_empty() and has_hole
     if not piece.is_empty() and not whole.is_empty() {
       whole.append(separator)
-      if joint is some(kind) { whole.body.push(:joint(kind)) }
+      if joint is some(kind) { whole.add_joint(kind) }
     }
 
-    whole.append(if is_adrift { Piece { ..piece, before: [] } } else { piece })
+    whole.append(if is_adrift { piece.with_only_tones_ahead() } else { piece })
   }
 
-  whole
+  if whole.is_empty() and has_hole { whole.with_only_tones_ahead() } else { whole }
 }
 
 pub fn enclose(enclosure: Enclosure, take inner: Piece) -> Piece {
@@ -130,6 +135,7 @@ fn Piece.append(edit self, take next: Piece) {
   claim @is_empty() == ((old self).is_empty() and next.is_empty())
   claim @words() == (old self).words() + next.words()
   claim @in_middle() == (old self).in_middle() + next.in_middle()
+  claim @tones() == (old self).tones() + next.tones()
 
   if @is_empty() {
     @before.extend(next.before)
@@ -156,11 +162,28 @@ fn Piece.append(edit self, take next: Piece) {
   @closing = next.closing
 }
 
+fn Piece.add_joint(edit self, joint: Joint) {
+  proved require not @is_empty()
+
+  claim not @is_empty() and @words() == (old self).words() and @tones() == (old self).tones()
+
+  @body.push(:joint(joint))
+}
+
+// Returns the piece with no mark but a ? or ! ahead of its words.
+fn Piece.with_only_tones_ahead(take self) -> Piece {
+  claim result.tones() == @tones()
+
+  proof tones_of_marks(@before)
+  Piece { ..self, before: @before.filter(mark => mark.is_tone()) }
+}
+
 // Drops the separators that come after the last words.
 fn Piece.drop_last_separators(edit self) {
   claim @is_empty() == (old self).is_empty() and @words() == (old self).words()
   claim not @ends_in_separator()
   claim @at_end() == without_last_separators((old self).in_middle())
+  claim @tones() == (old self).tones() by { separators_are_no_tones((old self).in_middle()) }
 
   if @is_empty() {
     proof separators_of_marks(@before)
@@ -218,14 +241,14 @@ pub spec fn separated(separator: Piece, row: [Piece]) -> [Piece] {
 }
 
 // True if the piece has just the marks of the row and its separators, less any separators before a
-// last piece that's nothing. It says nothing of a row with a mark adrift, or with only marks after
-// its last hole.
+// last piece that's nothing. It says nothing of a row with a mark adrift, with only marks after
+// its last hole, or with a hole and no words.
 internal spec fn Piece.has_marks_of(self, separator: Piece, row: [Piece]) -> Bool {
   opaque
 
   if has_mark_adrift(row) { return true }
   if row.last() is some(end) and end.is_nothing() {
-    @at_end() == without_last_separators(laid_out(separator, row))
+    @is_empty() or @at_end() == without_last_separators(laid_out(separator, row))
   } else {
     has_last_hole(row) or @in_middle() == laid_out(separator, row)
   }
@@ -236,7 +259,13 @@ internal spec fn Piece.has_tones_of(self, row: [Piece]) -> Bool {
   @tones() == row.flat_map(piece => piece.tones())
 }
 
-spec fn Piece.tones(self) -> [Mark] { tones_in(@in_middle()) }
+spec fn Piece.tones(self) -> [Mark] {
+  opaque
+
+  claim if @is_nothing() { result == [] }
+
+  tones_in(@in_middle())
+}
 
 // True unless the row has a piece that's nothing and no words, and a mark but ? or ! is left.
 internal spec fn Piece.leaves_no_mark_for_blank(self, row: [Piece]) -> Bool {

@@ -42,9 +42,11 @@ pub spec fn verbatim_in(tokens: [Token]) -> [Text] {
 
 // The caller's question and exclamation marks among the tokens, in order.
 pub spec fn tones_in(tokens: [Token]) -> [Mark] {
-  tokens.filter_map(
-    token => if token is :mark(mark) and mark is :question | :exclamation { some(mark) } else { none }
-  )
+  tokens.filter_map(token => if token is :mark(mark) and mark is :question | :exclamation {
+    some(mark)
+  } else {
+    none
+  })
 }
 
 // True if every mark, joint and close has words before it, with no enclosure opened in between. So

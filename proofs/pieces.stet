@@ -19,3 +19,25 @@ proof fn separators_after_words(front: [Token], back: [Token]) {
     separators_after_words(front, back[..back.size - 1])
   }
 }
+
+proof fn tones_of_marks(marks: [Mark]) {
+  claim tones_in(marks.filter(mark => mark.is_tone()).map(mark => Token.mark(mark)))
+    == tones_in(marks.map(mark => Token.mark(mark)))
+
+  if marks.size > 0 { tones_of_marks(marks[..marks.size - 1]) }
+}
+
+proof fn separators_are_no_tones(tokens: [Token]) {
+  claim tones_in(without_last_separators(tokens)) == tones_in(tokens)
+
+  if tokens.size > 0 { separators_are_no_tones(tokens[..tokens.size - 1]) }
+}
+
+proof fn nothing_adds_no_tones(separator: Piece, row: [Piece]) {
+  require separator.is_nothing()
+
+  claim separated(separator, row).flat_map(piece => piece.tones())
+    == row.flat_map(piece => piece.tones())
+
+  if row.size > 0 { nothing_adds_no_tones(separator, row[..row.size - 1]) }
+}

@@ -101,12 +101,16 @@ fn in_a_row(separator: [Item], parts: [List<Item>]) -> List<Item> {
     if has_word(row) and has_word(part) { row.extend(separator) }
     is_adrift = not has_word(row) and parts[..at].any(earlier => earlier.is_empty())
     for place, item in part {
-      if not (is_adrift and item is :sign(_) and place < leading_size(part)) { row.push(item) }
+      if not (is_adrift and needs_words(item) and place < leading_size(part)) { row.push(item) }
     }
   }
 
-  row
+  is_blank = not has_word(row) and parts.any(part => part.is_empty())
+  row.filter(item => not (is_blank and needs_words(item)))
 }
+
+// Whether the item is a mark that goes when its field is blank.
+fn needs_words(item: Item) -> Bool { item is :sign(sign) and sign is not :question | :exclamation }
 
 fn without_last_separators(items: [Item]) -> List<Item> {
   start = items.find_last_where(item => item is :word(_)) else 0

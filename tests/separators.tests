@@ -12,9 +12,9 @@ test "a separator goes only between pieces that have words" {
   expect joined(comma, [empty, empty]).is_empty()
 }
 
-test "a mark after an empty piece at the start of a row is dropped" {
+test "a mark after an empty piece at the start of a row is dropped, unless it's a ? or !" {
   expect us(group([text("a"), group([empty, colon, text("b")])])) == "a b"
-  expect us(group([text("a"), group([empty, question_mark])])) == "a"
+  expect us(group([text("a"), group([empty, question_mark])])) == "a?"
 }
 
 test "a separator before an empty piece at the end of a row is dropped" {
