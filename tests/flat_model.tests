@@ -40,6 +40,8 @@ table sample_items(sample: Sample) -> List<Item> {
   :short_asks  => [word("etc.?", [:period, :question])]
   :marked      => [word("wm.", [:period])]
   :marked_more => [word("wm.", [:period]), :sign(:semicolon)]
+  :templated   => [word("so"), :sign(:comma), :sign(:period)]
+  :doubled     => [word("etc.", [:period]), :sign(:period)]
   :fading      => [word("wait…", [:period])]
   :broken      => [word("was–", [:dash])]
   :quoting     => [:word(Word { text: "“who?”", ending: [:question], is_quoted: true })]

@@ -1,7 +1,9 @@
 // The period that a template puts after its last field, whatever that field ends with.
 
 import punctuate { abbreviation, joined, period, quoted_title, sentence, text, title, verbatim }
+import punctuate { comma, empty, group, render }
 import ./helpers { html, us }
+import ./outlines { Locale, Reader, Wrapper, conventions_of, read_by, wrap }
 
 test "a template's last period isn't doubled, and doesn't follow a comma" {
   acme = each("Acme Inc..", "Acme Inc. .", "Acme Inc., .")
@@ -23,4 +25,73 @@ test "fields that bring their own last period get one each" {
 test "a template whose fields are all blank leaves just its marks" {
   expect us(sentence([text("Smith"), text(each(",.", ", ."))])) == "Smith."
   expect us(sentence([text("who"), text(each("?.", "? ."))])) == "Who?"
+}
+
+table Key   | typed: Str {
+  period    | "."
+  comma     | ","
+  semicolon | ";"
+  colon     | ":"
+  asks      | "?"
+  shouts    | "!"
+  gap       | " "
+  fades     | "…"
+  letter    | "a"
+  bracket   | ")"
+}
+
+type Keys = List<Key> where it.size <= 6
+
+fn typed(keys: [Key]) -> Text { keys.map(key => key.typed).join("") }
+
+// README.md's rule for a last period that comes after these keys.
+fn is_piece_after(keys: [Key]) -> Bool {
+  at = keys.find_last_where(key => key is not :gap) else return false
+  keys[at] is :comma | :semicolon | :colon | :asks | :shouts
+    or (keys[at] is :period and keys[..at].last() is some(:letter | :bracket))
+}
+
+test "a last period is a piece just where the rule says, and otherwise stays" (
+  start: Keys,
+  wrapper: Wrapper,
+  locale: Locale,
+) {
+  keys = [Key.letter] + start + each(List<Key>(), [Key.period], [Key.period, :gap])
+  reader = each(Reader.text, :abbreviation, :title, :quoted_title)
+  together = read_by(reader, typed(keys) + ".")
+  if not is_piece_after(keys) {
+    if reader is not :quoted_title {
+      expect us(group([together, text("x")])) == typed(keys) + ". x"
+    }
+
+    return
+  }
+
+  marked =
+    group([read_by(if reader is :abbreviation { reader } else { :text }, typed(keys)), period])
+  apart = match reader {
+    :text | :abbreviation => marked
+    :title => wrap(:italic, [marked])
+    :quoted_title => wrap(:quote, [marked])
+  }
+
+  after = each(empty, text("x"), group([comma, text("x")]))
+  expect render(wrap(wrapper, [together, after]), conventions_of(locale))
+    == render(wrap(wrapper, [apart, after]), conventions_of(locale))
+}
+
+table Divider | typed: Str {
+  comma       | ", "
+  semicolon   | "; "
+  colon       | ": "
+}
+
+test "a filled template ends in one mark, whichever of its last fields are blank" (
+  dividers: List<Divider>,
+) {
+  last_value = each("Smith", "Inc.", "Who?")
+  filled = last_value + dividers.map(divider => divider.typed).join("") + "."
+  end = if last_value == "Smith" { "." } else { "" }
+  expect us(sentence([read_by(each(Reader.text, :abbreviation, :title), filled)]))
+    == last_value + end
 }

@@ -16,6 +16,8 @@ pub table Sample | typed: Str   | letters: Str {
   short_asks     | "etc.?"      | "etc"
   marked         | "wm."        | "wm"
   marked_more    | "wm.;"       | "wm"
+  templated      | "so, ."      | "so"
+  doubled        | "etc.."      | "etc"
   fading         | "wait…"      | "wait"
   broken         | "was–"       | "was"
   quoting        | "“who?”"     | "who"
@@ -79,6 +81,18 @@ pub fn glyph(sign: Sign, dash: Char) -> Char {
     :period => '.'
     :question => '?'
     :exclamation => '!'
+  }
+}
+
+// The builders that read the marks at the edges of their words.
+pub type Reader = text | abbreviation | title | quoted_title
+
+pub fn read_by(reader: Reader, typed: Str) -> Piece {
+  match reader {
+    :text => punctuate.text(typed)
+    :abbreviation => punctuate.abbreviation(typed)
+    :title => punctuate.title(typed)
+    :quoted_title => punctuate.quoted_title(typed)
   }
 }
 

@@ -92,7 +92,8 @@ test "an abbreviation keeps one period, and a question keeps its mark" (
 ) {
   outline = outline_of(steps)
   bare = without(text_of(outline, locale), quotes_and_spaces).lower_ascii()
-  expect bare.count("etc.") == count_samples(outline, [:shortened, :short_comma, :short_asks])
+  expect bare.count("etc.")
+    == count_samples(outline, [:shortened, :short_comma, :short_asks, :doubled])
   expect bare.count("wm.") == count_samples(outline, [:marked, :marked_more])
   expect bare.count("why?") == count_samples(outline, [:asking])
   for doubled in ["..", "?.", "!.", "??", "!!", ",,", ",.", ",;", ",?", ":.", "—,", "——"] {
