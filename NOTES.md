@@ -3,7 +3,7 @@
 ## Open questions
 - **Is a separator at the very end of a sentence "between two sets of words"** if another sentence follows? We say no, so rule 8 doesn't cover it. It goes even where a `?` ends the sentence in place of a period: a sentence of `“Who?”` and a semicolon gives `“Who?” Nobody knew.`
 - **Is a typed mark still at the edge of its text if an invisible character is outside it?** We say no, since moving the mark past a direction mark could change how it's shown. So `a,` and U+200E keep their comma, even before an empty piece or a period, which bends rule 4. A full stop or a space there stays too: `“Done.,” he said.` The alternative is to trim such characters.
-- **Should a separator that's typed just before a typed last period go?** A template with a blank field makes these. Today a sentence of `Smith, .` gives `Smith,.`, one of `Acme Inc., .` gives `Acme Inc.,` with no end, and `Inc..` keeps both periods. Dropping the separator would bend rule 8, and reading the period as a piece would bend rule 7.
+- **Should both periods of `Smith, . .` be pieces?** A template with two blank fields makes this. We say no, since the first doesn't end a word, and rule 7 gives way no further. So that text stays as it's typed, as do `Smith . .` and `Who?..`.
 - **Is a text that begins with `?!` marks or words?** We say words, as in `by ???`. So `What` and `text("?!")` give `What ?!`.
 - **Is a typed dash a mark?** We say it's part of the words, since it may open a line of dialogue. So `is_dash_spaced` doesn't stop a line from breaking before the dash in `a – b`, and `a—` and `b` give `a— b`. Yet it stands in for a period, even in `Smith, 1950– Works.`
 - **Should a weaker mark replace the last one of italics or a remark,** as it does a quotation's? It does: `Note:` in italics before a remark gives `Note, however,`, and upright it gives `Note: however,`.
@@ -19,7 +19,7 @@
 4. An empty piece leaves nothing behind: no separator, no pair of quotes, no space.
 5. None of my words is lost or moved, and a question never loses its question mark.
 6. A line never breaks before a mark, or inside quote marks, where my locale puts a space.
-7. A period that I typed is never lost, unless its words are the last of a quotation, a sentence or the whole text.
+7. A period that I typed is never lost, unless its words are the last of a quotation, a sentence or the whole text, or it's a last period that acts as a `period` piece. It does if, spaces aside, it follows a comma, semicolon, colon, `?`, `!`, or a single period that ends a word.
 8. A mark that I put between two sets of words is never lost to a period that isn't itself written.
 9. A blank field never takes the `?` or `!` from words that I wrote.
 
@@ -34,6 +34,7 @@
 - Only `sentence` adds a capital. It looks past opening quotes and brackets, `¿`, `¡`, `…` and dashes, even in a text of their own. A first word that begins with a digit or a symbol, or has capitals of its own (`iPhone`), is left alone.
 - No comma or period moves across a bracket, or into a quotation that's all verbatim: `Type “rm x”.`
 - A mark that ends verbatim text stands in for the same mark after it, and its `?`, `!`, ellipsis or dash for a period. Any other mark is added: `Yahoo!, the firm`. If it ends in a run of marks, such as `?;`, each of them counts.
+- A period ends a word if it touches anything before it but a space, `…` or one of `,;:.?!`. So `(ed.)..` and `C++..` count as having one period, and so does `../..` unless it's verbatim.
 - A typed ellipsis or dash at the end of a text stays, and can end a sentence. A typed run such as `?!` or `::` stays whole, but other separators at an edge are read one by one, as in `Smith, ,`.
 - An abbreviation in a locale's list can have any characters in it, as `op. cit.` does. It doesn't match in the middle of a word, and a combining accent or a soft hyphen doesn't end one. An accent matches whether it's composed or combining.
 - Text that's only whitespace or invisible characters is empty. Verbatim text is empty only if it has no bytes.

@@ -23,7 +23,7 @@ A *row* is a list of pieces. A piece with no words is empty, and so is any enclo
 |-|-|
 | `text(s)` | Ordinary words. A mark that's typed at either end follows the rules below. |
 | `verbatim(s)` | Text that's never trimmed, capitalized, spaced or stripped of a mark. |
-| `abbreviation(s)` | Words whose last period always stays. |
+| `abbreviation(s)` | Words whose own period always stays. |
 | `title(s)`, `quoted_title(s)` | A title in italics, or in quote marks. |
 | `comma`, `dash`, `semicolon`, `colon`, `period`, `question_mark`, `exclamation_mark`, `empty` | One mark, or nothing. |
 | `sentence(row)` | Gets a capital, and a period unless a stronger mark ends it. |
@@ -50,11 +50,14 @@ A blank piece, which has no words and no marks, never costs its row a `?` or `!`
 NOTES.md has the finer rules.
 
 ## A period that you type
-A period at the end of a `text` or a title stays, whatever word it follows, and acts as an abbreviation's does. It stands in for a period after it, and absorbs nothing else: `Kennedy, John F., Profiles in Courage`.
+In a `text`, a title or an `abbreviation`, a last period acts as a `period` piece if, spaces aside, it follows a comma, semicolon, colon, `?`, `!`, or a single period that ends a word. What's left is read the same way. So sentences of `Acme Inc..`, `Acme Inc., .` and `Smith, , .` give `Acme Inc.`, `Acme Inc.` and `Smith.` Three or more periods, spaced or not, stay an ellipsis.
+
+Any other period at the end of a `text` or a title stays, whatever word it follows, and acts as an abbreviation's does. It stands in for a period after it, and absorbs nothing else: `Kennedy, John F., Profiles in Courage`.
 
 The exception is the last words of a quotation (a quoted title is one), of a sentence or of the whole text. There the period is an abbreviation's only if the word is in the locale's list, or looks like `U.S.` or `Smith, J.`. Any other is a full stop, which the rules above may remove: `“I met Ed,” she said.` Words are still last if only marks, empty pieces, or the end of italics or of a remark follow them, but not if a closing bracket does. So an aside keeps its last period, as in `(Harvard Univ. Pr.).`, unless a sentence or a quotation inside it ends there.
 
-This has two limits:
+This has three limits:
+- Two periods aren't an ellipsis, so `wait..` counts as having one period.
 - A full stop that isn't in the last words stays too, so the title `Profiles.` before a comma gives `Profiles.,`.
 - An unlisted abbreviation that is the last words can still lose its period, as in `Is it in Cambridge, Mass?`, unless you mark it with `abbreviation`.
 
@@ -79,7 +82,7 @@ The next ones are about the marks that `render` writes after each run of words. 
 - A separator between two runs of words is written, or else a period stands there, unless another mark may absorb it. Those are a mark further out, a different one as strong beside it, any `?` or `!` if it's a comma, and some marks that are typed at the end of the words. This leaves out a separator at the end of a sentence that has a `?`, a `!` or a typed mark there.
 
 These start from the marks and words that a piece holds, and count only the marks that the package writes. A typed mark that stays in the words can still be stray or doubled, as NOTES.md shows. These steps before them are only tested:
-- That `text`, `abbreviation` and the titles keep their words, and how they read their edges.
+- That `text`, `abbreviation` and the titles keep their words, and how they read their edges, including which last periods are pieces. It's proved only that `abbreviation` keeps its words whole if they end in any other period.
 - Which marks count as typed at the end of some words, except that a last period is proved to count.
 - Which marks get through the other builders, such as `sentence` and `quote`, and which but `?` and `!` get through `tied` and `glued`.
 

@@ -39,8 +39,8 @@ pub const question_mark: Piece = of_mark(:question)
 pub const exclamation_mark: Piece = of_mark(:exclamation)
 
 // Ordinary words, without the whitespace around them. A mark that's typed at either end follows the
-// same rules as one that's a piece of its own. But a period at the end acts as an abbreviation's,
-// unless these are the last words of a quotation, a sentence or the whole text.
+// same rules as one that's a piece of its own. But a last period that follows no other mark acts as
+// an abbreviation's, unless these are the last words of a quotation, a sentence or the whole text.
 pub fn text(words: Str) -> Piece {
   (marks, rest) = typed.split_leading_marks(unicode.trim(words))
   piece = read_words(rest, :ordinary)
@@ -48,9 +48,10 @@ pub fn text(words: Str) -> Piece {
   if piece.is_nothing() { of_marks(marks) } else { group([of_marks(marks), piece]) }
 }
 
-// Words whose last period is never removed, and also serves to end a sentence.
+// Words whose last period is never removed, and also serves to end a sentence. One that follows
+// another mark, as in "Inc., .", is a `period` piece.
 pub fn abbreviation(words: Str) -> Piece {
-  claim if not result.is_empty() and unicode.trim(words).ends_with(".") {
+  claim if not result.is_empty() and typed.ends_in_own_period(unicode.trim(words)) {
     result.is_just(unicode.trim(words), :abbreviation)
   }
 
@@ -182,13 +183,13 @@ pub fn render(piece: Piece, conventions: Conventions) -> Prose {
 }
 
 fn read_words(source: Str, kind: WordKind) -> Piece {
-  claim if not result.is_empty() and unicode.trim(source).ends_with(".") {
+  claim if not result.is_empty() and typed.ends_in_own_period(unicode.trim(source)) {
     result.is_just(unicode.trim(source), kind)
   }
 
-  (words, separators) = typed.split_trailing_separators(unicode.trim(source))
-  if words.chars.all(typed.is_invisible) { return of_marks(separators) }
+  (words, marks) = typed.split_trailing_marks(unicode.trim(source))
+  if words.chars.all(typed.is_invisible) { return of_marks(marks) }
 
   piece = of_words(Words { text: words, kind })
-  if separators.is_empty() { piece } else { group([piece, of_marks(separators)]) }
+  if marks.is_empty() { piece } else { group([piece, of_marks(marks)]) }
 }

@@ -13,14 +13,21 @@ pub data Ending {
 
 // Splits off the marks that stand alone at the start, as in ", and" but not ".NET" or ". . . and".
 pub fn split_leading_marks(text: Str) -> (List<Mark>, Str) {
-  var marks = List<Mark>(), rest = text
+  // A last period that's a piece doesn't join the marks before it into a run, as in ",.".
+  front = without_period_pieces(text)
+  rest = without_leading_marks(front)
+  size = if rest.is_empty() { text.size } else { front.size - rest.size }
+  (marks_in(text[..size]), text[size..])
+}
+
+fn without_leading_marks(text: Str) -> Str {
+  var rest = text
   loop {
     (run, after) = unicode.split_prefix_where(rest, c => Mark.of_glyph(c) is not none)
     (gap, words) = unicode.split_prefix_where(after, c => c.is_space())
     touches_words = gap.is_empty() and not words.is_empty()
-    if run.is_empty() or touches_words or stays_whole(run, words) { return (marks, rest) }
+    if run.is_empty() or touches_words or stays_whole(run, words) { return rest }
 
-    marks.append(run.chars.filter_map(Mark.of_glyph))
     rest = words
   }
 }
@@ -34,18 +41,75 @@ fn stays_whole(run: Str, after_space: Str) -> Bool {
   not (after_dot.next_char() is some(c) and is_letter_or_digit(c))
 }
 
-// Splits off the separators that end the text, unless they're all of it. A "::" stays in the words.
-pub fn split_trailing_separators(text: Str) -> (Str, List<Mark>) {
-  claim if text.ends_with(".") { result.0 == text and result.1.is_empty() }
+// Splits off the separators that end the text, and the periods among them that are pieces.
+pub fn split_trailing_marks(text: Str) -> (Str, List<Mark>) {
+  claim if ends_in_own_period(text) { result.0 == text and result.1.is_empty() }
 
-  var end = unicode.split_suffix_where(text, c => is_separator(c) or c.is_space()).1
-  while end.cut_text("::").1 is some(after) {
-    end = unicode.split_prefix_where(after, c => c is ':').1
-  }
-
-  if end.is_empty() or end.size == text.size { return (text, []) }
-  (text.trim_suffix(end), end.chars.filter_map(Mark.of_glyph))
+  words = without_separators(without_period_pieces(text))
+  (words, marks_in(text[words.size..]))
 }
+
+// Returns the text without its last separators, unless they're all of it. A "::" stays.
+fn without_separators(text: Str) -> Str {
+  claim if text.ends_with(".") { result == text }
+
+  var words = text
+  loop {
+    invariant if text.ends_with(".") { words == text }
+
+    var before = words
+    last = before.next_back() else return text
+    if not is_separator(last) or words.ends_with("::") { return words }
+
+    words = trim_end(before)
+  }
+}
+
+// Returns the text without its last periods that are pieces, or the separators after any of them.
+fn without_period_pieces(text: Str) -> Str {
+  claim if ends_in_own_period(text) { result == text }
+
+  var words = text
+  loop {
+    invariant if ends_in_own_period(text) { words == text }
+
+    words = without_period_piece(without_separators(words)) else return words
+  }
+}
+
+// Returns the text without its last period, if that follows another mark. It's none if the mark is
+// a period that doesn't end a word, since those may be an ellipsis.
+fn without_period_piece(text: Str) -> Str? {
+  claim if ends_in_own_period(text) { result is none }
+
+  words = trim_end(try text.strip_suffix("."))
+  var before = words
+  mark = try Mark.of_glyph(try before.next_back())
+  if mark is not :period { return words }
+
+  c = try before.next_back()
+  if c.is_space() or c is '…' or Mark.of_glyph(c) is not none { none } else { words }
+}
+
+// True if the text ends in a period that, spaces aside, follows no separator, ? or !, and no single
+// period that ends a word. Rule 7 holds for these.
+pub spec fn ends_in_own_period(text: Str) -> Bool {
+  rest = text.strip_suffix(".") else return false
+  before = trim_end(rest)
+  if before.strip_suffix(".") is some(word) {
+    word.is_empty() or ends_in_mark(word) or word.ends_with("…") or trim_end(word) != word
+  } else {
+    not ends_in_mark(before)
+  }
+}
+
+spec fn ends_in_mark(text: Str) -> Bool {
+  text.bytes.last() is some(',' | ';' | ':' | '.' | '?' | '!')
+}
+
+fn trim_end(text: Str) -> Str { unicode.split_suffix_where(text, c => c.is_space()).0 }
+
+fn marks_in(text: Str) -> List<Mark> { text.chars.filter_map(Mark.of_glyph) }
 
 fn is_separator(c: Char) -> Bool { Mark.of_glyph(c) is some(mark) and mark.is_separator }
 
