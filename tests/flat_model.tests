@@ -42,6 +42,7 @@ table sample_items(sample: Sample) -> List<Item> {
   :marked_more => [word("wm.", [:period]), :sign(:semicolon)]
   :templated   => [word("so"), :sign(:comma), :sign(:period)]
   :doubled     => [word("etc.", [:period]), :sign(:period)]
+  :pasted      => [:sign(:semicolon), word("\u{feff}so\u{200e}"), :sign(:comma)]
   :fading      => [word("wait…", [:period])]
   :broken      => [word("was–", [:dash])]
   :quoting     => [:word(Word { text: "“who?”", ending: [:question], is_quoted: true })]

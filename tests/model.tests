@@ -4,7 +4,7 @@
 import punctuate { Conventions, Pair, american, british, french, german, render }
 import random
 import ./flat_model { Item, Kind, Word, flat }
-import ./helpers { visible }
+import ./helpers { pick, visible }
 import ./outlines { Exact, Outline, Sample, Sign, Step, Wrapper, build, glyph, outline_of }
 
 table Style    | dash: Char | spaces_dash: Bool {
@@ -365,8 +365,6 @@ fn heap(edit rng: random.Rng) -> Outline {
   row.push(pick(edit rng, next))
   :wrap(pick(edit rng, [Wrapper.sentence, :sentence, :group]), row)
 }
-
-fn pick<T: Copy>(edit rng: random.Rng, choices: [T]) -> T { choices[rng.below(choices.size)] }
 
 // Generated steps seldom put several marks and closes after one word, so each run draws many.
 test "any pile of marks is resolved as the model says" (seed: u64) {

@@ -3,24 +3,25 @@
 import punctuate { Conventions, Piece, Span, american, british, french, german, render }
 
 // The marked samples are in no locale's list, and are built by `abbreviation`.
-pub table Sample | typed: Str   | letters: Str {
-  plain          | "one"        | "one"
-  spaced         | " two  too " | "twotoo"
-  asking         | "why?"       | "why"
-  shouting       | "ho!"        | "ho"
-  stopped        | "done."      | "done"
-  shortened      | "etc."       | "etc"
-  trailing       | "so,"        | "so"
-  leading        | "; and"      | "and"
-  short_comma    | "etc.,"      | "etc"
-  short_asks     | "etc.?"      | "etc"
-  marked         | "wm."        | "wm"
-  marked_more    | "wm.;"       | "wm"
-  templated      | "so, ."      | "so"
-  doubled        | "etc.."      | "etc"
-  fading         | "wait…"      | "wait"
-  broken         | "was–"       | "was"
-  quoting        | "“who?”"     | "who"
+pub table Sample | typed: Str               | letters: Str {
+  plain          | "one"                    | "one"
+  spaced         | " two  too "             | "twotoo"
+  asking         | "why?"                   | "why"
+  shouting       | "ho!"                    | "ho"
+  stopped        | "done."                  | "done"
+  shortened      | "etc."                   | "etc"
+  trailing       | "so,"                    | "so"
+  leading        | "; and"                  | "and"
+  short_comma    | "etc.,"                  | "etc"
+  short_asks     | "etc.?"                  | "etc"
+  marked         | "wm."                    | "wm"
+  marked_more    | "wm.;"                   | "wm"
+  templated      | "so, ."                  | "so"
+  doubled        | "etc.."                  | "etc"
+  pasted         | "\u{feff}; so, \u{200e}" | "so"
+  fading         | "wait…"                  | "wait"
+  broken         | "was–"                   | "was"
+  quoting        | "“who?”"                 | "who"
 }
 
 pub type Exact = code | stop | asks | padded
