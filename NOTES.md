@@ -2,7 +2,7 @@
 
 ## Open questions
 - **Is a separator at the very end of a sentence "between two sets of words"** if another sentence follows? We say no, so rule 8 doesn't cover it. It goes even where a `?` ends the sentence in place of a period: a sentence of `“Who?”` and a semicolon gives `“Who?” Nobody knew.`
-- **Is a typed mark still at the edge of its text if an invisible character is outside it?** We say no, since moving the mark past a direction mark could change how it's shown. So `a,` and U+200E keep their comma, even before an empty piece or a period, which bends rule 4. A full stop or a space there stays too: `“Done.,” he said.` The alternative is to trim such characters.
+- **May a zero-width space go after the mark that it followed?** We say no, since invisible characters stay with the words. So `quoi :` and U+200B put it before the colon's nonbreaking space, where a browser may break the line. It could already do that with U+200B before a `colon` piece. Rule 6 is taken to be about the spaces that the package writes.
 - **Should both periods of `Smith, . .` be pieces?** A template with two blank fields makes this. We say no, since the first doesn't end a word, and rule 7 gives way no further. So that text stays as it's typed, as do `Smith . .` and `Who?..`.
 - **Is a text that begins with `?!` marks or words?** We say words, as in `by ???`. So `What` and `text("?!")` give `What ?!`.
 - **Is a typed dash a mark?** We say it's part of the words, since it may open a line of dialogue. So `is_dash_spaced` doesn't stop a line from breaking before the dash in `a – b`, and `a—` and `b` give `a— b`. Yet it stands in for a period, even in `Smith, 1950– Works.`
@@ -14,7 +14,7 @@
 
 ## Rules that must always hold
 1. Every quote mark or bracket that the package opens is closed by its own partner, innermost first, at every depth.
-2. Text that I mark verbatim comes out exactly as I gave it.
+2. Text that I mark verbatim comes out exactly as I gave it, whatever it ends with.
 3. An abbreviation at the end of a sentence has one period. One that I mark, or that's known by the locale's list or its shape, keeps its period everywhere.
 4. An empty piece leaves nothing behind: no separator, no pair of quotes, no space.
 5. None of my words is lost or moved, and a question never loses its question mark.
@@ -22,6 +22,7 @@
 7. A period that I typed is never lost, unless its words are the last of a quotation, a sentence or the whole text, or it's a last period that acts as a `period` piece. It does if, spaces aside, it follows a comma, semicolon, colon, `?`, `!`, or a single period that ends a word.
 8. A mark that I put between two sets of words is never lost to a period that isn't itself written.
 9. A blank field never takes the `?` or `!` from words that I wrote.
+10. Invisible characters at the edges of my words change no mark or space that I can see.
 
 ## Other rules
 - A mark is dropped if there are no words before it in its quotation, aside or sentence, or in the whole text. Any mark but `?` and `!` is also dropped if only empty pieces come before it in its row.
@@ -38,4 +39,6 @@
 - A typed ellipsis or dash at the end of a text stays, and can end a sentence. A typed run such as `?!` or `::` stays whole, but other separators at an edge are read one by one, as in `Smith, ,`.
 - An abbreviation in a locale's list can have any characters in it, as `op. cit.` does. It doesn't match in the middle of a word, and a combining accent or a soft hyphen doesn't end one. An accent matches whether it's composed or combining.
 - Text that's only whitespace or invisible characters is empty. Verbatim text is empty only if it has no bytes.
+- An invisible character is one that Unicode calls default ignorable. The rules look past those before a text's first letter or digit, or after its last, even when they choose the marks that follow verbatim text. One between those letters counts as any other character does.
+- A `text` of only marks has no words for its invisible characters to stay with, so they go.
 - A locale's nonbreaking spaces also go beside marks inside ordinary text or at its edges, in place of any typed space or the one between two pieces, but not inside a word such as `10:30`, or before one such as `:memory`. `glued` texts have no space between them to replace.

@@ -61,6 +61,9 @@ This has three limits:
 - A full stop that isn't in the last words stays too, so the title `Profiles.` before a comma gives `Profiles.,`.
 - An unlisted abbreviation that is the last words can still lose its period, as in `Is it in Cambridge, Mass?`, unless you mark it with `abbreviation`.
 
+## Invisible characters
+Pasted text often has characters that can't be seen, such as U+200E or U+FEFF. At either edge of a `text`, a title or an `abbreviation`, marks and spaces are read as if those weren't there. They aren't trimmed, since some steer right-to-left text or belong to an emoji, and they stay with the words, in order. So a sentence of `Smith,` and U+200E gives `Smith`, U+200E and a period. Text that has only such characters is empty.
+
 ## Locales
 `american`, `british`, `german` and `french` are values of `Conventions` (conventions.stet). Change one, as in `Conventions { ..american, keeps_comma_after_question: true }` for Chicago's `“Who?,” the story`, or write your own, which needs only `quotes`. They cover languages that put spaces between words and use these marks. The package doesn't add Spanish `¿` and `¡`, and doesn't turn quote marks that are typed inside a text into the locale's.
 
@@ -82,7 +85,8 @@ The next ones are about the marks that `render` writes after each run of words. 
 - A separator between two runs of words is written, or else a period stands there, unless another mark may absorb it. Those are a mark further out, a different one as strong beside it, any `?` or `!` if it's a comma, and some marks that are typed at the end of the words. This leaves out a separator at the end of a sentence that has a `?`, a `!` or a typed mark there.
 
 These start from the marks and words that a piece holds, and count only the marks that the package writes. A typed mark that stays in the words can still be stray or doubled, as NOTES.md shows. These steps before them are only tested:
-- That `text`, `abbreviation` and the titles keep their words, and how they read their edges, including which last periods are pieces. It's proved only that `abbreviation` keeps its words whole if they end in any other period.
+- That `text`, `abbreviation` and the titles keep their words, and how they read their edges, including which last periods are pieces. It's proved only that `abbreviation` keeps its words whole, but for the spaces around them, if their last character is any other period.
+- That invisible characters at an edge are kept, and change no mark or space. The proofs about a period that ends some words leave out one that such a character follows.
 - Which marks count as typed at the end of some words, except that a last period is proved to count.
 - Which marks get through the other builders, such as `sentence` and `quote`, and which but `?` and `!` get through `tied` and `glued`.
 

@@ -124,7 +124,6 @@ fn pile_after(
   claim result.ending == typed.ending_of(text) and result.stands_for(given)
 
   if words.kind is :ordinary
-      and words.text.ends_with(".")
       and are_last_words(after)
       and typed.without_full_stop(words.text, conventions.abbreviations) is some(rest) {
     out.push(:words(Words { text: rest, kind: :ordinary }))

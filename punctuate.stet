@@ -5,6 +5,7 @@ pub module
 
 import unicode
 import ./conventions as locale
+import ./ignorable { ignorables_in }
 import ./pieces { enclose, join, of_mark, of_marks, of_words, set_off }
 import ./piles { settle }
 import ./prose
@@ -41,10 +42,13 @@ pub const exclamation_mark: Piece = of_mark(:exclamation)
 // Ordinary words, without the whitespace around them. A mark that's typed at either end follows the
 // same rules as one that's a piece of its own. But a last period that follows no other mark acts as
 // an abbreviation's, unless these are the last words of a quotation, a sentence or the whole text.
+// Invisible characters at either end hide no mark or space, and stay with the words.
 pub fn text(words: Str) -> Piece {
-  (marks, rest) = typed.split_leading_marks(unicode.trim(words))
-  piece = read_words(rest, :ordinary)
-  if marks.is_empty() { return piece }
+  (start, rest) = typed.split_leading_marks(words)
+  marks = typed.marks_in(start)
+  if marks.is_empty() { return read_words(words, :ordinary) }
+
+  piece = read_words(ignorables_in(start) + rest, :ordinary)
   if piece.is_nothing() { of_marks(marks) } else { group([of_marks(marks), piece]) }
 }
 
@@ -52,7 +56,7 @@ pub fn text(words: Str) -> Piece {
 // another mark, as in "Inc., .", is a `period` piece.
 pub fn abbreviation(words: Str) -> Piece {
   claim if not result.is_empty() and typed.ends_in_own_period(unicode.trim(words)) {
-    result.is_just(unicode.trim(words), :abbreviation)
+    result.is_just(typed.without_first_spaces(unicode.trim(words)), :abbreviation)
   }
 
   read_words(words, :abbreviation)
@@ -184,7 +188,7 @@ pub fn render(piece: Piece, conventions: Conventions) -> Prose {
 
 fn read_words(source: Str, kind: WordKind) -> Piece {
   claim if not result.is_empty() and typed.ends_in_own_period(unicode.trim(source)) {
-    result.is_just(unicode.trim(source), kind)
+    result.is_just(typed.without_first_spaces(unicode.trim(source)), kind)
   }
 
   (words, marks) = typed.split_trailing_marks(unicode.trim(source))

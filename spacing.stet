@@ -2,6 +2,7 @@
 
 import unicode
 import ./conventions { Conventions }
+import ./ignorable { as_seen, first_seen, ignorables_in, last_seen }
 import ./marks { Mark }
 import ./typed { is_letter_or_digit, is_quote_mark }
 
@@ -14,15 +15,17 @@ pub fn space_between(previous: Char, c: Char, conventions: Conventions) -> Char?
 
 // Returns the space that's needed before the text, if a mark is typed at its start.
 pub fn space_before_text(text: Str, conventions: Conventions) -> Char? {
-  var rest = text
+  if not conventions.space_before.has(try first_seen(text)) { return none }
+
+  seen = as_seen(text)
+  var rest: Str = seen
   c = try rest.next_char()
   space_across_gap(c, rest, conventions)
 }
 
 // Returns the space that's needed after the text, if a mark is typed at its end.
 pub fn space_after_text(text: Str, conventions: Conventions) -> Char? {
-  var rest = text
-  conventions.space_after.get(try rest.next_back())
+  conventions.space_after.get(try last_seen(text))
 }
 
 // Returns the text with the locale's spaces beside the marks that are typed in it. They take the
@@ -32,23 +35,33 @@ pub fn with_required_spaces(text: Str, conventions: Conventions) -> Text {
 
   if conventions.space_before.is_empty() and conventions.space_after.is_empty() { return text }
 
-  var out = "", rest = text, previous: Char? = none
+  // The spaces are chosen by the text as it's seen, and the rest is copied from the text itself.
+  seen = as_seen(text)
+  var out = "", rest = text, ahead: Str = seen, previous: Char? = none
+  out.reserve(text.size)
   loop {
     invariant if text.ends_with(".") {
       if rest.is_empty() { out.ends_with(".") } else { rest.ends_with(".") }
     }
 
-    (typed_space, after_space) = unicode.split_prefix_where(rest, c => c.is_space())
-    rest = after_space
-    c = rest.next_char() else return out + typed_space
+    (typed_space, after_space) = unicode.split_prefix_where(ahead, c => c.is_space())
+    ahead = after_space
+    next = ahead.next_char() else return out + rest
+    (gap, after_gap) = unicode.split_prefix_where(rest, c => c != next)
+    rest = after_gap
+    c = rest.next_char() else panic("all that's seen is in the text")
 
-    required = if previous is some(before) {
-      required_space(before, typed_space, c, rest, conventions)
-    } else {
-      none
+    if previous is some(before)
+        and required_space(before, typed_space, c, ahead, conventions) is some(space) {
+      // Ignorable characters stay on the side of the words.
+      is_after_mark = conventions.space_after.has(before)
+      if is_after_mark { out.push_char(space) }
+      out.add(ignorables_in(gap))
+      if not is_after_mark { out.push_char(space) }
+    } else if not gap.is_empty() {
+      out.add(gap)
     }
 
-    if required is some(space) { out.push_char(space) } else { out.add(typed_space) }
     out.push_char(c)
     previous = c
   }

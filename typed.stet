@@ -1,7 +1,10 @@
 // Reads the marks that are typed at the edges of the caller's text, so that a title such as "Who
-// Goes There?" follows the same rules as words with a `question_mark` after them.
+// Goes There?" follows the same rules as words with a `question_mark` after them. Ignorable
+// characters among those marks don't count, and stay with the words.
 
 import unicode
+import ./ignorable { as_seen, can_be_in_edge, first_seen, ignorables_in, last_seen }
+import ./ignorable { without_ignorables, without_last_ignorables }
 import ./marks { Mark }
 
 // The marks that end some text and have to stay in it.
@@ -11,22 +14,26 @@ pub data Ending {
   is_quoted: Bool = false,
 }
 
-// Splits off the marks that stand alone at the start, as in ", and" but not ".NET" or ". . . and".
-pub fn split_leading_marks(text: Str) -> (List<Mark>, Str) {
+// Splits the text after the marks that stand alone at its start, as in ", and" but not ".NET" or
+// ". . . and".
+pub fn split_leading_marks(text: Str) -> (Str, Str) {
   // A last period that's a piece doesn't join the marks before it into a run, as in ",.".
   front = without_period_pieces(text)
   rest = without_leading_marks(front)
   size = if rest.is_empty() { text.size } else { front.size - rest.size }
-  (marks_in(text[..size]), text[size..])
+  (text[..size], text[size..])
 }
 
 fn without_leading_marks(text: Str) -> Str {
-  var rest = text
+  var rest = unicode.split_prefix_where(text, is_invisible).1
   loop {
-    (run, after) = unicode.split_prefix_where(rest, c => Mark.of_glyph(c) is not none)
-    (gap, words) = unicode.split_prefix_where(after, c => c.is_space())
+    (run, after) =
+      unicode.split_prefix_where(rest, c => is_mark(c) or unicode.is_default_ignorable(c))
+    (gap, words) = unicode.split_prefix_where(after, is_invisible)
     touches_words = gap.is_empty() and not words.is_empty()
-    if run.is_empty() or touches_words or stays_whole(run, words) { return rest }
+    if run.is_empty() or touches_words or stays_whole(without_ignorables(run), words) {
+      return rest
+    }
 
     rest = words
   }
@@ -37,29 +44,43 @@ fn stays_whole(run: Str, after_space: Str) -> Bool {
   if run.size > 1 { return run.contains("::") or not run.chars.all(is_separator) }
   if run != "." { return false }
 
-  var after_dot = after_space.strip_prefix(".") else return false
-  not (after_dot.next_char() is some(c) and is_letter_or_digit(c))
+  after_dot = after_space.strip_prefix(".") else return false
+  not (first_seen(after_dot) is some(c) and is_letter_or_digit(c))
 }
 
-// Splits off the separators that end the text, and the periods among them that are pieces.
-pub fn split_trailing_marks(text: Str) -> (Str, List<Mark>) {
-  claim if ends_in_own_period(text) { result.0 == text and result.1.is_empty() }
+// Splits off the separators that end the text, and the periods among them that are pieces. The
+// words have no spaces around them.
+pub fn split_trailing_marks(text: Str) -> (Text, List<Mark>) {
+  claim if ends_in_own_period(text) {
+    result.0 == without_first_spaces(text) and result.1.is_empty()
+  }
 
   words = without_separators(without_period_pieces(text))
-  (words, marks_in(text[words.size..]))
+  end = text[words.size..]
+  if end.is_empty() { return (without_first_spaces(words), []) }
+
+  (without_first_spaces(words) + ignorables_in(end), marks_in(end))
+}
+
+// Returns the text without the spaces before its first visible character.
+pub fn without_first_spaces(text: Str) -> Text {
+  claim if text.ends_with(".") { result.ends_with(".") }
+
+  (start, rest) = unicode.split_prefix_where(text, is_invisible)
+  if start.is_empty() { rest } else { ignorables_in(start) + rest }
 }
 
 // Returns the text without its last separators, unless they're all of it. A "::" stays.
 fn without_separators(text: Str) -> Str {
   claim if text.ends_with(".") { result == text }
 
-  var words = text
+  var words = trim_end(text)
   loop {
     invariant if text.ends_with(".") { words == text }
 
     var before = words
-    last = before.next_back() else return text
-    if not is_separator(last) or words.ends_with("::") { return words }
+    last = before.next_back() else return trim_end(text)
+    if not is_separator(last) or (last is ':' and last_seen(before) == ':') { return words }
 
     words = trim_end(before)
   }
@@ -87,8 +108,8 @@ fn without_period_piece(text: Str) -> Str? {
   mark = try Mark.of_glyph(try before.next_back())
   if mark is not :period { return words }
 
-  c = try before.next_back()
-  if c.is_space() or c is '…' or Mark.of_glyph(c) is not none { none } else { words }
+  c = try last_seen(before)
+  if c.is_space() or c is '…' or is_mark(c) { none } else { words }
 }
 
 // True if the text ends in a period that, spaces aside, follows no separator, ? or !, and no single
@@ -96,51 +117,59 @@ fn without_period_piece(text: Str) -> Str? {
 pub spec fn ends_in_own_period(text: Str) -> Bool {
   rest = text.strip_suffix(".") else return false
   before = trim_end(rest)
-  if before.strip_suffix(".") is some(word) {
-    word.is_empty() or ends_in_mark(word) or word.ends_with("…") or trim_end(word) != word
-  } else {
-    not ends_in_mark(before)
-  }
+  front = before.strip_suffix(".") else return not ends_in_mark(before)
+  word = without_last_ignorables(front)
+  word.is_empty() or ends_in_mark(word) or word.ends_with("…") or trim_end(word) != word
 }
 
 spec fn ends_in_mark(text: Str) -> Bool {
   text.bytes.last() is some(',' | ';' | ':' | '.' | '?' | '!')
 }
 
-fn trim_end(text: Str) -> Str { unicode.split_suffix_where(text, c => c.is_space()).0 }
+// Returns the text up to its last visible character.
+fn trim_end(text: Str) -> Str { unicode.split_suffix_where(text, is_invisible).0 }
 
-fn marks_in(text: Str) -> List<Mark> { text.chars.filter_map(Mark.of_glyph) }
+pub fn marks_in(text: Str) -> List<Mark> { text.chars.filter_map(Mark.of_glyph) }
+
+fn is_mark(c: Char) -> Bool { Mark.of_glyph(c) is not none }
 
 fn is_separator(c: Char) -> Bool { Mark.of_glyph(c) is some(mark) and mark.is_separator }
 
 // Returns the text without its last period, if that looks like a full stop, and none if it belongs
 // to a known abbreviation or an ellipsis.
-pub fn without_full_stop(text: Str, abbreviations: [Text]) -> Str? {
-  from text
-  claim if result is some(words) { text.ends_with(".") and not words.ends_with(".") }
+pub fn without_full_stop(text: Str, abbreviations: [Text]) -> Text? {
+  claim if result is some(words) { last_seen(text) == '.' and not words.ends_with(".") }
   claim every listed in abbreviations {
     if text == listed or text.ends_with(" " + listed) { result is none }
   }
 
-  words = unicode.trim(try text.strip_suffix("."))
+  if last_seen(text) != '.' { return none }
+
+  words = trim_end(try trim_end(text).strip_suffix("."))
   if words.is_empty() or words.ends_with(".") or words.ends_with("…") { return none }
 
   if abbreviations.any(listed => ends_with_whole(text, listed)) { return none }
   if ends_with_respelled(text, abbreviations) { return none }
 
-  (before, last_word) = unicode.split_suffix_where(text, is_in_abbreviation)
+  seen = as_seen(text)
+  (before, last_word) = unicode.split_suffix_where(seen, is_in_abbreviation)
   composed = unicode.nfc(last_word)
-  if is_dotted(composed) or is_initial(before, composed) { none } else { words }
+  if is_dotted(composed) or is_initial(before, composed) { return none }
+
+  words + ignorables_in(text[words.size..])
 }
 
-// Returns true if the text ends with an accented abbreviation, however each encodes its accents.
+// Returns true if the text ends with an abbreviation, however each encodes its accents, and
+// whatever ignorable characters are at its edges.
 fn ends_with_respelled(text: Str, abbreviations: [Text]) -> Bool {
   if text.is_ascii() { return false }
 
-  composed = unicode.nfc(text)
-  abbreviations.any(
-    listed => not listed.is_ascii() and ends_with_whole(composed, unicode.nfc(listed))
-  )
+  composed = unicode.nfc(as_seen(text))
+  abbreviations.any(listed => if listed.is_ascii() {
+    ends_with_whole(composed, listed)
+  } else {
+    ends_with_whole(composed, unicode.nfc(as_seen(listed)))
+  })
 }
 
 // Returns true if the text ends with `end`, and that doesn't begin in the middle of a word.
@@ -153,6 +182,7 @@ fn ends_with_whole(text: Str, end: Str) -> Bool {
   }
 
   var before = text.strip_suffix(end) else return false
+  if before.chars.all(can_be_in_edge) { before = without_last_ignorables(before) }
   not (before.next_back() is some(c) and is_in_abbreviation(c))
 }
 
@@ -179,7 +209,10 @@ pub fn ending_of(text: Str) -> Ending {
   claim if text.ends_with(".") { result.marks.has(:period) }
 
   (inside, after) = unicode.split_suffix_where(text, c => is_quote_mark(c) or is_invisible(c))
-  (_, run) = unicode.split_suffix_where(inside, c => counts_as(c) is not none)
+  (_, run) = unicode.split_suffix_where(
+    inside,
+    c => counts_as(c) is not none or unicode.is_default_ignorable(c),
+  )
 
   prove if text.ends_with(".") { run.ends_with(".") }
   var ending = Ending { is_quoted: after.chars.any(is_quote_mark) }

@@ -2,6 +2,7 @@
 
 import ./capitals { can_open_sentence, capitalized }
 import ./conventions { Conventions, Pair, no_break_space }
+import ./ignorable { last_seen }
 import ./marks { Mark }
 import ./prose { Role, Span, awaits_words, has_stray_mark, open_pairs, verbatim_shown }
 import ./prose { mark_shown, stretches_shown }
@@ -131,7 +132,7 @@ fn Typesetter.close(edit self, conventions: Conventions) {
 
 fn Typesetter.last_char(self) -> Char {
   var last: Str = (@spans.last() else panic("no piece begins with a mark")).text
-  last.next_back() else panic("no span is empty")
+  last_seen(last) else last.next_back() else panic("no span is empty")
 }
 
 // Writes the space that comes before the words or the opening mark that `rest` begins with.
