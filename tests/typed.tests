@@ -95,6 +95,14 @@ test "marks inside typed quotes aren't doubled" {
   expect us(group([text("“Why?”"), semicolon, text("the dogs’"), period])) == "“Why?”; the dogs’."
 }
 
+test "an abbreviation's period ends the sentence from inside any typed quote marks" {
+  expect us(sentence([text("he wrote 'etc.'")])) == "He wrote 'etc.'"
+
+  closing = each("'", "\"", "’", "”", "‘", "“", "»", "«", "›", "‹")
+  words = "He wrote etc.{closing}{each("", "'", "\"", "”")}"
+  expect us(sentence([each(text(words), abbreviation(words), title(words))])) == words
+}
+
 test "a typed separator is treated as a piece of its own" {
   expect us(joined(text(", "), [text("a,"), empty, text("b;"), text("c")])) == "a, b; c"
   expect us(joined(text(", "), [text("a"), text("b")])) == "a, b"
