@@ -1,9 +1,9 @@
 // Rule 5 for the builders that read words, which the proofs leave out.
 
-import punctuate { sentence, text }
+import punctuate { group, quoted_title, sentence, text, title }
 import unicode
-import ./helpers { us }
-import ./outlines { Reader, read_by }
+import ./helpers { html, us }
+import ./outlines { Reader, Sign, glyph, read_by }
 
 test "a symbol is a word" {
   expect us(sentence([text("it costs"), text("5"), text("€")])) == "It costs 5 €."
@@ -23,4 +23,23 @@ test "any character that can be seen is kept, even as a whole text" {
       expect us(read_by(reader, "{c}")) == expected
     }
   }
+}
+
+test "a mark that begins a title stays in it" {
+  band = "? and the Mysterians"
+  expect html(sentence([text("we played"), title(band)])) == "We played <i>{band}</i>."
+  expect us(sentence([text("we played"), quoted_title(band)])) == "We played “{band}.”"
+}
+
+test "no mark moves out of the start of a title or an abbreviation" (marks: List<(Sign, Bool)>) {
+  start = marks.map(((sign, is_spaced)) => "{glyph(sign, '—')}{if is_spaced { " " } else { "" }}")
+  name = start.join("") + "b"
+  reader = each(Reader.title, :quoted_title, :abbreviation)
+  expected = match reader {
+    :title => "a <i>{name}</i>"
+    :quoted_title => "a “{name}”"
+    else => "a {name}"
+  }
+
+  expect html(group([text("a"), read_by(reader, name)])) == expected
 }
