@@ -1,16 +1,8 @@
 # Notes
 
 ## Open questions
-- **Is a separator at the very end of a sentence "between two sets of words"** if another sentence follows? We say no, so rule 8 doesn't cover it. It goes even where a `?` ends the sentence in place of a period: a sentence of `“Who?”` and a semicolon gives `“Who?” Nobody knew.`
 - **May a zero-width space go after the mark that it followed?** We say no, since invisible characters stay with the words. So `quoi :` and U+200B put it before the colon's nonbreaking space, where a browser may break the line. It could already do that with U+200B before a `colon` piece. Rule 6 is taken to be about the spaces that the package writes.
 - **Should both periods of `Smith, . .` be pieces?** A template with two blank fields makes this. We say no, since the first doesn't end a word, and rule 7 gives way no further. So that text stays as it's typed, as do `Smith . .` and `Who?..`.
-- **Is a text that begins with `?!` marks or words?** We say words, as in `by ???`. So `What` and `text("?!")` give `What ?!`.
-- **Is a typed dash a mark?** We say it's part of the words, since it may open a line of dialogue. So `is_dash_spaced` doesn't stop a line from breaking before the dash in `a – b`, and `a—` and `b` give `a— b`. Yet it stands in for a period, even in `Smith, 1950– Works.`
-- **Should a weaker mark replace the last one of italics or a remark,** as it does a quotation's? It does: `Note:` in italics before a remark gives `Note, however,`, and upright it gives `Note: however,`.
-- **How much should a blank field drop?** It drops a separator even inside the quotation before it, so `“I was—”` becomes `“I was”`.
-- **Should a mark in a verbatim quotation stand in for one outside?** It does: a list of `“,”` and `x` has no comma between them, and `Type “cd ..”` gets no period.
-- **Can an abbreviation begin after a digit, a hyphen or an apostrophe?** We say yes, for `12ff.` and `Karl-Marx-Str.`, so `50p.` and `co-ed.` keep their full stops too. So does `No, I.`, which looks like an initial.
-- **Should an address that begins a sentence get a capital?** It does unless it's verbatim: `Https://`. A ligature such as `ﬁ` gets none.
 
 ## Rules that must always hold
 1. Every quote mark or bracket that the package opens is closed by its own partner, innermost first, at every depth.
@@ -42,3 +34,13 @@
 - An invisible character is one that Unicode calls default ignorable. The rules look past those before a text's first letter or digit, or after its last, even when they choose the marks that follow verbatim text. One between those letters counts as any other character does.
 - A `text` of only marks has no words for its invisible characters to stay with, so they go.
 - A locale's nonbreaking spaces also go beside marks inside ordinary text or at its edges, in place of any typed space or the one between two pieces, but not inside a word such as `10:30`, or before one such as `:memory`. `glued` texts have no space between them to replace.
+
+The owner has settled these:
+- A separator at the very end of a sentence isn't "between two sets of words", even if another sentence follows, so rule 8 doesn't cover it. It goes even where a `?` ends the sentence in place of a period: a sentence of `“Who?”` and a semicolon gives `“Who?” Nobody knew.`
+- A text that begins with `?!` is words, as in `by ???`. So `What` and `text("?!")` give `What ?!`.
+- A typed dash is part of the words, since it may open a line of dialogue. So `is_dash_spaced` doesn't stop a line from breaking before the dash in `a – b`, and `a—` and `b` give `a— b`. Yet it stands in for a period, even in `Smith, 1950– Works.`
+- A weaker mark replaces the last one of italics or a remark, as it does a quotation's. `Note:` in italics before a remark gives `Note, however,`, and upright it gives `Note: however,`.
+- A blank field drops a separator even inside the quotation before it, so a quotation of `I was` and a `dash` becomes `“I was”`.
+- A mark in a verbatim quotation stands in for one outside. A list of `“,”` and `x` has no comma between them, and `Type “cd ..”` gets no period.
+- An abbreviation can begin after a digit, a hyphen or an apostrophe, for `12ff.` and `Karl-Marx-Str.`, so `50p.` and `co-ed.` keep their full stops too. So does `No, I.`, which looks like an initial.
+- An address that begins a sentence gets a capital unless it's verbatim: `Https://`. A ligature such as `ﬁ` gets none.

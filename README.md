@@ -32,6 +32,8 @@ A *row* is a list of pieces. A piece with no words is empty, and so is any enclo
 | `group(row)`, `tied(row)`, `glued(row)` | Pieces with a space, a nonbreaking space or nothing between them. |
 | `joined(separator, row)` | The pieces that aren't empty, with a separator between them. |
 
+Mark an address `verbatim`, or at the start of a sentence it gets a capital, as in `Https://`. For a dash that follows the locale, use the `dash` piece, since a typed one is just part of the words.
+
 For a field that may be blank, use `joined`, or put it in a group with its separator, as in `group([colon, text(subtitle)])`.
 
 A blank piece, which has no words and no marks, never costs its row a `?` or `!`. A row with a blank piece and no words leaves no other mark. So `are you there` and `group([comma, text(name), question_mark])` make `Are you there?` if the name is blank. The limit is that a quotation, aside, sentence, remark or italics with no words vanishes whole, with any `?` or `!` in it. Put the mark outside if it should stay.
@@ -95,6 +97,7 @@ A slow model of the rules (tests/flat_model.tests and tests/model.tests) is comp
 - Which marks each depth gets, and italics.
 - Exactly which marks survive a pile, in what order, and on which side of a closing mark. That includes that a sentence gets its period, that an inner one loses it, and that the period in `(etc.).` is outside the bracket.
 - Abbreviations that are known by their shape, and that a full stop is recognized.
+- That no visible character is taken for an empty text, and that a mark at the start of a title stays in it.
 - That capitals and spacing keep a text's letters and its typed `?` and `!`.
 - Capitals, spaces, where a line can't break, and HTML.
 - That `render` never panics.

@@ -1,0 +1,42 @@
+// The questions that the owner has settled, in the order that NOTES.md gives them.
+
+import punctuate { between_commas, comma, dash, empty, group, joined, quote, quoted_title }
+import punctuate { semicolon, sentence, text, title, verbatim }
+import ./helpers { uk, us }
+
+test "a sentence's last separator goes, even after a question" {
+  asked = sentence([quoted_title("Who?"), semicolon])
+  expect us(group([asked, sentence([text("nobody knew")])])) == "“Who?” Nobody knew."
+}
+
+test "a text of ?! is words" { expect us(group([text("What"), text("?!")])) == "What ?!" }
+
+test "a typed dash is part of the words" {
+  expect uk(text("a – b")) == "a – b"
+  expect us(group([text("a—"), text("b")])) == "a— b"
+}
+
+test "a weaker mark replaces the last one of italics" {
+  rest = group([between_commas([text("however")]), text("x")])
+  expect us(group([title("Note:"), rest])) == "Note, however, x"
+  expect us(group([text("Note:"), rest])) == "Note: however, x"
+}
+
+test "a blank field drops a separator inside the quotation before it" {
+  expect us(group([quote([text("I was"), dash]), empty])) == "“I was”"
+}
+
+test "a mark in a verbatim quotation stands in for one outside" {
+  expect us(joined(comma, [quote([verbatim(",")]), text("x")])) == "“,” x"
+  expect us(sentence([text("type"), quote([verbatim("cd ..")])])) == "Type “cd ..”"
+}
+
+test "an abbreviation can begin after a digit or a hyphen" {
+  words = each("50p.", "co-ed.", "No, I.")
+  expect us(group([quoted_title(words), comma, text("x")])) == "“{words},” x"
+}
+
+test "an address gets a capital unless it's verbatim" {
+  expect us(sentence([text("https://example.org")])) == "Https://example.org."
+  expect us(sentence([verbatim("https://example.org")])) == "https://example.org."
+}
