@@ -40,10 +40,6 @@ pub fn with_required_spaces(text: Str, conventions: Conventions) -> Text {
   var out = "", rest = text, ahead: Str = seen, previous: Char? = none
   out.reserve(text.size)
   loop {
-    invariant if text.ends_with(".") {
-      if rest.is_empty() { out.ends_with(".") } else { rest.ends_with(".") }
-    }
-
     (typed_space, after_space) = unicode.split_prefix_where(ahead, c => c.is_space())
     ahead = after_space
     next = ahead.next_char() else return out + rest

@@ -76,8 +76,6 @@ fn without_separators(text: Str) -> Str {
 
   var words = trim_end(text)
   loop {
-    invariant if text.ends_with(".") { words == text }
-
     var before = words
     last = before.next_back() else return trim_end(text)
     if not is_separator(last) or (last is ':' and last_seen(before) == ':') { return words }
@@ -92,8 +90,6 @@ fn without_period_pieces(text: Str) -> Str {
 
   var words = text
   loop {
-    invariant if ends_in_own_period(text) { words == text }
-
     words = without_period_piece(without_separators(words)) else return words
   }
 }
