@@ -1,8 +1,9 @@
 # Notes
 
 ## Open questions
-- **May a zero-width space go after the mark that it followed?** We say no, since invisible characters stay with the words. So `quoi :` and U+200B put it before the colon's nonbreaking space, where a browser may break the line. It could already do that with U+200B before a `colon` piece. Rule 6 is taken to be about the spaces that the package writes.
-- **Should both periods of `Smith, . .` be pieces?** A template with two blank fields makes this. We say no, since the first doesn't end a word, and rule 7 gives way no further. So that text stays as it's typed, as do `Smith . .` and `Who?..`.
+- **Should `'N'`, `‘n’` and `’n’` be read as `'n'` is in rich text?** We say no, since only `'n'` was named and the first two may quote a letter. So `Rock 'N' Roll` gives `Rock “N” Roll`, and the last mark of `’n’` can close a `‘`.
+- **Should rich text keep an invisible character that has only pairs, code, marks or spaces beside it?** We say no, since those words act as a `text`, which drops it. So a direction mark after a last `</i>` goes, while one inside the tag stays.
+- **Should a word that a tag cuts in two be read as one?** We say no, since each part acts as a `text`. So the period of `<i>et al</i>.` is a `period` piece, which absorbs a comma piece after it, and the `s.` of `<i>Beatle</i>s.` looks like an initial.
 
 ## Rules that must always hold
 1. Every quote mark or bracket that the package opens is closed by its own partner, innermost first, at every depth.
@@ -15,6 +16,9 @@
 8. A mark that I put between two sets of words is never lost to a period that isn't itself written.
 9. A blank field never takes the `?` or `!` from words that I wrote.
 10. Invisible characters at the edges of my words change no mark or space that I can see.
+11. Rich text loses and reorders none of my words. Only paired quote marks and tags, apostrophes, and the marks, spaces and capitals that the other rules govern may change.
+12. A mark or tag typed in one rich text never pairs with anything outside it.
+13. Rich text with no quote mark, apostrophe or tag acts just as a title's words do.
 
 ## Other rules
 - A mark is dropped if there are no words before it in its quotation, aside or sentence, or in the whole text. Any mark but `?` and `!` is also dropped if only empty pieces come before it in its row.
@@ -35,6 +39,13 @@
 - A `text` of only marks has no words for its invisible characters to stay with, so they go.
 - A locale's nonbreaking spaces also go beside marks inside ordinary text or at its edges, in place of any typed space or the one between two pieces, but not inside a word such as `10:30`, or before one such as `:memory`. `glued` texts have no space between them to replace.
 
+In rich text:
+- A tag has to be spelled exactly, so `<I>` and `<i lang="la">` are words, and `</em>` doesn't close `<i>`. The quote marks are just those of the eight pairs, so `‹` is a word too. Dashes, hyphens and opening brackets are what Unicode calls so.
+- The spaces beside a pair or code become one. It's U+00A0 if any of them was U+00A0, U+2007 or U+202F. A space before a mark that a `text` reads as a piece still goes, so `<i>a</i> , b` gives `a, b`.
+- A period that stays because more of its rich text follows also absorbs a weaker mark beside it: `"Go.," he said` gives `“Go.” he said`. It gives way to one further out: `"Go.", he said` gives `“Go,” he said`.
+- An empty pair is a blank field, and so is `<code></code>`. So `a, <i></i>` and `<i></i>, a` both give `a`.
+- A pair holds only marks even if spaces or invisible characters are among them, but not if it holds another pair or code. So `"<i></i>, <i></i>"` is empty.
+
 The owner has settled these:
 - A separator at the very end of a sentence isn't "between two sets of words", even if another sentence follows, so rule 8 doesn't cover it. It goes even where a `?` ends the sentence in place of a period: a sentence of `“Who?”` and a semicolon gives `“Who?” Nobody knew.`
 - A text that begins with `?!` is words, as in `by ???`. So `What` and `text("?!")` give `What ?!`.
@@ -44,3 +55,5 @@ The owner has settled these:
 - A mark in a verbatim quotation stands in for one outside. A list of `“,”` and `x` has no comma between them, and `Type “cd ..”` gets no period.
 - An abbreviation can begin after a digit, a hyphen or an apostrophe, for `12ff.` and `Karl-Marx-Str.`, so `50p.` and `co-ed.` keep their full stops too. So does `No, I.`, which looks like an initial.
 - An address that begins a sentence gets a capital unless it's verbatim: `Https://`. A ligature such as `ﬁ` gets none.
+- A zero-width space stays with the words, as any invisible character does. So `quoi :` and U+200B put it before the colon's nonbreaking space, where a browser may break the line. Rule 6 is about the spaces that the package writes.
+- `Smith, . .` stays as it's typed, since its first period doesn't end a word. So do `Smith . .` and `Who?..`.

@@ -2,7 +2,7 @@
 
 import punctuate { between_commas, comma, dash, empty, group, joined, quote, quoted_title }
 import punctuate { semicolon, sentence, text, title, verbatim }
-import ./helpers { uk, us }
+import ./helpers { fr, uk, us }
 
 test "a sentence's last separator goes, even after a question" {
   asked = sentence([quoted_title("Who?"), semicolon])
@@ -39,4 +39,13 @@ test "an abbreviation can begin after a digit or a hyphen" {
 test "an address gets a capital unless it's verbatim" {
   expect us(sentence([text("https://example.org")])) == "Https://example.org."
   expect us(sentence([verbatim("https://example.org")])) == "https://example.org."
+}
+
+test "a zero-width space stays with the words" {
+  expect fr(group([text("quoi :\u{200b}"), text("x")])) == "quoi\u{200b}~: x"
+}
+
+test "two periods stay as typed if the first doesn't end a word" {
+  words = each("Smith, . .", "Smith . .", "Who?..")
+  expect us(sentence([text(words)])) == words
 }
