@@ -170,6 +170,13 @@ fn Piece.add_joint(edit self, joint: Joint) {
   @body.push(:joint(joint))
 }
 
+// Ends the piece with the gap that was typed between it and the next words of its rich text.
+internal fn Piece.run_on(edit self, joint: Joint?) {
+  require not @is_empty()
+
+  if joint is some(kind) { @add_joint(kind) }
+}
+
 // Returns the piece with no mark but a ? or ! ahead of its words.
 fn Piece.with_only_tones_ahead(take self) -> Piece {
   claim result.tones() == @tones()

@@ -9,6 +9,7 @@ import ./ignorable { ignorables_in }
 import ./pieces { enclose, join, of_mark, of_marks, of_words, set_off }
 import ./piles { settle }
 import ./prose
+import ./rich
 import ./stretches
 import ./tokens { WordKind, Words }
 import ./typed
@@ -158,6 +159,10 @@ pub fn title(name: Str) -> Piece { italic([read_words(name, :ordinary)]) }
 // The title of a short work, such as an article or a song, which is set in quote marks.
 pub fn quoted_title(name: Str) -> Piece { quote([read_words(name, :ordinary)]) }
 
+// Words with their own italics typed in them, such as a title from a catalogue. Each pair of `<i>`
+// or `<em>` tags acts as an `italic`. Anything else stays as it's typed.
+pub fn rich_text(source: Str) -> Piece { rich.piece_of(source) }
+
 pub fn render(piece: Piece, conventions: Conventions) -> Prose {
   // Every opening mark is closed by its own partner, innermost first.
   claim prose.open_pairs(result.spans) == some([])
@@ -186,7 +191,7 @@ pub fn render(piece: Piece, conventions: Conventions) -> Prose {
   Prose { spans: typeset(settle(piece.tokens(), conventions), conventions) }
 }
 
-fn read_words(source: Str, kind: WordKind) -> Piece {
+internal fn read_words(source: Str, kind: WordKind) -> Piece {
   claim if not result.is_empty() and typed.ends_in_own_period(unicode.trim(source)) {
     result.is_just(typed.without_first_spaces(unicode.trim(source)), kind)
   }

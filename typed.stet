@@ -70,6 +70,12 @@ pub fn without_first_spaces(text: Str) -> Text {
   if start.is_empty() { rest } else { ignorables_in(start) + rest }
 }
 
+// Returns the text without the spaces before its first visible character, or after its last.
+pub fn without_outer_spaces(text: Str) -> Text {
+  (words, end) = unicode.split_suffix_where(text, is_invisible)
+  without_first_spaces(words) + ignorables_in(end)
+}
+
 // Returns the text without its last separators, unless they're all of it. A "::" stays.
 fn without_separators(text: Str) -> Str {
   claim if text.ends_with(".") { result == text }
@@ -126,6 +132,11 @@ spec fn ends_in_mark(text: Str) -> Bool {
 fn trim_end(text: Str) -> Str { unicode.split_suffix_where(text, is_invisible).0 }
 
 pub fn marks_in(text: Str) -> List<Mark> { text.chars.filter_map(Mark.of_glyph) }
+
+// Returns true if the text has a mark, and nothing else that can be seen.
+pub fn is_only_marks(text: Str) -> Bool {
+  text.chars.all(c => is_mark(c) or is_invisible(c)) and text.chars.any(is_mark)
+}
 
 fn is_mark(c: Char) -> Bool { Mark.of_glyph(c) is not none }
 

@@ -1,4 +1,4 @@
-import punctuate { Piece, american, british, french, german, render }
+import punctuate { Conventions, Piece, american, british, french, german, render }
 import random
 import punctuate/html { to_html }
 
@@ -13,3 +13,14 @@ pub fn visible(output: Str) -> Text { output.replace("\u{a0}", "~").replace("\u{
 pub fn fr(piece: Piece) -> Text { visible(render(piece, french).text()) }
 
 pub fn pick<T: Copy>(edit rng: random.Rng, choices: [T]) -> T { choices[rng.below(choices.size)] }
+
+// Shows italics between stars, so that they can't be taken for tags that stayed as typed.
+pub fn starred(piece: Piece, conventions: Conventions = american) -> Text {
+  var output = ""
+  for spans in render(piece, conventions).spans.chunks_by(span => span.is_italic) {
+    words = spans.map(span => span.text).join("")
+    output.add(if spans[0].is_italic { "*{words}*" } else { words })
+  }
+
+  visible(output)
+}
