@@ -44,7 +44,7 @@ In rich text:
 - The spaces beside a pair or code become one. It's U+00A0 if any of them was U+00A0, U+2007 or U+202F. A space before a mark that a `text` reads as a piece still goes, so `<i>a</i> , b` gives `a, b`.
 - A period that stays because more of its rich text follows also absorbs a weaker mark beside it: `"Go.," he said` gives `“Go.” he said`. It gives way to one further out: `"Go.", he said` gives `“Go,” he said`.
 - An empty pair is a blank field, and so is `<code></code>`. So `a, <i></i>` and `<i></i>, a` both give `a`.
-- A pair holds only marks even if spaces or invisible characters are among them, but not if it holds another pair or code. So `"<i></i>, <i></i>"` is empty.
+- A pair holds only marks even if spaces or invisible characters are among them, but not if it holds another pair or code. So `«<i></i>, <i></i>»` is empty.
 
 The owner has settled these:
 - A separator at the very end of a sentence isn't "between two sets of words", even if another sentence follows, so rule 8 doesn't cover it. It goes even where a `?` ends the sentence in place of a period: a sentence of `“Who?”` and a semicolon gives `“Who?” Nobody knew.`

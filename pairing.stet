@@ -1,17 +1,34 @@
-// Finds the tags that pair up in a rich text.
+// Finds the quote marks and tags that pair up in a rich text.
 
 import unicode
+import ./ignorable { first_seen, last_seen, without_ignorables }
+import ./typed { is_letter_or_digit }
 
-// A way to type italics.
-pub table Markup | open: Str | close: Str {
-  i              | "<i>"     | "</i>"
-  em             | "<em>"    | "</em>"
+// A way to type a quotation or italics.
+pub table Markup  | open: Str | close: Str | is_italic: Bool {
+  straight_double | "\""      | "\""       | false
+  straight_single | "'"       | "'"        | false
+  curly_double    | "“"       | "”"        | false
+  curly_single    | "‘"       | "’"        | false
+  low_double      | "„"       | "“"        | false
+  low_single      | "‚"       | "‘"        | false
+  guillemets      | "«"       | "»"        | false
+  chevrons        | "»"       | "«"        | false
+  i               | "<i>"     | "</i>"     | true
+  em              | "<em>"    | "</em>"    | true
 }
 
-// A `tag` is one that has no partner.
-pub type Kind = words | tag | opening(Markup) | closing(Markup)
+const quote_marks: List<Char> = Markup.all
+  .filter(markup => not markup.is_italic)
+  .flat_map(markup => (markup.open + markup.close).char_list())
+
+// A `tag` or a `quote_mark` has no partner. Nor has an `apostrophe`, which is a ' that becomes ’.
+pub type Kind = words | tag | quote_mark | apostrophe | opening(Markup) | closing(Markup)
 
 pub data Part { typed: Str, kind: Kind }
+
+// The text on each side of a part, without italic tags or invisible characters.
+type Sides { before: Str, after: Str }
 
 // A part that has opened, and is waiting for its partner.
 type Opener { markup: Markup, at: Size }
@@ -21,20 +38,74 @@ type Openers { stack: List<Opener> = [], counts: List<Int> = List.filled(Markup.
 
 // Cuts the source into parts. Those that open and close are properly nested.
 pub fn parts_of(source: Str) -> List<Part> {
-  var parts = split(source), openers = Openers {}
+  var parts = split(source), openers = Openers {}, last_mark_closed = false
+  (seen, starts) = seen_text(parts)
   for at in 0..parts.size {
-    if parts[at].kind is not :tag { continue }
+    part = parts[at]
+    if part.kind is not :tag | :quote_mark { continue }
 
-    typed = parts[at].typed
-    if closed_by(typed) is some(markup) and openers.close(markup) is some(start) {
+    sides = Sides { before: seen[..starts[at]], after: seen[starts[at + 1]..] }
+    if closed_by(part.typed) is some(markup)
+        and sides.can_close(markup)
+        and openers.close(markup) is some(start) {
       parts[start].kind = :opening(markup)
       parts[at].kind = :closing(markup)
-    } else if opened_by(typed) is some(markup) {
-      openers.open(markup, at)
+    } else {
+      if opened_by(part.typed) is some(markup) and sides.can_open(markup, last_mark_closed) {
+        openers.open(markup, at)
+      }
+
+      // It stays so unless a later mark closes it.
+      if part.typed == "'" and not sides.suggest_feet() { parts[at].kind = :apostrophe }
     }
+
+    if part.kind is :quote_mark { last_mark_closed = parts[at].kind is :closing(_) }
   }
 
   parts
+}
+
+fn Sides.can_open(self, markup: Markup, last_mark_closed: Bool) -> Bool {
+  if markup.is_italic { return true }
+  if @are_of_lone_n(markup) or not may_be_just_inside(first_seen(@after), markup) { return false }
+
+  c = last_seen(@before) else return true
+  if quote_marks.has(c) { return not last_mark_closed }
+  c.is_space() or c is '/' or unicode.category(c) is :dash_punctuation | :open_punctuation
+}
+
+fn Sides.can_close(self, markup: Markup) -> Bool {
+  if markup.is_italic { return true }
+  if @are_of_lone_n(markup) or not may_be_just_inside(last_seen(@before), markup) { return false }
+
+  not (first_seen(@after) is some(c) and is_letter_or_digit(c))
+}
+
+fn may_be_just_inside(neighbor: Char?, markup: Markup) -> Bool {
+  markup is :guillemets or not (neighbor is some(c) and c.is_space())
+}
+
+// Returns true for either mark of 'n'.
+fn Sides.are_of_lone_n(self, markup: Markup) -> Bool {
+  markup is :straight_single and (@after.starts_with("n'") or @before.ends_with("'n"))
+}
+
+// Returns true if a ' here is a sign for feet or minutes, as in 5'2".
+fn Sides.suggest_feet(self) -> Bool {
+  last_seen(@before) is some(previous)
+    and unicode.is_digit(previous)
+    and not (first_seen(@after) is some(next) and unicode.is_letter(next))
+}
+
+// Returns the text as a quote mark sees it, and where each part starts there. The end comes last.
+fn seen_text(parts: [Part]) -> (Text, List<Size>) {
+  var seen = "", starts: List<Size> = [0]
+  for part in parts {
+    if part.kind is not :tag { seen.add(without_ignorables(part.typed)) }
+    starts.push(seen.size)
+  }
+
+  (seen, starts)
 }
 
 fn opened_by(typed: Str) -> Markup? { Markup.all.first_where(markup => markup.open == typed) }
@@ -71,13 +142,14 @@ fn split(source: Str) -> List<Part> {
 
 fn first_part(text: Str) -> Part {
   for markup in Markup.all {
-    for tag in [markup.open, markup.close] {
-      if text.starts_with(tag) { return Part { typed: text[..tag.size], kind: :tag } }
+    kind: Kind = if markup.is_italic { :tag } else { :quote_mark }
+    for end in [markup.open, markup.close] {
+      if text.starts_with(end) { return Part { typed: text[..end.size], kind } }
     }
   }
 
   var after = text
   _ = after.next_char()
-  rest = unicode.split_prefix_where(after, c => c is not '<').1
+  rest = unicode.split_prefix_where(after, c => c is not '<' and not quote_marks.has(c)).1
   Part { typed: text[..text.size - rest.size], kind: :words }
 }

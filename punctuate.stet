@@ -159,8 +159,9 @@ pub fn title(name: Str) -> Piece { italic([read_words(name, :ordinary)]) }
 // The title of a short work, such as an article or a song, which is set in quote marks.
 pub fn quoted_title(name: Str) -> Piece { quote([read_words(name, :ordinary)]) }
 
-// Words with their own italics typed in them, such as a title from a catalogue. Each pair of `<i>`
-// or `<em>` tags acts as an `italic`. Anything else stays as it's typed.
+// Words with their own quote marks and tags, such as a title from a catalogue. A pair of quote
+// marks acts as a `quote`, and a pair of `<i>` or `<em>` tags as an `italic`. What has no partner
+// stays as it's typed, except that an apostrophe becomes ’.
 pub fn rich_text(source: Str) -> Piece { rich.piece_of(source) }
 
 pub fn render(piece: Piece, conventions: Conventions) -> Prose {

@@ -3,7 +3,7 @@
 
 import unicode
 import ./pairing { parts_of }
-import ./punctuate { Piece, group, italic, read_words, text, verbatim }
+import ./punctuate { Piece, group, italic, quote, read_words, text, verbatim }
 import ./tokens { Joint }
 import ./typed { is_invisible }
 
@@ -30,15 +30,20 @@ pub fn piece_of(source: Str) -> Piece {
   var row = Row {}, outer = List<Row>()
   for part in parts_of(source) {
     match part.kind {
-      :words | :tag => row.unread.add(part.typed)
+      :words | :tag | :quote_mark => row.unread.add(part.typed)
+      :apostrophe => row.unread.add("’")
       :opening(_) => {
         row.end_words()
         outer.push(replace(edit row, Row {}))
       }
-      :closing(_) => {
+      :closing(markup) => {
         row.end_pair()
         inner = replace(edit row, outer.pop() else panic("a pair opens before it closes"))
-        row.add(inner.first_gap, italic(take inner.pieces), inner.last_gap)
+        if markup.is_italic {
+          row.add(inner.first_gap, italic(take inner.pieces), inner.last_gap)
+        } else {
+          row.add(:touching, quote(take inner.pieces), :touching)
+        }
       }
     }
   }

@@ -7,9 +7,9 @@ import ./helpers { html, starred }
 fn shown(typed: Str) -> Text { starred(rich_text(typed)) }
 
 test "a pair of tags is italics, and is upright inside italics" {
-  expect starred(sentence([rich_text("growth of<i> E. coli </i>in <em>Hamlet</em>")]))
-    == "Growth of *E. coli* in *Hamlet*."
-  expect starred(italic([rich_text("On <i>Lear</i>’s Fool")])) == "*On *Lear*’s Fool*"
+  expect starred(sentence([rich_text("growth of<i> E. coli </i>in <em>Hamlet</em>'s day")]))
+    == "Growth of *E. coli* in *Hamlet*’s day."
+  expect starred(italic([rich_text("On <i>Lear</i>'s Fool")])) == "*On *Lear*’s Fool*"
   expect shown("<i>a <em>b</em> <i>c</i></i>") == "*a *b* *c"
 }
 
