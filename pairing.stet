@@ -22,12 +22,16 @@ const quote_marks: List<Char> = Markup.all
   .filter(markup => not markup.is_italic)
   .flat_map(markup => (markup.open + markup.close).char_list())
 
+const code_open = "<code>"
+const code_close = "</code>"
+
 // A `tag` or a `quote_mark` has no partner. Nor has an `apostrophe`, which is a ' that becomes ’.
-pub type Kind = words | tag | quote_mark | apostrophe | opening(Markup) | closing(Markup)
+pub type Kind = words | code | tag | quote_mark | apostrophe | opening(Markup) | closing(Markup)
 
 pub data Part { typed: Str, kind: Kind }
 
-// The text on each side of a part, without italic tags or invisible characters.
+// The text on each side of a part, without italic tags or invisible characters, and with a letter
+// in place of any code.
 type Sides { before: Str, after: Str }
 
 // A part that has opened, and is waiting for its partner.
@@ -65,6 +69,9 @@ pub fn parts_of(source: Str) -> List<Part> {
   parts
 }
 
+// Returns what's between the tags of a `code` part.
+pub fn Part.code(self) -> Str { @typed[code_open.size..@typed.size - code_close.size] }
+
 fn Sides.can_open(self, markup: Markup, last_mark_closed: Bool) -> Bool {
   if markup.is_italic { return true }
   if @are_of_lone_n(markup) or not may_be_just_inside(first_seen(@after), markup) { return false }
@@ -101,7 +108,12 @@ fn Sides.suggest_feet(self) -> Bool {
 fn seen_text(parts: [Part]) -> (Text, List<Size>) {
   var seen = "", starts: List<Size> = [0]
   for part in parts {
-    if part.kind is not :tag { seen.add(without_ignorables(part.typed)) }
+    match part.kind {
+      :tag => {}
+      :code => seen.add("x")
+      else => seen.add(without_ignorables(part.typed))
+    }
+
     starts.push(seen.size)
   }
 
@@ -130,9 +142,12 @@ fn Openers.close(edit self, markup: Markup) -> Size? {
 
 // Returns the parts, with none of them paired yet.
 fn split(source: Str) -> List<Part> {
-  var parts = List<Part>(), rest = source
+  var parts = List<Part>(), rest = source, may_have_code = true
   while not rest.is_empty() {
-    part = first_part(rest)
+    // Once a search has failed, it isn't repeated for each later tag.
+    if may_have_code and rest.starts_with(code_open) { may_have_code = rest.contains(code_close) }
+
+    part = first_part(rest, may_have_code)
     rest = rest[part.typed.size..]
     parts.push(part)
   }
@@ -140,7 +155,11 @@ fn split(source: Str) -> List<Part> {
   parts
 }
 
-fn first_part(text: Str) -> Part {
+fn first_part(text: Str, may_be_code: Bool) -> Part {
+  if may_be_code and text.starts_with(code_open) and text.find_bytes(code_close) is some(at) {
+    return Part { typed: text[..at + code_close.size], kind: :code }
+  }
+
   for markup in Markup.all {
     kind: Kind = if markup.is_italic { :tag } else { :quote_mark }
     for end in [markup.open, markup.close] {

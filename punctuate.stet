@@ -160,8 +160,9 @@ pub fn title(name: Str) -> Piece { italic([read_words(name, :ordinary)]) }
 pub fn quoted_title(name: Str) -> Piece { quote([read_words(name, :ordinary)]) }
 
 // Words with their own quote marks and tags, such as a title from a catalogue. A pair of quote
-// marks acts as a `quote`, and a pair of `<i>` or `<em>` tags as an `italic`. What has no partner
-// stays as it's typed, except that an apostrophe becomes ’.
+// marks acts as a `quote`, and a pair of `<i>` or `<em>` tags as an `italic`. What's between
+// `<code>` tags is `verbatim`. A mark or tag with no partner stays as it's typed, except that an
+// apostrophe becomes ’.
 pub fn rich_text(source: Str) -> Piece { rich.piece_of(source) }
 
 pub fn render(piece: Piece, conventions: Conventions) -> Prose {

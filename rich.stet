@@ -32,6 +32,10 @@ pub fn piece_of(source: Str) -> Piece {
     match part.kind {
       :words | :tag | :quote_mark => row.unread.add(part.typed)
       :apostrophe => row.unread.add("’")
+      :code => {
+        row.end_words()
+        row.add(:touching, verbatim(part.code()), :touching)
+      }
       :opening(_) => {
         row.end_words()
         outer.push(replace(edit row, Row {}))
