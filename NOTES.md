@@ -25,7 +25,7 @@
 - The separator of `joined` isn't one of the row's marks, so it goes only between words even if it's a `?` or `!`.
 - A separator at the end of a row is dropped if an empty piece follows it, and otherwise kept, as in `Dear Ann,`. Between two sets of words it stays, even beside an empty piece. A remark before a dropped separator keeps its own mark.
 - Of a semicolon and a colon, the first stays. `?` and `!` both stay. A dash stays after `?`, `!` or a period that it touches, and so does a semicolon or a colon after `“Who?”`.
-- A quoted or bracketed sentence loses its period if the sentence around it goes on: `“I am here” (Smith 1999).` So does a `period` piece at the end of italics, unless it follows a quotation.
+- A quoted or bracketed sentence loses its period if the sentence around it goes on: `“I am here” (Smith 1999).` So does a `period` piece at the end of italics, unless it follows a quotation. Neither applies between two sets of words from one rich text.
 - Between two inner sentences the period stays, as in `“Go.” “Run.”`, unless one is bracketed, the other is quoted or bracketed, and both stand directly in the outer sentence: `He said (I heard him) “Go.”`
 - The mark that ends a remark doesn't come back when a quoted or bracketed sentence loses its period: `“He left, of course” (Smith 1999).`
 - Only `sentence` adds a capital. It looks past opening quotes and brackets, `¿`, `¡`, `…` and dashes, even in a text of their own. A first word that begins with a digit or a symbol, or has capitals of its own (`iPhone`), is left alone.

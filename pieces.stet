@@ -170,11 +170,12 @@ fn Piece.add_joint(edit self, joint: Joint) {
   @body.push(:joint(joint))
 }
 
-// Ends the piece with the gap that was typed between it and the next words of its rich text.
+// Says that more words of the same rich text come next, after this joint or else a space.
 internal fn Piece.run_on(edit self, joint: Joint?) {
   require not @is_empty()
 
   if joint is some(kind) { @add_joint(kind) }
+  @body.push(:seam)
 }
 
 // Returns the piece with no mark but a ? or ! ahead of its words.

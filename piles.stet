@@ -48,7 +48,7 @@ pub fn settle(tokens: [Token], conventions: Conventions) -> List<Token> {
     given.comes_out_as(written_in(result)[at], conventions)
   }
 
-  var out = List<Token>(), open = List<Enclosure>(), pile = Pile {}
+  var out = List<Token>(), open = List<Enclosure>(), pile = Pile {}, is_at_seam = false
   for at, token in tokens {
     invariant left_open(out) - pile.closed.size == left_open(tokens[..at])
     invariant verbatim_in(out) == verbatim_in(tokens[..at])
@@ -81,17 +81,19 @@ pub fn settle(tokens: [Token], conventions: Conventions) -> List<Token> {
       :mark(mark) => pile.add(mark, conventions)
       :remark_end(mark) => if words_follow(tokens[at + 1..]) { pile.add(mark, conventions) }
       :joint(_) => out.push(token)
+      :seam => is_at_seam = true
       :close(enclosure) => {
         _ = open.pop() else panic("a piece closes only what it opened")
         pile.close(enclosure)
       }
       :words(_) | :open(_) => {
-        if pile.leaves_period_out(open, tokens[at..]) {
+        if pile.leaves_period_out(open, tokens[at..], is_at_seam) {
           pile.forget_periods(tokens[..at], conventions)
         }
 
         proof is_allowed(pile, given_in(tokens[..at]).last(), true)
         pile.flush(edit out, conventions)
+        is_at_seam = false
         if token is :open(enclosure) { open.push(enclosure) }
         if token is :words(words) {
           pile = pile_after(words, tokens[at + 1..], edit out, conventions)
@@ -145,7 +147,7 @@ fn are_last_words(after: [Token]) -> Bool {
     match token {
       :words(_) | :open(_) | :close(:aside) => return false
       :close(:quote | :exact_quote | :sentence) => return true
-      :mark(_) | :remark_end(_) | :joint(_) | :close(:italic | :remark) => {}
+      :mark(_) | :remark_end(_) | :joint(_) | :seam | :close(:italic | :remark) => {}
     }
   }
 
@@ -154,8 +156,9 @@ fn are_last_words(after: [Token]) -> Bool {
 
 // Returns true if more words come before anything but italics closes.
 fn words_follow(rest: [Token]) -> Bool {
-  next =
-    rest.first_where(token => token is not :mark(_) | :remark_end(_) | :joint(_) | :close(:italic))
+  next = rest.first_where(
+    token => token is not :mark(_) | :remark_end(_) | :joint(_) | :seam | :close(:italic)
+  )
   next is some(:words(_) | :open(_))
 }
 
@@ -178,14 +181,16 @@ fn sentence_goes_on(ended: [Enclosure], open: [Enclosure], rest: [Token]) -> Boo
 }
 
 // Returns true if the pile had a period, but none is to be written before the words in `rest`.
-fn Pile.leaves_period_out(self, open: [Enclosure], rest: [Token]) -> Bool {
+fn Pile.leaves_period_out(self, open: [Enclosure], rest: [Token], is_at_seam: Bool) -> Bool {
   claim result or @is_final()
 
   level = @period_level else return false
   period_at = @marks.find_where(placed => placed.mark is :period)
 
-  // An inner period is dropped, unless a dash has stayed after it.
-  if @ends_inner_piece(level) and sentence_goes_on(@closed[level..], open, rest) {
+  // An inner period is dropped, unless its rich text goes on or a dash has stayed after it.
+  if not is_at_seam
+      and @ends_inner_piece(level)
+      and sentence_goes_on(@closed[level..], open, rest) {
     return period_at is none or period_at == @marks.size - 1
   }
 

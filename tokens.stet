@@ -15,12 +15,14 @@ pub data Words { text: Text, kind: WordKind }
 pub type Joint = no_break | no_space
 
 // A `close` ends the innermost enclosure that's open. A `remark_end` is the mark that the package
-// puts after a remark, which the caller didn't ask for as such.
+// puts after a remark, which the caller didn't ask for as such. A `seam` says that the words before
+// and after it were typed in one rich text.
 pub type Token =
   | words(Words)
   | mark(Mark)
   | remark_end(Mark)
   | joint(Joint)
+  | seam
   | open(Enclosure)
   | close(Enclosure)
 

@@ -50,6 +50,7 @@ pub fn typeset(tokens: [Token], conventions: Conventions) -> List<Span> {
       :words(words) => setter.write_words(words, conventions)
       :mark(mark) | :remark_end(mark) => setter.write_mark(mark, conventions)
       :joint(joint) => setter.joint = joint
+      :seam => {}
       :open(enclosure) => setter.open(enclosure, conventions)
       :close(_) => setter.close(conventions)
     }

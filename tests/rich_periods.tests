@@ -1,0 +1,31 @@
+// A period that's typed in rich text, and has more of the same text after it.
+
+import punctuate { aside, comma, joined, rich_text, sentence, text }
+import ./helpers { starred, us }
+
+fn said(typed: Str) -> Text { starred(sentence([rich_text(typed)])) }
+
+test "a typed period stays before more of its rich text, but not before other words" {
+  expect us(sentence([rich_text("he said 'Go.' She said 'No.'"), aside([text("Lee 1999")])]))
+    == "He said “Go.” She said “No” (Lee 1999)."
+  expect us(sentence([rich_text("'Go.' <i></i> "), rich_text("'No.' x")])) == "“Go” “No.” x."
+}
+
+test "it stays at any depth, whatever words follow" {
+  expect said("'a \"b.\"' 'c.' <i>'d.'</i> <code>e</code> ('f.')")
+    == "“A ‘b.’” “c.” *“d.”* e (“f.”)."
+  expect said("'<i>a</i>.' b <i>c, .</i> d") == "“*A*.” b *c.* d."
+}
+
+test "it still meets other marks by the old rules" {
+  expect said("'Go.', he said") == "“Go,” he said."
+  expect said("'Go.'? No") == "“Go”? No."
+  expect said("'Go.'. 'Who?'. 'Inc.'. No") == "“Go.” “Who?” “Inc.” No."
+  expect said("'Go.,' he said") == "“Go.” he said."
+  expect said("'Inc.,' he said") == "“Inc.,” he said."
+}
+
+test "a period after an end tag is a piece" {
+  expect starred(joined(comma, [rich_text("<i>et al</i>."), text("x")])) == "*et al*. x"
+  expect starred(joined(comma, [rich_text("<i>et al.</i>"), text("x")])) == "*et al.*, x"
+}
