@@ -1,7 +1,7 @@
 // The first half of a slow model of README.md and NOTES.md: what's left of an outline once its
 // empty pieces are gone. It uses nothing of the package's.
 
-import ./outlines { Exact, Outline, Sample, Sign, exact_text }
+import ./outlines { Exact, Outline, Sample, Sign, Wrapper, exact_text }
 
 pub type Kind = quote | verbatim_quote | aside | italic | sentence | remark
 
@@ -13,6 +13,7 @@ pub data Word {
   is_verbatim: Bool = false,
 }
 
+// A `seam` stands between two sets of words from one rich text.
 pub type Item =
   | word(Word)
   | sign(Sign)
@@ -22,6 +23,7 @@ pub type Item =
   | close(Kind)
   | tie
   | glue
+  | seam
 
 pub fn is_separator(sign: Sign) -> Bool { sign is :comma | :dash | :semicolon | :colon }
 
@@ -58,7 +60,7 @@ table exact_ending(exact: Exact) -> List<Sign> {
 // Returns the items of a whole text.
 pub fn flat(outline: Outline) -> List<Item> { without_edges(flatten(outline)) }
 
-fn flatten(outline: Outline) -> List<Item> {
+pub fn flatten(outline: Outline) -> List<Item> {
   match outline {
     :words(sample) => sample_items(sample)
     :exact(exact) => [
@@ -67,23 +69,24 @@ fn flatten(outline: Outline) -> List<Item> {
     :sign(sign) => [:sign(sign)]
     :nothing => []
     :join(separator, children) => in_a_row(flatten(separator), children.map(flatten))
-    :wrap(wrapper, children) => {
-      parts = children.map(flatten)
-      row = in_a_row([], parts)
-      is_all_verbatim = row.all(item => not (item is :word(found) and not found.is_verbatim))
-      match wrapper {
-        :group => row
-        :tied => in_a_row([:tie], parts)
-        :glued => in_a_row([:glue], parts)
-        :listed => in_a_row([:sign(:comma)], parts)
-        :sentence => enclosed(:sentence, row + [Item.sign(:period)])
-        :quote => enclosed(if is_all_verbatim { :verbatim_quote } else { :quote }, row)
-        :aside => enclosed(:aside, row)
-        :italic => in_italics(row)
-        :commas => remark(:comma, row)
-        :dashes => remark(:dash, row)
-      }
-    }
+    :wrap(wrapper, children) => wrapped(wrapper, children.map(flatten))
+  }
+}
+
+pub fn wrapped(wrapper: Wrapper, parts: [List<Item>]) -> List<Item> {
+  row = in_a_row([], parts)
+  is_all_verbatim = row.all(item => not (item is :word(found) and not found.is_verbatim))
+  match wrapper {
+    :group => row
+    :tied => in_a_row([:tie], parts)
+    :glued => in_a_row([:glue], parts)
+    :listed => in_a_row([:sign(:comma)], parts)
+    :sentence => enclosed(:sentence, row + [Item.sign(:period)])
+    :quote => enclosed(if is_all_verbatim { :verbatim_quote } else { :quote }, row)
+    :aside => enclosed(:aside, row)
+    :italic => in_italics(row)
+    :commas => remark(:comma, row)
+    :dashes => remark(:dash, row)
   }
 }
 
@@ -131,7 +134,9 @@ fn inner_end(items: [Item]) -> Size {
   if items.last() is some(:remark_end(_)) { items.size - 1 } else { items.size }
 }
 
-fn without_edges(items: [Item]) -> List<Item> { copy items[leading_size(items)..inner_end(items)] }
+pub fn without_edges(items: [Item]) -> List<Item> {
+  copy items[leading_size(items)..inner_end(items)]
+}
 
 fn enclosed(kind: Kind, items: [Item]) -> List<Item> {
   if not has_word(items) { return [] }

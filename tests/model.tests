@@ -1,18 +1,18 @@
 // The second half of the model: which marks are written and where, and then the capitals and
 // spaces. The tests here compare the whole model with `render`.
 
-import punctuate { Conventions, Pair, american, british, french, german, render }
+import punctuate { Conventions, Pair, Piece, american, british, french, german, render }
 import random
 import ./flat_model { Item, Kind, Word, flat }
 import ./helpers { pick, visible }
 import ./outlines { Exact, Outline, Sample, Sign, Step, Wrapper, build, glyph, outline_of }
 
-table Style    | dash: Char | spaces_dash: Bool {
-  us           | '—'        | false
-  uk           | '–'        | true
-  de           | '–'        | true
-  fr           | '—'        | true
-  bibliography | '—'        | false
+pub table Style | dash: Char | spaces_dash: Bool {
+  us            | '—'        | false
+  uk            | '–'        | true
+  de            | '–'        | true
+  fr            | '—'        | true
+  bibliography  | '—'        | false
 }
 
 fn Style.conventions(self) -> Conventions {
@@ -169,7 +169,7 @@ fn settled(items: [Item], conventions: Conventions) -> List<Item> {
     pile = pile_of(word, rest[..size], has_next)
     open.truncate(open.size - pile.closes.size)
 
-    goes_on = is_mid_sentence(pile, open, rest[size..])
+    goes_on = not rest[..size].has(:seam) and is_mid_sentence(pile, open, rest[size..])
     out.push(:word(pile.word))
     out.extend(placed(pile.closes, resolve(pile, has_next, goes_on, conventions), conventions))
     out.extend(rest[..size].filter(next => next is :tie | :glue))
@@ -258,9 +258,9 @@ fn Page.pair(self, kind: Kind, conventions: Conventions) -> Pair? {
 }
 
 // Returns the spans, with a no-break space as ~ and a narrow one as ^.
-fn expected(outline: Outline, style: Style) -> List<Text> {
+pub fn expected(whole: [Item], style: Style) -> List<Text> {
   conventions = style.conventions()
-  items = settled(flat(outline), conventions)
+  items = settled(whole, conventions)
   var page = Page {}
   for at, item in items {
     if item is :word(_) | :open(_) and gap_after(items[..at], style) is some(gap) {
@@ -331,8 +331,8 @@ fn spelled(word: Word, before: [Item], style: Style) -> Text {
   if style is :fr { text.replace("?", "^?").replace("!", "^!") } else { text }
 }
 
-fn found(outline: Outline, style: Style) -> List<Text> {
-  render(build(outline), style.conventions()).spans.map(span => {
+pub fn found(piece: Piece, style: Style) -> List<Text> {
+  render(piece, style.conventions()).spans.map(span => {
     star = if span.is_italic { "*" } else { "" }
     star + visible(span.text)
   })
@@ -340,7 +340,9 @@ fn found(outline: Outline, style: Style) -> List<Text> {
 
 test "any piece is rendered as the model says" (steps: List<Step>) {
   outline = outline_of(steps)
-  for style in Style.all { expect found(outline, style) == expected(outline, style) }
+  for style in Style.all {
+    expect found(build(outline), style) == expected(flat(outline), style)
+  }
 }
 
 // A word with marks and closes heaped up after it, and then one of the ways that a text goes on.
@@ -372,6 +374,6 @@ test "any pile of marks is resolved as the model says" (seed: u64) {
   for _ in 0..100 {
     outline = heap(edit rng)
     style = pick(edit rng, Style.all)
-    expect (outline, found(outline, style)) == (outline, expected(outline, style))
+    expect (outline, found(build(outline), style)) == (outline, expected(flat(outline), style))
   }
 }

@@ -1,0 +1,101 @@
+// Draws rich texts whose pairs are known, and compares every span with the model of the rules.
+
+import punctuate { rich_text }
+import random
+import ./flat_model { Item, flatten, without_edges, wrapped }
+import ./helpers { pick }
+import ./model { Style, expected, found }
+import ./outlines { Exact, Outline, Sample, Sign, Wrapper, build, exact_text, glyph, wrap }
+
+// Some rich text, and what it stands for.
+data Drawn { typed: Text, items: List<Item>, has_quote: Bool = false }
+
+// The samples that are left out need `abbreviation`, or have a quote mark or a mark at the start.
+fn draw_words(edit rng: random.Rng) -> Drawn {
+  samples = Sample.all.filter(
+    sample => sample is not :marked | :marked_more | :quoting | :leading | :pasted
+  )
+  sample = if rng.below(4) == 0 { Sample.stopped } else { pick(edit rng, samples) }
+  Drawn { typed: sample.typed.trim(), items: flatten(:words(sample)) }
+}
+
+// Returns code, a quotation or italics.
+fn draw_marked_up(edit rng: random.Rng, depth: Int) -> Drawn {
+  if depth == 0 or rng.below(5) == 0 {
+    exact = pick(edit rng, Exact.all)
+    return Drawn { typed: "<code>{exact_text(exact)}</code>", items: flatten(:exact(exact)) }
+  }
+
+  inner = draw_row(edit rng, depth - 1)
+  if rng.below(2) == 0 {
+    Drawn { ..inner, typed: "<i>{inner.typed}</i>", items: wrapped(:italic, [inner.items]) }
+  } else {
+    Drawn { typed: "“{inner.typed}”", items: wrapped(:quote, [inner.items]), has_quote: true }
+  }
+}
+
+fn draw_row(edit rng: random.Rng, depth: Int) -> Drawn {
+  var typed = "", parts = List<List<Item>>(), has_quote = false, is_words = false
+  for at in 0..=rng.below(3) {
+    is_words = not is_words and rng.below(3) > 0
+    next = if is_words { draw_words(edit rng) } else { draw_marked_up(edit rng, depth) }
+    has_quote = has_quote or next.has_quote
+
+    // A quote mark that touched a word wouldn't pair, and any other would be part of it.
+    gaps: List<(Text, List<Item>)> = [
+      (" ", [:seam]),
+      ("\u{a0}", [:seam, :tie]),
+      ("", [:seam, :glue]),
+    ]
+    follows_mark = is_words and parts.last() is some([:sign(_)])
+    (gap, joint) = gaps[rng.below(if has_quote or follows_mark { 2 } else { 3 })]
+    typed = if at == 0 { next.typed } else { with_gap(edit rng, typed, gap, next.typed) }
+    parts.push(if at == 0 { next.items } else { joint + next.items })
+
+    // An empty pair cuts the words off from a mark after them.
+    is_blank = rng.below(6) == 0
+    if is_blank {
+      typed.add(pick(edit rng, ["<em></em>", "<i>\u{200e}</i>"]))
+      parts.push([])
+    }
+
+    sign = pick(edit rng, Sign.all)
+    if (is_blank or not is_words) and sign is not :dash and rng.below(2) == 0 {
+      typed.add(pick(edit rng, ["", " ", "\u{a0}"]) + "{glyph(sign, '—')}")
+      parts.push([:sign(sign)])
+    }
+  }
+
+  Drawn { typed, items: wrapped(:group, parts), has_quote }
+}
+
+// Puts the gap between two texts, or just inside an italic tag there.
+fn with_gap(edit rng: random.Rng, before: Str, gap: Str, after: Str) -> Text {
+  match rng.below(3) {
+    0 if before.strip_suffix("</i>") is some(inside) => "{inside}{gap}</i>{after}"
+    1 if after.strip_prefix("<i>") is some(inside) => "{before}<i>{gap}{inside}"
+    else => "{before}{gap}{after}"
+  }
+}
+
+fn draw_neighbor(edit rng: random.Rng) -> Outline {
+  plain = Outline.words(:plain)
+  sign = Outline.sign(pick(edit rng, Sign.all))
+  pick(edit rng, [plain, sign, :nothing, :wrap(:group, [sign, plain]), :wrap(:aside, [plain])])
+}
+
+test "rich text among other pieces is rendered as the model says" (seed: u64) {
+  var rng = random.new(seed)
+  for _ in 0..20 {
+    rich = draw_row(edit rng, 3)
+    before = draw_neighbor(edit rng)
+    after = draw_neighbor(edit rng)
+    inner = pick(edit rng, Wrapper.all)
+    outer = pick(edit rng, [Wrapper.sentence, pick(edit rng, Wrapper.all)])
+    style = pick(edit rng, Style.all)
+
+    piece = wrap(outer, [build(before), wrap(inner, [rich_text(rich.typed)]), build(after)])
+    items = wrapped(outer, [flatten(before), wrapped(inner, [rich.items]), flatten(after)])
+    expect (rich.typed, found(piece, style)) == (rich.typed, expected(without_edges(items), style))
+  }
+}
