@@ -42,9 +42,30 @@ type Openers { stack: List<Opener> = [], counts: List<Int> = List.filled(Markup.
 
 // Cuts the source into parts. Those that open and close are properly nested.
 pub fn parts_of(source: Str) -> List<Part> {
+  // Nothing is lost or moved, and no word is taken for a mark or a tag.
+  claim result.flat_map(part => part.typed.bytes) == source.bytes
+  claim result.all(part => part.fits_its_kind())
+
+  // No pair begins before the source or ends after it.
+  claim left_open(result) == 0 and every end in 0..=result.size { left_open(result[..end]) >= 0 }
+
   var parts = split(source), openers = Openers {}, last_mark_closed = false
   (seen, starts) = seen_text(parts)
+  spec unpaired = parts
   for at in 0..parts.size {
+    invariant parts.size == unpaired.size and parts[at..] == unpaired[at..]
+    invariant parts.flat_map(each => each.typed.bytes) == source.bytes
+    invariant parts.all(each => each.fits_its_kind())
+    invariant every end in 0..=parts.size { left_open(parts[..end]) >= 0 }
+    invariant left_open(parts) == 0
+    invariant openers.stack.all(opener => opener.at < at)
+    invariant every j in 0..openers.stack.size {
+      every i in 0..j { openers.stack[i].at < openers.stack[j].at }
+    }
+
+    invariant every opener in openers.stack { parts[opener.at].typed == opener.markup.open }
+    invariant every opener in openers.stack { not parts[opener.at].is_paired() }
+
     part = parts[at]
     if part.kind is not :tag | :quote_mark { continue }
 
@@ -131,6 +152,9 @@ fn Openers.open(edit self, markup: Markup, at: Size) {
 
 // Returns where the nearest such opener is, and gives up on those that came after it.
 fn Openers.close(edit self, markup: Markup) -> Size? {
+  claim @stack.size <= (old @stack).size and @stack == (old @stack)[..@stack.size]
+  claim if result is some(at) { (old @stack).get(@stack.size) == Opener { markup, at } }
+
   if @counts[Int(markup)] == 0 { return none }
 
   loop {
@@ -142,8 +166,13 @@ fn Openers.close(edit self, markup: Markup) -> Size? {
 
 // Returns the parts, with none of them paired yet.
 fn split(source: Str) -> List<Part> {
+  claim result.flat_map(part => part.typed.bytes) == source.bytes
+  claim result.all(part => part.fits_its_kind() and not part.is_paired())
+
   var parts = List<Part>(), rest = source, may_have_code = true
   while not rest.is_empty() {
+    invariant parts.flat_map(each => each.typed.bytes) + rest.bytes == source.bytes
+
     // Once a search has failed, it isn't repeated for each later tag.
     if may_have_code and rest.starts_with(code_open) { may_have_code = rest.contains(code_close) }
 
@@ -171,4 +200,27 @@ fn first_part(text: Str, may_be_code: Bool) -> Part {
   _ = after.next_char()
   rest = unicode.split_prefix_where(after, c => c is not '<' and not quote_marks.has(c)).1
   Part { typed: text[..text.size - rest.size], kind: :words }
+}
+
+spec fn Part.is_paired(self) -> Bool { @kind is :opening(_) | :closing(_) }
+
+spec fn Part.fits_its_kind(self) -> Bool {
+  match @kind {
+    :words | :tag | :quote_mark => true
+    :code => @typed.starts_with("<code>") and @typed.ends_with("</code>")
+    :apostrophe => @typed == "'"
+    :opening(markup) => @typed == markup.open
+    :closing(markup) => @typed == markup.close
+  }
+}
+
+// How many more pairs the parts open than they close.
+spec fn left_open(parts: [Part]) -> Int {
+  parts.sum(part => if part.kind is :opening(_) {
+    1
+  } else if part.kind is :closing(_) {
+    -1
+  } else {
+    0
+  })
 }
