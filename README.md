@@ -25,6 +25,7 @@ A *row* is a list of pieces. A piece with no words is empty, and so is any enclo
 | `verbatim(s)` | Text that's never trimmed, capitalized, spaced or stripped of a mark. |
 | `abbreviation(s)` | Words whose own period always stays. |
 | `title(s)`, `quoted_title(s)` | A title in italics, or in quote marks. |
+| `rich_text(s)` | Words with their own quote marks and tags, which become quotations and italics. See [Rich text](#rich-text). |
 | `comma`, `dash`, `semicolon`, `colon`, `period`, `question_mark`, `exclamation_mark`, `empty` | One mark, or nothing. |
 | `sentence(row)` | Gets a capital, and a period unless a stronger mark ends it. |
 | `quote(row)`, `aside(row)`, `italic(row)` | These alternate with depth: “ ‘ “, ( [ (, and italic, upright, italic. |
@@ -66,8 +67,29 @@ This has three limits:
 ## Invisible characters
 Pasted text often has characters that can't be seen, such as U+200E or U+FEFF. At either edge of a `text`, a title or an `abbreviation`, marks and spaces are read as if those weren't there. They aren't trimmed, since some steer right-to-left text or belong to an emoji, and they stay with the words, in order. So a sentence of `Smith,` and U+200E gives `Smith`, U+200E and a period. Text that has only such characters is empty.
 
+## Rich text
+`rich_text` reads the quotations and italics that are typed in a field, and never fails. For a title, put it in `quote` or `italic`. So a quotation of the rich text `Keats's "Ode to a Nightingale"` gives `“Keats’s ‘Ode to a Nightingale’”`.
+
+It finds pairs like this:
+1. The quote pairs are `"a"`, `'a'`, `“a”`, `‘a’`, `„a“`, `‚a‘`, `«a»` and `»a«`. Italics are `<i>a</i>` and `<em>a</em>`. Brackets, entities and other tags are just words.
+2. All from `<code>` to the first `</code>` after it is verbatim, without those tags. Nothing in it is read, and to its neighbors it counts as a letter.
+3. A quote mark can open if no space follows it, and it begins the text or follows a space, dash, hyphen, slash, opening bracket, or a quote mark that closed nothing. It can close if no space precedes it and no letter or digit follows it. But `« a »` may have spaces inside, and the marks of `'n'` neither open nor close. Italic tags open and close anywhere.
+4. From left to right, what can close takes the nearest open partner, and leaves unpaired whatever is still open between them. Otherwise it opens, if it can. Nothing pairs with anything outside its own rich text.
+5. An unpaired mark or tag stays as typed. But an unpaired `'` becomes `’`, unless a digit precedes it and no letter follows, as in `5'2"`.
+
+Rules 3 and 5 look past italic tags and invisible characters. Then:
+
+6. Each pair acts as a `quote` or `italic` piece, and the words around and inside it as `text`, so depth counts the pieces outside too. A mark at the start of the rich text or of a pair stays there, as in a title.
+7. A typed period isn't dropped just because more words of the same rich text follow, as in `He said “Go.” She left.` It still gives way to other marks.
+8. What touched a pair still touches it. A space beside one stays, and a nonbreaking one stays nonbreaking. A space just inside an italic tag counts as outside it, and one just inside quote marks goes.
+9. A pair with nothing visible inside is an empty piece. One that holds only marks from `,;:.?!` holds them verbatim.
+
+Pairing is a guess, which has these limits:
+- `'Tis the dogs' day` is read as a quotation, unless it begins with `’`.
+- An inch mark can close a quotation, as in `"A 12" Disc"`, unless it's in `<code>`.
+
 ## Locales
-`american`, `british`, `german` and `french` are values of `Conventions` (conventions.stet). Change one, as in `Conventions { ..american, keeps_comma_after_question: true }` for Chicago's `“Who?,” the story`, or write your own, which needs only `quotes`. They cover languages that put spaces between words and use these marks. The package doesn't add Spanish `¿` and `¡`, and doesn't turn quote marks that are typed inside a text into the locale's.
+`american`, `british`, `german` and `french` are values of `Conventions` (conventions.stet). Change one, as in `Conventions { ..american, keeps_comma_after_question: true }` for Chicago's `“Who?,” the story`, or write your own, which needs only `quotes`. They cover languages that put spaces between words and use these marks. The package doesn't add Spanish `¿` and `¡`, and turns typed quote marks into the locale's only in `rich_text`.
 
 ## What's proved
 These hold for any piece and any conventions, whenever the call returns.
@@ -78,6 +100,7 @@ These hold for any piece and any conventions, whenever the call returns.
 - `group` and `joined` put a separator only between pieces with words, and keep the row's own marks. If the last piece is blank (it has no words and no marks), they drop just the separators after the last words. This leaves out a row with a blank piece and no words, and one in which a blank piece comes before a mark, and either no words come before the mark or none come after the blank piece.
 - `group`, `joined`, `tied` and `glued` keep every `?` and `!` piece of any row, in order. If the row has a blank piece and no words, they keep no other mark.
 - In the rule for where a mark goes, only a comma or a period moves, never across a bracket, and never into a quotation that's all verbatim. Telling which quotations those are, and writing the mark where the rule says, are only tested.
+- The first step of `rich_text` cuts a text into words, marks, tags and code. It loses and moves nothing, takes only quote marks and italic tags for the ends of a pair, and only `'` for an apostrophe. As many pairs close in the text as open there, and never more than have opened so far. Which marks pair up, and making a piece of the parts, are only tested.
 
 The next ones are about the marks that `render` writes after each run of words. They hold for the four locales, and for any other unless its dash is one of `,;:.?!` or one of its special capitals replaces a period.
 - A period that ends a run of words stays if they're marked by `abbreviation`, are verbatim, end in an abbreviation from the locale's list (alone or after a space), or aren't the last of a quotation, a sentence or the whole text.
@@ -100,6 +123,7 @@ A slow model of the rules (tests/flat_model.tests and tests/model.tests) is comp
 - That no visible character is taken for an empty text, and that a mark at the start of a title stays in it.
 - That capitals and spacing keep a text's letters and its typed `?` and `!`.
 - Capitals, spaces, where a line can't break, and HTML.
-- That `render` never panics.
+- That `rich_text` keeps its words in order, and which of its marks pair up, by a model of their own (tests/pairing_model.tests). Its marks, periods, capitals and spaces are compared with the model above (tests/rich_model.tests), and text with nothing to read is compared with a title.
+- That `render` and `rich_text` never panic.
 
-Time grows with the size of the text times its depth, and neither has a limit. Half a million sentences take about three seconds, and 20,000 levels of quoted sentences about ten.
+Time grows with the size of the text times its depth, and neither has a limit. Half a million sentences take about three seconds, and 20,000 levels of quoted sentences about ten. A rich text of half a million marks takes under a second if they never pair, and one that's 100,000 pairs deep about 13 seconds.
