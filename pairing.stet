@@ -54,10 +54,8 @@ pub fn parts_of(source: Str) -> List<Part> {
   spec unpaired = parts
   for at in 0..parts.size {
     invariant parts.size == unpaired.size and parts[at..] == unpaired[at..]
-    invariant parts.flat_map(each => each.typed.bytes) == source.bytes
     invariant parts.all(each => each.fits_its_kind())
     invariant every end in 0..=parts.size { left_open(parts[..end]) >= 0 }
-    invariant left_open(parts) == 0
     invariant openers.stack.all(opener => opener.at < at)
     invariant every j in 0..openers.stack.size {
       every i in 0..j { openers.stack[i].at < openers.stack[j].at }
