@@ -4,6 +4,7 @@
 - **Should `'N'`, `‘n’` and `’n’` be read as `'n'` is in rich text?** We say no, since only `'n'` was named and the first two may quote a letter. So `Rock 'N' Roll` gives `Rock “N” Roll`, and the last mark of `’n’` can close a `‘`.
 - **Should rich text keep an invisible character that has only pairs, code, marks or spaces beside it?** We say no, since those words act as a `text`, which drops it. So a direction mark after a last `</i>` goes, while one inside the tag stays.
 - **Should a word that a tag cuts in two be read as one?** We say no, since each part acts as a `text`. So the period of `<i>et al</i>.` is a `period` piece, which absorbs a comma piece after it, and the `s.` of `<i>Beatle</i>s.` looks like an initial.
+- **Should a space between a pair and a mark stay?** We say no, if a `text` would read that mark as a piece. So the French `« a » : b` gives `“a”: b` in American, but `<i>Java</i> .<i>NET</i>` also loses its space.
 
 ## Rules that must always hold
 1. Every quote mark or bracket that the package opens is closed by its own partner, innermost first, at every depth.
@@ -41,7 +42,8 @@
 
 In rich text:
 - A tag has to be spelled exactly, so `<I>` and `<i lang="la">` are words, and `</em>` doesn't close `<i>`. The quote marks are just those of the eight pairs, so `‹` is a word too. Dashes, hyphens and opening brackets are what Unicode calls so.
-- The spaces beside a pair or code become one. It's U+00A0 if any of them was U+00A0, U+2007 or U+202F. A space before a mark that a `text` reads as a piece still goes, so `<i>a</i> , b` gives `a, b`.
+- The spaces beside a pair or code become one. It's U+00A0 if any of them was U+00A0, U+2007 or U+202F.
+- A run of marks that a `text` keeps as words touches a pair as a `glued` text would. So `<i>Quoi</i>?!` gets no French space, and `<i>Inc.</i>., b` keeps both periods.
 - A period that stays because more of its rich text follows also absorbs a weaker mark beside it: `"Go.," he said` gives `“Go.” he said`. It gives way to one further out: `"Go.", he said` gives `“Go,” he said`.
 - An empty pair is a blank field, and so is `<code></code>`. So `a, <i></i>` and `<i></i>, a` both give `a`.
 - A pair holds only marks even if spaces or invisible characters are among them, but not if it holds another pair or code. So `«<i></i>, <i></i>»` is empty.

@@ -49,6 +49,11 @@ test "a mark beside italics follows the rules, and keeps the gap after it" {
   expect starred(rich_text("<i>a</i>: b"), french) == "*a*~: b"
 }
 
+test "a run of marks that a text keeps as words is glued to italics" {
+  expect starred(rich_text("<i>Quoi</i>?!"), french) == "*Quoi*?!"
+  expect shown("<i>Inc.</i>., b") == "*Inc.*., b"
+}
+
 test "a mark at the start of a rich text or of italics stays there" {
   expect starred(group([text("a"), rich_text(", b <i>? c</i>")])) == "a , b *? c*"
 }

@@ -77,8 +77,14 @@ test "a space just inside quote marks goes, even from inside italics" {
   expect shown("(«\u{a0}a\u{202f}») («<i> b </i>») (« »)") == "(„a“) („b“) ()"
 }
 
+test "a space between a pair and a mark piece goes" {
+  expect us(rich_text("« a » : b")) == "“a”: b"
+  expect us(rich_text("<i>Java</i> .<i>NET</i>")) == "Java.NET"
+}
+
 test "a quotation keeps a mark at its start, and holds only marks verbatim" {
   expect us(sentence([rich_text("a '? b' or « ; » or ',.'")])) == "A “? b” or “;” or “,.”"
+  expect us(rich_text("«, <i></i>»")) == "“,”"
   expect us(sentence([rich_text("type ';'")])) == "Type “;”."
 }
 
