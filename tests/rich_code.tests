@@ -1,12 +1,14 @@
 // Code in rich text, which is verbatim.
 
 import punctuate { render, rich_text, sentence }
+import unicode
 import ./helpers { fr, starred, us }
 import ./outlines { Locale, conventions_of }
 
 test "code and a quoted mark are verbatim" {
   expect us(sentence([rich_text("press '?' or type '<code>echo 'hi'</code>'")]))
     == "Press “?” or type “echo 'hi'”."
+  expect us(rich_text("';';<code></code>';';")) == "“;”’;’"
 }
 
 test "nothing in code is read, and it ends at the first end tag" {
@@ -40,5 +42,12 @@ test "any code comes out as it was typed" (code: Text, around: Text, locale: Loc
 
   piece = sentence([rich_text("{around}<code>{code}</code>{around}")])
   spans = render(piece, conventions_of(locale)).spans
-  expect spans.filter(span => span.role is :verbatim).map(span => span.text).join("") == code
+  var exact = spans.filter(span => span.role is :verbatim).map(span => span.text)
+  expect exact.has(code) == (code != "")
+
+  // The only other verbatim text is what a pair of only marks holds.
+  if exact.find(code) is some(at) { _ = exact.remove(at) }
+  for c in exact.join("").chars {
+    expect ",;:.?!".contains("{c}") or c.is_space() or unicode.is_default_ignorable(c)
+  }
 }
