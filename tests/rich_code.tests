@@ -47,7 +47,8 @@ test "any code comes out as it was typed" (code: Text, around: Text, locale: Loc
 
   // The only other verbatim text is what a pair of only marks holds.
   if exact.find(code) is some(at) { _ = exact.remove(at) }
-  for c in exact.join("").chars {
-    expect ",;:.?!".contains("{c}") or c.is_space() or unicode.is_default_ignorable(c)
-  }
+  others = exact.join("").char_list()
+  expect others.all(
+    c => ",;:.?!".contains("{c}") or c.is_space() or unicode.is_default_ignorable(c)
+  )
 }
