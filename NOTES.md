@@ -1,10 +1,7 @@
 # Notes
 
 ## Open questions
-- **Should `'N'`, `‘n’` and `’n’` be read as `'n'` is in rich text?** We say no, since only `'n'` was named and the first two may quote a letter. So `Rock 'N' Roll` gives `Rock “N” Roll`, and the last mark of `’n’` can close a `‘`.
-- **Should rich text keep an invisible character that has only pairs, code, marks or spaces beside it?** We say no, since those words act as a `text`, which drops it. So a direction mark after a last `</i>` goes, while one inside the tag stays.
 - **Should a word that a tag cuts in two be read as one?** We say no, since each part acts as a `text`. So the period of `<i>et al</i>.` is a `period` piece, which absorbs a comma piece after it, and the `s.` of `<i>Beatle</i>s.` looks like an initial.
-- **Should a space between a pair and a mark stay?** We say no, if a `text` would read that mark as a piece. So the French `« a » : b` gives `“a”: b` in American, but `<i>Java</i> .<i>NET</i>` also loses its space.
 
 ## Rules that must always hold
 1. Every quote mark or bracket that the package opens is closed by its own partner, innermost first, at every depth.
@@ -59,3 +56,6 @@ The owner has settled these:
 - An address that begins a sentence gets a capital unless it's verbatim: `Https://`. A ligature such as `ﬁ` gets none.
 - A zero-width space stays with the words, as any invisible character does. So `quoi :` and U+200B put it before the colon's nonbreaking space, where a browser may break the line. Rule 6 is about the spaces that the package writes.
 - `Smith, . .` stays as it's typed, since its first period doesn't end a word. So do `Smith . .` and `Who?..`.
+- In rich text, only a straight, lowercase `'n'` is exempt from pairing. So `Rock 'N' Roll` gives `Rock “N” Roll`, and the last mark of `’n’` can close a `‘`.
+- Rich text drops an invisible character that has only pairs, code, marks or spaces beside it, as a `text` does. So a direction mark after a last `</i>` goes, while one inside the tag stays.
+- A space between a pair and a mark goes, if a `text` would read that mark as a piece. So the French `« a » : b` gives `“a”: b` in American, and `<i>Java</i> .<i>NET</i>` also loses its space.

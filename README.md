@@ -86,6 +86,7 @@ Rules 3 and 5 look past italic tags and invisible characters. Then:
 
 Pairing is a guess, which has these limits:
 - `'Tis the dogs' day` is read as a quotation, unless it begins with `’`.
+- `Rock 'N' Roll` is read as having a quotation, unless it's typed `’N’`.
 - An inch mark can close a quotation, as in `"A 12" Disc"`, unless it's in `<code>`.
 
 ## Locales

@@ -1,7 +1,7 @@
 // The questions that the owner has settled, in the order that NOTES.md gives them.
 
 import punctuate { between_commas, comma, dash, empty, group, joined, quote, quoted_title }
-import punctuate { semicolon, sentence, text, title, verbatim }
+import punctuate { rich_text, semicolon, sentence, text, title, verbatim }
 import ./helpers { fr, uk, us }
 
 test "a sentence's last separator goes, even after a question" {
@@ -49,3 +49,16 @@ test "two periods stay as typed if the first doesn't end a word" {
   words = each("Smith, . .", "Smith . .", "Who?..")
   expect us(sentence([text(words)])) == words
 }
+
+test "only 'n' is exempt from pairing" {
+  expect us(rich_text("Rock 'n' Roll")) == "Rock ’n’ Roll"
+  expect us(rich_text("Rock 'N' Roll")) == "Rock “N” Roll"
+  expect us(rich_text("Rock ’N’ Roll")) == "Rock ’N’ Roll"
+}
+
+test "rich text drops an invisible character with no words" {
+  expect us(rich_text("<i>a\u{200f}</i>\u{200e}")) == "a\u{200f}"
+  expect us(rich_text("<i>et al</i>.\u{200e}")) == "et al."
+}
+
+test "a space between a pair and a mark goes" { expect us(rich_text("<i>a</i> . b")) == "a. b" }
