@@ -1,0 +1,82 @@
+// Words that italic tags cut, which are read as they would be without the tags.
+
+import punctuate { Conventions, american, aside, comma, group, joined, question_mark, quote }
+import punctuate { rich_text, sentence, text }
+import ./helpers { starred }
+
+fn said(typed: Str) -> Text { starred(sentence([rich_text(typed)])) }
+
+fn quoted(typed: Str, conventions: Conventions = american) -> Text {
+  starred(sentence([quote([rich_text(typed)]), comma, text("she said")]), conventions)
+}
+
+fn dated(typed: Str) -> Text { starred(joined(comma, [rich_text(typed), text("1999")])) }
+
+test "a period after an end tag doesn't absorb a comma" {
+  fields = [rich_text("Smith <i>et al</i>."), rich_text("<em>J. Chem. Soc</em>."), text("1999")]
+  expect starred(sentence([joined(comma, fields)])) == "Smith *et al*., *J. Chem. Soc*., 1999."
+  expect dated("<i>Hamlet (1603)</i>.") == "*Hamlet (1603)*., 1999"
+  expect dated("et al<i></i>.") == "et al., 1999"
+}
+
+test "an abbreviation keeps the period after its end tag" {
+  reply = quote([rich_text("Reply to Smith <i>et al</i>.")])
+  expect starred(sentence([reply, comma, text("1999")])) == "“Reply to Smith *et al*.,” 1999."
+  expect starred(sentence([text("is it"), rich_text("<i>Made in U.S.A</i>."), question_mark]))
+    == "Is it *Made in U.S.A*.?"
+  expect starred(sentence([text("it is known"), aside([rich_text("Smith <i>et al</i>.")])]))
+    == "It is known (Smith *et al*.)."
+  expect said("figs, e<i>tc.</i>?") == "Figs, e*tc.*?"
+}
+
+test "a cut abbreviation ends a sentence with one period" {
+  expect said("Smith <i>et al</i>{each(".", "..", ".,", "., .")}") == "Smith *et al*."
+  expect said("Smith <i>et al.</i>.") == "Smith *et al.*"
+}
+
+test "the end of a cut word isn't taken for an abbreviation" {
+  expect quoted("Two <i>Hamlet</i>s.") == "“Two *Hamlet*s,” she said."
+  expect quoted("<i>Google</i>ed.") == "“*Google*ed,” she said."
+  expect quoted("On <i>Hamlet</i>.") == "“On *Hamlet*,” she said."
+}
+
+test "the words before a cut word say whether it's an initial" {
+  expect quoted("Smith, <i>J</i>.") == "“Smith, *J*.,” she said."
+  expect quoted("Plan <i>B</i>.") == "“Plan *B*,” she said."
+  expect quoted("<i>Zea mays</i> <i>L</i>.") == "“*Zea mays* *L*,” she said."
+  expect quoted("'A'; <i>B</i>.") == "“‘A’; *B*.,” she said."
+}
+
+test "a listed abbreviation keeps its period if a tag stands between its words" {
+  latin = Conventions { ..american, abbreviations: ["op. cit."] }
+  expect quoted("See <i>op.</i> cit.", latin) == "“See *op.* cit.,” she said."
+  expect quoted("See op. <i>cit.</i>?", latin) == "“See op. *cit.*?” she said."
+}
+
+test "all the periods that touch a cut word are read with it" {
+  expect said("<i>wait..</i>.") == "*Wait..*."
+  expect said("C#, .<i>NET</i>") == "C#, .*NET*."
+  expect said("<i>Inc.</i>. b") == "*Inc.*. b."
+}
+
+test "a full stop absorbs a comma after a pair that began in its word" {
+  expect starred(group([rich_text("Ham<i>let.</i>"), comma])) == "Ham*let.*"
+  expect starred(group([rich_text("<i>Ham<em>let</em>.</i>"), comma])) == "*Ham*let,"
+}
+
+test "a word that no tag cuts is read by itself" {
+  expect quoted("<i>Zea mays</i> L.") == "“*Zea mays* L.,” she said."
+  expect quoted("Maize—<i>L.</i>") == "“Maize—*L.*,” she said."
+  expect said("un<i>happy days.</i>?") == "Un*happy days*?"
+  expect dated("<i>et al</i> .") == "*et al*. 1999"
+}
+
+test "code and quote marks don't join a word to its period" {
+  expect dated("<i><code>etc</code></i>.") == "*etc*. 1999"
+  expect dated("<i>'etc'</i>.") == "*“etc.”* 1999"
+}
+
+test "a period that's alone in its pair stays, and still counts in its word" {
+  expect quoted("Hamlet<i>.{each("", "<em></em>")}</i>") == "“Hamlet*.*,” she said."
+  expect quoted("A B<i>.</i>Sc.") == "“A B*.*Sc.,” she said."
+}
