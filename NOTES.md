@@ -1,7 +1,9 @@
 # Notes
 
 ## Open questions
-- **Should a word that a tag cuts in two be read as one?** We say no, since each part acts as a `text`. So the period of `<i>et al</i>.` is a `period` piece, which absorbs a comma piece after it, and the `s.` of `<i>Beatle</i>s.` looks like an initial.
+- **Is a cut word read without all the tags before it, or just without its own?** We say all, back to the nearest quote pair or code. So `<i>Plan</i> <i>B</i>.` ends in a full stop, but so does `<i>Zea mays</i> <i>L</i>.`, unlike `<i>Zea mays</i> L.`
+- **Should a second period after an end tag stay, if more words follow?** We say yes, since it does without the tags. So `<i>Acme Inc.</i>. Next` keeps both.
+- **Does a lone period between a pair and an italic word belong to that word?** We say no, since `<i>Java</i> .<i>NET</i>` is settled below. So `"Java" .<i>NET</i>` gives `“Java.”NET` in American, though without the tags it's `“Java” .NET`.
 
 ## Rules that must always hold
 1. Every quote mark or bracket that the package opens is closed by its own partner, innermost first, at every depth.
@@ -17,6 +19,8 @@
 11. Rich text loses and reorders none of my words. Only paired quote marks and tags, apostrophes, and the marks, spaces and capitals that the other rules govern may change.
 12. A mark or tag typed in one rich text never pairs with anything outside it.
 13. Rich text with no quote mark, apostrophe or tag acts just as a title's words do.
+14. An abbreviation that's known by the locale's list or its shape keeps its period, wherever italic tags cut it.
+15. Italic tags inside a word, or between it and its period, change no mark.
 
 ## Other rules
 - A mark is dropped if there are no words before it in its quotation, aside or sentence, or in the whole text. Any mark but `?` and `!` is also dropped if only empty pieces come before it in its row.
@@ -42,6 +46,9 @@ In rich text:
 - The spaces beside a pair or code become one. It's U+00A0 if any of them was U+00A0, U+2007 or U+202F.
 - A run of marks that a `text` keeps as words touches a pair as a `glued` text would. So `<i>Quoi</i>?!` gets no French space, and `<i>Inc.</i>., b` keeps both periods.
 - A period that stays because more of its rich text follows also absorbs a weaker mark beside it: `"Go.," he said` gives `“Go.” he said`. It gives way to one further out: `"Go.", he said` gives `“Go,” he said`.
+- A word that tags can cut runs up to a space, a quote pair, code, `—`, `–`, `…` or one of `,;:?!`. So `R&<i>D</i>.` and `<i>(ed.)</i>.` are cut words, and so is `al<i></i>.`, but the period of `<i>Who?</i>.` is a piece.
+- A period that's all there is to see in its pair stays, even beside an empty pair. It still counts in its word, so `B<i>.</i>Sc.` is an abbreviation.
+- An end tag after a word's other marks still acts as the end of an `italic` piece, so a comma piece replaces the colon of `Ham<i>let:</i>`. The same goes for the full stop of a word that's wholly inside the pair.
 - An empty pair is a blank field, and so is `<code></code>`. So `a, <i></i>` and `<i></i>, a` both give `a`.
 - A pair holds only marks even if spaces or invisible characters are among them, but not if it holds another pair or code. So `«<i></i>, <i></i>»` is empty.
 

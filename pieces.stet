@@ -5,7 +5,7 @@ part proofs/pieces
 import ./marks { Mark }
 import ./stretches { Given, given_in }
 import ./tokens { Enclosure, Joint, Token, WordKind, Words, ends_in_separator, is_anchored }
-import ./tokens { left_open, tones_in, verbatim_in, words_in, without_last_separators }
+import ./tokens { Passage, left_open, tones_in, verbatim_in, words_in, without_last_separators }
 
 // Part of a text. It belongs to no locale, so one piece can be rendered in several.
 pub type Piece {
@@ -175,7 +175,14 @@ internal fn Piece.run_on(edit self, joint: Joint?) {
   require not @is_empty()
 
   if joint is some(kind) { @add_joint(kind) }
-  @body.push(:seam)
+  if joint is not some(:cut) { @body.push(:seam) }
+}
+
+// Says that the period that ends the last words is to be judged by this passage.
+internal fn Piece.end_passage(edit self, take passage: Passage) {
+  require not @is_empty()
+
+  @body.push(:passage(passage))
 }
 
 // Returns the piece with no mark but a ? or ! ahead of its words.

@@ -82,6 +82,7 @@ pub fn settle(tokens: [Token], conventions: Conventions) -> List<Token> {
       :remark_end(mark) => if words_follow(tokens[at + 1..]) { pile.add(mark, conventions) }
       :joint(_) => out.push(token)
       :seam => is_at_seam = true
+      :passage(_) => {}
       :close(enclosure) => {
         _ = open.pop() else panic("a piece closes only what it opened")
         pile.close(enclosure)
@@ -140,14 +141,14 @@ fn pile_after(
 
 // Returns true if the words before `after` are the last of a quotation, a sentence or the whole
 // text.
-fn are_last_words(after: [Token]) -> Bool {
+pub fn are_last_words(after: [Token]) -> Bool {
   claim result == ends_here(after)
 
   for token in after {
     match token {
       :words(_) | :open(_) | :close(:aside) => return false
       :close(:quote | :exact_quote | :sentence) => return true
-      :mark(_) | :remark_end(_) | :joint(_) | :seam | :close(:italic | :remark) => {}
+      :mark(_) | :remark_end(_) | :joint(_) | :seam | :passage(_) | :close(:italic | :remark) => {}
     }
   }
 
@@ -157,7 +158,12 @@ fn are_last_words(after: [Token]) -> Bool {
 // Returns true if more words come before anything but italics closes.
 fn words_follow(rest: [Token]) -> Bool {
   next = rest.first_where(
-    token => token is not :mark(_) | :remark_end(_) | :joint(_) | :seam | :close(:italic)
+    token => token is not :mark(_)
+      | :remark_end(_)
+      | :joint(_)
+      | :seam
+      | :passage(_)
+      | :close(:italic)
   )
   next is some(:words(_) | :open(_))
 }

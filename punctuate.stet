@@ -6,12 +6,13 @@ pub module
 import unicode
 import ./conventions as locale
 import ./ignorable { ignorables_in }
+import ./passages { with_periods_read }
 import ./pieces { enclose, join, of_mark, of_marks, of_words, set_off }
 import ./piles { settle }
 import ./prose
 import ./rich
 import ./stretches
-import ./tokens { WordKind, Words }
+import ./tokens { Token, WordKind, Words }
 import ./typed
 import ./typeset { typeset }
 
@@ -190,7 +191,13 @@ pub fn render(piece: Piece, conventions: Conventions) -> Prose {
   }
 
   proof stretches.last_stretch_has_no_separator(piece.tokens())
-  Prose { spans: typeset(settle(piece.tokens(), conventions), conventions) }
+  tokens: [Token] = if piece.tokens().any(token => token is :passage(_)) {
+    with_periods_read(piece.tokens(), conventions.abbreviations)
+  } else {
+    piece.tokens()
+  }
+
+  Prose { spans: typeset(settle(tokens, conventions), conventions) }
 }
 
 internal fn read_words(source: Str, kind: WordKind) -> Piece {

@@ -2,14 +2,18 @@
 // them.
 
 import unicode
+import ./fragments { Cut, Fragment, fragments_of }
+import ./ignorable { ignorables_in, without_ignorables }
 import ./pairing { parts_of }
+import ./pieces { of_marks, of_words }
 import ./punctuate { Piece, group, italic, quote, read_words, text, verbatim }
-import ./tokens { Joint }
+import ./tokens { Joint, Words }
 import ./typed { is_invisible }
 
 // What was typed between two pieces. Where gaps meet, the one that's lower in the table is kept.
 table Gap  | joint: Joint? {
   touching | :no_space
+  in_word  | :cut
   space    | none
   no_break | :no_break
 }
@@ -17,8 +21,6 @@ table Gap  | joint: Joint? {
 // What has come so far of the whole text, or of the inside of a pair.
 type Row {
   pieces: List<Piece> = [],
-  // What has been typed since the last piece.
-  unread: Text = "",
   // The last piece that has words.
   words_at: Size? = none,
   // The gaps before the first words, and after the last. With no words, there's only the last.
@@ -28,20 +30,12 @@ type Row {
 
 pub fn piece_of(source: Str) -> Piece {
   var row = Row {}, outer = List<Row>()
-  for part in parts_of(source) {
+  for fragment in fragments_of(parts_of(source)) {
+    row.add_fragment(fragment)
+    part = fragment.next else break
     match part.kind {
-      :words | :tag | :quote_mark => row.unread.add(part.typed)
-      :apostrophe => row.unread.add("’")
-      :code => {
-        row.end_words()
-        row.add(:touching, verbatim(part.code()), :touching)
-      }
-      :opening(_) => {
-        row.end_words()
-        outer.push(replace(edit row, Row {}))
-      }
+      :opening(_) => outer.push(replace(edit row, Row {}))
       :closing(markup) => {
-        row.end_pair()
         inner = replace(edit row, outer.pop() else panic("a pair opens before it closes"))
         if markup.is_italic {
           row.add(inner.first_gap, italic(take inner.pieces), inner.last_gap)
@@ -49,37 +43,64 @@ pub fn piece_of(source: Str) -> Piece {
           row.add(:touching, quote(take inner.pieces), :touching)
         }
       }
+      else => row.add(:touching, verbatim(part.code()), :touching)
     }
   }
 
-  row.end_words()
   group(take row.pieces)
 }
 
-fn Row.end_pair(edit self) {
-  if @pieces.is_empty() and typed.is_only_marks(@unread) {
-    marks = replace(edit @unread, "")
-    @add(gap_at_start(marks), verbatim(typed.without_outer_spaces(marks)), gap_at_end(marks))
-  } else {
-    @end_words()
-  }
-}
-
-// Makes a piece of what's unread.
-fn Row.end_words(edit self) {
-  words = replace(edit @unread, "")
-  after = gap_at_end(words)
+fn Row.add_fragment(edit self, fragment: Fragment) {
+  words = fragment.typed
   if words.chars.all(is_invisible) {
     // This is only a gap. As a piece it would be a blank field, and could drop a separator.
-    @last_gap = @last_gap.merged(after)
-  } else if @pieces.is_empty() {
-    @add(gap_at_start(words), read_words(words, :ordinary), after)
-  } else {
-    // Marks at the start go with the earlier words, so the gap that counts is the one after them.
-    start = typed.split_leading_marks(words).0
-    if @words_at is not none and not start.chars.all(is_invisible) { @last_gap = :touching }
-    @add(gap_at_end(start), text(words), after)
+    @last_gap = @last_gap.merged(gap_at_end(words))
+    return
   }
+
+  var before = gap_at_start(words)
+  if fragment.cut is some(cut) and cut.continues_word {
+    // With no words, it has just a second period, which is a piece.
+    if cut.end > 0 { before = :in_word }
+  } else if fragment.follows_piece {
+    // Marks at the start go with the earlier words, so the gap that counts is the one after them.
+    start = words[..fragment.cut?.start else typed.split_leading_marks(words).0.size]
+    if @words_at is not none and not start.chars.all(is_invisible) { @last_gap = :touching }
+    before = gap_at_end(start)
+  }
+
+  var piece = read_fragment(fragment)
+  if fragment.passage is some(passage) { piece.end_passage(passage) }
+  @add(before, piece, gap_at_end(words))
+}
+
+fn read_fragment(fragment: Fragment) -> Piece {
+  words = fragment.typed
+  fills_pair = not fragment.follows_piece and fragment.next?.kind is some(:closing(_))
+  if fills_pair and typed.is_only_marks(words) {
+    return verbatim(typed.without_outer_spaces(words))
+  }
+
+  if fragment.cut is some(cut) { return read_cut(fragment, cut) }
+  if fragment.follows_piece { text(words) } else { read_words(words, :ordinary) }
+}
+
+fn read_cut(fragment: Fragment, cut: Cut) -> Piece {
+  start = fragment.typed[..cut.start]
+  end = fragment.typed[cut.end..]
+  var words = typed.without_first_spaces(ignorables_in(start) + fragment.typed[cut.start..cut.end])
+    + ignorables_in(end)
+
+  // Invisible characters go from beside what a `text` would take for only marks.
+  if fragment.follows_piece and text(fragment.typed).is_empty() {
+    words = without_ignorables(words)
+  }
+
+  var row = List<Piece>()
+  if typed.is_only_marks(start) { row.push(of_marks(typed.marks_in(start))) }
+  if cut.start < cut.end { row.push(of_words(Words { text: words, kind: :ordinary })) }
+  if typed.is_only_marks(end) { row.push(of_marks(typed.marks_in(end))) }
+  group(row)
 }
 
 fn Row.add(edit self, before: Gap, take piece: Piece, after: Gap) {

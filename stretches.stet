@@ -38,7 +38,7 @@ pub spec fn Given.then(self, token: Token) -> Given {
     }
     :close(enclosure) => Given { ..self, closed: @closed + [enclosure] }
     :words(_) | :open(_) => Given { ..self, has_more: true }
-    :joint(_) | :seam => self
+    :joint(_) | :seam | :passage(_) => self
   }
 }
 

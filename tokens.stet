@@ -11,18 +11,24 @@ pub type WordKind = ordinary | abbreviation | verbatim
 // A run of the caller's text, which may have spaces in it.
 pub data Words { text: Text, kind: WordKind }
 
-// What takes the place of the space before the next words.
-pub type Joint = no_break | no_space
+// The words of a rich text since its last quote pair or code, without their italic tags.
+pub data Passage { text: Text, ends_in_cut_word: Bool }
+
+// What takes the place of the space before the next words. At a `cut`, which has no space, an
+// italic tag was typed in the middle of a word.
+pub type Joint = no_break | no_space | cut
 
 // A `close` ends the innermost enclosure that's open. A `remark_end` is the mark that the package
 // puts after a remark, which the caller didn't ask for as such. A `seam` says that the words before
-// and after it were typed in one rich text.
+// and after it were typed in one rich text. A `passage` follows its last words and their marks, if
+// those words end in a period.
 pub type Token =
   | words(Words)
   | mark(Mark)
   | remark_end(Mark)
   | joint(Joint)
   | seam
+  | passage(Passage)
   | open(Enclosure)
   | close(Enclosure)
 

@@ -55,12 +55,14 @@ pub fn split_trailing_marks(text: Str) -> (Text, List<Mark>) {
     result.0 == without_first_spaces(text) and result.1.is_empty()
   }
 
-  words = without_separators(without_period_pieces(text))
+  words = without_trailing_marks(text)
   end = text[words.size..]
   if end.is_empty() { return (without_first_spaces(words), []) }
 
   (without_first_spaces(words) + ignorables_in(end), marks_in(end))
 }
+
+pub fn without_trailing_marks(text: Str) -> Str { without_separators(without_period_pieces(text)) }
 
 // Returns the text without the spaces before its first visible character.
 pub fn without_first_spaces(text: Str) -> Text {
@@ -166,6 +168,12 @@ pub fn without_full_stop(text: Str, abbreviations: [Text]) -> Text? {
   words + ignorables_in(text[words.size..])
 }
 
+// Returns the text without its last period and the spaces around that, if it ends in one.
+pub fn without_last_period(text: Str) -> Text? {
+  words = trim_end(try trim_end(text).strip_suffix("."))
+  words + ignorables_in(text[words.size..])
+}
+
 // Returns true if the text ends with an abbreviation, however each encodes its accents, and
 // whatever ignorable characters are at its edges.
 fn ends_with_respelled(text: Str, abbreviations: [Text]) -> Bool {
@@ -198,6 +206,11 @@ fn is_in_abbreviation(c: Char) -> Bool { c is '.' or is_in_word(c) }
 // A combining accent or a soft hyphen doesn't end a word.
 pub fn is_in_word(c: Char) -> Bool {
   unicode.is_letter(c) or c is '\u{ad}' or unicode.category(c) is :nonspacing_mark | :spacing_mark
+}
+
+// A word that a tag can cut runs up to a space, a dash, an ellipsis or any mark but a period.
+pub fn is_in_unbroken_word(c: Char) -> Bool {
+  c is '.' or not (c.is_space() or counts_as(c) is not none)
 }
 
 // Matches "U.S.", "e.g." and "Ph.D.", but not "example.com.".

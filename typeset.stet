@@ -50,7 +50,7 @@ pub fn typeset(tokens: [Token], conventions: Conventions) -> List<Span> {
       :words(words) => setter.write_words(words, conventions)
       :mark(mark) | :remark_end(mark) => setter.write_mark(mark, conventions)
       :joint(joint) => setter.joint = joint
-      :seam => {}
+      :seam | :passage(_) => {}
       :open(enclosure) => setter.open(enclosure, conventions)
       :close(_) => setter.close(conventions)
     }
@@ -144,7 +144,7 @@ fn Typesetter.start_word(edit self, rest: [Token], conventions: Conventions) {
       @write_space(space_for_typed_mark(rest, conventions) else space)
     }
     some(:no_break) => if usual is not none { @write_space(no_break_space) }
-    some(:no_space) => {}
+    some(:no_space | :cut) => {}
   }
 }
 

@@ -55,7 +55,7 @@ fn draw_text(edit rng: random.Rng, lead: Str) -> (Text, Tagged) {
     atoms[atoms.size - 1].push_char(c)
   }
 
-  (atoms.join(""), with_tags(edit rng, atoms, 0, atoms.size, 0))
+  (atoms.join(""), with_tags(edit rng, atoms, 0, atoms.size, rng.below(3)))
 }
 
 fn draw_conventions(edit rng: random.Rng) -> Conventions {

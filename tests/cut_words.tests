@@ -27,11 +27,13 @@ test "an abbreviation keeps the period after its end tag" {
   expect starred(sentence([text("it is known"), aside([rich_text("Smith <i>et al</i>.")])]))
     == "It is known (Smith *et al*.)."
   expect said("figs, e<i>tc.</i>?") == "Figs, e*tc.*?"
+  expect said("figs, e<i>tc.\u{200e}</i>?") == "Figs, e*tc.\u{200e}*?"
 }
 
 test "a cut abbreviation ends a sentence with one period" {
   expect said("Smith <i>et al</i>{each(".", "..", ".,", "., .")}") == "Smith *et al*."
   expect said("Smith <i>et al.</i>.") == "Smith *et al.*"
+  expect said("done.<i>\u{200e}</i>.") == "Done."
 }
 
 test "the end of a cut word isn't taken for an abbreviation" {
@@ -42,7 +44,7 @@ test "the end of a cut word isn't taken for an abbreviation" {
 
 test "the words before a cut word say whether it's an initial" {
   expect quoted("Smith, <i>J</i>.") == "“Smith, *J*.,” she said."
-  expect quoted("Plan <i>B</i>.") == "“Plan *B*,” she said."
+  expect quoted("Plan <i>B{each("", ".")}</i>.") == "“Plan *B*,” she said."
   expect quoted("<i>Zea mays</i> <i>L</i>.") == "“*Zea mays* *L*,” she said."
   expect quoted("'A'; <i>B</i>.") == "“‘A’; *B*.,” she said."
 }

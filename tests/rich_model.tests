@@ -84,6 +84,31 @@ fn draw_neighbor(edit rng: random.Rng) -> Outline {
   pick(edit rng, [plain, sign, :nothing, :wrap(:group, [sign, plain]), :wrap(:aside, [plain])])
 }
 
+fn has_cut_word_with_period(typed: Str) -> Bool {
+  var text = typed.replace("\u{200e}", "")
+  for exact in Exact.all { text = text.replace("<code>{exact_text(exact)}</code>", " ") }
+  for tag in ["<i>", "</i>", "<em>", "</em>"] { text = text.replace(tag, "|") }
+  for c in "\u{a0}“”,;:?!…–".chars { text = text.replace("{c}", " ") }
+  text.words().any(
+    word => word.trim_chars("|").has('|')
+      and word.has('.')
+      and word.bytes.any(byte => byte.is_letter())
+  )
+}
+
+// Returns the letters, quote marks and brackets, with a star before each that's in italics.
+fn skeleton(spans: [Text]) -> Text {
+  var kept = ""
+  for span in spans {
+    star = if span.starts_with("*") { "*" } else { "" }
+    for c in span.chars {
+      if not "* ~^,;:.?!—–".contains("{c}") { kept.add("{star}{c}") }
+    }
+  }
+
+  kept
+}
+
 test "rich text among other pieces is rendered as the model says" (seed: u64) {
   var rng = random.new(seed)
   for _ in 0..20 {
@@ -96,6 +121,13 @@ test "rich text among other pieces is rendered as the model says" (seed: u64) {
 
     piece = wrap(outer, [build(before), wrap(inner, [rich_text(rich.typed)]), build(after)])
     items = wrapped(outer, [flatten(before), wrapped(inner, [rich.items]), flatten(after)])
-    expect (rich.typed, found(piece, style)) == (rich.typed, expected(without_edges(items), style))
+    spans = found(piece, style)
+    modeled = expected(without_edges(items), style)
+    if has_cut_word_with_period(rich.typed) {
+      // Its marks are those of the text without the tags, which cut_model.tests checks.
+      expect (rich.typed, skeleton(spans)) == (rich.typed, skeleton(modeled))
+    } else {
+      expect (rich.typed, spans) == (rich.typed, modeled)
+    }
   }
 }

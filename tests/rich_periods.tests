@@ -25,7 +25,7 @@ test "it still meets other marks by the old rules" {
   expect said("'Inc.,' he said") == "“Inc.,” he said."
 }
 
-test "a period after an end tag is a piece" {
-  expect starred(joined(comma, [rich_text("<i>et al</i>."), text("x")])) == "*et al*. x"
+test "a word's period is its own, on either side of an end tag" {
+  expect starred(joined(comma, [rich_text("<i>et al</i>."), text("x")])) == "*et al*., x"
   expect starred(joined(comma, [rich_text("<i>et al.</i>"), text("x")])) == "*et al.*, x"
 }

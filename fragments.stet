@@ -1,0 +1,122 @@
+// Gathers the text between the pairs and code of a rich text, and finds the words that italic tags
+// cut. A passage is a run of these fragments with only italic tags between them.
+
+import unicode
+import ./ignorable { first_seen, last_seen }
+import ./pairing { Part }
+import ./tokens { Passage }
+import ./typed { is_in_unbroken_word, is_invisible, is_only_marks, split_leading_marks }
+import ./typed { without_trailing_marks }
+
+pub data Fragment {
+  typed: Text = "",
+  // Whether code or a whole pair comes before it, so that marks at its start go with that.
+  follows_piece: Bool = false,
+  // The code or the end of a pair that comes after it.
+  next: Part? = none,
+  cut: Cut? = none,
+  // Its passage, if it has the last words of that and they end in a period.
+  passage: Passage? = none,
+}
+
+// How to read a fragment that has part of a cut word. Its words run from `start` to `end`, and the
+// marks outside those are pieces.
+pub data Cut { continues_word: Bool, start: Size, end: Size }
+
+// The last fragment of a passage that has words, where those end, and whether the last is cut.
+type LastWords { at: Size, end: Size, is_cut: Bool }
+
+pub fn fragments_of(parts: [Part]) -> List<Fragment> {
+  var fragments: List<Fragment> = [Fragment {}], passage_at = 0
+  for part in parts {
+    last = fragments.size - 1
+    match part.kind {
+      :words | :tag | :quote_mark => fragments[last].typed.add(part.typed)
+      :apostrophe => fragments[last].typed.add("’")
+      :code | :opening(_) | :closing(_) => {
+        if not is_italic_tag(part) {
+          read_passage(edit fragments[passage_at..])
+          passage_at = fragments.size
+        }
+
+        fragments[last].next = part
+        fragments.push(Fragment { follows_piece: part.kind is not :opening(_) })
+      }
+    }
+  }
+
+  read_passage(edit fragments[passage_at..])
+  fragments
+}
+
+fn is_italic_tag(part: Part) -> Bool {
+  part.kind is :opening(markup) | :closing(markup) and markup.is_italic
+}
+
+// Fills in `cut` and `passage`. Positions here are in the passage's text, which has no tags.
+fn read_passage(edit fragments: [Fragment]) {
+  if fragments.size == 1 { return }
+
+  var text = ""
+  text.reserve(fragments.sum(fragment => fragment.typed.size))
+  for fragment in fragments { text.add(fragment.typed) }
+  words_end = without_trailing_marks(text).size
+
+  var to = 0, is_cut = false, last: LastWords? = none
+  for at, edit fragment in fragments {
+    from = to
+    to += fragment.typed.size
+    if fragment.typed.chars.all(is_invisible) { continue }
+
+    continues_word = is_cut
+    is_cut = fragment.is_cut_from(text[to..], continues_word)
+    var end = if is_cut { to } else { from + without_trailing_marks(fragment.typed).size }
+    if continues_word {
+      // A cut word keeps all its periods, but for those that are pieces at the end of the passage.
+      word_end = from + first_word(fragment.typed).size
+      kept = words_end.clamp(from, word_end)
+      if not is_cut { end = max(without_trailing_marks(text[..to]).size, kept) }
+      fragment.cut = Cut { continues_word, start: 0, end: end - from }
+      if end > from {
+        last = LastWords { at, end, is_cut: is_cut or end <= word_end }
+      }
+
+      continue
+    }
+
+    if is_cut {
+      start = fragment.leading_size(text[from..to + first_word(text[to..]).size])
+      fragment.cut = Cut { continues_word, start, end: end - from }
+    }
+
+    if not is_only_marks(fragment.typed) { last = LastWords { at, end, is_cut } }
+  }
+
+  // As with no tags, a cut word has no full stop if even a ? follows it in a later fragment.
+  if last is some(words) and last_seen(text[..words.end]) == '.' {
+    end = if words.is_cut { words_end } else { words.end }
+    start = fragments[0].leading_size(text)
+    fragments[words.at].passage = Passage { text: text[start..end], ends_in_cut_word: words.is_cut }
+  }
+}
+
+// Returns the size of the marks that are pieces at the start of `text`, which begins with this
+// fragment.
+fn Fragment.leading_size(self, text: Str) -> Size {
+  if @follows_piece { split_leading_marks(text).0.size } else { 0 }
+}
+
+// Returns true if the fragment ends in the middle of a word, counting the periods that touch it.
+fn Fragment.is_cut_from(self, after: Str, continues_word: Bool) -> Bool {
+  (before, word) = unicode.split_suffix_where(@typed, is_in_unbroken_word)
+  next = first_seen(after) else return false
+  if last_seen(word) is none or not is_in_unbroken_word(next) { return false }
+  if continues_word and before.is_empty() { return true }
+  if word.chars.any(c => c is not '.' and not is_invisible(c)) { return true }
+
+  // Periods can begin a word, as in ".NET", but a lone one goes with the piece before it.
+  is_lone = is_only_marks(@typed) and typed.marks_in(@typed).size == 1
+  next is not '.' and not (is_lone and @follows_piece)
+}
+
+fn first_word(text: Str) -> Str { unicode.split_prefix_where(text, is_in_unbroken_word).0 }
