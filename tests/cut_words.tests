@@ -1,7 +1,7 @@
 // Words that italic tags cut, which are read as they would be without the tags.
 
 import punctuate { Conventions, american, aside, comma, group, joined, question_mark, quote }
-import punctuate { rich_text, sentence, text }
+import punctuate { SpecialCapital, glued, rich_text, sentence, text }
 import ./helpers { starred }
 
 fn said(typed: Str) -> Text { starred(sentence([rich_text(typed)])) }
@@ -81,4 +81,28 @@ test "code and quote marks don't join a word to its period" {
 test "a period that's alone in its pair stays, and still counts in its word" {
   expect quoted("Hamlet<i>.{each("", "<em></em>")}</i>") == "“Hamlet*.*,” she said."
   expect quoted("A B<i>.</i>Sc.") == "“A B*.*Sc.,” she said."
+}
+
+test "a cut word gets no capital if it has its own" {
+  expect said("<i>p</i>H of soil") == "*p*H of soil."
+  expect said("m<i>RNA</i> decay") == "m*RNA* decay."
+  expect said("s<i>i</i><i></i>RNA") == "s*i*RNA."
+}
+
+test "any other cut word gets a capital" {
+  expect said("<i>un</i>happy days") == "*Un*happy days."
+  expect said("<i>anti</i>-Semitism") == "*Anti*-Semitism."
+  expect said("<i>’</i>tis") == "*’*Tis."
+}
+
+test "a capital in code, or in another piece, isn't the word's own" {
+  expect said("<i>p</i><code>H</code>") == "*P*H."
+  expect starred(sentence([glued([rich_text("<i>p</i>"), rich_text("H")])])) == "*P*H."
+}
+
+test "a special capital is shared out among the parts of a cut word, if it has enough letters" {
+  (capital, shown) = each(("IJ", "*I*Js."), ("IJJ", "*I*JJs."), ("Ĳ", "*I*js."))
+  dutch = Conventions { ..american, special_capitals: [SpecialCapital { small: "ij", capital }] }
+  expect starred(sentence([rich_text("<i>i</i>js")]), dutch) == shown
+  expect starred(sentence([rich_text("<i>i</i>k ja")]), dutch) == "*I*k ja."
 }
