@@ -1,7 +1,7 @@
 // Puts italic tags into a word at random, and compares the result with that of the text without
 // them.
 
-import punctuate { Conventions, Piece, Span, render, rich_text }
+import punctuate { Conventions, Piece, Span, SpecialCapital, render, rich_text }
 import random
 import unicode
 import ./helpers { pick }
@@ -15,7 +15,7 @@ const frames: List<(Text, Text)> = [("", ""), ("", ""), ("«", "»"), ("«", "»
 
 const words = """
   al etc Ibid usw e\u{301}d cit 12ff U.S.A e.g B.Sc J J.-P hamlets googled lear’s R&D C++ (ed.) a.com
-  .NET so\u{ad}p
+  .NET so\u{ad}p pH siRNA e\u{301}Bay anti-Tau ijs dzsem ’tis
   """
 
 // `slanted` has the characters without the tags, and says of each whether it's in italics.
@@ -60,7 +60,11 @@ fn draw_text(edit rng: random.Rng, lead: Str) -> (Text, Tagged) {
 
 fn draw_conventions(edit rng: random.Rng) -> Conventions {
   usual = conventions_of(pick(edit rng, Locale.all))
-  Conventions { ..usual, abbreviations: usual.abbreviations + ["op. cit."] }
+  special_capitals: List<SpecialCapital> = [
+    SpecialCapital { small: "ij", capital: "IJ" },
+    SpecialCapital { small: "dzs", capital: "DZS" },
+  ]
+  Conventions { ..usual, abbreviations: usual.abbreviations + ["op. cit."], special_capitals }
 }
 
 // Puts the piece among others, which depend only on the seed.
@@ -77,7 +81,7 @@ fn surrounded(take piece: Piece, seed: u64) -> Piece {
   wrap(pick(edit rng, [Wrapper.sentence, :group]), row)
 }
 
-test "tags in a word change no mark or space" (seed: u64) {
+test "tags in a word change no mark, capital or space" (seed: u64) {
   var rng = random.new(seed)
   for _ in 0..100 {
     (plain, tagged) = draw_text(edit rng, pick(edit rng, leads))
@@ -92,7 +96,7 @@ test "tags in a word change no mark or space" (seed: u64) {
 
     found = render(surrounded(rich_text(typed), place), conventions)
     expected = render(surrounded(rich_text(start + plain + tail), place), conventions)
-    expect (typed, unicode.lower(found.text())) == (typed, unicode.lower(expected.text()))
+    expect (typed, found.text()) == (typed, expected.text())
     expect found.spans.all(span => span.text != "")
   }
 }
