@@ -20,7 +20,7 @@
 12. A mark or tag typed in one rich text never pairs with anything outside it.
 13. Rich text with no quote mark, apostrophe or tag acts just as a title's words do.
 14. An abbreviation that's known by the locale's list or its shape keeps its period, wherever italic tags cut it.
-15. Italic tags inside a word, or between it and its period, change no mark.
+15. Italic tags inside a word, or between it and its period, change no mark and no capital.
 
 ## Other rules
 - A mark is dropped if there are no words before it in its quotation, aside or sentence, or in the whole text. Any mark but `?` and `!` is also dropped if only empty pieces come before it in its row.
@@ -49,6 +49,7 @@ In rich text:
 - A word that tags can cut runs up to a space, a quote pair, code, `—`, `–`, `…` or one of `,;:?!`. So `R&<i>D</i>.` and `<i>(ed.)</i>.` are cut words, and so is `al<i></i>.`, but the period of `<i>Who?</i>.` is a piece.
 - A period that's all there is to see in its pair stays, even beside an empty pair. It still counts in its word, so `B<i>.</i>Sc.` is an abbreviation.
 - An end tag after a word's other marks still acts as the end of an `italic` piece, so a comma piece replaces the colon of `Ham<i>let:</i>`. The same goes for the full stop of a word that's wholly inside the pair.
+- A locale's special capital is shared out letter by letter among the parts of a cut word, as in the Dutch `<i>I</i>Js`. If it has too few letters for that, or replaces a period, one that a tag cuts isn't used.
 - An empty pair is a blank field, and so is `<code></code>`. So `a, <i></i>` and `<i></i>, a` both give `a`.
 - A pair holds only marks even if spaces or invisible characters are among them, but not if it holds another pair or code. So `«<i></i>, <i></i>»` is empty.
 

@@ -83,7 +83,7 @@ Rules 3 and 5 look past italic tags and invisible characters. Then:
 7. A typed period isn't dropped just because more words of the same rich text follow, as in `He said “Go.” She left.` It still gives way to other marks.
 8. What touched a pair still touches it. A space beside one stays, and a nonbreaking one stays nonbreaking. A space just inside an italic tag counts as outside it, and one just inside quote marks goes.
 9. A pair with nothing visible inside is an empty piece. One that holds only marks from `,;:.?!` holds them verbatim.
-10. A word that italic tags cut is read as one word, with any periods that touch it. Whether its period stays, and what that absorbs or stands in for, are as they would be without the tags. So `Smith <i>et al</i>.` keeps its period, and a comma after it. Each letter and period is still in or out of italics as it was typed.
+10. A word that italic tags cut is read as one word, with any periods that touch it. Whether its period stays, what that absorbs or stands in for, and whether the word gets a capital are as they would be without the tags. So `Smith <i>et al</i>.` keeps its period and a comma after it, and `<i>p</i>H` gets no capital. Each letter and period is still in or out of italics as it was typed.
 11. A word that no tag cuts is read apart from what's before the last tag, so `<i>Zea mays</i> L.` ends in an initial. But a listed abbreviation of several words is found across tags, as in `<i>op.</i> cit.`
 
 Pairing is a guess, which has these limits:

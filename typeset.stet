@@ -1,6 +1,6 @@
 // Turns tokens into spans, by choosing each enclosure's marks and putting in the spaces.
 
-import ./capitals { can_open_sentence, capitalized }
+import ./capitals { Respelling, can_open_sentence, capitalized }
 import ./conventions { Conventions, Pair, no_break_space }
 import ./ignorable { last_seen }
 import ./marks { Mark }
@@ -20,6 +20,7 @@ type Typesetter {
   aside_depth: Size = 0,
   is_italic: Bool = false,
   needs_capital: Bool = false,
+  respelling: Respelling? = none,
   // What to write before the next words or opening mark.
   next_space: Char? = none,
   joint: Joint? = none,
@@ -47,7 +48,7 @@ pub fn typeset(tokens: [Token], conventions: Conventions) -> List<Span> {
 
     if token is :words(_) | :open(_) { setter.start_word(tokens[at..], conventions) }
     match token {
-      :words(words) => setter.write_words(words, conventions)
+      :words(words) => setter.write_words(words, tokens[at + 1..], conventions)
       :mark(mark) | :remark_end(mark) => setter.write_mark(mark, conventions)
       :joint(joint) => setter.joint = joint
       :seam | :passage(_) => {}
@@ -59,23 +60,57 @@ pub fn typeset(tokens: [Token], conventions: Conventions) -> List<Span> {
   setter.spans
 }
 
-fn Typesetter.write_words(edit self, words: Words, conventions: Conventions) {
+fn Typesetter.write_words(edit self, words: Words, after: [Token], conventions: Conventions) {
   match words.kind {
     :verbatim => {
       @write(words.text, :verbatim)
+      @needs_capital = false
       @next_space = ' '
     }
     :ordinary | :abbreviation => {
-      cased = if @needs_capital { capitalized(words.text, conventions) } else { words.text }
+      cased = @with_due_capital(words.text, after, conventions)
       @write(with_required_spaces(cased, conventions), :words)
       @next_space = space_after_text(words.text, conventions) else ' '
     }
   }
+}
 
+fn Typesetter.with_due_capital(
+  edit self,
+  text: Str,
+  after: [Token],
+  conventions: Conventions,
+) -> Text {
   // After a text of only opening marks, the capital waits for words that come straight after it.
-  if words.kind is :verbatim or not words.text.chars.all(can_open_sentence) {
-    @needs_capital = false
+  (cased, left) = if @needs_capital and not text.chars.all(can_open_sentence) {
+    capitalized(text, rest_of_word(after), conventions)
+  } else if @respelling is some(respelling) {
+    respelling.applied_to(text)
+  } else {
+    return text
   }
+
+  @needs_capital = false
+  @respelling = left
+  cased
+}
+
+// Returns what italic tags cut off from the words before `after`, up to any that's verbatim.
+fn rest_of_word(after: [Token]) -> Text {
+  var rest = "", is_at_cut = false
+  for token in after {
+    match token {
+      :open(:italic) | :close(:italic) => {}
+      :joint(:cut) => is_at_cut = true
+      :words(words) if is_at_cut and words.kind is not :verbatim => {
+        rest.add(words.text)
+        is_at_cut = false
+      }
+      else => break
+    }
+  }
+
+  rest
 }
 
 fn Typesetter.write_mark(edit self, mark: Mark, conventions: Conventions) {
@@ -123,7 +158,7 @@ fn Typesetter.close(edit self, conventions: Conventions) {
     :sentence | :remark => {}
   }
 
-  @needs_capital = false
+  if @joint is not some(:cut) { @needs_capital = false }
   if frame.pair is some(marks) {
     @write_space(conventions.space_before.get(marks.close))
     @write("{marks.close}", :closing(marks))
