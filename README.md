@@ -104,8 +104,9 @@ These hold for any piece and any conventions, whenever the call returns.
 - `group`, `joined`, `tied` and `glued` keep every `?` and `!` piece of any row, in order. If the row has a blank piece and no words, they keep no other mark.
 - In the rule for where a mark goes, only a comma or a period moves, never across a bracket, and never into a quotation that's all verbatim. Telling which quotations those are, and writing the mark where the rule says, are only tested.
 - The first step of `rich_text` cuts a text into words, marks, tags and code. It loses and moves nothing, takes only quote marks and italic tags for the ends of a pair, and only `'` for an apostrophe. As many pairs close in the text as open there, and never more than have opened so far. Which marks pair up, and making a piece of the parts, are only tested.
+- The first step of `render` judges a last period of rich text by the text without its italic tags. It changes no verbatim text, and adds, loses or reorders no pair and no mark but a period. If each such text ends in an abbreviation from the locale's list (alone or after a space), it takes no period from any words. Finding the cut words, putting that text together, and which periods it takes otherwise are only tested.
 
-The next ones are about the marks that `render` writes after each run of words. They hold for the four locales, and for any other unless its dash is one of `,;:.?!` or one of its special capitals replaces a period.
+The next ones are about the marks that `render` then writes after each run of words. They hold for the four locales, and for any other unless its dash is one of `,;:.?!` or one of its special capitals replaces a period.
 - A period that ends a run of words stays if they're marked by `abbreviation`, are verbatim, end in an abbreviation from the locale's list (alone or after a space), or aren't the last of a quotation, a sentence or the whole text.
 - No second period is written after such a period, unless an aside closes before the next words. At most one is ever added there.
 - Every `?` and `!` is written, though maybe just once, unless the words end in the same mark.
@@ -126,7 +127,8 @@ A slow model of the rules (tests/flat_model.tests and tests/model.tests) is comp
 - That no visible character is taken for an empty text, and that a mark at the start of a title stays in it.
 - That capitals and spacing keep a text's letters and its typed `?` and `!`.
 - Capitals, spaces, where a line can't break, and HTML.
-- That `rich_text` keeps its words in order, and which of its marks pair up, by a model of their own (tests/pairing_model.tests). Its marks, periods, capitals and spaces are compared with the model above (tests/rich_model.tests), and text with nothing to read is compared with a title.
+- That `rich_text` keeps its words in order, and which of its marks pair up, by a model of their own (tests/pairing_model.tests). Its marks, periods, capitals and spaces are compared with the model above (tests/rich_model.tests), except where a cut word has a period, and text with nothing to read is compared with a title.
+- That italic tags in a word change no mark, capital or space, by comparing it with the same text without them (tests/cut_model.tests), and that its letters and periods keep their italics.
 - That `render` and `rich_text` never panic.
 
 Time grows with the size of the text times its depth, and neither has a limit. Half a million sentences take about three seconds, and 20,000 levels of quoted sentences about ten. A rich text of half a million marks takes under a second if they never pair, and one that's 100,000 pairs deep about 13 seconds.

@@ -3,18 +3,44 @@
 // it depends on the locale.
 
 import ./piles { are_last_words }
-import ./tokens { Passage, Token, Words }
+import ./tokens { Passage, Token, Words, ends_in_separator, is_anchored, left_open }
+import ./tokens { verbatim_in, words_in }
 import ./typed { is_in_unbroken_word, without_full_stop, without_last_period }
 
 // Returns the tokens with the full stop of each cut word as a mark. A period that its passage shows
 // to be no full stop is fixed in its words, as `abbreviation` would fix it.
 pub fn with_periods_read(tokens: [Token], abbreviations: [Text]) -> List<Token> {
+  claim if is_anchored(tokens) { is_anchored(result) }
+  claim left_open(result) == left_open(tokens) and verbatim_in(result) == verbatim_in(tokens)
+  claim if ends_in_separator(result) { ends_in_separator(tokens) }
+
+  // No other mark and no enclosure is added, lost or moved.
+  claim frame_of(result) == frame_of(tokens)
+
+  // Rule 14, for the locale's list: no period is taken from the words.
+  claim if tokens.all(token => is_listed_if_passage(token, abbreviations)) {
+    texts_in(result) == texts_in(tokens)
+  }
+
   var out = List<Token>(), is_at_cut = false, has_full_stop = false
   out.reserve(tokens.size + 1)
 
   // How many italics have opened in the middle of the latest word, and haven't closed.
   var open_in_word = 0
   for at, token in tokens {
+    invariant if is_anchored(tokens) { is_anchored(out) }
+    invariant if is_anchored(tokens) and out.last() is none | some(:open(_)) {
+      at == 0 or tokens[at - 1] is :open(_)
+    }
+
+    invariant left_open(out) == left_open(tokens[..at])
+    invariant verbatim_in(out) == verbatim_in(tokens[..at])
+    invariant if ends_in_separator(out) { ends_in_separator(tokens[..at]) }
+    invariant frame_of(out) == frame_of(tokens[..at])
+    invariant if tokens.all(each => is_listed_if_passage(each, abbreviations)) {
+      texts_in(out) == texts_in(tokens[..at])
+    }
+
     if token is :words(words) and passage_ended_by(words, tokens[at + 1..]) is some(passage) {
       has_full_stop = write_last_words(words, passage, abbreviations, edit out)
     } else {
@@ -55,6 +81,14 @@ fn write_last_words(
   abbreviations: [Text],
   edit out: List<Token>,
 ) -> Bool {
+  claim if words.kind is :ordinary { verbatim_in(out) == verbatim_in(old out) }
+  claim frame_of(out) == frame_of(old out) and left_open(out) == left_open(old out)
+  claim if is_anchored(old out) { is_anchored(out) }
+  claim out.last() is some(:words(_) | :mark(:period)) and not ends_in_separator(out)
+  claim if is_listed_if_passage(:passage(passage), abbreviations) {
+    texts_in(out) == texts_in(old out) + [words.text]
+  }
+
   if without_full_stop(passage.text, abbreviations) is none {
     out.push(:words(Words { ..words, kind: :abbreviation }))
     return false
@@ -69,7 +103,7 @@ fn write_last_words(
     }
 
     // The period takes the place of its cut. If it's all that its italics hold, it stays as words.
-    if out.last() is some(:joint(_)) {
+    if ends_with_cut(out) {
       _ = out.pop()
       out.push(:mark(:period))
       return true
@@ -78,4 +112,35 @@ fn write_last_words(
 
   out.push(:words(words))
   false
+}
+
+// Returns true if the tokens end with a cut, and only closes come between that and their last
+// words.
+fn ends_with_cut(tokens: [Token]) -> Bool {
+  claim if result {
+    tokens.last() is some(:joint(_)) and not ends_in_separator(tokens[..tokens.size - 1])
+  }
+
+  if tokens.last() is not some(:joint(:cut)) { return false }
+
+  var end = tokens.size - 1
+  while end > 0 and tokens[end - 1] is :close(_) {
+    invariant ends_in_separator(tokens[..end]) == ends_in_separator(tokens[..tokens.size - 1])
+
+    end -= 1
+  }
+
+  tokens[..end].last() is some(:words(_))
+}
+
+// The enclosures, and the marks but periods, in order.
+spec fn frame_of(tokens: [Token]) -> [Token] {
+  tokens.filter(token => token is not :words(_) | :joint(_) | :mark(:period))
+}
+
+spec fn texts_in(tokens: [Token]) -> [Text] { words_in(tokens).map(words => words.text) }
+
+spec fn is_listed_if_passage(token: Token, abbreviations: [Text]) -> Bool {
+  :passage(passage) = token else return true
+  abbreviations.any(listed => passage.text == listed or passage.text.ends_with(" " + listed))
 }

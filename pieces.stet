@@ -3,7 +3,6 @@
 part proofs/pieces
 
 import ./marks { Mark }
-import ./stretches { Given, given_in }
 import ./tokens { Enclosure, Joint, Token, WordKind, Words, ends_in_separator, is_anchored }
 import ./tokens { Passage, left_open, tones_in, verbatim_in, words_in, without_last_separators }
 
@@ -40,6 +39,8 @@ internal fn Piece.is_nothing(self) -> Bool { @body.is_empty() and @before.is_emp
 internal fn Piece.is_all_verbatim(self) -> Bool {
   not @body.any(token => token is :words(words) and words.kind is not :verbatim)
 }
+
+internal fn Piece.has_passage(self) -> Bool { @body.any(token => token is :passage(_)) }
 
 internal fn Piece.tokens(self) -> [Token] { @body }
 
@@ -235,9 +236,6 @@ fn Piece.drop_last_separators(edit self) {
 
 // The runs of words that went into the piece, in order.
 internal spec fn Piece.words(self) -> [Words] { words_in(@body) }
-
-// Each run of words, with the marks and closes that come after it.
-internal spec fn Piece.stretches(self) -> [Given] { given_in(@body) }
 
 internal spec fn Piece.is_just(self, text: Str, kind: WordKind) -> Bool {
   @words().size == 1 and @words()[0].text == text and @words()[0].kind == kind

@@ -173,11 +173,20 @@ pub fn render(piece: Piece, conventions: Conventions) -> Prose {
   claim if piece.is_empty() { result.spans.is_empty() }
   claim not prose.has_stray_mark(result.spans)
 
-  // Each run of words is shown, and the marks after it keep the rules in stretches.stet.
+  // Each run of words is shown, and the marks after it keep the rules in stretches.stet. A full
+  // stop that a tag cut off from its word counts as a mark.
   spec shown = prose.stretches_shown(result.spans)
-  claim if conventions.are_usual() { shown.size == piece.stretches().size }
+  spec asked = stretches.given_in(
+    if piece.has_passage() {
+      with_periods_read(piece.tokens(), conventions.abbreviations)
+    } else {
+      piece.tokens()
+    }
+  )
+
+  claim if conventions.are_usual() { shown.size == asked.size }
   claim if conventions.are_usual() {
-    every at, given in piece.stretches() {
+    every at, given in asked {
       given.keeps_typed_period(shown[at], conventions)
         and given.allows(shown[at].marks, given.ending(conventions))
     }
@@ -190,13 +199,14 @@ pub fn render(piece: Piece, conventions: Conventions) -> Prose {
     last.marks.all(mark => not mark.is_separator)
   }
 
-  proof stretches.last_stretch_has_no_separator(piece.tokens())
-  tokens: [Token] = if piece.tokens().any(token => token is :passage(_)) {
+  // Most pieces have no passage, and needn't be copied.
+  tokens: [Token] = if piece.has_passage() {
     with_periods_read(piece.tokens(), conventions.abbreviations)
   } else {
     piece.tokens()
   }
 
+  proof stretches.last_stretch_has_no_separator(tokens)
   Prose { spans: typeset(settle(tokens, conventions), conventions) }
 }
 
