@@ -1,0 +1,26 @@
+// One word that's cut half a million times. These take under a second each, and would take minutes
+// if each part read all the others.
+
+import punctuate { american, render, rich_text, sentence }
+
+fn said(typed: Str) -> Text { render(sentence([rich_text(typed)]), american).text() }
+
+fn main() -> u8 {
+  for (first, repeated) in [
+    ("", "a<i>b</i>"),
+    ("a", ".<i></i>"),
+    ("", "(<i>(</i>"),
+    ("a", "<i></i>"),
+  ] {
+    typed = first + repeated.repeat(250_000) + "s."
+    start = Clock.monotonic()
+    output = said(typed)
+    if Clock.monotonic() - start > 20s
+        or output != said(typed.replace("<i>", "").replace("</i>", "")) {
+      Log.line("the tags in {repeated} changed the word, or took too long")
+      return 1
+    }
+  }
+
+  0
+}
