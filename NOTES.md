@@ -1,6 +1,9 @@
 # Notes
 
 ## Open questions
+- **Does `uppercase` change verbatim text?** We say no, since rule 2 outranks "at any depth". So `verbatim("iPhone")` and rich text's `<code>` keep their case inside it.
+- **Is a word in an `uppercase` an abbreviation as it's typed, or as it's written?** We say as it's typed, since `etc.` would otherwise lose its period, against rule 3. So `ed.` keeps its period and `Ed.` may not, though both give `ED`.
+- **Can a special capital of several letters span two `glued` pieces?** We say no, as for a sentence's capital. It can span the italic tags of one rich text.
 - **Is a cut word read without all the tags before it, or just without its own?** We say all, back to the nearest quote pair or code. So `<i>Plan</i> <i>B</i>.` ends in a full stop, but so does `<i>Zea mays</i> <i>L</i>.`, unlike `<i>Zea mays</i> L.`
 - **Should a second period after an end tag stay, if more words follow?** We say yes, since it does without the tags. So `<i>Acme Inc.</i>. Next` keeps both.
 - **Does a lone period between a pair and an italic word belong to that word?** We say no, since `<i>Java</i> .<i>NET</i>` is settled below. So `"Java" .<i>NET</i>` gives `“Java.”NET` in American, though without the tags it's `“Java” .NET`.
@@ -21,6 +24,8 @@
 13. Rich text with no quote mark, apostrophe or tag acts just as a title's words do.
 14. An abbreviation that's known by the locale's list or its shape keeps its period, wherever italic tags cut it.
 15. Italic tags inside a word, or between it and its period, change no mark and no capital.
+16. `uppercase` changes the case of no letter outside it.
+17. An `uppercase` of an `uppercase` reads the same as one alone.
 
 ## Other rules
 - A mark is dropped if there are no words before it in its quotation, aside or sentence, or in the whole text. Any mark but `?` and `!` is also dropped if only empty pieces come before it in its row.
@@ -30,7 +35,9 @@
 - A quoted or bracketed sentence loses its period if the sentence around it goes on: `“I am here” (Smith 1999).` So does a `period` piece at the end of italics, unless it follows a quotation. Neither applies between two sets of words from one rich text.
 - Between two inner sentences the period stays, as in `“Go.” “Run.”`, unless one is bracketed, the other is quoted or bracketed, and both stand directly in the outer sentence: `He said (I heard him) “Go.”`
 - The mark that ends a remark doesn't come back when a quoted or bracketed sentence loses its period: `“He left, of course” (Smith 1999).`
-- Only `sentence` adds a capital. It looks past opening quotes and brackets, `¿`, `¡`, `…` and dashes, even in a text of their own. A first word that begins with a digit or a symbol, or has capitals of its own (`iPhone`), is left alone.
+- Outside an `uppercase`, only `sentence` adds a capital. It looks past opening quotes and brackets, `¿`, `¡`, `…` and dashes, even in a text of their own. A first word that begins with a digit or a symbol, or has capitals of its own (`iPhone`), is left alone.
+- `uppercase` finds special capitals from left to right, in the letters as they're typed, and uses the first in the locale's list that matches at each place. What that writes isn't matched again, but does get Unicode's capitals, so `Dzs` ends up as `DZS`.
+- Entities and unpaired tags are words, so `uppercase` turns `&amp;` into `&AMP;`.
 - No comma or period moves across a bracket, or into a quotation that's all verbatim: `Type “rm x”.`
 - A mark that ends verbatim text stands in for the same mark after it, and its `?`, `!`, ellipsis or dash for a period. Any other mark is added: `Yahoo!, the firm`. If it ends in a run of marks, such as `?;`, each of them counts.
 - A period ends a word if it touches anything before it but a space, `…` or one of `,;:.?!`. So `(ed.)..` and `C++..` count as having one period, and so does `../..` unless it's verbatim.
