@@ -4,9 +4,6 @@
 - **Does `uppercase` change verbatim text?** We say no, since rule 2 outranks "at any depth". So `verbatim("iPhone")` and rich text's `<code>` keep their case inside it.
 - **Is a word in an `uppercase` an abbreviation as it's typed, or as it's written?** We say as it's typed, since `etc.` would otherwise lose its period, against rule 3. So `ed.` keeps its period and `Ed.` may not, though both give `ED`.
 - **Can a special capital of several letters span two `glued` pieces?** We say no, as for a sentence's capital. It can span the italic tags of one rich text.
-- **Is a cut word read without all the tags before it, or just without its own?** We say all, back to the nearest quote pair or code. So `<i>Plan</i> <i>B</i>.` ends in a full stop, but so does `<i>Zea mays</i> <i>L</i>.`, unlike `<i>Zea mays</i> L.`
-- **Should a second period after an end tag stay, if more words follow?** We say yes, since it does without the tags. So `<i>Acme Inc.</i>. Next` keeps both.
-- **Does a lone period between a pair and an italic word belong to that word?** We say no, since `<i>Java</i> .<i>NET</i>` is settled below. So `"Java" .<i>NET</i>` gives `“Java.”NET` in American, though without the tags it's `“Java” .NET`.
 
 ## Rules that must always hold
 1. Every quote mark or bracket that the package opens is closed by its own partner, innermost first, at every depth.
@@ -74,3 +71,6 @@ The owner has settled these:
 - In rich text, only a straight, lowercase `'n'` is exempt from pairing. So `Rock 'N' Roll` gives `Rock “N” Roll`, and the last mark of `’n’` can close a `‘`.
 - Rich text drops an invisible character that has only pairs, code, marks or spaces beside it, as a `text` does. So a direction mark after a last `</i>` goes, while one inside the tag stays.
 - A space between a pair and a mark goes, if a `text` would read that mark as a piece. So the French `« a » : b` gives `“a”: b` in American, and `<i>Java</i> .<i>NET</i>` also loses its space.
+- A cut word is read without any of the tags before it, back to the nearest quote pair or code. So `<i>Plan</i> <i>B</i>.` ends in a full stop, but so does `<i>Zea mays</i> <i>L</i>.`, unlike `<i>Zea mays</i> L.`
+- A second period after an end tag stays if more words follow, as it does without the tags. So `<i>Acme Inc.</i>. Next` keeps both.
+- A lone period between a pair and an italic word goes with the pair. So `"Java" .<i>NET</i>` gives `“Java.”NET` in American, though without the tags it's `“Java” .NET`.

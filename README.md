@@ -91,6 +91,8 @@ Pairing is a guess, which has these limits:
 - `Rock 'N' Roll` is read as having a quotation, unless it's typed `’N’`.
 - An inch mark can close a quotation, as in `"A 12" Disc"`, unless it's in `<code>`.
 
+Reading a cut word as one has a limit too. If more words follow, a period after an end tag stays beside one inside it, as it would without the tags. So `<i>Acme Inc.</i>. Next` keeps both periods.
+
 ## Locales
 `american`, `british`, `german` and `french` are values of `Conventions` (conventions.stet). Change one, as in `Conventions { ..american, keeps_comma_after_question: true }` for Chicago's `“Who?,” the story`, or write your own, which needs only `quotes`. They cover languages that put spaces between words and use these marks. The package doesn't add Spanish `¿` and `¡`, and turns typed quote marks into the locale's only in `rich_text`.
 

@@ -2,7 +2,7 @@
 
 import punctuate { between_commas, comma, dash, empty, group, joined, quote, quoted_title }
 import punctuate { rich_text, semicolon, sentence, text, title, verbatim }
-import ./helpers { fr, uk, us }
+import ./helpers { fr, starred, uk, us }
 
 test "a sentence's last separator goes, even after a question" {
   asked = sentence([quoted_title("Who?"), semicolon])
@@ -62,3 +62,22 @@ test "rich text drops an invisible character with no words" {
 }
 
 test "a space between a pair and a mark goes" { expect us(rich_text("<i>a</i> . b")) == "a. b" }
+
+test "a cut word is read without any of the tags before it" {
+  (typed, shown) = each(
+    ("<i>Plan</i> <i>B</i>.", "“*Plan* *B*,” x"),
+    ("<i>Zea mays</i> <i>L</i>.", "“*Zea mays* *L*,” x"),
+    ("<i>Zea mays</i> L.", "“*Zea mays* L.,” x"),
+  )
+
+  expect starred(sentence([quote([rich_text(typed)]), comma, text("x")])) == "{shown}."
+}
+
+test "a second period after an end tag stays if more words follow" {
+  expect starred(rich_text("<i>Acme Inc.</i>. Next")) == "*Acme Inc.*. Next"
+}
+
+test "a lone period between a pair and an italic word goes with the pair" {
+  expect starred(rich_text(`"Java" .<i>NET</i>`)) == "“Java.”*NET*"
+  expect starred(rich_text(`"Java" .NET`)) == "“Java” .NET"
+}
