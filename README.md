@@ -31,6 +31,7 @@ A *row* is a list of pieces. A piece with no words is empty, and so is any enclo
 | `quote(row)`, `aside(row)`, `italic(row)` | These alternate with depth: “ ‘ “, ( [ (, and italic, upright, italic. |
 | `between_commas(row)`, `between_dashes(row)` | A remark, with a mark on each side that has more words. |
 | `group(row)`, `tied(row)`, `glued(row)` | Pieces with a space, a nonbreaking space or nothing between them. |
+| `uppercase(row)` | A `group` whose words are written in capitals. See [Capitals](#capitals). |
 | `joined(separator, row)` | The pieces that aren't empty, with a separator between them. |
 
 Mark an address `verbatim`, or at the start of a sentence it gets a capital, as in `Https://`. For a dash that follows the locale, use the `dash` piece, since a typed one is just part of the words.
@@ -92,6 +93,11 @@ Pairing is a guess, which has these limits:
 - An inch mark can close a quotation, as in `"A 12" Disc"`, unless it's in `<code>`.
 
 Reading a cut word as one has a limit too. If more words follow, a period after an end tag stays beside one inside it, as it would without the tags. So `<i>Acme Inc.</i>. Next` keeps both periods.
+
+## Capitals
+`uppercase` writes words in capitals at any depth, including titles and rich text, and leaves italics where they are. It uses Unicode's full capitals, so `Grüße` gives `GRÜSSE`, and `iPhone` gives `IPHONE`. Verbatim text, which includes `<code>`, keeps its case.
+
+Marks and spaces are those of a `group`. An abbreviation is recognized as it's typed, so `etc.` still keeps its period when it's written `ETC.`
 
 ## Locales
 `american`, `british`, `german` and `french` are values of `Conventions` (conventions.stet). Change one, as in `Conventions { ..american, keeps_comma_after_question: true }` for Chicago's `“Who?,” the story`, or write your own, which needs only `quotes`. They cover languages that put spaces between words and use these marks. The package doesn't add Spanish `¿` and `¡`, and turns typed quote marks into the locale's only in `rich_text`.

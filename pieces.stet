@@ -132,6 +132,15 @@ pub fn set_off(mark: Mark, take inner: Piece) -> Piece {
   Piece { ..enclose(:remark, inner), opening: mark, closing: mark }
 }
 
+pub fn in_uppercase(take inner: Piece) -> Piece {
+  var body = take inner.body
+  for edit token in body {
+    if edit token is :words(words) { words.is_in_uppercase = true }
+  }
+
+  Piece { before: inner.before, body, opening: inner.opening, closing: inner.closing }
+}
+
 fn Piece.append(edit self, take next: Piece) {
   claim @is_empty() == ((old self).is_empty() and next.is_empty())
   claim @words() == (old self).words() + next.words()

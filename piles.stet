@@ -129,7 +129,7 @@ fn pile_after(
   if words.kind is :ordinary
       and are_last_words(after)
       and typed.without_full_stop(words.text, conventions.abbreviations) is some(rest) {
-    out.push(:words(Words { text: rest, kind: :ordinary }))
+    out.push(:words(Words { ..words, text: rest }))
     var pile = Pile { ending: typed.ending_of(rest) }
     pile.add(:period, conventions)
     return pile

@@ -7,7 +7,7 @@ import unicode
 import ./conventions as locale
 import ./ignorable { ignorables_in }
 import ./passages { with_periods_read }
-import ./pieces { enclose, join, of_mark, of_marks, of_words, set_off }
+import ./pieces { enclose, in_uppercase, join, of_mark, of_marks, of_words, set_off }
 import ./piles { settle }
 import ./prose
 import ./rich
@@ -153,6 +153,9 @@ pub fn italic(take row: List<Piece>) -> Piece {
 
   enclose(:italic, group(row))
 }
+
+// A `group` whose words are written in capitals, at any depth. Verbatim text stays as it's given.
+pub fn uppercase(take row: List<Piece>) -> Piece { in_uppercase(group(row)) }
 
 // The title of a whole work, such as a book or a film, which is set in italics.
 pub fn title(name: Str) -> Piece { italic([read_words(name, :ordinary)]) }

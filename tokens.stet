@@ -8,8 +8,9 @@ pub type Enclosure = quote | exact_quote | aside | italic | sentence | remark
 
 pub type WordKind = ordinary | abbreviation | verbatim
 
-// A run of the caller's text, which may have spaces in it.
-pub data Words { text: Text, kind: WordKind }
+// A run of the caller's text, which may have spaces in it. Words in an `uppercase` stay as typed
+// until they're written, since the locale's abbreviations and special capitals go by that spelling.
+pub data Words { text: Text, kind: WordKind, is_in_uppercase: Bool = false }
 
 // The words of a rich text since its last quote pair or code, without their italic tags.
 pub data Passage { text: Text, ends_in_cut_word: Bool }

@@ -1,5 +1,6 @@
 // Turns tokens into spans, by choosing each enclosure's marks and putting in the spaces.
 
+import unicode
 import ./capitals { Respelling, can_open_sentence, capitalized }
 import ./conventions { Conventions, Pair, no_break_space }
 import ./ignorable { last_seen }
@@ -68,7 +69,12 @@ fn Typesetter.write_words(edit self, words: Words, after: [Token], conventions: 
       @next_space = ' '
     }
     :ordinary | :abbreviation => {
-      cased = @with_due_capital(words.text, after, conventions)
+      cased = if words.is_in_uppercase {
+        @with_all_capitals(words.text)
+      } else {
+        @with_due_capital(words.text, after, conventions)
+      }
+
       @write(with_required_spaces(cased, conventions), :words)
       @next_space = space_after_text(words.text, conventions) else ' '
     }
@@ -93,6 +99,12 @@ fn Typesetter.with_due_capital(
   @needs_capital = false
   @respelling = left
   cased
+}
+
+fn Typesetter.with_all_capitals(edit self, text: Str) -> Text {
+  // These words use up a sentence's capital just as they would in small letters.
+  if not text.chars.all(can_open_sentence) { @needs_capital = false }
+  unicode.upper(text)
 }
 
 // Returns what italic tags cut off from the words before `after`, up to any that's verbatim.

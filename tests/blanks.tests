@@ -24,7 +24,7 @@ test "no blank field takes a ? or ! from the words before it, however rows are n
 ) {
   in_rows = steps.filter(
     step => step is :words(:plain | :leading | :trailing) | :sign(_) | :nothing
-      or step is :wrap_last(:group | :tied | :glued | :listed, _)
+      or step is :wrap_last(:group | :tied | :glued | :listed | :uppercase, _)
   )
 
   output = text_of(:wrap(:sentence, [:words(:plain), outline_of(in_rows)]), locale)
@@ -43,7 +43,7 @@ test "a row with a blank field and no words leaves just its ? and !, unless it's
   after: List<Sign>,
 ) {
   wrapper = each(Wrapper.all)
-  is_enclosed = wrapper is not :group | :tied | :glued | :listed
+  is_enclosed = wrapper is not :group | :tied | :glued | :listed | :uppercase
   left = (before + after).filter(sign => sign is :question | :exclamation and not is_enclosed)
   expect between_words(:wrap(wrapper, as_row(before) + [Outline.nothing] + as_row(after)))
     == between_words(:wrap(:group, as_row(left)))

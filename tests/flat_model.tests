@@ -11,6 +11,7 @@ pub data Word {
   ending: List<Sign> = [],
   is_quoted: Bool = false,
   is_verbatim: Bool = false,
+  is_in_capitals: Bool = false,
 }
 
 // A `seam` stands between two sets of words from one rich text.
@@ -81,6 +82,7 @@ pub fn wrapped(wrapper: Wrapper, parts: [List<Item>]) -> List<Item> {
     :tied => in_a_row([:tie], parts)
     :glued => in_a_row([:glue], parts)
     :listed => in_a_row([:sign(:comma)], parts)
+    :uppercase => row.map(in_capitals)
     :sentence => enclosed(:sentence, row + [Item.sign(:period)])
     :quote => enclosed(if is_all_verbatim { :verbatim_quote } else { :quote }, row)
     :aside => enclosed(:aside, row)
@@ -88,6 +90,10 @@ pub fn wrapped(wrapper: Wrapper, parts: [List<Item>]) -> List<Item> {
     :commas => remark(:comma, row)
     :dashes => remark(:dash, row)
   }
+}
+
+fn in_capitals(item: Item) -> Item {
+  if item is :word(found) { :word(Word { ..found, is_in_capitals: true }) } else { item }
 }
 
 fn has_word(items: [Item]) -> Bool { items.any(item => item is :word(_)) }

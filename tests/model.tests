@@ -233,7 +233,7 @@ fn pile_of(word: Word, after: [Item], has_next: Bool) -> Pile {
   end = pile.closes.first_where(kind => kind is not :italic | :remark)
   is_last = if end is some(kind) { kind is not :aside } else { not has_next }
   if is_last and word.text == "done." {
-    pile.word = Word { text: "done" }
+    pile.word = Word { ..word, text: "done", ending: [] }
     pile.asked.insert(0, Asked { sign: :period, level: 0 })
   }
 
@@ -322,7 +322,7 @@ fn gap_before(sign: Sign, spans: [Text], style: Style) -> Text? {
 fn spelled(word: Word, before: [Item], style: Style) -> Text {
   if word.is_verbatim { return word.text }
 
-  var text = word.text
+  var text = if word.is_in_capitals { word.text.upper_ascii() } else { word.text }
   if before.last_where(item => item is :word(_) | :open(:sentence)) == :open(:sentence) {
     first = text.bytes.find_where(byte => byte.is_letter()) else panic("every sample has letters")
     text = text[..first] + text[first..first + 1].upper_ascii() + text[first + 1..]

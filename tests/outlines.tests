@@ -32,6 +32,7 @@ pub type Wrapper =
   | tied
   | glued
   | listed
+  | uppercase
   | sentence
   | quote
   | aside
@@ -115,6 +116,7 @@ pub fn wrap(wrapper: Wrapper, row: List<Piece>) -> Piece {
     :tied => punctuate.tied(row)
     :glued => punctuate.glued(row)
     :listed => punctuate.joined(punctuate.comma, row)
+    :uppercase => punctuate.uppercase(row)
     :sentence => punctuate.sentence(row)
     :quote => punctuate.quote(row)
     :aside => punctuate.aside(row)
