@@ -97,6 +97,8 @@ Reading a cut word as one has a limit too. If more words follow, a period after 
 ## Capitals
 `uppercase` writes words in capitals at any depth, including titles and rich text, and leaves italics where they are. It uses Unicode's full capitals, so `Grüße` gives `GRÜSSE`, and `iPhone` gives `IPHONE`. Verbatim text, which includes `<code>`, keeps its case.
 
+A locale's `special_capitals` are applied first, wherever in a word their letters stand. So with one that turns `i` into `İ`, `bilgi` gives `BİLGİ`.
+
 Marks and spaces are those of a `group`. An abbreviation is recognized as it's typed, so `etc.` still keeps its period when it's written `ETC.`
 
 ## Locales

@@ -1,4 +1,4 @@
-// The capital that begins a sentence.
+// The capital that begins a sentence, and the capitals of an `uppercase`.
 
 import unicode
 import ./conventions { Conventions, SpecialCapital }
@@ -21,10 +21,7 @@ pub fn capitalized(text: Str, cut_off: Str, conventions: Conventions) -> (Text, 
   for SpecialCapital { small, capital } in conventions.special_capitals {
     if words.strip_prefix(small) is some(rest) { return ("{opening}{capital}{rest}", none) }
 
-    // No part of the word may be left without a letter, or lose the period that ends it.
-    if whole.starts_with(small)
-        and capital.char_count() >= small.char_count()
-        and not small.has('.') {
+    if whole.starts_with(small) and can_be_shared(small, capital) {
       (start, left) = Respelling { small, capital }.applied_to(words)
       return (opening + start, left)
     }
@@ -33,6 +30,64 @@ pub fn capitalized(text: Str, cut_off: Str, conventions: Conventions) -> (Text, 
   var rest = words
   first = rest.next_char() else return (text, none)
   ("{opening}{unicode.title_char(first)}{rest}", none)
+}
+
+// Returns the text all in capitals. If it's part of a cut word, `begun` is what the earlier parts
+// left of a special capital, and `cut_off` has enough of the later ones to finish another.
+pub fn in_capitals(
+  text: Str,
+  begun: Respelling?,
+  cut_off: Str,
+  conventions: Conventions,
+) -> (Text, Respelling?) {
+  if conventions.special_capitals.is_empty() { return (unicode.upper(text), none) }
+
+  (respelled, left) = with_special_capitals(text, begun, cut_off, conventions)
+  (unicode.upper(respelled), left)
+}
+
+fn with_special_capitals(
+  text: Str,
+  begun: Respelling?,
+  cut_off: Str,
+  conventions: Conventions,
+) -> (Text, Respelling?) {
+  var out = "", rest = text
+  if begun is some(respelling) {
+    rest = text.strip_prefix(respelling.small) else return respelling.applied_to(text)
+    out.add(respelling.capital)
+  }
+
+  while not rest.is_empty() {
+    SpecialCapital { small, capital } = special_capital_at(rest, cut_off, conventions) else {
+      out.push_char(rest.next_char() else panic("the rest isn't empty"))
+      continue
+    }
+
+    rest = rest.strip_prefix(small) else {
+      (share, left) = Respelling { small, capital }.applied_to(rest)
+      return (out + share, left)
+    }
+
+    out.add(capital)
+  }
+
+  (out, none)
+}
+
+// Returns the first special capital that `text` begins with, or can share with what's cut off.
+fn special_capital_at(text: Str, cut_off: Str, conventions: Conventions) -> read SpecialCapital? {
+  conventions.special_capitals.first_where(special => {
+    if text.starts_with(special.small) { return true }
+
+    missing = special.small.strip_prefix(text) else return false
+    cut_off.starts_with(missing) and can_be_shared(special.small, special.capital)
+  })
+}
+
+// No part of a cut word may be left without a letter, or lose the period that ends it.
+fn can_be_shared(small: Str, capital: Str) -> Bool {
+  capital.char_count() >= small.char_count() and not small.has('.')
 }
 
 // Returns the next part of the word with its share of the capital, and what's left after that.

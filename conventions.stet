@@ -8,8 +8,8 @@ pub data Pair { open: Char, close: Char }
 // The marks for each depth, outermost first. Deeper levels start over from the first.
 pub type Pairs = List<Pair> where it.size > 0
 
-// A beginning of a word whose capital isn't Unicode's usual one, such as "ij" and "IJ" in Dutch, or
-// "i" and "İ" in Turkish.
+// Letters whose capital isn't Unicode's usual one, such as "ij" and "IJ" in Dutch, or "i" and "İ"
+// in Turkish.
 pub data SpecialCapital { small: Text, capital: Text } where small.size > 0 and capital.size > 0
 
 // Where a comma goes when it meets a closing quote mark.
@@ -34,7 +34,7 @@ pub data Conventions {
   // bracket that the package writes gets only the one on its inner side.
   space_before: Map<Char, Char> = Map(),
   space_after: Map<Char, Char> = Map(),
-  // The first of these that a sentence begins with is used.
+  // The first of these that a sentence begins with is used. `uppercase` tries them at every letter.
   special_capitals: List<SpecialCapital> = [],
 }
 

@@ -1,7 +1,6 @@
 // Turns tokens into spans, by choosing each enclosure's marks and putting in the spaces.
 
-import unicode
-import ./capitals { Respelling, can_open_sentence, capitalized }
+import ./capitals { Respelling, can_open_sentence, capitalized, in_capitals }
 import ./conventions { Conventions, Pair, no_break_space }
 import ./ignorable { last_seen }
 import ./marks { Mark }
@@ -70,7 +69,7 @@ fn Typesetter.write_words(edit self, words: Words, after: [Token], conventions: 
     }
     :ordinary | :abbreviation => {
       cased = if words.is_in_uppercase {
-        @with_all_capitals(words.text)
+        @with_all_capitals(words.text, after, conventions)
       } else {
         @with_due_capital(words.text, after, conventions)
       }
@@ -101,16 +100,29 @@ fn Typesetter.with_due_capital(
   cased
 }
 
-fn Typesetter.with_all_capitals(edit self, text: Str) -> Text {
+fn Typesetter.with_all_capitals(
+  edit self,
+  text: Str,
+  after: [Token],
+  conventions: Conventions,
+) -> Text {
   // These words use up a sentence's capital just as they would in small letters.
   if not text.chars.all(can_open_sentence) { @needs_capital = false }
-  unicode.upper(text)
+
+  // Every part of a cut word looks ahead, so none may read all the others.
+  longest = conventions.special_capitals.max_by(special => special.small.size)?.small.size else 0
+  (cased, left) = in_capitals(text, @respelling, rest_of_word(after, longest), conventions)
+  @respelling = left
+  cased
 }
 
-// Returns what italic tags cut off from the words before `after`, up to any that's verbatim.
-fn rest_of_word(after: [Token]) -> Text {
+// Returns what italic tags cut off from the words before `after`, up to any that's verbatim. It
+// stops early once it has `enough` bytes.
+fn rest_of_word(after: [Token], enough: Size? = none) -> Text {
   var rest = "", is_at_cut = false
   for token in after {
+    if enough is some(size) and rest.size >= size { break }
+
     match token {
       :open(:italic) | :close(:italic) => {}
       :joint(:cut) => is_at_cut = true

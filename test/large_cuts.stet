@@ -1,9 +1,15 @@
 // One word that's cut half a million times. These take under a second each, and would take minutes
 // if each part read all the others.
 
-import punctuate { american, render, rich_text, sentence }
+import punctuate { Conventions, SpecialCapital, american, render, rich_text, sentence, uppercase }
 
-fn said(typed: Str) -> Text { render(sentence([rich_text(typed)]), american).text() }
+// Returns the text as a sentence, and in capitals, of which a special one spans the cuts.
+fn said(typed: Str) -> (Text, Text) {
+  piece = rich_text(typed)
+  special_capitals: List<SpecialCapital> = [SpecialCapital { small: "aba", capital: "XYZ" }]
+  heading = render(uppercase([piece]), Conventions { ..american, special_capitals })
+  (render(sentence([piece]), american).text(), heading.text())
+}
 
 fn main() -> u8 {
   for (first, repeated) in [
