@@ -112,6 +112,7 @@ These hold for any piece and any conventions, whenever the call returns.
 - No text, quotation or aside begins with a comma, a period or other such mark that the package writes, and no pair of its quote marks or brackets is empty.
 - `group` and `joined` put a separator only between pieces with words, and keep the row's own marks. If the last piece is blank (it has no words and no marks), they drop just the separators after the last words. This leaves out a row with a blank piece and no words, and one in which a blank piece comes before a mark, and either no words come before the mark or none come after the blank piece.
 - `group`, `joined`, `tied` and `glued` keep every `?` and `!` piece of any row, in order. If the row has a blank piece and no words, they keep no other mark.
+- `uppercase` builds just the piece that `group` does, with its words marked for capitals, and a second `uppercase` around it builds the very same piece. No other builder that takes a row changes which words are marked. Writing the capitals is only tested.
 - In the rule for where a mark goes, only a comma or a period moves, never across a bracket, and never into a quotation that's all verbatim. Telling which quotations those are, and writing the mark where the rule says, are only tested.
 - The first step of `rich_text` cuts a text into words, marks, tags and code. It loses and moves nothing, takes only quote marks and italic tags for the ends of a pair, and only `'` for an apostrophe. As many pairs close in the text as open there, and never more than have opened so far. Which marks pair up, and making a piece of the parts, are only tested.
 - The first step of `render` judges a last period of rich text by the text without its italic tags. It changes no verbatim text, and adds, loses or reorders no pair and no mark but a period. If each such text ends in an abbreviation from the locale's list (alone or after a space), it takes no period from any words. Finding the cut words, putting that text together, and which periods it takes otherwise are only tested.
@@ -137,6 +138,7 @@ A slow model of the rules (tests/flat_model.tests and tests/model.tests) is comp
 - That no visible character is taken for an empty text, and that a mark at the start of a title stays in it.
 - That capitals and spacing keep a text's letters and its typed `?` and `!`.
 - Capitals, spaces, where a line can't break, and HTML.
+- That `uppercase` writes its words in capitals, and changes the case of no letter outside it. Its special capitals have a model of their own (tests/special_capitals.tests).
 - That `rich_text` keeps its words in order, and which of its marks pair up, by a model of their own (tests/pairing_model.tests). Its marks, periods, capitals and spaces are compared with the model above (tests/rich_model.tests), except where a cut word has a period, and text with nothing to read is compared with a title.
 - That italic tags in a word change no mark, capital or space, by comparing it with the same text without them (tests/cut_model.tests), and that its letters and periods keep their italics.
 - That `render` and `rich_text` never panic.

@@ -40,10 +40,21 @@ pub fn in_capitals(
   cut_off: Str,
   conventions: Conventions,
 ) -> (Text, Respelling?) {
-  if conventions.special_capitals.is_empty() { return (unicode.upper(text), none) }
+  claim if text.ends_with(".") and conventions.are_usual() { result.0.ends_with(".") }
+
+  if conventions.special_capitals.is_empty() { return (with_full_capitals(text), none) }
 
   (respelled, left) = with_special_capitals(text, begun, cut_off, conventions)
-  (unicode.upper(respelled), left)
+  (with_full_capitals(respelled), left)
+}
+
+fn with_full_capitals(text: Str) -> Text {
+  claim if text.ends_with(".") { result.ends_with(".") } by {
+    utf8_chars_cut(text, text.size - 1)
+    prove utf8_chars(text).last() == some(Int('.'))
+  }
+
+  unicode.upper(text)
 }
 
 fn with_special_capitals(
@@ -52,6 +63,8 @@ fn with_special_capitals(
   cut_off: Str,
   conventions: Conventions,
 ) -> (Text, Respelling?) {
+  claim if text.ends_with(".") and conventions.are_usual() { result.0.ends_with(".") }
+
   var out = "", rest = text
   if begun is some(respelling) {
     rest = text.strip_prefix(respelling.small) else return respelling.applied_to(text)
@@ -59,6 +72,10 @@ fn with_special_capitals(
   }
 
   while not rest.is_empty() {
+    invariant if text.ends_with(".") and conventions.are_usual() {
+      if rest.is_empty() { out.ends_with(".") } else { rest.ends_with(".") }
+    }
+
     SpecialCapital { small, capital } = special_capital_at(rest, cut_off, conventions) else {
       out.push_char(rest.next_char() else panic("the rest isn't empty"))
       continue

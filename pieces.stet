@@ -4,6 +4,7 @@ part proofs/pieces
 
 import ./marks { Mark }
 import ./tokens { Enclosure, Joint, Token, WordKind, Words, ends_in_separator, is_anchored }
+import ./tokens { marked_as_uppercase }
 import ./tokens { Passage, left_open, tones_in, verbatim_in, words_in, without_last_separators }
 
 // Part of a text. It belongs to no locale, so one piece can be rendered in several.
@@ -58,6 +59,7 @@ pub fn join(separator: Piece, take row: List<Piece>, joint: Joint? = none) -> Pi
   claim result.is_empty() == row.all(piece => piece.is_empty())
   claim result.is_made_of(separated(separator, row))
   claim if separator.words() == [] { result.is_made_of(row) }
+  claim if row.size == 1 { result == row[0] }
 
   // A row that ends with an empty piece doesn't end with a separator.
   claim if row.last() is some(end) and end.is_nothing() { not result.ends_in_separator() }
@@ -82,6 +84,10 @@ pub fn join(separator: Piece, take row: List<Piece>, joint: Joint? = none) -> Pi
     invariant whole.is_made_of(separated(separator, (old row)[..at]))
     invariant if separator.words() == [] { whole.is_made_of((old row)[..at]) }
     invariant whole.has_tones_of(separated(separator, (old row)[..at]))
+    invariant if at <= 1 {
+      whole == if at == 0 { nothing() } else { (old row)[0] }
+    }
+
     invariant has_hole == (old row)[..at].any(each => each.is_nothing())
 
     spec has_dropped = last is some(end) and end < at and (old row)[end].is_nothing()
@@ -133,6 +139,9 @@ pub fn set_off(mark: Mark, take inner: Piece) -> Piece {
 }
 
 pub fn in_uppercase(take inner: Piece) -> Piece {
+  claim result.is_uppercase_of(inner) and result.verbatim_texts() == inner.verbatim_texts()
+
+  proof uppercase_keeps_shape(inner.body)
   var body = take inner.body
   for edit token in body {
     if edit token is :words(words) { words.is_in_uppercase = true }
@@ -146,6 +155,7 @@ fn Piece.append(edit self, take next: Piece) {
   claim @words() == (old self).words() + next.words()
   claim @in_middle() == (old self).in_middle() + next.in_middle()
   claim @tones() == (old self).tones() + next.tones()
+  claim if (old self).is_nothing() { self == next }
 
   if @is_empty() {
     @before.extend(next.before)
@@ -245,6 +255,14 @@ fn Piece.drop_last_separators(edit self) {
 
 // The runs of words that went into the piece, in order.
 internal spec fn Piece.words(self) -> [Words] { words_in(@body) }
+
+// True if the piece differs from `plain` just in that all its words are in an `uppercase`.
+internal spec fn Piece.is_uppercase_of(self, plain: Piece) -> Bool {
+  @before == plain.before
+    and @opening == plain.opening
+    and @closing == plain.closing
+    and @body == plain.body.map(marked_as_uppercase)
+}
 
 internal spec fn Piece.is_just(self, text: Str, kind: WordKind) -> Bool {
   @words().size == 1 and @words()[0].text == text and @words()[0].kind == kind

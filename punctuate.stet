@@ -78,6 +78,7 @@ pub fn verbatim(exact: Str) -> Piece {
 // Pieces one after another, with a space between their words.
 pub fn group(take row: List<Piece>) -> Piece {
   claim result.is_made_of(row) and result.has_marks_of(empty, row)
+  claim if row.size == 1 { result == row[0] }
   claim result.has_tones_of(row) and result.leaves_no_mark_for_blank(row)
   claim if row.last() is some(end) and end.is_nothing() { not result.ends_in_separator() }
 
@@ -155,7 +156,18 @@ pub fn italic(take row: List<Piece>) -> Piece {
 }
 
 // A `group` whose words are written in capitals, at any depth. Verbatim text stays as it's given.
-pub fn uppercase(take row: List<Piece>) -> Piece { in_uppercase(group(row)) }
+pub fn uppercase(take row: List<Piece>) -> Piece {
+  claim result.is_uppercase_of(group(row))
+  claim result.is_empty() == row.all(piece => piece.is_empty())
+  claim result.verbatim_texts() == group(row).verbatim_texts()
+
+  in_uppercase(group(row))
+}
+
+// Rule 17: a second `uppercase` makes the very same piece.
+pub proof fn uppercase_is_idempotent(row: List<Piece>) {
+  claim uppercase([uppercase(row)]) == uppercase(row)
+}
 
 // The title of a whole work, such as a book or a film, which is set in italics.
 pub fn title(name: Str) -> Piece { italic([read_words(name, :ordinary)]) }

@@ -49,6 +49,11 @@ pub spec fn verbatim_in(tokens: [Token]) -> [Text] {
     .filter_map(words => if words.kind is :verbatim { some(words.text) } else { none })
 }
 
+// The token as it is inside an `uppercase`.
+pub spec fn marked_as_uppercase(token: Token) -> Token {
+  if token is :words(words) { :words(Words { ..words, is_in_uppercase: true }) } else { token }
+}
+
 // The caller's question and exclamation marks among the tokens, in order.
 pub spec fn tones_in(tokens: [Token]) -> [Mark] {
   tokens.filter_map(token => if token is :mark(mark) and mark is :question | :exclamation {

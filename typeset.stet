@@ -61,6 +61,13 @@ pub fn typeset(tokens: [Token], conventions: Conventions) -> List<Span> {
 }
 
 fn Typesetter.write_words(edit self, words: Words, after: [Token], conventions: Conventions) {
+  claim @frames == old @frames
+  claim @spans.last() is some(span)
+    and @spans == old @spans + [span]
+    and span.role == (if words.kind is :verbatim { :verbatim } else { :words })
+    and (words.kind is not :verbatim or span.text == words.text)
+    and if words.text.ends_with(".") and conventions.are_usual() { span.text.ends_with(".") }
+
   match words.kind {
     :verbatim => {
       @write(words.text, :verbatim)

@@ -41,3 +41,12 @@ proof fn nothing_adds_no_tones(separator: Piece, row: [Piece]) {
 
   if row.size > 0 { nothing_adds_no_tones(separator, row[..row.size - 1]) }
 }
+
+proof fn uppercase_keeps_shape(tokens: [Token]) {
+  spec marked = tokens.map(marked_as_uppercase)
+
+  claim left_open(marked) == left_open(tokens) and words_in(marked).size == words_in(tokens).size
+  claim verbatim_in(marked) == verbatim_in(tokens)
+
+  if tokens.size > 0 { uppercase_keeps_shape(tokens[..tokens.size - 1]) }
+}
