@@ -115,9 +115,9 @@ These hold for any piece and any conventions, whenever the call returns.
 - `uppercase` builds just the piece that `group` does, with its words marked for capitals, and a second `uppercase` around it builds the very same piece. No other builder that takes a row changes which words are marked. Writing the capitals is only tested.
 - In the rule for where a mark goes, only a comma or a period moves, never across a bracket, and never into a quotation that's all verbatim. Telling which quotations those are, and writing the mark where the rule says, are only tested.
 - The first step of `rich_text` cuts a text into words, marks, tags and code. It loses and moves nothing, takes only quote marks and italic tags for the ends of a pair, and only `'` for an apostrophe. As many pairs close in the text as open there, and never more than have opened so far. Which marks pair up, and making a piece of the parts, are only tested.
-- The first step of `render` judges a last period of rich text by the text without its italic tags. It changes no verbatim text, and adds, loses or reorders no pair and no mark but a period. If each such text ends in an abbreviation from the locale's list (alone or after a space), it takes no period from any words. Finding the cut words, putting that text together, and which periods it takes otherwise are only tested.
+- The first step of `render` judges a last period of rich text by the text without its italic tags. It changes no words but those that end in that period, never verbatim text or an `abbreviation`, and adds, loses or reorders no pair and no mark but a period. If each such text ends in an abbreviation from the locale's list (alone or after a space), it takes no period from any words. Finding the cut words, putting that text together, and which periods it takes otherwise are only tested.
 
-The next ones are about the marks that `render` then writes after each run of words. They hold for the four locales, and for any other unless its dash is one of `,;:.?!` or one of its special capitals replaces a period.
+The next ones are about the marks that `render` writes after each run of words, in an `uppercase` or not. They hold for the four locales, and for any other unless its dash is one of `,;:.?!` or one of its special capitals replaces a period. They're proved of the words and marks as the piece holds them, even if it also has a rich text such as `On <i>Hamlet</i>.` Only the words whose period that first step judges are taken as it leaves them, and the marks after those are covered too.
 - A period that ends a run of words stays if they're marked by `abbreviation`, are verbatim, end in an abbreviation from the locale's list (alone or after a space), or aren't the last of a quotation, a sentence or the whole text.
 - No second period is written after such a period, unless an aside closes before the next words. At most one is ever added there.
 - Every `?` and `!` is written, though maybe just once, unless the words end in the same mark.

@@ -3,6 +3,8 @@
 // it depends on the locale.
 
 import ./piles { are_last_words }
+import ./readings { as_read, ends_in_bare_words, ends_in_cut, read_by_passage }
+import ./stretches { essentials_of }
 import ./tokens { Passage, Token, Words, ends_in_separator, is_anchored, left_open }
 import ./tokens { verbatim_in, words_in }
 import ./typed { is_in_unbroken_word, without_full_stop, without_last_period }
@@ -16,6 +18,10 @@ pub fn with_periods_read(tokens: [Token], abbreviations: [Text]) -> List<Token> 
 
   // No other mark and no enclosure is added, lost or moved.
   claim frame_of(result) == frame_of(tokens)
+
+  // No words change but the last of a passage.
+  spec wanted = as_read(tokens, abbreviations)
+  claim essentials_of(result) == essentials_of(wanted)
 
   // Rule 14, for the locale's list: no period is taken from the words.
   claim if tokens.all(token => is_listed_if_passage(token, abbreviations)) {
@@ -41,6 +47,14 @@ pub fn with_periods_read(tokens: [Token], abbreviations: [Text]) -> List<Token> 
       texts_in(out) == texts_in(tokens[..at])
     }
 
+    invariant essentials_of(out) == essentials_of(wanted[..at])
+    invariant ends_in_cut(out) == ends_in_cut(tokens[..at])
+    invariant tokens.get(at) is some(:mark(_) | :passage(_))
+      or (ends_in_bare_words(out) == ends_in_bare_words(tokens[..at])
+        and not (has_full_stop and ends_in_bare_words(out)))
+
+    prove essentials_of(wanted[..at + 1])
+      == essentials_of(wanted[..at]) + essentials_of([wanted[at]])
     if token is :words(words) and passage_ended_by(words, tokens[at + 1..]) is some(passage) {
       has_full_stop = write_last_words(words, passage, abbreviations, edit out)
     } else {
@@ -89,6 +103,10 @@ fn write_last_words(
     texts_in(out) == texts_in(old out) + [words.text]
   }
 
+  claim essentials_of(out)
+    == essentials_of(old out)
+      + essentials_of([read_by_passage(words, passage, ends_in_cut(old out), abbreviations)])
+
   if without_full_stop(passage.text, abbreviations) is none {
     out.push(:words(Words { ..words, kind: :abbreviation }))
     return false
@@ -117,6 +135,7 @@ fn write_last_words(
 // Returns true if the tokens end with a cut, and only closes come between that and their last
 // words.
 fn ends_with_cut(tokens: [Token]) -> Bool {
+  claim result == ends_in_cut(tokens)
   claim if result {
     tokens.last() is some(:joint(_)) and not ends_in_separator(tokens[..tokens.size - 1])
   }
@@ -124,7 +143,11 @@ fn ends_with_cut(tokens: [Token]) -> Bool {
   if tokens.last() is not some(:joint(:cut)) { return false }
 
   var end = tokens.size - 1
-  while end > 0 and tokens[end - 1] is :close(_) { end -= 1 }
+  while end > 0 and tokens[end - 1] is :close(_) {
+    invariant ends_in_bare_words(tokens[..end]) == ends_in_bare_words(tokens[..tokens.size - 1])
+
+    end -= 1
+  }
 
   tokens[..end].last() is some(:words(_))
 }

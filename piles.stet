@@ -4,7 +4,7 @@ part proofs/piles
 
 import ./conventions { Conventions }
 import ./marks { Between, Mark, Survivor, stands_in_for, survivor }
-import ./stretches { Asked, Given, Written, given_in, with_marks, written_in }
+import ./stretches { Asked, Given, Written, ends_here, given_in, with_marks, written_in }
 import ./tokens { Enclosure, Token, Words, is_anchored, left_open, verbatim_in }
 import ./typed { Ending }
 

@@ -10,8 +10,9 @@ import ./passages { with_periods_read }
 import ./pieces { enclose, in_uppercase, join, of_mark, of_marks, of_words, set_off }
 import ./piles { settle }
 import ./prose
+import ./readings
 import ./rich
-import ./stretches
+import ./stretches { given_in, may_all_show_as, written_in }
 import ./tokens { Token, WordKind, Words }
 import ./typed
 import ./typeset { typeset }
@@ -188,23 +189,16 @@ pub fn render(piece: Piece, conventions: Conventions) -> Prose {
   claim if piece.is_empty() { result.spans.is_empty() }
   claim not prose.has_stray_mark(result.spans)
 
-  // Each run of words is shown, and the marks after it keep the rules in stretches.stet. A full
-  // stop that a tag cut off from its word counts as a mark.
+  // Each run of words is shown, and the marks after it keep the rules in stretches.stet. Only the
+  // last words of a passage are read first, and a full stop that a tag cut off counts as a mark.
   spec shown = prose.stretches_shown(result.spans)
-  spec asked = stretches.given_in(
-    if piece.has_passage() {
-      with_periods_read(piece.tokens(), conventions.abbreviations)
-    } else {
-      piece.tokens()
-    }
-  )
+  spec as_read = readings.as_read(piece.tokens(), conventions.abbreviations)
 
-  claim if conventions.are_usual() { shown.size == asked.size }
+  claim if conventions.are_usual() { may_all_show_as(given_in(as_read), shown, conventions) }
+
+  // So away from the end of a passage, they hold of the words and marks just as those were given.
   claim if conventions.are_usual() {
-    every at, given in asked {
-      given.keeps_typed_period(shown[at], conventions)
-        and given.allows(shown[at].marks, given.ending(conventions))
-    }
+    readings.others_may_show_as(piece.tokens(), shown, conventions)
   }
 
   // A text ends with a separator only if its piece does.
@@ -221,8 +215,21 @@ pub fn render(piece: Piece, conventions: Conventions) -> Prose {
     piece.tokens()
   }
 
+  settled = settle(tokens, conventions)
+  spans = typeset(settled, conventions)
+
+  spec written = prose.stretches_shown(spans)
+  proof stretches.settled_stretches_may_show(
+    given_in(tokens),
+    written_in(settled),
+    written,
+    conventions,
+  )
+  proof readings.reads_as_given(piece.tokens(), conventions.abbreviations)
+  proof stretches.rules_go_by_essentials(tokens, as_read, written, conventions)
+  proof readings.others_keep_the_rules(piece.tokens(), written, conventions)
   proof stretches.last_stretch_has_no_separator(tokens)
-  Prose { spans: typeset(settle(tokens, conventions), conventions) }
+  Prose { spans }
 }
 
 internal fn read_words(source: Str, kind: WordKind) -> Piece {

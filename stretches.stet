@@ -1,6 +1,8 @@
 // The terms in which `render` states its rules about marks. A stretch is one run of words, and all
 // that comes before the next.
 
+part proofs/stretches
+
 import ./conventions { Conventions }
 import ./marks { Mark }
 import ./tokens { Enclosure, Token, Words, ends_in_separator }
@@ -62,6 +64,16 @@ pub spec fn with_marks(stretches: [Written], marks: [Mark]) -> [Written] {
 pub spec fn Given.is_last(self) -> Bool {
   end = @closed.first_where(enclosure => enclosure is not :italic | :remark)
   if end is some(enclosure) { enclosure is not :aside } else { not @has_more }
+}
+
+// True if the words before `after` are last, as `are_last_words` has to find.
+pub spec fn ends_here(after: [Token]) -> Bool {
+  first = after.first() else return true
+  match first {
+    :words(_) | :open(_) | :close(:aside) => false
+    :close(:quote | :exact_quote | :sentence) => true
+    else => ends_here(after[1..])
+  }
 }
 
 // The words, less a full stop. Only ordinary words have one, and only if they're last.
@@ -167,8 +179,30 @@ pub spec fn Given.allows(self, marks: [Mark], ending: Ending) -> Bool {
     and @keeps_separators(marks, ending)
 }
 
+// All the rules above, about the words and the marks after them.
+pub spec fn Given.may_show_as(self, written: Written, conventions: Conventions) -> Bool {
+  opaque
+
+  claim if result { @accounts_for(written.marks) }
+
+  @keeps_typed_period(written, conventions) and @allows(written.marks, @ending(conventions))
+}
+
+pub spec fn may_all_show_as(asked: [Given], shown: [Written], conventions: Conventions) -> Bool {
+  shown.size == asked.size
+    and every at, given in asked { given.may_show_as(shown[at], conventions) }
+}
+
 pub spec fn Given.comes_out_as(self, written: Written, conventions: Conventions) -> Bool {
   written.text == @kept_text(conventions) and @allows(written.marks, @ending(conventions))
+}
+
+// True if each stretch is shown with the same marks, and with any period that ends its words.
+pub spec fn shows(shown: [Written], written: [Written]) -> Bool {
+  shown.size == written.size and every at in 0..shown.size {
+    shown[at].marks == written[at].marks
+      and if written[at].text.ends_with(".") { shown[at].text.ends_with(".") }
+  }
 }
 
 pub proof fn last_stretch_has_no_separator(tokens: [Token]) {
@@ -177,4 +211,9 @@ pub proof fn last_stretch_has_no_separator(tokens: [Token]) {
   }
 
   if tokens.size > 0 { last_stretch_has_no_separator(tokens[..tokens.size - 1]) }
+}
+
+// The tokens, less the joints and the period marks, which no rule here depends on.
+pub spec fn essentials_of(tokens: [Token]) -> [Token] {
+  tokens.filter(token => token is not :joint(_) | :mark(:period) | :remark_end(:period))
 }

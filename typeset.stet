@@ -7,7 +7,7 @@ import ./marks { Mark }
 import ./prose { Role, Span, awaits_words, has_stray_mark, open_pairs, verbatim_shown }
 import ./prose { mark_shown, stretches_shown }
 import ./spacing { space_after_text, space_before_text, space_between, with_required_spaces }
-import ./stretches { Written, with_marks, written_in }
+import ./stretches { Written, shows, with_marks, written_in }
 import ./tokens { Enclosure, Joint, Token, Words, is_anchored, left_open, verbatim_in }
 
 // An enclosure that's open, with the marks that were chosen for it, if it has any.
@@ -231,12 +231,4 @@ fn Typesetter.write(edit self, take text: Text, role: Role) {
 
 spec fn Typesetter.is_paired(self) -> Bool {
   open_pairs(@spans) == some(@frames.filter_map(frame => frame.pair))
-}
-
-// True if each stretch is shown with the same marks, and with any period that ends its words.
-pub spec fn shows(shown: [Written], written: [Written]) -> Bool {
-  shown.size == written.size and every at in 0..shown.size {
-    shown[at].marks == written[at].marks
-      and if written[at].text.ends_with(".") { shown[at].text.ends_with(".") }
-  }
 }

@@ -2,16 +2,6 @@
 
 part of piles
 
-// True if the words before `after` are last, as `are_last_words` has to find.
-spec fn ends_here(after: [Token]) -> Bool {
-  first = after.first() else return true
-  match first {
-    :words(_) | :open(_) | :close(:aside) => false
-    :close(:quote | :exact_quote | :sentence) => true
-    else => ends_here(after[1..])
-  }
-}
-
 // The words of a stretch that isn't over yet, less any full stop. `rest` decides if they're last.
 spec fn text_so_far(given: Given, rest: [Token], conventions: Conventions) -> Text {
   Given { ..given, has_more: not ends_here(rest) }.kept_text(conventions)

@@ -1,7 +1,8 @@
 // Words that italic tags cut, which are read as they would be without the tags.
 
 import punctuate { Conventions, american, aside, comma, group, joined, question_mark, quote }
-import punctuate { SpecialCapital, glued, rich_text, sentence, text }
+import punctuate { SpecialCapital, abbreviation, glued, rich_text, semicolon, sentence, text }
+import punctuate { verbatim }
 import ./helpers { starred }
 
 fn said(typed: Str) -> Text { starred(sentence([rich_text(typed)])) }
@@ -81,6 +82,13 @@ test "code and quote marks don't join a word to its period" {
 test "a period that's alone in its pair stays, and still counts in its word" {
   expect quoted("Hamlet<i>.{each("", "<em></em>")}</i>") == "“Hamlet*.*,” she said."
   expect quoted("A B<i>.</i>Sc.") == "“A B*.*Sc.,” she said."
+}
+
+test "the words and marks beside a cut word's full stop keep their own periods" {
+  hamlet = quote([rich_text("On <i>Hamlet</i>.")])
+  place = quote([each(abbreviation("Inc."), text("Inc."), verbatim("Inc."))])
+  expect starred(sentence([place, semicolon, hamlet, semicolon, place]))
+    == "“Inc.”; “On *Hamlet*”; “Inc.”"
 }
 
 test "a cut word gets no capital if it has its own" {
