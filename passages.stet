@@ -143,11 +143,7 @@ fn ends_with_cut(tokens: [Token]) -> Bool {
   if tokens.last() is not some(:joint(:cut)) { return false }
 
   var end = tokens.size - 1
-  while end > 0 and tokens[end - 1] is :close(_) {
-    invariant ends_in_bare_words(tokens[..end]) == ends_in_bare_words(tokens[..tokens.size - 1])
-
-    end -= 1
-  }
+  while end > 0 and tokens[end - 1] is :close(_) { end -= 1 }
 
   tokens[..end].last() is some(:words(_))
 }

@@ -84,7 +84,7 @@ pub fn join(separator: Piece, take row: List<Piece>, joint: Joint? = none) -> Pi
     invariant whole.is_made_of(separated(separator, (old row)[..at]))
     invariant if separator.words() == [] { whole.is_made_of((old row)[..at]) }
     invariant whole.has_tones_of(separated(separator, (old row)[..at]))
-    invariant if at <= 1 {
+    invariant if (old row).size == 1 {
       whole == if at == 0 { nothing() } else { (old row)[0] }
     }
 

@@ -62,6 +62,4 @@ proof fn same_tokens_make_same_stretch(first: [Token], second: [Token], at: Int,
   claim ours[our_number] == theirs[their_number]
 
   if end > at + 1 { same_tokens_make_same_stretch(first, second, at, end - 1) }
-  prove first[..end][..end - 1] == first[..end - 1]
-    and second[..end][..end - 1] == second[..end - 1]
 }

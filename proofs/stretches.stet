@@ -13,21 +13,7 @@ proof fn stretches_of_essentials(tokens: [Token]) {
   claim bare.size == whole.size
   claim every at in 0..whole.size { bare[at] == whole[at].without_periods() }
 
-  if tokens.last() is some(last) {
-    front = tokens[..tokens.size - 1]
-    stretches_of_essentials(front)
-    if last is :joint(_) | :mark(:period) | :remark_end(:period) {
-      prove essentials_of(tokens) == essentials_of(front)
-      prove every given: Given {
-        given.then(last).without_periods() == given.without_periods()
-      }
-    } else {
-      prove essentials_of(tokens) == essentials_of(front) + [last]
-      prove every given: Given {
-        given.then(last).without_periods() == given.without_periods().then(last)
-      }
-    }
-  }
+  if tokens.size > 0 { stretches_of_essentials(tokens[..tokens.size - 1]) }
 }
 
 proof fn periods_change_no_rule(given: Given, written: Written, conventions: Conventions) {
@@ -57,21 +43,8 @@ pub proof fn rules_go_by_essentials(
   if may_all_show_as(given_in(first), shown, conventions) {
     prove every at, given in given_in(second) { given.may_show_as(shown[at], conventions) } by {
       periods_change_no_rule(given, shown[at], conventions)
-      periods_change_no_rule(given_in(first)[at], shown[at], conventions)
     }
   }
-}
-
-proof fn settled_stretch_may_show(
-  given: Given,
-  settled: Written,
-  shown: Written,
-  conventions: Conventions,
-) {
-  require given.comes_out_as(settled, conventions), shown.marks == settled.marks
-  require if settled.text.ends_with(".") { shown.text.ends_with(".") }
-
-  claim given.may_show_as(shown, conventions)
 }
 
 pub proof fn settled_stretches_may_show(
@@ -83,9 +56,5 @@ pub proof fn settled_stretches_may_show(
   require settled.size == asked.size
   require every at, given in asked { given.comes_out_as(settled[at], conventions) }
 
-  claim if shows(shown, settled) { may_all_show_as(asked, shown, conventions) } by {
-    prove every at, given in asked { given.may_show_as(shown[at], conventions) } by {
-      settled_stretch_may_show(given, settled[at], shown[at], conventions)
-    }
-  }
+  claim if shows(shown, settled) { may_all_show_as(asked, shown, conventions) }
 }
