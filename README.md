@@ -106,29 +106,30 @@ Marks and spaces are those of a `group`. An abbreviation is recognized as it's t
 
 ## What's proved
 These hold for any piece and any conventions, whenever the call returns.
-- Every quote mark or bracket that the package opens is closed by its own partner, innermost first.
-- Each verbatim text comes out as a span with exactly its bytes, in order, and `text()` is the spans put end to end. It comes out once, or as a separator, once in each gap between pieces with words.
-- A piece that's built from a row has its parts' words, in order, and is empty just if they all are. An empty piece renders as nothing.
-- No text, quotation or aside begins with a comma, a period or other such mark that the package writes, and no pair of its quote marks or brackets is empty.
-- `group` and `joined` put a separator only between pieces with words, and keep the row's own marks. If the last piece is blank (it has no words and no marks), they drop just the separators after the last words. This leaves out a row with a blank piece and no words, and one in which a blank piece comes before a mark, and either no words come before the mark or none come after the blank piece.
+- Every quote mark or bracket that the package opens is closed by its own partner, innermost first, and no such pair is empty.
+- Each `verbatim` piece comes out as a span with exactly its bytes, in order, and `text()` is the spans put end to end. It comes out once, or as a separator, once in each gap between pieces with words.
+- A piece that's built from a row holds its parts' words, in order, and is empty just if they all are. An empty piece renders as nothing.
+- The package writes no comma, period or other such mark at the start of the text, a quotation or an aside.
+- `group` and `joined` put a separator only between pieces with words, and keep the row's own marks. If the last piece is blank (it has no words and no marks), they drop just the separators after the last words. This is only tested for two kinds of row with a blank piece: one with no words, and one where the blank and a later mark are both before the first words or both after the last.
 - `group`, `joined`, `tied` and `glued` keep every `?` and `!` piece of any row, in order. If the row has a blank piece and no words, they keep no other mark.
 - `uppercase` builds just the piece that `group` does, with its words marked for capitals, and a second `uppercase` around it builds the very same piece. No other builder that takes a row changes which words are marked. Writing the capitals is only tested.
 - In the rule for where a mark goes, only a comma or a period moves, never across a bracket, and never into a quotation that's all verbatim. Telling which quotations those are, and writing the mark where the rule says, are only tested.
-- The first step of `rich_text` cuts a text into words, marks, tags and code. It loses and moves nothing, takes only quote marks and italic tags for the ends of a pair, and only `'` for an apostrophe. As many pairs close in the text as open there, and never more than have opened so far. Which marks pair up, and making a piece of the parts, are only tested.
-- The first step of `render` judges a last period of rich text by the text without its italic tags. It changes no words but those that end in that period, never verbatim text or an `abbreviation`, and adds, loses or reorders no pair and no mark but a period. If each such text ends in an abbreviation from the locale's list (alone or after a space), it takes no period from any words. Finding the cut words, putting that text together, and which periods it takes otherwise are only tested.
+- When `rich_text` cuts a text into words, marks, tags and code, it loses and moves nothing. Only quote marks and italic tags form pairs, only `'` becomes an apostrophe, and no pair begins or ends outside that text. Which marks pair up is only tested, and so is making a piece of the parts, including that `<code>` is verbatim.
+- When `render` decides whether a last period in rich text with italics is a full stop, as in `On <i>Hamlet</i>.`, it changes only the words that end in that period, and never verbatim text or an `abbreviation`. All pairs, and all marks but periods, stay in order. It takes no period if every such text ends in an abbreviation from the locale's list (alone or after a space). Finding the words that tags cut, which periods it takes otherwise, and that it takes nothing more from those words are only tested.
 
-The next ones are about the marks that `render` writes after each run of words, in an `uppercase` or not. They hold for the four locales, and for any other unless its dash is one of `,;:.?!` or one of its special capitals replaces a period. They're proved of the words and marks as the piece holds them, even if it also has a rich text such as `On <i>Hamlet</i>.` Only the words whose period that first step judges are taken as it leaves them, and the marks after those are covered too.
-- A period that ends a run of words stays if they're marked by `abbreviation`, are verbatim, end in an abbreviation from the locale's list (alone or after a space), or aren't the last of a quotation, a sentence or the whole text.
-- No second period is written after such a period, unless an aside closes before the next words. At most one is ever added there.
-- Every `?` and `!` is written, though maybe just once, unless the words end in the same mark.
-- At most one separator is added between two runs of words. No mark but a period is written unless the piece has it in that gap. So a `group` or `joined` whose last piece is blank ends with no added separator.
-- A separator between two runs of words is written, or else a period stands there, unless another mark may absorb it. Those are a mark further out, a different one as strong beside it, any `?` or `!` if it's a comma, and some marks that are typed at the end of the words. This leaves out a separator at the end of a sentence that has a `?`, a `!` or a typed mark there.
+The next ones are about the marks that `render` adds after each *run of words*. A run is one `text`, title, `abbreviation` or `verbatim`, or what stands between the paired quote marks and tags of a rich text. They hold for the four locales, and for any other unless its dash is one of `,;:.?!` or one of its special capitals replaces a period. They cover every run, even in an `uppercase` or beside a rich text. For the words whose period the rule above decides on, they start from that decision.
+- A period that ends a run stays if its words are marked by `abbreviation`, are verbatim, end in an abbreviation from the locale's list (alone or after a space), or aren't the last of a quotation, a sentence or the whole text.
+- No period is added between such a period and the next run, unless an aside closes there. At most one period is added after any run.
+- Every `?` and `!` that follows a run is written, though maybe just once, unless the same mark is typed at the end of the run.
+- At most one separator (a comma, dash, semicolon or colon) is added after a run. No mark but a period is added unless the piece has it in that place. So a `group` or `joined` whose last piece is blank ends with no added separator.
+- A separator between two runs is written, or else a period stands there, unless another mark may absorb it. Those are a mark further out, a different one beside it that's at least as strong, any `?` or `!` if it's a comma, and some marks that are typed at the end of the run. This leaves out the mark that closes a remark, and a separator at the end of a sentence that has a `?`, a `!` or a typed mark there.
 
-These start from the marks and words that a piece holds, and count only the marks that the package writes. A typed mark that stays in the words can still be stray or doubled, as NOTES.md shows. These steps before them are only tested:
-- That `text`, `abbreviation` and the titles keep their words, and how they read their edges, including which last periods are pieces. It's proved only that `abbreviation` keeps its words whole, but for the spaces around them, if their last character is any other period.
-- That invisible characters at an edge are kept, and change no mark or space. The proofs about a period that ends some words leave out one that such a character follows.
-- Which marks count as typed at the end of some words, except that a last period is proved to count.
+The proofs count only the marks that the package adds, one run at a time. A typed mark can still be stray or doubled, and may be a run of its own, as the second period of `Inc.<i>.</i>` is. These steps around them are only tested:
+- That `text`, `abbreviation` and the titles keep their words, and how they read their edges, including which last periods are pieces. It's proved only that an `abbreviation` that isn't empty keeps a last period that follows no other mark.
+- That invisible characters at an edge are kept, and change no mark or space. The proofs about a period that ends a run leave out one that such a character follows.
+- Which marks count as typed at the end of a run, and so may absorb a later one, except that a last period is proved to count. Today they include the comma of `1,…`.
 - Which marks get through the other builders, such as `sentence` and `quote`, and which but `?` and `!` get through `tied` and `glued`.
+- That a period is added only where a sentence ends or you gave one.
 
 ## What's only tested
 A slow model of the rules (tests/flat_model.tests and tests/model.tests) is compared with every span of generated pieces, in five styles. It uses a fixed set of words. Examples and smaller generated tests cover other text, and a caller's own spaces. Between them, they check what the proofs leave out:
