@@ -39,3 +39,43 @@ These follow from a written rule or limit, or need input that's unlikely, but co
 - **Apostrophes can pair.** `the '90s and the dogs' day` gives `the “90s and the dogs” day`, and `‘the dogs’ day’` gives `“the dogs” day’`.
 - **`uppercase` changes units.** `5 µg` gives `5 ΜG`, with a Greek capital that reads as milligrams.
 - **Time is quadratic in the marks that come between the last words and a blank.** README.md says that it grows with size times depth. The rich text `a`, then `<i></i>, .` repeated, then `<i></i>` took 2 s for 62,500 repeats, 11 s for 125,000 and 51 s for 250,000 (2.5 MB). Only a hostile field would have that.
+
+## 2027-01-08, a second look, at b9642ec
+The code is as it was for the review above, whose bugs aren't repeated here. From a caller that isn't committed, I tried:
+- Some 350 pieces by hand: entities and other tags, odd first words, initials, remarks that meet or nest, HTML, and conventions of my own, with other quote marks, spaces and abbreviations.
+- 120,000 random pieces in nine styles, again with invisible characters at their edges, with spaces around them and with combining accents. No visible mark or space changed.
+- 66,000 rendered texts with commas, dashes and periods, read back by `rich_text`, and 150,000 well-formed British rich texts. All came out as they went in.
+- Every row of up to six out of eleven tags, marks and letters, in three settings, and about 145,000 characters one at a time. None panicked.
+- Thirty kinds of long rich text, a long HTML output, and a text that grows by one sentence 40,000 times. Each took under a second.
+- Adding the package to a new project, where README.md's example prints what it says.
+
+Stars show italics, `~` is U+00A0 and `^` is U+202F. Results are American unless they say otherwise.
+
+### Bugs
+1. **The `;` that ends an entity is read as a semicolon,** so the entity is broken, in all four locales.
+   - Input: `rich_text("<i>Beyonc&eacute;</i>, 1999")`.
+   - Right: `*Beyonc&eacute;*, 1999`. README.md and NOTES.md say that entities are words, and rules 5 and 11 keep my words.
+   - Got: `*Beyonc&eacute*, 1999`.
+   - Likewise, a sentence of the rich text `le caf&eacute;` gives `Le caf&eacute.` In a `joined` list the entity takes the comma: `Beyonc&eacute; 1999`. And French turns `Tom &amp; Jerry` into `Tom &amp^; Jerry`, with a space inside the word.
+   - A `title` loses that `;` too, and rule 13 says that rich text with no tags acts as a title does. So a fix has to change titles as well, or that rule.
+2. **A first word with capitals of its own gets another if a digit comes before them,** in all four locales.
+   - Input: `sentence([text("m6A levels rose")])`.
+   - Right: `m6A levels rose.` NOTES.md says that a first word that "has capitals of its own" is left alone, as `mRNA` is.
+   - Got: `M6A levels rose.` Likewise, `p38MAPK` gives `P38MAPK`.
+3. **A listed abbreviation loses its period if it touches a typed `...`,** in all four locales.
+   - Input: `sentence([quote([text("figs, nuts...etc.")]), comma, text("he said")])`.
+   - Right: `“Figs, nuts...etc.,” he said.` By rule 3, a listed abbreviation keeps its period everywhere, and this one isn't in the middle of a word.
+   - Got: `“Figs, nuts...etc,” he said.`
+   - Likewise, a sentence of `any figs, nuts...etc.` and a `question_mark` ends in `etc?`. With `nuts…etc.` or `nuts... etc.`, it ends in `etc.?`.
+
+### For the owner to decide
+These follow from a written rule or limit, or the rules don't say, but they could still hurt a user.
+- **Other tags get the rules for words.** A sentence of `<b>Acme Inc.</b>` gets a second period. An attribute's quote mark can close a quotation, so `"On <a href="u">x</a>"` gives `“On <a href="u”>x</a>"`.
+- **A prefix before a hyphen gets a capital.** `c-Myc` gives `C-Myc`, and `α-Synuclein` gives `Α-Synuclein`, with a Greek capital that reads as an A.
+- **Some opening marks cost a sentence its capital.** One is a dash or an ellipsis in italics, so the rich text `<i>—</i> oui` gives `*—* oui.`, though `— <i>oui</i>` gives `— *Oui*.` Another is the quotation dash, U+2015, as in `― oui.`
+- **Some initials aren't known by their shape,** and lose their period as the last words. Before a `question_mark`, that happens to `Sartre, J.‑P.` with a nonbreaking hyphen, to `Sartre, J-P.`, and to `Adé, Ọ̀.`, whose accents have no composed form.
+- **A listed abbreviation of several words needs the very same space.** With `op. cit.` in the list, `op.~cit.` and a `question_mark` give `op.~cit?`.
+- **A locale's own spaces go inside words,** unless their mark is one of `,;:.?!`. With a `space_before` for `%`, `100%ig` gives `100~%ig`, and `a%20b` gives `a~%20b`. With a `space_after` for `§`, `§§ 3` gives `§~§~3`.
+- **A name that begins with a mark loses it.** `joined(comma, [text("? and the Mysterians"), text("b")])` gives `and the Mysterians, b`. After another field, its `?` replaces the comma.
+- **Speech that breaks off loses its dash** before a comma or a period. A quotation of `I was` and a `dash`, followed by a `comma`, gives `“I was,” he said.`
+- **Code that ends in a period takes the full stop after it.** `Run <code>cd ..</code>. Then go` gives `Run cd .. Then go`, which bends rule 7.
