@@ -1,9 +1,7 @@
 # Notes
 
 ## Open questions
-- **Does `uppercase` change verbatim text?** We say no, since rule 2 outranks "at any depth". So `verbatim("iPhone")` and rich text's `<code>` keep their case inside it.
-- **Is a word in an `uppercase` an abbreviation as it's typed, or as it's written?** We say as it's typed, since `etc.` would otherwise lose its period, against rule 3. So `ed.` keeps its period and `Ed.` may not, though both give `ED`.
-- **Can a special capital of several letters span two `glued` pieces?** We say no, as for a sentence's capital. It can span the italic tags of one rich text.
+None.
 
 ## Rules that must always hold
 1. Every quote mark or bracket that the package opens is closed by its own partner, innermost first, at every depth.
@@ -74,3 +72,6 @@ The owner has settled these:
 - A cut word is read without any of the tags before it, back to the nearest quote pair or code. So `<i>Plan</i> <i>B</i>.` ends in a full stop, but so does `<i>Zea mays</i> <i>L</i>.`, unlike `<i>Zea mays</i> L.`
 - A second period after an end tag stays if more words follow, as it does without the tags. So `<i>Acme Inc.</i>. Next` keeps both.
 - A lone period between a pair and an italic word goes with the pair. So `"Java" .<i>NET</i>` gives `“Java.”NET` in American, though without the tags it's `“Java” .NET`.
+- Verbatim text keeps its case in an `uppercase`, since rule 2 outranks "at any depth". That goes for `verbatim("iPhone")`, and for rich text's `<code>`.
+- A word in an `uppercase` is an abbreviation as it's typed, and not as it's written. So `ed.` keeps its period and `Ed.` may not, though both give `ED`.
+- A special capital of several letters doesn't span two `glued` pieces, in an `uppercase` or at the start of a sentence. It can span the italic tags of one rich text.

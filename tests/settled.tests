@@ -2,6 +2,7 @@
 
 import punctuate { between_commas, comma, dash, empty, group, joined, quote, quoted_title }
 import punctuate { rich_text, semicolon, sentence, text, title, verbatim }
+import punctuate { Conventions, SpecialCapital, american, glued, question_mark, uppercase }
 import ./helpers { fr, starred, uk, us }
 
 test "a sentence's last separator goes, even after a question" {
@@ -80,4 +81,23 @@ test "a second period after an end tag stays if more words follow" {
 test "a lone period between a pair and an italic word goes with the pair" {
   expect starred(rich_text(`"Java" .<i>NET</i>`)) == "“Java.”*NET*"
   expect starred(rich_text(`"Java" .NET`)) == "“Java” .NET"
+}
+
+test "verbatim text keeps its case in an uppercase" {
+  expect us(uppercase([text("an"), each(verbatim("iPhone"), rich_text("<code>iPhone</code>"))]))
+    == "AN iPhone"
+}
+
+test "a word in an uppercase is an abbreviation as it's typed" {
+  expect us(sentence([uppercase([text("ed.")]), question_mark])) == "ED.?"
+  expect us(sentence([uppercase([text("Ed.")]), question_mark])) == "ED?"
+}
+
+test "a special capital doesn't span two glued pieces" {
+  special = SpecialCapital { small: "ij", capital: "XY" }
+  style = Conventions { ..american, special_capitals: [special] }
+  word = glued([text("i"), text("js")])
+  expect starred(uppercase([word]), style) == "IJS"
+  expect starred(sentence([word]), style) == "Ijs."
+  expect starred(uppercase([rich_text("<i>i</i>js")]), style) == "*X*YS"
 }
