@@ -5,7 +5,7 @@ import punctuate { Conventions, Piece, Span, SpecialCapital, render, rich_text }
 import random
 import unicode
 import ./helpers { pick }
-import ./outlines { Locale, Outline, Sign, Wrapper, build, conventions_of, wrap }
+import ./outlines { Locale, Outline, Sign, Wrapper, build, conventions_of, surrounded, wrap }
 
 const leads: List<Text> = ["", "", "so ", "Smith, ", "J. ", "op. ", "(", "“a” ", "“a”; "]
 const tails: List<Text> = ["", "", "", ",", ";", "?", ", .", " and so", ", or", ")", " “b”"]
@@ -65,20 +65,6 @@ fn draw_conventions(edit rng: random.Rng) -> Conventions {
     SpecialCapital { small: "dzs", capital: "DZS" },
   ]
   Conventions { ..usual, abbreviations: usual.abbreviations + ["op. cit."], special_capitals }
-}
-
-// Puts the piece among others, which depend only on the seed.
-fn surrounded(take piece: Piece, seed: u64) -> Piece {
-  var rng = random.new(seed), row: List<Piece> = [piece]
-  for _ in 0..rng.below(6) {
-    match rng.below(5) {
-      0 | 1 => row = [wrap(pick(edit rng, Wrapper.all), row)]
-      2 | 3 => row.push(build(:sign(pick(edit rng, Sign.all))))
-      else => row.push(build(pick(edit rng, [Outline.words(:plain), :nothing])))
-    }
-  }
-
-  wrap(pick(edit rng, [Wrapper.sentence, :group]), row)
 }
 
 test "tags in a word change no mark, capital or space" (seed: u64) {

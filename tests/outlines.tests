@@ -1,6 +1,8 @@
 // Outlines of pieces, which generated tests can both build and take apart.
 
 import punctuate { Conventions, Piece, Span, american, british, french, german, render }
+import random
+import ./helpers { pick }
 
 // The marked samples are in no locale's list, and are built by `abbreviation`.
 pub table Sample | typed: Str               | letters: Str {
@@ -124,6 +126,20 @@ pub fn wrap(wrapper: Wrapper, row: List<Piece>) -> Piece {
     :commas => punctuate.between_commas(row)
     :dashes => punctuate.between_dashes(row)
   }
+}
+
+// Puts the piece among others, which depend only on the seed.
+pub fn surrounded(take piece: Piece, seed: u64) -> Piece {
+  var rng = random.new(seed), row: List<Piece> = [piece]
+  for _ in 0..rng.below(6) {
+    match rng.below(5) {
+      0 | 1 => row = [wrap(pick(edit rng, Wrapper.all), row)]
+      2 | 3 => row.push(build(:sign(pick(edit rng, Sign.all))))
+      else => row.push(build(pick(edit rng, [Outline.words(:plain), :nothing])))
+    }
+  }
+
+  wrap(pick(edit rng, [Wrapper.sentence, :group]), row)
 }
 
 // Generated trees tend to be shallow, so they're built from steps, which nest and pile up more.
