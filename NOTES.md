@@ -1,7 +1,8 @@
 # Notes
 
 ## Open questions
-None.
+- **Can an abbreviation begin just after an entity?** We say yes, as it can after a digit, since `et&nbsp;al.` would otherwise lose its period, against rule 3. So `Montr&eacute;al.` keeps its full stop too.
+- **Is an entity still one if italic tags cut it?** We say yes, by rule 15. So the `;` of `<i>S&Ls</i>;` is no mark either.
 
 ## Rules that must always hold
 1. Every quote mark or bracket that the package opens is closed by its own partner, innermost first, at every depth.
@@ -21,6 +22,7 @@ None.
 15. Italic tags inside a word, or between it and its period, change no mark and no capital.
 16. `uppercase` changes the case of no letter outside it.
 17. An `uppercase` of an `uppercase` reads the same as one alone.
+18. An entity never loses its `;`, or gets a space inside it.
 
 ## Other rules
 - A mark is dropped if there are no words before it in its quotation, aside or sentence, or in the whole text. Any mark but `?` and `!` is also dropped if only empty pieces come before it in its row.
@@ -33,6 +35,7 @@ None.
 - Outside an `uppercase`, only `sentence` adds a capital. It looks past opening quotes and brackets, `¿`, `¡`, `…` and dashes, even in a text of their own. A first word that begins with a digit or a symbol, or has capitals of its own (`iPhone`), is left alone.
 - `uppercase` finds special capitals from left to right, in the letters as they're typed, and uses the first in the locale's list that matches at each place. What that writes isn't matched again, but does get Unicode's capitals, so `Dzs` ends up as `DZS`.
 - Entities and unpaired tags are words, so `uppercase` turns `&amp;` into `&AMP;`.
+- An entity is found as it's typed, past any invisible characters around its name or number. Verbatim text and code have none, so the `;` that ends `verbatim("&amp;")` still stands in for a semicolon after it.
 - No comma or period moves across a bracket, or into a quotation that's all verbatim: `Type “rm x”.`
 - A mark that ends verbatim text stands in for the same mark after it, and its `?`, `!`, ellipsis or dash for a period. Any other mark is added: `Yahoo!, the firm`. If it ends in a run of marks, such as `?;`, each of them counts.
 - A period ends a word if it touches anything before it but a space, `…` or one of `,;:.?!`. So `(ed.)..` and `C++..` count as having one period, and so does `../..` unless it's verbatim.

@@ -65,6 +65,11 @@ This has three limits:
 - A full stop that isn't in the last words stays too, so the title `Profiles.` before a comma gives `Profiles.,`.
 - An unlisted abbreviation that is the last words can still lose its period, as in `Is it in Cambridge, Mass?`, unless you mark it with `abbreviation`.
 
+## Entities
+In a `text`, a title, an `abbreviation` or a rich text, an entity's `;` is part of its word, and never a mark. So a sentence of `le caf&eacute;` gives `Le caf&eacute;.`, and French puts no space in `&amp;`. Entities aren't decoded.
+
+An entity is `&`, a name or a number, and `;`. A name is an ASCII letter and one or more ASCII letters or digits, so `AT&T;` has none. A number is `#` and digits, or `#x` or `#X` and hex digits. The limit is that `S&Ls;` looks like one, so use a `semicolon` piece there.
+
 ## Invisible characters
 Pasted text often has characters that can't be seen, such as U+200E or U+FEFF. At either edge of a `text`, a title or an `abbreviation`, marks and spaces are read as if those weren't there. They aren't trimmed, since some steer right-to-left text or belong to an emoji, and they stay with the words, in order. So a sentence of `Smith,` and U+200E gives `Smith`, U+200E and a period. Text that has only such characters is empty.
 

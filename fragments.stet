@@ -2,19 +2,23 @@
 // cut. A passage is a run of these fragments with only italic tags between them.
 
 import unicode
+import ./entities { with_entities_masked }
 import ./ignorable { first_seen, last_seen }
 import ./pairing { Part }
-import ./tokens { Passage }
+import ./tokens { Context, Passage }
 import ./typed { is_in_unbroken_word, is_invisible, is_only_marks, split_leading_marks }
 import ./typed { without_trailing_marks }
 
 pub data Fragment {
   typed: Text = "",
+  // The same, byte for byte, but with its share of each entity masked. Marks are looked for here.
+  masked: Text = "",
   // Whether code or a whole pair comes before it, so that marks at its start go with that.
   follows_piece: Bool = false,
   // The code or the end of a pair that comes after it.
   next: Part? = none,
   cut: Cut? = none,
+  context: Context = Context {},
   // Its passage, if it has the last words of that and they end in a period.
   passage: Passage? = none,
 }
@@ -53,27 +57,28 @@ fn is_italic_tag(part: Part) -> Bool {
   part.kind is :opening(markup) | :closing(markup) and markup.is_italic
 }
 
-// Fills in `cut` and `passage`. Positions here are in the passage's text, which has no tags.
+// Reads the fragments as one text with no tags, which is what the positions here are in.
 fn read_passage(edit fragments: [Fragment]) {
-  if fragments.size == 1 { return }
-
-  var text = ""
-  text.reserve(fragments.sum(fragment => fragment.typed.size))
-  for fragment in fragments { text.add(fragment.typed) }
+  var untagged = ""
+  untagged.reserve(fragments.sum(fragment => fragment.typed.size))
+  for fragment in fragments { untagged.add(fragment.typed) }
+  text = with_entities_masked(untagged)
   words_end = without_trailing_marks(text).size
 
   var to = 0, is_cut = false, last: LastWords? = none
   for at, edit fragment in fragments {
     from = to
     to += fragment.typed.size
+    fragment.masked = text[from..to]
     if fragment.typed.chars.all(is_invisible) { continue }
+    if text[from] != untagged[from] { fragment.context.contact = :in_entity }
 
     continues_word = is_cut
     is_cut = fragment.is_cut_from(text[to..], continues_word)
-    var end = if is_cut { to } else { from + without_trailing_marks(fragment.typed).size }
+    var end = if is_cut { to } else { from + without_trailing_marks(fragment.masked).size }
     if continues_word {
       // A cut word keeps all its periods, but for those that are pieces at the end of the passage.
-      word_end = from + first_word(fragment.typed).size
+      word_end = from + first_word(fragment.masked).size
       kept = words_end.clamp(from, word_end)
       if not is_cut { end = max(without_trailing_marks(text[..to]).size, kept) }
       fragment.cut = Cut { continues_word, start: 0, end: end - from }
@@ -89,14 +94,17 @@ fn read_passage(edit fragments: [Fragment]) {
       fragment.cut = Cut { continues_word, start, end: end - from }
     }
 
-    if not is_only_marks(fragment.typed) { last = LastWords { at, end, is_cut } }
+    if not is_only_marks(fragment.masked) { last = LastWords { at, end, is_cut } }
   }
 
   // As with no tags, a cut word has no full stop if even a ? follows it in a later fragment.
-  if last is some(words) and last_seen(text[..words.end]) == '.' {
+  if fragments.size > 1 and last is some(words) and last_seen(text[..words.end]) == '.' {
     end = if words.is_cut { words_end } else { words.end }
     start = fragments[0].leading_size(text)
-    fragments[words.at].passage = Passage { text: text[start..end], ends_in_cut_word: words.is_cut }
+    fragments[words.at].passage = Passage {
+      text: untagged[start..end],
+      ends_in_cut_word: words.is_cut,
+    }
   }
 }
 
@@ -108,14 +116,14 @@ fn Fragment.leading_size(self, text: Str) -> Size {
 
 // Returns true if the fragment ends in the middle of a word, counting the periods that touch it.
 fn Fragment.is_cut_from(self, after: Str, continues_word: Bool) -> Bool {
-  (before, word) = unicode.split_suffix_where(@typed, is_in_unbroken_word)
+  (before, word) = unicode.split_suffix_where(@masked, is_in_unbroken_word)
   next = first_seen(after) else return false
   if last_seen(word) is none or not is_in_unbroken_word(next) { return false }
   if continues_word and before.is_empty() { return true }
   if word.chars.any(c => c is not '.' and not is_invisible(c)) { return true }
 
   // Periods can begin a word, as in ".NET", but a lone one goes with the piece before it.
-  is_lone = is_only_marks(@typed) and typed.marks_in(@typed).size == 1
+  is_lone = is_only_marks(@masked) and typed.marks_in(@masked).size == 1
   next is not '.' and not (is_lone and @follows_piece)
 }
 

@@ -7,7 +7,7 @@ import ./readings { as_read, ends_in_bare_words, ends_in_cut, read_by_passage }
 import ./stretches { essentials_of }
 import ./tokens { Passage, Token, Words, ends_in_separator, is_anchored, left_open }
 import ./tokens { verbatim_in, words_in }
-import ./typed { is_in_unbroken_word, without_full_stop, without_last_period }
+import ./typed { is_unbroken, without_full_stop, without_last_period }
 
 // Returns the tokens with the full stop of each cut word as a mark. A period that its passage shows
 // to be no full stop is fixed in its words, as `abbreviation` would fix it.
@@ -66,7 +66,7 @@ pub fn with_periods_read(tokens: [Token], abbreviations: [Text]) -> List<Token> 
       :joint(:cut) => is_at_cut = true
       :open(_) if is_at_cut => open_in_word += 1
       :words(words) => {
-        if not (is_at_cut and words.text.chars.all(is_in_unbroken_word)) { open_in_word = 0 }
+        if not (is_at_cut and is_unbroken(words)) { open_in_word = 0 }
         is_at_cut = false
       }
       :close(_) if open_in_word > 0 => {

@@ -4,7 +4,7 @@ part proofs/pieces
 
 import ./marks { Mark }
 import ./tokens { Enclosure, Joint, Token, WordKind, Words, ends_in_separator, is_anchored }
-import ./tokens { marked_as_uppercase }
+import ./tokens { Context, marked_as_uppercase }
 import ./tokens { Passage, left_open, tones_in, verbatim_in, words_in, without_last_separators }
 
 // Part of a text. It belongs to no locale, so one piece can be rendered in several.
@@ -203,6 +203,13 @@ internal fn Piece.end_passage(edit self, take passage: Passage) {
   require not @is_empty()
 
   @body.push(:passage(passage))
+}
+
+// Says what's typed around the piece, which has one run of words at most, and no enclosure.
+internal fn Piece.set_context(edit self, context: Context) {
+  if @body.first() is some(:words(words)) and words.context != context {
+    @body[0] = :words(Words { ..words, context })
+  }
 }
 
 // Returns the piece with no mark but a ? or ! ahead of its words.

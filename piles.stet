@@ -68,7 +68,7 @@ pub fn settle(tokens: [Token], conventions: Conventions) -> List<Token> {
     invariant if given.last() is some(last) and not last.has_more {
       text = text_so_far(last, tokens[at..], conventions)
       written.last() == Written { text, marks: [] }
-        and pile.ending == typed.ending_of(text)
+        and pile.ending == typed.ending_of(text, last.words)
         and pile.stands_for(last)
     }
 
@@ -124,19 +124,19 @@ fn pile_after(
   spec given = Given { words, asked: [], closed: [], has_more: false }
   spec text = text_so_far(given, after, conventions)
   claim written_in(out) == written_in(old out) + [Written { text, marks: [] }]
-  claim result.ending == typed.ending_of(text) and result.stands_for(given)
+  claim result.ending == typed.ending_of(text, words) and result.stands_for(given)
 
   if words.kind is :ordinary
       and are_last_words(after)
       and typed.without_full_stop(words.text, conventions.abbreviations) is some(rest) {
     out.push(:words(Words { ..words, text: rest }))
-    var pile = Pile { ending: typed.ending_of(rest) }
+    var pile = Pile { ending: typed.ending_of(rest, words) }
     pile.add(:period, conventions)
     return pile
   }
 
   out.push(:words(words))
-  Pile { ending: typed.ending_of(words.text), follows_verbatim: words.kind is :verbatim }
+  Pile { ending: typed.ending_of(words.text, words), follows_verbatim: words.kind is :verbatim }
 }
 
 // Returns true if the words before `after` are the last of a quotation, a sentence or the whole

@@ -70,6 +70,7 @@ fn Row.add_fragment(edit self, fragment: Fragment) {
   }
 
   var piece = read_fragment(fragment)
+  piece.set_context(fragment.context)
   if fragment.passage is some(passage) { piece.end_passage(passage) }
   @add(before, piece, gap_at_end(words))
 }
@@ -77,7 +78,7 @@ fn Row.add_fragment(edit self, fragment: Fragment) {
 fn read_fragment(fragment: Fragment) -> Piece {
   words = fragment.typed
   fills_pair = not fragment.follows_piece and fragment.next?.kind is some(:closing(_))
-  if fills_pair and typed.is_only_marks(words) {
+  if fills_pair and typed.is_only_marks(fragment.masked) {
     return verbatim(typed.without_outer_spaces(words))
   }
 
@@ -92,7 +93,7 @@ fn read_cut(fragment: Fragment, cut: Cut) -> Piece {
     + ignorables_in(end)
 
   // Invisible characters go from beside what a `text` would take for only marks.
-  if fragment.follows_piece and text(fragment.typed).is_empty() {
+  if fragment.follows_piece and text(fragment.masked).is_empty() {
     words = without_ignorables(words)
   }
 

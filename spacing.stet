@@ -2,8 +2,10 @@
 
 import unicode
 import ./conventions { Conventions }
+import ./entities { Tracker }
 import ./ignorable { as_seen, first_seen, ignorables_in, last_seen }
 import ./marks { Mark }
+import ./tokens { Contact, Words }
 import ./typed { is_letter_or_digit, is_quote_mark }
 
 // Returns the space that goes between `previous` and the mark `c`, if there is one.
@@ -29,8 +31,14 @@ pub fn space_after_text(text: Str, conventions: Conventions) -> Char? {
 }
 
 // Returns the text with the locale's spaces beside the marks that are typed in it. They take the
-// place of any that were typed there.
-pub fn with_required_spaces(text: Str, conventions: Conventions) -> Text {
+// place of any that were typed there. `text` is the words with their capitals, and `contact` is
+// that of the words after them.
+pub fn with_required_spaces(
+  text: Str,
+  words: Words,
+  contact: Contact,
+  conventions: Conventions,
+) -> Text {
   claim if text.ends_with(".") { result.ends_with(".") }
 
   if conventions.space_before.is_empty() and conventions.space_after.is_empty() { return text }
@@ -38,6 +46,12 @@ pub fn with_required_spaces(text: Str, conventions: Conventions) -> Text {
   // The spaces are chosen by the text as it's seen, and the rest is copied from the text itself.
   seen = as_seen(text)
   var out = "", rest = text, ahead: Str = seen, previous: Char? = none
+  var entities = Tracker {
+    typed: words.text,
+    is_in_entity: words.starts_in_entity(),
+    is_last_cut: contact is :in_entity,
+  }
+
   out.reserve(text.size)
   loop {
     (typed_space, after_space) = unicode.split_prefix_where(ahead, c => c.is_space())
@@ -47,7 +61,8 @@ pub fn with_required_spaces(text: Str, conventions: Conventions) -> Text {
     rest = after_gap
     c = rest.next_char() else panic("all that's seen is in the text")
 
-    if previous is some(before)
+    if not entities.is_in_entity
+        and previous is some(before)
         and required_space(before, typed_space, c, ahead, conventions) is some(space) {
       // Ignorable characters stay on the side of the words.
       is_after_mark = conventions.space_after.has(before)
@@ -59,7 +74,7 @@ pub fn with_required_spaces(text: Str, conventions: Conventions) -> Text {
     }
 
     out.push_char(c)
-    previous = c
+    previous = entities.pass(c)
   }
 }
 

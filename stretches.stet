@@ -99,7 +99,7 @@ pub spec fn Given.keeps_typed_period(self, written: Written, conventions: Conven
 
 // The marks that are typed at the end of the words, and stay there.
 pub spec fn Given.ending(self, conventions: Conventions) -> Ending {
-  ending_of(@kept_text(conventions))
+  ending_of(@kept_text(conventions), @words)
 }
 
 // Rule 5: each ? and ! is written, unless the words end in one already.

@@ -10,7 +10,20 @@ pub type WordKind = ordinary | abbreviation | verbatim
 
 // A run of the caller's text, which may have spaces in it. Words in an `uppercase` stay as typed
 // until they're written, since the locale's abbreviations and special capitals go by that spelling.
-pub data Words { text: Text, kind: WordKind, is_in_uppercase: Bool = false }
+pub data Words {
+  text: Text,
+  kind: WordKind,
+  is_in_uppercase: Bool = false,
+  context: Context = Context {},
+}
+
+// What the rules need to know of the rest of a rich text, to read some of its words.
+pub data Context { contact: Contact = :apart }
+
+// How words meet what's typed before them, italic tags aside.
+pub type Contact = apart | in_entity
+
+pub fn Words.starts_in_entity(self) -> Bool { @context.contact is :in_entity }
 
 // The words of a rich text since its last quote pair or code, without their italic tags.
 pub data Passage { text: Text, ends_in_cut_word: Bool }

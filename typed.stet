@@ -3,9 +3,11 @@
 // characters among those marks don't count, and stay with the words.
 
 import unicode
+import ./entities { Tracker, ends_in_entity }
 import ./ignorable { as_seen, can_be_in_edge, first_seen, ignorables_in, last_seen }
 import ./ignorable { without_ignorables, without_last_ignorables }
 import ./marks { Mark }
+import ./tokens { Words }
 
 // The marks that end some text and have to stay in it.
 pub data Ending {
@@ -87,6 +89,7 @@ fn without_separators(text: Str) -> Str {
     var before = words
     last = before.next_back() else return trim_end(text)
     if not is_separator(last) or (last is ':' and last_seen(before) == ':') { return words }
+    if ends_in_entity(words) { return words }
 
     words = trim_end(before)
   }
@@ -110,10 +113,14 @@ fn without_period_piece(text: Str) -> Str? {
   words = trim_end(try text.strip_suffix("."))
   var before = words
   mark = try Mark.of_glyph(try before.next_back())
-  if mark is not :period { return words }
+  if ends_in_entity(words) { return none }
+  if mark is not :period or ends_in_word(before) { words } else { none }
+}
 
-  c = try last_seen(before)
-  if c.is_space() or c is '…' or is_mark(c) { none } else { words }
+// Returns true if a period that touched the text would end a word.
+fn ends_in_word(text: Str) -> Bool {
+  c = last_seen(text) else return false
+  not (c.is_space() or c is '…' or is_mark(c)) or ends_in_entity(text)
 }
 
 // True if the text ends in a period that, spaces aside, follows no separator, ? or !, and no single
@@ -127,7 +134,7 @@ pub spec fn ends_in_own_period(text: Str) -> Bool {
 }
 
 spec fn ends_in_mark(text: Str) -> Bool {
-  text.bytes.last() is some(',' | ';' | ':' | '.' | '?' | '!')
+  text.bytes.last() is some(',' | ';' | ':' | '.' | '?' | '!') and not ends_in_entity(text)
 }
 
 // Returns the text up to its last visible character.
@@ -213,6 +220,16 @@ pub fn is_in_unbroken_word(c: Char) -> Bool {
   c is '.' or not (c.is_space() or counts_as(c) is not none)
 }
 
+// Returns true if the words are all one such word, or part of one.
+pub fn is_unbroken(words: Words) -> Bool {
+  var entities = Tracker { typed: words.text, is_in_entity: words.starts_in_entity() }
+  for c in words.text.chars {
+    if not is_in_unbroken_word(entities.pass(c)) { return false }
+  }
+
+  true
+}
+
 // Matches "U.S.", "e.g." and "Ph.D.", but not "example.com.".
 fn is_dotted(word: Str) -> Bool {
   parts = word.trim_suffix(".").split('.').list()
@@ -225,14 +242,12 @@ fn is_initial(before: Str, word: Str) -> Bool {
   word.char_count() == 2 and (name.is_empty() or name.ends_with(",") or name.ends_with("."))
 }
 
-pub fn ending_of(text: Str) -> Ending {
+// Returns the ending of `text`, which is what stays of these words.
+pub fn ending_of(text: Str, words: Words) -> Ending {
   claim if text.ends_with(".") { result.marks.has(:period) }
 
   (inside, after) = unicode.split_suffix_where(text, c => is_quote_mark(c) or is_invisible(c))
-  (_, run) = unicode.split_suffix_where(
-    inside,
-    c => counts_as(c) is not none or unicode.is_default_ignorable(c),
-  )
+  run = last_marks(inside, words)
 
   prove if text.ends_with(".") { run.ends_with(".") }
   var ending = Ending { is_quoted: after.chars.any(is_quote_mark) }
@@ -243,6 +258,18 @@ pub fn ending_of(text: Str) -> Ending {
   }
 
   ending
+}
+
+// Returns the run of marks that ends some of these words. Verbatim text has no entities.
+fn last_marks(text: Str, words: Words) -> Str {
+  (before, run) = unicode.split_suffix_where(
+    text,
+    c => counts_as(c) is not none or unicode.is_default_ignorable(c),
+  )
+
+  at = run.bytes.find(';') else return run
+  is_entity = ends_in_entity(text[..before.size + at + 1], words.starts_in_entity())
+  if is_entity and words.kind is not :verbatim { run[at + 1..] } else { run }
 }
 
 // An ellipsis can end a sentence, as a period does.

@@ -2,13 +2,14 @@
 
 import ./capitals { Respelling, can_open_sentence, capitalized, in_capitals }
 import ./conventions { Conventions, Pair, no_break_space }
+import ./entities { ends_in_entity, stand_in }
 import ./ignorable { last_seen }
 import ./marks { Mark }
 import ./prose { Role, Span, awaits_words, has_stray_mark, open_pairs, verbatim_shown }
 import ./prose { mark_shown, stretches_shown }
 import ./spacing { space_after_text, space_before_text, space_between, with_required_spaces }
 import ./stretches { Written, shows, with_marks, written_in }
-import ./tokens { Enclosure, Joint, Token, Words, is_anchored, left_open, verbatim_in }
+import ./tokens { Contact, Enclosure, Joint, Token, Words, is_anchored, left_open, verbatim_in }
 
 // An enclosure that's open, with the marks that were chosen for it, if it has any.
 type Frame { enclosure: Enclosure, pair: Pair? }
@@ -24,6 +25,8 @@ type Typesetter {
   // What to write before the next words or opening mark.
   next_space: Char? = none,
   joint: Joint? = none,
+  // Whether the last span ends in part of a word, though that may look like a mark.
+  ends_in_word: Bool = false,
 }
 
 pub fn typeset(tokens: [Token], conventions: Conventions) -> List<Span> {
@@ -81,10 +84,21 @@ fn Typesetter.write_words(edit self, words: Words, after: [Token], conventions: 
         @with_due_capital(words.text, after, conventions)
       }
 
-      @write(with_required_spaces(cased, conventions), :words)
-      @next_space = space_after_text(words.text, conventions) else ' '
+      @write(with_required_spaces(cased, words, next_contact(after), conventions), :words)
+      @ends_in_word = ends_in_entity(words.text, words.starts_in_entity())
+      @next_space = if @ends_in_word {
+        ' '
+      } else {
+        space_after_text(words.text, conventions) else ' '
+      }
     }
   }
+}
+
+// Returns how the first words in `after` meet those before them.
+fn next_contact(after: [Token]) -> Contact {
+  next = after.first_where(token => token is :words(_))
+  if next is some(:words(words)) { words.context.contact } else { :apart }
 }
 
 fn Typesetter.with_due_capital(
@@ -198,6 +212,8 @@ fn Typesetter.close(edit self, conventions: Conventions) {
 }
 
 fn Typesetter.last_char(self) -> Char {
+  if @ends_in_word { return stand_in }
+
   var last: Str = (@spans.last() else panic("no piece begins with a mark")).text
   last_seen(last) else last.next_back() else panic("no span is empty")
 }
@@ -227,6 +243,7 @@ fn Typesetter.write_space(edit self, space: Char?) {
 
 fn Typesetter.write(edit self, take text: Text, role: Role) {
   @spans.push(Span { text, role, is_italic: @is_italic })
+  @ends_in_word = false
 }
 
 spec fn Typesetter.is_paired(self) -> Bool {

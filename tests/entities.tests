@@ -45,6 +45,7 @@ test "a period after an entity is its word's own" {
 
 test "an entity that tags cut is still one" {
   expect starred(sentence([rich_text("caf<i>&eacute</i>;")])) == "Caf*&eacute*;."
+  expect starred(group([rich_text("c<i>af&eacute;.</i>"), comma])) == "c*af&eacute;.*"
   expect starred(rich_text("caf&e<i>acute;</i>; a &amp<i>; b; c</i>"), french)
     == "caf&e*acute;*^; a &amp*; b^; c*"
 }
