@@ -1,6 +1,7 @@
 import punctuate { Conventions, abbreviation, american, aside, comma, empty, group, quote, render }
-import punctuate { SpecialCapital, glued, question_mark, sentence, text, title, verbatim }
-import ./helpers { us }
+import punctuate { SpecialCapital, glued, question_mark, rich_text, sentence, text, title }
+import punctuate { verbatim }
+import ./helpers { starred, us }
 
 test "a sentence's first word gets a capital, however deep it is" {
   expect us(sentence([empty, comma, quote([aside([title("émile")])]), text("won")]))
@@ -27,6 +28,19 @@ test "a word that has its own form keeps it, and the next word doesn't take the 
   word = each("3rd", "@ann", ".net", "iPhone", "東京")
   expect us(sentence([text(word), text("won")])) == "{word} won."
   expect us(sentence([verbatim("bell hooks"), text("won")])) == "bell hooks won."
+}
+
+test "a word's own capital counts after a digit, but not after a hyphen" {
+  expect us(sentence([text("m6A levels rose")])) == "m6A levels rose."
+  expect us(sentence([text("m⁶A levels rose")])) == "m⁶A levels rose."
+  expect starred(sentence([rich_text("<i>p</i>38MAPK rose")])) == "*p*38MAPK rose."
+  expect us(sentence([text("anti-NATO talk")])) == "Anti-NATO talk."
+}
+
+test "a name with no capital of its own gets one, unless it's verbatim" {
+  (name, changed) = each(("p53", "P53"), ("α-Synuclein", "Α-Synuclein"))
+  expect us(sentence([text(name)])) == "{changed}."
+  expect us(sentence([verbatim(name)])) == "{name}."
 }
 
 test "a locale can have capitals of its own" {
