@@ -82,3 +82,23 @@ test "the first word gets the capital, however the marks before it are cut into 
   apart = each(group([opening, comma]), quote([opening]), sentence([opening]))
   expect us(sentence([apart, word])).ends_with(" so.")
 }
+
+table Glyph | typed: Str | is_capital: Bool {
+  small     | "b"        | false
+  accented  | "e\u{301}" | false
+  capital   | "A"        | true
+  greek     | "Δ"        | true
+  digit     | "6"        | false
+  arabic    | "٣"        | false
+  raised    | "⁶"        | false
+  lowered   | "₂"        | false
+}
+
+test "a first word is left alone just if it has a capital, wherever in it that is" (
+  glyphs: List<Glyph>,
+) {
+  rest = glyphs.map(glyph => glyph.typed).join("") + each("", " NATO", "-NATO")
+  first = if glyphs.any(glyph => glyph.is_capital) { "m" } else { "M" }
+  piece = each(text("m{rest}"), title("m{rest}"), rich_text("<i>m</i>{rest}"))
+  expect us(sentence([piece])) == "{first}{rest}."
+}
