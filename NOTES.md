@@ -32,7 +32,7 @@
 - A quoted or bracketed sentence loses its period if the sentence around it goes on: `“I am here” (Smith 1999).` So does a `period` piece at the end of italics, unless it follows a quotation. Neither applies between two sets of words from one rich text.
 - Between two inner sentences the period stays, as in `“Go.” “Run.”`, unless one is bracketed, the other is quoted or bracketed, and both stand directly in the outer sentence: `He said (I heard him) “Go.”`
 - The mark that ends a remark doesn't come back when a quoted or bracketed sentence loses its period: `“He left, of course” (Smith 1999).`
-- Outside an `uppercase`, only `sentence` adds a capital. It looks past opening quotes and brackets, `¿`, `¡`, `…` and dashes, even in a text of their own. A first word that begins with a digit or a symbol, or has capitals of its own (`iPhone`), is left alone.
+- Outside an `uppercase`, only `sentence` adds a capital. It looks past opening quotes and brackets, `¿`, `¡`, `…` and dashes, even in a text of their own. A first word that begins with a digit or a symbol, or has capitals of its own (`iPhone`, `m6A`), is left alone. A raised or lowered digit doesn't end that word either, as in `m⁶A`.
 - `uppercase` finds special capitals from left to right, in the letters as they're typed, and uses the first in the locale's list that matches at each place. What that writes isn't matched again, but does get Unicode's capitals, so `Dzs` ends up as `DZS`.
 - Entities and unpaired tags are words, so `uppercase` turns `&amp;` into `&AMP;`.
 - An entity is found as it's typed, past any invisible characters around its name or number. Verbatim text and code have none, so the `;` that ends `verbatim("&amp;")` still stands in for a semicolon after it.

@@ -100,6 +100,8 @@ Pairing is a guess, which has these limits:
 Reading a cut word as one has a limit too. If more words follow, a period after an end tag stays beside one inside it, as it would without the tags. So `<i>Acme Inc.</i>. Next` keeps both periods.
 
 ## Capitals
+A `sentence` leaves its first word alone if that has a capital of its own, even after digits, as `mRNA` and `m6A` do. A hyphen ends the word, so `anti-NATO` gives `Anti-NATO`. The limit is that `p53` and `α-Synuclein` get a capital, unless they're `verbatim`.
+
 `uppercase` writes words in capitals at any depth, including titles and rich text, and leaves italics where they are. It uses Unicode's full capitals, so `Grüße` gives `GRÜSSE`, and `iPhone` gives `IPHONE`. Verbatim text, which includes `<code>`, keeps its case.
 
 A locale's `special_capitals` are applied first, wherever in a word their letters stand. So with one that turns `i` into `İ`, `bilgi` gives `BİLGİ`.

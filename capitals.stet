@@ -9,14 +9,15 @@ pub type Respelling { small: Text, capital: Text } where not small.has('.')
 
 // Returns the text with a capital on its first word, looking past any marks that can open a
 // sentence. A word that doesn't begin with a letter ("3rd", "@ann") is left alone, and so is one
-// that has its own capitals ("iPhone"). `cut_off` is the rest of a word that a tag cut at the end.
+// that has its own capitals ("iPhone", "m6A"). `cut_off` is the rest of a word that a tag cut at
+// the end.
 pub fn capitalized(text: Str, cut_off: Str, conventions: Conventions) -> (Text, Respelling?) {
   claim if text.ends_with(".") and conventions.are_usual() { result.0.ends_with(".") }
 
   (opening, words) = unicode.split_prefix_where(text, can_open_sentence)
   whole: Str = if cut_off.is_empty() { words } else { words + cut_off }
-  letters = unicode.split_prefix_where(whole, is_in_word).0
-  if letters.chars.any(unicode.is_upper) { return (text, none) }
+  first_word = unicode.split_prefix_where(whole, is_in_name).0
+  if first_word.chars.any(unicode.is_upper) { return (text, none) }
 
   for SpecialCapital { small, capital } in conventions.special_capitals {
     if words.strip_prefix(small) is some(rest) { return ("{opening}{capital}{rest}", none) }
@@ -30,6 +31,11 @@ pub fn capitalized(text: Str, cut_off: Str, conventions: Conventions) -> (Text, 
   var rest = words
   first = rest.next_char() else return (text, none)
   ("{opening}{unicode.title_char(first)}{rest}", none)
+}
+
+// A digit doesn't end a name, even if it's raised, as in "m⁶A". A hyphen does.
+fn is_in_name(c: Char) -> Bool {
+  is_in_word(c) or unicode.category(c) is :decimal_number | :other_number
 }
 
 // Returns the text all in capitals. If it's part of a cut word, `begun` is what the earlier parts
