@@ -23,6 +23,7 @@
 16. `uppercase` changes the case of no letter outside it.
 17. An `uppercase` of an `uppercase` reads the same as one alone.
 18. An entity never loses its `;`, or gets a space inside it.
+19. Outside verbatim text, a comma between two sets of words is never lost to one that's typed before an ellipsis.
 
 ## Other rules
 - A mark is dropped if there are no words before it in its quotation, aside or sentence, or in the whole text. Any mark but `?` and `!` is also dropped if only empty pieces come before it in its row.

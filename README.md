@@ -49,6 +49,7 @@ A blank piece, which has no words and no marks, never costs its row a `?` or `!`
 | So a comma after a quoted sentence replaces its period, and a period there leaves just one | `“On courage.” 1956.` |
 | A period that's dropped because the sentence goes on takes no other mark with it | A quotation of `Go.` and `,` makes `“Go,” he said.` |
 | An abbreviation's period also ends a sentence, and absorbs nothing else | `Figs, etc., or nuts, etc.` |
+| Outside verbatim text, a `,` `;` or `:` before an ellipsis doesn't stand in for one after it | `1, 2,…` and `,` make `1, 2,…, n` |
 | A mark in brackets doesn't end the sentence around them | `He left (why?).` and `(apples, etc.).` |
 
 NOTES.md has the finer rules.
@@ -134,7 +135,7 @@ The next ones are about the marks that `render` adds after each *run of words*. 
 The proofs count only the marks that the package adds, one run at a time. A typed mark can still be stray or doubled, and may be a run of its own, as the second period of `Inc.<i>.</i>` is. These steps around them are only tested:
 - That `text`, `abbreviation` and the titles keep their words, and how they read their edges, including which last periods are pieces. It's proved only that an `abbreviation` that isn't empty keeps a last period that follows no other mark.
 - That invisible characters at an edge are kept, and change no mark or space. The proofs about a period that ends a run leave out one that such a character follows.
-- Which marks count as typed at the end of a run, and so may absorb a later one, except that a last period is proved to count. Today they include the comma of `1,…`.
+- Which marks count as typed at the end of a run, and so may absorb a later one, except that a last period is proved to count.
 - Which marks get through the other builders, such as `sentence` and `quote`, and which but `?` and `!` get through `tied` and `glued`.
 - That a period is added only where a sentence ends or you gave one.
 

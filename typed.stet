@@ -250,11 +250,19 @@ pub fn ending_of(text: Str, words: Words) -> Ending {
   run = last_marks(inside, words)
 
   prove if text.ends_with(".") { run.ends_with(".") }
-  var ending = Ending { is_quoted: after.chars.any(is_quote_mark) }
+  var ending = Ending { is_quoted: after.chars.any(is_quote_mark) }, periods = 0
   for c in run.chars {
     invariant if text.ends_with(".") { ending.marks.has(:period) or _rest.ends_with(".") }
 
-    if counts_as(c) is some(mark) { ending.marks.push_unique(mark) }
+    mark = counts_as(c) else continue
+    periods = if c is '.' { periods + 1 } else { 0 }
+
+    // A separator before an ellipsis has its own job, as in "1,…,n".
+    if (c is '…' or periods == 3) and words.kind is not :verbatim {
+      ending.marks.retain(earlier => earlier is not :comma | :semicolon | :colon)
+    }
+
+    ending.marks.push_unique(mark)
   }
 
   ending
