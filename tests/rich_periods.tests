@@ -1,7 +1,7 @@
 // A period that's typed in rich text, and has more of the same text after it.
 
 import punctuate { aside, comma, joined, rich_text, sentence, text }
-import ./helpers { starred, us }
+import ./helpers { de, starred, us }
 
 fn said(typed: Str) -> Text { starred(sentence([rich_text(typed)])) }
 
@@ -21,8 +21,21 @@ test "it still meets other marks by the old rules" {
   expect said("'Go.', he said") == "“Go,” he said."
   expect said("'Go.'? No") == "“Go”? No."
   expect said("'Go.'. 'Who?'. 'Inc.'. No") == "“Go.” “Who?” “Inc.” No."
-  expect said("'Go.,' he said") == "“Go.” he said."
   expect said("'Inc.,' he said") == "“Inc.,” he said."
+}
+
+test "a word's period and a separator right after it both stay" {
+  expect us(rich_text(`"Made in Mass.," he said`)) == "“Made in Mass.,” he said"
+  expect de(rich_text(`"Made in Mass.," he said`)) == "„Made in Mass.“, he said"
+  expect us(rich_text(`"Go.," he said`)) == "“Go.,” he said"
+  expect said("'<i>Mass.</i>;' '<i>Mass</i>.:' <code>x</code>") == "“*Mass.*;” “*Mass*.:” x."
+}
+
+test "they don't if anything comes between them, or the rich text has no more words" {
+  expect us(rich_text(`"Go.", he said`)) == "“Go,” he said"
+  expect us(rich_text("'Go{each(". ,", " .,", "..,")}' he said")) == "“Go.” he said"
+  expect us(sentence([rich_text("'Go.,'{each("", " <i></i>", " <code></code>.")}")])) == "“Go.”"
+  expect us(sentence([rich_text("'Go.,'"), text("he said")])) == "“Go,” he said."
 }
 
 test "a word's period is its own, on either side of an end tag" {
