@@ -1,7 +1,9 @@
 // A period that's typed in rich text, and has more of the same text after it.
 
 import punctuate { aside, comma, joined, rich_text, sentence, text }
-import ./helpers { de, starred, us }
+import random
+import ./helpers { de, pick, starred, us }
+import ./outlines { Locale, conventions_of, surrounded }
 
 fn said(typed: Str) -> Text { starred(sentence([rich_text(typed)])) }
 
@@ -41,4 +43,32 @@ test "they don't if anything comes between them, or the rich text has no more wo
 test "a word's period is its own, on either side of an end tag" {
   expect starred(joined(comma, [rich_text("<i>et al</i>."), text("x")])) == "*et al*., x"
   expect starred(joined(comma, [rich_text("<i>et al.</i>"), text("x")])) == "*et al.*, x"
+}
+
+// Ways to type a word's period and a separator, which stand for W and S.
+const endings = """
+  W.S <i>W.S</i> <i>W.</i>S <i>W</i>.S W.<i></i>S W.\u{200e}S W\u{200e}.S W.S<i></i> W.S; W.S.
+  """
+
+test "with a separator after it and more words, any word's period acts as that of U.S." (
+  seed: u64,
+) {
+  var rng = random.new(seed)
+  for _ in 0..100 {
+    word = pick(edit rng, ["Mass", "Go", "No 5", "A.com", "(Ed.)", "Caf&eacute;"])
+    ending = pick(edit rng, endings.words().list()).replace("S", pick(edit rng, [",", ";", ":"]))
+    (start, end) = pick(edit rng, [("“", "”"), ("a «b ", " »"), ("“‘", "’”"), ("<i>“", "”</i>")])
+    outside = pick(edit rng, ["", "", "", ",", ";", ".", "?", " <i></i>"])
+    more = pick(edit rng, [" he said", " <i>x</i>", " “y”", " <code>z</code>", "—"])
+    conventions = conventions_of(pick(edit rng, Locale.all))
+    place = u64(rng.below(1 << 32))
+
+    typed = "{start}{ending}{end}{outside}{more}"
+    outputs = [word, "U.S"].map(
+      name => starred(surrounded(rich_text(typed.replace("W", name)), place), conventions)
+    )
+
+    expect (typed, outputs[0].lower_ascii())
+      == (typed, outputs[1].replace("U.S", word).lower_ascii())
+  }
 }
