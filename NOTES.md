@@ -51,7 +51,8 @@ In rich text:
 - A tag has to be spelled exactly, so `<I>` and `<i lang="la">` are words, and `</em>` doesn't close `<i>`. The quote marks are just those of the eight pairs, so `‹` is a word too. Dashes, hyphens and opening brackets are what Unicode calls so.
 - The spaces beside a pair or code become one. It's U+00A0 if any of them was U+00A0, U+2007 or U+202F.
 - A run of marks that a `text` keeps as words touches a pair as a `glued` text would. So `<i>Quoi</i>?!` gets no French space, and `<i>Inc.</i>., b` keeps both periods.
-- A period that stays because more of its rich text follows also absorbs a weaker mark beside it: `"Go.," he said` gives `“Go.” he said`. It gives way to one further out: `"Go.", he said` gives `“Go,” he said`.
+- A separator is right after a word's period even if italic tags or invisible characters come between them, but not a space or a second period. So `"Go. ," he said` gives `“Go.” he said`.
+- A mark outside the quote marks replaces that separator and leaves the period, as it does for `U.S.,`. So `"Go.,"; he said` gives `“Go.”; he said`.
 - A word that tags can cut runs up to a space, a quote pair, code, `—`, `–`, `…` or one of `,;:?!`. So `R&<i>D</i>.` and `<i>(ed.)</i>.` are cut words, and so is `al<i></i>.`, but the period of `<i>Who?</i>.` is a piece.
 - A period that's all there is to see in its pair stays, even beside an empty pair. It still counts in its word, so `B<i>.</i>Sc.` is an abbreviation.
 - An end tag after a word's other marks still acts as the end of an `italic` piece, so a comma piece replaces the colon of `Ham<i>let:</i>`. The same goes for the full stop of a word that's wholly inside the pair.

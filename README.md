@@ -87,7 +87,7 @@ It finds pairs like this:
 Rules 3 and 5 look past italic tags and invisible characters. Then:
 
 6. Each pair acts as a `quote` or `italic` piece, and the words around and inside it as `text`, so depth counts the pieces outside too. A mark at the start of the rich text or of a pair stays there, as in a title.
-7. A typed period isn't dropped just because more words of the same rich text follow, as in `He said “Go.” She left.` It still gives way to other marks.
+7. A typed period isn't dropped just because more words of the same rich text follow, as in `He said “Go.” She left.` There a word's period and a comma, semicolon or colon that's typed right after it both stay, as in `“Made in Mass.,” he said`. Otherwise it still gives way to other marks, so `"Go.", he said` gives `“Go,” he said`.
 8. What touched a pair still touches it. A space beside one stays, and a nonbreaking one stays nonbreaking. A space just inside an italic tag counts as outside it, and one just inside quote marks goes.
 9. A pair with nothing visible inside is an empty piece. One that holds only marks from `,;:.?!` holds them verbatim.
 10. A word that italic tags cut is read as one word, with any periods that touch it. Whether its period stays, what that absorbs or stands in for, and whether the word gets a capital are as they would be without the tags. So `Smith <i>et al</i>.` keeps its period and a comma after it, and `<i>p</i>H` gets no capital. Each letter and period is still in or out of italics as it was typed.

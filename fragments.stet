@@ -21,6 +21,8 @@ pub data Fragment {
   context: Context = Context {},
   // Its passage, if it has the last words of that and they end in a period.
   passage: Passage? = none,
+  // Whether it has those last words, and they end as "Mass.," does.
+  has_period_before_separator: Bool = false,
 }
 
 // How to read a fragment that has part of a cut word. Its words run from `start` to `end`, and the
@@ -97,8 +99,12 @@ fn read_passage(edit fragments: [Fragment]) {
     if not is_only_marks(fragment.masked) { last = LastWords { at, end, is_cut } }
   }
 
+  words = last else return
+  fragments[words.at].has_period_before_separator =
+    typed.has_period_before_separator(text[..words.end], text[words.end..])
+
   // As with no tags, a cut word has no full stop if even a ? follows it in a later fragment.
-  if fragments.size > 1 and last is some(words) and last_seen(text[..words.end]) == '.' {
+  if fragments.size > 1 and last_seen(text[..words.end]) == '.' {
     end = if words.is_cut { words_end } else { words.end }
     start = fragments[0].leading_size(text)
     fragments[words.at].passage = Passage {
@@ -106,6 +112,11 @@ fn read_passage(edit fragments: [Fragment]) {
       ends_in_cut_word: words.is_cut,
     }
   }
+}
+
+// Returns true if code comes next, and isn't a blank field.
+pub fn Fragment.is_before_code(self) -> Bool {
+  @next is some(part) and part.kind is :code and not part.code().is_empty()
 }
 
 // Returns the size of the marks that are pieces at the start of `text`, which begins with this

@@ -212,6 +212,13 @@ internal fn Piece.set_context(edit self, context: Context) {
   }
 }
 
+// Makes an abbreviation of such a piece's words, unless they're verbatim.
+internal fn Piece.keep_period(edit self) {
+  if @body.first() is some(:words(words)) and words.kind is :ordinary {
+    @body[0] = :words(Words { ..words, kind: :abbreviation })
+  }
+}
+
 // Returns the piece with no mark but a ? or ! ahead of its words.
 fn Piece.with_only_tones_ahead(take self) -> Piece {
   claim result.tones() == @tones()

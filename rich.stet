@@ -30,8 +30,11 @@ type Row {
 
 pub fn piece_of(source: Str) -> Piece {
   var row = Row {}, outer = List<Row>()
-  for fragment in fragments_of(parts_of(source)) {
-    row.add_fragment(fragment)
+  parts = parts_of(source)
+  fragments = fragments_of(parts)
+  for at, fragment in fragments {
+    keeps_period = fragment.has_period_before_separator and words_follow(fragments[at..])
+    row.add_fragment(fragment, keeps_period)
     part = fragment.next else break
     match part.kind {
       :opening(_) => outer.push(replace(edit row, Row {}))
@@ -50,7 +53,18 @@ pub fn piece_of(source: Str) -> Piece {
   group(take row.pieces)
 }
 
-fn Row.add_fragment(edit self, fragment: Fragment) {
+// Returns true if there are words or code after the first fragment.
+fn words_follow(fragments: [Fragment]) -> Bool {
+  for at, fragment in fragments {
+    if (at > 0 and not read_fragment(fragment).is_empty()) or fragment.is_before_code() {
+      return true
+    }
+  }
+
+  false
+}
+
+fn Row.add_fragment(edit self, fragment: Fragment, keeps_period: Bool) {
   words = fragment.typed
   if words.chars.all(is_invisible) {
     // This is only a gap. As a piece it would be a blank field, and could drop a separator.
@@ -71,6 +85,7 @@ fn Row.add_fragment(edit self, fragment: Fragment) {
 
   var piece = read_fragment(fragment)
   piece.set_context(fragment.context)
+  if keeps_period { piece.keep_period() }
   if fragment.passage is some(passage) { piece.end_passage(passage) }
   @add(before, piece, gap_at_end(words))
 }

@@ -117,6 +117,12 @@ fn without_period_piece(text: Str) -> Str? {
   if mark is not :period or ends_in_word(before) { words } else { none }
 }
 
+// Returns true if the text ends in a word's period, and a separator comes right after that.
+pub fn has_period_before_separator(text: Str, after: Str) -> Bool {
+  word = without_last_ignorables(text).strip_suffix(".") else return false
+  ends_in_word(word) and first_seen(after) is some(c) and is_separator(c)
+}
+
 // Returns true if a period that touched the text would end a word.
 fn ends_in_word(text: Str) -> Bool {
   c = last_seen(text) else return false

@@ -12,6 +12,7 @@ pub data Word {
   is_quoted: Bool = false,
   is_verbatim: Bool = false,
   is_in_capitals: Bool = false,
+  keeps_period: Bool = false,
 }
 
 // A `seam` stands between two sets of words from one rich text.

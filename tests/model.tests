@@ -232,7 +232,7 @@ fn pile_of(word: Word, after: [Item], has_next: Bool) -> Pile {
 
   end = pile.closes.first_where(kind => kind is not :italic | :remark)
   is_last = if end is some(kind) { kind is not :aside } else { not has_next }
-  if is_last and word.text == "done." {
+  if is_last and word.text == "done." and not word.keeps_period {
     pile.word = Word { ..word, text: "done", ending: [] }
     pile.asked.insert(0, Asked { sign: :period, level: 0 })
   }

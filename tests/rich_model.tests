@@ -2,7 +2,7 @@
 
 import punctuate { rich_text }
 import random
-import ./flat_model { Item, flatten, without_edges, wrapped }
+import ./flat_model { Item, Word, flatten, is_separator, without_edges, wrapped }
 import ./helpers { pick }
 import ./model { Style, expected, found }
 import ./outlines { Exact, Outline, Sample, Sign, Wrapper, build, exact_text, glyph, wrap }
@@ -61,12 +61,36 @@ fn draw_row(edit rng: random.Rng, depth: Int) -> Drawn {
 
     sign = pick(edit rng, Sign.all)
     if (is_blank or not is_words) and sign is not :dash and rng.below(2) == 0 {
-      typed.add(pick(edit rng, ["", " ", "\u{a0}"]) + "{glyph(sign, '—')}")
+      typed.add(pick(edit rng, ["", " ", "\u{a0}"]))
+      if is_separator(sign) and untagged(typed).ends_with("done.") {
+        set_keeps_period(edit parts[parts.size - if is_blank { 2 } else { 1 }], true)
+      }
+
+      typed.push_char(glyph(sign, '—'))
       parts.push([:sign(sign)])
     }
   }
 
   Drawn { typed, items: wrapped(:group, parts), has_quote }
+}
+
+fn untagged(typed: Str) -> Text {
+  var text = typed.replace("\u{200e}", "")
+  for tag in ["<i>", "</i>", "<em>", "</em>"] { text = text.replace(tag, "") }
+  text
+}
+
+// Says whether the last word's period stays beside the separator that's typed right after it.
+fn set_keeps_period(edit items: [Item], keeps_period: Bool) {
+  at = items.find_last_where(item => item is :word(_)) else panic("each part has words")
+  if items[at] is :word(word) { items[at] = :word(Word { ..word, keeps_period }) }
+}
+
+// Returns a whole rich text, whose last word has no more after it to keep a period for.
+fn draw_rich(edit rng: random.Rng) -> Drawn {
+  var rich = draw_row(edit rng, 3)
+  set_keeps_period(edit rich.items, false)
+  rich
 }
 
 // Puts the gap between two texts, or just inside an italic tag there.
@@ -112,7 +136,7 @@ fn skeleton(spans: [Text]) -> Text {
 test "rich text among other pieces is rendered as the model says" (seed: u64) {
   var rng = random.new(seed)
   for _ in 0..20 {
-    rich = draw_row(edit rng, 3)
+    rich = draw_rich(edit rng)
     before = draw_neighbor(edit rng)
     after = draw_neighbor(edit rng)
     inner = pick(edit rng, Wrapper.all)

@@ -31,6 +31,7 @@ test "a word's period and a separator right after it both stay" {
   expect de(rich_text(`"Made in Mass.," he said`)) == "„Made in Mass.“, he said"
   expect us(rich_text(`"Go.," he said`)) == "“Go.,” he said"
   expect said("'<i>Mass.</i>;' '<i>Mass</i>.:' <code>x</code>") == "“*Mass.*;” “*Mass*.:” x."
+  expect us(rich_text(`"Go.,"; he said`)) == "“Go.”; he said"
 }
 
 test "they don't if anything comes between them, or the rich text has no more words" {
