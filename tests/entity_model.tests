@@ -3,7 +3,7 @@
 
 import punctuate { Conventions, Piece, SpecialCapital, french, rich_text }
 import random
-import ./helpers { pick, starred }
+import ./helpers { pick, starred, with_tags }
 import ./outlines { Locale, Reader, conventions_of, read_by, surrounded }
 
 // Returns an entity, with $, % and § in place of its &, # and ;.
@@ -32,21 +32,6 @@ fn draw_text(edit rng: random.Rng) -> Text {
   }
 
   text
-}
-
-// Puts a few pairs of tags anywhere in the text.
-fn with_tags(edit rng: random.Rng, text: Str) -> Text {
-  var tagged = "", is_open = false
-  for c in text.chars {
-    if rng.below(5) == 0 {
-      tagged.add(if is_open { "</i>" } else { "<i>" })
-      is_open = not is_open
-    }
-
-    tagged.push_char(c)
-  }
-
-  if is_open { tagged + "</i>" } else { tagged }
 }
 
 // This has a space for each place in an entity where a house style could ask for one.

@@ -24,3 +24,18 @@ pub fn starred(piece: Piece, conventions: Conventions = american) -> Text {
 
   visible(output)
 }
+
+// Puts a few pairs of tags anywhere in the text.
+pub fn with_tags(edit rng: random.Rng, text: Str) -> Text {
+  var tagged = "", is_open = false
+  for c in text.chars {
+    if rng.below(5) == 0 {
+      tagged.add(if is_open { "</i>" } else { "<i>" })
+      is_open = not is_open
+    }
+
+    tagged.push_char(c)
+  }
+
+  if is_open { tagged + "</i>" } else { tagged }
+}

@@ -1,7 +1,9 @@
 // The end of a sentence whose last marks are followed by a tag, and then by unpaired quote marks.
 
-import punctuate { aside, comma, group, question_mark, rich_text, sentence, text }
-import ./helpers { starred }
+import punctuate { aside, comma, group, question_mark, render, rich_text, sentence, text }
+import random
+import ./helpers { pick, starred, with_tags }
+import ./outlines { Locale, Outline, Sign, Wrapper, build, conventions_of, wrap }
 
 fn said(typed: Str) -> Text { starred(sentence([rich_text(typed)])) }
 
@@ -33,4 +35,43 @@ test "a period in typed brackets doesn't end a sentence, but one in a bracketed 
 
   pieces = [sentence([text("He left.")]), aside([sentence([text("See above.")])])]
   expect starred(group(pieces)) == "He left. (See above.)"
+}
+
+const last_words =
+  "Inc. U.S. J. done. plain so, Inc., Who? ho! What?! wait… wait... was— (ed.) &amp;"
+
+// Returns the text without the spaces that French adds.
+fn unspaced(output: Str) -> Text { output.replace("\u{a0}", "").replace("\u{202f}", "") }
+
+test "a sentence that has quote marks last ends as it would without its tags" (seed: u64) {
+  var rng = random.new(seed)
+  for _ in 0..100 {
+    word = pick(edit rng, last_words.words().list())
+    var quotes = ""
+    for _ in 0..rng.below(3) {
+      quotes.add(pick(edit rng, ["”", "’", "›", " ”", "”\u{200e}"]))
+    }
+
+    quotes.add(pick(edit rng, ["”", "'", "\"", "»"]))
+
+    // A mark that's alone in its pair is verbatim, and two marks meet by other rules across a tag.
+    letters = word.trim_chars(ascii_set(",.?!"))
+    marks = word[letters.size..]
+    tagged = match rng.below(3) {
+      0 => "<i>{word}</i>{with_tags(edit rng, quotes)}"
+      1 => word + with_tags(edit rng, quotes)
+      else => "<i>{letters}</i>{marks}{with_tags(edit rng, quotes)}"
+    }
+
+    tail = pick(edit rng, ["", "", "", ".", ",", ", ."])
+    wrapper = pick(edit rng, [Wrapper.group, :group, :quote, :italic, :sentence, :uppercase])
+    end = build(pick(edit rng, [Outline.nothing, :sign(pick(edit rng, Sign.all))]))
+    conventions = conventions_of(pick(edit rng, Locale.all))
+    outputs = [tagged, word + quotes].map(typed => {
+      piece = sentence([wrap(wrapper, [rich_text("see {typed}{tail}")]), end])
+      unspaced(render(piece, conventions).text())
+    })
+
+    expect (tagged + tail, outputs[0]) == (tagged + tail, outputs[1])
+  }
 }
