@@ -24,6 +24,7 @@
 17. An `uppercase` of an `uppercase` reads the same as one alone.
 18. An entity never loses its `;`, or gets a space inside it.
 19. Outside verbatim text, a comma between two sets of words is never lost to one that's typed before an ellipsis.
+20. Italic tags never cause a period to be added after an abbreviation that ends a sentence.
 
 ## Other rules
 - A mark is dropped if there are no words before it in its quotation, aside or sentence, or in the whole text. Any mark but `?` and `!` is also dropped if only empty pieces come before it in its row.
@@ -53,6 +54,7 @@ In rich text:
 - A run of marks that a `text` keeps as words touches a pair as a `glued` text would. So `<i>Quoi</i>?!` gets no French space, and `<i>Inc.</i>., b` keeps both periods.
 - A separator is right after a word's period even if italic tags or invisible characters come between them, but not a space or a second period. So `"Go. ," he said` gives `“Go.” he said`.
 - A mark outside the quote marks replaces that separator and leaves the period, as it does for `U.S.,`. So `"Go.,"; he said` gives `“Go.”; he said`.
+- A mark that a tag cuts off from the quote marks after it stands in for a period, `?` or `!`, but absorbs no separator. So `<i>Who?</i>”` keeps a comma after it, though `Who?”` doesn't. Only italic tags are looked past, so a sentence of `<code>v1.</code>”` gets a period.
 - A word that tags can cut runs up to a space, a quote pair, code, `—`, `–`, `…` or one of `,;:?!`. So `R&<i>D</i>.` and `<i>(ed.)</i>.` are cut words, and so is `al<i></i>.`, but the period of `<i>Who?</i>.` is a piece.
 - A period that's all there is to see in its pair stays, even beside an empty pair. It still counts in its word, so `B<i>.</i>Sc.` is an abbreviation.
 - An end tag after a word's other marks still acts as the end of an `italic` piece, so a comma piece replaces the colon of `Ham<i>let:</i>`. The same goes for the full stop of a word that's wholly inside the pair.

@@ -61,10 +61,11 @@ Any other period at the end of a `text` or a title stays, whatever word it follo
 
 The exception is the last words of a quotation (a quoted title is one), of a sentence or of the whole text. There the period is an abbreviation's only if the word is in the locale's list, or looks like `U.S.` or `Smith, J.`. Any other is a full stop, which the rules above may remove: `“I met Ed,” she said.` Words are still last if only marks, empty pieces, or the end of italics or of a remark follow them, but not if a closing bracket does. So an aside keeps its last period, as in `(Harvard Univ. Pr.).`, unless a sentence or a quotation inside it ends there.
 
-This has three limits:
+This has four limits:
 - Two periods aren't an ellipsis, so `wait..` counts as having one period.
 - A full stop that isn't in the last words stays too, so the title `Profiles.` before a comma gives `Profiles.,`.
 - An unlisted abbreviation that is the last words can still lose its period, as in `Is it in Cambridge, Mass?`, unless you mark it with `abbreviation`.
+- A period before a typed closing bracket doesn't end a sentence, since `Smith, J. (Ed.)` needs another. So a sentence of the text `He left. (See above.)` gets a second one too. Build that from pieces, as `group([sentence([text("He left.")]), aside([sentence([text("See above.")])])])`.
 
 ## Entities
 In a `text`, a title, an `abbreviation` or a rich text, an entity's `;` is part of its word, and never a mark. So a sentence of `le caf&eacute;` gives `Le caf&eacute;.`, and French puts no space in `&amp;`. Entities aren't decoded.
@@ -92,6 +93,7 @@ Rules 3 and 5 look past italic tags and invisible characters. Then:
 9. A pair with nothing visible inside is an empty piece. One that holds only marks from `,;:.?!` holds them verbatim.
 10. A word that italic tags cut is read as one word, with any periods that touch it. Whether its period stays, what that absorbs or stands in for, and whether the word gets a capital are as they would be without the tags. So `Smith <i>et al</i>.` keeps its period and a comma after it, and `<i>p</i>H` gets no capital. Each letter and period is still in or out of italics as it was typed.
 11. A word that no tag cuts is read apart from what's before the last tag, so `<i>Zea mays</i> L.` ends in an initial. But a listed abbreviation of several words is found across tags, as in `<i>op.</i> cit.`
+12. Where only unpaired quote marks follow an italic tag, a sentence ends as it would without the tags. So `<i>Acme Inc.</i>”` gets no second period.
 
 Pairing is a guess, which has these limits:
 - `'Tis the dogs' day` is read as a quotation, unless it begins with `’`.

@@ -3,7 +3,7 @@
 
 import unicode
 import ./entities { with_entities_masked }
-import ./ignorable { first_seen, last_seen }
+import ./ignorable { first_seen, last_seen, without_last_ignorables }
 import ./pairing { Part }
 import ./tokens { Context, Passage }
 import ./typed { is_in_unbroken_word, is_invisible, is_only_marks, split_leading_marks }
@@ -99,6 +99,8 @@ fn read_passage(edit fragments: [Fragment]) {
     if not is_only_marks(fragment.masked) { last = LastWords { at, end, is_cut } }
   }
 
+  if fragments.size > 1 { find_quoted_marks(edit fragments, text[..words_end]) }
+
   words = last else return
   fragments[words.at].has_period_before_separator =
     typed.has_period_before_separator(text[..words.end], text[words.end..])
@@ -111,6 +113,29 @@ fn read_passage(edit fragments: [Fragment]) {
       text: untagged[start..end],
       ends_in_cut_word: words.is_cut,
     }
+  }
+}
+
+// If the words of a passage end in quote marks, or in those and a period, tells the fragment that
+// has the last of them which marks they follow.
+fn find_quoted_marks(edit fragments: [Fragment], words: Str) {
+  front = without_last_ignorables(words).trim_suffix(".")
+  end = unicode.split_suffix_where(front, is_invisible).0.size
+
+  // Marks before the first words may not be written.
+  var to = 0, start: Size? = none
+  for edit fragment in fragments {
+    from = to
+    to += fragment.masked.size
+    if to >= end {
+      if start is some(at) {
+        fragment.context.quoted_marks = typed.quoted_marks_of(words[at..end])
+      }
+
+      return
+    }
+
+    if start is none and from + fragment.leading_size(fragment.masked) < to { start = from }
   }
 }
 

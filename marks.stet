@@ -41,6 +41,19 @@ pub fn Mark.of_glyph(c: Char) -> Mark? {
 // Question and exclamation marks say how the words are meant, so nothing removes them.
 pub fn Mark.is_tone(self) -> Bool { self is :question | :exclamation }
 
+// This takes one byte, since tokens hold one, and nesting takes time in proportion to their size.
+pub type MarkSet { bits: u8 = 0 }
+
+pub const no_marks = MarkSet {}
+
+pub fn MarkSet.of(marks: [Mark]) -> MarkSet {
+  var bits: u8 = 0
+  for mark in marks { bits |= u8(1) << Int(mark) }
+  MarkSet { bits }
+}
+
+pub fn MarkSet.has(self, mark: Mark) -> Bool { (@bits >> Int(mark)) & 1 == 1 }
+
 // What stands between two marks. An `end` is that of a quotation, italics or a sentence.
 pub type Between = nothing | end | bracket
 

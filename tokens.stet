@@ -1,7 +1,7 @@
 // The flat form in which pieces are kept until they're rendered. Since it isn't a tree, nothing
 // recurses, and nesting needs no limit.
 
-import ./marks { Mark }
+import ./marks { Mark, MarkSet, no_marks }
 
 // An `exact_quote` holds only verbatim text, and a `remark` is set off by commas or dashes.
 pub type Enclosure = quote | exact_quote | aside | italic | sentence | remark
@@ -18,7 +18,11 @@ pub data Words {
 }
 
 // What the rules need to know of the rest of a rich text, to read some of its words.
-pub data Context { contact: Contact = :apart }
+pub data Context {
+  contact: Contact = :apart,
+  // If the words have the last of the quote marks that end a passage, the marks just before those.
+  quoted_marks: MarkSet = no_marks,
+}
 
 // How words meet what's typed before them, italic tags aside.
 pub type Contact = apart | in_entity

@@ -6,7 +6,7 @@ import unicode
 import ./entities { Tracker, ends_in_entity }
 import ./ignorable { as_seen, can_be_in_edge, first_seen, ignorables_in, last_seen }
 import ./ignorable { without_ignorables, without_last_ignorables }
-import ./marks { Mark }
+import ./marks { Mark, MarkSet, no_marks }
 import ./tokens { Words }
 
 // The marks that end some text and have to stay in it.
@@ -14,6 +14,9 @@ pub data Ending {
   marks: List<Mark> = [],
   // Whether a typed closing quote comes after them.
   is_quoted: Bool = false,
+  // Those of the marks that are in earlier words, as the ? of "<i>Who?</i>”" is. They can end a
+  // sentence, but absorb no separator.
+  borrowed: List<Mark> = [],
 }
 
 // Splits the text after the marks that stand alone at its start, as in ", and" but not ".NET" or
@@ -271,7 +274,19 @@ pub fn ending_of(text: Str, words: Words) -> Ending {
     ending.marks.push_unique(mark)
   }
 
+  if ending.is_quoted {
+    ending.borrowed =
+      Mark.all.filter(mark => words.context.quoted_marks.has(mark) and not ending.marks.has(mark))
+    ending.marks = ending.borrowed + ending.marks
+  }
+
   ending
+}
+
+// Returns the marks just before the quote marks that end the text, if any do.
+pub fn quoted_marks_of(text: Str) -> MarkSet {
+  ending = ending_of(text, Words { text: "", kind: :ordinary })
+  if ending.is_quoted { MarkSet.of(ending.marks) } else { no_marks }
 }
 
 // Returns the run of marks that ends some of these words. Verbatim text has no entities.

@@ -40,8 +40,11 @@ test "a period in typed brackets doesn't end a sentence, but one in a bracketed 
 const last_words =
   "Inc. U.S. J. done. plain so, Inc., Who? ho! What?! wait… wait... was— (ed.) &amp;"
 
-// Returns the text without the spaces that French adds.
-fn unspaced(output: Str) -> Text { output.replace("\u{a0}", "").replace("\u{202f}", "") }
+// Leaves out the spaces that French adds, and the invisible character, which goes if it's alone in
+// its pair.
+fn unspaced(output: Str) -> Text {
+  output.replace("\u{a0}", "").replace("\u{202f}", "").replace("\u{200e}", "")
+}
 
 test "a sentence that has quote marks last ends as it would without its tags" (seed: u64) {
   var rng = random.new(seed)
