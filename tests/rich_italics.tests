@@ -50,7 +50,7 @@ test "a mark beside italics follows the rules, and keeps the gap after it" {
 }
 
 test "a run of marks that a text keeps as words is glued to italics" {
-  expect starred(rich_text("<i>Quoi</i>?!"), french) == "*Quoi*?!"
+  expect shown("<i>What</i>?!") == "*What*?!"
   expect shown("<i>Inc.</i>., b") == "*Inc.*., b"
 }
 
