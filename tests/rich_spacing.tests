@@ -1,7 +1,9 @@
 // A locale's spaces beside the marks that are next to a tag.
 
 import punctuate { exclamation_mark, french, glued, group, rich_text, text }
-import ./helpers { starred }
+import punctuate { Conventions, render }
+import random
+import ./helpers { pick, starred, visible, with_tags }
 
 fn shown(typed: Str) -> Text { starred(rich_text(typed), french) }
 
@@ -42,4 +44,55 @@ test "a mark that touches no word of its rich text is spaced as a piece or a tex
   expect starred(glued([rich_text("<i>10</i>:"), text("30")]), french) == "*10*~:30"
   expect starred(glued([text("Quoi"), rich_text("<i>?! a</i>")]), french) == "Quoi*?! a*"
   expect starred(group([rich_text("<code>a?</code>"), exclamation_mark]), french) == "a?!"
+}
+
+// W stands for a word that may be code.
+const words: List<Text> = ["W", "W", "10", "(W", "W)", "&amp;", "é"]
+
+const marks: List<Text> = [
+  "", ":", "::", ";", "?", "!", "?!", "!!", ",", ".", "…", "—", "»", "”", "/",
+]
+
+// Draws words, each with the marks that touch it, and perhaps a space.
+fn draw_text(edit rng: random.Rng) -> Text {
+  var text = ""
+  for _ in 0..=rng.below(3) {
+    text.add(pick(edit rng, words))
+    for _ in 0..=rng.below(2) { text.add(pick(edit rng, marks)) }
+    text.add(pick(edit rng, ["", " "]))
+  }
+
+  text
+}
+
+const airy = Conventions {
+  ..french,
+  space_before: Map.of(",;:.?!—".char_list(), c => (c, '\u{202f}')),
+  space_after: Map.of(":—".char_list(), c => (c, '\u{a0}')),
+}
+
+fn without_spaces(output: Str) -> Text { output.replace("~", "").replace("^", "") }
+
+test "a mark that touches a word has the space that it would have with no tags" (seed: u64) {
+  var rng = random.new(seed), compared = 0
+  for _ in 0..100 {
+    plain = draw_text(edit rng)
+    code = pick(edit rng, ["\{", "?\}", "\}", "\{ "])
+    is_code = rng.below(2) == 0
+    typed =
+      with_tags(edit rng, plain).replace("W", if is_code { "<code>{code}</code>" } else { "W" })
+    style = if rng.below(4) == 0 { airy } else { french }
+    prose = render(rich_text(typed), style)
+    found = visible(prose.text().replace(code, "W"))
+    expected = visible(render(rich_text(plain), style).text())
+
+    // A pair of only marks is verbatim, and marks that meet at a tag may absorb each other.
+    if prose.spans.any(span => span.role is :verbatim and span.text != code) { continue }
+    if without_spaces(found) != without_spaces(expected) { continue }
+
+    expect (typed, found) == (typed, expected)
+    compared += 1
+  }
+
+  expect compared > 30
 }
