@@ -51,7 +51,9 @@
 In rich text:
 - A tag has to be spelled exactly, so `<I>` and `<i lang="la">` are words, and `</em>` doesn't close `<i>`. The quote marks are just those of the eight pairs, so `‹` is a word too. Dashes, hyphens and opening brackets are what Unicode calls so.
 - The spaces beside a pair or code become one. It's U+00A0 if any of them was U+00A0, U+2007 or U+202F.
-- A run of marks that a `text` keeps as words touches a pair as a `glued` text would. So `<i>Quoi</i>?!` gets no French space, and `<i>Inc.</i>., b` keeps both periods.
+- A run of marks that a `text` keeps as words touches a pair as a `glued` text would. So `<i>Inc.</i>., b` keeps both periods.
+- A mark that touches a paired quote mark, or follows a space, is spaced as a piece or a `glued` text is. So in French, the colons of `«a»:<i>b</i>` and `a :<i>b</i>` get a space before them, and the marks of `«a»?!` get none.
+- An unpaired quote mark gets the locale's space across a tag too, as in `«<i>Dune</i>`. Empty code doesn't count as a letter for spaces.
 - A separator is right after a word's period even if italic tags or invisible characters come between them, but not a space or a second period. So `"Go. ," he said` gives `“Go.” he said`.
 - A mark outside the quote marks replaces that separator and leaves the period, as it does for `U.S.,`. So `"Go.,"; he said` gives `“Go.”; he said`.
 - A mark that a tag cuts off from the quote marks after it stands in for a period, `?` or `!`, but absorbs no separator. So `<i>Who?</i>”` keeps a comma after it, though `Who?”` doesn't. Only italic tags are looked past, so a sentence of `<code>v1.</code>”` gets a period.

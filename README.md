@@ -94,6 +94,7 @@ Rules 3 and 5 look past italic tags and invisible characters. Then:
 10. A word that italic tags cut is read as one word, with any periods that touch it. Whether its period stays, what that absorbs or stands in for, and whether the word gets a capital are as they would be without the tags. So `Smith <i>et al</i>.` keeps its period and a comma after it, and `<i>p</i>H` gets no capital. Each letter and period is still in or out of italics as it was typed.
 11. A word that no tag cuts is read apart from what's before the last tag, so `<i>Zea mays</i> L.` ends in an initial. But a listed abbreviation of several words is found across tags, as in `<i>op.</i> cit.`
 12. Where only unpaired quote marks follow an italic tag, a sentence ends as it would without the tags. So `<i>Acme Inc.</i>”` gets no second period.
+13. A mark that touches the word before it, tags aside, gets the locale's space exactly when it would without the italic tags, and code counts as a letter. So French puts one in `<i>Quoi</i>?!`, and none in `10:<i>30</i>`. A pair that holds only marks is still verbatim, and gets none.
 
 Pairing is a guess, which has these limits:
 - `'Tis the dogs' day` is read as a quotation, unless it begins with `’`.

@@ -17,6 +17,7 @@ pub data Fragment {
   follows_piece: Bool = false,
   // The code or the end of a pair that comes after it.
   next: Part? = none,
+  code_context: Context = Context {},
   cut: Cut? = none,
   context: Context = Context {},
   // Its passage, if it has the last words of that and they end in a period.
@@ -142,6 +143,16 @@ fn find_quoted_marks(edit fragments: [Fragment], words: Str) {
 // Returns true if code comes next, and isn't a blank field.
 pub fn Fragment.is_before_code(self) -> Bool {
   @next is some(part) and part.kind is :code and not part.code().is_empty()
+}
+
+pub fn Fragment.is_before_quote_mark(self) -> Bool {
+  @next is some(part) and part.kind is not :code and not is_italic_tag(part)
+}
+
+// Returns true if no space, and no mark that's a piece, comes before the fragment's words.
+pub fn Fragment.begins_with_words(self) -> Bool {
+  start = @cut?.start else @leading_size(@masked)
+  first_seen(@masked) is some(c) and not c.is_space() and @masked[..start].chars.all(is_invisible)
 }
 
 // Returns the size of the marks that are pieces at the start of `text`, which begins with this

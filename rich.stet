@@ -2,6 +2,7 @@
 // them.
 
 import unicode
+import ./contacts { find_contacts }
 import ./fragments { Cut, Fragment, fragments_of }
 import ./ignorable { ignorables_in, without_ignorables }
 import ./pairing { parts_of }
@@ -31,7 +32,8 @@ type Row {
 pub fn piece_of(source: Str) -> Piece {
   var row = Row {}, outer = List<Row>()
   parts = parts_of(source)
-  fragments = fragments_of(parts)
+  var fragments = fragments_of(parts)
+  find_contacts(edit fragments)
   for at, fragment in fragments {
     keeps_period = fragment.has_period_before_separator and words_follow(fragments[at..])
     row.add_fragment(fragment, keeps_period)
@@ -46,7 +48,11 @@ pub fn piece_of(source: Str) -> Piece {
           row.add(:touching, quote(take inner.pieces), :touching)
         }
       }
-      else => row.add(:touching, verbatim(part.code()), :touching)
+      else => {
+        var code = verbatim(part.code())
+        code.set_context(fragment.code_context)
+        row.add(:touching, code, :touching)
+      }
     }
   }
 

@@ -31,11 +31,12 @@ pub fn space_after_text(text: Str, conventions: Conventions) -> Char? {
 }
 
 // Returns the text with the locale's spaces beside the marks that are typed in it. They take the
-// place of any that were typed there. `text` is the words with their capitals, and `contact` is
-// that of the words after them.
+// place of any that were typed there. `text` is the words with their capitals, and `touched` is
+// the character before them, if it counts. `contact` is that of the words after them.
 pub fn with_required_spaces(
   text: Str,
   words: Words,
+  touched: Char?,
   contact: Contact,
   conventions: Conventions,
 ) -> Text {
@@ -45,7 +46,7 @@ pub fn with_required_spaces(
 
   // The spaces are chosen by the text as it's seen, and the rest is copied from the text itself.
   seen = as_seen(text)
-  var out = "", rest = text, ahead: Str = seen, previous: Char? = none
+  var out = "", rest = text, ahead: Str = seen, previous = touched
   var entities = Tracker {
     typed: words.text,
     is_in_entity: words.starts_in_entity(),
@@ -63,7 +64,7 @@ pub fn with_required_spaces(
 
     if not entities.is_in_entity
         and previous is some(before)
-        and required_space(before, typed_space, c, ahead, conventions) is some(space) {
+        and required_space(before, typed_space, c, ahead, contact, conventions) is some(space) {
       // Ignorable characters stay on the side of the words.
       is_after_mark = conventions.space_after.has(before)
       if is_after_mark { out.push_char(space) }
@@ -83,21 +84,27 @@ fn required_space(
   typed_space: Str,
   c: Char,
   rest: Str,
+  contact: Contact,
   conventions: Conventions,
 ) -> Char? {
-  // A mark that touches what follows is inside a word or a run. A quote mark never is.
-  if conventions.space_after.get(previous) is some(space)
-      and (not typed_space.is_empty() or Mark.of_glyph(previous) is none) {
-    return space
-  }
+  is_touched = typed_space.is_empty()
+  if space_after(previous, is_touched, conventions) is some(space) { return space }
 
   // Marks share a space only if they touch.
-  if typed_space.is_empty() {
+  if is_touched {
     space = try space_between(previous, c, conventions)
-    if is_inside_word(c, rest) { none } else { space }
+    is_inner = is_inner_mark(c, contact, conventions) and char_after_run(c, rest) is none
+    if is_inner or is_inside_word(c, rest) { none } else { space }
   } else {
     space_across_gap(c, rest, conventions)
   }
+}
+
+// Returns the space that goes after `c`. A mark that touches what follows is inside a word or a
+// run, and gets none. A quote mark never is.
+pub fn space_after(c: Char, is_touched: Bool, conventions: Conventions) -> Char? {
+  space = try conventions.space_after.get(c)
+  if is_touched and Mark.of_glyph(c) is not none { none } else { space }
 }
 
 // Returns the space that takes the place of an ordinary one before `c`.
@@ -108,10 +115,15 @@ fn space_across_gap(c: Char, rest: Str, conventions: Conventions) -> Char? {
 }
 
 // Returns true if a mark with `rest` after it isn't punctuation, as in "10:30" or "https://".
-fn is_inside_word(mark: Char, rest: Str) -> Bool {
+pub fn is_inside_word(mark: Char, rest: Str) -> Bool {
   next = char_after_run(mark, rest) else return false
   is_closing = is_quote_mark(next) or unicode.category(next) is :close_punctuation
   not (next.is_space() or is_closing or next is '…' | '—' | '–' or Mark.of_glyph(next) is not none)
+}
+
+// Returns true if a mark that comes just before words with this contact is inside a word.
+pub fn is_inner_mark(mark: Char, contact: Contact, conventions: Conventions) -> Bool {
+  contact is :after_inner_mark(inner) and are_one_run(mark, inner.glyph(conventions))
 }
 
 // Returns what follows a mark and those that share its space. It's none for a quote mark, which is
@@ -124,7 +136,7 @@ fn char_after_run(mark: Char, rest: Str) -> Char? {
 }
 
 // Returns true for marks that share one space, as in "?!" and "::".
-fn are_one_run(first: Char, second: Char) -> Bool {
+pub fn are_one_run(first: Char, second: Char) -> Bool {
   a = Mark.of_glyph(first) else return false
   b = Mark.of_glyph(second) else return false
   a == b or (a.is_tone() and b.is_tone())

@@ -22,10 +22,13 @@ pub data Context {
   contact: Contact = :apart,
   // If the words have the last of the quote marks that end a passage, the marks just before those.
   quoted_marks: MarkSet = no_marks,
+  // Whether the words are code that touches what's typed after it, to which it counts as a letter.
+  is_touched_code: Bool = false,
 }
 
-// How words meet what's typed before them, italic tags aside.
-pub type Contact = apart | in_entity
+// How words meet the word that's typed before them, tags aside. They touch it even if marks come
+// between, and an inner mark is one that's inside a word, as the colon of "10:30" is.
+pub type Contact = apart | touching | after_inner_mark(Mark) | in_entity
 
 pub fn Words.starts_in_entity(self) -> Bool { @context.contact is :in_entity }
 

@@ -156,7 +156,7 @@ pub fn is_only_marks(text: Str) -> Bool {
   text.chars.all(c => is_mark(c) or is_invisible(c)) and text.chars.any(is_mark)
 }
 
-fn is_mark(c: Char) -> Bool { Mark.of_glyph(c) is not none }
+pub fn is_mark(c: Char) -> Bool { Mark.of_glyph(c) is not none }
 
 fn is_separator(c: Char) -> Bool { Mark.of_glyph(c) is some(mark) and mark.is_separator }
 

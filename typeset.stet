@@ -7,7 +7,8 @@ import ./ignorable { last_seen }
 import ./marks { Mark }
 import ./prose { Role, Span, awaits_words, has_stray_mark, open_pairs, verbatim_shown }
 import ./prose { mark_shown, stretches_shown }
-import ./spacing { space_after_text, space_before_text, space_between, with_required_spaces }
+import ./spacing { is_inner_mark, space_after_text, space_before_text, space_between }
+import ./spacing { space_after, with_required_spaces }
 import ./stretches { Written, shows, with_marks, written_in }
 import ./tokens { Contact, Enclosure, Joint, Token, Words, is_anchored, left_open, verbatim_in }
 
@@ -27,6 +28,8 @@ type Typesetter {
   joint: Joint? = none,
   // Whether the last span ends in part of a word, though that may look like a mark.
   ends_in_word: Bool = false,
+  // How the next words meet the last ones.
+  contact: Contact = :apart,
 }
 
 pub fn typeset(tokens: [Token], conventions: Conventions) -> List<Span> {
@@ -71,9 +74,12 @@ fn Typesetter.write_words(edit self, words: Words, after: [Token], conventions: 
     and (words.kind is not :verbatim or span.text == words.text)
     and if words.text.ends_with(".") and conventions.are_usual() { span.text.ends_with(".") }
 
+  touched: Char? = if @contact is :apart { none } else { @last_char() }
+  @contact = next_contact(after)
   match words.kind {
     :verbatim => {
       @write(words.text, :verbatim)
+      @ends_in_word = words.context.is_touched_code
       @needs_capital = false
       @next_space = ' '
     }
@@ -84,7 +90,7 @@ fn Typesetter.write_words(edit self, words: Words, after: [Token], conventions: 
         @with_due_capital(words.text, after, conventions)
       }
 
-      @write(with_required_spaces(cased, words, next_contact(after), conventions), :words)
+      @write(with_required_spaces(cased, words, touched, @contact, conventions), :words)
       @ends_in_word = ends_in_entity(words.text, words.starts_in_entity())
       @next_space = if @ends_in_word {
         ' '
@@ -162,6 +168,8 @@ fn Typesetter.write_mark(edit self, mark: Mark, conventions: Conventions) {
   glyph = mark.glyph(conventions)
   if mark is :dash and not conventions.space_before.has(glyph) {
     if conventions.is_dash_spaced { @write_space(no_break_space) }
+  } else if is_inner_mark(glyph, @contact, conventions) {
+    @write_space(space_after(@last_char(), true, conventions))
   } else {
     @write_space(space_between(@last_char(), glyph, conventions))
   }
@@ -227,6 +235,11 @@ fn Typesetter.start_word(edit self, rest: [Token], conventions: Conventions) {
     }
     some(:no_break) => if usual is not none { @write_space(no_break_space) }
     some(:no_space | :cut) => {}
+  }
+
+  // Other words have this space put in them, with those for their own marks.
+  if @contact is not :apart and rest.first() is some(:words(words)) and words.kind is :verbatim {
+    @write_space(space_after(@last_char(), true, conventions))
   }
 }
 

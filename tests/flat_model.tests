@@ -13,9 +13,11 @@ pub data Word {
   is_verbatim: Bool = false,
   is_in_capitals: Bool = false,
   keeps_period: Bool = false,
+  counts_as_letter: Bool = false,
 }
 
-// A `seam` stands between two sets of words from one rich text.
+// A `seam` stands between two sets of words from one rich text. An `inner` says that the mark which
+// was typed last before it is inside a word.
 pub type Item =
   | word(Word)
   | sign(Sign)
@@ -26,6 +28,7 @@ pub type Item =
   | tie
   | glue
   | seam
+  | inner(Char)
 
 pub fn is_separator(sign: Sign) -> Bool { sign is :comma | :dash | :semicolon | :colon }
 

@@ -172,7 +172,7 @@ fn settled(items: [Item], conventions: Conventions) -> List<Item> {
     goes_on = not rest[..size].has(:seam) and is_mid_sentence(pile, open, rest[size..])
     out.push(:word(pile.word))
     out.extend(placed(pile.closes, resolve(pile, has_next, goes_on, conventions), conventions))
-    out.extend(rest[..size].filter(next => next is :tie | :glue))
+    out.extend(rest[..size].filter(next => next is :inner(_) | :tie | :glue))
   }
 
   out
@@ -268,9 +268,10 @@ pub fn expected(whole: [Item], style: Style) -> List<Text> {
     }
 
     match item {
-      :word(word) => page.write(spelled(word, items[..at], style))
+      :word(word) => page.write(spelled(word, items[..at], items[at + 1..], style))
       :sign(sign) => {
-        if gap_before(sign, page.spans, style) is some(gap) { page.write(gap) }
+        is_inner = is_inside_word(glyph(sign, style.dash), items[at + 1..])
+        if not is_inner and gap_before(sign, items[..at], style) is some(gap) { page.write(gap) }
         page.write("{glyph(sign, style.dash)}")
       }
       :open(kind) => {
@@ -295,22 +296,34 @@ pub fn expected(whole: [Item], style: Style) -> List<Text> {
   page.spans
 }
 
+fn is_shown(item: Item) -> Bool {
+  item is :word(_) | :sign(_) | :close(:quote | :verbatim_quote | :aside)
+}
+
 // Returns the space between these items and the words or the enclosure that come next.
 fn gap_after(items: [Item], style: Style) -> Text? {
   if try items.last() is :open(_) | :glue { return none }
 
-  shown = items.last_where(
-    item => item is :word(_) | :sign(_) | :close(:quote | :verbatim_quote | :aside)
-  )
-  if shown == :sign(:dash) and not style.spaces_dash { return none }
+  if items.last_where(is_shown) == :sign(:dash) and not style.spaces_dash { return none }
   if items.last() == :tie { "~" } else { " " }
 }
 
-fn gap_before(sign: Sign, spans: [Text], style: Style) -> Text? {
+// Whether a mark is inside a word, or in one run with a mark that is.
+fn is_inside_word(mark: Char, after: [Item]) -> Bool {
+  some(:inner(last)) = after.first_where(item => item is :word(_) | :inner(_)) else return false
+  mark == last or (mark is '?' | '!' and last is '?' | '!')
+}
+
+fn gap_before(sign: Sign, before: [Item], style: Style) -> Text? {
   if sign is :dash and style.spaces_dash { return "~" }
   if style is not :fr { return none }
 
-  follows_tone = spans.last() is some(last) and (last.ends_with("?") or last.ends_with("!"))
+  follows_tone = match before.last_where(is_shown) {
+    some(:sign(last)) => is_tone(last)
+    some(:word(word)) => not word.counts_as_letter and word.text.bytes.last() is some('?' | '!')
+    else => false
+  }
+
   match sign {
     :colon => "~"
     :semicolon => "^"
@@ -319,7 +332,7 @@ fn gap_before(sign: Sign, spans: [Text], style: Style) -> Text? {
   }
 }
 
-fn spelled(word: Word, before: [Item], style: Style) -> Text {
+fn spelled(word: Word, before: [Item], after: [Item], style: Style) -> Text {
   if word.is_verbatim { return word.text }
 
   var text = if word.is_in_capitals { word.text.upper_ascii() } else { word.text }
@@ -328,7 +341,8 @@ fn spelled(word: Word, before: [Item], style: Style) -> Text {
     text = text[..first] + text[first..first + 1].upper_ascii() + text[first + 1..]
   }
 
-  if style is :fr { text.replace("?", "^?").replace("!", "^!") } else { text }
+  if style is not :fr or is_inside_word('?', after) { return text }
+  text.replace("?", "^?").replace("!", "^!")
 }
 
 pub fn found(piece: Piece, style: Style) -> List<Text> {

@@ -2,6 +2,7 @@
 
 import punctuate { rich_text }
 import random
+import unicode
 import ./flat_model { Item, Word, flatten, is_separator, without_edges, wrapped }
 import ./helpers { pick }
 import ./model { Style, expected, found }
@@ -49,8 +50,9 @@ fn draw_row(edit rng: random.Rng, depth: Int) -> Drawn {
     ]
     follows_mark = is_words and parts.last() is some([:sign(_)])
     (gap, joint) = gaps[rng.below(if has_quote or follows_mark { 2 } else { 3 })]
+    inner: List<Item> = if gap == "" and mark_on_word(typed) is some(c) { [:inner(c)] } else { [] }
     typed = if at == 0 { next.typed } else { with_gap(edit rng, typed, gap, next.typed) }
-    parts.push(if at == 0 { next.items } else { joint + next.items })
+    parts.push(if at == 0 { next.items } else { inner + joint + next.items })
 
     // An empty pair cuts the words off from a mark after them.
     is_blank = rng.below(6) == 0
@@ -62,10 +64,9 @@ fn draw_row(edit rng: random.Rng, depth: Int) -> Drawn {
     sign = pick(edit rng, Sign.all)
     if (is_blank or not is_words) and sign is not :dash and rng.below(2) == 0 {
       typed.add(pick(edit rng, ["", " ", "\u{a0}"]))
-      if is_separator(sign) and untagged(typed).ends_with("done.") {
-        set_keeps_period(edit parts[parts.size - if is_blank { 2 } else { 1 }], true)
-      }
-
+      edit last = last_word(edit parts[parts.size - if is_blank { 2 } else { 1 }])
+      if is_separator(sign) and untagged(typed).ends_with("done.") { last.keeps_period = true }
+      if untagged(typed).ends_with("X") { last.counts_as_letter = true }
       typed.push_char(glyph(sign, '—'))
       parts.push([:sign(sign)])
     }
@@ -74,22 +75,31 @@ fn draw_row(edit rng: random.Rng, depth: Int) -> Drawn {
   Drawn { typed, items: wrapped(:group, parts), has_quote }
 }
 
+// Returns the text without its italic tags, and with an X for any code.
 fn untagged(typed: Str) -> Text {
   var text = typed.replace("\u{200e}", "")
+  for exact in Exact.all { text = text.replace("<code>{exact_text(exact)}</code>", "X") }
   for tag in ["<i>", "</i>", "<em>", "</em>"] { text = text.replace(tag, "") }
   text
 }
 
-// Says whether the last word's period stays beside the separator that's typed right after it.
-fn set_keeps_period(edit items: [Item], keeps_period: Bool) {
+// Returns the last of the marks that end the text, if they touch a word.
+fn mark_on_word(typed: Str) -> Char? {
+  text = untagged(typed)
+  var (word, marks) = unicode.split_suffix_where(text, c => ",;:.?!".contains("{c}"))
+  if (try word.next_back()).is_space() { none } else { marks.next_back() }
+}
+
+fn last_word(edit items: [Item]) -> edit Word {
   at = items.find_last_where(item => item is :word(_)) else panic("each part has words")
-  if items[at] is :word(word) { items[at] = :word(Word { ..word, keeps_period }) }
+  :word(word) = edit items[at] else panic("that's a word")
+  word
 }
 
 // Returns a whole rich text, whose last word has no more after it to keep a period for.
 fn draw_rich(edit rng: random.Rng) -> Drawn {
   var rich = draw_row(edit rng, 3)
-  set_keeps_period(edit rich.items, false)
+  last_word(edit rich.items).keeps_period = false
   rich
 }
 

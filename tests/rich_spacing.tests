@@ -20,6 +20,7 @@ test "a tag takes no space from a mark that ends a word" {
   expect shown("Titre<i>: suite</i>") == "Titre*~: suite*"
   expect shown("<i>Titre</i>: <i>suite</i>") == "*Titre*~: *suite*"
   expect shown("«<i>Dune</i>") == "«*~Dune*"
+  expect shown("«<code>ls</code>") == "«~ls"
 }
 
 test "code counts as a letter, whatever it holds" {
@@ -65,10 +66,11 @@ fn draw_text(edit rng: random.Rng) -> Text {
   text
 }
 
+// Both spaces are the same, since no rule says which wins where two marks each ask for one.
 const airy = Conventions {
   ..french,
   space_before: Map.of(",;:.?!—".char_list(), c => (c, '\u{202f}')),
-  space_after: Map.of(":—".char_list(), c => (c, '\u{a0}')),
+  space_after: Map.of(":—".char_list(), c => (c, '\u{202f}')),
 }
 
 fn without_spaces(output: Str) -> Text { output.replace("~", "").replace("^", "") }

@@ -1,0 +1,79 @@
+// Finds which words of a rich text touch those before them, so that a locale's spaces can go where
+// they would without the tags.
+
+import unicode
+import ./entities { stand_in }
+import ./fragments { Fragment }
+import ./ignorable { first_seen, without_ignorables }
+import ./marks { Mark }
+import ./spacing { are_one_run, is_inside_word }
+import ./tokens { Contact, Context }
+import ./typed { is_mark }
+
+// All the marks that stand together at some place, and there may be none. Those from `inner_at` on
+// are inside a word.
+type Marks { follow_word: Bool, inner_at: Size, end: Size }
+
+// Fills in the contact of each fragment, and the context of any code after it.
+pub fn find_contacts(edit fragments: [Fragment]) {
+  if fragments.size == 1 { return }
+
+  (text, bounds) = seen_text(fragments)
+  var marks = marks_around(text, 0)
+  for at, edit fragment in fragments {
+    (start, end) = bounds[at]
+    if fragment.context.contact is :apart and fragment.begins_with_words() {
+      fragment.context.contact = contact_at(text, start, edit marks)
+    }
+
+    if fragment.is_before_code() {
+      fragment.code_context = Context {
+        contact: contact_at(text, end, edit marks),
+        is_touched_code: first_seen(text[end + 1..]) is some(c) and not c.is_space(),
+      }
+    }
+  }
+}
+
+// Returns the text with no tags or invisible characters, and where each fragment starts and ends
+// there. Code is one character of a word, and a paired quote mark parts words as a space does.
+fn seen_text(fragments: [Fragment]) -> (Text, List<(Size, Size)>) {
+  var text = "", bounds = List<(Size, Size)>()
+  for fragment in fragments {
+    start = text.size
+    text.add(without_ignorables(fragment.masked))
+    bounds.push((start, text.size))
+    if fragment.is_before_code() { text.push_char(stand_in) }
+    if fragment.is_before_quote_mark() { text.push(' ') }
+  }
+
+  (text, bounds)
+}
+
+// `marks` are those around the last place that was asked about. They're kept, since tags may cut a
+// long row of marks many times.
+fn contact_at(text: Str, at: Size, edit marks: Marks) -> Contact {
+  if at > marks.end { marks = marks_around(text, at) }
+  if not marks.follow_word { return :apart }
+
+  if at > marks.inner_at and Mark.of_glyph(Char(text[at - 1])) is some(mark) {
+    :after_inner_mark(mark)
+  } else {
+    :touching
+  }
+}
+
+fn marks_around(text: Str, at: Size) -> Marks {
+  (run, after) = unicode.split_prefix_where(text[at..], is_mark)
+  end = at + run.size
+  var before = unicode.split_suffix_where(text[..at], is_mark).0
+  follow_word = before.next_back() is some(c) and not c.is_space()
+
+  // Only the last of them can be inside a word, with those that share its space.
+  var inner_at = end, front = text[..end]
+  if front.next_back() is some(last) and is_mark(last) and is_inside_word(last, after) {
+    inner_at = unicode.split_suffix_where(text[..end], c => are_one_run(last, c)).0.size
+  }
+
+  Marks { follow_word, inner_at, end }
+}
