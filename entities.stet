@@ -2,7 +2,7 @@
 // semicolon that ends one is no mark.
 
 import unicode
-import ./ignorable { as_seen, without_last_ignorables }
+import ./ignorable { without_last_ignorables }
 
 // What the rules see in place of a character that's only part of a word, whatever it looks like.
 pub const stand_in: Char = '_'
@@ -11,7 +11,12 @@ pub const stand_in: Char = '_'
 // has cut it off from the start of one.
 pub fn ends_in_entity(text: Str, starts_in_entity: Bool = false) -> Bool {
   front = without_last_ignorables(text).strip_suffix(";") else return false
-  (before, body) = unicode.split_suffix_where(front, can_be_in_body)
+  awaits_semicolon(front, starts_in_entity)
+}
+
+// Returns true if a semicolon after the text would end an entity.
+pub fn awaits_semicolon(text: Str, starts_in_entity: Bool) -> Bool {
+  (before, body) = unicode.split_suffix_where(text, can_be_in_body)
   if before.is_empty() { starts_in_entity } else { before.ends_with("&") and is_body(body) }
 }
 
@@ -59,13 +64,17 @@ fn can_be_in_body(c: Char) -> Bool {
 
 // Returns true for a name or a number. Invisible characters around it don't count, by rule 10.
 fn is_body(typed: Str) -> Bool {
-  body = as_seen(typed)
-  if (body.strip_prefix("#x") else body.strip_prefix("#X")) is some(digits) {
-    return are_digits(digits, 16)
+  body = unicode.trim_where(typed, unicode.is_default_ignorable)
+  if body.strip_prefix("#") is some(number) {
+    return is_number(unicode.trim_where(number, unicode.is_default_ignorable))
   }
 
-  if body.strip_prefix("#") is some(digits) { return are_digits(digits, 10) }
   body.size > 1 and body[0].is_letter() and body.bytes.all(b => b.is_letter() or b.is_digit())
+}
+
+fn is_number(text: Str) -> Bool {
+  hex = text.strip_prefix("x") else text.strip_prefix("X")
+  if hex is some(digits) { are_digits(digits, 16) } else { are_digits(text, 10) }
 }
 
 fn are_digits(text: Str, radix: Int) -> Bool {

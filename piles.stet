@@ -70,6 +70,7 @@ pub fn settle(tokens: [Token], conventions: Conventions) -> List<Token> {
       written.last() == Written { text, marks: [] }
         and pile.ending == typed.ending_of(text, last.words)
         and pile.stands_for(last)
+        and if text.ends_with(".") { pile.ending.marks.has(:period) }
     }
 
     invariant if given.size == 0 or given[given.size - 1].has_more {
@@ -125,6 +126,7 @@ fn pile_after(
   spec text = text_so_far(given, after, conventions)
   claim written_in(out) == written_in(old out) + [Written { text, marks: [] }]
   claim result.ending == typed.ending_of(text, words) and result.stands_for(given)
+  claim if text.ends_with(".") { result.ending.marks.has(:period) }
 
   if words.kind is :ordinary
       and are_last_words(after)

@@ -159,13 +159,17 @@ pub spec fn Asked.is_rival_of(self, mine: Asked) -> Bool {
 }
 
 // The end of the words stands in for the same mark. A ? or ! there that isn't verbatim also absorbs
-// a comma, or a semicolon or a colon that touches it.
+// a comma, or a semicolon or a colon that touches it. A borrowed mark does neither.
 pub spec fn Given.is_typed_rival(self, ending: Ending, mine: Asked) -> Bool {
   has_tone =
-    @words.kind is not :verbatim and (ending.marks.has(:question) or ending.marks.has(:exclamation))
+    @words.kind is not :verbatim and (has_own(ending, :question) or has_own(ending, :exclamation))
   touches = mine.level == 0 and not ending.is_quoted
-  ending.marks.has(mine.mark)
+  has_own(ending, mine.mark)
     or (has_tone and (mine.mark is :comma or (touches and mine.mark is not :dash)))
+}
+
+spec fn has_own(ending: Ending, mark: Mark) -> Bool {
+  ending.marks.has(mark) and not ending.borrowed.has(mark)
 }
 
 // All the rules above about the marks after the words.
@@ -194,7 +198,9 @@ pub spec fn may_all_show_as(asked: [Given], shown: [Written], conventions: Conve
 }
 
 pub spec fn Given.comes_out_as(self, written: Written, conventions: Conventions) -> Bool {
-  written.text == @kept_text(conventions) and @allows(written.marks, @ending(conventions))
+  written.text == @kept_text(conventions)
+    and @allows(written.marks, @ending(conventions))
+    and if written.text.ends_with(".") { @ending(conventions).marks.has(:period) }
 }
 
 // True if each stretch is shown with the same marks, and with any period that ends its words.

@@ -3,7 +3,7 @@
 // characters among those marks don't count, and stay with the words.
 
 import unicode
-import ./entities { Tracker, ends_in_entity }
+import ./entities { Tracker, awaits_semicolon, ends_in_entity }
 import ./ignorable { as_seen, can_be_in_edge, first_seen, ignorables_in, last_seen }
 import ./ignorable { without_ignorables, without_last_ignorables }
 import ./marks { Mark, MarkSet, no_marks }
@@ -255,50 +255,48 @@ fn is_initial(before: Str, word: Str) -> Bool {
 pub fn ending_of(text: Str, words: Words) -> Ending {
   claim if text.ends_with(".") { result.marks.has(:period) }
 
-  (inside, after) = unicode.split_suffix_where(text, c => is_quote_mark(c) or is_invisible(c))
-  run = last_marks(inside, words)
+  own = own_ending(text, words.kind is :verbatim, words.starts_in_entity())
+  if not own.is_quoted { return own }
 
-  prove if text.ends_with(".") { run.ends_with(".") }
-  var ending = Ending { is_quoted: after.chars.any(is_quote_mark) }, periods = 0
-  for c in run.chars {
-    invariant if text.ends_with(".") { ending.marks.has(:period) or _rest.ends_with(".") }
-
-    mark = counts_as(c) else continue
-    periods = if c is '.' { periods + 1 } else { 0 }
-
-    // A separator before an ellipsis has its own job, as in "1,…,n".
-    if (c is '…' or periods == 3) and words.kind is not :verbatim {
-      ending.marks.retain(earlier => earlier is not :comma | :semicolon | :colon)
-    }
-
-    ending.marks.push_unique(mark)
-  }
-
-  if ending.is_quoted {
-    ending.borrowed =
-      Mark.all.filter(mark => words.context.quoted_marks.has(mark) and not ending.marks.has(mark))
-    ending.marks = ending.borrowed + ending.marks
-  }
-
-  ending
+  quoted = words.context.quoted_marks
+  borrowed = Mark.all.filter(mark => quoted.has(mark) and not own.marks.has(mark))
+  Ending { marks: borrowed + own.marks, is_quoted: true, borrowed }
 }
 
 // Returns the marks just before the quote marks that end the text, if any do.
 pub fn quoted_marks_of(text: Str) -> MarkSet {
-  ending = ending_of(text, Words { text: "", kind: :ordinary })
+  ending = own_ending(text)
   if ending.is_quoted { MarkSet.of(ending.marks) } else { no_marks }
 }
 
-// Returns the run of marks that ends some of these words. Verbatim text has no entities.
-fn last_marks(text: Str, words: Words) -> Str {
+fn own_ending(text: Str, is_verbatim: Bool = false, starts_in_entity: Bool = false) -> Ending {
+  claim if text.ends_with(".") { result.marks.has(:period) }
+
+  (inside, after) = unicode.split_suffix_where(text, c => is_quote_mark(c) or is_invisible(c))
   (before, run) = unicode.split_suffix_where(
-    text,
+    inside,
     c => counts_as(c) is not none or unicode.is_default_ignorable(c),
   )
 
-  at = run.bytes.find(';') else return run
-  is_entity = ends_in_entity(text[..before.size + at + 1], words.starts_in_entity())
-  if is_entity and words.kind is not :verbatim { run[at + 1..] } else { run }
+  prove if text.ends_with(".") { run.ends_with(".") }
+  var ending = Ending { is_quoted: after.chars.any(is_quote_mark) }, last_two = (' ', ' ')
+  var is_in_entity = not is_verbatim and run.has(';') and awaits_semicolon(before, starts_in_entity)
+  for c in run.chars {
+    invariant if text.ends_with(".") { ending.marks.has(:period) or _rest.ends_with(".") }
+
+    mark = counts_as(c) else continue
+    if replace(edit is_in_entity, false) and mark is :semicolon { continue }
+
+    // A separator before an ellipsis has its own job, as in "1,…,n".
+    if (c is '…' or (c is '.' and last_two == ('.', '.'))) and not is_verbatim {
+      ending.marks.retain(earlier => earlier is not :comma | :semicolon | :colon)
+    }
+
+    last_two = (last_two.1, c)
+    ending.marks.push_unique(mark)
+  }
+
+  ending
 }
 
 // An ellipsis can end a sentence, as a period does.
