@@ -62,6 +62,12 @@ fn is_italic_tag(part: Part) -> Bool {
 
 // Reads the fragments as one text with no tags, which is what the positions here are in.
 fn read_passage(edit fragments: [Fragment]) {
+  // Most passages have no tag and no period, and so little to read.
+  if fragments.size == 1 and not fragments[0].typed.has('.') {
+    fragments[0].masked = with_entities_masked(fragments[0].typed)
+    return
+  }
+
   var untagged = ""
   untagged.reserve(fragments.sum(fragment => fragment.typed.size))
   for fragment in fragments { untagged.add(fragment.typed) }
