@@ -57,6 +57,7 @@ In rich text:
 - A separator is right after a word's period even if italic tags or invisible characters come between them, but not a space or a second period. So `"Go. ," he said` gives `“Go.” he said`.
 - A mark outside the quote marks replaces that separator and leaves the period, as it does for `U.S.,`. So `"Go.,"; he said` gives `“Go.”; he said`.
 - A mark that a tag cuts off from the quote marks after it stands in for a period, `?` or `!`, but absorbs no separator. So `<i>Who?</i>”` keeps a comma after it, though `Who?”` doesn't. Only italic tags are looked past, so a sentence of `<code>v1.</code>”` gets a period.
+- An abbreviation doesn't end its sentence if an unpaired tag, `::` or a pair of only marks follows it. So sentences of `Inc.</i>` and `Inc.<i>,</i>` get a period.
 - A word that tags can cut runs up to a space, a quote pair, code, `—`, `–`, `…` or one of `,;:?!`. So `R&<i>D</i>.` and `<i>(ed.)</i>.` are cut words, and so is `al<i></i>.`, but the period of `<i>Who?</i>.` is a piece.
 - A period that's all there is to see in its pair stays, even beside an empty pair. It still counts in its word, so `B<i>.</i>Sc.` is an abbreviation.
 - An end tag after a word's other marks still acts as the end of an `italic` piece, so a comma piece replaces the colon of `Ham<i>let:</i>`. The same goes for the full stop of a word that's wholly inside the pair.

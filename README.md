@@ -131,14 +131,15 @@ These hold for any piece and any conventions, whenever the call returns.
 The next ones are about the marks that `render` adds after each *run of words*. A run is one `text`, title, `abbreviation` or `verbatim`, or what stands between the paired quote marks and tags of a rich text. They hold for the four locales, and for any other unless its dash is one of `,;:.?!` or one of its special capitals replaces a period. They cover every run, even in an `uppercase` or beside a rich text. For the words whose period the rule above decides on, they start from that decision.
 - A period that ends a run stays if its words are marked by `abbreviation`, are verbatim, end in an abbreviation from the locale's list (alone or after a space), or aren't the last of a quotation, a sentence or the whole text.
 - No period is added between such a period and the next run, unless an aside closes there. At most one period is added after any run.
-- Every `?` and `!` that follows a run is written, though maybe just once, unless the same mark is typed at the end of the run.
+- Every `?` and `!` that follows a run is written, though maybe just once, unless the same mark is typed at the end of the run. If the run has only marks and unpaired quote marks, that may be before an italic tag.
 - At most one separator (a comma, dash, semicolon or colon) is added after a run. No mark but a period is added unless the piece has it in that place. So a `group` or `joined` whose last piece is blank ends with no added separator.
 - A separator between two runs is written, or else a period stands there, unless another mark may absorb it. Those are a mark further out, a different one beside it that's at least as strong, any `?` or `!` if it's a comma, and some marks that are typed at the end of the run. This leaves out the mark that closes a remark, and a separator at the end of a sentence that has a `?`, a `!` or a typed mark there.
 
 The proofs count only the marks that the package adds, one run at a time. A typed mark can still be stray or doubled, and may be a run of its own, as the second period of `Inc.<i>.</i>` is. These steps around them are only tested:
-- That `text`, `abbreviation` and the titles keep their words, and how they read their edges, including which last periods are pieces. It's proved only that an `abbreviation` that isn't empty keeps a last period that follows no other mark.
+- That `text`, `abbreviation` and the titles keep their words, and how they read their edges, including which last periods are pieces. It's proved only that an `abbreviation` that isn't empty keeps a last period that follows no other mark, where an entity's `;` isn't one. Finding entities is only tested.
 - That invisible characters at an edge are kept, and change no mark or space. The proofs about a period that ends a run leave out one that such a character follows.
-- Which marks count as typed at the end of a run, and so may absorb a later one, except that a last period is proved to count.
+- Which marks count as typed at the end of a run, and so may absorb a later one, except that a last period is proved to count. That includes leaving out an entity's `;` and a separator before an ellipsis, and looking back past a tag from a last quote mark.
+- That a word's period in rich text stays before a separator and more words. Such words count as marked by `abbreviation` above.
 - Which marks get through the other builders, such as `sentence` and `quote`, and which but `?` and `!` get through `tied` and `glued`.
 - That a period is added only where a sentence ends or you gave one.
 
@@ -153,6 +154,8 @@ A slow model of the rules (tests/flat_model.tests and tests/model.tests) is comp
 - That `uppercase` writes its words in capitals, and changes the case of no letter outside it. Its special capitals have a model of their own (tests/special_capitals.tests).
 - That `rich_text` keeps its words in order, and which of its marks pair up, by a model of their own (tests/pairing_model.tests). Its marks, periods, capitals and spaces are compared with the model above (tests/rich_model.tests), except where a cut word has a period, and text with nothing to read is compared with a title.
 - That italic tags in a word change no mark, capital or space, by comparing it with the same text without them (tests/cut_model.tests), and that its letters and periods keep their italics.
+- That an entity keeps its `;` and gets no space, by comparing it with a word of symbols that no rule knows (tests/entity_model.tests).
+- That italic tags change neither the end of a sentence that has unpaired quote marks last, nor the space beside a mark that touches a word, by comparing with the same text without them (tests/unpaired_quotes.tests and tests/rich_spacing.tests).
 - That `render` and `rich_text` never panic.
 
 Time grows with the size of the text times its depth, and neither has a limit. Half a million sentences take about three seconds, and 20,000 levels of quoted sentences about ten. A rich text of half a million marks takes under a second if they never pair, and one that's 100,000 pairs deep about 13 seconds.
