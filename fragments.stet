@@ -17,9 +17,10 @@ pub data Fragment {
   follows_piece: Bool = false,
   // The code or the end of a pair that comes after it.
   next: Part? = none,
-  code_context: Context = Context {},
   cut: Cut? = none,
+  // The contexts of its words, and of the code after it.
   context: Context = Context {},
+  code_context: Context = Context {},
   // Its passage, if it has the last words of that and they end in a period.
   passage: Passage? = none,
   // Whether it has those last words, and they end as "Mass.," does.

@@ -54,6 +54,8 @@ pub fn parts_of(source: Str) -> List<Part> {
   spec unpaired = parts
   for at in 0..parts.size {
     invariant parts.size == unpaired.size and parts[at..] == unpaired[at..]
+
+    // Pairing changes a part's kind, but only to one that fits what was typed.
     invariant parts.all(each => each.fits_its_kind())
     invariant every end in 0..=parts.size { left_open(parts[..end]) >= 0 }
     invariant openers.stack.all(opener => opener.at < at)

@@ -288,12 +288,10 @@ fn Pile.meet(self, earlier: Placed, later: Mark, conventions: Conventions) -> Su
 
 fn Pile.ending_absorbs(self, later: Mark, conventions: Conventions) -> Bool {
   between: Between = if @ending.is_quoted and @since(0) is :nothing { :end } else { @since(0) }
-  @ending.marks.any(mark => if later.is_separator and @ending.borrowed.has(mark) {
-    false
-  } else if mark.is_tone() and not @follows_verbatim {
+  @ending.marks.any(mark => {
+    if later.is_separator and @ending.borrowed.has(mark) { return false }
+    if @follows_verbatim or not mark.is_tone() { return stands_in_for(mark, between, later) }
     survivor(mark, between, later, conventions) is :earlier
-  } else {
-    stands_in_for(mark, between, later)
   })
 }
 

@@ -7,8 +7,8 @@ import ./ignorable { last_seen }
 import ./marks { Mark }
 import ./prose { Role, Span, awaits_words, has_stray_mark, open_pairs, verbatim_shown }
 import ./prose { mark_shown, stretches_shown }
-import ./spacing { is_inner_mark, space_after_text, space_before_text, space_between }
-import ./spacing { space_after, with_required_spaces }
+import ./spacing { is_inner_mark, space_after, space_after_text, space_before_text, space_between }
+import ./spacing { with_required_spaces }
 import ./stretches { Written, shows, with_marks, written_in }
 import ./tokens { Contact, Enclosure, Joint, Token, Words, is_anchored, left_open, verbatim_in }
 
