@@ -2,6 +2,7 @@
 // each piece, and use nothing of the package's.
 
 import punctuate { Conventions, Piece, render }
+import unicode
 import ./outlines { Locale, Outline, Sample, Sign, Step, Wrapper, build, conventions_of }
 import ./outlines { exact_text, has_words, outline_of, separated, spans_of, text_of, wrap }
 
@@ -226,7 +227,8 @@ test "no mark or space is out of place" (steps: List<Step>, locale: Locale) {
 
 test "a sentence always has an end" (steps: List<Step>, locale: Locale) {
   bare = without(text_of(:wrap(:sentence, [outline_of(steps)]), locale), quotes_and_spaces)
-  expect bare.is_empty() or [".", "?", "!", "ait…", "as–"].any(end => bare.ends_with(end))
+  ends = [".", "?", "!", "ait…", "AIT…", "as–", "AS–"]
+  expect bare.is_empty() or ends.any(end => bare.ends_with(end))
 }
 
 test "a row that ends with an empty piece doesn't end with a separator" (
@@ -258,7 +260,10 @@ test "any text at all keeps its letters, and any verbatim text is unchanged" (
   row: List<Piece> = [punctuate.verbatim(exact), punctuate.text(words), punctuate.title(words)]
   output = render(wrap(wrapper, row), conventions_of(locale)).text()
   expect output.contains(exact)
-  expect letters_in(output) == letters_in(exact + words + words)
+
+  // The capitals of ß are ASCII letters.
+  cased = if wrapper is :uppercase { unicode.upper(words) } else { words }
+  expect letters_in(output) == letters_in(exact + cased + cased)
 }
 
 type Inners = List<Inner> where it.size <= 3

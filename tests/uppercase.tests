@@ -62,6 +62,11 @@ test "an abbreviation keeps its period in capitals" {
   expect quoted(uppercase([text("Smith, ß.")])) == "“SMITH, SS.,” she said."
 }
 
+test "a typed dash or ellipsis still ends a sentence in capitals" {
+  (typed, shown) = each(("was–", "WAS–"), ("wait…", "WAIT…"))
+  expect us(sentence([uppercase([text(typed)])])) == shown
+}
+
 test "a full stop is still one in capitals" {
   expect quoted(uppercase([text("I met Ed.")])) == "“I MET ED,” she said."
   expect quoted(uppercase([rich_text("Two <i>Hamlet</i>s.")])) == "“TWO *HAMLET*S,” she said."
