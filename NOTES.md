@@ -1,9 +1,5 @@
 # Notes
 
-## Open questions
-- **Can an abbreviation begin just after an entity?** We say yes, as it can after a digit, since `et&nbsp;al.` would otherwise lose its period, against rule 3. So `Montr&eacute;al.` keeps its full stop too.
-- **Is an entity still one if italic tags cut it?** We say yes, by rule 15. So the `;` of `<i>S&Ls</i>;` is no mark either.
-
 ## Rules that must always hold
 1. Every quote mark or bracket that the package opens is closed by its own partner, innermost first, at every depth.
 2. Text that I mark verbatim comes out exactly as I gave it, whatever it ends with.
@@ -37,6 +33,8 @@
 - Outside an `uppercase`, only `sentence` adds a capital. It looks past opening quotes and brackets, `¿`, `¡`, `…` and dashes, even in a text of their own. A first word that begins with a digit or a symbol, or has capitals of its own (`iPhone`, `m6A`), is left alone. A raised or lowered digit doesn't end that word either, as in `m⁶A`.
 - `uppercase` finds special capitals from left to right, in the letters as they're typed, and uses the first in the locale's list that matches at each place. What that writes isn't matched again, but does get Unicode's capitals, so `Dzs` ends up as `DZS`.
 - Entities and unpaired tags are words, so `uppercase` turns `&amp;` into `&AMP;`.
+- An abbreviation can begin just after an entity, for `et&nbsp;al.`, so `Montr&eacute;al.` keeps its full stop too.
+- An entity that italic tags cut is still one, so the `;` of `<i>S&Ls</i>;` is no mark.
 - An entity is found as it's typed, past any invisible characters around its name or number. Verbatim text and code have none, so the `;` that ends `verbatim("&amp;")` still stands in for a semicolon after it.
 - No comma or period moves across a bracket, or into a quotation that's all verbatim: `Type “rm x”.`
 - A mark that ends verbatim text stands in for the same mark after it, and its `?`, `!`, ellipsis or dash for a period. Any other mark is added: `Yahoo!, the firm`. If it ends in a run of marks, such as `?;`, each of them counts.
