@@ -1,6 +1,6 @@
 // What's left of a row's marks when one of its fields is blank.
 
-import punctuate { aside, comma, group, period, question_mark, sentence, text, title }
+import punctuate { aside, comma, group, period, question_mark, sentence, text, title, verbatim }
 import ./helpers { html, us }
 import ./outlines { Locale, Outline, Sign, Step, Wrapper, outline_of, text_of }
 
@@ -16,6 +16,11 @@ test "a question stays one if the name in it is blank" {
 test "a blank field takes its period with it" {
   expect html(sentence([title("Works"), group([period, text("")]), aside([text("1999")])]))
     == "<i>Works</i> (1999)."
+}
+
+test "an aside of only a ? vanishes, unless that's verbatim" {
+  expect us(sentence([text("born 1452"), aside([text("?")])])) == "Born 1452."
+  expect us(sentence([text("born 1452"), aside([verbatim("?")])])) == "Born 1452 (?)."
 }
 
 test "no blank field takes a ? or ! from the words before it, however rows are nested" (

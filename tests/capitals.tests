@@ -43,6 +43,8 @@ test "a name with no capital of its own gets one, unless it's verbatim" {
   expect us(sentence([verbatim(name)])) == "{name}."
 }
 
+test "a ligature gets no capital" { expect us(sentence([text("\u{fb01}n")])) == "\u{fb01}n." }
+
 test "a locale can have capitals of its own" {
   dutch = Conventions {
     ..american,

@@ -1,8 +1,9 @@
 // Entries made from catalogue fields, any of which may end in a period.
 
-import punctuate { aside, between_commas, colon, comma, joined, period, quoted_title, sentence }
-import punctuate { text, title }
-import ./helpers { de, html, uk }
+import punctuate { abbreviation, aside, between_commas, colon, comma, german, joined, period }
+import punctuate { quote, quoted_title, rich_text, sentence, text, tied, title, uppercase }
+import punctuate { verbatim }
+import ./helpers { de, html, starred, uk }
 
 test "a field's period doesn't swallow the separator after it" {
   fields = [text("Kennedy, John F."), title("Profiles in Courage"), text("1956")]
@@ -33,4 +34,28 @@ test "fields that are joined by periods get one each" {
   entry = sentence([joined(period, fields)])
   expect html(entry) == "Lee, Ann B. “On courage.” <i>Profiles.</i> 1956."
   expect uk(entry) == "Lee, Ann B. ‘On courage.’ Profiles. 1956."
+}
+
+test "an entry with every kind of field follows its locale" {
+  fields = [
+    uppercase([text("Müller, J.")]),
+    quote([rich_text("on <i>Faust</i>'s 'Why?'")]),
+    title("Ann. Phil."),
+    text(""),
+    tied([abbreviation("p."), text("7")]),
+  ]
+
+  entry = sentence([joined(comma, fields)])
+  expect starred(entry) == "MÜLLER, J., “on *Faust*’s ‘Why?’” *Ann. Phil.*, p.~7."
+  expect starred(entry, german) == "MÜLLER, J., „on *Faust*’s ‚Why?‘“, *Ann. Phil.*, p.~7."
+}
+
+test "a name that ends in ! takes a list's comma, unless it's verbatim" {
+  expect starred(joined(comma, [text("Yahoo!"), text("Google")])) == "Yahoo! Google"
+  expect starred(joined(comma, [verbatim("Yahoo!"), text("Google")])) == "Yahoo!, Google"
+}
+
+test "the dash of an open range stands in for a field's period" {
+  expect starred(sentence([joined(period, [text("Smith, 1950–"), title("Works")])]))
+    == "Smith, 1950– *Works*."
 }

@@ -37,6 +37,11 @@ test "the gaps beside code stay, and empty code is a blank field" {
   expect us(rich_text("a <code></code>b, <code></code>")) == "a b"
 }
 
+test "marks beside code are punctuation, unless they're inside its tags" {
+  expect us(rich_text(".<code>txt</code>, .<code>csv</code>")) == ".txt.csv"
+  expect us(rich_text("<code>.txt</code>, <code>.csv</code>")) == ".txt, .csv"
+}
+
 test "any code comes out as it was typed" (code: Text, around: Text, locale: Locale) {
   if code.contains("</code>") or around.contains("<code>") { return }
 

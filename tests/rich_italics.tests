@@ -75,6 +75,11 @@ test "italics of only marks hold them verbatim" {
   expect shown("<i>\u{200e} ,. \u{200f}</i>") == "*\u{200e},.\u{200f}*"
 }
 
+test "a sentence gets a period after a mark that's alone in italics, and after another tag" {
+  expect starred(sentence([rich_text("Smith<i>,</i>")])) == "Smith*,*."
+  expect starred(sentence([rich_text("<b>Acme Inc.</b>")])) == "<b>Acme Inc.</b>."
+}
+
 table Plain | typed: Str {
   word      | "so"
   shortened | "etc."

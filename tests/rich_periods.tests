@@ -46,6 +46,12 @@ test "a word's period is its own, on either side of an end tag" {
   expect starred(joined(comma, [rich_text("<i>et al.</i>"), text("x")])) == "*et al.*, x"
 }
 
+test "a sentence gets a period after code and a quote mark, a pair of marks, or an unpaired tag" {
+  expect said("<code>v1.</code>”") == "v1.”."
+  expect said("Inc.<i>,</i>") == "Inc.*,*."
+  expect said("Inc.</i>") == "Inc.</i>."
+}
+
 // Ways to type a word's period and a separator, which stand for W and S.
 const endings = """
   W.S <i>W.S</i> <i>W.</i>S <i>W</i>.S W.<i></i>S W.\u{200e}S W\u{200e}.S W.S<i></i> W.S; W.S.

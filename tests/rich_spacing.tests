@@ -1,7 +1,7 @@
 // A locale's spaces beside the marks that are next to a tag.
 
-import punctuate { exclamation_mark, french, glued, group, rich_text, text }
-import punctuate { Conventions, render }
+import punctuate { Conventions, exclamation_mark, french, glued, group, render, rich_text, text }
+import punctuate { uppercase }
 import random
 import ./helpers { pick, starred, visible, with_tags }
 
@@ -21,6 +21,11 @@ test "a tag takes no space from a mark that ends a word" {
   expect shown("<i>Titre</i>: <i>suite</i>") == "*Titre*~: *suite*"
   expect shown("«<i>Dune</i>") == "«*~Dune*"
   expect shown("«<code>ls</code>") == "«~ls"
+}
+
+test "the spaces are the same in an uppercase" {
+  heading = uppercase([rich_text("<i>quoi</i>?! à 10:<i>30</i>, doi:<code>10.1/x</code>")])
+  expect starred(heading, french) == "*QUOI*^?! À 10:*30*, DOI:10.1/x"
 }
 
 test "code counts as a letter, whatever it holds" {

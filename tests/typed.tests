@@ -61,6 +61,12 @@ test "any other typed period is a full stop only in the last words" {
   expect us(group([text("{words}."), question_mark])) == "{words}?"
 }
 
+test "an abbreviation that isn't recognized loses its period as the last words, unless it's marked" {
+  word = each("nuts...etc", "J-P", "ACME INC")
+  expect us(sentence([text("any {word}."), question_mark])) == "Any {word}?"
+  expect us(sentence([abbreviation("any {word}."), question_mark])) == "Any {word}.?"
+}
+
 test "words are last through marks, empty pieces, italics and remarks" {
   ed = each(title("Ed."), between_commas([text("Ed.")]), group([text("Ed."), comma, empty]))
   expect us(group([quote([ed]), comma, text("she said")])) == "“Ed,” she said"

@@ -55,6 +55,11 @@ test "verbatim text and code keep their case" {
     == "THE pH OF rm x"
 }
 
+test "a unit gets capitals too, unless it's verbatim" {
+  expect us(uppercase([text("5 \u{b5}g")])) == "5 \u{39c}G"
+  expect us(uppercase([text("take"), verbatim("5 \u{b5}g")])) == "TAKE 5 \u{b5}g"
+}
+
 test "an abbreviation keeps its period in capitals" {
   expect quoted(uppercase([text("figs, etc.")])) == "“FIGS, ETC.,” she said."
   expect quoted(uppercase([abbreviation("Mass.")])) == "“MASS.,” she said."

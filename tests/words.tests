@@ -1,6 +1,6 @@
 // Rule 5 for the builders that read words, which the proofs leave out.
 
-import punctuate { group, quoted_title, sentence, text, title }
+import punctuate { comma, group, joined, quoted_title, sentence, text, title, verbatim }
 import unicode
 import ./helpers { html, us }
 import ./outlines { Reader, Sign, glyph, read_by }
@@ -29,6 +29,12 @@ test "a mark that begins a title stays in it" {
   band = "? and the Mysterians"
   expect html(sentence([text("we played"), title(band)])) == "We played <i>{band}</i>."
   expect us(sentence([text("we played"), quoted_title(band)])) == "We played “{band}.”"
+}
+
+test "a lone mark that begins a text can be lost, unless it's verbatim" {
+  band = "? and the Mysterians"
+  expect us(joined(comma, [text(band), text("b")])) == "and the Mysterians, b"
+  expect us(joined(comma, [verbatim(band), text("b")])) == "{band}, b"
 }
 
 test "no mark moves out of the start of a title or an abbreviation" (marks: List<(Sign, Bool)>) {
