@@ -1,8 +1,8 @@
 // The capital that begins a sentence, and the capitals of an `uppercase`.
 
 import unicode
+import ./characters { is_in_word, is_invisible, is_quote_mark }
 import ./conventions { Conventions, SpecialCapital }
-import ./typed { is_in_word, is_invisible, is_quote_mark }
 
 // What's left of a special capital for the next parts of a cut word, as the J is in "<i>i</i>js".
 pub type Respelling { small: Text, capital: Text } where not small.has('.')

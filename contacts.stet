@@ -2,13 +2,13 @@
 // they would without the tags.
 
 import unicode
+import ./characters { is_mark }
 import ./entities { stand_in }
 import ./fragments { Fragment }
 import ./ignorable { first_seen, without_ignorables }
 import ./marks { Mark }
 import ./spacing { are_one_run, is_inside_word }
 import ./tokens { Contact, Context }
-import ./typed { is_mark }
 
 // All the marks that stand together at some place, and there may be none. Those from `inner_at` on
 // are inside a word.

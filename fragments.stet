@@ -2,12 +2,14 @@
 // cut. A passage is a run of these fragments with only italic tags between them.
 
 import unicode
+import ./characters { is_in_unbroken_word, is_invisible }
+import ./edges { has_period_before_separator, is_only_marks, marks_in, split_leading_marks }
+import ./edges { without_trailing_marks }
+import ./endings { quoted_marks_of }
 import ./entities { with_entities_masked }
 import ./ignorable { first_seen, last_seen, without_last_ignorables }
 import ./pairing { Part }
 import ./tokens { Context, Passage }
-import ./typed { is_in_unbroken_word, is_invisible, is_only_marks, split_leading_marks }
-import ./typed { without_trailing_marks }
 
 pub data Fragment {
   typed: Text = "",
@@ -111,7 +113,7 @@ fn read_passage(edit fragments: [Fragment]) {
 
   words = last else return
   fragments[words.at].has_period_before_separator =
-    typed.has_period_before_separator(text[..words.end], text[words.end..])
+    has_period_before_separator(text[..words.end], text[words.end..])
 
   // As with no tags, a cut word has no full stop if even a ? follows it in a later fragment.
   if fragments.size > 1 and last_seen(text[..words.end]) == '.' {
@@ -137,7 +139,7 @@ fn find_quoted_marks(edit fragments: [Fragment], words: Str) {
     to += fragment.masked.size
     if to >= end {
       if start is some(at) {
-        fragment.context.quoted_marks = typed.quoted_marks_of(words[at..end])
+        fragment.context.quoted_marks = quoted_marks_of(words[at..end])
       }
 
       return
@@ -177,7 +179,7 @@ fn Fragment.is_cut_from(self, after: Str, continues_word: Bool) -> Bool {
   if word.chars.any(c => c is not '.' and not is_invisible(c)) { return true }
 
   // Periods can begin a word, as in ".NET", but a lone one goes with the piece before it.
-  is_lone = is_only_marks(@masked) and typed.marks_in(@masked).size == 1
+  is_lone = is_only_marks(@masked) and marks_in(@masked).size == 1
   next is not '.' and not (is_lone and @follows_piece)
 }
 

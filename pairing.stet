@@ -1,8 +1,8 @@
 // Finds the quote marks and tags that pair up in a rich text.
 
 import unicode
+import ./characters { is_letter_or_digit }
 import ./ignorable { first_seen, last_seen, without_ignorables }
-import ./typed { is_letter_or_digit }
 
 // A way to type a quotation or italics.
 pub table Markup  | open: Str | close: Str | is_italic: Bool {

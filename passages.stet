@@ -2,12 +2,14 @@
 // tell by themselves, since a tag may have cut them off from the rest, and `rich_text` can't, since
 // it depends on the locale.
 
+import ./characters { is_in_unbroken_word }
+import ./entities { Tracker }
+import ./full_stops { without_full_stop, without_last_period }
 import ./piles { are_last_words }
 import ./readings { as_read, ends_in_bare_words, ends_in_cut, read_by_passage }
 import ./stretches { essentials_of }
 import ./tokens { Passage, Token, Words, ends_in_separator, is_anchored, left_open }
 import ./tokens { verbatim_in, words_in }
-import ./typed { is_unbroken, without_full_stop, without_last_period }
 
 // Returns the tokens with the full stop of each cut word as a mark. A period that its passage shows
 // to be no full stop is fixed in its words, as `abbreviation` would fix it.
@@ -130,6 +132,16 @@ fn write_last_words(
 
   out.push(:words(words))
   false
+}
+
+// Returns true if the words are all one word that a tag can cut, or part of one.
+fn is_unbroken(words: Words) -> Bool {
+  var entities = Tracker { typed: words.text, is_in_entity: words.starts_in_entity() }
+  for c in words.text.chars {
+    if not is_in_unbroken_word(entities.pass(c)) { return false }
+  }
+
+  true
 }
 
 // Returns true if the tokens end with a cut, and only closes come between that and their last

@@ -3,10 +3,11 @@
 part proofs/piles
 
 import ./conventions { Conventions }
+import ./endings { Ending, ending_of }
+import ./full_stops { without_full_stop }
 import ./marks { Between, Mark, Survivor, stands_in_for, survivor }
 import ./stretches { Asked, Given, Written, ends_here, given_in, with_marks, written_in }
 import ./tokens { Enclosure, Token, Words, is_anchored, left_open, verbatim_in }
-import ./typed { Ending }
 
 // `level` is how many of the pile's enclosures close before the mark. If it has absorbed the same
 // mark further out, `reach` is that one's level, and it meets later marks as if it stood there.
@@ -68,7 +69,7 @@ pub fn settle(tokens: [Token], conventions: Conventions) -> List<Token> {
     invariant if given.last() is some(last) and not last.has_more {
       text = text_so_far(last, tokens[at..], conventions)
       written.last() == Written { text, marks: [] }
-        and pile.ending == typed.ending_of(text, last.words)
+        and pile.ending == ending_of(text, last.words)
         and pile.stands_for(last)
         and if text.ends_with(".") { pile.ending.marks.has(:period) }
     }
@@ -125,20 +126,20 @@ fn pile_after(
   spec given = Given { words, asked: [], closed: [], has_more: false }
   spec text = text_so_far(given, after, conventions)
   claim written_in(out) == written_in(old out) + [Written { text, marks: [] }]
-  claim result.ending == typed.ending_of(text, words) and result.stands_for(given)
+  claim result.ending == ending_of(text, words) and result.stands_for(given)
   claim if text.ends_with(".") { result.ending.marks.has(:period) }
 
   if words.kind is :ordinary
       and are_last_words(after)
-      and typed.without_full_stop(words.text, conventions.abbreviations) is some(rest) {
+      and without_full_stop(words.text, conventions.abbreviations) is some(rest) {
     out.push(:words(Words { ..words, text: rest }))
-    var pile = Pile { ending: typed.ending_of(rest, words) }
+    var pile = Pile { ending: ending_of(rest, words) }
     pile.add(:period, conventions)
     return pile
   }
 
   out.push(:words(words))
-  Pile { ending: typed.ending_of(words.text, words), follows_verbatim: words.kind is :verbatim }
+  Pile { ending: ending_of(words.text, words), follows_verbatim: words.kind is :verbatim }
 }
 
 // Returns true if the words before `after` are the last of a quotation, a sentence or the whole

@@ -4,7 +4,9 @@
 pub module
 
 import unicode
+import ./characters { is_invisible }
 import ./conventions as locale
+import ./edges
 import ./ignorable { ignorables_in }
 import ./passages { with_periods_read }
 import ./pieces { enclose, in_uppercase, join, of_mark, of_marks, of_words, set_off }
@@ -14,7 +16,6 @@ import ./readings
 import ./rich
 import ./stretches { given_in, may_all_show_as, written_in }
 import ./tokens { Token, WordKind, Words }
-import ./typed
 import ./typeset { typeset }
 
 pub type Piece = pieces.Piece
@@ -47,8 +48,8 @@ pub const exclamation_mark: Piece = of_mark(:exclamation)
 // an abbreviation's, unless these are the last words of a quotation, a sentence or the whole text.
 // Invisible characters at either end hide no mark or space, and stay with the words.
 pub fn text(words: Str) -> Piece {
-  (start, rest) = typed.split_leading_marks(words)
-  marks = typed.marks_in(start)
+  (start, rest) = edges.split_leading_marks(words)
+  marks = edges.marks_in(start)
   if marks.is_empty() { return read_words(words, :ordinary) }
 
   piece = read_words(ignorables_in(start) + rest, :ordinary)
@@ -58,8 +59,8 @@ pub fn text(words: Str) -> Piece {
 // Words whose last period is never removed, and also serves to end a sentence. One that follows
 // another mark, as in "Inc., .", is a `period` piece.
 pub fn abbreviation(words: Str) -> Piece {
-  claim if not result.is_empty() and typed.ends_in_own_period(unicode.trim(words)) {
-    result.is_just(typed.without_first_spaces(unicode.trim(words)), :abbreviation)
+  claim if not result.is_empty() and edges.ends_in_own_period(unicode.trim(words)) {
+    result.is_just(edges.without_first_spaces(unicode.trim(words)), :abbreviation)
   }
 
   read_words(words, :abbreviation)
@@ -233,12 +234,12 @@ pub fn render(piece: Piece, conventions: Conventions) -> Prose {
 }
 
 internal fn read_words(source: Str, kind: WordKind) -> Piece {
-  claim if not result.is_empty() and typed.ends_in_own_period(unicode.trim(source)) {
-    result.is_just(typed.without_first_spaces(unicode.trim(source)), kind)
+  claim if not result.is_empty() and edges.ends_in_own_period(unicode.trim(source)) {
+    result.is_just(edges.without_first_spaces(unicode.trim(source)), kind)
   }
 
-  (words, marks) = typed.split_trailing_marks(unicode.trim(source))
-  if words.chars.all(typed.is_invisible) { return of_marks(marks) }
+  (words, marks) = edges.split_trailing_marks(unicode.trim(source))
+  if words.chars.all(is_invisible) { return of_marks(marks) }
 
   piece = of_words(Words { text: words, kind })
   if marks.is_empty() { piece } else { group([piece, of_marks(marks)]) }

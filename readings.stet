@@ -4,9 +4,9 @@
 part proofs/readings
 
 import ./conventions { Conventions }
+import ./full_stops { without_full_stop, without_last_period }
 import ./stretches { Written, ends_here, given_in, may_all_show_as }
 import ./tokens { Passage, Token, Words }
-import ./typed { without_full_stop, without_last_period }
 
 // The tokens, one for one, with the last words of each passage read by that passage.
 pub spec fn as_read(tokens: [Token], abbreviations: [Text]) -> [Token] {

@@ -2,14 +2,15 @@
 // them.
 
 import unicode
+import ./characters { is_invisible }
 import ./contacts { find_contacts }
+import ./edges
 import ./fragments { Cut, Fragment, fragments_of }
 import ./ignorable { ignorables_in, without_ignorables }
 import ./pairing { parts_of }
 import ./pieces { of_marks, of_words }
 import ./punctuate { Piece, group, italic, quote, read_words, text, verbatim }
 import ./tokens { Joint, Words }
-import ./typed { is_invisible }
 
 // What was typed between two pieces. Where gaps meet, the one that's lower in the table is kept.
 table Gap  | joint: Joint? {
@@ -84,7 +85,7 @@ fn Row.add_fragment(edit self, fragment: Fragment, keeps_period: Bool) {
     if cut.end > 0 { before = :in_word }
   } else if fragment.follows_piece {
     // Marks at the start go with the earlier words, so the gap that counts is the one after them.
-    start = words[..fragment.cut?.start else typed.split_leading_marks(words).0.size]
+    start = words[..fragment.cut?.start else edges.split_leading_marks(words).0.size]
     if @words_at is not none and not start.chars.all(is_invisible) { @last_gap = :touching }
     before = gap_at_end(start)
   }
@@ -99,8 +100,8 @@ fn Row.add_fragment(edit self, fragment: Fragment, keeps_period: Bool) {
 fn read_fragment(fragment: Fragment) -> Piece {
   words = fragment.typed
   fills_pair = not fragment.follows_piece and fragment.next?.kind is some(:closing(_))
-  if fills_pair and typed.is_only_marks(fragment.masked) {
-    return verbatim(typed.without_outer_spaces(words))
+  if fills_pair and edges.is_only_marks(fragment.masked) {
+    return verbatim(edges.without_outer_spaces(words))
   }
 
   if fragment.cut is some(cut) { return read_cut(fragment, cut) }
@@ -110,7 +111,7 @@ fn read_fragment(fragment: Fragment) -> Piece {
 fn read_cut(fragment: Fragment, cut: Cut) -> Piece {
   start = fragment.typed[..cut.start]
   end = fragment.typed[cut.end..]
-  var words = typed.without_first_spaces(ignorables_in(start) + fragment.typed[cut.start..cut.end])
+  var words = edges.without_first_spaces(ignorables_in(start) + fragment.typed[cut.start..cut.end])
     + ignorables_in(end)
 
   // Invisible characters go from beside what a `text` would take for only marks.
@@ -119,9 +120,9 @@ fn read_cut(fragment: Fragment, cut: Cut) -> Piece {
   }
 
   var row = List<Piece>()
-  if typed.is_only_marks(start) { row.push(of_marks(typed.marks_in(start))) }
+  if edges.is_only_marks(start) { row.push(of_marks(edges.marks_in(start))) }
   if cut.start < cut.end { row.push(of_words(Words { text: words, kind: :ordinary })) }
-  if typed.is_only_marks(end) { row.push(of_marks(typed.marks_in(end))) }
+  if edges.is_only_marks(end) { row.push(of_marks(edges.marks_in(end))) }
   group(row)
 }
 

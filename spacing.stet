@@ -1,12 +1,12 @@
 // The nonbreaking spaces that some locales put beside marks.
 
 import unicode
+import ./characters { is_letter_or_digit, is_quote_mark }
 import ./conventions { Conventions }
 import ./entities { Tracker }
 import ./ignorable { as_seen, first_seen, ignorables_in, last_seen }
 import ./marks { Mark }
 import ./tokens { Contact, Words }
-import ./typed { is_letter_or_digit, is_quote_mark }
 
 // Returns the space that goes between `previous` and the mark `c`, if there is one.
 pub fn space_between(previous: Char, c: Char, conventions: Conventions) -> Char? {

@@ -4,9 +4,10 @@
 part proofs/stretches
 
 import ./conventions { Conventions }
+import ./endings { Ending, ending_of }
+import ./full_stops { without_full_stop }
 import ./marks { Mark }
 import ./tokens { Enclosure, Token, Words, ends_in_separator }
-import ./typed { Ending, ending_of, without_full_stop }
 
 // A mark in a piece. `level` is how many enclosures close between the words and the mark.
 pub spec data Asked { mark: Mark, level: Int, ends_remark: Bool }
