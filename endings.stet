@@ -1,9 +1,9 @@
 // Finds the marks that stay at the end of some words, as the ? of "Who Goes There?" does. They may
 // absorb the marks that come after those words.
 
-import unicode
+import unicode { is_default_ignorable }
 import ./characters { counts_as, is_invisible, is_quote_mark }
-import ./entities { awaits_semicolon }
+import ./entities { ends_in_entity }
 import ./marks { Mark, MarkSet, no_marks }
 import ./tokens { Words }
 
@@ -21,46 +21,87 @@ pub data Ending {
 pub fn ending_of(text: Str, words: Words) -> Ending {
   claim if text.ends_with(".") { result.marks.has(:period) }
 
-  own = own_ending(text, words.kind is :verbatim, words.starts_in_entity())
-  if not own.is_quoted { return own }
+  (inside, is_quoted) = without_closing_quotes(text)
+  own = if words.kind is :verbatim {
+    marks_of(last_marks(inside))
+  } else {
+    marks_that_count(inside, words.starts_in_entity())
+  }
+
+  if not is_quoted { return Ending { marks: own } }
 
   quoted = words.context.quoted_marks
-  borrowed = Mark.all.filter(mark => quoted.has(mark) and not own.marks.has(mark))
-  Ending { marks: borrowed + own.marks, is_quoted: true, borrowed }
+  borrowed = Mark.all.filter(mark => quoted.has(mark) and not own.has(mark))
+  Ending { marks: borrowed + own, is_quoted, borrowed }
 }
 
 // Returns the marks just before the quote marks that end the text, if any do.
 pub fn quoted_marks_of(text: Str) -> MarkSet {
-  ending = own_ending(text)
-  if ending.is_quoted { MarkSet.of(ending.marks) } else { no_marks }
+  (inside, is_quoted) = without_closing_quotes(text)
+  if is_quoted {
+    MarkSet.of(marks_that_count(inside, starts_in_entity: false))
+  } else {
+    no_marks
+  }
 }
 
-fn own_ending(text: Str, is_verbatim: Bool = false, starts_in_entity: Bool = false) -> Ending {
-  claim if text.ends_with(".") { result.marks.has(:period) }
+// Returns the text without its last quote marks and spaces, and whether it had such a quote mark.
+fn without_closing_quotes(text: Str) -> (Str, Bool) {
+  claim if text.ends_with(".") { result.0 == text }
 
   (inside, after) = unicode.split_suffix_where(text, c => is_quote_mark(c) or is_invisible(c))
-  (before, run) = unicode.split_suffix_where(
-    inside,
-    c => counts_as(c) is not none or unicode.is_default_ignorable(c),
-  )
+  (inside, after.chars.any(is_quote_mark))
+}
 
-  prove if text.ends_with(".") { run.ends_with(".") }
-  var ending = Ending { is_quoted: after.chars.any(is_quote_mark) }, last_two = (' ', ' ')
-  var is_in_entity = not is_verbatim and run.has(';') and awaits_semicolon(before, starts_in_entity)
-  for c in run.chars {
-    invariant if text.ends_with(".") { ending.marks.has(:period) or _rest.ends_with(".") }
+// Returns the marks that end text which isn't verbatim. An entity's semicolon isn't among them, and
+// nor is a separator before an ellipsis, which has its own job, as in "1,…,n".
+fn marks_that_count(text: Str, starts_in_entity: Bool) -> List<Mark> {
+  claim if text.ends_with(".") { result.has(:period) }
 
-    mark = counts_as(c) else continue
-    if replace(edit is_in_entity, false) and mark is :semicolon { continue }
+  (before, rest) = split_at_last_ellipsis(last_marks_after_entity(text, starts_in_entity))
+  var earlier = marks_of(before)
+  earlier.retain(mark => mark is not :comma | :semicolon | :colon)
+  marks_of(rest, earlier)
+}
 
-    // A separator before an ellipsis has its own job, as in "1,…,n".
-    if (c is '…' or (c is '.' and last_two == ('.', '.'))) and not is_verbatim {
-      ending.marks.retain(earlier => earlier is not :comma | :semicolon | :colon)
+fn last_marks(text: Str) -> Str {
+  claim if text.ends_with(".") { result.ends_with(".") }
+
+  unicode.split_suffix_where(text, c => counts_as(c) is not none or is_default_ignorable(c)).1
+}
+
+fn last_marks_after_entity(text: Str, starts_in_entity: Bool) -> Str {
+  claim if text.ends_with(".") { result.ends_with(".") }
+
+  typed = last_marks(text)
+  after = typed.cut(';').1 else return typed
+  if ends_in_entity(text[..text.size - after.size], starts_in_entity) { after } else { typed }
+}
+
+// Splits typed marks where their last ellipsis begins, or at their start if they have none.
+fn split_at_last_ellipsis(typed: Str) -> (Str, Str) {
+  claim if typed.ends_with(".") { result.1.ends_with(".") }
+
+  var before = typed, periods = 0
+  while periods < 3 and before.next_back() is some(c) and c is not '…' {
+    if not is_default_ignorable(c) {
+      periods = if c is '.' { periods + 1 } else { 0 }
     }
-
-    last_two = (last_two.1, c)
-    ending.marks.push_unique(mark)
   }
 
-  ending
+  (before, typed[before.size..])
+}
+
+// Returns each of the typed marks once, after any `earlier` ones.
+fn marks_of(typed: Str, take earlier: List<Mark> = []) -> List<Mark> {
+  claim if typed.ends_with(".") { result.has(:period) }
+
+  var marks = earlier
+  for c in typed.chars {
+    invariant if typed.ends_with(".") { marks.has(:period) or _rest.ends_with(".") }
+
+    if counts_as(c) is some(mark) { marks.push_unique(mark) }
+  }
+
+  marks
 }

@@ -15,24 +15,37 @@ pub fn without_full_stop(text: Str, abbreviations: [Text]) -> Text? {
 
   if last_seen(text) != '.' { return none }
 
-  words = without_last_invisibles(try without_last_invisibles(text).strip_suffix("."))
+  words = try before_last_period(text)
   if words.is_empty() or words.ends_with(".") or words.ends_with("…") { return none }
-
-  if abbreviations.any(listed => ends_with_whole(text, listed)) { return none }
-  if ends_with_respelled(text, abbreviations) { return none }
-
-  seen = as_seen(text)
-  (before, last_word) = unicode.split_suffix_where(seen, is_in_abbreviation)
-  composed = unicode.nfc(last_word)
-  if is_dotted(composed) or is_initial(before, composed) { return none }
-
-  words + ignorables_in(text[words.size..])
+  if ends_in_abbreviation(text, abbreviations) { none } else { without_last_period(text) }
 }
 
 // Returns the text without its last period and the spaces around that, if it ends in one.
 pub fn without_last_period(text: Str) -> Text? {
-  words = without_last_invisibles(try without_last_invisibles(text).strip_suffix("."))
+  claim if result is some(rest) and rest.ends_with(".") {
+    before_last_period(text) is some(before) and before.ends_with(".")
+  }
+
+  words = try before_last_period(text)
   words + ignorables_in(text[words.size..])
+}
+
+fn before_last_period(text: Str) -> Str? {
+  without_last_invisibles(try without_last_invisibles(text).strip_suffix("."))
+}
+
+fn ends_in_abbreviation(text: Str, abbreviations: [Text]) -> Bool {
+  claim every listed in abbreviations {
+    if text == listed or text.ends_with(" " + listed) { result }
+  }
+
+  if abbreviations.any(listed => ends_with_whole(text, listed)) { return true }
+  if ends_with_respelled(text, abbreviations) { return true }
+
+  seen = as_seen(text)
+  (before, last_word) = unicode.split_suffix_where(seen, is_in_abbreviation)
+  composed = unicode.nfc(last_word)
+  is_dotted(composed) or is_initial(before, composed)
 }
 
 // Returns true if the text ends with an abbreviation, however each encodes its accents, and
