@@ -22,7 +22,7 @@ pub fn find_contacts(edit fragments: [Fragment]) {
   var marks = marks_around(text, 0)
   for at, edit fragment in fragments {
     (start, end) = bounds[at]
-    if fragment.context.contact is :apart and fragment.begins_with_words() {
+    if fragment.begins_with_words() {
       fragment.context.contact = contact_at(text, start, edit marks)
     }
 

@@ -3,7 +3,7 @@
 
 import unicode { is_default_ignorable }
 import ./characters { counts_as, is_invisible, is_quote_mark }
-import ./entities { ends_in_entity }
+import ./entities { EntityCuts, ends_in_entity }
 import ./marks { Mark, MarkSet, no_marks }
 import ./tokens { Words }
 
@@ -25,7 +25,7 @@ pub fn ending_of(text: Str, words: Words) -> Ending {
   own = if words.kind is :verbatim {
     marks_of(last_marks(inside))
   } else {
-    marks_that_count(inside, words.starts_in_entity())
+    marks_that_count(inside, words.context.entity_cuts)
   }
 
   if not is_quoted { return Ending { marks: own } }
@@ -38,11 +38,7 @@ pub fn ending_of(text: Str, words: Words) -> Ending {
 // Returns the marks just before the quote marks that end the text, if any do.
 pub fn quoted_marks_of(text: Str) -> MarkSet {
   (inside, is_quoted) = without_closing_quotes(text)
-  if is_quoted {
-    MarkSet.of(marks_that_count(inside, starts_in_entity: false))
-  } else {
-    no_marks
-  }
+  if is_quoted { MarkSet.of(marks_that_count(inside, EntityCuts {})) } else { no_marks }
 }
 
 // Returns the text without its last quote marks and spaces, and whether it had such a quote mark.
@@ -55,10 +51,10 @@ fn without_closing_quotes(text: Str) -> (Str, Bool) {
 
 // Returns the marks that end text which isn't verbatim. An entity's semicolon isn't among them, and
 // nor is a separator before an ellipsis, which has its own job, as in "1,…,n".
-fn marks_that_count(text: Str, starts_in_entity: Bool) -> List<Mark> {
+fn marks_that_count(text: Str, cuts: EntityCuts) -> List<Mark> {
   claim if text.ends_with(".") { result.has(:period) }
 
-  (before, rest) = split_at_last_ellipsis(last_marks_after_entity(text, starts_in_entity))
+  (before, rest) = split_at_last_ellipsis(last_marks_after_entity(text, cuts))
   var earlier = marks_of(before)
   earlier.retain(mark => mark is not :comma | :semicolon | :colon)
   marks_of(rest, earlier)
@@ -70,12 +66,12 @@ fn last_marks(text: Str) -> Str {
   unicode.split_suffix_where(text, c => counts_as(c) is not none or is_default_ignorable(c)).1
 }
 
-fn last_marks_after_entity(text: Str, starts_in_entity: Bool) -> Str {
+fn last_marks_after_entity(text: Str, cuts: EntityCuts) -> Str {
   claim if text.ends_with(".") { result.ends_with(".") }
 
   typed = last_marks(text)
   after = typed.cut(';').1 else return typed
-  if ends_in_entity(text[..text.size - after.size], starts_in_entity) { after } else { typed }
+  if ends_in_entity(text[..text.size - after.size], cuts) { after } else { typed }
 }
 
 // Splits typed marks where their last ellipsis begins, or at their start if they have none.

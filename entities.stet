@@ -1,5 +1,5 @@
 // Entities such as "&amp;" and "&#xE9;". They aren't decoded, but each is part of a word, so the
-// semicolon that ends one is no mark.
+// semicolon that ends one is no mark. The rules know them by masking: "&amp;" is read as "&____".
 
 import unicode
 import ./ignorable { without_last_ignorables }
@@ -7,55 +7,61 @@ import ./ignorable { without_last_ignorables }
 // What the rules see in place of a character that's only part of a word, whatever it looks like.
 pub const stand_in: Char = '_'
 
-// Returns true if the text ends with the semicolon of an entity. If it `starts_in_entity`, a tag
-// has cut it off from the start of one.
-pub fn ends_in_entity(text: Str, starts_in_entity: Bool = false) -> Bool {
-  front = without_last_ignorables(text).strip_suffix(";") else return false
-  awaits_semicolon(front, starts_in_entity)
-}
-
-// Returns true if a semicolon after the text would end an entity.
-pub fn awaits_semicolon(text: Str, starts_in_entity: Bool) -> Bool {
-  (before, body) = unicode.split_suffix_where(text, can_be_in_body)
-  if before.is_empty() { starts_in_entity } else { before.ends_with("&") and is_body(body) }
-}
+// Whether some words start or end in the middle of an entity, because an italic tag cuts it there.
+pub data EntityCuts { at_start: Bool = false, at_end: Bool = false }
 
 // Returns the text with a stand-in for each byte of an entity but its ampersand.
-pub fn with_entities_masked(text: Str) -> Text {
-  var masked = "", rest = text
+pub fn with_entities_masked(text: Str, cuts: EntityCuts = EntityCuts {}) -> Text {
+  masked_as_typed(text, text, cuts)
+}
+
+// Masks `cased`, which is `typed` with its capitals. Those can spoil a name, so it's the typed text
+// that says which ampersands begin an entity.
+pub fn masked_as_typed(cased: Str, typed: Str, cuts: EntityCuts) -> Text {
+  var masked = "", rest = cased, typed_rest = typed
+  masked.reserve(cased.size)
+  if cuts.at_start { rest = mask_to_semicolon(rest, edit masked) }
   while rest.bytes.find('&') is some(at) {
+    typed_rest = typed_rest.cut('&').1 else break
     masked.add(rest[..at + 1])
-    size = size_after_ampersand(rest[at + 1..]) else 0
-    for _ in 0..size { masked.push_char(stand_in) }
-    rest = rest[at + 1 + size..]
+    rest = rest[at + 1..]
+    if completes_entity(typed_rest) or (cuts.at_end and not typed_rest.has('&')) {
+      rest = mask_to_semicolon(rest, edit masked)
+    }
   }
 
-  masked + rest
+  masked.add(rest)
+  masked
 }
 
-// Follows the entities of some words while those are written. It goes by the words as they're
-// `typed`, since capitals can spoil a name. If `is_last_cut`, a tag has cut off the last one's end.
-pub data Tracker { typed: Str, is_in_entity: Bool, is_last_cut: Bool = false }
+// Returns false if masking would change nothing, which saves a copy.
+pub fn may_have_entity(text: Str, cuts: EntityCuts) -> Bool { cuts.at_start or text.has('&') }
 
-// Moves past a character, and returns what the rules see in its place.
-pub fn Tracker.pass(edit self, c: Char) -> Char {
-  if @is_in_entity {
-    @is_in_entity = c is not ';'
-    return stand_in
-  }
+// Returns true if masking would hide a semicolon that ends the text.
+pub fn ends_in_entity(text: Str, cuts: EntityCuts = EntityCuts {}) -> Bool {
+  front = without_last_ignorables(text).strip_suffix(";") else return false
 
-  if c is '&' and @typed.cut('&').1 is some(rest) {
-    @is_in_entity = size_after_ampersand(rest) is not none or (@is_last_cut and not rest.has('&'))
-    @typed = rest
-  }
-
-  c
+  // This is asked of each mark in a long row, so it reads no more than could be one entity.
+  (before, body) = unicode.split_suffix_where(front, can_be_in_body)
+  if before.is_empty() { cuts.at_start } else { before.ends_with("&") and is_body(body) }
 }
 
-// Returns the size of the rest of an entity, if that's what the text begins with.
-fn size_after_ampersand(text: Str) -> Size? {
+// Masks the text through its first semicolon, or else all of it, and returns what's left. Every
+// byte changes, even one that a special capital made a stand-in, so a comparison shows what's
+// masked.
+fn mask_to_semicolon(text: Str, edit masked: Text) -> Str {
+  rest = text.cut(';').1 else ""
+  for byte in text.bytes[..text.size - rest.size] {
+    masked.push_char(if Char(byte) == stand_in { '-' } else { stand_in })
+  }
+
+  rest
+}
+
+// Returns true if an ampersand before the text would begin an entity.
+fn completes_entity(text: Str) -> Bool {
   (body, rest) = unicode.split_prefix_where(text, can_be_in_body)
-  if rest.starts_with(";") and is_body(body) { body.size + 1 } else { none }
+  rest.starts_with(";") and is_body(body)
 }
 
 fn can_be_in_body(c: Char) -> Bool {

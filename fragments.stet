@@ -6,7 +6,7 @@ import ./characters { is_in_unbroken_word, is_invisible }
 import ./edges { has_period_before_separator, is_only_marks, marks_in, split_leading_marks }
 import ./edges { without_trailing_marks }
 import ./endings { quoted_marks_of }
-import ./entities { with_entities_masked }
+import ./entities { EntityCuts, with_entities_masked }
 import ./ignorable { first_seen, last_seen, without_last_ignorables }
 import ./pairing { Part }
 import ./tokens { Context, Passage }
@@ -83,7 +83,10 @@ fn read_passage(edit fragments: [Fragment]) {
     to += fragment.typed.size
     fragment.masked = text[from..to]
     if fragment.typed.chars.all(is_invisible) { continue }
-    if text[from] != untagged[from] { fragment.context.contact = :in_entity }
+    fragment.context.entity_cuts = EntityCuts {
+      at_start: text[from] != untagged[from],
+      at_end: text.get(to) != untagged.get(to),
+    }
 
     continues_word = is_cut
     is_cut = fragment.is_cut_from(text[to..], continues_word)

@@ -3,7 +3,7 @@
 // it depends on the locale.
 
 import ./characters { is_in_unbroken_word }
-import ./entities { Tracker }
+import ./entities { with_entities_masked }
 import ./full_stops { without_full_stop, without_last_period }
 import ./piles { are_last_words }
 import ./readings { as_read, ends_in_bare_words, ends_in_cut, read_by_passage }
@@ -136,12 +136,7 @@ fn write_last_words(
 
 // Returns true if the words are all one word that a tag can cut, or part of one.
 fn is_unbroken(words: Words) -> Bool {
-  var entities = Tracker { typed: words.text, is_in_entity: words.starts_in_entity() }
-  for c in words.text.chars {
-    if not is_in_unbroken_word(entities.pass(c)) { return false }
-  }
-
-  true
+  with_entities_masked(words.text, words.context.entity_cuts).chars.all(is_in_unbroken_word)
 }
 
 // Returns true if the tokens end with a cut, and only closes come between that and their last

@@ -3,7 +3,7 @@
 import unicode
 import ./characters { is_letter_or_digit, is_quote_mark }
 import ./conventions { Conventions }
-import ./entities { Tracker }
+import ./entities { masked_as_typed, may_have_entity, stand_in }
 import ./ignorable { as_seen, first_seen, ignorables_in, last_seen }
 import ./marks { Mark }
 import ./tokens { Contact, Words }
@@ -34,7 +34,7 @@ pub fn space_after_text(text: Str, conventions: Conventions) -> Char? {
 // place of any that were typed there. `text` is the words with their capitals, and `touched` is
 // the character before them, if it counts. `contact` is that of the words after them.
 pub fn with_required_spaces(
-  text: Str,
+  take text: Text,
   words: Words,
   touched: Char?,
   contact: Contact,
@@ -45,24 +45,28 @@ pub fn with_required_spaces(
   if conventions.space_before.is_empty() and conventions.space_after.is_empty() { return text }
 
   // The spaces are chosen by the text as it's seen, and the rest is copied from the text itself.
-  seen = as_seen(text)
-  var out = "", rest = text, ahead: Str = seen, previous = touched
-  var entities = Tracker {
-    typed: words.text,
-    is_in_entity: words.starts_in_entity(),
-    is_last_cut: contact is :in_entity,
+  // Most words have nothing to hide or to mask, and needn't be copied.
+  seen: Str = if text.is_ascii() { text } else { as_seen(text) }
+  cuts = words.context.entity_cuts
+  masked: Str = if may_have_entity(text, cuts) {
+    masked_as_typed(text, words.text, cuts)
+  } else {
+    text
   }
 
+  var out = "", rest: Str = text, ahead: Str = seen, previous = touched
   out.reserve(text.size)
   loop {
     (typed_space, after_space) = unicode.split_prefix_where(ahead, c => c.is_space())
     ahead = after_space
     next = ahead.next_char() else return out + rest
     (gap, after_gap) = unicode.split_prefix_where(rest, c => c != next)
+    at = text.size - after_gap.size
+    is_in_entity = masked[at] != text[at]
     rest = after_gap
     c = rest.next_char() else panic("all that's seen is in the text")
 
-    if not entities.is_in_entity
+    if not is_in_entity
         and previous is some(before)
         and required_space(before, typed_space, c, ahead, contact, conventions) is some(space) {
       // Ignorable characters stay on the side of the words.
@@ -75,7 +79,7 @@ pub fn with_required_spaces(
     }
 
     out.push_char(c)
-    previous = entities.pass(c)
+    previous = if is_in_entity { stand_in } else { c }
   }
 }
 

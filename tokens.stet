@@ -1,6 +1,7 @@
 // The flat form in which pieces are kept until they're rendered. Since it isn't a tree, nothing
 // recurses, and nesting needs no limit.
 
+import ./entities { EntityCuts }
 import ./marks { Mark, MarkSet, no_marks }
 
 // An `exact_quote` holds only verbatim text, and a `remark` is set off by commas or dashes.
@@ -20,6 +21,7 @@ pub data Words {
 // What the rules need to know of the rest of a rich text, to read some of its words.
 pub data Context {
   contact: Contact = :apart,
+  entity_cuts: EntityCuts = EntityCuts {},
   // If the words have the last of the quote marks that end a passage, the marks just before those.
   quoted_marks: MarkSet = no_marks,
   // Whether the words are code that touches what's typed after it, to which it counts as a letter.
@@ -28,9 +30,7 @@ pub data Context {
 
 // How words meet the word that's typed before them, tags aside. They touch it even if marks come
 // between, and an inner mark is one that's inside a word, as the colon of "10:30" is.
-pub type Contact = apart | touching | after_inner_mark(Mark) | in_entity
-
-pub fn Words.starts_in_entity(self) -> Bool { @context.contact is :in_entity }
+pub type Contact = apart | touching | after_inner_mark(Mark)
 
 // The words of a rich text since its last quote pair or code, without their italic tags.
 pub data Passage { text: Text, ends_in_cut_word: Bool }

@@ -91,7 +91,7 @@ fn Typesetter.write_words(edit self, words: Words, after: [Token], conventions: 
       }
 
       @write(with_required_spaces(cased, words, touched, @contact, conventions), :words)
-      @ends_in_word = ends_in_entity(words.text, words.starts_in_entity())
+      @ends_in_word = ends_in_entity(words.text, words.context.entity_cuts)
       @next_space = if @ends_in_word {
         ' '
       } else {
