@@ -57,7 +57,7 @@ fn contact_at(text: Str, at: Size, edit marks: Marks) -> Contact {
   if not marks.follow_word { return :apart }
 
   if at > marks.inner_at and Mark.of_glyph(Char(text[at - 1])) is some(mark) {
-    :after_inner_mark(mark)
+    :linked_by(mark)
   } else {
     :touching
   }

@@ -6,7 +6,15 @@ import ./conventions { Conventions }
 import ./entities { masked_as_typed, may_have_entity, stand_in }
 import ./ignorable { as_seen, first_seen, ignorables_in, last_seen }
 import ./marks { Mark }
-import ./tokens { Contact, Words }
+import ./tokens { Words }
+
+// What italic tags or code have cut off from each side of some words.
+pub data Neighbors {
+  // The character before the words, if they touch it.
+  touched: Char?,
+  // The mark that links them to the next words, if one does.
+  link: Char?,
+}
 
 // Returns the space that goes between `previous` and the mark `c`, if there is one.
 pub fn space_between(previous: Char, c: Char, conventions: Conventions) -> Char? {
@@ -31,13 +39,11 @@ pub fn space_after_text(text: Str, conventions: Conventions) -> Char? {
 }
 
 // Returns the text with the locale's spaces beside the marks that are typed in it. They take the
-// place of any that were typed there. `text` is the words with their capitals, and `touched` is
-// the character before them, if it counts. `contact` is that of the words after them.
+// place of any that were typed there. `text` is that of the words, with their capitals.
 pub fn with_required_spaces(
   take text: Text,
   words: Words,
-  touched: Char?,
-  contact: Contact,
+  neighbors: Neighbors,
   conventions: Conventions,
 ) -> Text {
   claim if text.ends_with(".") { result.ends_with(".") }
@@ -54,7 +60,7 @@ pub fn with_required_spaces(
     text
   }
 
-  var out = "", rest: Str = text, ahead: Str = seen, previous = touched
+  var out = "", rest: Str = text, ahead: Str = seen, previous = neighbors.touched
   out.reserve(text.size)
   loop {
     (typed_space, after_space) = unicode.split_prefix_where(ahead, c => c.is_space())
@@ -68,7 +74,8 @@ pub fn with_required_spaces(
 
     if not is_in_entity
         and previous is some(before)
-        and required_space(before, typed_space, c, ahead, contact, conventions) is some(space) {
+        and required_space(before, typed_space, c, ahead, neighbors.link, conventions)
+          is some(space) {
       // Ignorable characters stay on the side of the words.
       is_after_mark = conventions.space_after.has(before)
       if is_after_mark { out.push_char(space) }
@@ -88,7 +95,7 @@ fn required_space(
   typed_space: Str,
   c: Char,
   rest: Str,
-  contact: Contact,
+  link: Char?,
   conventions: Conventions,
 ) -> Char? {
   is_touched = typed_space.is_empty()
@@ -97,8 +104,8 @@ fn required_space(
   // Marks share a space only if they touch.
   if is_touched {
     space = try space_between(previous, c, conventions)
-    is_inner = is_inner_mark(c, contact, conventions) and char_after_run(c, rest) is none
-    if is_inner or is_inside_word(c, rest) { none } else { space }
+    is_link = link is some(mark) and are_one_run(c, mark) and char_after_run(c, rest) is none
+    if is_link or is_inside_word(c, rest) { none } else { space }
   } else {
     space_across_gap(c, rest, conventions)
   }
@@ -123,11 +130,6 @@ pub fn is_inside_word(mark: Char, rest: Str) -> Bool {
   next = char_after_run(mark, rest) else return false
   is_closing = is_quote_mark(next) or unicode.category(next) is :close_punctuation
   not (next.is_space() or is_closing or next is '…' | '—' | '–' or Mark.of_glyph(next) is not none)
-}
-
-// Returns true if a mark that comes just before words with this contact is inside a word.
-pub fn is_inner_mark(mark: Char, contact: Contact, conventions: Conventions) -> Bool {
-  contact is :after_inner_mark(inner) and are_one_run(mark, inner.glyph(conventions))
 }
 
 // Returns what follows a mark and those that share its space. It's none for a quote mark, which is

@@ -29,8 +29,8 @@ pub data Context {
 }
 
 // How words meet the word that's typed before them, tags aside. They touch it even if marks come
-// between, and an inner mark is one that's inside a word, as the colon of "10:30" is.
-pub type Contact = apart | touching | after_inner_mark(Mark)
+// between. A link is such a mark that's inside a word, as the colon of "10:<i>30</i>" is.
+pub type Contact = apart | touching | linked_by(Mark)
 
 // The words of a rich text since its last quote pair or code, without their italic tags.
 pub data Passage { text: Text, ends_in_cut_word: Bool }

@@ -7,10 +7,10 @@ import ./ignorable { last_seen }
 import ./marks { Mark }
 import ./prose { Role, Span, awaits_words, has_stray_mark, open_pairs, verbatim_shown }
 import ./prose { mark_shown, stretches_shown }
-import ./spacing { is_inner_mark, space_after, space_after_text, space_before_text, space_between }
-import ./spacing { with_required_spaces }
+import ./spacing { Neighbors, are_one_run, space_after, space_after_text, space_before_text }
+import ./spacing { space_between, with_required_spaces }
 import ./stretches { Written, shows, with_marks, written_in }
-import ./tokens { Contact, Enclosure, Joint, Token, Words, is_anchored, left_open, verbatim_in }
+import ./tokens { Enclosure, Joint, Token, Words, is_anchored, left_open, verbatim_in }
 
 // An enclosure that's open, with the marks that were chosen for it, if it has any.
 type Frame { enclosure: Enclosure, pair: Pair? }
@@ -28,8 +28,8 @@ type Typesetter {
   joint: Joint? = none,
   // Whether the last span ends in part of a word, though that may look like a mark.
   ends_in_word: Bool = false,
-  // How the next words meet the last ones.
-  contact: Contact = :apart,
+  // The mark that links the last words to the next, if one does. It gets no space before it.
+  link: Char? = none,
 }
 
 pub fn typeset(tokens: [Token], conventions: Conventions) -> List<Span> {
@@ -74,8 +74,7 @@ fn Typesetter.write_words(edit self, words: Words, after: [Token], conventions: 
     and (words.kind is not :verbatim or span.text == words.text)
     and if words.text.ends_with(".") and conventions.are_usual() { span.text.ends_with(".") }
 
-  touched: Char? = if @contact is :apart { none } else { @last_char() }
-  @contact = next_contact(after)
+  @link = link_to_next_words(after, conventions)
   match words.kind {
     :verbatim => {
       @write(words.text, :verbatim)
@@ -90,7 +89,9 @@ fn Typesetter.write_words(edit self, words: Words, after: [Token], conventions: 
         @with_due_capital(words.text, after, conventions)
       }
 
-      @write(with_required_spaces(cased, words, touched, @contact, conventions), :words)
+      touched: Char? = if words.context.contact is :apart { none } else { @last_char() }
+      neighbors = Neighbors { touched, link: @link }
+      @write(with_required_spaces(cased, words, neighbors, conventions), :words)
       @ends_in_word = ends_in_entity(words.text, words.context.entity_cuts)
       @next_space = if @ends_in_word {
         ' '
@@ -101,10 +102,9 @@ fn Typesetter.write_words(edit self, words: Words, after: [Token], conventions: 
   }
 }
 
-// Returns how the first words in `after` meet those before them.
-fn next_contact(after: [Token]) -> Contact {
-  next = after.first_where(token => token is :words(_))
-  if next is some(:words(words)) { words.context.contact } else { :apart }
+fn link_to_next_words(after: [Token], conventions: Conventions) -> Char? {
+  :words(next) = try after.first_where(token => token is :words(_)) else return none
+  if next.context.contact is :linked_by(mark) { mark.glyph(conventions) } else { none }
 }
 
 fn Typesetter.with_due_capital(
@@ -168,7 +168,7 @@ fn Typesetter.write_mark(edit self, mark: Mark, conventions: Conventions) {
   glyph = mark.glyph(conventions)
   if mark is :dash and not conventions.space_before.has(glyph) {
     if conventions.is_dash_spaced { @write_space(no_break_space) }
-  } else if is_inner_mark(glyph, @contact, conventions) {
+  } else if @link is some(link) and are_one_run(glyph, link) {
     @write_space(space_after(@last_char(), true, conventions))
   } else {
     @write_space(space_between(@last_char(), glyph, conventions))
@@ -238,7 +238,9 @@ fn Typesetter.start_word(edit self, rest: [Token], conventions: Conventions) {
   }
 
   // Other words have this space put in them, with those for their own marks.
-  if @contact is not :apart and rest.first() is some(:words(words)) and words.kind is :verbatim {
+  if rest.first() is some(:words(words))
+      and words.kind is :verbatim
+      and words.context.contact is not :apart {
     @write_space(space_after(@last_char(), true, conventions))
   }
 }
