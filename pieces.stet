@@ -3,9 +3,9 @@
 part proofs/pieces
 
 import ./marks { Mark }
-import ./tokens { Enclosure, Joint, Token, WordKind, Words, ends_in_separator, is_anchored }
-import ./tokens { Context, marked_as_uppercase }
-import ./tokens { Passage, left_open, tones_in, verbatim_in, words_in, without_last_separators }
+import ./tokens { Enclosure, Joint, Passage, Token, WordKind, Words, ends_in_separator }
+import ./tokens { is_anchored, left_open, marked_as_uppercase, tones_in, verbatim_in }
+import ./tokens { without_last_separators, words_in }
 
 // Part of a text. It belongs to no locale, so one piece can be rendered in several.
 pub type Piece {
@@ -203,20 +203,6 @@ internal fn Piece.end_passage(edit self, take passage: Passage) {
   require not @is_empty()
 
   @body.push(:passage(passage))
-}
-
-// Says what's typed around the piece, which has one run of words at most, and no enclosure.
-internal fn Piece.set_context(edit self, context: Context) {
-  if @body.first() is some(:words(words)) and words.context != context {
-    @body[0] = :words(Words { ..words, context })
-  }
-}
-
-// Makes an abbreviation of such a piece's words, unless they're verbatim.
-internal fn Piece.keep_period(edit self) {
-  if @body.first() is some(:words(words)) and words.kind is :ordinary {
-    @body[0] = :words(Words { ..words, kind: :abbreviation })
-  }
 }
 
 // Returns the piece with no mark but a ? or ! ahead of its words.

@@ -15,7 +15,7 @@ import ./prose
 import ./readings
 import ./rich
 import ./stretches { given_in, may_all_show_as, written_in }
-import ./tokens { Token, WordKind, Words }
+import ./tokens { Context, Token, WordKind, Words }
 import ./typeset { typeset }
 
 pub type Piece = pieces.Piece
@@ -47,14 +47,7 @@ pub const exclamation_mark: Piece = of_mark(:exclamation)
 // same rules as one that's a piece of its own. But a last period that follows no other mark acts as
 // an abbreviation's, unless these are the last words of a quotation, a sentence or the whole text.
 // Invisible characters at either end hide no mark or space, and stay with the words.
-pub fn text(words: Str) -> Piece {
-  (start, rest) = edges.split_leading_marks(words)
-  marks = edges.marks_in(start)
-  if marks.is_empty() { return read_words(words, :ordinary) }
-
-  piece = read_words(ignorables_in(start) + rest, :ordinary)
-  if piece.is_nothing() { of_marks(marks) } else { group([of_marks(marks), piece]) }
-}
+pub fn text(words: Str) -> Piece { read_text(words, :ordinary) }
 
 // Words whose last period is never removed, and also serves to end a sentence. One that follows
 // another mark, as in "Inc., .", is a `period` piece.
@@ -233,7 +226,18 @@ pub fn render(piece: Piece, conventions: Conventions) -> Prose {
   Prose { spans }
 }
 
-internal fn read_words(source: Str, kind: WordKind) -> Piece {
+// Returns the words, with the marks at both their ends as pieces.
+internal fn read_text(source: Str, kind: WordKind, context: Context = Context {}) -> Piece {
+  (start, rest) = edges.split_leading_marks(source)
+  marks = edges.marks_in(start)
+  if marks.is_empty() { return read_words(source, kind, context) }
+
+  piece = read_words(ignorables_in(start) + rest, kind, context)
+  if piece.is_nothing() { of_marks(marks) } else { group([of_marks(marks), piece]) }
+}
+
+// Returns the words, with the marks at their end as pieces. Those at their start stay in them.
+internal fn read_words(source: Str, kind: WordKind, context: Context = Context {}) -> Piece {
   claim if not result.is_empty() and edges.ends_in_own_period(unicode.trim(source)) {
     result.is_just(edges.without_first_spaces(unicode.trim(source)), kind)
   }
@@ -241,6 +245,6 @@ internal fn read_words(source: Str, kind: WordKind) -> Piece {
   (words, marks) = edges.split_trailing_marks(unicode.trim(source))
   if words.chars.all(is_invisible) { return of_marks(marks) }
 
-  piece = of_words(Words { text: words, kind })
+  piece = of_words(Words { text: words, kind, context })
   if marks.is_empty() { piece } else { group([piece, of_marks(marks)]) }
 }

@@ -9,8 +9,8 @@ import ./fragments { Cut, Fragment, fragments_of }
 import ./ignorable { ignorables_in, without_ignorables }
 import ./pairing { parts_of }
 import ./pieces { of_marks, of_words }
-import ./punctuate { Piece, group, italic, quote, read_words, text, verbatim }
-import ./tokens { Joint, Words }
+import ./punctuate { Piece, empty, group, italic, quote, read_text, read_words, text }
+import ./tokens { Context, Joint, Passage, WordKind, Words }
 
 // What was typed between two pieces. Where gaps meet, the one that's lower in the table is kept.
 table Gap  | joint: Joint? {
@@ -37,7 +37,8 @@ pub fn piece_of(source: Str) -> Piece {
   find_contacts(edit fragments)
   for at, fragment in fragments {
     keeps_period = fragment.has_period_before_separator and words_follow(fragments[at..])
-    row.add_fragment(fragment, keeps_period)
+    kind: WordKind = if keeps_period { :abbreviation } else { :ordinary }
+    row.add_fragment(fragment, kind, fragment.context, fragment.passage)
     part = fragment.next else break
     match part.kind {
       :opening(_) => outer.push(replace(edit row, Row {}))
@@ -49,11 +50,7 @@ pub fn piece_of(source: Str) -> Piece {
           row.add(:touching, quote(take inner.pieces), :touching)
         }
       }
-      else => {
-        var code = verbatim(part.code())
-        code.set_context(fragment.code_context)
-        row.add(:touching, code, :touching)
-      }
+      else => row.add(:touching, exactly(part.code(), fragment.code_context), :touching)
     }
   }
 
@@ -71,7 +68,13 @@ fn words_follow(fragments: [Fragment]) -> Bool {
   false
 }
 
-fn Row.add_fragment(edit self, fragment: Fragment, keeps_period: Bool) {
+fn Row.add_fragment(
+  edit self,
+  fragment: Fragment,
+  kind: WordKind,
+  context: Context,
+  ended: Passage?,
+) {
   words = fragment.typed
   if words.chars.all(is_invisible) {
     // This is only a gap. As a piece it would be a blank field, and could drop a separator.
@@ -90,25 +93,31 @@ fn Row.add_fragment(edit self, fragment: Fragment, keeps_period: Bool) {
     before = gap_at_end(start)
   }
 
-  var piece = read_fragment(fragment)
-  piece.set_context(fragment.context)
-  if keeps_period { piece.keep_period() }
-  if fragment.passage is some(passage) { piece.end_passage(passage) }
+  var piece = read_fragment(fragment, kind, context)
+  if ended is some(passage) { piece.end_passage(passage) }
   @add(before, piece, gap_at_end(words))
 }
 
-fn read_fragment(fragment: Fragment) -> Piece {
+fn read_fragment(
+  fragment: Fragment,
+  kind: WordKind = :ordinary,
+  context: Context = Context {},
+) -> Piece {
   words = fragment.typed
   fills_pair = not fragment.follows_piece and fragment.next?.kind is some(:closing(_))
   if fills_pair and edges.is_only_marks(fragment.masked) {
-    return verbatim(edges.without_outer_spaces(words))
+    return exactly(edges.without_outer_spaces(words), context)
   }
 
-  if fragment.cut is some(cut) { return read_cut(fragment, cut) }
-  if fragment.follows_piece { text(words) } else { read_words(words, :ordinary) }
+  if fragment.cut is some(cut) { return read_cut(fragment, cut, kind, context) }
+  if fragment.follows_piece {
+    read_text(words, kind, context)
+  } else {
+    read_words(words, kind, context)
+  }
 }
 
-fn read_cut(fragment: Fragment, cut: Cut) -> Piece {
+fn read_cut(fragment: Fragment, cut: Cut, kind: WordKind, context: Context) -> Piece {
   start = fragment.typed[..cut.start]
   end = fragment.typed[cut.end..]
   var words = edges.without_first_spaces(ignorables_in(start) + fragment.typed[cut.start..cut.end])
@@ -121,9 +130,14 @@ fn read_cut(fragment: Fragment, cut: Cut) -> Piece {
 
   var row = List<Piece>()
   if edges.is_only_marks(start) { row.push(of_marks(edges.marks_in(start))) }
-  if cut.start < cut.end { row.push(of_words(Words { text: words, kind: :ordinary })) }
+  if cut.start < cut.end { row.push(of_words(Words { text: words, kind, context })) }
   if edges.is_only_marks(end) { row.push(of_marks(edges.marks_in(end))) }
   group(row)
+}
+
+// Returns what `verbatim` does, but for its context.
+fn exactly(exact: Str, context: Context) -> Piece {
+  if exact.is_empty() { empty } else { of_words(Words { text: exact, kind: :verbatim, context }) }
 }
 
 fn Row.add(edit self, before: Gap, take piece: Piece, after: Gap) {
