@@ -14,25 +14,28 @@ import ./tokens { Contact, Context }
 // are inside a word.
 type Marks { follow_word: Bool, inner_at: Size, end: Size }
 
-// Fills in the contact of each fragment, and the context of any code after it.
-pub fn find_contacts(edit fragments: [Fragment]) {
-  if fragments.size == 1 { return }
+// How a fragment's words meet those before them, and all that any code after it needs to know.
+pub data Contacts { of_words: Contact = :apart, of_code: Context = Context {} }
+
+// Returns the contacts of each fragment.
+pub fn contacts_of(fragments: [Fragment]) -> List<Contacts> {
+  var contacts = List.filled(fragments.size, Contacts {})
+  if fragments.size == 1 { return contacts }
 
   (text, bounds) = seen_text(fragments)
   var marks = marks_around(text, 0)
-  for at, edit fragment in fragments {
+  for at, fragment in fragments {
     (start, end) = bounds[at]
-    if fragment.begins_with_words() {
-      fragment.context.contact = contact_at(text, start, edit marks)
-    }
-
+    if fragment.begins_with_words() { contacts[at].of_words = contact_at(text, start, edit marks) }
     if fragment.is_before_code() {
-      fragment.code_context = Context {
+      contacts[at].of_code = Context {
         contact: contact_at(text, end, edit marks),
         is_touched_code: first_seen(text[end + 1..]) is some(c) and not c.is_space(),
       }
     }
   }
+
+  contacts
 }
 
 // Returns the text with no tags or invisible characters, and where each fragment starts and ends
@@ -41,7 +44,7 @@ fn seen_text(fragments: [Fragment]) -> (Text, List<(Size, Size)>) {
   var text = "", bounds = List<(Size, Size)>()
   for fragment in fragments {
     start = text.size
-    text.add(without_ignorables(fragment.masked))
+    text.add(without_ignorables(fragment.masked()))
     bounds.push((start, text.size))
     if fragment.is_before_code() { text.push_char(stand_in) }
     if fragment.is_before_quote_mark() { text.push(' ') }

@@ -1,156 +1,107 @@
-// Gathers the text between the pairs and code of a rich text, and finds the words that italic tags
-// cut. A passage is a run of these fragments with only italic tags between them.
+// Gathers the text between the pairs and code of a rich text into fragments, and finds the words
+// that italic tags cut.
 
 import unicode
 import ./characters { is_in_unbroken_word, is_invisible }
-import ./edges { has_period_before_separator, is_only_marks, marks_in, split_leading_marks }
-import ./edges { without_trailing_marks }
-import ./endings { quoted_marks_of }
+import ./edges { is_only_marks, marks_in, split_leading_marks, without_trailing_marks }
 import ./entities { EntityCuts, with_entities_masked }
-import ./ignorable { first_seen, last_seen, without_last_ignorables }
+import ./ignorable { first_seen, last_seen }
 import ./pairing { Part }
-import ./tokens { Context, Passage }
 
+// A passage as one text, without its tags.
+pub data Untagged {
+  typed: Text,
+  // The same, byte for byte, with its entities masked. Marks are looked for here.
+  masked: Text,
+  // Its size without the last marks that are pieces.
+  words_size: Size,
+}
+
+// The share of a passage that lies between `from` and `to`.
 pub data Fragment {
-  typed: Text = "",
-  // The same, byte for byte, but with its share of each entity masked. Marks are looked for here.
-  masked: Text = "",
+  passage: read Untagged,
+  from: Size,
+  to: Size,
   // Whether code or a whole pair comes before it, so that marks at its start go with that.
-  follows_piece: Bool = false,
+  follows_piece: Bool,
   // The code or the end of a pair that comes after it.
-  next: Part? = none,
+  next: Part?,
   cut: Cut? = none,
-  // The contexts of its words, and of the code after it.
-  context: Context = Context {},
-  code_context: Context = Context {},
-  // Its passage, if it has the last words of that and they end in a period.
-  passage: Passage? = none,
-  // Whether it has those last words, and they end as "Mass.," does.
-  has_period_before_separator: Bool = false,
 }
 
 // How to read a fragment that has part of a cut word. Its words run from `start` to `end`, and the
 // marks outside those are pieces.
-pub data Cut { continues_word: Bool, start: Size, end: Size }
+pub data Cut { continues_word: Bool, leaves_word_open: Bool, start: Size, end: Size }
 
-// The last fragment of a passage that has words, where those end, and whether the last is cut.
-type LastWords { at: Size, end: Size, is_cut: Bool }
-
-pub fn fragments_of(parts: [Part]) -> List<Fragment> {
-  var fragments: List<Fragment> = [Fragment {}], passage_at = 0
+pub fn passages_of(parts: [Part]) -> List<Untagged> {
+  var passages = List<Untagged>(), typed = ""
   for part in parts {
-    last = fragments.size - 1
-    match part.kind {
-      :words | :tag | :quote_mark => fragments[last].typed.add(part.typed)
-      :apostrophe => fragments[last].typed.add("’")
-      :code | :opening(_) | :closing(_) => {
-        if not is_italic_tag(part) {
-          read_passage(edit fragments[passage_at..])
-          passage_at = fragments.size
-        }
-
-        fragments[last].next = part
-        fragments.push(Fragment { follows_piece: part.kind is not :opening(_) })
-      }
+    if text_of(part) is some(text) {
+      typed.add(text)
+    } else if not is_italic_tag(part) {
+      passages.push(Untagged(replace(edit typed, "")))
     }
   }
 
-  read_passage(edit fragments[passage_at..])
+  passages.push(Untagged(typed))
+  passages
+}
+
+fn Untagged.new(take typed: Text) -> Untagged {
+  masked = with_entities_masked(typed)
+  words_size = without_trailing_marks(masked).size
+  Untagged { typed, masked, words_size }
+}
+
+// `passages` are those of the same parts.
+pub fn fragments_of(parts: [Part], passages: [Untagged]) -> List<Fragment> {
+  var fragments = List<Fragment>(), passage_at = 0, from = 0, to = 0, follows_piece = false
+  for part in parts {
+    if text_of(part) is some(text) {
+      to += text.size
+      continue
+    }
+
+    fragments.push(Fragment { passage: passages[passage_at], from, to, follows_piece, next: part })
+    if not is_italic_tag(part) {
+      passage_at += 1
+      to = 0
+    }
+
+    from = to
+    follows_piece = part.kind is not :opening(_)
+  }
+
+  fragments.push(Fragment { passage: passages[passage_at], from, to, follows_piece, next: none })
+  find_cuts(edit fragments)
   fragments
+}
+
+// Returns what a part adds to its fragment, or none if it ends the fragment.
+fn text_of(part: Part) -> Str? {
+  match part.kind {
+    :words | :tag | :quote_mark => part.typed
+    :apostrophe => "’"
+    :code | :opening(_) | :closing(_) => none
+  }
 }
 
 fn is_italic_tag(part: Part) -> Bool {
   part.kind is :opening(markup) | :closing(markup) and markup.is_italic
 }
 
-// Reads the fragments as one text with no tags, which is what the positions here are in.
-fn read_passage(edit fragments: [Fragment]) {
-  // Most passages have no tag and no period, and so little to read.
-  if fragments.size == 1 and not fragments[0].typed.has('.') {
-    fragments[0].masked = with_entities_masked(fragments[0].typed)
-    return
-  }
+pub fn Fragment.typed(self) -> Str { @passage.typed[@from..@to] }
 
-  var untagged = ""
-  untagged.reserve(fragments.sum(fragment => fragment.typed.size))
-  for fragment in fragments { untagged.add(fragment.typed) }
-  text = with_entities_masked(untagged)
-  words_end = without_trailing_marks(text).size
+pub fn Fragment.masked(self) -> Str { @passage.masked[@from..@to] }
 
-  var to = 0, is_cut = false, last: LastWords? = none
-  for at, edit fragment in fragments {
-    from = to
-    to += fragment.typed.size
-    fragment.masked = text[from..to]
-    if fragment.typed.chars.all(is_invisible) { continue }
-    fragment.context.entity_cuts = EntityCuts {
-      at_start: text[from] != untagged[from],
-      at_end: text.get(to) != untagged.get(to),
-    }
+// Returns true if it has only spaces and ignorable characters, or no text at all.
+pub fn Fragment.is_gap(self) -> Bool { @typed().chars.all(is_invisible) }
 
-    continues_word = is_cut
-    is_cut = fragment.is_cut_from(text[to..], continues_word)
-    var end = if is_cut { to } else { from + without_trailing_marks(fragment.masked).size }
-    if continues_word {
-      // A cut word keeps all its periods, but for those that are pieces at the end of the passage.
-      word_end = from + first_word(fragment.masked).size
-      kept = words_end.clamp(from, word_end)
-      if not is_cut { end = max(without_trailing_marks(text[..to]).size, kept) }
-      fragment.cut = Cut { continues_word, start: 0, end: end - from }
-      if end > from {
-        last = LastWords { at, end, is_cut: is_cut or end <= word_end }
-      }
-
-      continue
-    }
-
-    if is_cut {
-      start = fragment.leading_size(text[from..to + first_word(text[to..]).size])
-      fragment.cut = Cut { continues_word, start, end: end - from }
-    }
-
-    if not is_only_marks(fragment.masked) { last = LastWords { at, end, is_cut } }
-  }
-
-  if fragments.size > 1 { find_quoted_marks(edit fragments, text[..words_end]) }
-
-  words = last else return
-  fragments[words.at].has_period_before_separator =
-    has_period_before_separator(text[..words.end], text[words.end..])
-
-  // As with no tags, a cut word has no full stop if even a ? follows it in a later fragment.
-  if fragments.size > 1 and last_seen(text[..words.end]) == '.' {
-    end = if words.is_cut { words_end } else { words.end }
-    start = fragments[0].leading_size(text)
-    fragments[words.at].passage = Passage {
-      text: untagged[start..end],
-      ends_in_cut_word: words.is_cut,
-    }
-  }
+pub fn Fragment.entity_cuts(self) -> EntityCuts {
+  EntityCuts { at_start: @passage.is_masked_at(@from), at_end: @passage.is_masked_at(@to) }
 }
 
-// If the words of a passage end in quote marks, or in those and a period, tells the fragment that
-// has the last of them which marks they follow.
-fn find_quoted_marks(edit fragments: [Fragment], words: Str) {
-  front = without_last_ignorables(words).trim_suffix(".")
-  end = unicode.split_suffix_where(front, is_invisible).0.size
-
-  // Marks before the first words may not be written.
-  var to = 0, start: Size? = none
-  for edit fragment in fragments {
-    from = to
-    to += fragment.masked.size
-    if to >= end {
-      if start is some(at) {
-        fragment.context.quoted_marks = quoted_marks_of(words[at..end])
-      }
-
-      return
-    }
-
-    if start is none and from + fragment.leading_size(fragment.masked) < to { start = from }
-  }
-}
+fn Untagged.is_masked_at(self, at: Size) -> Bool { @masked.get(at) != @typed.get(at) }
 
 // Returns true if code comes next, and isn't a blank field.
 pub fn Fragment.is_before_code(self) -> Bool {
@@ -161,28 +112,71 @@ pub fn Fragment.is_before_quote_mark(self) -> Bool {
   @next is some(part) and part.kind is not :code and not is_italic_tag(part)
 }
 
+pub fn Fragment.ends_passage(self) -> Bool { not (@next is some(part) and is_italic_tag(part)) }
+
 // Returns true if no space, and no mark that's a piece, comes before the fragment's words.
 pub fn Fragment.begins_with_words(self) -> Bool {
-  start = @cut?.start else @leading_size(@masked)
-  first_seen(@masked) is some(c) and not c.is_space() and @masked[..start].chars.all(is_invisible)
+  leading = @masked()[..@cut?.start else @leading_size(@masked())]
+  first_seen(@masked()) is some(c) and not c.is_space() and leading.chars.all(is_invisible)
 }
 
 // Returns the size of the marks that are pieces at the start of `text`, which begins with this
 // fragment.
-fn Fragment.leading_size(self, text: Str) -> Size {
+pub fn Fragment.leading_size(self, text: Str) -> Size {
   if @follows_piece { split_leading_marks(text).0.size } else { 0 }
 }
 
+// Returns true if the fragment's last word is one that a tag cuts.
+pub fn Fragment.ends_in_cut_word(self) -> Bool {
+  @cut is some(cut) and (cut.leaves_word_open or cut.end <= first_word(@masked()).size)
+}
+
+fn find_cuts(edit fragments: [Fragment]) {
+  var is_word_open = false
+  for edit fragment in fragments {
+    if fragment.is_gap() { continue }
+
+    fragment.cut = if is_word_open { fragment.later_cut() } else { fragment.first_cut() }
+    is_word_open = fragment.cut is some(cut) and cut.leaves_word_open
+  }
+}
+
+// Returns the cut of a fragment that continues no word, if it begins one that goes on.
+fn Fragment.first_cut(self) -> Cut? {
+  if not @leaves_word_open(continues_word: false) { return none }
+
+  rest_of_word = first_word(@passage.masked[@to..])
+  start = @leading_size(@passage.masked[@from..@to + rest_of_word.size])
+  Cut { continues_word: false, leaves_word_open: true, start, end: @masked().size }
+}
+
+// Returns the cut of a fragment that continues a word.
+fn Fragment.later_cut(self) -> Cut {
+  leaves_word_open = @leaves_word_open(continues_word: true)
+  end = if leaves_word_open { @masked().size } else { @size_of_continued_words() }
+  Cut { continues_word: true, leaves_word_open, start: 0, end }
+}
+
+// The fragment's last marks are read with all that's before them. But the cut word keeps all its
+// periods, except those that are pieces at the end of the passage.
+fn Fragment.size_of_continued_words(self) -> Size {
+  before_last_marks = without_trailing_marks(@passage.masked[..@to]).size - @from
+  in_cut_word = (@passage.words_size - @from).clamp(0, first_word(@masked()).size)
+  max(before_last_marks, in_cut_word)
+}
+
 // Returns true if the fragment ends in the middle of a word, counting the periods that touch it.
-fn Fragment.is_cut_from(self, after: Str, continues_word: Bool) -> Bool {
-  (before, word) = unicode.split_suffix_where(@masked, is_in_unbroken_word)
-  next = first_seen(after) else return false
-  if last_seen(word) is none or not is_in_unbroken_word(next) { return false }
+fn Fragment.leaves_word_open(self, continues_word: Bool) -> Bool {
+  next = first_seen(@passage.masked[@to..]) else return false
+  if not is_in_unbroken_word(next) { return false }
+
+  (before, word) = unicode.split_suffix_where(@masked(), is_in_unbroken_word)
+  if last_seen(word) is none { return false }
   if continues_word and before.is_empty() { return true }
   if word.chars.any(c => c is not '.' and not is_invisible(c)) { return true }
 
   // Periods can begin a word, as in ".NET", but a lone one goes with the piece before it.
-  is_lone = is_only_marks(@masked) and marks_in(@masked).size == 1
+  is_lone = is_only_marks(@masked()) and marks_in(@masked()).size == 1
   next is not '.' and not (is_lone and @follows_piece)
 }
 

@@ -3,14 +3,15 @@
 
 import unicode
 import ./characters { is_invisible }
-import ./contacts { find_contacts }
+import ./contacts { contacts_of }
 import ./edges
-import ./fragments { Cut, Fragment, fragments_of }
+import ./fragments { Cut, Fragment, fragments_of, passages_of }
 import ./ignorable { ignorables_in, without_ignorables }
 import ./pairing { parts_of }
+import ./passage_ends { PassageEnd, passage_ends_of }
 import ./pieces { of_marks, of_words }
 import ./punctuate { Piece, empty, group, italic, quote, read_text, read_words, text }
-import ./tokens { Context, Joint, Passage, WordKind, Words }
+import ./tokens { Contact, Context, Joint, WordKind, Words }
 
 // What was typed between two pieces. Where gaps meet, the one that's lower in the table is kept.
 table Gap  | joint: Joint? {
@@ -33,12 +34,18 @@ type Row {
 pub fn piece_of(source: Str) -> Piece {
   var row = Row {}, outer = List<Row>()
   parts = parts_of(source)
-  var fragments = fragments_of(parts)
-  find_contacts(edit fragments)
+  passages = passages_of(parts)
+  fragments = fragments_of(parts, passages)
+  contacts = contacts_of(fragments)
+  ends = passage_ends_of(fragments)
   for at, fragment in fragments {
-    keeps_period = fragment.has_period_before_separator and words_follow(fragments[at..])
-    kind: WordKind = if keeps_period { :abbreviation } else { :ordinary }
-    row.add_fragment(fragment, kind, fragment.context, fragment.passage)
+    if fragment.is_gap() {
+      // As a piece this would be a blank field, and could drop a separator.
+      row.last_gap = row.last_gap.merged(gap_at_end(fragment.typed()))
+    } else {
+      row.add_fragment(fragment, first_piece(fragments[at..], contacts[at].of_words, ends[at]))
+    }
+
     part = fragment.next else break
     match part.kind {
       :opening(_) => outer.push(replace(edit row, Row {}))
@@ -50,11 +57,23 @@ pub fn piece_of(source: Str) -> Piece {
           row.add(:touching, quote(take inner.pieces), :touching)
         }
       }
-      else => row.add(:touching, exactly(part.code(), fragment.code_context), :touching)
+      else => row.add(:touching, exactly(part.code(), contacts[at].of_code), :touching)
     }
   }
 
   group(take row.pieces)
+}
+
+// Returns the piece for the first of these fragments.
+fn first_piece(fragments: [Fragment], contact: Contact, end: PassageEnd) -> Piece {
+  fragment = fragments[0]
+  keeps_period = end.has_period_before_separator and words_follow(fragments)
+  kind: WordKind = if keeps_period { :abbreviation } else { :ordinary }
+  context = Context { contact, entity_cuts: fragment.entity_cuts(), quoted_marks: end.quoted_marks }
+
+  var piece = read_fragment(fragment, kind, context)
+  if end.to_judge is some(passage) { piece.end_passage(passage) }
+  piece
 }
 
 // Returns true if there are words or code after the first fragment.
@@ -68,20 +87,9 @@ fn words_follow(fragments: [Fragment]) -> Bool {
   false
 }
 
-fn Row.add_fragment(
-  edit self,
-  fragment: Fragment,
-  kind: WordKind,
-  context: Context,
-  ended: Passage?,
-) {
-  words = fragment.typed
-  if words.chars.all(is_invisible) {
-    // This is only a gap. As a piece it would be a blank field, and could drop a separator.
-    @last_gap = @last_gap.merged(gap_at_end(words))
-    return
-  }
-
+// Adds a fragment's piece, with the gaps that were typed on each side of its words.
+fn Row.add_fragment(edit self, fragment: Fragment, take piece: Piece) {
+  words = fragment.typed()
   var before = gap_at_start(words)
   if fragment.cut is some(cut) and cut.continues_word {
     // With no words, it has just a second period, which is a piece.
@@ -93,8 +101,6 @@ fn Row.add_fragment(
     before = gap_at_end(start)
   }
 
-  var piece = read_fragment(fragment, kind, context)
-  if ended is some(passage) { piece.end_passage(passage) }
   @add(before, piece, gap_at_end(words))
 }
 
@@ -103,9 +109,9 @@ fn read_fragment(
   kind: WordKind = :ordinary,
   context: Context = Context {},
 ) -> Piece {
-  words = fragment.typed
+  words = fragment.typed()
   fills_pair = not fragment.follows_piece and fragment.next?.kind is some(:closing(_))
-  if fills_pair and edges.is_only_marks(fragment.masked) {
+  if fills_pair and edges.is_only_marks(fragment.masked()) {
     return exactly(edges.without_outer_spaces(words), context)
   }
 
@@ -118,13 +124,14 @@ fn read_fragment(
 }
 
 fn read_cut(fragment: Fragment, cut: Cut, kind: WordKind, context: Context) -> Piece {
-  start = fragment.typed[..cut.start]
-  end = fragment.typed[cut.end..]
-  var words = edges.without_first_spaces(ignorables_in(start) + fragment.typed[cut.start..cut.end])
-    + ignorables_in(end)
+  start = fragment.typed()[..cut.start]
+  end = fragment.typed()[cut.end..]
+  var words = edges.without_first_spaces(
+    ignorables_in(start) + fragment.typed()[cut.start..cut.end]
+  ) + ignorables_in(end)
 
   // Invisible characters go from beside what a `text` would take for only marks.
-  if fragment.follows_piece and text(fragment.masked).is_empty() {
+  if fragment.follows_piece and text(fragment.masked()).is_empty() {
     words = without_ignorables(words)
   }
 
