@@ -5,7 +5,7 @@ import unicode
 import ./characters { is_mark }
 import ./entities { stand_in }
 import ./fragments { Fragment }
-import ./ignorable { first_seen, without_ignorables }
+import ./ignorable { add_without_ignorables, first_seen }
 import ./marks { Mark }
 import ./spacing { are_one_run, is_inside_word }
 import ./tokens { Contact, Context }
@@ -42,9 +42,10 @@ pub fn contacts_of(fragments: [Fragment]) -> List<Contacts> {
 // there. Code is one character of a word, and a paired quote mark parts words as a space does.
 fn seen_text(fragments: [Fragment]) -> (Text, List<(Size, Size)>) {
   var text = "", bounds = List<(Size, Size)>()
+  text.reserve(fragments.sum(fragment => fragment.to - fragment.from + 1))
   for fragment in fragments {
     start = text.size
-    text.add(without_ignorables(fragment.masked()))
+    add_without_ignorables(fragment.masked(), edit text)
     bounds.push((start, text.size))
     if fragment.is_before_code() { text.push_char(stand_in) }
     if fragment.is_before_quote_mark() { text.push(' ') }

@@ -13,6 +13,8 @@ import ./marks { Mark }
 // Splits the text after the marks that stand alone at its start, as in ", and" but not ".NET" or
 // ". . . and".
 pub fn split_leading_marks(text: Str) -> (Str, Str) {
+  if text.get(0) is some(byte) and byte.is_letter() { return ("", text) }
+
   // A last period that's a piece doesn't join the marks before it into a run, as in ",.".
   front = without_period_pieces(text)
   rest = without_leading_marks(front)

@@ -54,7 +54,10 @@ fn without_closing_quotes(text: Str) -> (Str, Bool) {
 fn marks_that_count(text: Str, cuts: EntityCuts) -> List<Mark> {
   claim if text.ends_with(".") { result.has(:period) }
 
-  (before, rest) = split_at_last_ellipsis(last_marks_after_entity(text, cuts))
+  typed = last_marks_after_entity(text, cuts)
+  if typed.size <= 1 { return marks_of(typed) }
+
+  (before, rest) = split_at_last_ellipsis(typed)
   var earlier = marks_of(before)
   earlier.retain(mark => mark is not :comma | :semicolon | :colon)
   marks_of(rest, earlier)

@@ -12,7 +12,7 @@ pub data EntityCuts { at_start: Bool = false, at_end: Bool = false }
 
 // Returns the text with a stand-in for each byte of an entity but its ampersand.
 pub fn with_entities_masked(text: Str, cuts: EntityCuts = EntityCuts {}) -> Text {
-  masked_as_typed(text, text, cuts)
+  if may_have_entity(text, cuts) { masked_as_typed(text, text, cuts) } else { text }
 }
 
 // Masks `cased`, which is `typed` with its capitals. Those can spoil a name, so it's the typed text

@@ -13,8 +13,6 @@ pub data Untagged {
   typed: Text,
   // The same, byte for byte, with its entities masked. Marks are looked for here.
   masked: Text,
-  // Its size without the last marks that are pieces.
-  words_size: Size,
 }
 
 // The share of a passage that lies between `from` and `to`.
@@ -49,9 +47,11 @@ pub fn passages_of(parts: [Part]) -> List<Untagged> {
 
 fn Untagged.new(take typed: Text) -> Untagged {
   masked = with_entities_masked(typed)
-  words_size = without_trailing_marks(masked).size
-  Untagged { typed, masked, words_size }
+  Untagged { typed, masked }
 }
+
+// Returns the masked passage without the last marks that are pieces.
+pub fn Untagged.words(self) -> Str { without_trailing_marks(@masked) }
 
 // `passages` are those of the same parts.
 pub fn fragments_of(parts: [Part], passages: [Untagged]) -> List<Fragment> {
@@ -73,8 +73,21 @@ pub fn fragments_of(parts: [Part], passages: [Untagged]) -> List<Fragment> {
   }
 
   fragments.push(Fragment { passage: passages[passage_at], from, to, follows_piece, next: none })
-  find_cuts(edit fragments)
+
+  var first = 0
+  while first < fragments.size {
+    count = count_in_passage(fragments[first..])
+    if count > 1 { find_cuts(edit fragments[first..first + count]) }
+    first += count
+  }
+
   fragments
+}
+
+// Returns how many of the fragments are in the first one's passage.
+pub fn count_in_passage(fragments: [Fragment]) -> Size {
+  last = fragments.find_where(fragment => not (fragment.next is some(part) and is_italic_tag(part)))
+  (last else panic("nothing follows the last fragment")) + 1
 }
 
 // Returns what a part adds to its fragment, or none if it ends the fragment.
@@ -112,8 +125,6 @@ pub fn Fragment.is_before_quote_mark(self) -> Bool {
   @next is some(part) and part.kind is not :code and not is_italic_tag(part)
 }
 
-pub fn Fragment.ends_passage(self) -> Bool { not (@next is some(part) and is_italic_tag(part)) }
-
 // Returns true if no space, and no mark that's a piece, comes before the fragment's words.
 pub fn Fragment.begins_with_words(self) -> Bool {
   leading = @masked()[..@cut?.start else @leading_size(@masked())]
@@ -131,12 +142,19 @@ pub fn Fragment.ends_in_cut_word(self) -> Bool {
   @cut is some(cut) and (cut.leaves_word_open or cut.end <= first_word(@masked()).size)
 }
 
+// The fragments are those of one passage.
 fn find_cuts(edit fragments: [Fragment]) {
+  last_marks_at = fragments[0].passage.words().size
   var is_word_open = false
   for edit fragment in fragments {
     if fragment.is_gap() { continue }
 
-    fragment.cut = if is_word_open { fragment.later_cut() } else { fragment.first_cut() }
+    fragment.cut = if is_word_open {
+      fragment.later_cut(last_marks_at)
+    } else {
+      fragment.first_cut()
+    }
+
     is_word_open = fragment.cut is some(cut) and cut.leaves_word_open
   }
 }
@@ -150,19 +168,19 @@ fn Fragment.first_cut(self) -> Cut? {
   Cut { continues_word: false, leaves_word_open: true, start, end: @masked().size }
 }
 
-// Returns the cut of a fragment that continues a word.
-fn Fragment.later_cut(self) -> Cut {
-  leaves_word_open = @leaves_word_open(continues_word: true)
-  end = if leaves_word_open { @masked().size } else { @size_of_continued_words() }
-  Cut { continues_word: true, leaves_word_open, start: 0, end }
-}
+// Returns the cut of a fragment that continues a word. The marks that are pieces at the end of its
+// passage begin at `last_marks_at`.
+fn Fragment.later_cut(self, last_marks_at: Size) -> Cut {
+  if @leaves_word_open(continues_word: true) {
+    return Cut { continues_word: true, leaves_word_open: true, start: 0, end: @masked().size }
+  }
 
-// The fragment's last marks are read with all that's before them. But the cut word keeps all its
-// periods, except those that are pieces at the end of the passage.
-fn Fragment.size_of_continued_words(self) -> Size {
-  before_last_marks = without_trailing_marks(@passage.masked[..@to]).size - @from
-  in_cut_word = (@passage.words_size - @from).clamp(0, first_word(@masked()).size)
-  max(before_last_marks, in_cut_word)
+  // Its own last marks are read with all that's before them. But the cut word keeps its periods,
+  // unless they're among the passage's last marks.
+  unmarked_size = without_trailing_marks(@passage.masked[..@to]).size - @from
+  cut_word_size = (last_marks_at - @from).clamp(0, first_word(@masked()).size)
+  end = max(unmarked_size, cut_word_size)
+  Cut { continues_word: true, leaves_word_open: false, start: 0, end }
 }
 
 // Returns true if the fragment ends in the middle of a word, counting the periods that touch it.

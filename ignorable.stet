@@ -23,6 +23,14 @@ pub fn ignorables_in(text: Str) -> Text { chars_where(text, is_default_ignorable
 
 pub fn without_ignorables(text: Str) -> Text { chars_where(text, c => not is_default_ignorable(c)) }
 
+pub fn add_without_ignorables(text: Str, edit out: Text) {
+  if text.is_ascii() or not text.chars.any(is_default_ignorable) {
+    out.add(text)
+  } else {
+    out.add(without_ignorables(text))
+  }
+}
+
 fn chars_where(text: Str, is_kept: fn(Char) -> Bool) -> Text {
   var kept = ""
   for c in text.chars {

@@ -2,7 +2,7 @@
 
 import unicode
 import ./characters { is_letter_or_digit }
-import ./ignorable { first_seen, last_seen, without_ignorables }
+import ./ignorable { add_without_ignorables, first_seen, last_seen }
 
 // A way to type a quotation or italics.
 pub table Markup  | open: Str | close: Str | is_italic: Bool {
@@ -128,11 +128,13 @@ fn Sides.suggest_feet(self) -> Bool {
 // Returns the text as a quote mark sees it, and where each part starts there. The end comes last.
 fn seen_text(parts: [Part]) -> (Text, List<Size>) {
   var seen = "", starts: List<Size> = [0]
+  seen.reserve(parts.sum(part => part.typed.size))
+  starts.reserve(parts.size + 1)
   for part in parts {
     match part.kind {
       :tag => {}
       :code => seen.add("x")
-      else => seen.add(without_ignorables(part.typed))
+      else => add_without_ignorables(part.typed, edit seen)
     }
 
     starts.push(seen.size)

@@ -3,7 +3,7 @@
 import ./characters { without_last_invisibles }
 import ./edges { has_period_before_separator, is_only_marks, without_trailing_marks }
 import ./endings { quoted_marks_of }
-import ./fragments { Fragment }
+import ./fragments { Fragment, count_in_passage }
 import ./ignorable { last_seen, without_last_ignorables }
 import ./marks { MarkSet, no_marks }
 import ./tokens { Passage }
@@ -21,11 +21,10 @@ pub data PassageEnd {
 // Returns one for each fragment.
 pub fn passage_ends_of(fragments: [Fragment]) -> List<PassageEnd> {
   var ends = List.filled_by(fragments.size, _ => PassageEnd {}), first = 0
-  for at, fragment in fragments {
-    if not fragment.ends_passage() { continue }
-
-    share_out_end(fragments[first..at + 1], edit ends[first..at + 1])
-    first = at + 1
+  while first < fragments.size {
+    count = count_in_passage(fragments[first..])
+    share_out_end(fragments[first..first + count], edit ends[first..first + count])
+    first += count
   }
 
   ends
@@ -68,15 +67,14 @@ fn passage_to_judge(first: Fragment, last: Fragment, words: Str) -> Passage {
   ends_in_cut_word = last.ends_in_cut_word()
 
   // As with no tags, a cut word has no full stop if even a ? follows it in a later fragment.
-  end = if ends_in_cut_word { whole.words_size } else { words.size }
+  end = if ends_in_cut_word { whole.words().size } else { words.size }
   Passage { text: whole.typed[first.leading_size(whole.masked)..end], ends_in_cut_word }
 }
 
 // If the passage's words end in quote marks, or in those and a period, returns which fragment has
 // the last of them, and which marks they follow.
 fn find_quoted_marks(fragments: [Fragment]) -> (Size, MarkSet)? {
-  whole = fragments[0].passage
-  words = without_last_ignorables(whole.masked[..whole.words_size])
+  words = without_last_ignorables(fragments[0].passage.words())
   quoted = without_last_invisibles(words.trim_suffix("."))
   at = try fragments.find_where(fragment => fragment.to >= quoted.size)
 
