@@ -22,7 +22,7 @@ pub fn contacts_of(fragments: [Fragment]) -> List<Contacts> {
   var contacts = List.filled(fragments.size, Contacts {})
   if fragments.size == 1 { return contacts }
 
-  (text, bounds) = seen_text(fragments)
+  (text, bounds) = text_for_spacing(fragments)
   var marks = marks_around(text, 0)
   for at, fragment in fragments {
     (start, end) = bounds[at]
@@ -40,7 +40,7 @@ pub fn contacts_of(fragments: [Fragment]) -> List<Contacts> {
 
 // Returns the text with no tags or invisible characters, and where each fragment starts and ends
 // there. Code is one character of a word, and a paired quote mark parts words as a space does.
-fn seen_text(fragments: [Fragment]) -> (Text, List<(Size, Size)>) {
+fn text_for_spacing(fragments: [Fragment]) -> (Text, List<(Size, Size)>) {
   var text = "", bounds = List<(Size, Size)>()
   text.reserve(fragments.sum(fragment => fragment.to - fragment.from + 1))
   for fragment in fragments {

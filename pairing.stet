@@ -50,7 +50,7 @@ pub fn parts_of(source: Str) -> List<Part> {
   claim left_open(result) == 0 and every end in 0..=result.size { left_open(result[..end]) >= 0 }
 
   var parts = split(source), openers = Openers {}, last_mark_closed = false
-  (seen, starts) = seen_text(parts)
+  (seen, starts) = text_for_pairing(parts)
   spec unpaired = parts
   for at in 0..parts.size {
     invariant parts.size == unpaired.size and parts[at..] == unpaired[at..]
@@ -126,7 +126,7 @@ fn Sides.suggest_feet(self) -> Bool {
 }
 
 // Returns the text as a quote mark sees it, and where each part starts there. The end comes last.
-fn seen_text(parts: [Part]) -> (Text, List<Size>) {
+fn text_for_pairing(parts: [Part]) -> (Text, List<Size>) {
   var seen = "", starts: List<Size> = [0]
   seen.reserve(parts.sum(part => part.typed.size))
   starts.reserve(parts.size + 1)

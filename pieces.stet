@@ -35,7 +35,8 @@ pub spec fn Piece.is_made_of(self, row: [Piece]) -> Bool {
     and @words() == row.flat_map(piece => piece.words())
 }
 
-internal fn Piece.is_nothing(self) -> Bool { @body.is_empty() and @before.is_empty() }
+// Returns true if the piece has no words and no marks. So `comma` is empty, but isn't blank.
+internal fn Piece.is_blank(self) -> Bool { @body.is_empty() and @before.is_empty() }
 
 internal fn Piece.is_all_verbatim(self) -> Bool {
   not @body.any(token => token is :words(words) and words.kind is not :verbatim)
@@ -45,7 +46,7 @@ internal fn Piece.has_passage(self) -> Bool { @body.any(token => token is :passa
 
 internal fn Piece.tokens(self) -> [Token] { @body }
 
-pub fn nothing() -> Piece { Piece {} }
+pub fn blank() -> Piece { Piece {} }
 
 pub fn of_mark(mark: Mark) -> Piece { Piece { before: [mark] } }
 
@@ -61,36 +62,36 @@ pub fn join(separator: Piece, take row: List<Piece>, joint: Joint? = none) -> Pi
   claim if separator.words() == [] { result.is_made_of(row) }
   claim if row.size == 1 { result == row[0] }
 
-  // A row that ends with an empty piece doesn't end with a separator.
-  claim if row.last() is some(end) and end.is_nothing() { not result.ends_in_separator() }
+  // A row that ends with a blank piece doesn't end with a separator.
+  claim if row.last() is some(end) and end.is_blank() { not result.ends_in_separator() }
 
   // Apart from that, no mark is added or lost, and a separator stands only between words.
   claim if joint is none { result.has_marks_of(separator, row) }
 
-  // An empty piece costs the row no ? or !, but with no words they're all that's left.
+  // A blank piece costs the row no ? or !, but with no words they're all that's left.
   claim result.has_tones_of(separated(separator, row))
-  claim if separator.is_nothing() { result.has_tones_of(row) } by {
-    nothing_adds_no_tones(separator, row)
+  claim if separator.is_blank() { result.has_tones_of(row) } by {
+    blank_adds_no_tones(separator, row)
   }
 
   claim result.leaves_no_mark_for_blank(row)
 
   // Only marks come after this piece.
-  last = row.find_last_where(piece => piece.is_nothing() or not piece.is_empty())
+  last = row.find_last_where(piece => piece.is_blank() or not piece.is_empty())
 
-  var whole = Piece {}, has_hole = false
+  var whole = Piece {}, has_blank = false
   for at, piece in take row {
     invariant whole.is_empty() == (old row)[..at].all(each => each.is_empty())
     invariant whole.is_made_of(separated(separator, (old row)[..at]))
     invariant if separator.words() == [] { whole.is_made_of((old row)[..at]) }
     invariant whole.has_tones_of(separated(separator, (old row)[..at]))
     invariant if (old row).size == 1 {
-      whole == if at == 0 { nothing() } else { (old row)[0] }
+      whole == if at == 0 { blank() } else { (old row)[0] }
     }
 
-    invariant has_hole == (old row)[..at].any(each => each.is_nothing())
+    invariant has_blank == (old row)[..at].any(each => each.is_blank())
 
-    spec has_dropped = last is some(end) and end < at and (old row)[end].is_nothing()
+    spec has_dropped = last is some(end) and end < at and (old row)[end].is_blank()
 
     invariant if joint is none and not has_mark_adrift(old row) and not has_dropped {
       whole.in_middle() == laid_out(separator, (old row)[..at])
@@ -101,15 +102,15 @@ pub fn join(separator: Piece, take row: List<Piece>, joint: Joint? = none) -> Pi
       whole.at_end() == without_last_separators(laid_out(separator, (old row)[..at]))
     }
 
-    if piece.is_nothing() {
-      has_hole = true
+    if piece.is_blank() {
+      has_blank = true
       if at == last { whole.drop_last_separators() }
       continue
     }
 
-    // A mark after an empty piece, with no words before that, has nothing to punctuate. But a ? or
+    // A mark after a blank piece, with no words before that, has nothing to punctuate. But a ? or
     // ! belongs to the words before the row.
-    is_adrift = whole.is_empty() and has_hole
+    is_adrift = whole.is_empty() and has_blank
     if not piece.is_empty() and not whole.is_empty() {
       whole.append(separator)
       if joint is some(kind) { whole.add_joint(kind) }
@@ -118,7 +119,7 @@ pub fn join(separator: Piece, take row: List<Piece>, joint: Joint? = none) -> Pi
     whole.append(if is_adrift { piece.with_only_tones_ahead() } else { piece })
   }
 
-  if whole.is_empty() and has_hole { whole.with_only_tones_ahead() } else { whole }
+  if whole.is_empty() and has_blank { whole.with_only_tones_ahead() } else { whole }
 }
 
 pub fn enclose(enclosure: Enclosure, take inner: Piece) -> Piece {
@@ -155,14 +156,14 @@ fn Piece.append(edit self, take next: Piece) {
   claim @words() == (old self).words() + next.words()
   claim @in_middle() == (old self).in_middle() + next.in_middle()
   claim @tones() == (old self).tones() + next.tones()
-  claim if (old self).is_nothing() { self == next }
+  claim if (old self).is_blank() { self == next }
 
   if @is_empty() {
     @before.extend(next.before)
     @opening = next.opening
     @body = take next.body
   } else {
-    if next.is_nothing() { return }
+    if next.is_blank() { return }
 
     if @closing is some(mark) { @body.push(:remark_end(mark)) }
     spec start = @body
@@ -281,16 +282,16 @@ pub spec fn separated(separator: Piece, row: [Piece]) -> [Piece] {
 }
 
 // True if the piece has just the marks of the row and its separators, less any separators before a
-// last piece that's nothing. It says nothing of a row with a mark adrift, with only marks after
-// its last hole, or with a hole and no words.
+// last piece that's blank. It says nothing of a row with a mark adrift, with only marks after
+// its last blank, or with a blank and no words.
 internal spec fn Piece.has_marks_of(self, separator: Piece, row: [Piece]) -> Bool {
   opaque
 
   if has_mark_adrift(row) { return true }
-  if row.last() is some(end) and end.is_nothing() {
+  if row.last() is some(end) and end.is_blank() {
     @is_empty() or @at_end() == without_last_separators(laid_out(separator, row))
   } else {
-    has_last_hole(row) or @in_middle() == laid_out(separator, row)
+    has_last_blank(row) or @in_middle() == laid_out(separator, row)
   }
 }
 
@@ -302,14 +303,14 @@ internal spec fn Piece.has_tones_of(self, row: [Piece]) -> Bool {
 spec fn Piece.tones(self) -> [Mark] {
   opaque
 
-  claim if @is_nothing() { result == [] }
+  claim if @is_blank() { result == [] }
 
   tones_in(@in_middle())
 }
 
-// True unless the row has a piece that's nothing and no words, and a mark but ? or ! is left.
+// True unless the row has a piece that's blank and no words, and a mark but ? or ! is left.
 internal spec fn Piece.leaves_no_mark_for_blank(self, row: [Piece]) -> Bool {
-  if @is_empty() and row.any(piece => piece.is_nothing()) {
+  if @is_empty() and row.any(piece => piece.is_blank()) {
     @before.all(mark => mark is :question | :exclamation)
   }
 }
@@ -320,24 +321,24 @@ spec fn Piece.at_end(self) -> [Token] {
   @before.map(mark => Token.mark(mark)) + opening + @body
 }
 
-// The piece as it would be between two others. That's no tokens at all if it's nothing.
+// The piece as it would be between two others. That's no tokens at all if it's blank.
 spec fn Piece.in_middle(self) -> [Token] {
   if @closing is some(mark) { @at_end() + [Token.remark_end(mark)] } else { @at_end() }
 }
 
-// True if a mark follows a piece that's nothing, before any words have come.
+// True if a mark follows a piece that's blank, before any words have come.
 spec fn has_mark_adrift(row: [Piece]) -> Bool {
   any at in 0..row.size {
     row[at].before.size > 0
       and row[..at].all(piece => piece.is_empty())
-      and row[..at].any(piece => piece.is_nothing())
+      and row[..at].any(piece => piece.is_blank())
   }
 }
 
-// True if a piece that's nothing comes after the last words.
-spec fn has_last_hole(row: [Piece]) -> Bool {
+// True if a piece that's blank comes after the last words.
+spec fn has_last_blank(row: [Piece]) -> Bool {
   any at in 0..row.size {
-    row[at].is_nothing() and row[at..].all(piece => piece.is_empty())
+    row[at].is_blank() and row[at..].all(piece => piece.is_empty())
   }
 }
 

@@ -81,7 +81,7 @@ pub fn settle(tokens: [Token], conventions: Conventions) -> List<Token> {
     prove verbatim_in(tokens[..at + 1]) == verbatim_in(tokens[..at]) + verbatim_in([token])
     match token {
       :mark(mark) => pile.add(mark, conventions)
-      :remark_end(mark) => if words_follow(tokens[at + 1..]) { pile.add(mark, conventions) }
+      :remark_end(mark) => if are_words_next(tokens[at + 1..]) { pile.add(mark, conventions) }
       :joint(_) => out.push(token)
       :seam => is_at_seam = true
       :passage(_) => {}
@@ -159,7 +159,7 @@ pub fn are_last_words(after: [Token]) -> Bool {
 }
 
 // Returns true if more words come before anything but italics closes.
-fn words_follow(rest: [Token]) -> Bool {
+fn are_words_next(rest: [Token]) -> Bool {
   next = rest.first_where(
     token => token is not :mark(_)
       | :remark_end(_)

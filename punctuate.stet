@@ -33,7 +33,8 @@ pub const british: Conventions = locale.british
 pub const french: Conventions = locale.french
 pub const german: Conventions = locale.german
 
-pub const empty: Piece = pieces.nothing()
+// A blank piece, which has no words and no marks.
+pub const empty: Piece = pieces.blank()
 
 pub const comma: Piece = of_mark(:comma)
 pub const dash: Piece = of_mark(:dash)
@@ -75,7 +76,7 @@ pub fn group(take row: List<Piece>) -> Piece {
   claim result.is_made_of(row) and result.has_marks_of(empty, row)
   claim if row.size == 1 { result == row[0] }
   claim result.has_tones_of(row) and result.leaves_no_mark_for_blank(row)
-  claim if row.last() is some(end) and end.is_nothing() { not result.ends_in_separator() }
+  claim if row.last() is some(end) and end.is_blank() { not result.ends_in_separator() }
 
   join(empty, row)
 }
@@ -85,7 +86,7 @@ pub fn joined(separator: Piece, take row: List<Piece>) -> Piece {
   claim result.is_made_of(pieces.separated(separator, row)) and result.has_marks_of(separator, row)
   claim result.has_tones_of(pieces.separated(separator, row))
   claim result.leaves_no_mark_for_blank(row)
-  claim if row.last() is some(end) and end.is_nothing() { not result.ends_in_separator() }
+  claim if row.last() is some(end) and end.is_blank() { not result.ends_in_separator() }
 
   join(separator, row)
 }
@@ -233,7 +234,7 @@ internal fn read_text(source: Str, kind: WordKind, context: Context = Context {}
   if marks.is_empty() { return read_words(source, kind, context) }
 
   piece = read_words(ignorables_in(start) + rest, kind, context)
-  if piece.is_nothing() { of_marks(marks) } else { group([of_marks(marks), piece]) }
+  if piece.is_blank() { of_marks(marks) } else { group([of_marks(marks), piece]) }
 }
 
 // Returns the words, with the marks at their end as pieces. Those at their start stay in them.

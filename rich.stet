@@ -67,7 +67,7 @@ pub fn piece_of(source: Str) -> Piece {
 // Returns the piece for the first of these fragments.
 fn first_piece(fragments: [Fragment], contact: Contact, end: PassageEnd) -> Piece {
   fragment = fragments[0]
-  keeps_period = end.has_period_before_separator and words_follow(fragments)
+  keeps_period = end.has_period_before_separator and has_later_words(fragments)
   kind: WordKind = if keeps_period { :abbreviation } else { :ordinary }
   context = Context { contact, entity_cuts: fragment.entity_cuts(), quoted_marks: end.quoted_marks }
 
@@ -77,7 +77,7 @@ fn first_piece(fragments: [Fragment], contact: Contact, end: PassageEnd) -> Piec
 }
 
 // Returns true if there are words or code after the first fragment.
-fn words_follow(fragments: [Fragment]) -> Bool {
+fn has_later_words(fragments: [Fragment]) -> Bool {
   for at, fragment in fragments {
     if (at > 0 and not read_fragment(fragment).is_empty()) or fragment.is_before_code() {
       return true

@@ -27,7 +27,7 @@ type Typesetter {
   next_space: Char? = none,
   joint: Joint? = none,
   // Whether the last span ends in part of a word, though that may look like a mark.
-  ends_in_word: Bool = false,
+  ends_in_stand_in: Bool = false,
   // The mark that links the last words to the next, if one does. It gets no space before it.
   link: Char? = none,
 }
@@ -78,7 +78,7 @@ fn Typesetter.write_words(edit self, words: Words, after: [Token], conventions: 
   match words.kind {
     :verbatim => {
       @write(words.text, :verbatim)
-      @ends_in_word = words.context.is_touched_code
+      @ends_in_stand_in = words.context.is_touched_code
       @needs_capital = false
       @next_space = ' '
     }
@@ -92,8 +92,8 @@ fn Typesetter.write_words(edit self, words: Words, after: [Token], conventions: 
       touched: Char? = if words.context.contact is :apart { none } else { @last_char() }
       neighbors = Neighbors { touched, link: @link }
       @write(with_required_spaces(cased, words, neighbors, conventions), :words)
-      @ends_in_word = ends_in_entity(words.text, words.context.entity_cuts)
-      @next_space = if @ends_in_word {
+      @ends_in_stand_in = ends_in_entity(words.text, words.context.entity_cuts)
+      @next_space = if @ends_in_stand_in {
         ' '
       } else {
         space_after_text(words.text, conventions) else ' '
@@ -220,7 +220,7 @@ fn Typesetter.close(edit self, conventions: Conventions) {
 }
 
 fn Typesetter.last_char(self) -> Char {
-  if @ends_in_word { return stand_in }
+  if @ends_in_stand_in { return stand_in }
 
   var last: Str = (@spans.last() else panic("no piece begins with a mark")).text
   last_seen(last) else last.next_back() else panic("no span is empty")
@@ -258,7 +258,7 @@ fn Typesetter.write_space(edit self, space: Char?) {
 
 fn Typesetter.write(edit self, take text: Text, role: Role) {
   @spans.push(Span { text, role, is_italic: @is_italic })
-  @ends_in_word = false
+  @ends_in_stand_in = false
 }
 
 spec fn Typesetter.is_paired(self) -> Bool {

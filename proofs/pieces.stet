@@ -33,13 +33,13 @@ proof fn separators_are_no_tones(tokens: [Token]) {
   if tokens.size > 0 { separators_are_no_tones(tokens[..tokens.size - 1]) }
 }
 
-proof fn nothing_adds_no_tones(separator: Piece, row: [Piece]) {
-  require separator.is_nothing()
+proof fn blank_adds_no_tones(separator: Piece, row: [Piece]) {
+  require separator.is_blank()
 
   claim separated(separator, row).flat_map(piece => piece.tones())
     == row.flat_map(piece => piece.tones())
 
-  if row.size > 0 { nothing_adds_no_tones(separator, row[..row.size - 1]) }
+  if row.size > 0 { blank_adds_no_tones(separator, row[..row.size - 1]) }
 }
 
 proof fn uppercase_keeps_shape(tokens: [Token]) {

@@ -28,7 +28,7 @@ test "no blank field takes a ? or ! from the words before it, however rows are n
   locale: Locale,
 ) {
   in_rows = steps.filter(
-    step => step is :words(:plain | :leading | :trailing) | :sign(_) | :nothing
+    step => step is :words(:plain | :leading | :trailing) | :sign(_) | :blank
       or step is :wrap_last(:group | :tied | :glued | :listed | :uppercase, _)
   )
 
@@ -50,6 +50,6 @@ test "a row with a blank field and no words leaves just its ? and !, unless it's
   wrapper = each(Wrapper.all)
   is_enclosed = wrapper is not :group | :tied | :glued | :listed | :uppercase
   left = (before + after).filter(sign => sign is :question | :exclamation and not is_enclosed)
-  expect between_words(:wrap(wrapper, as_row(before) + [Outline.nothing] + as_row(after)))
+  expect between_words(:wrap(wrapper, as_row(before) + [Outline.blank] + as_row(after)))
     == between_words(:wrap(:group, as_row(left)))
 }

@@ -72,7 +72,7 @@ pub fn flatten(outline: Outline) -> List<Item> {
       :word(Word { text: exact_text(exact), ending: exact_ending(exact), is_verbatim: true }),
     ]
     :sign(sign) => [:sign(sign)]
-    :nothing => []
+    :blank => []
     :join(separator, children) => in_a_row(flatten(separator), children.map(flatten))
     :wrap(wrapper, children) => wrapped(wrapper, children.map(flatten))
   }

@@ -368,7 +368,7 @@ fn heap(edit rng: random.Rng) -> Outline {
     match rng.below(12) {
       0..=3 => row.push(:sign(pick(edit rng, Sign.all)))
       4..=5 => row.push(:sign(:period))
-      6 => row.push(:nothing)
+      6 => row.push(:blank)
       else => {
         wrappers: [Wrapper] = [:quote, :quote, :sentence, :aside, :italic, :commas, :dashes, :group]
         row = [:wrap(pick(edit rng, wrappers), row)]
@@ -377,7 +377,7 @@ fn heap(edit rng: random.Rng) -> Outline {
   }
 
   plain = Outline.words(:plain)
-  next: [Outline] = [plain, plain, :wrap(:sentence, [plain]), :wrap(:aside, [plain]), :nothing]
+  next: [Outline] = [plain, plain, :wrap(:sentence, [plain]), :wrap(:aside, [plain]), :blank]
   row.push(pick(edit rng, next))
   :wrap(pick(edit rng, [Wrapper.sentence, :sentence, :group]), row)
 }

@@ -48,7 +48,7 @@ pub type Outline =
   | words(Sample)
   | exact(Exact)
   | sign(Sign)
-  | nothing
+  | blank
   | wrap(Wrapper, List<Outline>)
   | join(Outline, List<Outline>)
 
@@ -106,7 +106,7 @@ pub fn build(outline: Outline) -> Piece {
     :words(sample) => punctuate.text(sample.typed)
     :exact(exact) => punctuate.verbatim(exact_text(exact))
     :sign(sign) => sign_piece(sign)
-    :nothing => punctuate.text("")
+    :blank => punctuate.text("")
     :wrap(wrapper, children) => wrap(wrapper, children.map(build))
     :join(separator, children) => punctuate.joined(build(separator), children.map(build))
   }
@@ -135,7 +135,7 @@ pub fn surrounded(take piece: Piece, seed: u64) -> Piece {
     match rng.below(5) {
       0 | 1 => row = [wrap(pick(edit rng, Wrapper.all), row)]
       2 | 3 => row.push(build(:sign(pick(edit rng, Sign.all))))
-      else => row.push(build(pick(edit rng, [Outline.words(:plain), :nothing])))
+      else => row.push(build(pick(edit rng, [Outline.words(:plain), :blank])))
     }
   }
 
@@ -148,7 +148,7 @@ pub type Step =
   | words(Sample)
   | exact(Exact)
   | sign(Sign)
-  | nothing
+  | blank
   | wrap_last(Wrapper, Count)
   | join_last(Count)
 
@@ -161,7 +161,7 @@ pub fn outline_of(steps: [Step]) -> Outline {
       :words(sample) => row.push(:words(sample))
       :exact(exact) => row.push(:exact(exact))
       :sign(sign) => row.push(:sign(sign))
-      :nothing => row.push(:nothing)
+      :blank => row.push(:blank)
       :wrap_last(wrapper, count) => {
         children = row.split_off(max(row.size - count, 0))
         row.push(:wrap(wrapper, children))
@@ -195,7 +195,7 @@ pub fn text_of(outline: Outline, locale: Locale) -> Text {
 pub fn has_words(outline: Outline) -> Bool {
   match outline {
     :words(_) | :exact(_) => true
-    :sign(_) | :nothing => false
+    :sign(_) | :blank => false
     :wrap(_, children) | :join(_, children) => children.any(has_words)
   }
 }

@@ -115,7 +115,7 @@ fn with_gap(edit rng: random.Rng, before: Str, gap: Str, after: Str) -> Text {
 fn draw_neighbor(edit rng: random.Rng) -> Outline {
   plain = Outline.words(:plain)
   sign = Outline.sign(pick(edit rng, Sign.all))
-  pick(edit rng, [plain, sign, :nothing, :wrap(:group, [sign, plain]), :wrap(:aside, [plain])])
+  pick(edit rng, [plain, sign, :blank, :wrap(:group, [sign, plain]), :wrap(:aside, [plain])])
 }
 
 fn has_cut_word_with_period(typed: Str) -> Bool {

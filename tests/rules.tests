@@ -14,7 +14,7 @@ fn model(outline: Outline, depths: Depths, conventions: Conventions) -> List<(Te
   match outline {
     :words(sample) => [(sample.letters, is_italic)]
     :exact(exact) => [(exact_text(exact), is_italic)]
-    :sign(_) | :nothing => []
+    :sign(_) | :blank => []
     :join(separator, row) => model(:wrap(:group, separated(separator, row)), depths, conventions)
     :wrap(wrapper, children) => {
       deeper = match wrapper {
@@ -235,7 +235,7 @@ test "a row that ends with an empty piece doesn't end with a separator" (
   steps: List<Step>,
   locale: Locale,
 ) {
-  spans = spans_of(:wrap(:group, [outline_of(steps), :nothing]), locale)
+  spans = spans_of(:wrap(:group, [outline_of(steps), :blank]), locale)
   last = spans.last_where(span => span.role is :words | :verbatim | :punctuation) else return
   if last.role is :punctuation { expect ".?!".contains(last.text) }
 }
@@ -243,7 +243,7 @@ test "a row that ends with an empty piece doesn't end with a separator" (
 test "empty pieces in a list leave no trace" (items: List<(Bool, Wrapper)>, locale: Locale) {
   var with_empties = List<Outline>(), with_none = List<Outline>()
   for (is_empty, wrapper) in items {
-    inside: Outline = if is_empty { :nothing } else { :words(:plain) }
+    inside: Outline = if is_empty { :blank } else { :words(:plain) }
     with_empties.push(:wrap(wrapper, [inside]))
     if not is_empty { with_none.push(:wrap(wrapper, [inside])) }
   }

@@ -68,7 +68,7 @@ test "a sentence that has quote marks last ends as it would without its tags" (s
 
     tail = pick(edit rng, ["", "", "", ".", ",", ", ."])
     wrapper = pick(edit rng, [Wrapper.group, :group, :quote, :italic, :sentence, :uppercase])
-    end = build(pick(edit rng, [Outline.nothing, :sign(pick(edit rng, Sign.all))]))
+    end = build(pick(edit rng, [Outline.blank, :sign(pick(edit rng, Sign.all))]))
     conventions = conventions_of(pick(edit rng, Locale.all))
     outputs = [tagged, word + quotes].map(typed => {
       piece = sentence([wrap(wrapper, [rich_text("see {typed}{tail}")]), end])
