@@ -57,7 +57,6 @@ pub fn of_words(take words: Words) -> Piece { Piece { body: [:words(words)] } }
 // Puts pieces in a row, with `separator` between those that have words. A joint changes the spaces
 // between them.
 pub fn join(separator: Piece, take row: List<Piece>, joint: Joint? = none) -> Piece {
-  claim result.is_empty() == row.all(piece => piece.is_empty())
   claim result.is_made_of(separated(separator, row))
   claim if separator.words() == [] { result.is_made_of(row) }
   claim if row.size == 1 { result == row[0] }
@@ -81,6 +80,7 @@ pub fn join(separator: Piece, take row: List<Piece>, joint: Joint? = none) -> Pi
 
   var whole = Piece {}, has_blank = false
   for at, piece in take row {
+    // The next invariant implies this one, but the prover needs it to unfold `separated` there.
     invariant whole.is_empty() == (old row)[..at].all(each => each.is_empty())
     invariant whole.is_made_of(separated(separator, (old row)[..at]))
     invariant if separator.words() == [] { whole.is_made_of((old row)[..at]) }

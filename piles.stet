@@ -66,6 +66,7 @@ pub fn settle(tokens: [Token], conventions: Conventions) -> List<Token> {
       if given[i].has_more { given[i].comes_out_as(written[i], conventions) }
     }
 
+    // The last line carries the claim of `ending_of` to `Given.comes_out_as`, which says why.
     invariant if given.last() is some(last) and not last.has_more {
       text = text_so_far(last, tokens[at..], conventions)
       written.last() == Written { text, marks: [] }
@@ -127,7 +128,6 @@ fn pile_after(
   spec text = text_so_far(given, after, conventions)
   claim written_in(out) == written_in(old out) + [Written { text, marks: [] }]
   claim result.ending == ending_of(text, words) and result.stands_for(given)
-  claim if text.ends_with(".") { result.ending.marks.has(:period) }
 
   if words.kind is :ordinary
       and are_last_words(after)

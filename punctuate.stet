@@ -63,6 +63,8 @@ pub fn abbreviation(words: Str) -> Piece {
 // Text that comes out exactly as it's given, such as a name, an address or a command.
 pub fn verbatim(exact: Str) -> Piece {
   claim exact.is_empty() or result.is_just(exact, :verbatim)
+
+  // Callers can't see `is_just`, so this says it again in a term that their own claims can use.
   claim exact.is_empty()
     or (result.verbatim_texts().size == 1 and result.verbatim_texts()[0] == exact)
   claim result.is_empty() == exact.is_empty()
@@ -154,6 +156,8 @@ pub fn italic(take row: List<Piece>) -> Piece {
 // A `group` whose words are written in capitals, at any depth. Verbatim text stays as it's given.
 pub fn uppercase(take row: List<Piece>) -> Piece {
   claim result.is_uppercase_of(group(row))
+
+  // These follow from that, but are in terms that a caller's own claims can use.
   claim result.is_empty() == row.all(piece => piece.is_empty())
   claim result.verbatim_texts() == group(row).verbatim_texts()
 

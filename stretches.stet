@@ -198,6 +198,9 @@ pub spec fn may_all_show_as(asked: [Given], shown: [Written], conventions: Conve
     and every at, given in asked { given.may_show_as(shown[at], conventions) }
 }
 
+// What `settle` makes of a stretch. The last line repeats the claim of `ending_of`, which holds
+// only of a call that's known to return. The one in a spec function isn't, so the fact has to be
+// carried from the real call, through here, to `settled_stretches_may_show`.
 pub spec fn Given.comes_out_as(self, written: Written, conventions: Conventions) -> Bool {
   written.text == @kept_text(conventions)
     and @allows(written.marks, @ending(conventions))
