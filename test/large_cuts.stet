@@ -1,32 +1,23 @@
 // One word that's cut half a million times. These take under a second each, and would take minutes
 // if each part read all the others.
 
-import punctuate { Conventions, SpecialCapital, american, render, rich_text, sentence, uppercase }
+import punctuate { Conventions, Piece, SpecialCapital, american, render, sentence, uppercase }
+import ./support/tags { compare_without_tags }
 
-// Returns the text as a sentence, and in capitals, of which a special one spans the cuts.
-fn said(typed: Str) -> (Text, Text) {
-  piece = rich_text(typed)
+// The heading has a special capital that spans the cuts.
+fn as_sentence_and_heading(piece: Piece) -> List<Text> {
   special_capitals: List<SpecialCapital> = [SpecialCapital { small: "aba", capital: "XYZ" }]
   heading = render(uppercase([piece]), Conventions { ..american, special_capitals })
-  (render(sentence([piece]), american).text(), heading.text())
+  [render(sentence([piece]), american).text(), heading.text()]
 }
 
 fn main() -> u8 {
-  for (first, repeated) in [
-    ("", "a<i>b</i>"),
-    ("a", ".<i></i>"),
-    ("", "(<i>(</i>"),
-    ("a", "<i></i>"),
-  ] {
-    typed = first + repeated.repeat(250_000) + "s."
-    start = Clock.monotonic()
-    output = said(typed)
-    if Clock.monotonic() - start > 20s
-        or output != said(typed.replace("<i>", "").replace("</i>", "")) {
-      Log.line("the tags in {repeated} changed the word, or took too long")
-      return 1
-    }
-  }
+  cases = [
+    ("", "a<i>b</i>", "s."),
+    ("a", ".<i></i>", "s."),
+    ("", "(<i>(</i>", "s."),
+    ("a", "<i></i>", "s."),
+  ]
 
-  0
+  compare_without_tags(cases, as_sentence_and_heading)
 }

@@ -1,19 +1,17 @@
 // Words that look the same, but have combining accents or soft hyphens in them.
 
-import punctuate { Conventions, Piece, comma, french, quote, render, sentence, text }
+import punctuate { Conventions, french, sentence, text }
 import unicode
-import ./helpers { fr, us }
-
-fn said(words: Str) -> Piece { sentence([quote([text(words)]), comma, text("x")]) }
+import ./helpers { she_said, us }
 
 test "an abbreviation isn't found in the middle of such a word" {
   word = each("Montre\u{301}al", "Want\u{ad}ed")
-  expect us(said("{word}.")) == "“{word},” x."
+  expect she_said(text("{word}.")) == "“{word},” she said."
 }
 
 test "an abbreviation with a combining accent keeps its period" {
   words = each("Zola, E\u{301}.", "La 2e e\u{301}d.", "Les E\u{301}.U.")
-  expect fr(said(words)) == "«~{words}~», x."
+  expect she_said(text(words), french) == "«~{words}~», she said."
 }
 
 test "such a word keeps its own capitals" {
@@ -44,6 +42,6 @@ test "how accents are encoded, in a text or a locale's list, changes nothing els
   is_composed = each(true, false)
   is_list_composed = each(true, false)
   abbreviations = french.abbreviations.map(listed => spelled(listed, is_list_composed))
-  found = render(said(spelled(words, is_composed)), Conventions { ..french, abbreviations })
-  expect found.text() == spelled(render(said(words), french).text(), is_composed)
+  found = she_said(text(spelled(words, is_composed)), Conventions { ..french, abbreviations })
+  expect found == spelled(she_said(text(words), french), is_composed)
 }

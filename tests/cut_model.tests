@@ -23,7 +23,7 @@ data Tagged { typed: Text, slanted: List<(Char, Bool)> }
 
 // Puts pairs of tags around some of the atoms from `from` to `to`. The first atom is all that comes
 // before the word, and each of the others is one of its characters or periods.
-fn with_tags(edit rng: random.Rng, atoms: [Text], from: Int, to: Int, depth: Int) -> Tagged {
+fn with_nested_tags(edit rng: random.Rng, atoms: [Text], from: Int, to: Int, depth: Int) -> Tagged {
   start = from + rng.below(to - from + 1)
   end = start + rng.below(to - start + 1)
   cuts_word = [start, end].any(at => 1 < at < atoms.size)
@@ -35,9 +35,9 @@ fn with_tags(edit rng: random.Rng, atoms: [Text], from: Int, to: Int, depth: Int
   }
 
   tag = pick(edit rng, ["i", "em"])
-  before = with_tags(edit rng, atoms, from, start, depth + 1)
-  inside = with_tags(edit rng, atoms, start, end, depth + 1)
-  after = with_tags(edit rng, atoms, end, to, depth + 1)
+  before = with_nested_tags(edit rng, atoms, from, start, depth + 1)
+  inside = with_nested_tags(edit rng, atoms, start, end, depth + 1)
+  after = with_nested_tags(edit rng, atoms, end, to, depth + 1)
   flipped = inside.slanted.map(((c, is_italic)) => (c, not is_italic))
   Tagged {
     typed: "{before.typed}<{tag}>{inside.typed}</{tag}>{after.typed}",
@@ -55,7 +55,7 @@ fn draw_text(edit rng: random.Rng, lead: Str) -> (Text, Tagged) {
     atoms[atoms.size - 1].push_char(c)
   }
 
-  (atoms.join(""), with_tags(edit rng, atoms, 0, atoms.size, rng.below(3)))
+  (atoms.join(""), with_nested_tags(edit rng, atoms, 0, atoms.size, rng.below(3)))
 }
 
 fn draw_conventions(edit rng: random.Rng) -> Conventions {

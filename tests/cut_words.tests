@@ -3,13 +3,7 @@
 import punctuate { Conventions, american, aside, comma, group, joined, question_mark, quote }
 import punctuate { SpecialCapital, abbreviation, glued, rich_text, semicolon, sentence, text }
 import punctuate { verbatim }
-import ./helpers { starred }
-
-fn said(typed: Str) -> Text { starred(sentence([rich_text(typed)])) }
-
-fn quoted(typed: Str, conventions: Conventions = american) -> Text {
-  starred(sentence([quote([rich_text(typed)]), comma, text("she said")]), conventions)
-}
+import ./helpers { rich_sentence, she_said, starred }
 
 fn dated(typed: Str) -> Text { starred(joined(comma, [rich_text(typed), text("1999")])) }
 
@@ -27,39 +21,39 @@ test "an abbreviation keeps the period after its end tag" {
     == "Is it *Made in U.S.A*.?"
   expect starred(sentence([text("it is known"), aside([rich_text("Smith <i>et al</i>.")])]))
     == "It is known (Smith *et al*.)."
-  expect said("figs, e<i>tc.</i>?") == "Figs, e*tc.*?"
-  expect said("figs, e<i>tc.\u{200e}</i>?") == "Figs, e*tc.\u{200e}*?"
+  expect rich_sentence("figs, e<i>tc.</i>?") == "Figs, e*tc.*?"
+  expect rich_sentence("figs, e<i>tc.\u{200e}</i>?") == "Figs, e*tc.\u{200e}*?"
 }
 
 test "a cut abbreviation ends a sentence with one period" {
-  expect said("Smith <i>et al</i>{each(".", "..", ".,", "., .")}") == "Smith *et al*."
-  expect said("Smith <i>et al.</i>.") == "Smith *et al.*"
-  expect said("done.<i>\u{200e}</i>.") == "Done."
+  expect rich_sentence("Smith <i>et al</i>{each(".", "..", ".,", "., .")}") == "Smith *et al*."
+  expect rich_sentence("Smith <i>et al.</i>.") == "Smith *et al.*"
+  expect rich_sentence("done.<i>\u{200e}</i>.") == "Done."
 }
 
 test "the end of a cut word isn't taken for an abbreviation" {
-  expect quoted("Two <i>Hamlet</i>s.") == "“Two *Hamlet*s,” she said."
-  expect quoted("<i>Google</i>ed.") == "“*Google*ed,” she said."
-  expect quoted("On <i>Hamlet</i>.") == "“On *Hamlet*,” she said."
+  expect she_said(rich_text("Two <i>Hamlet</i>s.")) == "“Two *Hamlet*s,” she said."
+  expect she_said(rich_text("<i>Google</i>ed.")) == "“*Google*ed,” she said."
+  expect she_said(rich_text("On <i>Hamlet</i>.")) == "“On *Hamlet*,” she said."
 }
 
 test "the words before a cut word say whether it's an initial" {
-  expect quoted("Smith, <i>J</i>.") == "“Smith, *J*.,” she said."
-  expect quoted("Plan <i>B{each("", ".")}</i>.") == "“Plan *B*,” she said."
-  expect quoted("<i>Zea mays</i> <i>L</i>.") == "“*Zea mays* *L*,” she said."
-  expect quoted("'A'; <i>B</i>.") == "“‘A’; *B*.,” she said."
+  expect she_said(rich_text("Smith, <i>J</i>.")) == "“Smith, *J*.,” she said."
+  expect she_said(rich_text("Plan <i>B{each("", ".")}</i>.")) == "“Plan *B*,” she said."
+  expect she_said(rich_text("<i>Zea mays</i> <i>L</i>.")) == "“*Zea mays* *L*,” she said."
+  expect she_said(rich_text("'A'; <i>B</i>.")) == "“‘A’; *B*.,” she said."
 }
 
 test "a listed abbreviation keeps its period if a tag stands between its words" {
   latin = Conventions { ..american, abbreviations: ["op. cit."] }
-  expect quoted("See <i>op.</i> cit.", latin) == "“See *op.* cit.,” she said."
-  expect quoted("See op. <i>cit.</i>?", latin) == "“See op. *cit.*?” she said."
+  expect she_said(rich_text("See <i>op.</i> cit."), latin) == "“See *op.* cit.,” she said."
+  expect she_said(rich_text("See op. <i>cit.</i>?"), latin) == "“See op. *cit.*?” she said."
 }
 
 test "all the periods that touch a cut word are read with it" {
-  expect said("<i>wait..</i>.") == "*Wait..*."
-  expect said("C#, .<i>NET</i>") == "C#, .*NET*."
-  expect said("<i>Inc.</i>. b") == "*Inc.*. b."
+  expect rich_sentence("<i>wait..</i>.") == "*Wait..*."
+  expect rich_sentence("C#, .<i>NET</i>") == "C#, .*NET*."
+  expect rich_sentence("<i>Inc.</i>. b") == "*Inc.*. b."
 }
 
 test "a full stop absorbs a comma after a pair that began in its word" {
@@ -68,9 +62,9 @@ test "a full stop absorbs a comma after a pair that began in its word" {
 }
 
 test "a word that no tag cuts is read by itself" {
-  expect quoted("<i>Zea mays</i> L.") == "“*Zea mays* L.,” she said."
-  expect quoted("Maize—<i>L.</i>") == "“Maize—*L.*,” she said."
-  expect said("un<i>happy days.</i>?") == "Un*happy days*?"
+  expect she_said(rich_text("<i>Zea mays</i> L.")) == "“*Zea mays* L.,” she said."
+  expect she_said(rich_text("Maize—<i>L.</i>")) == "“Maize—*L.*,” she said."
+  expect rich_sentence("un<i>happy days.</i>?") == "Un*happy days*?"
   expect dated("<i>et al</i> .") == "*et al*. 1999"
 }
 
@@ -80,8 +74,8 @@ test "code and quote marks don't join a word to its period" {
 }
 
 test "a period that's alone in its pair stays, and still counts in its word" {
-  expect quoted("Hamlet<i>.{each("", "<em></em>")}</i>") == "“Hamlet*.*,” she said."
-  expect quoted("A B<i>.</i>Sc.") == "“A B*.*Sc.,” she said."
+  expect she_said(rich_text("Hamlet<i>.{each("", "<em></em>")}</i>")) == "“Hamlet*.*,” she said."
+  expect she_said(rich_text("A B<i>.</i>Sc.")) == "“A B*.*Sc.,” she said."
 }
 
 test "the words and marks beside a cut word's full stop keep their own periods" {
@@ -92,19 +86,19 @@ test "the words and marks beside a cut word's full stop keep their own periods" 
 }
 
 test "a cut word gets no capital if it has its own" {
-  expect said("<i>p</i>H of soil") == "*p*H of soil."
-  expect said("m<i>RNA</i> decay") == "m*RNA* decay."
-  expect said("s<i>i</i><i></i>RNA") == "s*i*RNA."
+  expect rich_sentence("<i>p</i>H of soil") == "*p*H of soil."
+  expect rich_sentence("m<i>RNA</i> decay") == "m*RNA* decay."
+  expect rich_sentence("s<i>i</i><i></i>RNA") == "s*i*RNA."
 }
 
 test "any other cut word gets a capital" {
-  expect said("<i>un</i>happy days") == "*Un*happy days."
-  expect said("<i>anti</i>-Semitism") == "*Anti*-Semitism."
-  expect said("<i>’</i>tis") == "*’*Tis."
+  expect rich_sentence("<i>un</i>happy days") == "*Un*happy days."
+  expect rich_sentence("<i>anti</i>-Semitism") == "*Anti*-Semitism."
+  expect rich_sentence("<i>’</i>tis") == "*’*Tis."
 }
 
 test "a capital in code, or in another piece, isn't the word's own" {
-  expect said("<i>p</i><code>H</code>") == "*P*H."
+  expect rich_sentence("<i>p</i><code>H</code>") == "*P*H."
   expect starred(sentence([glued([rich_text("<i>p</i>"), rich_text("H")])])) == "*P*H."
 }
 

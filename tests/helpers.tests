@@ -1,4 +1,5 @@
-import punctuate { Conventions, Piece, american, british, french, german, render }
+import punctuate { Conventions, Piece, american, british, comma, french, german, quote, render }
+import punctuate { rich_text, sentence, text }
 import random
 import punctuate/html { to_html }
 
@@ -25,13 +26,33 @@ pub fn starred(piece: Piece, conventions: Conventions = american) -> Text {
   visible(output)
 }
 
-// Puts a few pairs of tags anywhere in the text.
-pub fn with_tags(edit rng: random.Rng, text: Str) -> Text {
+// Shows a rich text by itself.
+pub fn rich(typed: Str, conventions: Conventions = american) -> Text {
+  starred(rich_text(typed), conventions)
+}
+
+// Shows a sentence of a rich text.
+pub fn rich_sentence(typed: Str) -> Text { starred(sentence([rich_text(typed)])) }
+
+// Shows the piece as the last words of a quotation whose sentence goes on.
+pub fn she_said(piece: Piece, conventions: Conventions = american) -> Text {
+  starred(sentence([quote([piece]), comma, text("she said")]), conventions)
+}
+
+// How often a tag comes before a character, and whether several can, which makes empty pairs.
+pub table Tagging | one_in: Size | can_repeat: Bool {
+  sparse          | 5            | false
+  dense           | 2            | true
+}
+
+// Puts pairs of tags anywhere in the text.
+pub fn with_tags(edit rng: random.Rng, plain: Str, tagging: Tagging = :sparse) -> Text {
   var tagged = "", is_open = false
-  for c in text.chars {
-    if rng.below(5) == 0 {
+  for c in plain.chars {
+    while rng.below(tagging.one_in) == 0 {
       tagged.add(if is_open { "</i>" } else { "<i>" })
       is_open = not is_open
+      if not tagging.can_repeat { break }
     }
 
     tagged.push_char(c)

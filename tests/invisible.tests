@@ -3,14 +3,12 @@
 import punctuate { abbreviation, comma, exclamation_mark, group, quote, sentence, text, title }
 import punctuate { Conventions, Piece, american, empty, render, verbatim }
 import random
-import ./helpers { fr, pick, us }
+import ./helpers { fr, pick, she_said, us }
 import ./outlines { Locale, Reader, Sign, Wrapper, build, conventions_of, read_by, wrap }
-
-fn said(words: Str) -> Text { us(sentence([quote([text(words)]), comma, text("he said")])) }
 
 test "an invisible character doesn't hide a typed mark, and stays with the words" {
   expect us(sentence([text("Smith,\u{200e}"), text("")])) == "Smith\u{200e}."
-  expect said("Done.\u{200b}") == "“Done\u{200b},” he said."
+  expect she_said(text("Done.\u{200b}")) == "“Done\u{200b},” she said."
   expect us(sentence([text("Smith"), text("\u{feff}, Jr.")])) == "Smith, \u{feff}Jr."
   expect us(sentence([abbreviation("Inc.\u{200e}, .\u{200f}")])) == "Inc.\u{200e}\u{200f}"
 }
@@ -22,7 +20,7 @@ test "an invisible character doesn't keep a space at an edge" {
 
 test "an abbreviation or an ellipsis is known through invisible characters" {
   words = each("Acme Inc.\u{200e}", "Acme Inc\u{200e}.", "\u{feff}J.", "Wait.\u{200b}.\u{200b}.")
-  expect said(words) == "“{words},” he said."
+  expect she_said(text(words)) == "“{words},” she said."
 }
 
 test "French spaces go beside marks that have an invisible character next to them" {

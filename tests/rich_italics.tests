@@ -2,27 +2,25 @@
 
 import punctuate { comma, french, group, italic, joined, quote, quoted_title, rich_text, sentence }
 import punctuate { text, title }
-import ./helpers { html, starred }
-
-fn shown(typed: Str) -> Text { starred(rich_text(typed)) }
+import ./helpers { html, rich, starred }
 
 test "a pair of tags is italics, and is upright inside italics" {
   expect starred(sentence([rich_text("growth of<i> E. coli </i>in <em>Hamlet</em>'s day")]))
     == "Growth of *E. coli* in *Hamlet*’s day."
   expect starred(italic([rich_text("On <i>Lear</i>'s Fool")])) == "*On *Lear*’s Fool*"
-  expect shown("<i>a <em>b</em> <i>c</i></i>") == "*a *b* *c"
+  expect rich("<i>a <em>b</em> <i>c</i></i>") == "*a *b* *c"
 }
 
 test "other tags, entities and tags with no partner are words" {
   typed =
     each("<b>a</b>", "<I>a</I>", "<i x>a</i>", "<i>a</em>", "</i>a<i>", "a &amp; (b) <", "<<i")
-  expect shown(typed) == typed
+  expect rich(typed) == typed
   expect html(rich_text("<i>a<b></i>")) == "<i>a&lt;b&gt;</i>"
 }
 
 test "a tag closes its nearest partner, and leaves unpaired what's open between them" {
-  expect shown("<i>a <i>b</i>") == "<i>a *b*"
-  expect shown("<i>a <em>b</i> c</em>") == "*a <em>b* c</em>"
+  expect rich("<i>a <i>b</i>") == "<i>a *b*"
+  expect rich("<i>a <em>b</i> c</em>") == "*a <em>b* c</em>"
 }
 
 test "a tag doesn't pair with one in another rich text" {
@@ -30,28 +28,28 @@ test "a tag doesn't pair with one in another rich text" {
 }
 
 test "what touched italics still does, and a space stays, outside them" {
-  expect shown("un<i>like</i>ly (<i>a</i>)—<i>b</i>") == "un*like*ly (*a*)—*b*"
-  expect shown("a  <i>b</i>\n<i>c</i>") == "a *b* *c*"
-  expect shown("a<i><em> b </em></i>c") == "a b c"
-  expect shown(" <i> a </i> ") == "*a*"
-  expect shown("a \u{200e}<i>b \u{200f}</i>c") == "a\u{200e} *b\u{200f}* c"
+  expect rich("un<i>like</i>ly (<i>a</i>)—<i>b</i>") == "un*like*ly (*a*)—*b*"
+  expect rich("a  <i>b</i>\n<i>c</i>") == "a *b* *c*"
+  expect rich("a<i><em> b </em></i>c") == "a b c"
+  expect rich(" <i> a </i> ") == "*a*"
+  expect rich("a \u{200e}<i>b \u{200f}</i>c") == "a\u{200e} *b\u{200f}* c"
 }
 
 test "a nonbreaking space beside italics stays nonbreaking" {
   gap = each("\u{a0}", "\u{202f}", "\u{2007}", " \u{a0}")
-  expect shown("a{gap}<i>b</i>{gap}c <i>{gap}d{gap}</i>e") == "a~*b*~c~*d*~e"
+  expect rich("a{gap}<i>b</i>{gap}c <i>{gap}d{gap}</i>e") == "a~*b*~c~*d*~e"
 }
 
 test "a mark beside italics follows the rules, and keeps the gap after it" {
-  expect shown("<i>a</i>, b <i>c</i> ; <i>d</i>,<i>e</i>,f") == "*a*, b *c*; *d*,*e*,f"
-  expect shown("<i>a</i>\u{a0}: b <i>c\u{a0}</i>: d <i>e</i>,\u{a0}f") == "*a*: b *c*: d *e*,~f"
-  expect shown("<i>Who?</i>, a <i>b,</i>; c") == "*Who?* a *b*; c"
+  expect rich("<i>a</i>, b <i>c</i> ; <i>d</i>,<i>e</i>,f") == "*a*, b *c*; *d*,*e*,f"
+  expect rich("<i>a</i>\u{a0}: b <i>c\u{a0}</i>: d <i>e</i>,\u{a0}f") == "*a*: b *c*: d *e*,~f"
+  expect rich("<i>Who?</i>, a <i>b,</i>; c") == "*Who?* a *b*; c"
   expect starred(rich_text("<i>a</i>: b"), french) == "*a*~: b"
 }
 
 test "a run of marks that a text keeps as words is glued to italics" {
-  expect shown("<i>What</i>?!") == "*What*?!"
-  expect shown("<i>Inc.</i>., b") == "*Inc.*., b"
+  expect rich("<i>What</i>?!") == "*What*?!"
+  expect rich("<i>Inc.</i>., b") == "*Inc.*., b"
 }
 
 test "a mark at the start of a rich text or of italics stays there" {
@@ -60,19 +58,19 @@ test "a mark at the start of a rich text or of italics stays there" {
 
 test "italics with nothing visible are a blank field" {
   expect rich_text(each("<i></i>", "<i> \u{200e}<em></em></i> ", "")).is_empty()
-  expect shown("a<i></i>b<i> </i>c <i></i>d <i></i> e") == "ab c d e"
-  expect shown("<i></i>, a, <i></i>, b, <i></i>") == "a, b"
-  expect shown("a<i><em></em>, b</i> <i><em></em>,<em>c</em></i>") == "a *b* c"
+  expect rich("a<i></i>b<i> </i>c <i></i>d <i></i> e") == "ab c d e"
+  expect rich("<i></i>, a, <i></i>, b, <i></i>") == "a, b"
+  expect rich("a<i><em></em>, b</i> <i><em></em>,<em>c</em></i>") == "a *b* c"
   expect starred(sentence([text("you"), rich_text("<i></i>?")])) == "You?"
 }
 
 test "a space or an invisible character after italics isn't a blank field" {
-  expect shown("<i>Dear Ann,</i>{each("", " ", "\u{200e}")}") == "*Dear Ann,*"
+  expect rich("<i>Dear Ann,</i>{each("", " ", "\u{200e}")}") == "*Dear Ann,*"
 }
 
 test "italics of only marks hold them verbatim" {
-  expect shown("a<i>, </i>b <i> ,. ; </i>c") == "a*,* b *,. ;* c"
-  expect shown("<i>\u{200e} ,. \u{200f}</i>") == "*\u{200e},.\u{200f}*"
+  expect rich("a<i>, </i>b <i> ,. ; </i>c") == "a*,* b *,. ;* c"
+  expect rich("<i>\u{200e} ,. \u{200f}</i>") == "*\u{200e},.\u{200f}*"
 }
 
 test "a sentence gets a period after a mark that's alone in italics, and after another tag" {

@@ -2,10 +2,8 @@
 
 import punctuate { aside, comma, joined, rich_text, sentence, text }
 import random
-import ./helpers { de, pick, starred, us }
+import ./helpers { de, pick, rich_sentence, starred, us }
 import ./outlines { Locale, conventions_of, surrounded }
-
-fn said(typed: Str) -> Text { starred(sentence([rich_text(typed)])) }
 
 test "a typed period stays before more of its rich text, but not before other words" {
   expect us(sentence([rich_text("he said 'Go.' She said 'No.'"), aside([text("Lee 1999")])]))
@@ -14,23 +12,24 @@ test "a typed period stays before more of its rich text, but not before other wo
 }
 
 test "it stays at any depth, whatever words follow" {
-  expect said("'a \"b.\"' 'c.' <i>'d.'</i> <code>e</code> ('f.')")
+  expect rich_sentence("'a \"b.\"' 'c.' <i>'d.'</i> <code>e</code> ('f.')")
     == "“A ‘b.’” “c.” *“d.”* e (“f.”)."
-  expect said("'<i>a</i>.' b <i>c, .</i> d") == "“*A*.” b *c.* d."
+  expect rich_sentence("'<i>a</i>.' b <i>c, .</i> d") == "“*A*.” b *c.* d."
 }
 
 test "it still meets other marks by the old rules" {
-  expect said("'Go.', he said") == "“Go,” he said."
-  expect said("'Go.'? No") == "“Go”? No."
-  expect said("'Go.'. 'Who?'. 'Inc.'. No") == "“Go.” “Who?” “Inc.” No."
-  expect said("'Inc.,' he said") == "“Inc.,” he said."
+  expect rich_sentence("'Go.', he said") == "“Go,” he said."
+  expect rich_sentence("'Go.'? No") == "“Go”? No."
+  expect rich_sentence("'Go.'. 'Who?'. 'Inc.'. No") == "“Go.” “Who?” “Inc.” No."
+  expect rich_sentence("'Inc.,' he said") == "“Inc.,” he said."
 }
 
 test "a word's period and a separator right after it both stay" {
   expect us(rich_text(`"Made in Mass.," he said`)) == "“Made in Mass.,” he said"
   expect de(rich_text(`"Made in Mass.," he said`)) == "„Made in Mass.“, he said"
   expect us(rich_text(`"Go.," he said`)) == "“Go.,” he said"
-  expect said("'<i>Mass.</i>;' '<i>Mass</i>.:' <code>x</code>") == "“*Mass.*;” “*Mass*.:” x."
+  expect rich_sentence("'<i>Mass.</i>;' '<i>Mass</i>.:' <code>x</code>")
+    == "“*Mass.*;” “*Mass*.:” x."
   expect us(rich_text(`"Go.,"; he said`)) == "“Go.”; he said"
 }
 
@@ -47,9 +46,9 @@ test "a word's period is its own, on either side of an end tag" {
 }
 
 test "a sentence gets a period after code and a quote mark, a pair of marks, or an unpaired tag" {
-  expect said("<code>v1.</code>”") == "v1.”."
-  expect said("Inc.<i>,</i>") == "Inc.*,*."
-  expect said("Inc.</i>") == "Inc.</i>."
+  expect rich_sentence("<code>v1.</code>”") == "v1.”."
+  expect rich_sentence("Inc.<i>,</i>") == "Inc.*,*."
+  expect rich_sentence("Inc.</i>") == "Inc.</i>."
 }
 
 // Ways to type a word's period and a separator, which stand for W and S.

@@ -1,10 +1,8 @@
-// Quote marks and apostrophes in rich text.
+// Quote marks and apostrophes in rich text. German marks show which ones paired, since the others
+// stay as they're typed.
 
 import punctuate { british, comma, group, joined, question_mark, quote, rich_text, sentence, text }
 import ./helpers { de, fr, starred, uk, us }
-
-// German marks show which ones paired, since the others stay as they're typed.
-fn shown(typed: Str) -> Text { de(rich_text(typed)) }
 
 test "a typed quotation counts the quotations around it" {
   piece = sentence([text("she read"), quote([rich_text("Keats's \"Ode to a Nightingale\"")])])
@@ -22,7 +20,8 @@ test "typed quotations get the locale's marks, capitals and commas" {
 test "elisions, feet and inches aren't quotations" {
   expect us(sentence([rich_text("'60s rock 'n' roll on a 12\" disc, by Ann (5'2\")")]))
     == "’60s rock ’n’ roll on a 12\" disc, by Ann (5'2\")."
-  expect shown("'rock 'n' roll' in the 1960's, 6' tall") == "„rock ’n’ roll“ in the 1960’s, 6' tall"
+  expect de(rich_text("'rock 'n' roll' in the 1960's, 6' tall"))
+    == "„rock ’n’ roll“ in the 1960’s, 6' tall"
 }
 
 test "a typed quotation's question mark absorbs the sentence's" {
@@ -35,46 +34,46 @@ test "pairs don't cross each other, or from one rich text to the next" {
   fields = ["<i>a “b</i> c”", "<i>“”</i>", "<i>d", "e</i>"].map(typed => rich_text(typed))
   expect starred(sentence([joined(comma, fields)]), british) == "*A “b* c”, <i>d, e</i>."
   expect de(group([rich_text("\"a"), rich_text("b\"")])) == "\"a b\""
-  expect shown("“a <i>b” c</i>") == "„a <i>b“ c</i>"
+  expect de(rich_text("“a <i>b” c</i>")) == "„a <i>b“ c</i>"
 }
 
 test "each of the eight pairs is read" {
   typed = each("\"a\"", "'a'", "“a”", "‘a’", "„a“", "‚a‘", "«a»", "»a«")
-  expect shown("{typed} b {typed}") == "„a“ b „a“"
+  expect de(rich_text("{typed} b {typed}")) == "„a“ b „a“"
 }
 
 test "a mark opens after a space, a dash, a slash, a bracket or a mark that closed nothing" {
   before = each("x ", "x\u{a0}", "x—", "x–", "x-", "x/", "(", "[", "\{", "l’", "x”")
-  expect shown("{before}\"a\"") == "{before}„a“"
+  expect de(rich_text("{before}\"a\"")) == "{before}„a“"
 }
 
 test "a mark doesn't open after anything else, or before a space" {
   typed = each("x\"a\"", "5\"a\"", "x,\"a\"", ")\"a\"", "<b>\"a\"", "\" a\"", "» a«", "‹a›", "“a\"")
-  expect shown(typed) == typed
-  expect shown("“a”\"b\"") == "„a“\"b\""
+  expect de(rich_text(typed)) == typed
+  expect de(rich_text("“a”\"b\"")) == "„a“\"b\""
 }
 
 test "a mark doesn't close after a space, or before a letter or a digit" {
   typed = each("\"a \"", "“a ”", "»a «", "\"a\"b", "\"a\"5", "« a »é")
-  expect shown(typed) == typed
+  expect de(rich_text(typed)) == typed
 }
 
 test "a mark closes if it can, and otherwise opens" {
-  expect shown("\"a \"b\" c\"") == "„a ‚b‘ c“"
-  expect shown("\"\"a\"\"") == "„‚a‘“"
-  expect shown("\"a—\"(b)\"") == "„a—“(b)\""
-  expect shown("„a “b” c“") == "„a ‚b‘ c“"
+  expect de(rich_text("\"a \"b\" c\"")) == "„a ‚b‘ c“"
+  expect de(rich_text("\"\"a\"\"")) == "„‚a‘“"
+  expect de(rich_text("\"a—\"(b)\"")) == "„a—“(b)\""
+  expect de(rich_text("„a “b” c“")) == "„a ‚b‘ c“"
 }
 
 test "a mark looks past italic tags and invisible characters" {
-  expect shown("<i>'a'</i> '<i>b</i>'s c' '<i>n</i>' <i>5</i>' x<i>\"d\"</i> \"<i> e</i>\"")
+  expect de(rich_text("<i>'a'</i> '<i>b</i>'s c' '<i>n</i>' <i>5</i>' x<i>\"d\"</i> \"<i> e</i>\""))
     == "„a“ „b’s c“ ’n’ 5' x\"d\" \" e\""
-  expect shown("x \u{200e}'a'\u{ad}s b' 5\u{200e}' '\u{200e}n'")
+  expect de(rich_text("x \u{200e}'a'\u{ad}s b' 5\u{200e}' '\u{200e}n'"))
     == "x\u{200e} „a’\u{ad}s b“ 5\u{200e}' ’\u{200e}n’"
 }
 
 test "a space just inside quote marks goes, even from inside italics" {
-  expect shown("(«\u{a0}a\u{202f}») («<i> b </i>») (« »)") == "(„a“) („b“) ()"
+  expect de(rich_text("(«\u{a0}a\u{202f}») («<i> b </i>») (« »)")) == "(„a“) („b“) ()"
 }
 
 test "a space between a pair and a mark piece goes" {
@@ -90,7 +89,7 @@ test "a quotation keeps a mark at its start, and holds only marks verbatim" {
 
 test "a quotation with nothing visible is a blank field" {
   expect rich_text(each("\"\"", "“\u{200b}”", "'<i></i>'", "«<i></i>, <i></i>»")).is_empty()
-  expect shown("a, “”, b: ''") == "a, b"
+  expect de(rich_text("a, “”, b: ''")) == "a, b"
 }
 
 test "pairing is a guess" {

@@ -3,24 +3,22 @@
 import punctuate { Conventions, exclamation_mark, french, glued, group, render, rich_text, text }
 import punctuate { uppercase }
 import random
-import ./helpers { pick, starred, visible, with_tags }
-
-fn shown(typed: Str) -> Text { starred(rich_text(typed), french) }
+import ./helpers { pick, rich, starred, visible, with_tags }
 
 test "a tag adds no space inside a word" {
-  expect shown("10:<i>30</i>") == "10:*30*"
-  expect shown("doi:<code>10.1/x</code>") == "doi:10.1/x"
-  expect shown("std::<i>vector</i>") == "std::*vector*"
-  expect shown("<i>10:</i>30, <i>a</i>:<i></i>b, c:<i>:</i>d") == "*10:*30, *a*:b, c:*:*d"
+  expect rich("10:<i>30</i>", french) == "10:*30*"
+  expect rich("doi:<code>10.1/x</code>", french) == "doi:10.1/x"
+  expect rich("std::<i>vector</i>", french) == "std::*vector*"
+  expect rich("<i>10:</i>30, <i>a</i>:<i></i>b, c:<i>:</i>d", french) == "*10:*30, *a*:b, c:*:*d"
 }
 
 test "a tag takes no space from a mark that ends a word" {
-  expect shown("<i>Quoi</i>?!") == "*Quoi*^?!"
-  expect shown("(<i>Quoi</i>?)") == "(*Quoi*^?)"
-  expect shown("Titre<i>: suite</i>") == "Titre*~: suite*"
-  expect shown("<i>Titre</i>: <i>suite</i>") == "*Titre*~: *suite*"
-  expect shown("«<i>Dune</i>") == "«*~Dune*"
-  expect shown("«<code>ls</code>") == "«~ls"
+  expect rich("<i>Quoi</i>?!", french) == "*Quoi*^?!"
+  expect rich("(<i>Quoi</i>?)", french) == "(*Quoi*^?)"
+  expect rich("Titre<i>: suite</i>", french) == "Titre*~: suite*"
+  expect rich("<i>Titre</i>: <i>suite</i>", french) == "*Titre*~: *suite*"
+  expect rich("«<i>Dune</i>", french) == "«*~Dune*"
+  expect rich("«<code>ls</code>", french) == "«~ls"
 }
 
 test "the spaces are the same in an uppercase" {
@@ -30,23 +28,23 @@ test "the spaces are the same in an uppercase" {
 
 test "code counts as a letter, whatever it holds" {
   code = each("x", "(", "?", " ", ")")
-  expect shown("<code>{code}</code>:<code>{code}</code>") == "{code}:{code}"
-  expect shown("<code>{code}</code>! a") == "{code}^! a"
-  expect shown("<code>{code}</code>!?") == "{code}^!?"
+  expect rich("<code>{code}</code>:<code>{code}</code>", french) == "{code}:{code}"
+  expect rich("<code>{code}</code>! a", french) == "{code}^! a"
+  expect rich("<code>{code}</code>!?", french) == "{code}^!?"
 }
 
 test "empty code is a blank field, and no letter" {
-  expect shown("a:<code></code> b:<code></code>c") == "a~: b:c"
-  expect shown("<code></code>?! a") == "?! a"
+  expect rich("a:<code></code> b:<code></code>c", french) == "a~: b:c"
+  expect rich("<code></code>?! a", french) == "?! a"
 }
 
 test "a pair that holds only marks gets no space" {
-  expect shown("Quoi<i>?</i> Quoi?<i>!</i> non") == "Quoi*?* Quoi^?*!* non"
+  expect rich("Quoi<i>?</i> Quoi?<i>!</i> non", french) == "Quoi*?* Quoi^?*!* non"
 }
 
 test "a mark that touches no word of its rich text is spaced as a piece or a text is" {
-  expect shown("Titre :<i>suite</i>") == "Titre~:*suite*"
-  expect shown("«a»:<i>b</i> «c»?!") == "«~a~»~:*b* «~c~»?!"
+  expect rich("Titre :<i>suite</i>", french) == "Titre~:*suite*"
+  expect rich("«a»:<i>b</i> «c»?!", french) == "«~a~»~:*b* «~c~»?!"
   expect starred(glued([rich_text("<i>10</i>:"), text("30")]), french) == "*10*~:30"
   expect starred(glued([text("Quoi"), rich_text("<i>?! a</i>")]), french) == "Quoi*?! a*"
   expect starred(group([rich_text("<code>a?</code>"), exclamation_mark]), french) == "a?!"

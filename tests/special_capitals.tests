@@ -3,7 +3,7 @@
 import punctuate { Conventions, SpecialCapital, american, glued, render, rich_text }
 import punctuate { sentence, text, uppercase }
 import random
-import ./helpers { pick, starred, us }
+import ./helpers { pick, starred, us, with_tags }
 
 fn with_specials(pairs: [(Str, Str)]) -> Conventions {
   special_capitals = pairs.map(((small, capital)) => SpecialCapital { small, capital })
@@ -69,17 +69,7 @@ test "special capitals are as the model says, however tags cut the words" (seed:
     })
 
     words = List.filled_by(2, _ => draw_letters(edit rng, "aabbA", 1 + rng.below(8))).join(" ")
-    var typed = "", is_open = false
-    for c in words.chars {
-      while rng.below(2) == 0 {
-        typed.add(if is_open { "</i>" } else { "<i>" })
-        is_open = not is_open
-      }
-
-      typed.push_char(c)
-    }
-
-    if is_open { typed.add("</i>") }
+    typed = with_tags(edit rng, words, :dense)
     piece = sentence([glued([uppercase([rich_text(typed)]), text("ab")])])
     output = render(piece, Conventions { ..american, special_capitals }).text()
     expect (typed, output) == (typed, modeled(words, special_capitals) + "ab.")

@@ -2,31 +2,29 @@
 
 import punctuate { aside, comma, group, question_mark, render, rich_text, sentence, text }
 import random
-import ./helpers { pick, starred, with_tags }
+import ./helpers { pick, rich_sentence, starred, with_tags }
 import ./outlines { Locale, Outline, Sign, Wrapper, build, conventions_of, wrap }
 
-fn said(typed: Str) -> Text { starred(sentence([rich_text(typed)])) }
-
 test "an italic abbreviation before a quote mark ends its sentence" {
-  expect said("<i>Acme Inc.</i>”") == "*Acme Inc.*”"
-  expect said(`he said:"see <i>Smith et al.</i>"`) == `He said:"see *Smith et al.*"`
-  expect said("Acme Inc.<i>”</i> ’") == "Acme Inc.*”* ’"
+  expect rich_sentence("<i>Acme Inc.</i>”") == "*Acme Inc.*”"
+  expect rich_sentence(`he said:"see <i>Smith et al.</i>"`) == `He said:"see *Smith et al.*"`
+  expect rich_sentence("Acme Inc.<i>”</i> ’") == "Acme Inc.*”* ’"
 }
 
 test "so does a question mark, which is written once" {
-  expect said("<i>Who?</i>”") == "*Who?*”"
+  expect rich_sentence("<i>Who?</i>”") == "*Who?*”"
   expect starred(sentence([rich_text("<i>Who?</i>”"), question_mark])) == "*Who?*”"
 }
 
 test "other words there still get a period" {
-  expect said("<i>Acme</i>”") == "*Acme*”."
-  expect said("<i>Acme Inc.</i>”s") == "*Acme Inc.*”s."
-  expect said("<i></i>? ”") == "”."
+  expect rich_sentence("<i>Acme</i>”") == "*Acme*”."
+  expect rich_sentence("<i>Acme Inc.</i>”s") == "*Acme Inc.*”s."
+  expect rich_sentence("<i></i>? ”") == "”."
 }
 
 test "the marks before the tag absorb no separator" {
   expect starred(group([rich_text("<i>Who?</i>”"), comma, text("x")])) == "*Who?*”, x"
-  expect said("<i>Who?</i>”, <i>x</i>") == "*Who?*”, *x*."
+  expect rich_sentence("<i>Who?</i>”, <i>x</i>") == "*Who?*”, *x*."
 }
 
 test "a period in typed brackets doesn't end a sentence, but one in a bracketed sentence does" {

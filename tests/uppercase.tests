@@ -1,8 +1,6 @@
-import punctuate { Piece, abbreviation, between_commas, comma, glued, group, joined, question_mark }
+import punctuate { abbreviation, between_commas, comma, glued, group, joined, question_mark }
 import punctuate { quote, quoted_title, rich_text, sentence, text, title, uppercase, verbatim }
-import ./helpers { de, fr, starred, uk, us }
-
-fn quoted(piece: Piece) -> Text { starred(sentence([quote([piece]), comma, text("she said")])) }
+import ./helpers { de, fr, she_said, starred, uk, us }
 
 test "a surname is set in capitals, and the words around it aren't" {
   surname = uppercase([text("de Gaulle")])
@@ -61,10 +59,10 @@ test "a unit gets capitals too, unless it's verbatim" {
 }
 
 test "an abbreviation keeps its period in capitals" {
-  expect quoted(uppercase([text("figs, etc.")])) == "“FIGS, ETC.,” she said."
-  expect quoted(uppercase([abbreviation("Mass.")])) == "“MASS.,” she said."
-  expect quoted(uppercase([rich_text("Smith <i>et al</i>.")])) == "“SMITH *ET AL*.,” she said."
-  expect quoted(uppercase([text("Smith, ß.")])) == "“SMITH, SS.,” she said."
+  expect she_said(uppercase([text("figs, etc.")])) == "“FIGS, ETC.,” she said."
+  expect she_said(uppercase([abbreviation("Mass.")])) == "“MASS.,” she said."
+  expect she_said(uppercase([rich_text("Smith <i>et al</i>.")])) == "“SMITH *ET AL*.,” she said."
+  expect she_said(uppercase([text("Smith, ß.")])) == "“SMITH, SS.,” she said."
 }
 
 test "a typed dash or ellipsis still ends a sentence in capitals" {
@@ -73,8 +71,8 @@ test "a typed dash or ellipsis still ends a sentence in capitals" {
 }
 
 test "a full stop is still one in capitals" {
-  expect quoted(uppercase([text("I met Ed.")])) == "“I MET ED,” she said."
-  expect quoted(uppercase([rich_text("Two <i>Hamlet</i>s.")])) == "“TWO *HAMLET*S,” she said."
+  expect she_said(uppercase([text("I met Ed.")])) == "“I MET ED,” she said."
+  expect she_said(uppercase([rich_text("Two <i>Hamlet</i>s.")])) == "“TWO *HAMLET*S,” she said."
 
   // French lists "MM.", but not "mm.".
   expect fr(sentence([uppercase([text("12 mm.")]), question_mark])) == "12 MM^?"
