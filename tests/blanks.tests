@@ -1,6 +1,7 @@
 // What's left of a row's marks when one of its fields is blank.
 
-import punctuate { aside, comma, group, period, question_mark, sentence, text, title, verbatim }
+import punctuate { aside, comma, dash, empty, group, period, question_mark, quote, sentence, text }
+import punctuate { title, verbatim }
 import ./helpers { html, us }
 import ./outlines { Locale, Outline, Sign, Step, Wrapper, outline_of, text_of }
 
@@ -16,6 +17,10 @@ test "a question stays one if the name in it is blank" {
 test "a blank field takes its period with it" {
   expect html(sentence([title("Works"), group([period, text("")]), aside([text("1999")])]))
     == "<i>Works</i> (1999)."
+}
+
+test "a blank field drops a separator inside the quotation before it" {
+  expect us(group([quote([text("I was"), dash]), empty])) == "“I was”"
 }
 
 test "an aside of only a ? vanishes, unless that's verbatim" {

@@ -1,6 +1,5 @@
-import punctuate { Conventions, abbreviation, american, aside, comma, empty, group, quote, render }
-import punctuate { SpecialCapital, glued, question_mark, rich_text, sentence, text, title }
-import punctuate { verbatim }
+import punctuate { Conventions, SpecialCapital, abbreviation, american, aside, comma, empty, glued }
+import punctuate { group, question_mark, quote, render, rich_text, sentence, text, title, verbatim }
 import ./helpers { starred, us }
 
 test "a sentence's first word gets a capital, however deep it is" {
@@ -41,6 +40,11 @@ test "a name with no capital of its own gets one, unless it's verbatim" {
   (name, changed) = each(("p53", "P53"), ("α-Synuclein", "Α-Synuclein"))
   expect us(sentence([text(name)])) == "{changed}."
   expect us(sentence([verbatim(name)])) == "{name}."
+}
+
+test "an address gets a capital unless it's verbatim" {
+  expect us(sentence([text("https://example.org")])) == "Https://example.org."
+  expect us(sentence([verbatim("https://example.org")])) == "https://example.org."
 }
 
 test "a ligature gets no capital" { expect us(sentence([text("\u{fb01}n")])) == "\u{fb01}n." }

@@ -1,8 +1,7 @@
 // Words that italic tags cut, which are read as they would be without the tags.
 
-import punctuate { Conventions, american, aside, comma, group, joined, question_mark, quote }
-import punctuate { SpecialCapital, abbreviation, glued, rich_text, semicolon, sentence, text }
-import punctuate { verbatim }
+import punctuate { Conventions, SpecialCapital, abbreviation, american, aside, comma, glued, group }
+import punctuate { joined, question_mark, quote, rich_text, semicolon, sentence, text, verbatim }
 import ./helpers { rich_sentence, she_said, starred }
 
 fn dated(typed: Str) -> Text { starred(joined(comma, [rich_text(typed), text("1999")])) }
@@ -40,6 +39,7 @@ test "the end of a cut word isn't taken for an abbreviation" {
 test "the words before a cut word say whether it's an initial" {
   expect she_said(rich_text("Smith, <i>J</i>.")) == "“Smith, *J*.,” she said."
   expect she_said(rich_text("Plan <i>B{each("", ".")}</i>.")) == "“Plan *B*,” she said."
+  expect she_said(rich_text("<i>Plan</i> <i>B</i>.")) == "“*Plan* *B*,” she said."
   expect she_said(rich_text("<i>Zea mays</i> <i>L</i>.")) == "“*Zea mays* *L*,” she said."
   expect she_said(rich_text("'A'; <i>B</i>.")) == "“‘A’; *B*.,” she said."
 }
@@ -54,6 +54,15 @@ test "all the periods that touch a cut word are read with it" {
   expect rich_sentence("<i>wait..</i>.") == "*Wait..*."
   expect rich_sentence("C#, .<i>NET</i>") == "C#, .*NET*."
   expect rich_sentence("<i>Inc.</i>. b") == "*Inc.*. b."
+}
+
+test "a second period after an end tag stays if more words follow" {
+  expect starred(rich_text("<i>Acme Inc.</i>. Next")) == "*Acme Inc.*. Next"
+}
+
+test "a lone period between a pair and an italic word goes with the pair" {
+  expect starred(rich_text(`"Java" .<i>NET</i>`)) == "“Java.”*NET*"
+  expect starred(rich_text(`"Java" .NET`)) == "“Java” .NET"
 }
 
 test "a full stop absorbs a comma after a pair that began in its word" {

@@ -1,7 +1,7 @@
 // Text that's pasted from web pages, with characters at its edges that can't be seen.
 
-import punctuate { abbreviation, comma, exclamation_mark, group, quote, sentence, text, title }
-import punctuate { Conventions, Piece, american, empty, render, verbatim }
+import punctuate { Conventions, Piece, abbreviation, american, comma, empty, exclamation_mark }
+import punctuate { group, quote, render, rich_text, sentence, text, title, verbatim }
 import random
 import ./helpers { fr, pick, she_said, us }
 import ./outlines { Locale, Reader, Sign, Wrapper, build, conventions_of, read_by, wrap }
@@ -29,9 +29,18 @@ test "French spaces go beside marks that have an invisible character next to the
   expect fr(group([text("quoi ?\u{200e}"), exclamation_mark])) == "quoi^?\u{200e}!"
 }
 
+test "a zero-width space stays with the words" {
+  expect fr(group([text("quoi :\u{200b}"), text("x")])) == "quoi\u{200b}~: x"
+}
+
 test "invisible characters alone are empty, and verbatim text keeps what they follow" {
   expect title("\u{200e} \u{feff}").is_empty()
   expect us(sentence([verbatim("Smith, \u{200e}"), text("")])) == "Smith, \u{200e}."
+}
+
+test "rich text drops an invisible character with no words" {
+  expect us(rich_text("<i>a\u{200f}</i>\u{200e}")) == "a\u{200f}"
+  expect us(rich_text("<i>et al</i>.\u{200e}")) == "et al."
 }
 
 test "a listed abbreviation can have an invisible character of its own" {

@@ -1,7 +1,7 @@
 // The period that a template puts after its last field, whatever that field ends with.
 
-import punctuate { abbreviation, joined, period, quoted_title, sentence, text, title, verbatim }
-import punctuate { comma, empty, group, render }
+import punctuate { abbreviation, comma, empty, group, joined, period, quoted_title, render }
+import punctuate { sentence, text, title, verbatim }
 import ./helpers { html, us }
 import ./outlines { Locale, Reader, Wrapper, conventions_of, read_by, wrap }
 
@@ -15,6 +15,11 @@ test "an ellipsis and verbatim text keep all their periods" {
   dots = each("Wait...", "Wait. . .", "Smith, ...")
   expect us(sentence([text(dots)])) == dots
   expect us(sentence([verbatim("Acme Inc..")])) == "Acme Inc.."
+}
+
+test "two periods stay as typed if the first doesn't end a word" {
+  words = each("Smith, . .", "Smith . .", "Who?..")
+  expect us(sentence([text(words)])) == words
 }
 
 test "fields that bring their own last period get one each" {

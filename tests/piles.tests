@@ -1,6 +1,7 @@
-import punctuate { aside, colon, comma, empty, exclamation_mark, group, italic, joined, period }
-import punctuate { question_mark, quote, semicolon, sentence, text }
-import ./helpers { uk }
+import punctuate { aside, between_commas, colon, comma, empty, exclamation_mark, group, italic }
+import punctuate { joined, period, question_mark, quote, quoted_title, semicolon, sentence, text }
+import punctuate { title }
+import ./helpers { uk, us }
 
 test "of two marks side by side, the stronger absorbs the weaker" {
   rising = [comma, each(semicolon, colon), period, each(question_mark, exclamation_mark)]
@@ -21,6 +22,12 @@ test "a mark that's both inside and after an inner piece still absorbs a weaker 
   expect uk(group([inner, semicolon, comma, text("b")])) == "A; b"
 }
 
+test "a weaker mark replaces the last one of italics" {
+  rest = group([between_commas([text("however")]), text("x")])
+  expect us(group([title("Note:"), rest])) == "Note, however, x"
+  expect us(group([text("Note:"), rest])) == "Note: however, x"
+}
+
 test "a question mark and an exclamation mark both stay, once each" {
   expect uk(group([text("A"), question_mark, exclamation_mark, question_mark])) == "A?!"
   expect uk(sentence([quote([text("Fire"), exclamation_mark]), question_mark])) == "‘Fire!’?"
@@ -38,6 +45,11 @@ test "a quoted question absorbs a period, a comma or another question mark" {
   expect uk(sentence([who, each(empty, question_mark, semicolon)])) == "‘Who?’"
   expect uk(sentence([who, comma, text("she asked")])) == "‘Who?’ she asked."
   expect uk(sentence([who, semicolon, text("nobody knew")])) == "‘Who?’; nobody knew."
+}
+
+test "a sentence's last separator goes, even after a question" {
+  asked = sentence([quoted_title("Who?"), semicolon])
+  expect us(group([asked, sentence([text("nobody knew")])])) == "“Who?” Nobody knew."
 }
 
 test "a quoted sentence keeps its period only where the outer sentence ends" {

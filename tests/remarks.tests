@@ -1,5 +1,5 @@
-import punctuate { aside, between_commas, between_dashes, comma, dash, empty, group, italic, quote }
-import punctuate { colon, quoted_title, semicolon, sentence, text, title }
+import punctuate { aside, between_commas, between_dashes, colon, comma, dash, empty, group, italic }
+import punctuate { quote, quoted_title, semicolon, sentence, text, title }
 import ./helpers { fr, html, uk, us, visible }
 
 test "a remark has a mark on each side that has more words" {
@@ -55,6 +55,11 @@ test "a remark in the middle of a sentence keeps its typed period or question ma
   expect us(sentence([text("he"), between_dashes([text("why?")]), text("left")])) == "He—why?—left."
   expect us(sentence([text("Al"), between_commas([text("Jr.")]), text("left")])) == "Al, Jr., left."
   expect us(group([text("Know thyself."), dash, text("Thales")])) == "Know thyself.—Thales"
+}
+
+test "a typed dash is part of the words" {
+  expect uk(text("a – b")) == "a – b"
+  expect us(group([text("a—"), text("b")])) == "a— b"
 }
 
 test "speech that's broken off keeps its dash" {

@@ -2,7 +2,7 @@
 
 import punctuate { comma, french, group, italic, joined, quote, quoted_title, rich_text, sentence }
 import punctuate { text, title }
-import ./helpers { html, rich, starred }
+import ./helpers { html, rich, starred, us }
 
 test "a pair of tags is italics, and is upright inside italics" {
   expect starred(sentence([rich_text("growth of<i> E. coli </i>in <em>Hamlet</em>'s day")]))
@@ -46,6 +46,8 @@ test "a mark beside italics follows the rules, and keeps the gap after it" {
   expect rich("<i>Who?</i>, a <i>b,</i>; c") == "*Who?* a *b*; c"
   expect starred(rich_text("<i>a</i>: b"), french) == "*a*~: b"
 }
+
+test "a space between italics and a mark goes" { expect us(rich_text("<i>a</i> . b")) == "a. b" }
 
 test "a run of marks that a text keeps as words is glued to italics" {
   expect rich("<i>What</i>?!") == "*What*?!"

@@ -17,7 +17,7 @@ test "it stays at any depth, whatever words follow" {
   expect rich_sentence("'<i>a</i>.' b <i>c, .</i> d") == "“*A*.” b *c.* d."
 }
 
-test "it still meets other marks by the old rules" {
+test "it meets other marks as any quotation's period does" {
   expect rich_sentence("'Go.', he said") == "“Go,” he said."
   expect rich_sentence("'Go.'? No") == "“Go”? No."
   expect rich_sentence("'Go.'. 'Who?'. 'Inc.'. No") == "“Go.” “Who?” “Inc.” No."

@@ -96,5 +96,10 @@ test "pairing is a guess" {
   expect us(rich_text("'Tis the dogs' day")) == "“Tis the dogs” day"
   expect us(rich_text("’Tis the dogs' day")) == "’Tis the dogs’ day"
   expect us(rich_text("\"A 12\" Disc\"")) == "“A 12” Disc\""
+}
+
+test "only 'n' is exempt from pairing" {
+  expect us(rich_text("Rock 'n' Roll")) == "Rock ’n’ Roll"
   expect us(rich_text("Rock 'N' Roll")) == "Rock “N” Roll"
+  expect us(rich_text("Rock ’N’ Roll")) == "Rock ’N’ Roll"
 }

@@ -1,7 +1,7 @@
 // A locale's special capitals, in an `uppercase`.
 
-import punctuate { Conventions, SpecialCapital, american, glued, render, rich_text }
-import punctuate { sentence, text, uppercase }
+import punctuate { Conventions, SpecialCapital, american, glued, render, rich_text, sentence, text }
+import punctuate { uppercase }
 import random
 import ./helpers { pick, starred, us, with_tags }
 
@@ -41,6 +41,14 @@ test "a special capital doesn't reach into code or another piece" {
   expect starred(uppercase([rich_text("<i>a</i><code>b</code>")]), conventions) == "*A*b"
   expect starred(uppercase([glued([text("a"), text("b")])]), conventions) == "AB"
   expect starred(glued([uppercase([rich_text("c<i>a</i>")]), text("b")]), conventions) == "C*A*b"
+}
+
+test "a special capital doesn't span two glued pieces" {
+  style = with_specials([("ij", "XY")])
+  word = glued([text("i"), text("js")])
+  expect starred(uppercase([word]), style) == "IJS"
+  expect starred(sentence([word]), style) == "Ijs."
+  expect starred(uppercase([rich_text("<i>i</i>js")]), style) == "*X*YS"
 }
 
 fn draw_letters(edit rng: random.Rng, letters: Str, count: Size) -> Text {

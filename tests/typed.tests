@@ -1,7 +1,7 @@
-import punctuate { abbreviation, aside, colon, comma, empty, group, joined, period, question_mark }
-import punctuate { between_commas, quote, quoted_title, semicolon, sentence, text, title, verbatim }
-import punctuate { Conventions, american, render }
-import ./helpers { de, html, uk, us }
+import punctuate { Conventions, abbreviation, american, aside, between_commas, colon, comma, empty }
+import punctuate { group, joined, period, question_mark, quote, quoted_title, render, semicolon }
+import punctuate { sentence, text, title, verbatim }
+import ./helpers { de, html, starred, uk, us }
 
 test "a title's question mark ends a quoted sentence, and the sentence around that" {
   read = sentence([text("I read"), quoted_title("Who Goes There?"), each(empty, question_mark)])
@@ -46,6 +46,11 @@ test "a listed abbreviation can have spaces, hyphens or digits in it" {
   expect render(group([text("shop. cit."), question_mark]), listed).text() == "shop. cit?"
 }
 
+test "an abbreviation can begin after a digit or a hyphen" {
+  words = each("50p.", "co-ed.", "No, I.")
+  expect us(group([quoted_title(words), comma, text("x")])) == "“{words},” x"
+}
+
 test "any other typed period is a full stop only in the last words" {
   words = each(
     "I said no",
@@ -82,6 +87,14 @@ test "an aside keeps its last typed period, unless a sentence or a quotation end
   expect us(sentence([aside([quote([press])]), text("has it")])) == "(“Univ. Pr”) has it."
 }
 
+test "a period in typed brackets doesn't end a sentence, but one in a bracketed sentence does" {
+  expect starred(sentence([text("Smith, J. (Ed.)")])) == "Smith, J. (Ed.)."
+  expect starred(sentence([text("He left. (See above.)")])) == "He left. (See above.)."
+
+  pieces = [sentence([text("He left.")]), aside([sentence([text("See above.")])])]
+  expect starred(group(pieces)) == "He left. (See above.)"
+}
+
 test "an ellipsis is kept whole, and ends a sentence" {
   dots = each("Wait...", "Wait…", "Wait . . .", ". . . Wait . . .")
   expect us(sentence([text(dots)])) == dots
@@ -94,6 +107,8 @@ test "a typed run of marks is kept whole" {
   expect us(sentence([quoted_title("?")])) == "“?”"
   expect us(sentence([quoted_title("Who?."), comma, text("he said")])) == "“Who?” he said."
 }
+
+test "a text of ?! is words" { expect us(group([text("What"), text("?!")])) == "What ?!" }
 
 test "marks inside typed quotes aren't doubled" {
   expect us(sentence([text("He wrote \"etc.\"")])) == "He wrote \"etc.\""
@@ -120,4 +135,9 @@ test "the marks that end verbatim text are never absorbed, and swallow no separa
   expect us(sentence([verbatim("x = 1;")])) == "x = 1;."
   expect us(sentence([verbatim("Yahoo!"), comma, verbatim("Yahoo!")])) == "Yahoo!, Yahoo!"
   expect us(group([verbatim("C:"), colon, verbatim("ls ."), comma, verbatim(",")])) == "C: ls ., ,"
+}
+
+test "a mark in a verbatim quotation stands in for one outside" {
+  expect us(joined(comma, [quote([verbatim(",")]), text("x")])) == "“,” x"
+  expect us(sentence([text("type"), quote([verbatim("cd ..")])])) == "Type “cd ..”"
 }

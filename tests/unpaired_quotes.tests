@@ -1,6 +1,6 @@
 // The end of a sentence whose last marks are followed by a tag, and then by unpaired quote marks.
 
-import punctuate { aside, comma, group, question_mark, render, rich_text, sentence, text }
+import punctuate { comma, group, question_mark, render, rich_text, sentence, text }
 import random
 import ./helpers { pick, rich_sentence, starred, with_tags }
 import ./outlines { Locale, Outline, Sign, Wrapper, build, conventions_of, wrap }
@@ -25,14 +25,6 @@ test "other words there still get a period" {
 test "the marks before the tag absorb no separator" {
   expect starred(group([rich_text("<i>Who?</i>”"), comma, text("x")])) == "*Who?*”, x"
   expect rich_sentence("<i>Who?</i>”, <i>x</i>") == "*Who?*”, *x*."
-}
-
-test "a period in typed brackets doesn't end a sentence, but one in a bracketed sentence does" {
-  expect starred(sentence([text("Smith, J. (Ed.)")])) == "Smith, J. (Ed.)."
-  expect starred(sentence([text("He left. (See above.)")])) == "He left. (See above.)."
-
-  pieces = [sentence([text("He left.")]), aside([sentence([text("See above.")])])]
-  expect starred(group(pieces)) == "He left. (See above.)"
 }
 
 const last_words =

@@ -1,5 +1,5 @@
-import punctuate { abbreviation, between_commas, comma, glued, group, joined, question_mark }
-import punctuate { quote, quoted_title, rich_text, sentence, text, title, uppercase, verbatim }
+import punctuate { abbreviation, between_commas, comma, glued, group, joined, question_mark, quote }
+import punctuate { quoted_title, rich_text, sentence, text, title, uppercase, verbatim }
 import ./helpers { de, fr, she_said, starred, uk, us }
 
 test "a surname is set in capitals, and the words around it aren't" {
@@ -51,6 +51,8 @@ test "a sentence's capital goes to the word that would have it anyway" {
 test "verbatim text and code keep their case" {
   expect us(uppercase([text("the"), verbatim("pH"), rich_text("of <code>rm x</code>")]))
     == "THE pH OF rm x"
+  expect us(uppercase([text("an"), each(verbatim("iPhone"), rich_text("<code>iPhone</code>"))]))
+    == "AN iPhone"
 }
 
 test "a unit gets capitals too, unless it's verbatim" {
@@ -63,6 +65,11 @@ test "an abbreviation keeps its period in capitals" {
   expect she_said(uppercase([abbreviation("Mass.")])) == "“MASS.,” she said."
   expect she_said(uppercase([rich_text("Smith <i>et al</i>.")])) == "“SMITH *ET AL*.,” she said."
   expect she_said(uppercase([text("Smith, ß.")])) == "“SMITH, SS.,” she said."
+}
+
+test "a word in an uppercase is an abbreviation as it's typed" {
+  expect us(sentence([uppercase([text("ed.")]), question_mark])) == "ED.?"
+  expect us(sentence([uppercase([text("Ed.")]), question_mark])) == "ED?"
 }
 
 test "a typed dash or ellipsis still ends a sentence in capitals" {
