@@ -68,7 +68,7 @@ fn can_be_in_body(c: Char) -> Bool {
   c is 'a'..='z' | 'A'..='Z' | '0'..='9' | '#' or unicode.is_default_ignorable(c)
 }
 
-// Returns true for a name or a number. Invisible characters around it don't count, by rule 10.
+// Returns true for a name or a number. Invisible characters around it don't count, by rule 9.
 fn is_body(typed: Str) -> Bool {
   body = unicode.trim_where(typed, unicode.is_default_ignorable)
   if body.strip_prefix("#") is some(number) {

@@ -25,7 +25,7 @@ pub fn with_periods_read(tokens: [Token], abbreviations: [Text]) -> List<Token> 
   spec wanted = as_read(tokens, abbreviations)
   claim essentials_of(result) == essentials_of(wanted)
 
-  // Rule 14, for the locale's list: no period is taken from the words.
+  // Rule 3, for the locale's list: no period is taken from the words.
   claim if tokens.all(token => is_listed_if_passage(token, abbreviations)) {
     texts_in(result) == texts_in(tokens)
   }

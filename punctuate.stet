@@ -164,7 +164,7 @@ pub fn uppercase(take row: List<Piece>) -> Piece {
   in_uppercase(group(row))
 }
 
-// Rule 17: a second `uppercase` makes the very same piece.
+// Rule 11: a second `uppercase` makes the very same piece.
 pub proof fn uppercase_is_idempotent(row: List<Piece>) {
   claim uppercase([uppercase(row)]) == uppercase(row)
 }
